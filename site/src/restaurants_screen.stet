@@ -1,0 +1,36 @@
+// The restaurants that someone has entered.
+import ../../src/restaurants
+import ./layout { Field, Shell }
+
+view RestaurantsScreen() at "/" in Shell {
+  live mine = await Server.restaurants.list()
+
+  <title>"Your restaurants"</title>
+  <header>
+    <hgroup>
+      <h1>"Your restaurants"</h1>
+      <p>"Enter a menu once, and use it for any dinner that you host."</p>
+    </hgroup>
+  </header>
+  if @mine.is_empty() { <p class="empty">"You haven't entered a restaurant yet."</p> }
+  <div class="tiles">
+    for restaurant in @mine {
+      <a class="card stack"><h2>{restaurant.name}</h2></a>
+    }
+  </div>
+  <section>
+    <h2>"Add a restaurant"</h2>
+    <form
+      on.submit={
+        _ = await Server.restaurants.add(form)
+        form.reset()
+      }
+    >
+      <div class="columns">
+        <Field label="Restaurant's name" name="name" required autocomplete="off"/>
+        <Field label="Phone (optional)" name="phone" type="tel" autocomplete="off"/>
+      </div>
+      <footer><button class="primary">"Add restaurant"</button></footer>
+    </form>
+  </section>
+}
