@@ -13,6 +13,19 @@ h1 { font-size: 2rem }
 h2 { font-size: 1.3rem }
 h1, h2, h3, li, p { overflow-wrap: anywhere }
 
+.tight { --gap: 0.4rem }
+.pair { display: grid; grid-template-columns: 1fr 1fr; gap: 1rem }
+.one-line { overflow: hidden; text-overflow: ellipsis; white-space: nowrap }
+
+/* A name with a line of small print under it. */
+.titled { display: grid; gap: 0.1rem; min-width: 0 }
+.titled b { font-weight: 600 }
+.titled small { color: var(--muted-foreground); font-weight: 400 }
+
+/* A main column and a narrow one, which goes below it on a phone. */
+.with-side { display: grid; grid-template-columns: minmax(0, 1fr); gap: 2rem; align-items: start }
+@media (min-width: 56rem) { .with-side { grid-template-columns: minmax(0, 1fr) 21rem } }
+
 /* A grid of cards, each of which is a link. */
 .tiles { display: grid; grid-template-columns: repeat(auto-fill, minmax(min(18rem, 100%), 1fr)); gap: 1rem }
 .tiles > a { --gap: 0.4rem; align-content: start; color: inherit; text-decoration: none }

@@ -1,10 +1,36 @@
 // A restaurant and its dishes, as a host enters them. A form shows the message that follows each
 // `where`.
+import ../share/money { Money }
+
+pub const max_dishes = 100
 
 pub type Name = Text
   where not it.is_blank() and it.char_count() <= 60, "Enter a name of up to 60 characters."
 
 pub type Phone = Text where it.char_count() <= 30, "Enter a number of up to 30 characters."
+pub type Price = Money where 0.01 <= it <= 1000, "Enter a price from $0.01 to $1,000."
+pub type Portions = Int where 1 <= it <= 50, "Enter from 1 to 50 portions."
+
+pub type Ingredient = Text
+  where not it.is_blank() and it.char_count() <= 40, "Keep each ingredient to 40 characters."
+
+pub type Ingredients = List<Ingredient> where it.size <= 30, "List up to 30 ingredients."
+
+// The part of a dish that its form edits.
+pub data DishDetails { name: Name, price: Price, portions: Portions, ingredients: Ingredients = [] }
+
+pub data Dish {
+  key id: Text,
+  name: Name,
+  price: Price,
+  portions: Portions,
+  ingredients: Ingredients,
+}
+
+pub fn Dish.new(id: Str, details: DishDetails) -> Dish {
+  DishDetails { name, price, portions, ingredients } = details
+  Dish { id, name, price, portions, ingredients }
+}
 
 pub data Contact { name: Name, phone: Phone }
-pub data Restaurant { contact: Contact }
+pub data Restaurant { contact: Contact, dishes: List<Dish> = [] }

@@ -1,21 +1,109 @@
-// A host's own restaurants.
+// A host's own restaurants, and their menus.
+import calls { Edit, Seen }
+import unicode
 import server/backend { Tx, User }
 import server/private_rows { Private }
 import ./access
-import ./menu { Contact, Restaurant }
+import ./menu { Contact, Dish, DishDetails, Restaurant, max_dishes }
 import ./state { State }
 
-pub data ListedRestaurant { key id: Text, name: Text }
+pub data ListedRestaurant { key id: Text, name: Text, dish_names: List<Text> }
+pub data MenuEntry { key id: Text, details: DishDetails }
+pub data Menu { id: Text, contact: Contact, entries: List<MenuEntry> }
+
+fn MenuEntry.new(dish: Dish) -> MenuEntry {
+  Dish { id, name, price, portions, ingredients } = dish
+  MenuEntry { id, details: DishDetails { name, price, portions, ingredients } }
+}
+
+fn Menu.new(id: Str, restaurant: Restaurant) -> Menu {
+  Menu { id, contact: restaurant.contact, entries: restaurant.dishes.map(dish => MenuEntry(dish)) }
+}
 
 export query list(user: User, db: State) -> List<ListedRestaurant> {
   access.restaurant_ids(db, user).map(id => {
-    restaurant = access.restaurant(db, user, id)
-    ListedRestaurant { id, name: restaurant.contact.name }
+    Restaurant { contact, dishes } = access.restaurant(db, user, id)
+    ListedRestaurant { id, name: contact.name, dish_names: dishes.map(dish => Text(dish.name)) }
   })
+}
+
+export query one(user: User, db: State, id: Text) -> Menu {
+  Menu(id, access.restaurant(db, user, id))
 }
 
 export mutation add(user: User, edit db: State, edit tx: Tx, contact: Contact) -> Text {
   id = tx.new_id()
-  db.restaurants.insert(id, Private(user.id, Restaurant { contact }))
+  save(edit db, user, id, Restaurant { contact })
   id
+}
+
+export mutation change_contact(
+  user: User,
+  edit db: State,
+  id: Text,
+  change: Edit<Contact>,
+) -> Contact {
+  var restaurant = access.restaurant(db, user, id)
+  restaurant.contact = change.over(restaurant.contact)
+  save(edit db, user, id, restaurant)
+  restaurant.contact
+}
+
+export mutation delete(user: User, edit db: State, seen: Seen<Menu>) {
+  id = seen.value.id
+  seen.check_unchanged(Menu(id, access.restaurant(db, user, id)))
+  db.restaurants.remove(id)
+}
+
+export mutation add_dish(user: User, edit db: State, edit tx: Tx, id: Text, details: DishDetails) {
+  var restaurant = access.restaurant(db, user, id)
+  if restaurant.dishes.size >= max_dishes {
+    fail calls.invalid("A menu can have up to {max_dishes} dishes.")
+  }
+
+  dish = Dish(tx.new_id(), details)
+  check_name_is_free(restaurant, dish)
+  restaurant.dishes.push(dish)
+  save(edit db, user, id, restaurant)
+}
+
+export mutation change_dish(
+  user: User,
+  edit db: State,
+  id: Text,
+  dish_id: Text,
+  change: Edit<DishDetails>,
+) -> DishDetails {
+  var restaurant = access.restaurant(db, user, id)
+  at = position_of(restaurant, dish_id)
+  details = change.over(MenuEntry(restaurant.dishes[at]).details)
+  dish = Dish(dish_id, details)
+  check_name_is_free(restaurant, dish)
+  restaurant.dishes[at] = dish
+  save(edit db, user, id, restaurant)
+  details
+}
+
+export mutation remove_dish(user: User, edit db: State, id: Text, seen: Seen<MenuEntry>) {
+  var restaurant = access.restaurant(db, user, id)
+  removed = restaurant.dishes.remove(position_of(restaurant, seen.value.id))
+  seen.check_unchanged(MenuEntry(removed))
+  save(edit db, user, id, restaurant)
+}
+
+fn position_of(restaurant: Restaurant, dish_id: Str) -> Size {
+  restaurant.dishes.find_where(dish => dish.id == dish_id)
+    else fail calls.not_found("That dish is no longer on the menu.")
+}
+
+// An order is phoned in by its dishes' names, so they have to differ.
+fn check_name_is_free(restaurant: Restaurant, dish: Dish) {
+  key = unicode.name_key(dish.name)
+  if restaurant.dishes.any(other => other.id != dish.id and unicode.name_key(other.name) == key) {
+    fail calls.invalid("The menu already has a dish with that name.")
+  }
+}
+
+fn save(edit db: State, user: User, id: Str, restaurant: Restaurant) {
+  db.restaurants.put(id, Private(user.id, restaurant))
 }

@@ -1,4 +1,5 @@
 // The restaurants that someone has entered.
+import router
 import ../../src/restaurants
 import ./layout { Field, Shell }
 
@@ -15,15 +16,19 @@ view RestaurantsScreen() at "/" in Shell {
   if @mine.is_empty() { <p class="empty">"You haven't entered a restaurant yet."</p> }
   <div class="tiles">
     for restaurant in @mine {
-      <a class="card stack"><h2>{restaurant.name}</h2></a>
+      <a class="card stack" href="/restaurants/{restaurant.id}" aria-label={restaurant.name}>
+        <h2>{restaurant.name}</h2>
+        <p>{restaurant.dish_names.size.with_noun("dish", "dishes")}</p>
+        <small class="muted one-line">{restaurant.dish_names.join(", ")}</small>
+      </a>
     }
   </div>
   <section>
     <h2>"Add a restaurant"</h2>
     <form
       on.submit={
-        _ = await Server.restaurants.add(form)
-        form.reset()
+        id = await Server.restaurants.add(form)
+        router.push("/restaurants/{id}")
       }
     >
       <div class="columns">

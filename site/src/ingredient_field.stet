@@ -1,0 +1,40 @@
+// A field for a list of ingredients. It suggests those that the menu already has, so that each is
+// spelled one way.
+import calls
+import text_search
+import widgets/combobox { MultiSelect, Option }
+import ../../src/menu { Ingredient, Ingredients }
+
+pub view IngredientField(
+  label: Str,
+  chosen: [Ingredient],
+  known: [Ingredient],
+  on.change: Ingredients,
+) {
+  var typed = ""
+  live suggested =
+    Set.of(known).into_list().filter(name => text_search.contains(name, @typed)).sorted()
+
+  <div class="stack tight">
+    <label for="ingredients">{label}</label>
+    <MultiSelect
+      id="ingredients"
+      placeholder="Type, with commas between"
+      allows_custom={true}
+      chosen={chosen.map(option_for)}
+      options={@suggested.map(option_for)}
+      on.search={@typed = value}
+      on.change={on.change(ingredients_in(value))}
+    />
+  </div>
+}
+
+fn option_for(name: Text) -> Option { Option { value: name, label: name } }
+
+fn ingredients_in(options: [Option]) -> Ingredients {
+  names = options.map(option => {
+    Ingredient.of(option.value) else fail calls.invalid("Keep each ingredient to 40 characters.")
+  })
+
+  Ingredients.of(names) else fail calls.invalid("List up to 30 ingredients.")
+}
