@@ -5,6 +5,7 @@ import server/backend { Tx, User }
 import server/private_rows { Private }
 import ./access
 import ./menu { Contact, Dish, DishDetails, Restaurant, max_dishes }
+import ./sample_menu
 import ./state { State }
 
 pub data ListedRestaurant { key id: Text, name: Text, dish_names: List<Text> }
@@ -34,6 +35,13 @@ export query one(user: User, db: State, id: Text) -> Menu {
 export mutation add(user: User, edit db: State, edit tx: Tx, contact: Contact) -> Text {
   id = tx.new_id()
   save(edit db, user, id, Restaurant { contact })
+  id
+}
+
+export mutation add_sample(user: User, edit db: State, edit tx: Tx) -> Text {
+  id = tx.new_id()
+  dishes = sample_menu.dishes.map(details => Dish(tx.new_id(), details))
+  save(edit db, user, id, Restaurant { contact: sample_menu.contact, dishes })
   id
 }
 

@@ -105,3 +105,13 @@ test "a menu stops at 100 dishes" {
     }
   })
 }
+
+test "the sample menu is listed like any other" with test_tabs {
+  play(() => {
+    tab = joined("ann").open_tab("/")
+    tab.click("Add a sample menu")
+    expect tab.texts(css(".tiles p")) == ["9 dishes"]
+    tab.click("Golden Lotus (sample)")
+    expect tab.count(css("td b")) == 9
+  })
+}

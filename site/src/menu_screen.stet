@@ -79,9 +79,7 @@ view DishTable(restaurant: Menu, on.pick: Text) {
   live table = data_table.table(@rows, row => row.id, @columns)
 
   <div class="stack">
-    if @rows.size > 10 {
-      <data_table.Search table={@table} label="Search the menu"/>
-    }
+    <data_table.Search table={@table} label="Search the menu"/>
     <data_table.Table
       table={@table}
       label="Menu"

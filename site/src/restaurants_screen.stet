@@ -35,7 +35,12 @@ view RestaurantsScreen() at "/" in Shell {
         <Field label="Restaurant's name" name="name" required autocomplete="off"/>
         <Field label="Phone (optional)" name="phone" type="tel" autocomplete="off"/>
       </div>
-      <footer><button class="primary">"Add restaurant"</button></footer>
+      <footer>
+        <button class="primary">"Add restaurant"</button>
+        <button type="button" on.click={_ = await Server.restaurants.add_sample()}>
+          "Add a sample menu"
+        </button>
+      </footer>
     </form>
   </section>
 }
