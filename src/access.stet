@@ -3,11 +3,13 @@
 import calls
 import server/backend { User }
 import server/private_rows
+import ./dinner { Dinner }
 import ./menu { Restaurant }
 import ./state { State }
 
 // A stranger gets the same answer as for something that doesn't exist.
 const no_restaurant = "We can't find that restaurant."
+const no_dinner = "That dinner has been canceled, or you aren't at its table."
 
 pub fn restaurant(db: State, user: User, id: Str) -> Restaurant {
   claim succeeds == (db.restaurants.row(id) is some(row) and row.owner == user.id)
@@ -19,3 +21,33 @@ pub fn restaurant(db: State, user: User, id: Str) -> Restaurant {
 pub fn restaurant_ids(db: State, user: User) -> List<Text> {
   db.restaurants.all_with_key(it => it.owner, user.id).keys()
 }
+
+pub type Action =
+  | see
+  | arrange  // Change the terms.
+
+// Returns why someone who is part of a dinner may not do `action`, or none if they may.
+table refusal(action: Action, is_host: Bool) -> Str? {
+  :see     | _     => none
+  :arrange | false => "Only the host can do that."
+  :arrange | true  => none
+}
+
+// Returns the dinner if `user` may do `action` to it.
+pub fn dinner(db: State, user: User, id: Str, action: Action) -> Dinner {
+  claim if succeeds {
+    result.host_id == user.id or any diner in result.diners { diner.id == user.id }
+  }
+
+  stored = db.dinners.get(id) else fail calls.not_found(no_dinner)
+  found = stored.read(private_rows.read_as(stored.owner)) else never
+  if not found.includes(user.id) { fail calls.not_found(no_dinner) }
+  if refusal(action, is_host(user, found)) is some(reason) { fail calls.forbidden(reason) }
+  found
+}
+
+pub fn dinner_ids(db: State, user: User) -> List<Text> {
+  db.dinners.all_with_key(it => it.person, user.id).keys()
+}
+
+pub fn is_host(user: User, found: Dinner) -> Bool { found.host_id == user.id }

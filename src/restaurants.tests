@@ -22,7 +22,7 @@ fn empty_menu() -> BrowserTab {
 
 test "a newcomer adds a restaurant, which nobody else sees" with test_tabs {
   play(() => {
-    tab = open_tab("/")
+    tab = open_tab("/restaurants")
     join_by_form(tab, "ann")
     tab.type("Restaurant's name", "Lotus")
     tab.click("Add restaurant")
@@ -108,7 +108,7 @@ test "a menu stops at 100 dishes" {
 
 test "the sample menu is listed like any other" with test_tabs {
   play(() => {
-    tab = joined("ann").open_tab("/")
+    tab = joined("ann").open_tab("/restaurants")
     tab.click("Add a sample menu")
     expect tab.texts(css(".tiles p")) == ["9 dishes"]
     tab.click("Golden Lotus (sample)")

@@ -4,6 +4,8 @@ import server/members
 import server/private_rows { Private }
 import server/saved_state
 import server/store
+import ./dinner { Dinner }
+import ./dinner_rules
 import ./menu { Restaurant }
 import ./roles { Role }
 
@@ -17,15 +19,31 @@ pub RestaurantIndexes is store.Indexes<Text, Private<Restaurant>> {
   fn add_keys(edit self, _id: Text, stored: Private<Restaurant>) { @owner.add(stored.owner) }
 }
 
+pub data DinnerIndexes { person: store.Index<Text> }
+
+pub DinnerIndexes is store.Indexes<Text, Private<Dinner>> {
+  fn add_keys(edit self, _id: Text, stored: Private<Dinner>) {
+    dinner = stored.read_for_index(@person)
+    @person.add(dinner.host_id)
+    for diner in dinner.diners { @person.add(diner.id) }
+  }
+}
+
 pub type State {
   // By user id. Show these to others, and not email addresses.
   pub names: store.Table<Text, UserName> = store.Table(),
   // By id. Each belongs to the person who entered it.
   pub restaurants: store.Table<Text, Private<Restaurant>, store.InMemory, RestaurantIndexes> =
     store.Table(),
+  // By id. Each belongs to its host.
+  pub dinners: store.Table<Text, Private<Dinner>, store.InMemory, DinnerIndexes> = store.Table(),
 }
 
 pub State is store.Tables
+
+pub fn State.save_dinner(edit self, id: Str, dinner: Dinner) {
+  @dinners.put(id, Private(dinner.host_id, dinner))
+}
 
 pub const database = saved_state.Database<State>.new()
 
@@ -49,7 +67,7 @@ pub State is saved_state.Stored {
   // nothing is saved. state.tests breaks each one on purpose.
   fn rules(before: State, after: State, edit tx: saved_state.Tx) {
     // A new table won't compile until it's listed here. Give it a rule, or write `name: _`.
-    State { names, restaurants } = after
+    State { names, restaurants, dinners: _ } = after
 
     only_own_name = names.all_changes(before.names, (member_id, _, _) => member_id == tx.user_id)
     tx.guard_rule(
@@ -62,5 +80,24 @@ pub State is saved_state.Stored {
       row => row.owner == tx.user_id,
     ) and restaurants.all_new_values(before.restaurants, row => row.owner, id => id == tx.user_id)
     tx.guard_rule("only its owner changes a restaurant", only_own_restaurants)
+
+    user_id = tx.user_id
+    host_decides =
+      all_dinner_changes(before, after, (was, now) => dinner_rules.host_decides(was, now, user_id))
+    tx.guard_rule("only its host arranges a dinner", host_decides)
   }
+}
+
+// Tests each dinner that has changed. One is none before it's opened, and after it's canceled.
+fn all_dinner_changes(
+  before: State,
+  after: State,
+  is_allowed: fn(Dinner?, Dinner?) -> Bool,
+) -> Bool {
+  after.dinners.all_changes(before.dinners, (_, was, now) => is_allowed(inside(was), inside(now)))
+}
+
+fn inside(row: Private<Dinner>?) -> Dinner? {
+  stored = try row
+  try stored.read(private_rows.read_as(stored.owner))
 }

@@ -3,6 +3,9 @@
 import calls { CallError }
 import site
 import ./account_screen
+import ./dinner_forms
+import ./dinner_screen
+import ./home_screen
 import ./layout { Layout }
 import ./menu_screen
 import ./people_screen

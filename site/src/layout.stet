@@ -1,6 +1,7 @@
 // What the screens share.
 import avatar { Avatar }
 import icons { Icon }
+import router
 import widgets/dialog
 import widgets/toasts
 import ../../src/account
@@ -28,12 +29,21 @@ pub view Narrow(children: view()) in Layout { <main class="flow narrow">children
 // Goes around the screens for restaurants and dinners.
 pub view Shell(children: view()) in Layout {
   live name = await Server.account.my_name()
+  live is_at_restaurants = router.segments().first() == "restaurants"
 
   task live { await Server.follow_changes() }
 
   <div class="shell">
     <header>
       <a class="brand" href="/"><Icon name={icons.soup}/>"Whole Table"</a>
+      <nav>
+        <a href="/" aria-current={if not @is_at_restaurants { "page" }}>
+          <Icon name={icons.utensils}/>"Dinners"
+        </a>
+        <a href="/restaurants" aria-current={if @is_at_restaurants { "page" }}>
+          <Icon name={icons.store}/>"Restaurants"
+        </a>
+      </nav>
       <div class="row">
         <a class="button ghost" href="/account" aria-label="Your account">
           <Avatar name={@name}/>

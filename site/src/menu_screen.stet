@@ -38,7 +38,7 @@ view MenuHeader(restaurant: Menu) {
     question = "Delete {restaurant.contact.name} and its menu?"
     if await dialog.confirm(question, accept: "Delete it", is_destructive: true) {
       await Server.restaurants.delete(@decision.seen)
-      router.push("/")
+      router.push("/restaurants")
     }
   }
 

@@ -3,7 +3,7 @@ import router
 import ../../src/restaurants
 import ./layout { Field, Shell }
 
-view RestaurantsScreen() at "/" in Shell {
+view RestaurantsScreen() at "/restaurants" in Shell {
   live mine = await Server.restaurants.list()
 
   <title>"Your restaurants"</title>

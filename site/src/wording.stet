@@ -3,3 +3,4 @@ import locale
 import ../../share/money { Money }
 
 pub fn dollars(amount: Money) -> Text { locale.money(amount, "USD") }
+pub fn portions(count: Int) -> Text { count.with_noun("portion", "portions") }

@@ -1,0 +1,11 @@
+// How a saved dinner may change. `State.rules` applies these to every change, whatever made it.
+// `was` is none for a dinner that's being opened, and `now` for one that's being canceled.
+import ./dinner { Dinner }
+
+// All that anyone but the host can change is the list of diners.
+pub fn host_decides(was: Dinner?, now: Dinner?, user_id: Str) -> Bool {
+  before = was else return now?.host_id == user_id
+  after = now else return before.host_id == user_id
+  if before.host_id == user_id { return after.host_id == user_id }
+  Dinner { ..after, diners: before.diners } == before
+}

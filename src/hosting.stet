@@ -1,0 +1,60 @@
+// What a host does to set up a dinner.
+import calls { Edit }
+import time
+import server/backend { Tx, User }
+import ./access
+import ./dinner { Appetite, Diner, Dinner, Terms }
+import ./state { State }
+
+// A host who isn't eating passes no appetite.
+export mutation open(
+  user: User,
+  edit db: State,
+  edit tx: Tx,
+  restaurant_id: Text,
+  terms: Terms,
+  appetite: Appetite?,
+) -> Text {
+  restaurant = access.restaurant(db, user, restaurant_id)
+  if restaurant.dishes.is_empty() {
+    fail calls.invalid("Add a dish to that restaurant's menu first.")
+  }
+
+  check_not_past(terms.day, tx.now)
+
+  var opened = Dinner {
+    host_id: user.id,
+    terms,
+    restaurant_id,
+    contact: restaurant.contact,
+    menu: restaurant.dishes,
+  }
+
+  if appetite is some(portions) {
+    opened.diners.push(Diner { id: user.id, appetite: portions })
+  }
+
+  id = tx.new_id()
+  db.save_dinner(id, opened)
+  id
+}
+
+export mutation change_terms(
+  user: User,
+  edit db: State,
+  edit tx: Tx,
+  id: Text,
+  change: Edit<Terms>,
+) -> Terms {
+  var dinner = access.dinner(db, user, id, :arrange)
+  terms = change.over(dinner.terms)
+  if terms.day != dinner.terms.day { check_not_past(terms.day, tx.now) }
+  dinner.terms = terms
+  db.save_dinner(id, dinner)
+  terms
+}
+
+// We don't know the host's time zone, so a day has only passed once it's over everywhere.
+fn check_not_past(day: time.Date, now: Moment) {
+  if day < time.date(now - 12h) { fail calls.invalid("That day has already passed.") }
+}

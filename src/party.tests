@@ -1,0 +1,29 @@
+// The dinner that the scenes share. Its menu is small enough to work orders out by hand.
+import time
+import server/scenarios { TestClient }
+import ./dinner { Appetite, Budget, Terms }
+import ./hosting
+import ./menu { Contact, DishDetails }
+import ./restaurants
+
+const dishes: List<DishDetails> = [
+  DishDetails { name: "Pad thai", price: 14, portions: 3, ingredients: ["peanuts", "egg"] },
+  DishDetails { name: "Curry", price: 16, portions: 2, ingredients: ["chicken", "eggplant"] },
+  DishDetails { name: "Rice", price: 11.50, portions: 4, ingredients: ["rice", "egg"] },
+  DishDetails { name: "Satay", price: 9, portions: 2, ingredients: ["chicken", "Peanut sauce"] },
+]
+
+pub fn add_lotus(host: TestClient) -> Text {
+  id = host.send(Server.restaurants.add(Contact { name: "Lotus", phone: "555-0100" }))
+  for details in dishes { host.send(Server.restaurants.add_dish(id, details)) }
+  id
+}
+
+pub fn terms_with(budget: Budget) -> Terms {
+  day = time.Date.parse("2027-03-05") else never
+  Terms { title: "Movie night", day, budget, tax_and_tip: 10, delivery: 4 }
+}
+
+pub fn open_dinner(host: TestClient, budget: Budget = 60, appetite: Appetite? = 2) -> Text {
+  host.send(Server.hosting.open(add_lotus(host), terms_with(budget), appetite))
+}
