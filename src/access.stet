@@ -24,11 +24,13 @@ pub fn restaurant_ids(db: State, user: User) -> List<Text> {
 
 pub type Action =
   | see
-  | arrange  // Change the terms.
+  | choose   // Change or give up one's own seat.
+  | arrange  // Change the terms, the link or who is at the table.
 
 // Returns why someone who is part of a dinner may not do `action`, or none if they may.
 table refusal(action: Action, is_host: Bool) -> Str? {
   :see     | _     => none
+  :choose  | _     => none
   :arrange | false => "Only the host can do that."
   :arrange | true  => none
 }
@@ -44,6 +46,13 @@ pub fn dinner(db: State, user: User, id: Str, action: Action) -> Dinner {
   if not found.includes(user.id) { fail calls.not_found(no_dinner) }
   if refusal(action, is_host(user, found)) is some(reason) { fail calls.forbidden(reason) }
   found
+}
+
+// Returns the id and the dinner that an invitation's code is for.
+pub fn invited_to(db: State, code: Str) -> (Text, Dinner) {
+  (id, stored) = db.dinners.find(it => it.invite_code, code)
+    else fail calls.not_found("That link no longer works. Ask the host for a new one.")
+  (id, stored.read(private_rows.read_as(stored.owner)) else never)
 }
 
 pub fn dinner_ids(db: State, user: User) -> List<Text> {

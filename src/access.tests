@@ -1,9 +1,17 @@
+import calls { Edit }
 import server/access_test { Customer }
-import server/scenarios { anonymous }
+import server/scenarios { TestClient, anonymous }
 import server/two_worlds
 import ./account { joined, signed_in }
+import ./dinner { Terms }
+import ./dinners
+import ./hosting
 import ./main { play }
+import ./menu { Contact, DishDetails }
+import ./party { invite_code, seated, terms_with }
 import ./people { invited }
+import ./restaurants
+import ./seats
 
 // This fails if a user can see or change what's another's, or use what's only for staff. It finds
 // each export by itself. If the app is meant to share something, list that here.
@@ -12,6 +20,9 @@ test "each route keeps users apart" with scenarios {
   access_test.run(play, set_up_users, [
     :shared("/_calls/account/join"),
     :shared("/_calls/reset/*"),
+    // An invitation works for whoever has it.
+    :shared_input("/_calls/seats/invitation", "code"),
+    :shared_input("/_calls/seats/sit_down", "code"),
   ])
 }
 
@@ -44,6 +55,8 @@ fn set_up_users(name: Str) -> Customer {
   expect signed_out.post("/_calls/sign_out", "").status() == 204
   ((clerk, _), (leaver, leaver_id)) =
     (invited("clerk-{name}", :staff), invited("left-{name}", :staff))
+  id = host_dinner(user, name)
+  _ = leaver.send(Server.seats.sit_down(invite_code(user, id), 2))
   Customer {
     people: [user],
     staff: [copy admin, copy clerk],  // They may see every user's data.
@@ -51,4 +64,17 @@ fn set_up_users(name: Str) -> Customer {
     refused: [(signed_out, "/_calls/account/my_name"), (clerk, only_for_admins)],
     leavers: [(leaver, admin.new_call(Server.people.set_disabled(leaver_id, true)))],
   }
+}
+
+// Each text has the host's name in it, which is how the test knows a leak.
+fn host_dinner(host: TestClient, name: Str) -> Text {
+  restaurant_id = host.send(Server.restaurants.add(Contact { name: "{name} grill", phone: "" }))
+  pie = DishDetails { name: "{name} pie", price: 9, portions: 4 }
+  host.send(Server.restaurants.add_dish(restaurant_id, pie))
+  pie_id = host.send(Server.restaurants.one(restaurant_id)).entries[0].id
+  repricing = Edit.of(pie, DishDetails { ..pie, price: 8 })
+  _ = host.send(Server.restaurants.change_dish(restaurant_id, pie_id, repricing))
+  host.send(
+    Server.hosting.open(restaurant_id, Terms { ..terms_with(60), title: "{name} night" }, 2)
+  )
 }

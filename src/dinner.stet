@@ -3,6 +3,8 @@ import time
 import ../share/money { Money }
 import ./menu { Contact, Dish, Name }
 
+pub const max_diners = 30
+
 pub type Budget = Money where 1 <= it <= 100_000, "Enter a budget from $1 to $100,000."
 pub type Fee = Money where 0 <= it <= 1000, "Enter a fee from $0 to $1,000."
 pub type Percent = Int where 0 <= it <= 100, "Enter a whole number from 0 to 100."
@@ -15,6 +17,7 @@ pub data Diner { key id: Text, appetite: Appetite }
 
 pub data Dinner {
   host_id: Text,
+  invite_code: Text,
   terms: Terms,
   restaurant_id: Text,
   contact: Contact,
@@ -24,4 +27,9 @@ pub data Dinner {
 
 pub fn Dinner.includes(self, user_id: Str) -> Bool {
   @host_id == user_id or @diners.any(diner => diner.id == user_id)
+}
+
+// A seat is a position in `diners`.
+pub fn Dinner.seat_of(self, user_id: Str) -> Size? {
+  @diners.find_where(diner => diner.id == user_id)
 }

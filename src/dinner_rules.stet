@@ -1,6 +1,6 @@
 // How a saved dinner may change. `State.rules` applies these to every change, whatever made it.
 // `was` is none for a dinner that's being opened, and `now` for one that's being canceled.
-import ./dinner { Dinner }
+import ./dinner { Diner, Dinner }
 
 // All that anyone but the host can change is the list of diners.
 pub fn host_decides(was: Dinner?, now: Dinner?, user_id: Str) -> Bool {
@@ -8,4 +8,16 @@ pub fn host_decides(was: Dinner?, now: Dinner?, user_id: Str) -> Bool {
   after = now else return before.host_id == user_id
   if before.host_id == user_id { return after.host_id == user_id }
   Dinner { ..after, diners: before.diners } == before
+}
+
+// The host may remove someone, and that's all that anyone can do to another person's seat.
+pub fn chooses_only_for_self(was: Dinner?, now: Dinner?, user_id: Str) -> Bool {
+  (earlier, later) = (others(was, user_id), others(now, user_id))
+  if was?.host_id != user_id { return later == earlier }
+  later.all(diner => earlier.has(diner))
+}
+
+fn others(dinner: Dinner?, user_id: Str) -> List<Diner> {
+  found = dinner else return []
+  found.diners.filter(diner => diner.id != user_id)
 }

@@ -1,6 +1,5 @@
 // These tests break each rule on purpose, since the mutations never do.
 import server/saved_state
-import ./dinner { Diner }
 import ./menu { Contact, Dish }
 import ./party { terms_with }
 import ./state { State }
@@ -9,6 +8,7 @@ import ./state { State }
 fn open_dinner() -> Dinner {
   Dinner {
     host_id: "ann",
+    invite_code: "code",
     terms: terms_with(60),
     restaurant_id: "lotus",
     contact: Contact { name: "Lotus", phone: "" },
@@ -40,4 +40,16 @@ test "only its host arranges a dinner" {
   expect broken_by_edit(each("ann", "bo"), open, it => { it.host_id = "bo" }) == rule
   expect broken_by("bo", open, db => db.dinners.remove("1")) == rule
   expect broken_by("bo", none, db => db.save_dinner("1", open)) == rule
+}
+
+test "nobody chooses for someone else" {
+  (rule, open) = ("nobody chooses for someone else", open_dinner())
+  expect broken_by_edit("bo", open, it => { it.diners[0].appetite = 5 }) == ""
+  expect broken_by_edit("ann", open, it => it.diners.clear()) == ""
+  expect broken_by_edit("cy", open, it => it.diners.clear()) == rule
+
+  meddler = each("ann", "cy")
+  expect broken_by_edit(meddler, open, it => { it.diners[0].appetite = 5 }) == rule
+  expect broken_by_edit(meddler, open, it => it.diners.push(Diner { id: "di", appetite: 1 }))
+    == rule
 }

@@ -2,10 +2,11 @@
 import server/backend { User }
 import ./access
 import ./account
-import ./dinner { Dinner, Terms }
+import ./dinner { Diner, Dinner, Terms }
 import ./menu { Contact }
 import ./state { State }
 
+// An invitation shows this too.
 pub data Overview {
   key id: Text,
   terms: Terms,
@@ -15,8 +16,14 @@ pub data Overview {
   head_count: Int,
 }
 
-fn overview_of(db: State, user: User, id: Str) -> Overview {
-  dinner = access.dinner(db, user, id, :see)
+pub data Seat { key id: Text, name: Text, is_me: Bool, appetite: Int }
+
+// What only the host is sent.
+pub data HostDetails { invite_code: Text, restaurant_id: Text }
+
+pub data DinnerView { overview: Overview, seats: List<Seat>, for_host: HostDetails? }
+
+pub fn Overview.new(db: State, user: User, id: Str, dinner: Dinner) -> Overview {
   Overview {
     id,
     terms: dinner.terms,
@@ -27,10 +34,31 @@ fn overview_of(db: State, user: User, id: Str) -> Overview {
   }
 }
 
+fn Seat.new(db: State, user: User, diner: Diner) -> Seat {
+  Seat {
+    id: diner.id,
+    name: account.name_of(db, diner.id),
+    is_me: diner.id == user.id,
+    appetite: diner.appetite,
+  }
+}
+
+fn HostDetails.new(dinner: Dinner) -> HostDetails {
+  HostDetails { invite_code: dinner.invite_code, restaurant_id: dinner.restaurant_id }
+}
+
 // Gives the latest first.
 export query list(user: User, db: State) -> List<Overview> {
-  overviews = access.dinner_ids(db, user).map(id => overview_of(db, user, id))
+  ids = access.dinner_ids(db, user)
+  overviews = ids.map(id => Overview(db, user, id, access.dinner(db, user, id, :see)))
   overviews.sorted_by(overview => overview.terms.day).reversed()
 }
 
-export query one(user: User, db: State, id: Text) -> Overview { overview_of(db, user, id) }
+export query one(user: User, db: State, id: Text) -> DinnerView {
+  dinner = access.dinner(db, user, id, :see)
+  DinnerView {
+    overview: Overview(db, user, id, dinner),
+    seats: dinner.diners.map(diner => Seat(db, user, diner)),
+    for_host: if access.is_host(user, dinner) { HostDetails(dinner) } else { none },
+  }
+}

@@ -24,6 +24,7 @@ export mutation open(
 
   var opened = Dinner {
     host_id: user.id,
+    invite_code: tx.new_id(),
     terms,
     restaurant_id,
     contact: restaurant.contact,

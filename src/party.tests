@@ -1,10 +1,13 @@
 // The dinner that the scenes share. Its menu is small enough to work orders out by hand.
 import time
 import server/scenarios { TestClient }
+import ./account { joined }
 import ./dinner { Appetite, Budget, Terms }
+import ./dinners
 import ./hosting
 import ./menu { Contact, DishDetails }
 import ./restaurants
+import ./seats
 
 const dishes: List<DishDetails> = [
   DishDetails { name: "Pad thai", price: 14, portions: 3, ingredients: ["peanuts", "egg"] },
@@ -26,4 +29,15 @@ pub fn terms_with(budget: Budget) -> Terms {
 
 pub fn open_dinner(host: TestClient, budget: Budget = 60, appetite: Appetite? = 2) -> Text {
   host.send(Server.hosting.open(add_lotus(host), terms_with(budget), appetite))
+}
+
+pub fn invite_code(host: TestClient, id: Str) -> Text {
+  host.send(Server.dinners.one(id)).for_host?.invite_code else panic("they aren't the host")
+}
+
+// Has someone sign up and sit down.
+pub fn seated(host: TestClient, id: Str, name: Str, appetite: Appetite = 2) -> TestClient {
+  friend = joined(name)
+  _ = friend.send(Server.seats.sit_down(invite_code(host, id), appetite))
+  friend
 }

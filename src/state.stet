@@ -19,11 +19,12 @@ pub RestaurantIndexes is store.Indexes<Text, Private<Restaurant>> {
   fn add_keys(edit self, _id: Text, stored: Private<Restaurant>) { @owner.add(stored.owner) }
 }
 
-pub data DinnerIndexes { person: store.Index<Text> }
+pub data DinnerIndexes { person: store.Index<Text>, invite_code: store.Index<Text> }
 
 pub DinnerIndexes is store.Indexes<Text, Private<Dinner>> {
   fn add_keys(edit self, _id: Text, stored: Private<Dinner>) {
     dinner = stored.read_for_index(@person)
+    @invite_code.add_unique(dinner.invite_code)
     @person.add(dinner.host_id)
     for diner in dinner.diners { @person.add(diner.id) }
   }
@@ -85,6 +86,13 @@ pub State is saved_state.Stored {
     host_decides =
       all_dinner_changes(before, after, (was, now) => dinner_rules.host_decides(was, now, user_id))
     tx.guard_rule("only its host arranges a dinner", host_decides)
+
+    own_choices = all_dinner_changes(
+      before,
+      after,
+      (was, now) => dinner_rules.chooses_only_for_self(was, now, user_id),
+    )
+    tx.guard_rule("nobody chooses for someone else", own_choices)
   }
 }
 

@@ -6,6 +6,7 @@ import ./account_screen
 import ./dinner_forms
 import ./dinner_screen
 import ./home_screen
+import ./invitation_screen
 import ./layout { Layout }
 import ./menu_screen
 import ./people_screen

@@ -1,27 +1,25 @@
 // One dinner, as its host and its diners see it.
-import locale
 import ../../src/dinners { Overview }
 import ./dinner_forms { TermsEditor }
+import ./guest_list { GuestList }
 import ./layout { Shell }
-import ./wording { dollars }
+import ./wording
 
 view DinnerScreen(id: Text) at "/dinners/{id}" in Shell {
-  live overview = await Server.dinners.one(id)
+  live dinner = await Server.dinners.one(id)
 
-  <title>{@overview.terms.title}</title>
-  <DinnerHeader overview={@overview}/>
+  <title>{@dinner.overview.terms.title}</title>
+  <DinnerHeader overview={@dinner.overview}/>
+  <GuestList dinner={@dinner}/>
 }
 
 view DinnerHeader(overview: Overview) {
   var is_editing = false
-  live terms = overview.terms
 
   <header>
     <hgroup>
-      <h1>{@terms.title}</h1>
-      <p>
-        "{overview.restaurant.name} · {locale.date(@terms.day)} · {dollars(@terms.budget)} budget"
-      </p>
+      <h1>{overview.terms.title}</h1>
+      <p>{wording.summary(overview)}</p>
     </hgroup>
     if overview.is_host {
       <button class="ghost" on.click={@is_editing = true}>"Edit dinner"</button>

@@ -1,0 +1,100 @@
+// Who is at the table, and the link that brings more.
+import avatar { Avatar }
+import browser { window }
+import icons { Icon }
+import router
+import widgets/dialog
+import widgets/toasts
+import ../../src/dinners { DinnerView, Overview, Seat }
+import ../../src/seats
+import ./wording { portions }
+
+pub view GuestList(dinner: DinnerView) {
+  live is_seated = dinner.seats.any(seat => seat.is_me)
+
+  <div class="card stack">
+    <h2>"At the table"</h2>
+    if dinner.seats.is_empty() { <p class="muted">"Nobody has sat down yet."</p> }
+    <ul class="guests">
+      for seat in dinner.seats { <Guest overview={dinner.overview} seat={seat}/> }
+    </ul>
+    if dinner.for_host is some(details) {
+      if not @is_seated {
+        <a href="/join/{details.invite_code}">"Take a seat yourself"</a>
+      }
+      <InviteLink id={dinner.overview.id} code={details.invite_code}/>
+    }
+  </div>
+}
+
+view Guest(overview: Overview, seat: Seat) {
+  action leave() {
+    skip if running
+
+    if await dialog.confirm(
+      "Leave the table?",
+      "Your choices will be forgotten.",
+      accept: "Leave",
+    ) {
+      await Server.seats.leave(overview.id)
+      if not overview.is_host { router.push("/") }
+    }
+  }
+
+  action remove() {
+    skip if running
+
+    detail = "They can come back by the link, unless you replace it."
+    if await dialog.confirm("Remove {seat.name}?", detail, accept: "Remove", is_destructive: true) {
+      await Server.seats.remove(overview.id, seat.id)
+    }
+  }
+
+  <li>
+    <Avatar name={seat.name}/>
+    <div class="titled">
+      <b>
+        {seat.name} if seat.is_me { " (you)" }
+      </b>
+      <small>{portions(seat.appetite)}</small>
+    </div>
+    if seat.is_me {
+      <button class="ghost icon small" aria-label="Leave the table" on.click={leave()}>
+        <Icon name={icons.log_out}/>
+      </button>
+    } else if overview.is_host {
+      <button class="ghost icon small" aria-label="Remove {seat.name}" on.click={remove()}>
+        <Icon name={icons.x}/>
+      </button>
+    }
+  </li>
+}
+
+view InviteLink(id: Text, code: Text) {
+  live link: Text = "{window.origin}/join/{code}"
+
+  action copy_link() {
+    skip if running
+
+    if await Clipboard.write(@link) {
+      toasts.show("Copied. Send it to your friends.", kind: :success)
+    } else {
+      toasts.show("Your browser wouldn't copy it. Select the link instead.", kind: :warning)
+    }
+  }
+
+  action renew() {
+    skip if running
+
+    detail = "The old one will stop working. Everyone who has sat down stays."
+    if await dialog.confirm("Replace the link?", detail, accept: "Replace it") {
+      await Server.seats.renew_link(id)
+    }
+  }
+
+  <label>"Invitation link" <input readonly value={@link}/></label>
+  <div class="row">
+    <button on.click={copy_link()}><Icon name={icons.link}/>"Copy link"</button>
+    <button class="ghost" on.click={renew()}>"Replace link"</button>
+  </div>
+}

@@ -1,0 +1,51 @@
+// Coming to a dinner's table by its invitation link, and leaving it.
+import calls
+import server/backend { Tx, User }
+import ./access
+import ./dinner { Appetite, Diner, max_diners }
+import ./dinners { Overview }
+import ./state { State }
+
+pub data Invitation { overview: Overview, is_seated: Bool }
+
+export query invitation(user: User, db: State, code: Text) -> Invitation {
+  (id, dinner) = access.invited_to(db, code)
+  Invitation {
+    overview: Overview(db, user, id, dinner),
+    is_seated: dinner.seat_of(user.id) is not none,
+  }
+}
+
+// Returns the dinner's id. Someone who already has a seat keeps it as it is.
+export mutation sit_down(user: User, edit db: State, code: Text, appetite: Appetite) -> Text {
+  (id, found) = access.invited_to(db, code)
+  var dinner = found
+  if dinner.seat_of(user.id) is not none { return id }
+  if dinner.diners.size >= max_diners {
+    fail calls.invalid("This table is full. It seats {max_diners}.")
+  }
+
+  dinner.diners.push(Diner { id: user.id, appetite })
+  db.save_dinner(id, dinner)
+  id
+}
+
+export mutation leave(user: User, edit db: State, id: Text) {
+  var dinner = access.dinner(db, user, id, :choose)
+  dinner.diners.retain(diner => diner.id != user.id)
+  db.save_dinner(id, dinner)
+}
+
+export mutation remove(user: User, edit db: State, id: Text, diner_id: Text) {
+  var dinner = access.dinner(db, user, id, :arrange)
+  seat = dinner.seat_of(diner_id) else fail calls.not_found("They've already left the table.")
+  _ = dinner.diners.remove(seat)
+  db.save_dinner(id, dinner)
+}
+
+// The old link stops working, and whoever has used it keeps their seat.
+export mutation renew_link(user: User, edit db: State, edit tx: Tx, id: Text) {
+  var dinner = access.dinner(db, user, id, :arrange)
+  dinner.invite_code = tx.new_id()
+  db.save_dinner(id, dinner)
+}
