@@ -6,6 +6,7 @@
 :root {
   --radius: 0.75rem;
   --font-heading: "Iowan Old Style", "Palatino Linotype", Palatino, Georgia, serif;
+  --fed: light-dark(#3d7a35, #8fce84);
   --tint: color-mix(in oklab, var(--primary) 8%, var(--background));
 }
 

@@ -60,3 +60,7 @@ pub fn dinner_ids(db: State, user: User) -> List<Text> {
 }
 
 pub fn is_host(user: User, found: Dinner) -> Bool { found.host_id == user.id }
+
+pub fn own_seat(user: User, found: Dinner) -> Size {
+  found.seat_of(user.id) else fail calls.forbidden("Take a seat at the table first.")
+}

@@ -4,7 +4,6 @@ import server/scenarios { TestClient, anonymous }
 import server/two_worlds
 import ./account { joined, signed_in }
 import ./dinner { Terms }
-import ./dinners
 import ./hosting
 import ./main { play }
 import ./menu { Contact, DishDetails }

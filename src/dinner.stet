@@ -1,6 +1,7 @@
 // A dinner as it's saved. Everything that its order depends on is in this one record.
 import time
 import ../share/money { Money }
+import ./diner { Diner }
 import ./menu { Contact, Dish, Name }
 
 pub const max_diners = 30
@@ -8,12 +9,9 @@ pub const max_diners = 30
 pub type Budget = Money where 1 <= it <= 100_000, "Enter a budget from $1 to $100,000."
 pub type Fee = Money where 0 <= it <= 1000, "Enter a fee from $0 to $1,000."
 pub type Percent = Int where 0 <= it <= 100, "Enter a whole number from 0 to 100."
-pub type Appetite = Int where 1 <= it <= 10, "Choose from 1 to 10 portions."
 
 // What the host decides. The budget covers the tax, the tip and the delivery too.
 pub data Terms { title: Name, day: time.Date, budget: Budget, tax_and_tip: Percent, delivery: Fee }
-
-pub data Diner { key id: Text, appetite: Appetite }
 
 pub data Dinner {
   host_id: Text,

@@ -1,6 +1,7 @@
 // How a saved dinner may change. `State.rules` applies these to every change, whatever made it.
 // `was` is none for a dinner that's being opened, and `now` for one that's being canceled.
-import ./dinner { Diner, Dinner }
+import ./diner { Diner }
+import ./dinner { Dinner }
 
 // All that anyone but the host can change is the list of diners.
 pub fn host_decides(was: Dinner?, now: Dinner?, user_id: Str) -> Bool {

@@ -49,6 +49,8 @@ test "nobody chooses for someone else" {
   expect broken_by_edit("cy", open, it => it.diners.clear()) == rule
 
   meddler = each("ann", "cy")
+  expect broken_by_edit(meddler, open, it => { it.diners[0].avoids = ["egg"] }) == rule
+  expect broken_by_edit(meddler, open, it => { it.diners[0].answers["pie"] = :accepted }) == rule
   expect broken_by_edit(meddler, open, it => { it.diners[0].appetite = 5 }) == rule
   expect broken_by_edit(meddler, open, it => it.diners.push(Diner { id: "di", appetite: 1 }))
     == rule

@@ -2,7 +2,8 @@
 import server/backend { User }
 import ./access
 import ./account
-import ./dinner { Diner, Dinner, Terms }
+import ./diner { Diner }
+import ./dinner { Dinner, Terms }
 import ./menu { Contact }
 import ./state { State }
 

@@ -3,7 +3,8 @@ import calls { Edit }
 import time
 import server/backend { Tx, User }
 import ./access
-import ./dinner { Appetite, Diner, Dinner, Terms }
+import ./diner { Appetite, Diner }
+import ./dinner { Dinner, Terms }
 import ./state { State }
 
 // A host who isn't eating passes no appetite.

@@ -1,11 +1,14 @@
 // The dinner that the scenes share. Its menu is small enough to work orders out by hand.
+import calls { Seen }
 import time
 import server/scenarios { TestClient }
 import ./account { joined }
-import ./dinner { Appetite, Budget, Terms }
+import ./choices
+import ./diner { Appetite }
+import ./dinner { Budget, Terms }
 import ./dinners
 import ./hosting
-import ./menu { Contact, DishDetails }
+import ./menu { Contact, Dish, DishDetails }
 import ./restaurants
 import ./seats
 
@@ -40,4 +43,15 @@ pub fn seated(host: TestClient, id: Str, name: Str, appetite: Appetite = 2) -> T
   friend = joined(name)
   _ = friend.send(Server.seats.sit_down(invite_code(host, id), appetite))
   friend
+}
+
+pub fn dish_named(eater: TestClient, id: Str, name: Str) -> Dish {
+  plate = eater.send(Server.choices.mine(id)) else panic("they have no seat")
+  plate.choices.first_where(it => it.dish.name == name)?.dish else panic("there's no such dish")
+}
+
+pub fn accept(eater: TestClient, id: Str, names: [Str]) {
+  for name in names {
+    eater.send(Server.choices.answer(id, Seen.of(dish_named(eater, id, name)), :accepted))
+  }
 }

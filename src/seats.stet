@@ -2,7 +2,8 @@
 import calls
 import server/backend { Tx, User }
 import ./access
-import ./dinner { Appetite, Diner, max_diners }
+import ./diner { Appetite, Diner }
+import ./dinner { max_diners }
 import ./dinners { Overview }
 import ./state { State }
 

@@ -1,16 +1,24 @@
 // One dinner, as its host and its diners see it.
+import ../../src/choices
 import ../../src/dinners { Overview }
 import ./dinner_forms { TermsEditor }
 import ./guest_list { GuestList }
 import ./layout { Shell }
+import ./plate { MyPlate }
 import ./wording
 
 view DinnerScreen(id: Text) at "/dinners/{id}" in Shell {
   live dinner = await Server.dinners.one(id)
+  live my_plate = await Server.choices.mine(id)
 
   <title>{@dinner.overview.terms.title}</title>
   <DinnerHeader overview={@dinner.overview}/>
-  <GuestList dinner={@dinner}/>
+  <div class="with-side">
+    <div class="stack">
+      if @my_plate is some(mine) { <MyPlate id={id} plate={mine}/> }
+    </div>
+    <GuestList dinner={@dinner}/>
+  </div>
 }
 
 view DinnerHeader(overview: Overview) {

@@ -1,0 +1,103 @@
+// Where a diner says how much she'll eat, what she avoids, and which dishes she accepts.
+import calls
+import icons { Icon }
+import ../../src/choices { Choice, Plate }
+import ../../src/menu { Ingredients }
+import ./dinner_forms { AppetiteOptions }
+import ./ingredient_field { IngredientField }
+import ./wording { dollars, portions }
+
+pub view MyPlate(id: Text, plate: Plate) {
+  live offered = plate.choices.filter(choice => choice.avoided.is_empty())
+  live ruled_out = plate.choices.filter(choice => not choice.avoided.is_empty())
+
+  <Needs id={id} plate={plate}/>
+  <hgroup>
+    <h2>"Which would you eat?"</h2>
+    <p>"You'll only be served what you accept. The more you accept, the easier it is to share."</p>
+  </hgroup>
+  if @offered.is_empty() {
+    <p class="empty">"Nothing on this menu suits you. Let the host know."</p>
+  }
+  <div class="dishes">
+    for choice in @offered key choice.dish.id { <DishCard id={id} choice={choice}/> }
+  </div>
+  if not @ruled_out.is_empty() {
+    <div class="ruled-out stack tight">
+      <h3>"Ruled out for you"</h3>
+      for choice in @ruled_out key choice.dish.id {
+        <p class="muted"><b>{choice.dish.name}</b>" has {choice.avoided.join(", ")}"</p>
+      }
+    </div>
+  }
+}
+
+view Needs(id: Text, plate: Plate) {
+  live appetite = Server.choices.set_appetite.pending_for(id)?.appetite else plate.appetite
+
+  fn avoid(names: Ingredients) {
+    added = names.filter(name => not plate.avoids.has(name))
+    removed = plate.avoids.filter(name => not names.has(name))
+    Server.choices.change_avoids(id, added, removed)
+  }
+
+  <div class="needs">
+    <label>
+      "Your appetite"
+      <select value={@appetite} on.change={Server.choices.set_appetite(id, value)}>
+        <AppetiteOptions/>
+      </select>
+    </label>
+    <div class="stack tight">
+      <IngredientField
+        label="Ingredients you avoid"
+        chosen={plate.avoids}
+        known={plate.choices.flat_map(choice => choice.dish.ingredients)}
+        on.change={avoid(value)}
+      />
+      <small class="muted">"Only you and the host can see these."</small>
+    </div>
+  </div>
+  if not plate.unlisted.is_empty() {
+    <p class="alert warning">
+      "No dish lists {plate.unlisted.join(" or ")} by that name, so check the ingredients yourself."
+    </p>
+  }
+}
+
+view DishCard(id: Text, choice: Choice) {
+  live dish = choice.dish
+  live decision = calls.deciding_on(@dish)
+
+  <article
+    class="card dish"
+    class.accepted={choice.answer == :accepted}
+    class.refused={choice.answer == :refused}
+  >
+    <h3>{@dish.name}</h3>
+    <p class="price">"{dollars(@dish.price)} for {portions(@dish.portions)}"</p>
+    <small class="muted">
+      if @dish.ingredients.is_empty() {
+        "No ingredients are listed."
+      } else {
+        {@dish.ingredients.join(", ")}
+      }
+    </small>
+    <div class="answers">
+      <button
+        aria-label="Accept {@dish.name}"
+        aria-pressed={choice.answer == :accepted}
+        on.click={await Server.choices.answer(id, @decision.seen, :accepted)}
+      >
+        <Icon name={icons.check}/>"Accept"
+      </button>
+      <button
+        aria-label="Refuse {@dish.name}"
+        aria-pressed={choice.answer == :refused}
+        on.click={await Server.choices.answer(id, @decision.seen, :refused)}
+      >
+        <Icon name={icons.x}/>"Refuse"
+      </button>
+    </div>
+  </article>
+}

@@ -1,0 +1,77 @@
+// A diner's own appetite, what she avoids, and her answer to each dish.
+import calls { Seen }
+import text_search
+import server/backend { User }
+import ./access
+import ./diner { Answer, Appetite, Diner }
+import ./ingredients
+import ./menu { Dish, Ingredient, Ingredients }
+import ./state { State }
+
+// A dish is ruled out if `avoided` has any of its ingredients.
+pub data Choice { dish: Dish, answer: Answer?, avoided: List<Ingredient> }
+
+pub data Plate {
+  appetite: Appetite,
+  avoids: Ingredients,
+  unlisted: List<Ingredient>,  // What she avoids that no dish lists, and so rules nothing out.
+  choices: List<Choice>,
+}
+
+// This is none for a host who isn't eating.
+export query mine(user: User, db: State, id: Text) -> Plate? {
+  dinner = access.dinner(db, user, id, :see)
+  me = dinner.diners[try dinner.seat_of(user.id)]
+  listed = dinner.menu.flat_map(dish => dish.ingredients)
+  Plate {
+    appetite: me.appetite,
+    avoids: me.avoids,
+    unlisted: me.avoids.filter(name => ingredients.clashes(listed, [name]).is_empty()),
+    choices: dinner.menu.map(dish => Choice {
+      dish,
+      answer: me.answers.get(dish.id),
+      avoided: me.avoided_in(dish),
+    }),
+  }
+}
+
+export mutation set_appetite(user: User, edit db: State, id: Text, appetite: Appetite) {
+  var dinner = access.dinner(db, user, id, :choose)
+  seat = access.own_seat(user, dinner)
+  dinner.diners[seat].appetite = appetite
+  db.save_dinner(id, dinner)
+}
+
+// This doesn't take the whole list, or a screen that's behind could drop an allergy from it.
+export mutation change_avoids(
+  user: User,
+  edit db: State,
+  id: Text,
+  added: Ingredients,
+  removed: Ingredients,
+) {
+  var dinner = access.dinner(db, user, id, :choose)
+  seat = access.own_seat(user, dinner)
+  var names = dinner.diners[seat].avoids.filter(name => not removed.has(name))
+  for name in added {
+    if not names.any(other => text_search.equals_no_case(other, name)) { names.push(name) }
+  }
+
+  avoids = Ingredients.of(names) else fail calls.invalid("List up to 30 ingredients.")
+  dinner.diners[seat].set_avoids(avoids, dinner.menu)
+  db.save_dinner(id, dinner)
+}
+
+export mutation answer(user: User, edit db: State, id: Text, seen: Seen<Dish>, given: Answer) {
+  var dinner = access.dinner(db, user, id, :choose)
+  seat = access.own_seat(user, dinner)
+  dish = dinner.menu.first_where(it => it.id == seen.value.id)
+    else fail calls.not_found("That dish is no longer on the menu.")
+  seen.check_unchanged(dish, message: "The host has just changed that dish. Have another look.")
+  if given is :accepted and dinner.diners[seat].avoided_in(dish).first() is some(name) {
+    fail calls.invalid("{dish.name} has {name}, which you avoid.")
+  }
+
+  dinner.diners[seat].answers[dish.id] = given
+  db.save_dinner(id, dinner)
+}

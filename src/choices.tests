@@ -1,0 +1,65 @@
+import test_tabs { css }
+import server/scenarios
+import ./account { joined }
+import ./main { play }
+import ./party { accept, dish_named, open_dinner }
+
+with scenarios
+
+test "a diner is offered only the dishes that remain, and answers them" with test_tabs {
+  play(() => {
+    ann = joined("ann")
+    tab = ann.open_tab("/dinners/{open_dinner(ann)}")
+    tab.type("Your appetite", "4 portions")
+    tab.type("Ingredients you avoid", "peanuts,")
+    tab.click("Accept Rice")
+    tab.click("Accept Curry")
+    tab.click("Refuse Curry")
+
+    tab.reload()
+    expect tab.value("Your appetite") == "4"
+    expect tab.texts(css(".price")) == ["$16.00 for 2 portions", "$11.50 for 4 portions"]
+    expect tab.texts(css(".accepted h3")) == ["Rice"] and tab.texts(css(".refused h3")) == ["Curry"]
+    expect tab.texts(css(".ruled-out p")) == ["Pad thai has peanuts", "Satay has Peanut sauce"]
+  })
+}
+
+test "a diner is warned if what she avoids rules nothing out" with test_tabs {
+  play(() => {
+    ann = joined("ann")
+    tab = ann.open_tab("/dinners/{open_dinner(ann)}")
+    tab.type("Ingredients you avoid", "nuts, eggs,")
+    expect tab.is_visible("No dish lists nuts by that name, so check the ingredients yourself.")
+  })
+}
+
+test "avoiding an ingredient takes back an acceptance, and stops a new one" {
+  play(() => {
+    ann = joined("ann")
+    id = open_dinner(ann)
+    accept(ann, id, ["Pad thai", "Curry"])
+    ann.send(Server.choices.change_avoids(id, ["eggs"], []))
+    plate = ann.send(Server.choices.mine(id)) else never
+    expect plate.choices.map(choice => choice.answer) == [none, some(:accepted), none, none]
+    expect accept(ann, id, ["Rice"]) fails e and e.message == "Rice has egg, which you avoid."
+  })
+}
+
+test "two devices that each add something to avoid keep both" {
+  play(() => {
+    ann = joined("ann")
+    id = open_dinner(ann)
+    ann.send(Server.choices.change_avoids(id, ["egg", "rice"], []))
+    ann.send(Server.choices.change_avoids(id, ["peanuts", "Egg"], ["rice"]))
+    expect (ann.send(Server.choices.mine(id)) else never).avoids == ["egg", "peanuts"]
+  })
+}
+
+test "only someone with a seat can choose" {
+  play(() => {
+    ann = joined("ann")
+    choosing = Server.choices.set_appetite(open_dinner(ann, appetite: none), 3)
+    expect ann.send(choosing) fails e and e.message == "Take a seat at the table first."
+    expect joined("bo").send(choosing) fails e and e.kind is :not_found
+  })
+}
