@@ -1,0 +1,80 @@
+import ./diner { Answer, Appetite }
+import ./menu { Name, Portions, Price }
+
+pub fn dish(name: Name, price: Price, portions: Portions) -> Dish {
+  Dish { id: name, name, price, portions, ingredients: [] }
+}
+
+pub fn eater(appetite: Appetite, accepted: [Text]) -> Diner {
+  Diner { id: "", appetite, answers: Map.of(accepted, id => (id, Answer.accepted)) }
+}
+
+fn steps_of(dishes: [Dish], diners: [Diner]) -> List<Text> {
+  plan(dishes, diners).steps.map(step => "{step.dish} {step.filled}")
+}
+
+test "the dish that fills the most goes first, and not the largest or the cheapest" {
+  dishes = [dish("tray", 30, 10), dish("pie", 20, 4), dish("roll", 2, 1)]
+  diners = [eater(2, ["tray", "pie"]), eater(3, ["pie", "roll"])]
+  expect steps_of(dishes, diners) == ["pie 4", "roll 1"]
+  expect plan(dishes, diners).lines.map(line => line.portions) == [[2, 2], [0, 1]]
+}
+
+test "a tie goes to the cheaper dish, and then to variety" {
+  dishes = [dish("dear", 9, 2), dish("soup", 5, 2), dish("stew", 5, 2)]
+  expect steps_of(dishes, [eater(5, ["dear", "soup", "stew"])]) == ["soup 2", "stew 2", "soup 1"]
+}
+
+test "the diner with the least choice is served first" {
+  dishes = [dish("pie", 20, 3), dish("roll", 2, 2)]
+  lines = plan(dishes, [eater(2, ["pie", "roll"]), eater(3, ["pie"])]).lines
+  expect lines.map(line => (line.quantity, line.portions)) == [(1, [0, 3]), (1, [2, 0])]
+}
+
+test "nothing is ordered for nobody, or for someone who accepts nothing" {
+  expect plan([dish("pie", 20, 3)], []).lines.is_empty()
+  expect plan([], [eater(2, [])]).lines.is_empty()
+  refuser = Diner {
+    id: "",
+    appetite: 2,
+    answers: Map.of(["pie"], id => (Text(id), Answer.refused)),
+  }
+
+  expect plan([dish("pie", 20, 3)], [refuser]).lines.is_empty()
+}
+
+// Small ranges make ties and shared dishes common. Each bit of `likes` accepts one dish.
+pub data DrawnTable { dishes: List<(u8, u8)>, diners: List<(Appetite, u8)> }
+
+pub fn DrawnTable.parts(self) -> (List<Dish>, List<Diner>) {
+  dishes = List.filled_by(min(@dishes.size, 8), at => {
+    (price, size) = @dishes[at]
+    dish("{at}", Price.units(333 * (Int(price) % 4 + 1)), Int(size) % 6 + 1)
+  })
+
+  diners = @diners.map(((appetite, likes)) => {
+    eater(
+      appetite,
+      positions(dishes.size).filter(at => (Int(likes) >> at) % 2 == 1).map(at => "{at}"),
+    )
+  })
+
+  (dishes, diners)
+}
+
+test "any table is fed from what it accepts, with no whole dish to spare" (drawn: DrawnTable) {
+  (dishes, diners) = drawn.parts()
+  Plan { lines, steps } = plan(dishes, diners)
+  for seat, diner in diners {
+    expect portions_for(lines, seat) == if diner.answers.is_empty() { 0 } else { diner.appetite }
+    expect lines.all(line => line.portions[seat] == 0 or diner.answers.has(line.dish.id))
+  }
+
+  for line in lines {
+    expect 0 <= line.quantity * line.dish.portions - line.portions.sum() < line.dish.portions
+  }
+
+  // Needs only shrink, so a step that filled more than the one before would have gone first.
+  for at in 1..steps.size { expect steps[at].filled <= steps[at - 1].filled }
+  expect steps.sum(step => step.filled) == lines.sum(line => line.portions.sum())
+}
