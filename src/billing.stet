@@ -1,0 +1,47 @@
+// Works out what an order costs, and who pays what. In each split, the odd cents go to those whose
+// shares were rounded down the most, and then to the earliest seats.
+import ../share/money { Money }
+import ./dinner { Terms }
+import ./order { Charges, Line, Order }
+
+pub fn priced(take lines: List<Line>, terms: Terms, seat_count: Size) -> Order {
+  bill = bill_for(lines, terms)
+  food = food_shares(lines, seat_count)
+
+  // Tax and tip follow what each person's food cost, and delivery is the same for all who eat.
+  tax_and_tip = split(bill.tax_and_tip, food.map(amount => amount.units))
+  eaters = List.filled_by(seat_count, seat => min(order.portions_for(lines, seat), 1))
+  delivery = split(bill.delivery, eaters)
+  shares = List.filled_by(seat_count, seat => Charges {
+    food: food[seat],
+    tax_and_tip: tax_and_tip[seat],
+    delivery: delivery[seat],
+  })
+
+  Order { lines, bill, shares }
+}
+
+pub fn bill_for(lines: [Line], terms: Terms) -> Charges {
+  food = lines.sum(line => line.cost())
+  Charges {
+    food,
+    tax_and_tip: Money.units((food.units * terms.tax_and_tip + 50) / 100),
+    delivery: if lines.is_empty() { 0 } else { terms.delivery },
+  }
+}
+
+// A dish is paid for by those who eat it, by their portions. So they pay for its leftovers too.
+fn food_shares(lines: [Line], seat_count: Size) -> List<Money> {
+  var shares = List.filled(seat_count, Money(0))
+  for line in lines {
+    for seat, amount in split(line.cost(), line.portions) { shares[seat] += amount }
+  }
+
+  shares
+}
+
+// Before anyone has been served, there's nothing to split and nobody has any weight.
+fn split(amount: Money, weights: [Int]) -> List<Money> {
+  if amount == 0 { return List.filled(weights.size, Money(0)) }
+  amount.split_by_weights(weights) else panic("whatever is ordered is for someone")
+}
