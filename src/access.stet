@@ -3,8 +3,9 @@
 import calls
 import server/backend { User }
 import server/private_rows
+import ./diner { Diner }
 import ./dinner { Dinner }
-import ./menu { Restaurant }
+import ./menu { Ingredient, Restaurant }
 import ./state { State }
 
 // A stranger gets the same answer as for something that doesn't exist.
@@ -63,4 +64,9 @@ pub fn is_host(user: User, found: Dinner) -> Bool { found.host_id == user.id }
 
 pub fn own_seat(user: User, found: Dinner) -> Size {
   found.seat_of(user.id) else fail calls.forbidden("Take a seat at the table first.")
+}
+
+// What someone avoids can reveal an allergy or a religion, so other diners aren't told.
+pub fn avoids_of(user: User, found: Dinner, diner: Diner) -> List<Ingredient> {
+  if is_host(user, found) or diner.id == user.id { diner.avoids } else { [] }
 }

@@ -2,9 +2,12 @@
 import server/backend { User }
 import ./access
 import ./account
-import ./diner { Diner }
+import ./billing
 import ./dinner { Dinner, Terms }
-import ./menu { Contact }
+import ./menu { Contact, Ingredient }
+import ./order { Line, portions_for }
+import ./order_view { OrderView }
+import ./planner { Step }
 import ./state { State }
 
 // An invitation shows this too.
@@ -17,12 +20,25 @@ pub data Overview {
   head_count: Int,
 }
 
-pub data Seat { key id: Text, name: Text, is_me: Bool, appetite: Int }
+pub data Seat {
+  key id: Text,
+  name: Text,
+  is_me: Bool,
+  appetite: Int,
+  served: Int,
+  avoids: List<Ingredient>,
+}
 
 // What only the host is sent.
 pub data HostDetails { invite_code: Text, restaurant_id: Text }
 
-pub data DinnerView { overview: Overview, seats: List<Seat>, for_host: HostDetails? }
+pub data DinnerView {
+  overview: Overview,
+  seats: List<Seat>,
+  order: OrderView,
+  steps: List<Step>,
+  for_host: HostDetails?,
+}
 
 pub fn Overview.new(db: State, user: User, id: Str, dinner: Dinner) -> Overview {
   Overview {
@@ -35,12 +51,15 @@ pub fn Overview.new(db: State, user: User, id: Str, dinner: Dinner) -> Overview 
   }
 }
 
-fn Seat.new(db: State, user: User, diner: Diner) -> Seat {
+fn Seat.new(db: State, user: User, dinner: Dinner, seat: Int, lines: [Line]) -> Seat {
+  diner = dinner.diners[seat]
   Seat {
     id: diner.id,
     name: account.name_of(db, diner.id),
     is_me: diner.id == user.id,
     appetite: diner.appetite,
+    served: portions_for(lines, seat),
+    avoids: access.avoids_of(user, dinner, diner),
   }
 }
 
@@ -57,9 +76,14 @@ export query list(user: User, db: State) -> List<Overview> {
 
 export query one(user: User, db: State, id: Text) -> DinnerView {
   dinner = access.dinner(db, user, id, :see)
+  plan = planner.plan(dinner.menu, dinner.diners)
+  current = billing.priced(plan.lines, dinner.terms, dinner.diners.size)
+  seats = List.filled_by(dinner.diners.size, seat => Seat(db, user, dinner, seat, current.lines))
   DinnerView {
     overview: Overview(db, user, id, dinner),
-    seats: dinner.diners.map(diner => Seat(db, user, diner)),
+    seats,
+    order: OrderView(current, seats.map(seat => seat.name)),
+    steps: plan.steps,
     for_host: if access.is_host(user, dinner) { HostDetails(dinner) } else { none },
   }
 }

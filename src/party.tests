@@ -55,3 +55,17 @@ pub fn accept(eater: TestClient, id: Str, names: [Str]) {
     eater.send(Server.choices.answer(id, Seen.of(dish_named(eater, id, name)), :accepted))
   }
 }
+
+pub data Party { id: Text, ann: TestClient, bo: TestClient, cy: TestClient }
+
+// Ann hosts. Rice fills the most, with two portions for her and two for Bo. Two satays then feed Cy
+// and give Bo his third. That's $29.50 of food, $2.95 of tax and tip and $4 of delivery: $36.45.
+pub fn of_three(budget: Budget = 60) -> Party {
+  ann = joined("ann")
+  id = open_dinner(ann, budget)
+  (bo, cy) = (seated(ann, id, "bo", appetite: 3), seated(ann, id, "cy"))
+  accept(ann, id, ["Rice"])
+  accept(bo, id, ["Pad thai", "Rice", "Satay"])
+  accept(cy, id, ["Curry", "Satay"])
+  Party { id, ann, bo, cy }
+}

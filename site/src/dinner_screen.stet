@@ -1,13 +1,21 @@
 // One dinner, as its host and its diners see it.
+import widgets/tabs
 import ../../src/choices
 import ../../src/dinners { Overview }
+import ./bill_card { BillCard }
 import ./dinner_forms { TermsEditor }
 import ./guest_list { GuestList }
 import ./layout { Shell }
+import ./order_pane { OrderPane }
 import ./plate { MyPlate }
 import ./wording
 
-view DinnerScreen(id: Text) at "/dinners/{id}" in Shell {
+table Pane | label: Str {
+  plate    | "Your plate"
+  order    | "The order"
+}
+
+view DinnerScreen(id: Text, edit pane: Pane = :plate) at "/dinners/{id}" in Shell {
   live dinner = await Server.dinners.one(id)
   live my_plate = await Server.choices.mine(id)
 
@@ -15,9 +23,30 @@ view DinnerScreen(id: Text) at "/dinners/{id}" in Shell {
   <DinnerHeader overview={@dinner.overview}/>
   <div class="with-side">
     <div class="stack">
-      if @my_plate is some(mine) { <MyPlate id={id} plate={mine}/> }
+      if @my_plate is some(mine) {
+        <tabs.Tabs
+          id="panes"
+          aria-label="Dinner"
+          items={Pane.all}
+          selected={@pane}
+          on.select={@pane = value}
+        >
+          view label(item) { {item.label} }
+        </tabs.Tabs>
+        <tabs.Panel id="panes" class="stack">
+          match @pane {
+            :plate => <MyPlate id={id} plate={mine}/>
+            :order => <OrderPane dinner={@dinner}/>
+          }
+        </tabs.Panel>
+      } else {
+        <OrderPane dinner={@dinner}/>
+      }
     </div>
-    <GuestList dinner={@dinner}/>
+    <aside class="stack">
+      <BillCard dinner={@dinner}/>
+      <GuestList dinner={@dinner}/>
+    </aside>
   </div>
 }
 

@@ -56,7 +56,13 @@ view Guest(overview: Overview, seat: Seat) {
       <b>
         {seat.name} if seat.is_me { " (you)" }
       </b>
-      <small>{portions(seat.appetite)}</small>
+      <div class="fullness">
+        for portion in 0..seat.appetite {
+          <span class="pip" class.filled={portion < seat.served}></span>
+        }
+        <small class="served">"{seat.served} of {portions(seat.appetite)}"</small>
+      </div>
+      if not seat.avoids.is_empty() { <small>"Avoids {seat.avoids.join(", ")}"</small> }
     </div>
     if seat.is_me {
       <button class="ghost icon small" aria-label="Leave the table" on.click={leave()}>

@@ -1,0 +1,13 @@
+.bill { --level: var(--fed); background: var(--tint) }
+.bill.over { --level: var(--destructive) }
+
+.total { color: var(--muted-foreground) }
+.total b { color: var(--foreground); font: 700 2.1rem var(--font-heading) }
+.gauge { height: 0.5rem; border-radius: 1rem; background: var(--border); overflow: hidden }
+.gauge div { height: 100%; background: var(--level); transition: width 0.3s }
+.margin { color: var(--level); font-weight: 600 }
+
+dl { display: grid; grid-template-columns: 1fr auto; gap: 0.3rem 0; margin: 0 }
+dt, dd { margin: 0; font-size: inherit }
+dd { text-align: end; font-variant-numeric: tabular-nums }
+.mine { padding-top: 0.4rem; border-top: 1px dashed var(--muted-foreground); color: var(--foreground); font-weight: 700 }

@@ -1,0 +1,56 @@
+// The order: what to buy, who eats it, and what each of them owes.
+import icons { Icon }
+import ../../src/dinners { DinnerView }
+import ../../src/order_view { OrderedDish }
+import ../../src/planner { Step }
+import ./share_table { ShareTable }
+import ./wording { dollars, portions }
+
+pub view OrderPane(dinner: DinnerView) {
+  if dinner.order.dishes.is_empty() {
+    <div class="empty">
+      <Icon name={icons.utensils}/>
+      <p>"The order will appear here as soon as someone accepts a dish."</p>
+    </div>
+  } else {
+    <h2>"Who eats what"</h2>
+    <ul class="list">
+      for dish in dinner.order.dishes { <OrderLine dish={dish}/> }
+    </ul>
+    <h2>"Who owes what"</h2>
+    <ShareTable dinner={dinner}/>
+    <Steps steps={dinner.steps}/>
+  }
+}
+
+view OrderLine(dish: OrderedDish) {
+  <li class="line">
+    <div class="row">
+      <h3>"{dish.quantity} × {dish.name}"</h3>
+      <span class="cost number end">{dollars(dish.cost)}</span>
+    </div>
+    // Each part of the bar is as wide as the portions that it stands for.
+    <div class="servings">
+      for serving in dish.servings {
+        <span class="badge hue-{serving.seat % 6 + 1}" style.flex-grow="{serving.portions}">
+          "{serving.name}: {portions(serving.portions)}"
+        </span>
+      }
+      if dish.spare > 0 {
+        <span class="badge spare" style.flex-grow="{dish.spare}">"{dish.spare} spare"</span>
+      }
+    </div>
+  </li>
+}
+
+view Steps(steps: [Step]) {
+  <details>
+    <summary>"How this order was built"</summary>
+    <p>
+      "Each step adds the dish that fills the most unmet portions, or the cheaper of two that tie."
+    </p>
+    <ol class="steps">
+      for i, step in steps key i { <li>"{step.dish} filled {portions(step.filled)}"</li> }
+    </ol>
+  </details>
+}

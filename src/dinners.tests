@@ -1,0 +1,64 @@
+import test_tabs { css }
+import server/scenarios { becomes_true }
+import ./account { joined }
+import ./choices
+import ./main { play }
+import ./party { Party, open_dinner, seated }
+
+with scenarios
+
+test "everyone sees who eats what, and what they owe" with test_tabs {
+  play(() => {
+    Party { id, bo, .. } = party.of_three()
+    tab = bo.open_tab("/dinners/{id}")
+    tab.click("The order")
+    expect tab.texts(css(".line h3")) == ["1 × Rice", "2 × Satay"]
+    expect tab.texts(css(".cost")) == ["$11.50", "$18.00"]
+    expect tab.texts(css(".servings span"))
+      == ["ann: 2 portions", "bo: 2 portions", "bo: 1 portion", "cy: 2 portions", "1 spare"]
+
+    expect tab.texts(css("td b")) == ["ann", "bo", "cy"]
+    expect tab.texts(css("td small")) == ["Rice (2)", "Rice (2), Satay (1)", "Satay (2)"]
+    expect tab.texts(css(".amount")).chunks(4).map(row => row.join(" "))
+      == ["$5.75 $0.58 $1.34 $7.67", "$11.75 $1.17 $1.33 $14.25", "$12.00 $1.20 $1.33 $14.53"]
+
+    expect tab.is_visible("$36.45 of $60.00") and tab.is_visible("$23.55 to spare")
+    expect tab.attribute(css(".gauge div"), "style") is some(style) and style.contains("60%")
+    expect tab.texts(css(".bill dd")) == ["$29.50", "$2.95", "$4.00", "$14.25"]
+
+    tab.click("How this order was built")
+    expect tab.texts(css(".steps li"))
+      == ["Rice filled 4 portions", "Satay filled 2 portions", "Satay filled 1 portion"]
+  })
+}
+
+test "the host's screen follows the table, and shows who is still hungry" with test_tabs {
+  play(() => {
+    Party { id, ann, cy, .. } = party.of_three(budget: 40)
+    tab = ann.open_tab("/dinners/{id}")
+    _ = seated(ann, id, "di", appetite: 1)
+    cy.send(Server.choices.set_appetite(id, 4))  // That takes a third satay.
+    expect becomes_true(3s, () => tab.is_visible("$6.35 over budget"))
+    expect tab.texts(css(".served"))
+      == ["2 of 2 portions", "3 of 3 portions", "4 of 4 portions", "0 of 1 portion"]
+    expect tab.count(css(".pip")) == 10 and tab.count(css(".pip.filled")) == 9
+  })
+}
+
+test "a new dinner's order is empty, and costs nothing" with test_tabs {
+  play(() => {
+    ann = joined("ann")
+    tab = ann.open_tab("/dinners/{open_dinner(ann, appetite: none)}")
+    expect tab.is_visible("The order will appear here as soon as someone accepts a dish.")
+    expect tab.is_visible("$0.00 of $60.00") and not tab.is_visible("Your plate")
+  })
+}
+
+test "the host sees what someone avoids, and another diner doesn't" with test_tabs {
+  play(() => {
+    Party { id, ann, bo, cy } = party.of_three()
+    cy.send(Server.choices.change_avoids(id, ["egg", "pork"], []))
+    expect ann.open_tab("/dinners/{id}").is_visible("Avoids egg, pork")
+    expect not bo.open_tab("/dinners/{id}").has_text(css("body"), "pork")
+  })
+}
