@@ -11,10 +11,12 @@
 }
 
 h1 { font-size: 2rem }
-h2 { font-size: 1.3rem }
+h2 { font-family: var(--font-heading); font-size: 1.4rem }
 h1, h2, h3, li, p { overflow-wrap: anywhere }
 
 .centered { width: 100%; max-width: 32rem; margin-inline: auto }
+.alert { max-width: none }
+td button.icon { width: 2.25rem; height: 2.25rem; margin: 0 }
 .tight { --gap: 0.4rem }
 .pair { display: grid; grid-template-columns: 1fr 1fr; gap: 1rem }
 .one-line { overflow: hidden; text-overflow: ellipsis; white-space: nowrap }

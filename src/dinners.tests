@@ -14,7 +14,7 @@ test "everyone sees who eats what, and what they owe" with test_tabs {
     tab.click("The order")
     expect tab.texts(css(".line h3")) == ["1 × Rice", "2 × Satay"]
     expect tab.texts(css(".cost")) == ["$11.50", "$18.00"]
-    expect tab.texts(css(".servings span"))
+    expect tab.texts(css(".servings p"))
       == ["ann: 2 portions", "bo: 2 portions", "bo: 1 portion", "cy: 2 portions", "1 spare"]
 
     expect tab.texts(css("td b")) == ["ann", "bo", "cy"]

@@ -1,5 +1,5 @@
-.bill { --level: var(--fed); background: var(--tint) }
-.bill.over { --level: var(--destructive) }
+.bill { --level: var(--fed) }
+.bill.over { --level: var(--destructive); background: var(--tint) }
 
 .total { color: var(--muted-foreground) }
 .total b { color: var(--foreground); font: 700 2.1rem var(--font-heading) }

@@ -2,15 +2,17 @@
 .line h3 { font-size: 1.05rem }
 .servings { display: flex; flex-flow: row wrap; gap: 3px }
 
-.servings .badge {
+.servings > div {
+  display: flex;
   flex-basis: 0;
-  justify-content: center;
+  align-items: center;
+  gap: 0.5rem;
   min-width: fit-content;
-  height: auto;
-  padding: 0.4rem 0.6rem;
-  border-radius: 0.4rem;
-  font-size: 0.85rem;
-  white-space: normal;
+  padding: 0.3rem 0.75rem;
+  border: 1px solid var(--border);
+  border-radius: 2rem;
+  background: var(--card);
 }
 
-.spare { border: 1px dashed var(--muted-foreground); background: none; color: var(--muted-foreground) }
+.servings :global(.avatar) { margin-inline-start: -0.45rem }
+.servings > .spare { border: 1px dashed var(--muted-foreground); background: none; color: var(--muted-foreground) }

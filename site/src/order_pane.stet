@@ -1,4 +1,5 @@
 // The order: what to buy, who eats it, and what each of them owes.
+import avatar { Avatar }
 import icons { Icon }
 import ../../src/dinners { DinnerView }
 import ../../src/order_view { OrderedDish }
@@ -32,12 +33,13 @@ view OrderLine(dish: OrderedDish) {
     // Each part of the bar is as wide as the portions that it stands for.
     <div class="servings">
       for serving in dish.servings {
-        <span class="badge hue-{serving.seat % 6 + 1}" style.flex-grow="{serving.portions}">
-          "{serving.name}: {portions(serving.portions)}"
-        </span>
+        <div style.flex-grow="{serving.portions}">
+          <Avatar name={serving.name}/>
+          <p>"{serving.name}: {portions(serving.portions)}"</p>
+        </div>
       }
       if dish.spare > 0 {
-        <span class="badge spare" style.flex-grow="{dish.spare}">"{dish.spare} spare"</span>
+        <div class="spare" style.flex-grow="{dish.spare}"><p>"{dish.spare} spare"</p></div>
       }
     </div>
   </li>

@@ -3,6 +3,7 @@
 
 .dishes { display: grid; grid-template-columns: repeat(auto-fill, minmax(14rem, 1fr)); gap: 0.75rem }
 .dish { display: flex; flex-direction: column; gap: 0.25rem; padding: 1rem }
+.dish h3, .dish p { margin: 0 }
 .dish h3 { font-size: 1.1rem }
 .answers { display: grid; grid-template-columns: 1fr 1fr; gap: 0.5rem; margin-top: auto; padding-top: 0.6rem }
 .answers button { padding-inline: 0.5rem }

@@ -69,7 +69,7 @@ view DishCard(id: Text, choice: Choice) {
   live dish = choice.dish
   live decision = calls.deciding_on(@dish)
 
-  <article
+  <div
     class="card dish"
     class.accepted={choice.answer == :accepted}
     class.refused={choice.answer == :refused}
@@ -99,5 +99,5 @@ view DishCard(id: Text, choice: Choice) {
         <Icon name={icons.x}/>"Refuse"
       </button>
     </div>
-  </article>
+  </div>
 }

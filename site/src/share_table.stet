@@ -14,7 +14,7 @@ pub view ShareTable(dinner: DinnerView) {
   live table =
     data_table.table(dinner.order.shares, share => "{share.seat}", @columns, is_paged: false)
 
-  <data_table.Table table={@table} label="Shares" class="in-pane">
+  <data_table.Table table={@table} label="Shares">
     view cell(share, field) {
       match field {
         "name" => <div class="titled"><b>{share.name}</b><small>{share.eats}</small></div>
