@@ -26,14 +26,18 @@ pub fn restaurant_ids(db: State, user: User) -> List<Text> {
 pub type Action =
   | see
   | choose   // Change or give up one's own seat.
-  | arrange  // Change the terms, the link or who is at the table.
+  | arrange  // Change the terms, the link or who is at the table, or finalize.
+  | settle   // Reopen a final order.
 
-// Returns why someone who is part of a dinner may not do `action`, or none if they may.
-table refusal(action: Action, is_host: Bool) -> Str? {
-  :see     | _     => none
-  :choose  | _     => none
-  :arrange | false => "Only the host can do that."
-  :arrange | true  => none
+pub const already_final = "The order is already final. The host would have to reopen the dinner."
+
+// Returns why someone who is part of a dinner may not do `action`, or none if they may. The first
+// row that matches wins.
+table refusal(action: Action, is_host: Bool, is_final: Bool) -> Str? {
+  :arrange or :settle | false | _     => "Only the host can do that."
+  :arrange or :choose | _     | true  => already_final
+  :settle             | _     | false => "The order isn't final."
+  _                   | _     | _     => none
 }
 
 // Returns the dinner if `user` may do `action` to it.
@@ -45,7 +49,10 @@ pub fn dinner(db: State, user: User, id: Str, action: Action) -> Dinner {
   stored = db.dinners.get(id) else fail calls.not_found(no_dinner)
   found = stored.read(private_rows.read_as(stored.owner)) else never
   if not found.includes(user.id) { fail calls.not_found(no_dinner) }
-  if refusal(action, is_host(user, found)) is some(reason) { fail calls.forbidden(reason) }
+  if refusal(action, is_host(user, found), found.is_final()) is some(reason) {
+    fail calls.forbidden(reason)
+  }
+
   found
 }
 

@@ -1,8 +1,11 @@
 // A dinner as it's saved. Everything that its order depends on is in this one record.
 import time
 import ../share/money { Money }
+import ./billing
 import ./diner { Diner }
 import ./menu { Contact, Dish, Name }
+import ./order { Order }
+import ./planner { Step }
 
 pub const max_diners = 30
 
@@ -19,9 +22,21 @@ pub data Dinner {
   terms: Terms,
   restaurant_id: Text,
   contact: Contact,
-  menu: List<Dish>,          // A copy of the restaurant's, so that it can outlast it.
-  diners: List<Diner> = [],  // In the order that they sat down.
+  menu: List<Dish>,            // A copy of the restaurant's, so that it can outlast it.
+  diners: List<Diner> = [],    // In the order that they sat down.
+  revision: Int = 0,           // Every change adds one, which is how a stale screen is known.
+  final_order: Order? = none,  // The dinner is open until it has one.
 }
+
+pub data Proposal { order: Order, steps: List<Step> }
+
+// An open dinner's order isn't saved, but worked out afresh, so it can't be out of date.
+pub fn Dinner.proposal(self) -> Proposal {
+  plan = planner.plan(@menu, @diners)
+  Proposal { order: billing.priced(plan.lines, @terms, @diners.size), steps: plan.steps }
+}
+
+pub fn Dinner.is_final(self) -> Bool { @final_order is not none }
 
 pub fn Dinner.includes(self, user_id: Str) -> Bool {
   @host_id == user_id or @diners.any(diner => diner.id == user_id)

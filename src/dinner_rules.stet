@@ -8,7 +8,7 @@ pub fn host_decides(was: Dinner?, now: Dinner?, user_id: Str) -> Bool {
   before = was else return now?.host_id == user_id
   after = now else return before.host_id == user_id
   if before.host_id == user_id { return after.host_id == user_id }
-  Dinner { ..after, diners: before.diners } == before
+  Dinner { ..after, diners: before.diners, revision: before.revision } == before
 }
 
 // The host may remove someone, and that's all that anyone can do to another person's seat.

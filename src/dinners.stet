@@ -2,8 +2,8 @@
 import server/backend { User }
 import ./access
 import ./account
-import ./billing
-import ./dinner { Dinner, Terms }
+import ./dinner { Dinner, Proposal, Terms }
+import ./finalizing
 import ./menu { Contact, Ingredient }
 import ./order { Line, portions_for }
 import ./order_view { OrderView }
@@ -18,6 +18,7 @@ pub data Overview {
   host: Text,
   is_host: Bool,
   head_count: Int,
+  is_final: Bool,
 }
 
 pub data Seat {
@@ -30,13 +31,15 @@ pub data Seat {
 }
 
 // What only the host is sent.
-pub data HostDetails { invite_code: Text, restaurant_id: Text }
+pub data HostDetails { invite_code: Text, restaurant_id: Text, revision: Int }
 
+// One query gives all of this, so the revision that the host sends back is that of what they saw.
 pub data DinnerView {
   overview: Overview,
   seats: List<Seat>,
   order: OrderView,
   steps: List<Step>,
+  obstacles: List<Text>,
   for_host: HostDetails?,
 }
 
@@ -48,6 +51,7 @@ pub fn Overview.new(db: State, user: User, id: Str, dinner: Dinner) -> Overview 
     host: account.name_of(db, dinner.host_id),
     is_host: access.is_host(user, dinner),
     head_count: dinner.diners.size,
+    is_final: dinner.is_final(),
   }
 }
 
@@ -64,7 +68,11 @@ fn Seat.new(db: State, user: User, dinner: Dinner, seat: Int, lines: [Line]) -> 
 }
 
 fn HostDetails.new(dinner: Dinner) -> HostDetails {
-  HostDetails { invite_code: dinner.invite_code, restaurant_id: dinner.restaurant_id }
+  HostDetails {
+    invite_code: dinner.invite_code,
+    restaurant_id: dinner.restaurant_id,
+    revision: dinner.revision,
+  }
 }
 
 // Gives the latest first.
@@ -76,14 +84,18 @@ export query list(user: User, db: State) -> List<Overview> {
 
 export query one(user: User, db: State, id: Text) -> DinnerView {
   dinner = access.dinner(db, user, id, :see)
-  plan = planner.plan(dinner.menu, dinner.diners)
-  current = billing.priced(plan.lines, dinner.terms, dinner.diners.size)
+  Proposal { order: current, steps } = match dinner.final_order {
+    some(final) => Proposal { order: final, steps: [] }
+    none => dinner.proposal()
+  }
+
   seats = List.filled_by(dinner.diners.size, seat => Seat(db, user, dinner, seat, current.lines))
   DinnerView {
     overview: Overview(db, user, id, dinner),
     seats,
     order: OrderView(current, seats.map(seat => seat.name)),
-    steps: plan.steps,
+    steps,
+    obstacles: finalizing.obstacles(db, dinner, current),
     for_host: if access.is_host(user, dinner) { HostDetails(dinner) } else { none },
   }
 }

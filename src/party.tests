@@ -7,6 +7,7 @@ import ./choices
 import ./diner { Appetite }
 import ./dinner { Budget, Terms }
 import ./dinners
+import ./finalizing
 import ./hosting
 import ./menu { Contact, Dish, DishDetails }
 import ./restaurants
@@ -54,6 +55,15 @@ pub fn accept(eater: TestClient, id: Str, names: [Str]) {
   for name in names {
     eater.send(Server.choices.answer(id, Seen.of(dish_named(eater, id, name)), :accepted))
   }
+}
+
+// What the host's screen would send if it were up to date.
+pub fn revision(host: TestClient, id: Str) -> Seen<Int> {
+  Seen.of(host.send(Server.dinners.one(id)).for_host?.revision else panic("they aren't the host"))
+}
+
+pub fn finalize(host: TestClient, id: Str) {
+  host.send(Server.finalizing.finalize(id, revision(host, id)))
 }
 
 pub data Party { id: Text, ann: TestClient, bo: TestClient, cy: TestClient }

@@ -5,6 +5,7 @@ import ./account
 import ./account_mail
 import ./choices
 import ./dinners
+import ./finalizing
 import ./hosting
 import ./people
 import ./reset
@@ -24,6 +25,7 @@ pub fn add(edit router: backend.Router) {
   account.add_routes(edit router)
   choices.add_routes(edit router)
   dinners.add_routes(edit router)
+  finalizing.add_routes(edit router)
   hosting.add_routes(edit router)
   people.add_routes(edit router)
   reset.add_routes(edit router)

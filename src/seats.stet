@@ -22,6 +22,7 @@ export mutation sit_down(user: User, edit db: State, code: Text, appetite: Appet
   (id, found) = access.invited_to(db, code)
   var dinner = found
   if dinner.seat_of(user.id) is not none { return id }
+  if dinner.is_final() { fail calls.forbidden(access.already_final) }
   if dinner.diners.size >= max_diners {
     fail calls.invalid("This table is full. It seats {max_diners}.")
   }

@@ -42,7 +42,8 @@ pub type State {
 
 pub State is store.Tables
 
-pub fn State.save_dinner(edit self, id: Str, dinner: Dinner) {
+pub fn State.save_dinner(edit self, id: Str, take dinner: Dinner) {
+  dinner.revision += 1
   @dinners.put(id, Private(dinner.host_id, dinner))
 }
 

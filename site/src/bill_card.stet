@@ -1,5 +1,6 @@
 // The order's total, against the budget.
 import ../../src/dinners { DinnerView }
+import ./finalize_controls { FinalizeControls }
 import ./wording { dollars }
 
 pub view BillCard(dinner: DinnerView) {
@@ -32,5 +33,6 @@ pub view BillCard(dinner: DinnerView) {
         <dd class="mine">{dollars(dinner.order.shares[mine].total)}</dd>
       }
     </dl>
+    <FinalizeControls dinner={dinner}/>
   </div>
 }

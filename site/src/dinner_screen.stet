@@ -5,6 +5,7 @@ import ../../src/dinners { Overview }
 import ./bill_card { BillCard }
 import ./dinner_forms { TermsEditor }
 import ./guest_list { GuestList }
+import ./home_screen { StageBadge }
 import ./layout { Shell }
 import ./order_pane { OrderPane }
 import ./plate { MyPlate }
@@ -23,7 +24,7 @@ view DinnerScreen(id: Text, edit pane: Pane = :plate) at "/dinners/{id}" in Shel
   <DinnerHeader overview={@dinner.overview}/>
   <div class="with-side">
     <div class="stack">
-      if @my_plate is some(mine) {
+      if @my_plate is some(mine) and not @dinner.overview.is_final {
         <tabs.Tabs
           id="panes"
           aria-label="Dinner"
@@ -56,7 +57,7 @@ view DinnerHeader(overview: Overview) {
   <header>
     <hgroup>
       <h1>{overview.terms.title}</h1>
-      <p>{wording.summary(overview)}</p>
+      <p class="row"><StageBadge overview={overview}/><span>{wording.summary(overview)}</span></p>
     </hgroup>
     if overview.is_host {
       <button class="ghost" on.click={@is_editing = true}>"Edit dinner"</button>

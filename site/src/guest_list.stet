@@ -18,7 +18,7 @@ pub view GuestList(dinner: DinnerView) {
     <ul class="guests">
       for seat in dinner.seats { <Guest overview={dinner.overview} seat={seat}/> }
     </ul>
-    if dinner.for_host is some(details) {
+    if dinner.for_host is some(details) and not dinner.overview.is_final {
       if not @is_seated {
         <a href="/join/{details.invite_code}">"Take a seat yourself"</a>
       }
@@ -64,11 +64,11 @@ view Guest(overview: Overview, seat: Seat) {
       </div>
       if not seat.avoids.is_empty() { <small>"Avoids {seat.avoids.join(", ")}"</small> }
     </div>
-    if seat.is_me {
+    if seat.is_me and not overview.is_final {
       <button class="ghost icon small" aria-label="Leave the table" on.click={leave()}>
         <Icon name={icons.log_out}/>
       </button>
-    } else if overview.is_host {
+    } else if overview.is_host and not overview.is_final {
       <button class="ghost icon small" aria-label="Remove {seat.name}" on.click={remove()}>
         <Icon name={icons.x}/>
       </button>

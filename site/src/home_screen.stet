@@ -28,6 +28,7 @@ view DinnerTile(overview: Overview) {
   <a class="card stack" href="/dinners/{overview.id}">
     <div class="row">
       <small class="muted">{locale.date(overview.terms.day)}</small>
+      <StageBadge overview={overview}/>
     </div>
     <h2>{overview.terms.title}</h2>
     <p>{overview.restaurant.name}</p>
@@ -36,4 +37,12 @@ view DinnerTile(overview: Overview) {
       " · {overview.head_count} eating"
     </small>
   </a>
+}
+
+pub view StageBadge(overview: Overview) {
+  if overview.is_final {
+    <span class="badge success">"Final"</span>
+  } else {
+    <span class="badge primary">"Open"</span>
+  }
 }

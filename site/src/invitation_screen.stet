@@ -19,6 +19,8 @@ view InvitationScreen(code: Text) at "/join/{code}" in Shell {
     <p>"{@overview.head_count.with_noun("person is", "people are")} eating so far."</p>
     if @invitation.is_seated {
       <a class="button primary" href="/dinners/{@overview.id}">"Go to your seat"</a>
+    } else if @overview.is_final {
+      <p class="alert warning">"The order is already final. Ask {@overview.host} to reopen it."</p>
     } else {
       <form
         on.submit={

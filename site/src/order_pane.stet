@@ -20,7 +20,7 @@ pub view OrderPane(dinner: DinnerView) {
     </ul>
     <h2>"Who owes what"</h2>
     <ShareTable dinner={dinner}/>
-    <Steps steps={dinner.steps}/>
+    if not dinner.steps.is_empty() { <Steps steps={dinner.steps}/> }
   }
 }
 

@@ -1,0 +1,64 @@
+// What the order is waiting for, and the host's buttons to finalize it or reopen it.
+import calls { Seen }
+import widgets/dialog
+import ../../src/dinners { DinnerView }
+import ../../src/finalizing
+import ./wording { dollars }
+
+pub view FinalizeControls(dinner: DinnerView) {
+  if not dinner.obstacles.is_empty() {
+    <div class="alert warning obstacles">
+      <div>
+        for i, reason in dinner.obstacles key i { <p>{reason}</p> }
+      </div>
+    </div>
+  }
+  if dinner.for_host is some(details) {
+    if dinner.overview.is_final {
+      <ReopenButton id={dinner.overview.id} revision={details.revision}/>
+    } else {
+      <FinalizeButton dinner={dinner} revision={details.revision}/>
+    }
+  } else if not dinner.overview.is_final {
+    <small class="muted">"This can change until {dinner.overview.host} finalizes it."</small>
+  }
+}
+
+view FinalizeButton(dinner: DinnerView, revision: Int) {
+  // The order keeps changing as the host watches, even behind the question. So this is given the
+  // revision from before that's asked, and the server refuses it if there's been one since.
+  action finalize(seen: Seen<Int>) {
+    skip if running
+
+    people = dinner.seats.size.with_noun("person", "people")
+    question = "Finalize {dollars(dinner.order.total)} for {people}?"
+    if await dialog.confirm(
+      question,
+      "Nobody can change their choices after this.",
+      accept: "Finalize",
+    ) {
+      await Server.finalizing.finalize(dinner.overview.id, seen)
+    }
+  }
+
+  <button
+    class="primary"
+    disabled={not dinner.obstacles.is_empty()}
+    on.click={finalize(Seen.of(revision))}
+  >
+    "Finalize the order"
+  </button>
+}
+
+view ReopenButton(id: Text, revision: Int) {
+  action reopen(seen: Seen<Int>) {
+    skip if running
+
+    detail = "People can then change their choices, so the order and the shares may change too."
+    if await dialog.confirm("Reopen the dinner?", detail, accept: "Reopen") {
+      await Server.finalizing.reopen(id, seen)
+    }
+  }
+
+  <button on.click={reopen(Seen.of(revision))}>"Reopen the dinner"</button>
+}

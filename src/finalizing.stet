@@ -1,0 +1,43 @@
+// Making a dinner's order final, and taking that back.
+import calls { Seen }
+import server/backend { User }
+import ./access
+import ./account
+import ./dinner { Dinner }
+import ./order { Order, portions_for }
+import ./state { State }
+
+const missed_change = "Someone has just made a change. Look over the order, and finalize it again."
+
+// `seen` is the revision of the dinner that was on the host's screen.
+export mutation finalize(user: User, edit db: State, id: Text, seen: Seen<Int>) {
+  var dinner = access.dinner(db, user, id, :arrange)
+  seen.check_unchanged(dinner.revision, message: missed_change)
+  proposed = dinner.proposal().order
+  if obstacles(db, dinner, proposed).first() is some(reason) { fail calls.invalid(reason) }
+
+  dinner.final_order = proposed
+  db.save_dinner(id, dinner)
+}
+
+export mutation reopen(user: User, edit db: State, id: Text, seen: Seen<Int>) {
+  var dinner = access.dinner(db, user, id, :settle)
+  seen.check_unchanged(dinner.revision)
+  dinner.final_order = none
+  db.save_dinner(id, dinner)
+}
+
+// Says what keeps this order from being final.
+pub fn obstacles(db: State, dinner: Dinner, proposed: Order) -> List<Text> {
+  var reasons = List<Text>()
+  if dinner.diners.is_empty() { reasons.push("Nobody is at the table yet.") }
+  for seat, diner in dinner.diners {
+    if portions_for(proposed.lines, seat) < diner.appetite {
+      reasons.push("{account.name_of(db, diner.id)} still needs to accept a dish.")
+    }
+  }
+
+  excess = proposed.bill.total() - dinner.terms.budget
+  if excess > 0 { reasons.push("The order is ${excess} over the budget.") }
+  reasons
+}
