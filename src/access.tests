@@ -4,6 +4,7 @@ import server/scenarios { TestClient, anonymous }
 import server/two_worlds
 import ./account { joined, signed_in }
 import ./dinner { Terms }
+import ./finalizing
 import ./hosting
 import ./main { play }
 import ./menu { Contact, DishDetails }
@@ -55,6 +56,9 @@ fn set_up_users(name: Str) -> Customer {
   ((clerk, _), (leaver, leaver_id)) =
     (invited("clerk-{name}", :staff), invited("left-{name}", :staff))
   id = host_dinner(user, name)
+  party.accept(user, id, ["{name} pie"])
+  party.finalize(user, id)
+  user.send(Server.finalizing.reopen(id, party.revision(user, id)))
   _ = leaver.send(Server.seats.sit_down(invite_code(user, id), 2))
   Customer {
     people: [user],

@@ -22,3 +22,20 @@ fn others(dinner: Dinner?, user_id: Str) -> List<Diner> {
   found = dinner else return []
   found.diners.filter(diner => diner.id != user_id)
 }
+
+pub fn counts_the_change(was: Dinner?, now: Dinner?) -> Bool {
+  (some(before), some(after)) = (was, now) else return true
+  after.revision > before.revision
+}
+
+// Finalizing only adds the order, and reopening only takes it away.
+pub fn stays_final(was: Dinner?, now: Dinner?) -> Bool {
+  before = was else return true
+  after = now else return not before.is_final()
+  if not before.is_final() and not after.is_final() { return true }
+  if before.is_final() and after.is_final() and after.final_order != before.final_order {
+    return false
+  }
+
+  Dinner { ..after, revision: before.revision, final_order: before.final_order } == before
+}

@@ -1,11 +1,14 @@
 // These tests break each rule on purpose, since the mutations never do.
 import server/saved_state
+import ./diner { Answer }
 import ./menu { Contact, Dish }
+import ./order { Order }
 import ./party { terms_with }
 import ./state { State }
 
 // Ann is the host, and Bo and Cy are eating.
 fn open_dinner() -> Dinner {
+  answers = Map.of(["rice"], id => (Text(id), Answer.accepted))
   Dinner {
     host_id: "ann",
     invite_code: "code",
@@ -13,7 +16,7 @@ fn open_dinner() -> Dinner {
     restaurant_id: "lotus",
     contact: Contact { name: "Lotus", phone: "" },
     menu: [Dish { id: "rice", name: "Rice", price: 10, portions: 4, ingredients: ["egg"] }],
-    diners: [Diner { id: "bo", appetite: 1 }, Diner { id: "cy", appetite: 3 }],
+    diners: [Diner { id: "bo", appetite: 1, answers }, Diner { id: "cy", appetite: 3, answers }],
   }
 }
 
@@ -28,7 +31,7 @@ fn broken_by(user_id: Str, was: Dinner?, change: fn(edit State)) -> Text {
 }
 
 fn broken_by_edit(user_id: Str, was: Dinner, change: fn(edit Dinner)) -> Text {
-  var now = copy was
+  var now = Dinner { ..was, revision: 1 }  // That's how it is once it has been saved.
   change(edit now)
   broken_by(user_id, was, db => db.save_dinner("1", now))
 }
@@ -54,4 +57,62 @@ test "nobody chooses for someone else" {
   expect broken_by_edit(meddler, open, it => { it.diners[0].appetite = 5 }) == rule
   expect broken_by_edit(meddler, open, it => it.diners.push(Diner { id: "di", appetite: 1 }))
     == rule
+}
+
+test "every change to a dinner makes older screens stale" {
+  expect broken_by_edit("bo", open_dinner(), it => {
+    it.diners[0].appetite = 5
+    it.revision -= 1
+  }) == "every change to a dinner makes older screens stale"
+}
+
+test "a final dinner doesn't change" {
+  (rule, proposed) = ("a final dinner doesn't change", open_dinner().proposal().order)
+  final = Dinner { ..open_dinner(), final_order: proposed }
+  expect broken_by_edit("ann", final, it => { it.final_order = none }) == ""
+  expect broken_by_edit("ann", final, it => { it.terms.budget = 1 }) == rule
+  expect broken_by_edit("bo", final, it => { it.diners[0].appetite = 5 }) == rule
+  expect broken_by_edit("ann", final, it => { it.final_order = Order { ..proposed, lines: [] } })
+    == rule
+  expect broken_by("ann", final, db => db.dinners.remove("1")) == rule
+}
+
+// Finalizes the dinner with the order that it proposes, after `spoil` has edited that.
+fn broken_by_order(dinner: Dinner, spoil: fn(edit Order)) -> Text {
+  var spoiled = dinner.proposal().order
+  spoil(edit spoiled)
+  broken_by_edit("ann", dinner, it => { it.final_order = spoiled })
+}
+
+test "a final order fits the budget" {
+  rule = "a final order fits the budget"
+  expect broken_by_order(Dinner { ..open_dinner(), terms: terms_with(15) }, _ => {}) == ""
+  tight = Dinner { ..open_dinner(), terms: terms_with(14.99) }
+  expect broken_by_order(tight, _ => {}) == rule
+  expect broken_by_order(tight, it => { it.bill.food = 1 }) == rule
+}
+
+test "a final order gives everyone enough, and no portion twice" {
+  expect broken_by_order(open_dinner(), it => { it.lines[0].portions = [2, 2] })
+    == "a final order gives everyone enough"
+  expect broken_by_order(open_dinner(), it => { it.lines[0].portions = [2, 3] })
+    == "no portion is promised twice"
+}
+
+test "nobody is served a dish that she didn't accept, or an ingredient that she avoids" {
+  var refused = open_dinner(), allergic = open_dinner()
+  refused.diners[0].answers["rice"] = :refused
+  expect broken_by_order(refused, it => { it = open_dinner().proposal().order })
+    == "nobody is served a dish that she didn't accept"
+  allergic.diners[0].avoids = ["eggs"]
+  expect broken_by_order(allergic, _ => {}) == "nobody is served an ingredient that she avoids"
+}
+
+test "the shares add up to the cent" {
+  rule = "the shares add up to the cent"
+  expect broken_by_order(open_dinner(), it => { it.shares[0].food += 0.01 }) == rule
+  expect broken_by_order(open_dinner(), it => {
+    it.shares[0].food -= 50
+    it.shares[1].food += 50
+  }) == rule
 }

@@ -7,6 +7,8 @@ import server/store
 import ./dinner { Dinner }
 import ./dinner_rules
 import ./menu { Restaurant }
+import ./order { Order }
+import ./promises
 import ./roles { Role }
 
 // A form shows the message that follows each `where`.
@@ -94,7 +96,45 @@ pub State is saved_state.Stored {
       (was, now) => dinner_rules.chooses_only_for_self(was, now, user_id),
     )
     tx.guard_rule("nobody chooses for someone else", own_choices)
+
+    is_counted = all_dinner_changes(before, after, dinner_rules.counts_the_change)
+    tx.guard_rule("every change to a dinner makes older screens stale", is_counted)
+
+    stays_final = all_dinner_changes(before, after, dinner_rules.stays_final)
+    tx.guard_rule("a final dinner doesn't change", stays_final)
+
+    guard_final_orders(before, after, edit tx)
   }
+}
+
+fn guard_final_orders(before: State, after: State, edit tx: saved_state.Tx) {
+  fits = all_new_orders(before, after, promises.fits_budget)
+  tx.guard_rule("a final order fits the budget", fits)
+
+  feeds = all_new_orders(before, after, promises.feeds_everyone)
+  tx.guard_rule("a final order gives everyone enough", feeds)
+
+  is_accepted = all_new_orders(before, after, promises.serves_only_accepted)
+  tx.guard_rule("nobody is served a dish that she didn't accept", is_accepted)
+
+  is_safe = all_new_orders(before, after, promises.serves_nothing_avoided)
+  tx.guard_rule("nobody is served an ingredient that she avoids", is_safe)
+
+  is_promised_once =
+    all_new_orders(before, after, (final, _) => promises.gives_each_portion_once(final))
+  tx.guard_rule("no portion is promised twice", is_promised_once)
+
+  adds_up = all_new_orders(before, after, promises.shares_add_up)
+  tx.guard_rule("the shares add up to the cent", adds_up)
+}
+
+// Tests each order that this change makes final.
+fn all_new_orders(before: State, after: State, is_kept: fn(Order, Dinner) -> Bool) -> Bool {
+  all_dinner_changes(before, after, (was, now) => {
+    dinner = now else return true
+    final = dinner.final_order else return true
+    (was is some(earlier) and earlier.is_final()) or is_kept(final, dinner)
+  })
 }
 
 // Tests each dinner that has changed. One is none before it's opened, and after it's canceled.

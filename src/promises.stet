@@ -1,0 +1,49 @@
+// What a final order promises. `State.rules` refuses to save one that breaks any of these. They
+// don't use the planner or the billing, so a mistake there can't excuse itself.
+import ./dinner { Dinner }
+import ./order { Order }
+
+pub fn fits_budget(final: Order, dinner: Dinner) -> Bool {
+  final.bill.food == final.lines.sum(line => line.dish.price * line.quantity)
+    and final.bill.food + final.bill.tax_and_tip + final.bill.delivery <= dinner.terms.budget
+}
+
+pub fn feeds_everyone(final: Order, dinner: Dinner) -> Bool {
+  for seat, diner in dinner.diners {
+    if order.portions_for(final.lines, seat) < diner.appetite { return false }
+  }
+
+  true
+}
+
+pub fn serves_only_accepted(final: Order, dinner: Dinner) -> Bool {
+  for seat, diner in dinner.diners {
+    if final.lines.any(line => line.portions_for(seat) != 0 and not diner.accepts(line.dish)) {
+      return false
+    }
+  }
+
+  final.lines.all(line => dinner.menu.has(line.dish))
+}
+
+pub fn serves_nothing_avoided(final: Order, dinner: Dinner) -> Bool {
+  for seat, diner in dinner.diners {
+    eaten = final.lines.filter(line => line.portions_for(seat) != 0)
+    if eaten.any(line => not diner.avoided_in(line.dish).is_empty()) { return false }
+  }
+
+  true
+}
+
+pub fn gives_each_portion_once(final: Order) -> Bool {
+  final.lines.all(line => {
+    line.portions.all(count => count >= 0)
+      and line.portions.sum() <= line.quantity * line.dish.portions
+  })
+}
+
+pub fn shares_add_up(final: Order, dinner: Dinner) -> Bool {
+  final.shares.size == dinner.diners.size
+    and final.shares.all(share => share.total() >= 0)
+    and final.shares.sum(share => share.total()) == final.bill.total()
+}
