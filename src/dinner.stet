@@ -3,7 +3,7 @@ import time
 import ../share/money { Money }
 import ./billing
 import ./diner { Diner }
-import ./menu { Contact, Dish, Name }
+import ./menu { Contact, Dish, Name, Restaurant }
 import ./order { Order }
 import ./planner { Step }
 
@@ -22,9 +22,9 @@ pub data Dinner {
   terms: Terms,
   restaurant_id: Text,
   contact: Contact,
-  menu: List<Dish>,            // A copy of the restaurant's, so that it can outlast it.
-  diners: List<Diner> = [],    // In the order that they sat down.
-  revision: Int = 0,           // Every change adds one, which is how a stale screen is known.
+  menu: List<Dish>,  // A copy of the restaurant's, which follows it while the dinner is open.
+  diners: List<Diner> = [],  // In the order that they sat down.
+  revision: Int = 0,  // Every change adds one, which is how a stale screen is known.
   final_order: Order? = none,  // The dinner is open until it has one.
 }
 
@@ -45,4 +45,20 @@ pub fn Dinner.includes(self, user_id: Str) -> Bool {
 // A seat is a position in `diners`.
 pub fn Dinner.seat_of(self, user_id: Str) -> Size? {
   @diners.find_where(diner => diner.id == user_id)
+}
+
+// A diner accepted a dish as it then was. If any of it has changed, she has to accept it again.
+pub fn Dinner.follow(edit self, restaurant: Restaurant) {
+  listed = restaurant.dishes.map(dish => dish.id)
+  unchanged = restaurant.dishes.filter(dish => @menu.has(dish)).map(dish => dish.id)
+  for edit diner in @diners {
+    diner.answers.retain((id, answer) => if answer is :accepted {
+      unchanged.has(id)
+    } else {
+      listed.has(id)
+    })
+  }
+
+  @menu = restaurant.dishes
+  @contact = restaurant.contact
 }

@@ -11,11 +11,17 @@ pub fn host_decides(was: Dinner?, now: Dinner?, user_id: Str) -> Bool {
   Dinner { ..after, diners: before.diners, revision: before.revision } == before
 }
 
-// The host may remove someone, and that's all that anyone can do to another person's seat.
+// The host may remove someone, or ask them about a dish again. That's all that anyone can do to
+// another person's seat.
 pub fn chooses_only_for_self(was: Dinner?, now: Dinner?, user_id: Str) -> Bool {
   (earlier, later) = (others(was, user_id), others(now, user_id))
   if was?.host_id != user_id { return later == earlier }
-  later.all(diner => earlier.has(diner))
+  later.all(diner => earlier.any(before => has_no_new_choice(before, diner)))
+}
+
+fn has_no_new_choice(before: Diner, after: Diner) -> Bool {
+  Diner { ..after, answers: before.answers } == before
+    and after.answers.all((dish_id, answer) => before.answers.get(dish_id) == answer)
 }
 
 fn others(dinner: Dinner?, user_id: Str) -> List<Diner> {
@@ -28,14 +34,11 @@ pub fn counts_the_change(was: Dinner?, now: Dinner?) -> Bool {
   after.revision > before.revision
 }
 
-// Finalizing only adds the order, and reopening only takes it away.
+// Finalizing only adds the order. After that, nothing changes unless the dinner is reopened.
 pub fn stays_final(was: Dinner?, now: Dinner?) -> Bool {
   before = was else return true
   after = now else return not before.is_final()
-  if not before.is_final() and not after.is_final() { return true }
-  if before.is_final() and after.is_final() and after.final_order != before.final_order {
-    return false
-  }
-
+  if not after.is_final() { return true }
+  if before.is_final() and after.final_order != before.final_order { return false }
   Dinner { ..after, revision: before.revision, final_order: before.final_order } == before
 }

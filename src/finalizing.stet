@@ -24,6 +24,12 @@ export mutation reopen(user: User, edit db: State, id: Text, seen: Seen<Int>) {
   var dinner = access.dinner(db, user, id, :settle)
   seen.check_unchanged(dinner.revision)
   dinner.final_order = none
+
+  // The menu may have been corrected meanwhile. If it's been deleted, the dinner keeps its copy.
+  if db.restaurants.has(dinner.restaurant_id) {
+    dinner.follow(access.restaurant(db, user, dinner.restaurant_id))
+  }
+
   db.save_dinner(id, dinner)
 }
 

@@ -56,6 +56,11 @@ export mutation change_terms(
   terms
 }
 
+export mutation cancel(user: User, edit db: State, id: Text) {
+  _ = access.dinner(db, user, id, :arrange)
+  db.dinners.remove(id)
+}
+
 // We don't know the host's time zone, so a day has only passed once it's over everywhere.
 fn check_not_past(day: time.Date, now: Moment) {
   if day < time.date(now - 12h) { fail calls.invalid("That day has already passed.") }

@@ -1,11 +1,14 @@
+import calls { Seen }
 import test_tabs { css }
-import server/scenarios { wait }
+import server/scenarios { TestClient, becomes_true, wait }
 import ./account { joined }
+import ./choices
 import ./dinners
+import ./finalizing
 import ./main { play }
-import ./menu { Contact }
-import ./party { open_dinner, terms_with }
-import ./restaurants
+import ./menu { Contact, DishDetails }
+import ./party { Party, accept, dish_named, open_dinner, revision, terms_with }
+import ./restaurants { Menu }
 
 with scenarios
 
@@ -58,5 +61,83 @@ test "a dinner needs a menu with a dish on it" {
     bare = ann.send(Server.restaurants.add(Contact { name: "Bare", phone: "" }))
     expect ann.send(Server.hosting.open(bare, terms_with(60), 2)) fails e
       and e.message == "Add a dish to that restaurant's menu first."
+  })
+}
+
+test "only the host can cancel a dinner, and then it's gone for everyone" with test_tabs {
+  play(() => {
+    Party { id, ann, bo, .. } = party.of_three()
+    expect bo.send(Server.hosting.cancel(id)) fails e and e.kind is :forbidden
+    (host, friend) = (ann.open_tab("/dinners/{id}"), bo.open_tab("/dinners/{id}"))
+    host.click("Cancel dinner")
+    host.click("Cancel it")
+    expect host.is_visible("Nothing is on the table yet")
+    expect becomes_true(3s, () => friend.has_text(css("body"), "That dinner has been canceled"))
+  })
+}
+
+// ## A menu that changes under a dinner
+
+fn menu_of(host: TestClient) -> Menu {
+  host.send(Server.restaurants.one(host.send(Server.restaurants.list())[0].id))
+}
+
+fn add_shrimp_to_rice(host: TestClient) {
+  Menu { id, entries, .. } = menu_of(host)
+  rice = entries[2]
+  correction =
+    Edit.of(rice.details, DishDetails { ..rice.details, ingredients: ["rice", "shrimp"] })
+  _ = host.send(Server.restaurants.change_dish(id, rice.id, correction))
+}
+
+test "a dish that's edited has to be accepted again, and not from an old screen" {
+  play(() => {
+    Party { id, ann, .. } = party.of_three()
+    as_it_was = Seen.of(dish_named(ann, id, "Rice"))
+    add_shrimp_to_rice(ann)
+    shown = ann.send(Server.dinners.one(id))
+    expect shown.order.dishes.map(dish => dish.name) == ["Pad thai", "Satay"]
+    expect shown.obstacles == ["ann still needs to accept a dish."]
+
+    expect ann.send(Server.choices.answer(id, as_it_was, :accepted)) fails e
+      and e.message == "The host has just changed that dish. Have another look."
+    accept(ann, id, ["Rice"])
+    party.finalize(ann, id)
+  })
+}
+
+test "a dish that's removed leaves the order" {
+  play(() => {
+    Party { id, ann, .. } = party.of_three()
+    lotus = menu_of(ann)
+    ann.send(Server.restaurants.remove_dish(lotus.id, Seen.of(lotus.entries[3])))
+    shown = ann.send(Server.dinners.one(id))
+
+    // Cy's other dish is the curry, and a second rice is the cheaper way to give Bo his third
+    // portion.
+    expect shown.order.dishes.map(dish => "{dish.quantity} {dish.name}") == ["1 Curry", "2 Rice"]
+  })
+}
+
+test "a final order ignores the menu's changes until it's reopened" {
+  play(() => {
+    Party { id, ann, .. } = party.of_three()
+    party.finalize(ann, id)
+    add_shrimp_to_rice(ann)
+    expect ann.send(Server.dinners.one(id)).order.total == 36.45
+    ann.send(Server.finalizing.reopen(id, revision(ann, id)))
+    expect ann.send(Server.dinners.one(id)).obstacles == ["ann still needs to accept a dish."]
+  })
+}
+
+test "a restaurant can't be deleted under an open dinner, and a final one outlasts it" {
+  play(() => {
+    Party { id, ann, .. } = party.of_three()
+    deleting = Server.restaurants.delete(Seen.of(menu_of(ann)))
+    expect ann.send(deleting) fails e and e.message.contains("An open dinner is using this menu.")
+    party.finalize(ann, id)
+    ann.send(deleting)
+    ann.send(Server.finalizing.reopen(id, revision(ann, id)))
+    expect ann.send(Server.dinners.one(id)).order.total == 36.45
   })
 }

@@ -60,6 +60,10 @@ export mutation change_contact(
 export mutation delete(user: User, edit db: State, seen: Seen<Menu>) {
   id = seen.value.id
   seen.check_unchanged(Menu(id, access.restaurant(db, user, id)))
+  if not open_dinners_from(db, user, id).is_empty() {
+    fail calls.invalid("An open dinner is using this menu. Finalize or cancel that first.")
+  }
+
   db.restaurants.remove(id)
 }
 
@@ -114,4 +118,16 @@ fn check_name_is_free(restaurant: Restaurant, dish: Dish) {
 
 fn save(edit db: State, user: User, id: Str, restaurant: Restaurant) {
   db.restaurants.put(id, Private(user.id, restaurant))
+  for dinner_id in open_dinners_from(db, user, id) {
+    var dinner = access.dinner(db, user, dinner_id, :arrange)
+    dinner.follow(restaurant)
+    db.save_dinner(dinner_id, dinner)
+  }
+}
+
+fn open_dinners_from(db: State, user: User, restaurant_id: Str) -> List<Text> {
+  access.dinner_ids(db, user).filter(dinner_id => {
+    dinner = access.dinner(db, user, dinner_id, :see)
+    dinner.restaurant_id == restaurant_id and not dinner.is_final()
+  })
 }

@@ -1,7 +1,10 @@
 // One dinner, as its host and its diners see it.
+import router
+import widgets/dialog
 import widgets/tabs
 import ../../src/choices
-import ../../src/dinners { Overview }
+import ../../src/dinners { DinnerView }
+import ../../src/hosting
 import ./bill_card { BillCard }
 import ./dinner_forms { TermsEditor }
 import ./guest_list { GuestList }
@@ -21,7 +24,7 @@ view DinnerScreen(id: Text, edit pane: Pane = :plate) at "/dinners/{id}" in Shel
   live my_plate = await Server.choices.mine(id)
 
   <title>{@dinner.overview.terms.title}</title>
-  <DinnerHeader overview={@dinner.overview}/>
+  <DinnerHeader dinner={@dinner}/>
   <div class="with-side">
     <div class="stack">
       if @my_plate is some(mine) and not @dinner.overview.is_final {
@@ -51,19 +54,38 @@ view DinnerScreen(id: Text, edit pane: Pane = :plate) at "/dinners/{id}" in Shel
   </div>
 }
 
-view DinnerHeader(overview: Overview) {
+view DinnerHeader(dinner: DinnerView) {
   var is_editing = false
+  live overview = dinner.overview
+
+  action cancel() {
+    skip if running
+
+    detail = "It will be deleted for everyone, along with their choices."
+    if await dialog.confirm(
+      "Cancel this dinner?",
+      detail,
+      accept: "Cancel it",
+      decline: "Keep it",
+      is_destructive: true,
+    ) {
+      await Server.hosting.cancel(@overview.id)
+      router.push("/")
+    }
+  }
 
   <header>
     <hgroup>
-      <h1>{overview.terms.title}</h1>
-      <p class="row"><StageBadge overview={overview}/><span>{wording.summary(overview)}</span></p>
+      <h1>{@overview.terms.title}</h1>
+      <p class="row"><StageBadge overview={@overview}/><span>{wording.summary(@overview)}</span></p>
     </hgroup>
-    if overview.is_host {
+    if dinner.for_host is some(details) and not @overview.is_final {
       <button class="ghost" on.click={@is_editing = true}>"Edit dinner"</button>
+      <a class="button ghost" href="/restaurants/{details.restaurant_id}">"Edit menu"</a>
+      <button class="ghost" on.click={cancel()}>"Cancel dinner"</button>
     }
   </header>
   if @is_editing {
-    <TermsEditor overview={overview} on.close={@is_editing = false}/>
+    <TermsEditor overview={@overview} on.close={@is_editing = false}/>
   }
 }

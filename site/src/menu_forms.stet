@@ -40,6 +40,9 @@ pub view DishEditor(restaurant: Menu, entry: MenuEntry, on.close) {
     >
       <h2>"Edit a dish"</h2>
       <DishFields dish={edit @draft} restaurant={restaurant}/>
+      <small class="muted">
+        "Anyone who has accepted it at an open dinner will be asked again."
+      </small>
       <SaveOrCancel on.cancel={on.close()}/>
     </form>
   </Dialog>
