@@ -26,7 +26,7 @@ pub fn restaurant_ids(db: State, user: User) -> List<Text> {
 pub type Action =
   | see
   | choose   // Change or give up one's own seat.
-  | arrange  // Change the terms, the link or who is at the table, or finalize.
+  | arrange  // Change the terms, the menu, the link or who is at the table. Finalize or cancel.
   | settle   // Reopen a final order.
 
 pub const already_final = "The order is already final. The host would have to reopen the dinner."
@@ -68,6 +68,10 @@ pub fn dinner_ids(db: State, user: User) -> List<Text> {
 }
 
 pub fn is_host(user: User, found: Dinner) -> Bool { found.host_id == user.id }
+
+pub fn may_arrange(user: User, found: Dinner) -> Bool {
+  refusal(:arrange, is_host(user, found), found.is_final()) is none
+}
 
 pub fn own_seat(user: User, found: Dinner) -> Size {
   found.seat_of(user.id) else fail calls.forbidden("Take a seat at the table first.")

@@ -27,11 +27,8 @@ export query mine(user: User, db: State, id: Text) -> Plate? {
     appetite: me.appetite,
     avoids: me.avoids,
     unlisted: me.avoids.filter(name => ingredients.clashes(listed, [name]).is_empty()),
-    choices: dinner.menu.map(dish => Choice {
-      dish,
-      answer: me.answers.get(dish.id),
-      avoided: me.avoided_in(dish),
-    }),
+    choices: dinner.offered()
+      .map(dish => Choice { dish, answer: me.answers.get(dish.id), avoided: me.avoided_in(dish) }),
   }
 }
 
@@ -66,7 +63,7 @@ export mutation answer(user: User, edit db: State, id: Text, seen: Seen<Dish>, g
   var dinner = access.dinner(db, user, id, :choose)
   seat = access.own_seat(user, dinner)
   dish = dinner.menu.first_where(it => it.id == seen.value.id)
-    else fail calls.not_found("That dish is no longer on the menu.")
+    else fail calls.not_found(menu.no_such_dish)
   seen.check_unchanged(dish, message: "The host has just changed that dish. Have another look.")
   if given is :accepted and dinner.diners[seat].avoided_in(dish).first() is some(name) {
     fail calls.invalid("{dish.name} has {name}, which you avoid.")

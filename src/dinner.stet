@@ -23,6 +23,7 @@ pub data Dinner {
   restaurant_id: Text,
   contact: Contact,
   menu: List<Dish>,  // A copy of the restaurant's, which follows it while the dinner is open.
+  left_out: List<Text> = [],  // The ids of the dishes that the host won't order.
   diners: List<Diner> = [],  // In the order that they sat down.
   revision: Int = 0,  // Every change adds one, which is how a stale screen is known.
   final_order: Order? = none,  // The dinner is open until it has one.
@@ -32,10 +33,11 @@ pub data Proposal { order: Order, steps: List<Step> }
 
 // An open dinner's order isn't saved, but worked out afresh, so it can't be out of date.
 pub fn Dinner.proposal(self) -> Proposal {
-  plan = planner.plan(@menu, @diners)
+  plan = planner.plan(@offered(), @diners)
   Proposal { order: billing.priced(plan.lines, @terms, @diners.size), steps: plan.steps }
 }
 
+pub fn Dinner.offered(self) -> List<Dish> { @menu.filter(dish => not @left_out.has(dish.id)) }
 pub fn Dinner.is_final(self) -> Bool { @final_order is not none }
 
 pub fn Dinner.includes(self, user_id: Str) -> Bool {

@@ -4,10 +4,11 @@ import ./access
 import ./account
 import ./dinner { Dinner, Proposal, Terms }
 import ./finalizing
-import ./menu { Contact, Ingredient }
-import ./order { Line, portions_for }
+import ./menu { Contact, Dish, Ingredient }
+import ./order { Line, Order, portions_for }
 import ./order_view { OrderView }
 import ./planner { Step }
+import ./savings { Saving }
 import ./state { State }
 
 // An invitation shows this too.
@@ -19,6 +20,7 @@ pub data Overview {
   is_host: Bool,
   head_count: Int,
   is_final: Bool,
+  may_arrange: Bool,
 }
 
 pub data Seat {
@@ -31,7 +33,7 @@ pub data Seat {
 }
 
 // What only the host is sent.
-pub data HostDetails { invite_code: Text, restaurant_id: Text, revision: Int }
+pub data HostDetails { invite_code: Text, restaurant_id: Text, revision: Int, saving: Saving? }
 
 // One query gives all of this, so the revision that the host sends back is that of what they saw.
 pub data DinnerView {
@@ -39,6 +41,7 @@ pub data DinnerView {
   seats: List<Seat>,
   order: OrderView,
   steps: List<Step>,
+  left_out: List<Dish>,
   obstacles: List<Text>,
   for_host: HostDetails?,
 }
@@ -52,6 +55,7 @@ pub fn Overview.new(db: State, user: User, id: Str, dinner: Dinner) -> Overview 
     is_host: access.is_host(user, dinner),
     head_count: dinner.diners.size,
     is_final: dinner.is_final(),
+    may_arrange: access.may_arrange(user, dinner),
   }
 }
 
@@ -67,11 +71,12 @@ fn Seat.new(db: State, user: User, dinner: Dinner, seat: Int, lines: [Line]) -> 
   }
 }
 
-fn HostDetails.new(dinner: Dinner) -> HostDetails {
+fn HostDetails.new(dinner: Dinner, current: Order) -> HostDetails {
   HostDetails {
     invite_code: dinner.invite_code,
     restaurant_id: dinner.restaurant_id,
     revision: dinner.revision,
+    saving: savings.best(dinner, current),
   }
 }
 
@@ -95,7 +100,8 @@ export query one(user: User, db: State, id: Text) -> DinnerView {
     seats,
     order: OrderView(current, seats.map(seat => seat.name)),
     steps,
+    left_out: dinner.menu.filter(dish => dinner.left_out.has(dish.id)),
     obstacles: finalizing.obstacles(db, dinner, current),
-    for_host: if access.is_host(user, dinner) { HostDetails(dinner) } else { none },
+    for_host: if access.is_host(user, dinner) { HostDetails(dinner, current) } else { none },
   }
 }

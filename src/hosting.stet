@@ -5,6 +5,7 @@ import server/backend { Tx, User }
 import ./access
 import ./diner { Appetite, Diner }
 import ./dinner { Dinner, Terms }
+import ./menu
 import ./state { State }
 
 // A host who isn't eating passes no appetite.
@@ -54,6 +55,22 @@ export mutation change_terms(
   dinner.terms = terms
   db.save_dinner(id, dinner)
   terms
+}
+
+// People's answers to a dish are kept while it's left out, in case it's brought back.
+export mutation set_left_out(
+  user: User,
+  edit db: State,
+  id: Text,
+  dish_id: Text,
+  is_left_out: Bool,
+) {
+  var dinner = access.dinner(db, user, id, :arrange)
+  if not dinner.menu.any(dish => dish.id == dish_id) { fail calls.not_found(menu.no_such_dish) }
+
+  dinner.left_out.retain(other => other != dish_id)
+  if is_left_out { dinner.left_out.push(dish_id) }
+  db.save_dinner(id, dinner)
 }
 
 export mutation cancel(user: User, edit db: State, id: Text) {

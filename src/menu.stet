@@ -3,6 +3,7 @@
 import ../share/money { Money }
 
 pub const max_dishes = 100
+pub const no_such_dish = "That dish is no longer on the menu."
 
 pub type Name = Text
   where not it.is_blank() and it.char_count() <= 60, "Enter a name of up to 60 characters."

@@ -105,7 +105,7 @@ export mutation remove_dish(user: User, edit db: State, id: Text, seen: Seen<Men
 
 fn position_of(restaurant: Restaurant, dish_id: Str) -> Size {
   restaurant.dishes.find_where(dish => dish.id == dish_id)
-    else fail calls.not_found("That dish is no longer on the menu.")
+    else fail calls.not_found(menu.no_such_dish)
 }
 
 // An order is phoned in by its dishes' names, so they have to differ.

@@ -68,7 +68,7 @@ view Guest(overview: Overview, seat: Seat) {
       <button class="ghost icon small" aria-label="Leave the table" on.click={leave()}>
         <Icon name={icons.log_out}/>
       </button>
-    } else if overview.is_host and not overview.is_final {
+    } else if overview.may_arrange {
       <button class="ghost icon small" aria-label="Remove {seat.name}" on.click={remove()}>
         <Icon name={icons.x}/>
       </button>

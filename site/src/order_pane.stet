@@ -1,7 +1,8 @@
 // The order: what to buy, who eats it, and what each of them owes.
 import avatar { Avatar }
 import icons { Icon }
-import ../../src/dinners { DinnerView }
+import ../../src/dinners { DinnerView, Overview }
+import ../../src/hosting
 import ../../src/order_view { OrderedDish }
 import ../../src/planner { Step }
 import ./share_table { ShareTable }
@@ -16,18 +17,48 @@ pub view OrderPane(dinner: DinnerView) {
   } else {
     <h2>"Who eats what"</h2>
     <ul class="list">
-      for dish in dinner.order.dishes { <OrderLine dish={dish}/> }
+      for dish in dinner.order.dishes { <OrderLine overview={dinner.overview} dish={dish}/> }
     </ul>
     <h2>"Who owes what"</h2>
     <ShareTable dinner={dinner}/>
     if not dinner.steps.is_empty() { <Steps steps={dinner.steps}/> }
   }
+  if not dinner.left_out.is_empty() { <LeftOut dinner={dinner}/> }
 }
 
-view OrderLine(dish: OrderedDish) {
+view LeftOut(dinner: DinnerView) {
+  <h3>"Left out by the host"</h3>
+  <ul class="list">
+    for dish in dinner.left_out {
+      <li>
+        <div>{dish.name}</div>
+        if dinner.overview.may_arrange {
+          <button
+            class="small"
+            aria-label="Bring back {dish.name}"
+            on.click={await Server.hosting.set_left_out(dinner.overview.id, dish.id, false)}
+          >
+            "Bring back"
+          </button>
+        }
+      </li>
+    }
+  </ul>
+}
+
+view OrderLine(overview: Overview, dish: OrderedDish) {
   <li class="line">
     <div class="row">
       <h3>"{dish.quantity} × {dish.name}"</h3>
+      if overview.may_arrange {
+        <button
+          class="ghost small muted"
+          aria-label="Leave out {dish.name}"
+          on.click={await Server.hosting.set_left_out(overview.id, dish.id, true)}
+        >
+          "Leave out"
+        </button>
+      }
       <span class="cost number end">{dollars(dish.cost)}</span>
     </div>
     // Each part of the bar is as wide as the portions that it stands for.
