@@ -72,3 +72,14 @@ export mutation answer(user: User, edit db: State, id: Text, seen: Seen<Dish>, g
   dinner.diners[seat].answers[dish.id] = given
   db.save_dinner(id, dinner)
 }
+
+export mutation finish(user: User, edit db: State, id: Text) {
+  var dinner = access.dinner(db, user, id, :choose)
+  seat = access.own_seat(user, dinner)
+  if not dinner.offered().any(dish => dinner.diners[seat].accepts(dish)) {
+    fail calls.invalid("Accept at least one dish first, or there'll be nothing for you to eat.")
+  }
+
+  dinner.diners[seat].is_done = true
+  db.save_dinner(id, dinner)
+}

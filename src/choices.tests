@@ -2,7 +2,7 @@ import test_tabs { css }
 import server/scenarios
 import ./account { joined }
 import ./main { play }
-import ./party { accept, dish_named, open_dinner }
+import ./party { Party, accept, dish_named, open_dinner }
 
 with scenarios
 
@@ -61,5 +61,27 @@ test "only someone with a seat can choose" {
     choosing = Server.choices.set_appetite(open_dinner(ann, appetite: none), 3)
     expect ann.send(choosing) fails e and e.message == "Take a seat at the table first."
     expect joined("bo").send(choosing) fails e and e.kind is :not_found
+  })
+}
+
+test "the host is told who hasn't finished choosing" with test_tabs {
+  play(() => {
+    Party { id, ann, bo, .. } = party.of_three()
+    friend = bo.open_tab("/dinners/{id}")
+    friend.click("I'm done choosing")
+    expect friend.is_visible("Who eats what")
+
+    host = ann.open_tab("/dinners/{id}")
+    expect host.texts(css(".guests li")).map(row => row.contains("Done")) == [false, true, false]
+    host.click("Finalize the order")
+    expect host.is_visible("Still choosing: cy. Nobody can change their choices after this.")
+  })
+}
+
+test "a diner who has accepted nothing isn't done" {
+  play(() => {
+    ann = joined("ann")
+    expect ann.send(Server.choices.finish(open_dinner(ann))) fails e
+      and e.message.contains("Accept at least one dish first")
   })
 }

@@ -10,6 +10,7 @@ pub data Diner {
   appetite: Appetite,
   avoids: Ingredients = [],
   answers: Map<Text, Answer> = Map(),  // By dish id.
+  is_done: Bool = false,               // She has said that the host needn't wait for her.
 }
 
 pub fn Diner.accepts(self, dish: Dish) -> Bool { @answers.get(dish.id) == :accepted }

@@ -29,6 +29,7 @@ pub data Seat {
   is_me: Bool,
   appetite: Int,
   served: Int,
+  is_done: Bool,
   avoids: List<Ingredient>,
 }
 
@@ -61,12 +62,14 @@ pub fn Overview.new(db: State, user: User, id: Str, dinner: Dinner) -> Overview 
 
 fn Seat.new(db: State, user: User, dinner: Dinner, seat: Int, lines: [Line]) -> Seat {
   diner = dinner.diners[seat]
+  served = portions_for(lines, seat)
   Seat {
     id: diner.id,
     name: account.name_of(db, diner.id),
     is_me: diner.id == user.id,
     appetite: diner.appetite,
-    served: portions_for(lines, seat),
+    served,
+    is_done: diner.is_done and served > 0,  // The host may have changed her dishes since.
     avoids: access.avoids_of(user, dinner, diner),
   }
 }

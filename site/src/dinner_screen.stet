@@ -39,7 +39,7 @@ view DinnerScreen(id: Text, edit pane: Pane = :plate) at "/dinners/{id}" in Shel
         </tabs.Tabs>
         <tabs.Panel id="panes" class="stack">
           match @pane {
-            :plate => <MyPlate id={id} plate={mine}/>
+            :plate => <MyPlate id={id} plate={mine} on.finish={@pane = :order}/>
             :order => <OrderPane dinner={@dinner}/>
           }
         </tabs.Panel>

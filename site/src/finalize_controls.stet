@@ -41,9 +41,12 @@ view FinalizeButton(dinner: DinnerView, revision: Int) {
 
     people = dinner.seats.size.with_noun("person", "people")
     question = "Finalize {dollars(dinner.order.total)} for {people}?"
+    choosing =
+      dinner.seats.filter(seat => not seat.is_done and not seat.is_me).map(seat => seat.name)
+    warning = if choosing.is_empty() { "" } else { "Still choosing: {choosing.join(", ")}. " }
     if await dialog.confirm(
       question,
-      "Nobody can change their choices after this.",
+      "{warning}Nobody can change their choices after this.",
       accept: "Finalize",
     ) {
       await Server.finalizing.finalize(dinner.overview.id, seen)

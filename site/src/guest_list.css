@@ -5,4 +5,4 @@
 .fullness { display: flex; flex-wrap: wrap; align-items: center; gap: 3px }
 .pip { width: 0.65rem; height: 0.65rem; border: 1.5px solid var(--muted-foreground); border-radius: 50% }
 .pip.filled { border-color: var(--fed); background: var(--fed) }
-.served { margin-inline-start: 0.25rem }
+.served { margin-inline: 0.25rem }

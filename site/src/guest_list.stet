@@ -61,6 +61,7 @@ view Guest(overview: Overview, seat: Seat) {
           <span class="pip" class.filled={portion < seat.served}></span>
         }
         <small class="served">"{seat.served} of {portions(seat.appetite)}"</small>
+        if seat.is_done and not overview.is_final { <span class="badge success">"Done"</span> }
       </div>
       if not seat.avoids.is_empty() { <small>"Avoids {seat.avoids.join(", ")}"</small> }
     </div>

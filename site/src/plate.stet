@@ -7,7 +7,7 @@ import ./dinner_forms { AppetiteOptions }
 import ./ingredient_field { IngredientField }
 import ./wording { dollars, portions }
 
-pub view MyPlate(id: Text, plate: Plate) {
+pub view MyPlate(id: Text, plate: Plate, on.finish) {
   live offered = plate.choices.filter(choice => choice.avoided.is_empty())
   live ruled_out = plate.choices.filter(choice => not choice.avoided.is_empty())
 
@@ -21,6 +21,19 @@ pub view MyPlate(id: Text, plate: Plate) {
   }
   <div class="dishes">
     for choice in @offered key choice.dish.id { <DishCard id={id} choice={choice}/> }
+  </div>
+  <div class="row">
+    <button
+      on.click={
+        await Server.choices.finish(id)
+        await on.finish()
+      }
+    >
+      "I'm done choosing"
+    </button>
+    <small class="muted">
+      "Your answers are saved as you go. This tells the host not to wait."
+    </small>
   </div>
   if not @ruled_out.is_empty() {
     <div class="ruled-out stack tight">
