@@ -27,7 +27,7 @@ pub type Action =
   | see
   | choose   // Change or give up one's own seat.
   | arrange  // Change the terms, the menu, the link or who is at the table. Finalize or cancel.
-  | settle   // Reopen a final order.
+  | settle   // Record a payment, or reopen.
 
 pub const already_final = "The order is already final. The host would have to reopen the dinner."
 

@@ -1,14 +1,17 @@
-import calls { Edit }
+import calls { Edit, Seen }
 import server/access_test { Customer }
 import server/scenarios { TestClient, anonymous }
 import server/two_worlds
 import ./account { joined, signed_in }
+import ./choices
 import ./dinner { Terms }
+import ./dinners
 import ./finalizing
 import ./hosting
 import ./main { play }
 import ./menu { Contact, DishDetails }
 import ./party { invite_code, seated, terms_with }
+import ./payments
 import ./people { invited }
 import ./restaurants
 import ./seats
@@ -56,9 +59,7 @@ fn set_up_users(name: Str) -> Customer {
   ((clerk, _), (leaver, leaver_id)) =
     (invited("clerk-{name}", :staff), invited("left-{name}", :staff))
   id = host_dinner(user, name)
-  party.accept(user, id, ["{name} pie"])
-  party.finalize(user, id)
-  user.send(Server.finalizing.reopen(id, party.revision(user, id)))
+  finalize_and_reopen(user, id, "{name} pie")
   _ = leaver.send(Server.seats.sit_down(invite_code(user, id), 2))
   Customer {
     people: [user],
@@ -80,4 +81,17 @@ fn host_dinner(host: TestClient, name: Str) -> Text {
   host.send(
     Server.hosting.open(restaurant_id, Terms { ..terms_with(60), title: "{name} night" }, 2)
   )
+}
+
+// The test can't find these calls by itself, since each depends on the one before.
+fn finalize_and_reopen(host: TestClient, id: Str, dish: Str) {
+  host.send(Server.choices.answer(id, Seen.of(party.dish_named(host, id, dish)), :refused))
+  party.accept(host, id, [dish])
+  party.finalize(host, id)
+  seat = host.send(Server.dinners.one(id)).seats[0]
+  for is_paid in [true, false] {
+    host.send(Server.payments.set_paid(id, seat.id, Seen.of(seat.share), is_paid))
+  }
+
+  host.send(Server.finalizing.reopen(id, party.revision(host, id)))
 }

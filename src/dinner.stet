@@ -27,6 +27,7 @@ pub data Dinner {
   diners: List<Diner> = [],  // In the order that they sat down.
   revision: Int = 0,  // Every change adds one, which is how a stale screen is known.
   final_order: Order? = none,  // The dinner is open until it has one.
+  paid: List<Text> = [],  // The ids of the diners who have paid the host.
 }
 
 pub data Proposal { order: Order, steps: List<Step> }

@@ -34,11 +34,12 @@ pub fn counts_the_change(was: Dinner?, now: Dinner?) -> Bool {
   after.revision > before.revision
 }
 
-// Finalizing only adds the order. After that, nothing changes unless the dinner is reopened.
+// Finalizing only adds the order. After that, only the payments change, until it's reopened.
 pub fn stays_final(was: Dinner?, now: Dinner?) -> Bool {
   before = was else return true
   after = now else return not before.is_final()
   if not after.is_final() { return true }
   if before.is_final() and after.final_order != before.final_order { return false }
-  Dinner { ..after, revision: before.revision, final_order: before.final_order } == before
+  Dinner { ..after, revision: before.revision, final_order: before.final_order, paid: before.paid }
+    == before
 }

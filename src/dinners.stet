@@ -1,11 +1,12 @@
 // What people see of the dinners that they're part of.
 import server/backend { User }
+import ../share/money { Money }
 import ./access
 import ./account
 import ./dinner { Dinner, Proposal, Terms }
 import ./finalizing
 import ./menu { Contact, Dish, Ingredient }
-import ./order { Line, Order, portions_for }
+import ./order { Order, portions_for }
 import ./order_view { OrderView }
 import ./planner { Step }
 import ./savings { Saving }
@@ -30,6 +31,8 @@ pub data Seat {
   appetite: Int,
   served: Int,
   is_done: Bool,
+  share: Money,
+  has_paid: Bool,
   avoids: List<Ingredient>,
 }
 
@@ -60,9 +63,9 @@ pub fn Overview.new(db: State, user: User, id: Str, dinner: Dinner) -> Overview 
   }
 }
 
-fn Seat.new(db: State, user: User, dinner: Dinner, seat: Int, lines: [Line]) -> Seat {
+fn Seat.new(db: State, user: User, dinner: Dinner, seat: Int, current: Order) -> Seat {
   diner = dinner.diners[seat]
-  served = portions_for(lines, seat)
+  served = portions_for(current.lines, seat)
   Seat {
     id: diner.id,
     name: account.name_of(db, diner.id),
@@ -70,6 +73,8 @@ fn Seat.new(db: State, user: User, dinner: Dinner, seat: Int, lines: [Line]) -> 
     appetite: diner.appetite,
     served,
     is_done: diner.is_done and served > 0,  // The host may have changed her dishes since.
+    share: current.shares[seat].total(),
+    has_paid: dinner.paid.has(diner.id),
     avoids: access.avoids_of(user, dinner, diner),
   }
 }
@@ -97,7 +102,7 @@ export query one(user: User, db: State, id: Text) -> DinnerView {
     none => dinner.proposal()
   }
 
-  seats = List.filled_by(dinner.diners.size, seat => Seat(db, user, dinner, seat, current.lines))
+  seats = List.filled_by(dinner.diners.size, seat => Seat(db, user, dinner, seat, current))
   DinnerView {
     overview: Overview(db, user, id, dinner),
     seats,

@@ -23,6 +23,10 @@ export mutation finalize(user: User, edit db: State, id: Text, seen: Seen<Int>) 
 export mutation reopen(user: User, edit db: State, id: Text, seen: Seen<Int>) {
   var dinner = access.dinner(db, user, id, :settle)
   seen.check_unchanged(dinner.revision)
+  if not dinner.paid.is_empty() {
+    fail calls.invalid("Someone has already paid, and their share could change. Untick them first.")
+  }
+
   dinner.final_order = none
 
   // The menu may have been corrected meanwhile. If it's been deleted, the dinner keeps its copy.

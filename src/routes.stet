@@ -7,6 +7,7 @@ import ./choices
 import ./dinners
 import ./finalizing
 import ./hosting
+import ./payments
 import ./people
 import ./reset
 import ./restaurants
@@ -27,6 +28,7 @@ pub fn add(edit router: backend.Router) {
   dinners.add_routes(edit router)
   finalizing.add_routes(edit router)
   hosting.add_routes(edit router)
+  payments.add_routes(edit router)
   people.add_routes(edit router)
   reset.add_routes(edit router)
   restaurants.add_routes(edit router)

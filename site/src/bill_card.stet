@@ -28,9 +28,9 @@ pub view BillCard(dinner: DinnerView) {
       <dt>"Tax and tip, {dinner.overview.terms.tax_and_tip}%"</dt>
       <dd>{dollars(@bill.tax_and_tip)}</dd>
       <dt>"Delivery"</dt><dd>{dollars(@bill.delivery)}</dd>
-      if dinner.seats.find_where(seat => seat.is_me) is some(mine) {
+      if dinner.seats.first_where(seat => seat.is_me) is some(mine) {
         <dt class="mine">"Your share"</dt>
-        <dd class="mine">{dollars(dinner.order.shares[mine].total)}</dd>
+        <dd class="mine">{dollars(mine.share)}</dd>
       }
     </dl>
     <FinalizeControls dinner={dinner}/>

@@ -12,6 +12,7 @@ import ./home_screen { StageBadge }
 import ./layout { Shell }
 import ./order_pane { OrderPane }
 import ./plate { MyPlate }
+import ./settling { Settling }
 import ./wording
 
 table Pane | label: Str {
@@ -44,6 +45,7 @@ view DinnerScreen(id: Text, edit pane: Pane = :plate) at "/dinners/{id}" in Shel
           }
         </tabs.Panel>
       } else {
+        if @dinner.overview.is_final { <Settling dinner={@dinner}/> }
         <OrderPane dinner={@dinner}/>
       }
     </div>

@@ -4,9 +4,9 @@ import browser { window }
 import icons { Icon }
 import router
 import widgets/dialog
-import widgets/toasts
 import ../../src/dinners { DinnerView, Overview, Seat }
 import ../../src/seats
+import ./copy_button { CopyButton }
 import ./wording { portions }
 
 pub view GuestList(dinner: DinnerView) {
@@ -80,16 +80,6 @@ view Guest(overview: Overview, seat: Seat) {
 view InviteLink(id: Text, code: Text) {
   live link: Text = "{window.origin}/join/{code}"
 
-  action copy_link() {
-    skip if running
-
-    if await Clipboard.write(@link) {
-      toasts.show("Copied. Send it to your friends.", kind: :success)
-    } else {
-      toasts.show("Your browser wouldn't copy it. Select the link instead.", kind: :warning)
-    }
-  }
-
   action renew() {
     skip if running
 
@@ -101,7 +91,7 @@ view InviteLink(id: Text, code: Text) {
 
   <label>"Invitation link" <input readonly value={@link}/></label>
   <div class="row">
-    <button on.click={copy_link()}><Icon name={icons.link}/>"Copy link"</button>
+    <CopyButton label="Copy link" text={@link}/>
     <button class="ghost" on.click={renew()}>"Replace link"</button>
   </div>
 }
