@@ -10,7 +10,7 @@ import ./finalizing
 import ./hosting
 import ./main { play }
 import ./menu { Contact, DishDetails }
-import ./party { invite_code, seated, terms_with }
+import ./party { Party, invite_code, terms_with }
 import ./payments
 import ./people { invited }
 import ./restaurants
@@ -30,8 +30,7 @@ test "each route keeps users apart" with scenarios {
 }
 
 // The test above lets a `:shared` route send anything. This one plays a scene twice, changing only
-// a secret, and fails if any route then sends an outsider something different. Copy it for each
-// thing that your app hides, such as a private title or a bid.
+// a secret, and fails if any route then sends an outsider something different.
 test "only staff can tell what a member's email address is" with scenarios {
   set_time_limit(5m)
   two_worlds.run(play, worlds => {
@@ -42,6 +41,25 @@ test "only staff can tell what a member's email address is" with scenarios {
       () => admin.post_call(Server.people.invite("Ann", "ann@example.com", :member)),
       () => admin.post_call(Server.people.invite("Ann", "amy@example.com", :member)),
     )
+
+    _ = host_dinner(bo, "bo")  // This makes the calls that the test can't make up.
+  })
+}
+
+test "neither another diner nor an admin can tell what someone avoids" with scenarios {
+  set_time_limit(5m)
+  two_worlds.run(play, worlds => {
+    Party { id, bo, cy, .. } = party.of_three()
+    admin = signed_in("admin")
+    _ = worlds.secretly_either(
+      owner: cy,
+      outsiders: [bo, admin],
+      () => cy.post_call(Server.choices.change_avoids(id, ["egg"], [])),
+      () => cy.post_call(Server.choices.change_avoids(id, ["pork", "milk"], [])),
+    )
+
+    // These make the calls that the test can't make up.
+    _ = (host_dinner(bo, "bo"), host_dinner(admin, "admin"), invited("di"))
   })
 }
 
