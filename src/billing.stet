@@ -5,6 +5,10 @@ import ./dinner { Terms }
 import ./order { Charges, Line, Order }
 
 pub fn priced(take lines: List<Line>, terms: Terms, seat_count: Size) -> Order {
+  require lines.all(line => line.portions.size == seat_count)
+  claim result.shares.size == seat_count
+  claim result.shares.sum(cents) == cents(result.bill)
+
   bill = bill_for(lines, terms)
   food = food_shares(lines, seat_count)
 
@@ -12,13 +16,24 @@ pub fn priced(take lines: List<Line>, terms: Terms, seat_count: Size) -> Order {
   tax_and_tip = split(bill.tax_and_tip, food.map(amount => amount.units))
   eaters = List.filled_by(seat_count, seat => min(order.portions_for(lines, seat), 1))
   delivery = split(bill.delivery, eaters)
-  shares = List.filled_by(seat_count, seat => Charges {
-    food: food[seat],
-    tax_and_tip: tax_and_tip[seat],
-    delivery: delivery[seat],
-  })
+  var shares = List<Charges>()
+  for seat in 0..seat_count {
+    invariant shares.size == seat
+    invariant shares.sum(cents)
+      == food[..seat].sum().units + tax_and_tip[..seat].sum().units + delivery[..seat].sum().units
+
+    shares.push(Charges {
+      food: food[seat],
+      tax_and_tip: tax_and_tip[seat],
+      delivery: delivery[seat],
+    })
+  }
 
   Order { lines, bill, shares }
+}
+
+spec fn cents(charges: Charges) -> Int {
+  charges.food.units + charges.tax_and_tip.units + charges.delivery.units
 }
 
 pub fn bill_for(lines: [Line], terms: Terms) -> Charges {
@@ -32,6 +47,9 @@ pub fn bill_for(lines: [Line], terms: Terms) -> Charges {
 
 // A dish is paid for by those who eat it, by their portions. So they pay for its leftovers too.
 fn food_shares(lines: [Line], seat_count: Size) -> List<Money> {
+  require lines.all(line => line.portions.size == seat_count)
+  claim result.size == seat_count and result.sum() == lines.sum(line => line.cost())
+
   var shares = List.filled(seat_count, Money(0))
   for line in lines {
     for seat, amount in split(line.cost(), line.portions) { shares[seat] += amount }
@@ -42,6 +60,8 @@ fn food_shares(lines: [Line], seat_count: Size) -> List<Money> {
 
 // Before anyone has been served, there's nothing to split and nobody has any weight.
 fn split(amount: Money, weights: [Int]) -> List<Money> {
+  claim result.size == weights.size and result.sum() == amount
+
   if amount == 0 { return List.filled(weights.size, Money(0)) }
   amount.split_by_weights(weights) else panic("whatever is ordered is for someone")
 }

@@ -1,5 +1,6 @@
 import ./diner { Answer, Appetite }
 import ./menu { Name, Portions, Price }
+import ./order { portions_for }
 
 pub fn dish(name: Name, price: Price, portions: Portions) -> Dish {
   Dish { id: name, name, price, portions, ingredients: [] }
