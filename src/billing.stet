@@ -6,6 +6,8 @@ import ./order { Charges, Line, Order }
 
 pub fn priced(take lines: List<Line>, terms: Terms, seat_count: Size) -> Order {
   require lines.all(line => line.portions.size == seat_count)
+  claim identical(result.lines, lines)
+    and result.bill.food == lines.sum(line => line.dish.price * line.quantity)
   claim result.shares.size == seat_count
   claim result.shares.sum(cents) == cents(result.bill)
 

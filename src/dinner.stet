@@ -52,6 +52,13 @@ pub fn Dinner.seat_of(self, user_id: Str) -> Size? {
 
 // A diner accepted a dish as it then was. If any of it has changed, she has to accept it again.
 pub fn Dinner.follow(edit self, restaurant: Restaurant) {
+  claim identical(self, Dinner {
+    ..old self,
+    diners: @diners,
+    menu: restaurant.dishes,
+    contact: restaurant.contact,
+  })
+
   listed = restaurant.dishes.map(dish => dish.id)
   unchanged = restaurant.dishes.filter(dish => @menu.has(dish)).map(dish => dish.id)
   for edit diner in @diners {

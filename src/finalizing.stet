@@ -11,6 +11,8 @@ const missed_change = "Someone has just made a change. Look over the order, and 
 
 // `seen` is the revision of the dinner that was on the host's screen.
 export mutation finalize(user: User, edit db: State, id: Text, seen: Seen<Int>) {
+  claim if succeeds { (old db).saved_dinner(id)?.revision == seen.value }
+
   var dinner = access.dinner(db, user, id, :arrange)
   seen.check_unchanged(dinner.revision, message: missed_change)
   proposed = dinner.proposal().order
@@ -39,6 +41,12 @@ export mutation reopen(user: User, edit db: State, id: Text, seen: Seen<Int>) {
 
 // Says what keeps this order from being final.
 pub fn obstacles(db: State, dinner: Dinner, proposed: Order) -> List<Text> {
+  claim if result.is_empty() {
+    proposed.bill.total() <= dinner.terms.budget and every seat, diner in dinner.diners {
+      portions_for(proposed.lines, seat) >= diner.appetite
+    }
+  }
+
   var reasons = List<Text>()
   if dinner.diners.is_empty() { reasons.push("Nobody is at the table yet.") }
   for seat, diner in dinner.diners {

@@ -2,6 +2,7 @@
 import calls { Edit }
 import time
 import server/backend { Tx, User }
+import server/private_rows { Private }
 import ./access
 import ./diner { Appetite, Diner }
 import ./dinner { Dinner, Terms }
@@ -38,7 +39,7 @@ export mutation open(
   }
 
   id = tx.new_id()
-  db.save_dinner(id, opened)
+  db.dinners.insert(id, Private(user.id, opened))
   id
 }
 

@@ -4,6 +4,7 @@ import unicode
 import server/backend { Tx, User }
 import server/private_rows { Private }
 import ./access
+import ./dinner { Dinner }
 import ./menu { Contact, Dish, DishDetails, Restaurant, max_dishes }
 import ./sample_menu
 import ./state { State }
@@ -34,14 +35,14 @@ export query one(user: User, db: State, id: Text) -> Menu {
 
 export mutation add(user: User, edit db: State, edit tx: Tx, contact: Contact) -> Text {
   id = tx.new_id()
-  save(edit db, user, id, Restaurant { contact })
+  db.restaurants.insert(id, Private(user.id, Restaurant { contact }))
   id
 }
 
 export mutation add_sample(user: User, edit db: State, edit tx: Tx) -> Text {
   id = tx.new_id()
   dishes = sample_menu.dishes.map(details => Dish(tx.new_id(), details))
-  save(edit db, user, id, Restaurant { contact: sample_menu.contact, dishes })
+  db.restaurants.insert(id, Private(user.id, Restaurant { contact: sample_menu.contact, dishes }))
   id
 }
 
@@ -118,11 +119,27 @@ fn check_name_is_free(restaurant: Restaurant, dish: Dish) {
 
 fn save(edit db: State, user: User, id: Str, restaurant: Restaurant) {
   db.restaurants.put(id, Private(user.id, restaurant))
+  spec before = db
   for dinner_id in open_dinners_from(db, user, id) {
+    invariant every key: Text {
+      identical(db.dinners.row(key), before.dinners.row(key))
+        or is_rearranged(before.saved_dinner(key), db.saved_dinner(key), user)
+    }
+
     var dinner = access.dinner(db, user, dinner_id, :arrange)
     dinner.follow(restaurant)
     db.save_dinner(dinner_id, dinner)
   }
+}
+
+// This is all that the proofs of `State.rules` need to know about a dinner whose menu has changed.
+spec fn is_rearranged(was: Dinner?, now: Dinner?, user: User) -> Bool {
+  (some(before), some(after)) = (was, now) else return false
+  before.host_id == user.id
+    and after.host_id == user.id
+    and not before.is_final()
+    and not after.is_final()
+    and after.revision > before.revision
 }
 
 fn open_dinners_from(db: State, user: User, restaurant_id: Str) -> List<Text> {

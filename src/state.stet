@@ -49,6 +49,8 @@ pub fn State.save_dinner(edit self, id: Str, take dinner: Dinner) {
   @dinners.put(id, Private(dinner.host_id, dinner))
 }
 
+pub spec fn State.saved_dinner(self, id: Str) -> Dinner? { inside(@dinners.row(id)) }
+
 pub const database = saved_state.Database<State>.new()
 
 // Users sign in with an email address that they've shown is theirs. Their session is in a cookie.
@@ -83,12 +85,15 @@ pub State is saved_state.Stored {
       before.restaurants,
       row => row.owner == tx.user_id,
     ) and restaurants.all_new_values(before.restaurants, row => row.owner, id => id == tx.user_id)
-    tx.guard_rule("only its owner changes a restaurant", only_own_restaurants)
+    kept_only_own_restaurants =
+      tx.keeps_rule("only its owner changes a restaurant", only_own_restaurants)
+    proved require kept_only_own_restaurants
 
     user_id = tx.user_id
     host_decides =
       all_dinner_changes(before, after, (was, now) => dinner_rules.host_decides(was, now, user_id))
-    tx.guard_rule("only its host arranges a dinner", host_decides)
+    kept_host_decides = tx.keeps_rule("only its host arranges a dinner", host_decides)
+    proved require kept_host_decides
 
     own_choices = all_dinner_changes(
       before,
@@ -98,10 +103,13 @@ pub State is saved_state.Stored {
     tx.guard_rule("nobody chooses for someone else", own_choices)
 
     is_counted = all_dinner_changes(before, after, dinner_rules.counts_the_change)
-    tx.guard_rule("every change to a dinner makes older screens stale", is_counted)
+    kept_is_counted =
+      tx.keeps_rule("every change to a dinner makes older screens stale", is_counted)
+    proved require kept_is_counted
 
     stays_final = all_dinner_changes(before, after, dinner_rules.stays_final)
-    tx.guard_rule("a final dinner doesn't change", stays_final)
+    kept_stays_final = tx.keeps_rule("a final dinner doesn't change", stays_final)
+    proved require kept_stays_final
 
     guard_final_orders(before, after, edit tx)
   }
@@ -109,10 +117,12 @@ pub State is saved_state.Stored {
 
 fn guard_final_orders(before: State, after: State, edit tx: saved_state.Tx) {
   fits = all_new_orders(before, after, promises.fits_budget)
-  tx.guard_rule("a final order fits the budget", fits)
+  kept_fits = tx.keeps_rule("a final order fits the budget", fits)
+  proved require kept_fits
 
   feeds = all_new_orders(before, after, promises.feeds_everyone)
-  tx.guard_rule("a final order gives everyone enough", feeds)
+  kept_feeds = tx.keeps_rule("a final order gives everyone enough", feeds)
+  proved require kept_feeds
 
   is_accepted = all_new_orders(before, after, promises.serves_only_accepted)
   tx.guard_rule("nobody is served a dish that she didn't accept", is_accepted)
