@@ -5,11 +5,17 @@ import ./dinner { Terms }
 import ./order { Charges, Line, Order }
 
 pub fn priced(take lines: List<Line>, terms: Terms, seat_count: Size) -> Order {
-  require lines.all(line => line.portions.size == seat_count)
+  require lines.all(line => line.portions.size == seat_count and line.quantity >= 0)
   claim identical(result.lines, lines)
     and result.bill.food == lines.sum(line => line.dish.price * line.quantity)
   claim result.shares.size == seat_count
   claim result.shares.sum(cents) == cents(result.bill)
+  claim every share in result.shares { cents(share) >= 0 }
+
+  // Nobody is charged for food if she's served none.
+  claim every seat in 0..seat_count {
+    if lines.all(line => line.portions[seat] == 0) { result.shares[seat].food == 0 }
+  }
 
   bill = bill_for(lines, terms)
   food = food_shares(lines, seat_count)
@@ -49,8 +55,12 @@ pub fn bill_for(lines: [Line], terms: Terms) -> Charges {
 
 // A dish is paid for by those who eat it, by their portions. So they pay for its leftovers too.
 fn food_shares(lines: [Line], seat_count: Size) -> List<Money> {
-  require lines.all(line => line.portions.size == seat_count)
+  require lines.all(line => line.portions.size == seat_count and line.quantity >= 0)
   claim result.size == seat_count and result.sum() == lines.sum(line => line.cost())
+  claim every share in result { share >= 0 }
+  claim every seat in 0..seat_count {
+    if lines.all(line => line.portions[seat] == 0) { result[seat] == 0 }
+  }
 
   var shares = List.filled(seat_count, Money(0))
   for line in lines {
@@ -63,6 +73,13 @@ fn food_shares(lines: [Line], seat_count: Size) -> List<Money> {
 // Before anyone has been served, there's nothing to split and nobody has any weight.
 fn split(amount: Money, weights: [Int]) -> List<Money> {
   claim result.size == weights.size and result.sum() == amount
+  claim every at, weight in weights {
+    if weight == 0 { result[at] == 0 }
+  }
+
+  claim if amount >= 0 {
+    every share in result { share >= 0 }
+  }
 
   if amount == 0 { return List.filled(weights.size, Money(0)) }
   amount.split_by_weights(weights) else panic("whatever is ordered is for someone")

@@ -13,7 +13,13 @@ pub data Diner {
   is_done: Bool = false,               // She has said that the host needn't wait for her.
 }
 
-pub fn Diner.accepts(self, dish: Dish) -> Bool { @answers.get(dish.id) == :accepted }
+pub fn Diner.accepts(self, dish: Dish) -> Bool {
+  // The planner and the rules both call this, so only this claim would notice silence counting as
+  // yes.
+  claim result == (@answers.get(dish.id) is some(:accepted))
+
+  @answers.get(dish.id) == :accepted
+}
 
 pub fn Diner.avoided_in(self, dish: Dish) -> List<Ingredient> {
   ingredients.clashes(dish.ingredients, @avoids)

@@ -10,7 +10,7 @@ pub data Step { dish: Text, filled: Int }
 pub data Plan { lines: List<Line>, steps: List<Step> }
 
 pub fn plan(dishes: [Dish], diners: [Diner]) -> Plan {
-  claim every line in result.lines { is_sound(line, diners) }
+  claim every line in result.lines { dishes.has(line.dish) and is_sound(line, diners) }
 
   // Whoever accepts any dish at all gets just as many portions as she asked for.
   claim every seat in 0..diners.size {
@@ -36,6 +36,7 @@ pub fn plan(dishes: [Dish], diners: [Diner]) -> Plan {
     add_one(edit lines[best], diners, edit unmet)
   }
 
+  // The loop only ends once no dish would feed anyone.
   prove every seat in 0..diners.size {
     every at in 0..lines.size {
       if diners[seat].accepts(lines[at].dish) { unmet[seat] == 0 }
@@ -76,6 +77,9 @@ proof fn unordered_lines_serve_nobody(lines: [Line], diners: [Diner], seat: Int)
 // How many unmet portions one more of this dish would fill.
 fn fills(dish: Dish, diners: [Diner], unmet: [Int]) -> Int {
   require unmet.size == diners.size and unmet.all(count => count >= 0)
+  spec wanted_by_all =
+    range_list(0, diners.size).sum(seat => if diners[seat].accepts(dish) { unmet[seat] } else { 0 })
+  claim result == min(dish.portions, wanted_by_all)
   claim every seat, diner in diners {
     if diner.accepts(dish) and unmet[seat] > 0 { result > 0 }
   }

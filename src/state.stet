@@ -44,6 +44,7 @@ pub type State {
 
 pub State is store.Tables
 
+// Every change to a dinner goes through here, so that it gets a new revision.
 pub fn State.save_dinner(edit self, id: Str, take dinner: Dinner) {
   dinner.revision += 1
   @dinners.put(id, Private(dinner.host_id, dinner))
@@ -59,7 +60,7 @@ pub const store_options: saved_state.Options = saved_state.Options {
     token_transport: :cookie,
     names: :confirmed_emails,
     // So that an admin who leaves can be removed by another. Any admin can then demote or disable
-    // the rest, so say that in your README.
+    // the rest.
     top_role: Role.admin.rank(),
   },
 }
@@ -70,7 +71,7 @@ pub State is saved_state.Stored {
   staff_role = Role.staff.rank()  // The lowest rank for an export that takes `Staff`.
 
   // This runs after every change, whichever mutation, job or sign-up made it. If a rule is broken,
-  // nothing is saved. state.tests breaks each one on purpose.
+  // nothing is saved. Those with a `proved require` are also proved of every mutation.
   fn rules(before: State, after: State, edit tx: saved_state.Tx) {
     // A new table won't compile until it's listed here. Give it a rule, or write `name: _`.
     State { names, restaurants, dinners: _ } = after
@@ -125,17 +126,20 @@ fn guard_final_orders(before: State, after: State, edit tx: saved_state.Tx) {
   proved require kept_feeds
 
   is_accepted = all_new_orders(before, after, promises.serves_only_accepted)
-  tx.guard_rule("nobody is served a dish that she didn't accept", is_accepted)
+  kept_is_accepted = tx.keeps_rule("nobody is served a dish that she didn't accept", is_accepted)
+  proved require kept_is_accepted
 
   is_safe = all_new_orders(before, after, promises.serves_nothing_avoided)
   tx.guard_rule("nobody is served an ingredient that she avoids", is_safe)
 
   is_promised_once =
     all_new_orders(before, after, (final, _) => promises.gives_each_portion_once(final))
-  tx.guard_rule("no portion is promised twice", is_promised_once)
+  kept_is_promised_once = tx.keeps_rule("no portion is promised twice", is_promised_once)
+  proved require kept_is_promised_once
 
   adds_up = all_new_orders(before, after, promises.shares_add_up)
-  tx.guard_rule("the shares add up to the cent", adds_up)
+  kept_adds_up = tx.keeps_rule("the shares add up to the cent", adds_up)
+  proved require kept_adds_up
 }
 
 // Tests each order that this change makes final.
