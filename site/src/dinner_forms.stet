@@ -36,6 +36,7 @@ view NewDinnerForm(choices: [ListedRestaurant]) {
   <form
     class="card"
     on.submit={
+      // allow(unchecked-edit): this adds a dinner, and only suggests today's date.
       id = await Server.hosting.open(form)
       router.push("/dinners/{id}")
     }

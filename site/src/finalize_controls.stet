@@ -53,6 +53,7 @@ view FinalizeButton(dinner: DinnerView, revision: Int) {
     }
   }
 
+  // allow(unchecked-edit): the question that follows states what this revision comes to.
   <button
     class="primary"
     disabled={not dinner.obstacles.is_empty()}
@@ -63,14 +64,16 @@ view FinalizeButton(dinner: DinnerView, revision: Int) {
 }
 
 view ReopenButton(id: Text, revision: Int) {
-  action reopen(seen: Seen<Int>) {
+  live decision = calls.deciding_on(revision)
+
+  action reopen() {
     skip if running
 
     detail = "People can then change their choices, so the order and the shares may change too."
     if await dialog.confirm("Reopen the dinner?", detail, accept: "Reopen") {
-      await Server.finalizing.reopen(id, seen)
+      await Server.finalizing.reopen(id, @decision.seen)
     }
   }
 
-  <button on.click={reopen(Seen.of(revision))}>"Reopen the dinner"</button>
+  <button on.click={reopen()}>"Reopen the dinner"</button>
 }

@@ -78,7 +78,10 @@ view Guest(overview: Overview, seat: Seat) {
 }
 
 view InviteLink(id: Text, code: Text) {
-  live link: Text = "{window.origin}/join/{code}"
+  var origin = ""
+  live link: Text = "{@origin}/join/{code}"
+
+  task find_origin { @origin = window.origin }
 
   action renew() {
     skip if running

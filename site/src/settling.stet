@@ -1,6 +1,6 @@
 // What's left to do once an order is final: the host places it, and the others pay the host.
-import calls { Seen }
-import ../../src/dinners { DinnerView }
+import calls
+import ../../src/dinners { DinnerView, Seat }
 import ../../src/payments
 import ./copy_button { CopyButton }
 import ./wording { dollars }
@@ -51,22 +51,19 @@ view Collect(dinner: DinnerView) {
         if @unpaid == 0 { "You're all square." } else { "{dollars(@unpaid)} is still to come." }
       </p>
     </hgroup>
-    for seat in @guests {
-      <label>
-        <input
-          type="checkbox"
-          checked={seat.has_paid}
-          on.change={
-            await Server.payments.set_paid(
-              dinner.overview.id,
-              seat.id,
-              Seen.of(seat.share),
-              checked,
-            )
-          }
-        />
-        "{seat.name}, {dollars(seat.share)}"
-      </label>
-    }
+    for seat in @guests { <PaidBox id={dinner.overview.id} seat={seat}/> }
   </div>
+}
+
+view PaidBox(id: Text, seat: Seat) {
+  live decision = calls.deciding_on(seat.share)
+
+  <label>
+    <input
+      type="checkbox"
+      checked={seat.has_paid}
+      on.change={await Server.payments.set_paid(id, seat.id, @decision.seen, checked)}
+    />
+    "{seat.name}, {dollars(seat.share)}"
+  </label>
 }
