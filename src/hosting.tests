@@ -18,7 +18,7 @@ test "a host opens a dinner, but not for a day that has passed" with test_tabs {
     tab.click("Host a dinner")
     tab.click("Use a sample menu")
     tab.type("Occasion", "Book club")
-    tab.type("Budget in all ($)", "80.5")
+    tab.type("Total budget ($)", "80.5")
     tab.type("Day", "2027-02-27")
     tab.click("Open the dinner")
     expect tab.is_visible("That day has already passed.")
@@ -32,6 +32,25 @@ test "a host opens a dinner, but not for a day that has passed" with test_tabs {
   })
 }
 
+test "a dinner that's opened from a menu uses that one, and asks for friends" with test_tabs {
+  play(() => {
+    ann = joined("ann")
+    _ = ann.send(Server.restaurants.add_sample())
+    tab = ann.open_tab("/restaurants/{party.add_lotus(ann)}")
+    tab.click("Host a dinner")
+    tab.type("Occasion", "Book club")
+    tab.type("Total budget ($)", "80")
+    tab.type("Your appetite", "I'm not eating")
+    tab.click("Open the dinner")
+    expect tab.is_visible("Lotus · Mar 1, 2027 · $80.00 budget")
+      and tab.is_visible("Invite your friends")
+
+    tab.click("Take a seat yourself")
+    tab.click("Take a seat")
+    expect tab.texts(css(".guests b")) == ["ann (you)"]
+  })
+}
+
 test "a host can change the budget, even after the dinner's day" with test_tabs {
   play(() => {
     ann = joined("ann")
@@ -39,7 +58,7 @@ test "a host can change the budget, even after the dinner's day" with test_tabs 
     wait(144h)
     tab = ann.open_tab("/dinners/{id}")
     tab.click("Edit dinner")
-    tab.type("Budget in all ($)", "75")
+    tab.type("Total budget ($)", "75")
     tab.click("Save")
     expect tab.is_visible("Lotus · Mar 5, 2027 · $75.00 budget")
   })

@@ -1,5 +1,6 @@
 .bill { --level: var(--fed) }
-.bill.over { --level: var(--destructive); background: var(--tint) }
+.bill.over { --level: var(--destructive) }
+.bill :global(button) { width: 100% }
 
 .total { color: var(--muted-foreground) }
 .total b { color: var(--foreground); font: 700 2.1rem var(--font-heading) }

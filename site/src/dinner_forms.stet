@@ -9,7 +9,8 @@ import ../../src/restaurants { ListedRestaurant }
 import ./layout { Field, SaveOrCancel, Shell }
 import ./wording { portions }
 
-view NewDinnerScreen() at "/new-dinner" in Shell {
+// `at` is the id of the restaurant to offer first.
+view NewDinnerScreen(at: Text = "") at "/new-dinner" in Shell {
   live mine = await Server.restaurants.list()
   live with_dishes = @mine.filter(restaurant => not restaurant.dish_names.is_empty())
 
@@ -25,7 +26,7 @@ view NewDinnerScreen() at "/new-dinner" in Shell {
         </div>
       </div>
     } else {
-      <NewDinnerForm choices={@with_dishes}/>
+      <NewDinnerForm choices={@with_dishes.sorted_by(restaurant => restaurant.id != at)}/>
     }
   </div>
 }
@@ -50,7 +51,7 @@ view NewDinnerForm(choices: [ListedRestaurant]) {
     </label>
     <div class="pair">
       <Field label="Day" name="day" type="date" value={@today} required/>
-      <Field label="Budget in all ($)" name="budget" inputmode="decimal" required/>
+      <Field label="Total budget ($)" name="budget" inputmode="decimal" required/>
       <Field label="Tax and tip (%)" name="tax_and_tip" inputmode="numeric" value="0" required/>
       <Field label="Delivery fee ($)" name="delivery" inputmode="decimal" value="0" required/>
     </div>
@@ -85,7 +86,7 @@ pub view TermsEditor(overview: Overview, on.close) {
       <Field label="Occasion" value={edit @draft.title} required/>
       <div class="pair">
         <Field label="Day" type="date" value={edit @draft.day} required/>
-        <Field label="Budget in all ($)" inputmode="decimal" value={edit @draft.budget} required/>
+        <Field label="Total budget ($)" inputmode="decimal" value={edit @draft.budget} required/>
         <Field
           label="Tax and tip (%)"
           inputmode="numeric"

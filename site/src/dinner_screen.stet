@@ -7,7 +7,7 @@ import ../../src/dinners { DinnerView }
 import ../../src/hosting
 import ./bill_card { BillCard }
 import ./dinner_forms { TermsEditor }
-import ./guest_list { GuestList }
+import ./guest_list { FirstInvitation, GuestList }
 import ./home_screen { StageBadge }
 import ./layout { Shell }
 import ./order_pane { OrderPane }
@@ -28,6 +28,7 @@ view DinnerScreen(id: Text, edit pane: Pane = :plate) at "/dinners/{id}" in Shel
   <DinnerHeader dinner={@dinner}/>
   <div class="with-side">
     <div class="stack">
+      <FirstInvitation dinner={@dinner}/>
       if @my_plate is some(mine) and not @dinner.overview.is_final {
         <tabs.Tabs
           id="panes"

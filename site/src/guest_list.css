@@ -6,3 +6,5 @@
 .pip { width: 0.65rem; height: 0.65rem; border: 1.5px solid var(--muted-foreground); border-radius: 50% }
 .pip.filled { border-color: var(--fed); background: var(--fed) }
 .served { margin-inline: 0.25rem }
+
+.first-invitation { border-color: var(--primary) }

@@ -1,13 +1,24 @@
 // Who is at the table, and the link that brings more.
 import avatar { Avatar }
-import browser { window }
 import icons { Icon }
 import router
 import widgets/dialog
 import ../../src/dinners { DinnerView, Overview, Seat }
 import ../../src/seats
-import ./copy_button { CopyButton }
+import ./invite_link { InviteLink }
 import ./wording { portions }
+
+fn has_guests(dinner: DinnerView) -> Bool { dinner.seats.any(seat => not seat.is_me) }
+
+// Until someone comes, the link is the first thing on the host's screen.
+pub view FirstInvitation(dinner: DinnerView) {
+  if dinner.for_host is some(details) and not dinner.overview.is_final and not has_guests(dinner) {
+    <div class="card stack first-invitation">
+      <h2>"Invite your friends"</h2>
+      <InviteLink id={dinner.overview.id} code={details.invite_code}/>
+    </div>
+  }
+}
 
 pub view GuestList(dinner: DinnerView) {
   live is_seated = dinner.seats.any(seat => seat.is_me)
@@ -22,7 +33,9 @@ pub view GuestList(dinner: DinnerView) {
       if not @is_seated {
         <a href="/join/{details.invite_code}">"Take a seat yourself"</a>
       }
-      <InviteLink id={dinner.overview.id} code={details.invite_code}/>
+      if has_guests(dinner) {
+        <InviteLink id={dinner.overview.id} code={details.invite_code}/>
+      }
     }
   </div>
 }
@@ -75,26 +88,4 @@ view Guest(overview: Overview, seat: Seat) {
       </button>
     }
   </li>
-}
-
-view InviteLink(id: Text, code: Text) {
-  var origin = ""
-  live link: Text = "{@origin}/join/{code}"
-
-  task find_origin { @origin = window.origin }
-
-  action renew() {
-    skip if running
-
-    detail = "The old one will stop working. Everyone who has sat down stays."
-    if await dialog.confirm("Replace the link?", detail, accept: "Replace it") {
-      await Server.seats.renew_link(id)
-    }
-  }
-
-  <label>"Invitation link" <input readonly value={@link}/></label>
-  <div class="row">
-    <CopyButton label="Copy link" text={@link}/>
-    <button class="ghost" on.click={renew()}>"Replace link"</button>
-  </div>
 }

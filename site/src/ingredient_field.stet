@@ -19,7 +19,7 @@ pub view IngredientField(
     <label for="ingredients">{label}</label>
     <MultiSelect
       id="ingredients"
-      placeholder="Type, with commas between"
+      placeholder={if chosen.is_empty() { "Type, with commas between" } else { "Add another" }}
       allows_custom={true}
       chosen={chosen.map(option_for)}
       options={@suggested.map(option_for)}

@@ -41,7 +41,7 @@ pub view DishEditor(restaurant: Menu, entry: MenuEntry, on.close) {
       <h2>"Edit a dish"</h2>
       <DishFields dish={edit @draft} restaurant={restaurant}/>
       <small class="muted">
-        "Anyone who has accepted it at an open dinner will be asked again."
+        "Anyone who has accepted it at an open dinner will have to accept it again."
       </small>
       <SaveOrCancel on.cancel={on.close()}/>
     </form>

@@ -52,6 +52,9 @@ view MenuHeader(restaurant: Menu) {
     </hgroup>
     <button class="ghost" on.click={@is_editing = true}>"Edit details"</button>
     <button class="ghost" on.click={delete()}>"Delete"</button>
+    if not restaurant.entries.is_empty() {
+      <a class="button" href="/new-dinner?at={restaurant.id}">"Host a dinner"</a>
+    }
   </header>
   if @is_editing {
     <ContactEditor restaurant={restaurant} on.close={@is_editing = false}/>

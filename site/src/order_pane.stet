@@ -52,7 +52,7 @@ view OrderLine(overview: Overview, dish: OrderedDish) {
       <h3>"{dish.quantity} × {dish.name}"</h3>
       if overview.may_arrange {
         <button
-          class="ghost small muted"
+          class="link small"
           aria-label="Leave out {dish.name}"
           on.click={await Server.hosting.set_left_out(overview.id, dish.id, true)}
         >

@@ -11,8 +11,7 @@ pub view ShareTable(dinner: DinnerView) {
     column("charges.delivery", "Delivery"),
     column("total", "Owes", cell_class: "card-top"),
   ]
-  live table =
-    data_table.table(dinner.order.shares, share => "{share.seat}", @columns, is_paged: false)
+  live table = data_table.table(dinner.order.shares, share => "{share.seat}", @columns)
 
   <data_table.Table table={@table} label="Shares">
     view cell(share, field) {
@@ -25,6 +24,7 @@ pub view ShareTable(dinner: DinnerView) {
       }
     }
   </data_table.Table>
+  if @table.page_count > 1 { <data_table.Footer table={@table}/> }
   <small class="muted">
     "A dish is paid for by those who eat it, by their portions. Tax and tip follow the food, and delivery is split evenly."
   </small>
