@@ -1,5 +1,5 @@
 import test_tabs { css }
-import server/scenarios
+import server/scenarios { becomes_true, wait }
 import ./account { joined }
 import ./main { play }
 import ./party { Party, accept, dish_named, open_dinner }
@@ -30,6 +30,23 @@ test "a diner is warned if what she avoids rules nothing out" with test_tabs {
     tab = ann.open_tab("/dinners/{open_dinner(ann)}")
     tab.type("Ingredients you avoid", "nuts, eggs,")
     expect tab.is_visible("No dish lists nuts by that name, so check the ingredients yourself.")
+  })
+}
+
+test "on a slow network, all that she types to avoid is kept until she removes it" with test_tabs {
+  play(() => {
+    ann = joined("ann")
+    tab = ann.open_tab("/dinners/{open_dinner(ann)}")
+    tab.set_network(:late_request(3s))
+    tab.type("Ingredients you avoid", "peanuts,")
+    tab.type("Ingredients you avoid", "egg")
+    tab.press("enter")
+    tab.set_network(:ok)
+    expect becomes_true(20s, () => tab.is_visible("Avoids peanuts, egg"))
+
+    wait(1s)
+    tab.click(css(".chip + .chip .chip-remove"))
+    expect tab.is_visible("Avoids peanuts") and tab.is_visible("Accept Rice")
   })
 }
 

@@ -126,9 +126,23 @@ test "only the host finalizes or reopens, and a final order holds through a rest
       bo.post_call(Server.seats.leave(id)),
       ann.post_call(Server.seats.remove(id, proposed.seats[1].id)),
       ann.post_call(Server.hosting.change_terms(id, Edit.of(terms_with(60), terms_with(5)))),
+      ann.post_call(Server.hosting.cancel(id)),
+      ann.post_call(Server.hosting.set_left_out(id, proposed.order.dishes[0].id, true)),
       joined("di").post_call(Server.seats.sit_down(invite_code(ann, id), 2)),
     ]
     expect late_replies.all(reply => reply.contains("The order is already final"))
     expect bo.send(Server.dinners.one(id)).order == proposed.order
+  })
+}
+
+test "finalizing can be sent again after a crash or a failed disk" {
+  play(() => {
+    Party { id, ann, bo, .. } = party.of_three()
+    finalizing = Server.finalizing.finalize(id, revision(ann, id))
+    same_call = ann.with_header("idempotency-key", "finalize")
+    _ = simulate(() => same_call.post_call(finalizing))
+    same_call.send(finalizing)
+    shown = bo.send(Server.dinners.one(id))
+    expect shown.overview.is_final and shown.order.total == 36.45
   })
 }

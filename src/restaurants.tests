@@ -53,6 +53,15 @@ test "a host enters, edits and removes a dish" with test_tabs {
   })
 }
 
+test "a last ingredient is saved even if no comma follows it" with test_tabs {
+  play(() => {
+    tab = empty_menu()
+    enter_dish(tab, "Pad thai", "14", "3", ingredients: "egg, peanuts")
+    enter_dish(tab, "Rice", "3", "2", ingredients: "rice")
+    expect tab.texts(css("td small")) == ["egg, peanuts", "rice"]
+  })
+}
+
 test "a mistake in a dish is explained" with test_tabs {
   play(() => {
     tab = empty_menu()

@@ -1,0 +1,66 @@
+// That nobody is served what she avoids isn't proved, so this plays generated evenings through the
+// real mutations. The ingredients are single words, which the test can compare for itself.
+import calls { Edit, Seen }
+import server/scenarios { Reply }
+import ./choices
+import ./dinners
+import ./finalizing
+import ./hosting
+import ./main { play }
+import ./menu { DishDetails }
+import ./party { Party, revision }
+import ./restaurants
+
+type Which = Int where 0 <= it <= 3
+
+type Event =
+  | answer(dish: Which, given: Answer)
+  | avoid(Which)
+  | allow(Which)
+  | change_recipe(dish: Which, ingredient: Which)
+  | leave_out(dish: Which, is_left_out: Bool)
+  | finalize
+  | reopen
+
+type Evening = List<Event> where it.size <= 16
+
+const pantry: List<Ingredient> = ["egg", "rice", "chicken", "milk"]
+
+// Bo does the choosing, and Ann the hosting.
+fn happen(group: Party, event: Event) -> Reply {
+  Party { id, ann, bo, .. } = group
+  lotus = ann.send(Server.restaurants.one(ann.send(Server.restaurants.list())[0].id))
+  dishes = lotus.entries.map(entry => Dish(entry.id, entry.details))
+  match event {
+    :answer(at, given) => bo.post_call(Server.choices.answer(id, Seen.of(dishes[at]), given))
+    :avoid(at) => bo.post_call(Server.choices.change_avoids(id, [pantry[at]], []))
+    :allow(at) => bo.post_call(Server.choices.change_avoids(id, [], [pantry[at]]))
+    :change_recipe(at, ingredient) => {
+      was = lotus.entries[at].details
+      change = Edit.of(was, DishDetails { ..was, ingredients: [pantry[ingredient]] })
+      ann.post_call(Server.restaurants.change_dish(lotus.id, dishes[at].id, change))
+    }
+    :leave_out(at, is_left_out) =>
+      ann.post_call(Server.hosting.set_left_out(id, dishes[at].id, is_left_out))
+    :finalize => ann.post_call(Server.finalizing.finalize(id, revision(ann, id)))
+    :reopen => ann.post_call(Server.finalizing.reopen(id, revision(ann, id)))
+  }
+}
+
+test "whatever happens, no order serves someone what he avoids" (evening: Evening) with scenarios {
+  set_time_limit(5m)
+  play(() => {
+    group = party.of_three()
+    for event in evening {
+      expect happen(group, event).status() < 500
+      plate = group.bo.send(Server.choices.mine(group.id)) else never
+      for ordered in group.bo.send(Server.dinners.one(group.id)).order.dishes {
+        if not ordered.servings.any(serving => serving.name == "bo") { continue }
+        choice =
+          plate.choices.first_where(it => it.dish.id == ordered.id) else panic("it isn't offered")
+        expect choice.answer == :accepted
+        expect not choice.dish.ingredients.any(name => plate.avoids.has(name))
+      }
+    }
+  })
+}
