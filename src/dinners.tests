@@ -1,9 +1,11 @@
 import test_tabs { css }
+import time
 import server/scenarios { becomes_true }
 import ./account { joined }
 import ./choices
+import ./hosting
 import ./main { play }
-import ./party { Party, open_dinner, seated }
+import ./party { Party, add_lotus, open_dinner, seated, terms_with }
 
 with scenarios
 
@@ -16,6 +18,11 @@ test "everyone sees who eats what, and what they owe" with test_tabs {
     expect tab.texts(css(".cost")) == ["$11.50", "$18.00"]
     expect tab.texts(css(".servings p"))
       == ["ann: 2 portions", "bo: 2 portions", "bo: 1 portion", "cy: 2 portions", "1 spare"]
+
+    for (label, width) in [("bo: 1 portion", 1), ("cy: 2 portions", 2), ("1 spare", 1)] {
+      expect tab.attribute(css(".servings > div", showing: label), "style") is some(grows)
+        and grows.contains("flex-grow: {width}")
+    }
 
     expect tab.texts(css("td b")) == ["ann", "bo", "cy"]
     expect tab.texts(css("td small")) == ["Rice (2)", "Rice (2), Satay (1)", "Satay (2)"]
@@ -60,5 +67,21 @@ test "the host sees what someone avoids, and another diner doesn't" with test_ta
     cy.send(Server.choices.change_avoids(id, ["egg", "pork"], []))
     expect ann.open_tab("/dinners/{id}").is_visible("Avoids egg, pork")
     expect not bo.open_tab("/dinners/{id}").has_text(css("body"), "pork")
+  })
+}
+
+test "the first screen lists someone's dinners, with the latest first" with test_tabs {
+  play(() => {
+    Party { id, ann, bo, .. } = party.of_three()
+    party.finalize(ann, id)
+    for (title, day) in [("Picnic", "2027-03-09"), ("Lunch", "2027-03-02")] {
+      terms = Terms { ..terms_with(60), title, day: time.Date.parse(day) else never }
+      _ = bo.send(Server.hosting.open(add_lotus(bo), terms, 2))
+    }
+
+    tab = bo.open_tab("/")
+    expect tab.texts(css(".tiles h2")) == ["Picnic", "Movie night", "Lunch"]
+    expect tab.texts(css(".tiles .badge")) == ["Open", "Final", "Open"]
+    expect tab.is_visible("ann is hosting · 3 eating")
   })
 }
