@@ -4,6 +4,7 @@
 - **Should the order give way to the budget?** The brief says to keep adding the dish that fills the most unmet portions. That can go over the budget even when a cheaper order exists. We follow the brief, and refuse to finalize. The host can then raise the budget, or leave a dish out.
 - **How is the bill shared?** The brief only says that the shares add up. We have each dish paid for by those who eat it, and don't split the bill evenly.
 - **Who may know what someone avoids?** It can reveal an allergy or a religion, so we show it only to her and to the host, who has to tell the restaurant.
+- **Should the app know families of ingredients?** It compares words, so "shellfish" doesn't rule out "shrimp", nor "nuts" "cashews". A diner is warned when no dish lists a word of hers, and sees each dish's ingredients before she accepts it.
 
 ## Rules that always hold
 A final order:
@@ -20,9 +21,22 @@ Who may see and do what:
 8. Anyone can create an account, enter restaurants and host dinners. A visitor sees only the sign-in page.
 9. A restaurant is seen and changed only by the person who entered it.
 10. A dinner is seen only by its host and the people at its table. They all see its menu, its budget, everyone's appetite, who eats what and what they owe.
-11. Someone who is signed in and has the invitation link sees the dinner's name, day, host, restaurant, budget and head count, and can take a seat while it's open.
+11. Someone who is signed in and has the invitation link sees the dinner's name, day, host, restaurant, budget, fees and head count, and can take a seat while it's open.
 12. Nobody can state another person's appetite or what she avoids, or accept a dish for her. That includes the host.
 13. Only the host changes a dinner's terms or menu, removes someone else, finalizes, reopens, cancels or records a payment.
 14. Staff and admins manage accounts. That shows them nobody's restaurants or dinners.
 
 ## Other rules
+- If two dishes would fill as many portions, the cheaper is added. Next it's the one that has been added less often, and then the first on the menu.
+- A dish's portions go first to whoever accepts the fewest dishes, and then to the hungriest. Nobody is promised more than she asked for, and the rest are shown as spare.
+- A dish's eaters pay for it by their portions, spare ones included. Tax and tip are one whole percentage of the food, rounded to the nearest cent, and follow what each person's food cost. Delivery is split evenly. Odd cents go to the shares that were rounded down the most, and then to whoever sat down first.
+- A dish that someone hasn't answered isn't served to her. Until she accepts one, the order can't be finalized, unless the host removes her. Nor can an empty table's.
+- "I'm done choosing" is only a signal. The host is told who hasn't pressed it, and may finalize anyway.
+- Ingredients match by whole words, ignoring case, accents and regular plurals. "peanuts" rules out "Peanut sauce", and "milk" rules out "coconut milk", but "egg" doesn't rule out "eggplant".
+- Avoiding an ingredient takes back her answers to the dishes that have it. They don't come back if she stops avoiding it.
+- A menu's changes reach its open dinners at once, and a final one when it's reopened. A dish that has changed in any way has to be accepted again.
+- A dish that the host leaves out isn't offered or ordered. Its answers are kept in case it's brought back.
+- A dinner can't be reopened while anyone is ticked as having paid, and only an open one can be canceled. A restaurant can't be deleted while an open dinner uses it.
+- A dinner can't be set for a day that's over in every time zone. Nothing happens when its day passes.
+- Someone who is removed can come back by the link, until the host replaces it.
+- A table seats 30, and an appetite is 1 to 10 portions. A menu has up to 100 dishes with different names, each of 1 to 50 portions and up to $1,000. A list of ingredients has up to 30. All money is in dollars.
