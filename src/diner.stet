@@ -32,5 +32,3 @@ pub fn Diner.set_avoids(edit self, avoids: Ingredients, dishes: [Dish]) {
     if not @avoided_in(dish).is_empty() { _ = @answers.swap_remove(dish.id) }
   }
 }
-
-pub fn Diner.accepted_count(self) -> Int { @answers.count((_, answer) => answer is :accepted) }

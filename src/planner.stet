@@ -1,5 +1,5 @@
 // Builds an order by repeatedly adding the dish that fills the most unmet portions. `unmet` has how
-// many portions each seat still needs.
+// many portions each seat still needs, and `choices` how many of the offered dishes she accepts.
 import ./diner { Diner }
 import ./menu { Dish }
 import ./order { Line }
@@ -19,6 +19,7 @@ pub fn plan(dishes: [Dish], diners: [Diner]) -> Plan {
     }
   }
 
+  choices = diners.map(diner => dishes.count(dish => diner.accepts(dish)))
   var unmet = diners.map(diner => Int(diner.appetite))
   var lines = dishes.map(dish => Line { dish, quantity: 0, portions: List.filled(diners.size, 0) })
   var steps = List<Step>()
@@ -33,7 +34,7 @@ pub fn plan(dishes: [Dish], diners: [Diner]) -> Plan {
     }
 
     steps.push(Step { dish: lines[best].dish.name, filled: fills(lines[best].dish, diners, unmet) })
-    add_one(edit lines[best], diners, edit unmet)
+    add_one(edit lines[best], diners, choices, edit unmet)
   }
 
   // The loop only ends once no dish would feed anyone.
@@ -106,7 +107,7 @@ fn best_line(lines: [Line], diners: [Diner], unmet: [Int]) -> Int? {
 }
 
 // Buys one more of the line's dish, and hands it out a portion at a time.
-fn add_one(edit line: Line, diners: [Diner], edit unmet: List<Int>) {
+fn add_one(edit line: Line, diners: [Diner], choices: [Int], edit unmet: List<Int>) {
   proved require is_sound(line, diners) and unmet.size == diners.size
   claim is_sound(line, diners) and identical(line.dish, old line.dish) and unmet.size == diners.size
   claim every seat in 0..diners.size {
@@ -118,7 +119,7 @@ fn add_one(edit line: Line, diners: [Diner], edit unmet: List<Int>) {
   for given in 0..line.dish.portions {
     invariant is_sound(line, diners) and line.portions.sum() == old line.portions.sum() + given
 
-    seat = next_served(line.dish, diners, unmet) else return
+    seat = next_served(line.dish, diners, choices, unmet) else return
     line.portions[seat] += 1
     unmet[seat] -= 1
   }
@@ -126,9 +127,9 @@ fn add_one(edit line: Line, diners: [Diner], edit unmet: List<Int>) {
 
 // Whoever accepts the fewest dishes goes first, since the others are easier to feed from a later
 // dish. Among those it's the hungriest.
-fn next_served(dish: Dish, diners: [Diner], unmet: [Int]) -> Int? {
+fn next_served(dish: Dish, diners: [Diner], choices: [Int], unmet: [Int]) -> Int? {
   waiting = positions(diners.size).filter(seat => unmet[seat] > 0 and diners[seat].accepts(dish))
-  waiting.min_by(seat => (diners[seat].accepted_count(), -unmet[seat]))
+  waiting.min_by(seat => (choices[seat], -unmet[seat]))
 }
 
 fn positions(count: Size) -> List<Int> { List.filled_by(count, at => at) }

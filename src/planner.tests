@@ -1,3 +1,4 @@
+import random
 import ./diner { Answer, Appetite }
 import ./menu { Name, Portions, Price }
 import ./order { portions_for }
@@ -29,6 +30,12 @@ test "a tie goes to the cheaper dish, and then to variety" {
 test "the diner with the least choice is served first" {
   dishes = [dish("pie", 20, 3), dish("roll", 2, 2)]
   lines = plan(dishes, [eater(2, ["pie", "roll"]), eater(3, ["pie"])]).lines
+  expect lines.map(line => (line.quantity, line.portions)) == [(1, [0, 3]), (1, [2, 0])]
+}
+
+test "a dish that isn't offered doesn't count as a choice" {
+  dishes = [dish("pie", 20, 3), dish("roll", 2, 2)]
+  lines = plan(dishes, [eater(2, ["pie", "roll"]), eater(3, ["pie", "soup", "stew"])]).lines
   expect lines.map(line => (line.quantity, line.portions)) == [(1, [0, 3]), (1, [2, 0])]
 }
 
@@ -78,4 +85,49 @@ test "any table is fed from what it accepts, with no whole dish to spare" (drawn
   // Needs only shrink, so a step that filled more than the one before would have gone first.
   for at in 1..steps.size { expect steps[at].filled <= steps[at - 1].filled }
   expect steps.sum(step => step.filled) == lines.sum(line => line.portions.sum())
+}
+
+// Follows SPEC.md and NOTES.md word for word, and calls nothing in the planner.
+fn plain_plan(dishes: [Dish], diners: [Diner]) -> List<Line> {
+  seats = List.filled_by(diners.size, seat => seat)
+  var unmet = diners.map(diner => Int(diner.appetite))
+  var lines = dishes.map(it => Line { dish: it, quantity: 0, portions: seats.map(_ => 0) })
+  takers = dishes.map(it => seats.filter(seat => diners[seat].answers.get(it.id) == :accepted))
+  loop {
+    ranked = List
+      .filled_by(dishes.size, at => {
+        filled = min(Int(dishes[at].portions), takers[at].sum(seat => unmet[seat]))
+        (-filled, dishes[at].price, lines[at].quantity, at)
+      })
+      .sorted()
+
+    (minus_filled, _, _, best) = ranked.first() else break
+    if minus_filled == 0 { break }
+    lines[best].quantity += 1
+    for _ in 0..-minus_filled {
+      hungry = takers[best].filter(seat => unmet[seat] > 0)
+      queue = hungry.map(seat => (takers.count(it => it.has(seat)), -unmet[seat], seat)).sorted()
+      lines[best].portions[queue[0].2] += 1
+      unmet[queue[0].2] -= 1
+    }
+  }
+
+  lines.filter(line => line.quantity > 0)
+}
+
+// Generated tables are seldom busy enough for a tie to matter, so these come from a seed.
+test "any plan is the plain one, whatever is left out" (seed: u64) {
+  var rng = random.new(seed)
+  for _ in 0..20 {
+    dishes = List.filled_by(6, at => {
+      dish("{at}", Price.units(100 + rng.below(2)), 1 + rng.below(5))
+    })
+
+    diners = List.filled_by(4, _ => {
+      eater(1 + rng.below(4), dishes.filter(_ => rng.below(2) == 0).map(it => it.id))
+    })
+
+    offered = dishes[rng.below(4)..]
+    expect plan(offered, diners).lines == plain_plan(offered, diners)
+  }
 }

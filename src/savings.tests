@@ -1,10 +1,13 @@
 import test_tabs { css }
 import server/scenarios { wait }
 import ./account { joined }
+import ./dinner { Terms }
 import ./dinners
 import ./hosting
 import ./main { play }
-import ./party { Party, accept, dish_named, open_dinner, seated }
+import ./menu { Contact, DishDetails }
+import ./party { Party, accept, dish_named, open_dinner, seated, terms_with }
+import ./restaurants
 
 with scenarios
 
@@ -44,5 +47,30 @@ test "only the host can leave a dish out" {
     Party { id, bo, .. } = party.of_three()
     leaving_out = Server.hosting.set_left_out(id, dish_named(bo, id, "Rice").id, true)
     expect bo.send(leaving_out) fails e and e.kind is :forbidden
+  })
+}
+
+test "having accepted dishes that are now left out doesn't change the order" {
+  play(() => {
+    ann = joined("ann")
+    bakery = ann.send(Server.restaurants.add(Contact { name: "Bakery", phone: "" }))
+    dishes = [
+      DishDetails { name: "Pie", price: 20, portions: 3 },
+      DishDetails { name: "Roll", price: 2, portions: 2 },
+      DishDetails { name: "Bun", price: 1, portions: 1 },
+      DishDetails { name: "Tart", price: 1, portions: 1 },
+    ]
+    for details in dishes { ann.send(Server.restaurants.add_dish(bakery, details)) }
+
+    no_fees = Terms { ..terms_with(60), tax_and_tip: 0, delivery: 0 }
+    id = ann.send(Server.hosting.open(bakery, no_fees, 2))
+    bo = seated(ann, id, "bo", appetite: 3)
+    accept(ann, id, ["Pie", "Roll"])
+    accept(bo, id, ["Pie", "Bun", "Tart"])
+    for name in ["Bun", "Tart"] {
+      ann.send(Server.hosting.set_left_out(id, dish_named(ann, id, name).id, true))
+    }
+
+    expect ann.send(Server.dinners.one(id)).order.total == 22
   })
 }
