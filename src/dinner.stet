@@ -5,7 +5,7 @@ import ./billing
 import ./diner { Diner }
 import ./menu { Contact, Dish, Name, Restaurant }
 import ./order { Order }
-import ./planner { Step }
+import ./planner
 
 pub const max_diners = 30
 
@@ -30,12 +30,18 @@ pub data Dinner {
   paid: List<Text> = [],  // The ids of the diners who have paid the host.
 }
 
+// A dish that was added, and how many unmet portions it filled.
+pub data Step { dish: Text, filled: Int }
+
 pub data Proposal { order: Order, steps: List<Step> }
 
 // An open dinner's order isn't saved, but worked out afresh, so it can't be out of date.
 pub fn Dinner.proposal(self) -> Proposal {
-  plan = planner.plan(@offered(), @diners)
-  Proposal { order: billing.priced(plan.lines, @terms, @diners.size), steps: plan.steps }
+  dishes = @offered()
+  plan = planner.plan(dishes, @diners)
+  steps =
+    plan.rounds.map(round => Step { dish: dishes[round.at].name, filled: round.portions.sum() })
+  Proposal { order: billing.priced(plan.lines, @terms, @diners.size), steps }
 }
 
 pub fn Dinner.offered(self) -> List<Dish> { @menu.filter(dish => not @left_out.has(dish.id)) }

@@ -3,12 +3,11 @@ import server/backend { User }
 import ../share/money { Money }
 import ./access
 import ./account
-import ./dinner { Dinner, Proposal, Terms }
+import ./dinner { Dinner, Proposal, Step, Terms }
 import ./finalizing
 import ./menu { Contact, Dish, Ingredient }
 import ./order { Order, portions_for }
 import ./order_view { OrderView }
-import ./planner { Step }
 import ./savings { Saving }
 import ./state { State }
 

@@ -3,11 +3,13 @@
 import ./diner { Diner }
 import ./menu { Dish }
 import ./order { Line }
+import ./plan_spec { adds_up, fills_the_most, given, is_sound, served, serves_fewest_choices_first }
 
-// A dish that was added, and how many unmet portions it filled.
-pub data Step { dish: Text, filled: Int }
+// One dish that was added: its position among the dishes, and how many portions each seat got.
+pub data Round { at: Size, portions: List<Int> }
 
-pub data Plan { lines: List<Line>, steps: List<Step> }
+// The lines are the rounds, added up by dish.
+pub data Plan { lines: List<Line>, rounds: List<Round> }
 
 pub fn plan(dishes: [Dish], diners: [Diner]) -> Plan {
   claim every line in result.lines { dishes.has(line.dish) and is_sound(line, diners) }
@@ -19,10 +21,28 @@ pub fn plan(dishes: [Dish], diners: [Diner]) -> Plan {
     }
   }
 
+  claim every number, round in result.rounds {
+    fills_the_most(round, result.rounds[..number], dishes, diners)
+  }
+
+  claim every number, round in result.rounds {
+    serves_fewest_choices_first(round, result.rounds[..number], dishes, diners)
+  }
+
+  // The order has just what those rounds added.
+  claim every line in result.lines {
+    any at in 0..dishes.size {
+      identical(line.dish, dishes[at]) and adds_up(line, at, result.rounds)
+    }
+  }
+
+  claim result.lines.sum(line => line.quantity) == result.rounds.size
+  claim every seat in 0..diners.size { served(result.lines, seat) == given(result.rounds, seat) }
+
   choices = diners.map(diner => dishes.count(dish => diner.accepts(dish)))
   var unmet = diners.map(diner => Int(diner.appetite))
   var lines = dishes.map(dish => Line { dish, quantity: 0, portions: List.filled(diners.size, 0) })
-  var steps = List<Step>()
+  var rounds = List<Round>()
   while best_line(lines, diners, unmet) is some(best) {
     invariant lines.size == dishes.size and unmet.size == diners.size
     invariant every at in 0..lines.size {
@@ -33,8 +53,29 @@ pub fn plan(dishes: [Dish], diners: [Diner]) -> Plan {
       unmet[seat] >= 0 and served(lines, seat) + unmet[seat] == diners[seat].appetite
     }
 
-    steps.push(Step { dish: lines[best].dish.name, filled: fills(lines[best].dish, diners, unmet) })
-    add_one(edit lines[best], diners, choices, edit unmet)
+    invariant every seat in 0..diners.size {
+      unmet[seat] == plan_spec.unmet_after(rounds, diners, seat)
+    }
+
+    invariant every at in 0..lines.size { adds_up(lines[at], at, rounds) }
+    invariant lines.sum(line => line.quantity) == rounds.size
+    invariant every number, round in rounds {
+      fills_the_most(round, rounds[..number], dishes, diners)
+    }
+
+    invariant every number, round in rounds {
+      serves_fewest_choices_first(round, rounds[..number], dishes, diners)
+    }
+
+    prove every dish in dishes {
+      wanted(dish, diners, unmet) == plan_spec.still_wanted(dish, diners, rounds)
+    }
+
+    round = Round { at: best, portions: hand_out(lines[best].dish, diners, choices, edit unmet) }
+    prove fills_the_most(round, rounds, dishes, diners)
+    prove serves_fewest_choices_first(round, rounds, dishes, diners)
+    add_one(edit lines[best], round.portions)
+    rounds.push(round)
   }
 
   // The loop only ends once no dish would feed anyone.
@@ -50,20 +91,7 @@ pub fn plan(dishes: [Dish], diners: [Diner]) -> Plan {
     unordered_lines_serve_nobody(lines, diners, seat)
   }
 
-  Plan { lines: lines.filter(line => line.quantity > 0), steps }
-}
-
-spec fn served(lines: [Line], seat: Int) -> Int {
-  lines.sum(line => line.portions.get(seat) else 0)
-}
-
-// The line's portions go only to diners who accept its dish, and it has enough for them all.
-spec fn is_sound(line: Line, diners: [Diner]) -> Bool {
-  line.portions.size == diners.size
-    and line.portions.sum() <= line.quantity * line.dish.portions
-    and every seat in 0..diners.size {
-      line.portions[seat] == 0 or (line.portions[seat] > 0 and diners[seat].accepts(line.dish))
-    }
+  Plan { lines: lines.filter(line => line.quantity > 0), rounds }
 }
 
 proof fn unordered_lines_serve_nobody(lines: [Line], diners: [Diner], seat: Int) {
@@ -75,22 +103,25 @@ proof fn unordered_lines_serve_nobody(lines: [Line], diners: [Diner], seat: Int)
   }
 }
 
+spec fn wanted(dish: Dish, diners: [Diner], unmet: [Int]) -> Int {
+  range_list(0, diners.size)
+    .sum(seat => if diners[seat].accepts(dish) { unmet.get(seat) else 0 } else { 0 })
+}
+
 // How many unmet portions one more of this dish would fill.
 fn fills(dish: Dish, diners: [Diner], unmet: [Int]) -> Int {
   require unmet.size == diners.size and unmet.all(count => count >= 0)
-  spec wanted_by_all =
-    range_list(0, diners.size).sum(seat => if diners[seat].accepts(dish) { unmet[seat] } else { 0 })
-  claim result == min(dish.portions, wanted_by_all)
+  claim result == min(dish.portions, wanted(dish, diners, unmet))
   claim every seat, diner in diners {
     if diner.accepts(dish) and unmet[seat] > 0 { result > 0 }
   }
 
-  var wanted = 0
+  var total = 0
   for seat, diner in diners {
-    if diner.accepts(dish) { wanted += unmet[seat] }
+    if diner.accepts(dish) { total += unmet[seat] }
   }
 
-  min(wanted, dish.portions)
+  min(total, dish.portions)
 }
 
 // A tie goes to the cheaper dish, then for variety to the one that's been added less often, and
@@ -106,23 +137,62 @@ fn best_line(lines: [Line], diners: [Diner], unmet: [Int]) -> Int? {
   if fills(lines[best].dish, diners, unmet) > 0 { best } else { none }
 }
 
-// Buys one more of the line's dish, and hands it out a portion at a time.
-fn add_one(edit line: Line, diners: [Diner], choices: [Int], edit unmet: List<Int>) {
-  proved require is_sound(line, diners) and unmet.size == diners.size
-  claim is_sound(line, diners) and identical(line.dish, old line.dish) and unmet.size == diners.size
+// Hands out one of the dish, a portion at a time, and returns what each seat got.
+fn hand_out(dish: Dish, diners: [Diner], choices: [Int], edit unmet: List<Int>) -> List<Int> {
+  proved require unmet.size == diners.size and choices.size == diners.size
+  proved require every count in unmet { count >= 0 }
+  claim result.size == diners.size and unmet.size == diners.size
+  claim result.sum() == min(dish.portions, wanted(dish, diners, old unmet))
   claim every seat in 0..diners.size {
-    unmet[seat] >= min(0, old unmet[seat])
-      and line.portions[seat] + unmet[seat] == old line.portions[seat] + old unmet[seat]
+    unmet[seat] >= 0
+      and result[seat] + unmet[seat] == old unmet[seat]
+      and (result[seat] == 0 or (result[seat] > 0 and diners[seat].accepts(dish)))
   }
 
-  line.quantity += 1
-  for given in 0..line.dish.portions {
-    invariant is_sound(line, diners) and line.portions.sum() == old line.portions.sum() + given
+  claim every fed in 0..diners.size {
+    every other in 0..diners.size {
+      if result[fed] > 0 and diners[other].accepts(dish) and unmet[other] > 0 {
+        choices[fed] <= choices[other]
+      }
+    }
+  }
 
-    seat = next_served(line.dish, diners, choices, unmet) else return
-    line.portions[seat] += 1
+  var portions = List.filled(diners.size, 0)
+  for handed in 0..dish.portions {
+    invariant portions.size == diners.size and unmet.size == diners.size
+    invariant portions.sum() == handed
+    invariant wanted(dish, diners, unmet) + handed == wanted(dish, diners, old unmet)
+    invariant every seat in 0..diners.size {
+      unmet[seat] >= 0
+        and portions[seat] + unmet[seat] == old unmet[seat]
+        and (portions[seat] == 0 or (portions[seat] > 0 and diners[seat].accepts(dish)))
+    }
+
+    invariant every fed in 0..diners.size {
+      every other in 0..diners.size {
+        if portions[fed] > 0 and diners[other].accepts(dish) and unmet[other] > 0 {
+          choices[fed] <= choices[other]
+        }
+      }
+    }
+
+    seat = next_served(dish, diners, choices, unmet) else return portions
+    portions[seat] += 1
     unmet[seat] -= 1
   }
+
+  portions
+}
+
+fn add_one(edit line: Line, portions: [Int]) {
+  proved require portions.size == line.portions.size
+  claim identical(line.dish, old line.dish) and line.quantity == old line.quantity + 1
+  claim line.portions.size == portions.size
+    and line.portions.sum() == old line.portions.sum() + portions.sum()
+  claim every seat, count in portions { line.portions[seat] == old line.portions[seat] + count }
+
+  line.quantity += 1
+  for seat, count in portions { line.portions[seat] += count }
 }
 
 // Whoever accepts the fewest dishes goes first, since the others are easier to feed from a later

@@ -12,7 +12,7 @@ pub fn eater(appetite: Appetite, accepted: [Text]) -> Diner {
 }
 
 fn steps_of(dishes: [Dish], diners: [Diner]) -> List<Text> {
-  plan(dishes, diners).steps.map(step => "{step.dish} {step.filled}")
+  plan(dishes, diners).rounds.map(round => "{dishes[round.at].name} {round.portions.sum()}")
 }
 
 test "the dish that fills the most goes first, and not the largest or the cheapest" {
@@ -72,7 +72,7 @@ pub fn DrawnTable.parts(self) -> (List<Dish>, List<Diner>) {
 
 test "any table is fed from what it accepts, with no whole dish to spare" (drawn: DrawnTable) {
   (dishes, diners) = drawn.parts()
-  Plan { lines, steps } = plan(dishes, diners)
+  Plan { lines, rounds } = plan(dishes, diners)
   for seat, diner in diners {
     expect portions_for(lines, seat) == if diner.answers.is_empty() { 0 } else { diner.appetite }
     expect lines.all(line => line.portions[seat] == 0 or diner.answers.has(line.dish.id))
@@ -83,8 +83,9 @@ test "any table is fed from what it accepts, with no whole dish to spare" (drawn
   }
 
   // Needs only shrink, so a step that filled more than the one before would have gone first.
-  for at in 1..steps.size { expect steps[at].filled <= steps[at - 1].filled }
-  expect steps.sum(step => step.filled) == lines.sum(line => line.portions.sum())
+  filled = rounds.map(round => round.portions.sum())
+  for at in 1..filled.size { expect filled[at] <= filled[at - 1] }
+  expect filled.sum() == lines.sum(line => line.portions.sum())
 }
 
 // Follows SPEC.md and NOTES.md word for word, and calls nothing in the planner.
