@@ -32,7 +32,7 @@ Who may see and do what:
 - A dish's eaters pay for it by their portions, spare ones included. Tax and tip are one whole percentage of the food, rounded to the nearest cent, and follow what each person's food cost. Delivery is split evenly. Odd cents go to the shares that were rounded down the most, and then to whoever sat down first.
 - A dish that someone hasn't answered isn't served to her. Until she accepts one, the order can't be finalized, unless the host removes her. Nor can an empty table's.
 - "I'm done choosing" is only a signal. The host is told who hasn't pressed it, and may finalize anyway.
-- Ingredients match by whole words, ignoring case, accents and regular plurals. "peanuts" rules out "Peanut sauce", and "milk" rules out "coconut milk", but "egg" doesn't rule out "eggplant".
+- Ingredients match by whole words, ignoring case, accents and regular plurals. "peanuts" rules out "Peanut sauce", and "milk" rules out "coconut milk", but "egg" doesn't rule out "eggplant". Anything but a letter or a digit ends a word, as in "rice•egg". A final e is ignored too, so "gelatin" rules out "gelatine". A name with no words, such as an emoji, is looked for as it was typed.
 - Avoiding an ingredient takes back her answers to the dishes that have it. They don't come back if she stops avoiding it.
 - A menu's changes reach its open dinners at once, and a final one when it's reopened. A dish that has changed in any way has to be accepted again.
 - A dish that the host leaves out isn't offered or ordered. Its answers are kept in case it's brought back.

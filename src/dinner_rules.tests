@@ -4,6 +4,7 @@ import ./diner { Answer }
 import ./menu { Contact, Dish }
 import ./order { Order }
 import ./party { terms_with }
+import ./promises
 import ./state { State }
 
 // Ann is the host, and Bo and Cy are eating.
@@ -106,6 +107,13 @@ test "nobody is served a dish that she didn't accept, or an ingredient that she 
     == "nobody is served a dish that she didn't accept"
   allergic.diners[0].avoids = ["eggs"]
   expect broken_by_order(allergic, _ => {}) == "nobody is served an ingredient that she avoids"
+}
+
+test "the check of what's served has its own matching of names" {
+  (avoided, is_safe) = each(("Eggs…", false), ("eggplant", true))
+  var allergic = open_dinner()
+  allergic.diners[1].avoids = [avoided]
+  expect promises.serves_nothing_named(open_dinner().proposal().order, allergic) == is_safe
 }
 
 test "the shares add up to the cent" {

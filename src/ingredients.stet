@@ -1,35 +1,108 @@
 // Compares what a diner avoids with what a dish lists. Different people type the two, so "peanuts"
 // has to find "Peanut sauce", though "egg" mustn't find "eggplant".
 import text_search
+import unicode
 import ./menu { Ingredient }
+import ./naming
 
 // Returns those of `listed` that have something from `avoided` in their names.
 pub fn clashes(listed: [Ingredient], avoided: [Ingredient]) -> List<Ingredient> {
-  phrases = avoided.map(name => phrase(name))
+  claim every name in listed {
+    every other in avoided {
+      if naming.names(name, other) { result.has(name) }
+    }
+  }
+
+  parts = phrases(avoided)
   listed.filter(name => {
-    whole = phrase(name)
-    phrases.any(part => whole.contains(part))
+    whole = Phrase(name)
+    parts.any(part => whole.has(part))
   })
 }
 
-// Gives the stems of a name's words, with a space on both sides of each.
-fn phrase(name: Str) -> List<u8> {
-  spaced = text_search.fold(name).bytes.map(byte => if is_in_word(byte) { byte } else { ' ' })
-  var stems: List<u8> = [' ']
-  for word in spaced.words() {
-    stems.extend(stem(word))
-    stems.push(' ')
-  }
+// A name that's ready to be compared.
+pub type Phrase { pub readonly name: Text, stems: List<List<u8>> }
+  claim are_stems(@stems, naming.words(@name))
 
-  // A name that's all punctuation would otherwise be found in everything.
-  if stems.size == 1 { concat([name]) } else { stems }
+pub fn phrases(names: [Ingredient]) -> List<Phrase> { names.map(name => Phrase(name)) }
+
+fn Phrase.new(name: Str) -> Phrase {
+  Phrase { name, stems: split(text_search.fold(name)).map(word => stem(word)) }
 }
 
-fn is_in_word(byte: u8) -> Bool { byte is 'a'..='z' | '0'..='9' | 128..=255 }
+pub fn Phrase.has(self, part: Phrase) -> Bool {
+  claim if naming.names(@name, part.name) { result }
 
-// Makes a regular English plural the same as its singular, as with tomatoes and anchovies.
+  // A name that has no words, such as an emoji, is looked for as it was typed.
+  if part.stems.is_empty() { return @name.contains(part.name.trim()) }
+
+  proof runs_share_stems(naming.words(@name), naming.words(part.name), @stems, part.stems)
+  has_run(@stems, part.stems)
+}
+
+fn has_run(whole: [List<u8>], part: [List<u8>]) -> Bool {
+  any start in 0..whole.size - part.size + 1 { is_at(whole, start, part) }
+}
+
+fn is_at(whole: [List<u8>], start: Int, part: [List<u8>]) -> Bool {
+  every at in 0..part.size { whole.get(start + at) == part[at] }
+}
+
+// Anything but a letter, a mark or a digit ends a word, and so does what can't be seen.
+fn split(folded: Str) -> List<Text> {
+  claim same as naming.split
+
+  var found = List<Text>(), word = ""
+  for character in folded.chars {
+    if unicode.is_word_char(character) and not unicode.is_default_ignorable(character) {
+      word.push_char(character)
+    } else if not word.is_empty() {
+      found.push(word)
+      word = ""
+    }
+  }
+
+  if not word.is_empty() { found.push(word) }
+  found
+}
+
+// Makes a regular English plural the same as its singular, as with tomatoes, octopuses, anchovies
+// and leaves.
 fn stem(word: [u8]) -> List<u8> {
-  without_s = word.strip_suffix("s") else word
-  without_e = without_s.strip_suffix("e") else without_s
-  if without_e.strip_suffix("y") is some(start) { concat([start, "i"]) } else { without_e }
+  single = without_s(word)
+  bare = without_s(single.strip_suffix("e") else single)
+  if bare.strip_suffix("y") is some(start) { return concat([start, "i"]) }
+  if bare.strip_suffix("v") is some(start) { return concat([start, "f"]) }
+  bare
+}
+
+// The last letter of "bass" stays, so that it isn't taken for "base".
+fn without_s(word: [u8]) -> [u8] {
+  if word.ends_with("ss") { word } else { word.strip_suffix("s") else word }
+}
+
+proof fn same_words_share_a_stem(one: [u8], other: [u8]) {
+  claim if naming.is_same_word(one, other) { stem(one) == stem(other) }
+}
+
+spec fn are_stems(stems: [List<u8>], of: [Text]) -> Bool {
+  stems.size == of.size and every at in 0..of.size { stems[at] == stem(of[at]) }
+}
+
+proof fn runs_share_stems(
+  whole: [Text],
+  part: [Text],
+  whole_stems: [List<u8>],
+  part_stems: [List<u8>],
+) {
+  require are_stems(whole_stems, whole) and are_stems(part_stems, part)
+  claim if naming.has_run(whole, part) { has_run(whole_stems, part_stems) }
+
+  prove every start in 0..whole.size - part.size + 1 {
+    if naming.is_at(whole, start, part) { is_at(whole_stems, start, part_stems) }
+  } by {
+    prove every at in 0..part.size { whole_stems[start + at] == part_stems[at] } by {
+      same_words_share_a_stem(whole[start + at], part[at])
+    }
+  }
 }

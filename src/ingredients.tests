@@ -13,7 +13,52 @@ test "a space or a dash that was pasted from a web page still ends a word" {
   expect finds("peanuts", "peanut\u{a0}sauce") and finds("peanuts", "chili–peanut oil")
 }
 
+test "so does a bullet, an ellipsis, a trademark, an emoji or what can't be seen" {
+  expect finds("egg", "rice•egg") and finds("egg", "egg…") and finds("egg…", "egg")
+  expect finds("peanut", "peanut®") and finds("peanut", "Peanut™ sauce")
+  expect finds("chili", "🌶\u{fe0f}chili") and finds("egg", "rice\u{200b}egg")
+  expect finds("花生", "大米、花生")
+}
+
+test "every space, punctuation mark and symbol in Unicode ends a word" {
+  var missed = ""
+  for group in ["Z", "P", "S"] {
+    for range in (unicode.category_ranges(group) else never).chunks(2) {
+      for code in range[0]..=range[1] {
+        mark = Char.of(code) else never
+        if not finds("egg", "rice{mark}egg{mark}") { missed.push_char(mark) }
+      }
+    }
+  }
+
+  expect missed == ""
+}
+
+test "a plural and its singular find each other" {
+  (one, many) = each(
+    ("octopus", "octopuses"),
+    ("sea bass", "sea basses"),
+    ("cheese", "cheeses"),
+    ("mousse", "mousses"),
+    ("radish", "radishes"),
+    ("chili", "chilies"),
+    ("turkey", "turkeys"),
+    ("cookie", "cookies"),
+    ("olive", "olives"),
+    ("bay leaf", "bay leaves"),
+  )
+
+  expect finds(one, many) and finds(many, one)
+  expect naming.names(one, many) and naming.names(many, one)
+}
+
+test "a final e makes no difference, and an emoji finds itself among words" {
+  expect finds("gelatin", "gelatine") and finds("🥜", "🥜 sauce") and not finds("🥜", "🥚")
+}
+
 test "only whole words count" {
+  expect not finds("bass", "soup base") and not finds("bee", "beef") and not finds("E22", "E220")
+  expect not finds("сыр", "сырой") and not finds("soy sauce", "soy and fish sauce")
   expect not finds("egg", "eggplant") and not finds("pea", "peanuts")
   expect not finds("fish sauce", "soy sauce") and not finds("?", "rice")
 }

@@ -1,6 +1,7 @@
 // What a final order promises. `State.rules` refuses to save one that breaks any of these. They
 // don't use the planner or the billing, so a mistake there can't excuse itself.
 import ./dinner { Dinner }
+import ./naming
 import ./order { Order }
 
 pub fn fits_budget(final: Order, dinner: Dinner) -> Bool {
@@ -33,6 +34,15 @@ pub fn serves_nothing_avoided(final: Order, dinner: Dinner) -> Bool {
   }
 
   true
+}
+
+// The one above uses the app's own matching of names. This would notice what that misses.
+pub fn serves_nothing_named(final: Order, dinner: Dinner) -> Bool {
+  every seat, diner in dinner.diners {
+    final.lines.all(line => {
+      line.portions_for(seat) == 0 or not naming.names_any(line.dish.ingredients, diner.avoids)
+    })
+  }
 }
 
 pub fn gives_each_portion_once(final: Order) -> Bool {

@@ -130,6 +130,7 @@ fn guard_final_orders(before: State, after: State, edit tx: saved_state.Tx) {
   proved require kept_is_accepted
 
   is_safe = all_new_orders(before, after, promises.serves_nothing_avoided)
+    and all_new_orders(before, after, promises.serves_nothing_named)
   tx.guard_rule("nobody is served an ingredient that she avoids", is_safe)
 
   is_promised_once =

@@ -1,0 +1,67 @@
+// When a listed ingredient names an avoided one, in NOTES.md's own terms. This judges
+// ingredients.stet, so neither may use the other's code, however alike they look.
+import text_search
+import unicode
+import ./menu { Ingredient }
+
+pub fn names(listed: Str, avoided: Str) -> Bool { has_run(words(listed), words(avoided)) }
+
+pub fn names_any(listed: [Ingredient], avoided: [Ingredient]) -> Bool {
+  claim result == any name in listed { any other in avoided { names(name, other) } }
+
+  parts = avoided.map(other => words(other))
+  listed.any(name => {
+    whole = words(name)
+    parts.any(part => has_run(whole, part))
+  })
+}
+
+// Whether all of `part` is somewhere in `whole`, word after word.
+pub fn has_run(whole: [Text], part: [Text]) -> Bool {
+  part.size > 0 and any start in 0..whole.size - part.size + 1 { is_at(whole, start, part) }
+}
+
+pub fn is_at(whole: [Text], start: Int, part: [Text]) -> Bool {
+  every at in 0..part.size {
+    whole.get(start + at) is some(word) and is_same_word(word, part[at])
+  }
+}
+
+pub fn words(name: Str) -> List<Text> { split(text_search.fold(name)) }
+
+pub fn split(folded: Str) -> List<Text> {
+  var found = List<Text>(), word = ""
+  for character in folded.chars {
+    invariant found.size + word.size + _rest.size <= folded.size
+
+    if unicode.is_word_char(character) and not unicode.is_default_ignorable(character) {
+      word.push_char(character)
+    } else if not word.is_empty() {
+      found.push(word)
+      word = ""
+    }
+  }
+
+  if not word.is_empty() { found.push(word) }
+  found
+}
+
+pub fn is_same_word(one: [u8], other: [u8]) -> Bool {
+  one == other or is_plural(one, of: other) or is_plural(other, of: one)
+}
+
+fn is_plural(word: [u8], of: [u8]) -> Bool {
+  // A word such as "molasses" has no plural.
+  if of.ends_with("es") { return false }
+  if of.ends_with("s") { return swaps(of, "", word, "es") }
+  swaps(of, "", word, "s")
+    or (not of.ends_with("e") and swaps(of, "", word, "es"))
+    or swaps(of, "y", word, "ies")
+    or swaps(of, "f", word, "ves")
+    or swaps(of, "fe", word, "ves")
+}
+
+// Whether the two words have these endings, and are the same before them.
+fn swaps(one: [u8], ending: [u8], other: [u8], other_ending: [u8]) -> Bool {
+  one.strip_suffix(ending) is some(start) and other.strip_suffix(other_ending) == start
+}
