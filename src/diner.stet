@@ -1,6 +1,7 @@
 // One person at a dinner's table, and what she has said that she'll eat.
-import ./ingredients
+import ./ingredients { Phrase }
 import ./menu { Dish, Ingredient, Ingredients }
+import ./naming
 
 pub type Appetite = Int where 1 <= it <= 10, "Choose from 1 to 10 portions."
 pub type Answer = accepted | refused
@@ -25,10 +26,81 @@ pub fn Diner.avoided_in(self, dish: Dish) -> List<Ingredient> {
   ingredients.clashes(dish.ingredients, @avoids)
 }
 
+pub fn Diner.must_avoid(self, dish: Dish) -> Bool {
+  claim if naming.names_any(dish.ingredients, @avoids) { result }
+
+  ingredients.any_clash(ingredients.phrases(dish.ingredients), ingredients.phrases(@avoids))
+}
+
 // Takes back her answer to each dish that's now ruled out, so that no order can serve it to her.
 pub fn Diner.set_avoids(edit self, avoids: Ingredients, dishes: [Dish]) {
   @avoids = avoids
   for dish in dishes {
-    if not @avoided_in(dish).is_empty() { _ = @answers.swap_remove(dish.id) }
+    if @must_avoid(dish) { _ = @answers.swap_remove(dish.id) }
   }
+}
+
+// Gives the diners as the planner should see them. An answer may have been saved when the matching
+// of names found less, so an order doesn't rely on its having been taken back.
+pub fn kept_safe(diners: [Diner], dishes: [Dish]) -> List<Diner> {
+  claim result.size == diners.size
+  claim every seat, diner in diners { is_kept_safe(result[seat], diner, dishes) }
+  claim every seat, diner in diners {
+    every dish in dishes {
+      if naming.names_any(dish.ingredients, diner.avoids) returns true {
+        not result[seat].accepts(dish)
+      }
+    }
+  }
+
+  labels = dishes.map(dish => ingredients.phrases(dish.ingredients))
+  diners.map(diner => without_clashes(diner, dishes, labels))
+}
+
+// `safe` accepts the dishes that `diner` does, apart from those that she has to avoid.
+pub spec fn is_kept_safe(safe: Diner, diner: Diner, dishes: [Dish]) -> Bool {
+  safe.appetite == diner.appetite
+    and every dish in dishes { safe.accepts(dish) == can_eat(diner, dish, dishes) }
+}
+
+// Answers go by id, and a proof doesn't know that each dish has its own.
+pub spec fn can_eat(diner: Diner, dish: Dish, dishes: [Dish]) -> Bool {
+  diner.accepts(dish) and every same in dishes { same.id != dish.id or not diner.must_avoid(same) }
+}
+
+fn without_clashes(diner: Diner, dishes: [Dish], labels: [List<Phrase>]) -> Diner {
+  proved require labels.size == dishes.size and every at, dish in dishes {
+    identical(labels[at], ingredients.phrases(dish.ingredients))
+      and ingredients.are_phrases(labels[at], of: dish.ingredients)
+  }
+
+  claim is_kept_safe(result, diner, dishes)
+  claim every dish in dishes {
+    if naming.names_any(dish.ingredients, diner.avoids) returns true { not result.accepts(dish) }
+  }
+
+  avoided = ingredients.phrases(diner.avoids)
+  var safe = copy diner
+  for at, dish in dishes {
+    invariant safe.appetite == diner.appetite
+    invariant every other in dishes {
+      safe.accepts(other)
+        == (diner.accepts(other) and every i in 0..at {
+          dishes[i].id != other.id or not ingredients.any_clash(labels[i], avoided)
+        })
+    }
+
+    invariant every i in 0..at {
+      if naming.names_any(dishes[i].ingredients, diner.avoids) returns true {
+        not safe.accepts(dishes[i])
+      }
+    }
+
+    proof ingredients.finds_what_is_named(dish.ingredients, diner.avoids, labels[at], avoided)
+    if safe.accepts(dish) and ingredients.any_clash(labels[at], avoided) {
+      safe.answers[dish.id] = :refused
+    }
+  }
+
+  safe
 }

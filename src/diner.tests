@@ -1,5 +1,5 @@
-// That nobody is served what she avoids isn't proved, so this plays generated evenings through the
-// real mutations. The ingredients are single words, which the test can compare for itself.
+// This plays generated evenings through the real mutations, and reads what the queries then show.
+// The ingredients are single words, which the test can compare for itself.
 import calls { Edit, Seen }
 import server/scenarios { Reply }
 import ./choices

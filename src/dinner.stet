@@ -2,10 +2,12 @@
 import time
 import ../share/money { Money }
 import ./billing
-import ./diner { Diner }
+import ./diner { Diner, kept_safe }
 import ./menu { Contact, Dish, Name, Restaurant }
+import ./naming
 import ./order { Order }
 import ./planner
+import ./promises
 
 pub const max_diners = 30
 
@@ -37,11 +39,34 @@ pub data Proposal { order: Order, steps: List<Step> }
 
 // An open dinner's order isn't saved, but worked out afresh, so it can't be out of date.
 pub fn Dinner.proposal(self) -> Proposal {
+  claim promises.serves_only_accepted(result.order, self)
+  claim every seat, diner in @diners {
+    every line in result.order.lines {
+      line.portions_for(seat) == 0 or not diner.must_avoid(line.dish)
+    }
+  }
+
+  claim every seat, diner in @diners {
+    every line in result.order.lines {
+      if naming.names_any(line.dish.ingredients, diner.avoids) returns true {
+        line.portions_for(seat) == 0
+      }
+    }
+  }
+
+  claim promises.gives_each_portion_once(result.order)
+  claim promises.shares_add_up(result.order, self)
+  claim promises.fits_budget(result.order, self) == (result.order.bill.total() <= @terms.budget)
+
   dishes = @offered()
-  plan = planner.plan(dishes, @diners)
+  propose(dishes, kept_safe(@diners, dishes), @terms)
+}
+
+pub fn propose(dishes: [Dish], diners: [Diner], terms: Terms) -> Proposal {
+  plan = planner.plan(dishes, diners)
   steps =
     plan.rounds.map(round => Step { dish: dishes[round.at].name, filled: round.portions.sum() })
-  Proposal { order: billing.priced(plan.lines, @terms, @diners.size), steps }
+  Proposal { order: billing.priced(plan.lines, terms, diners.size), steps }
 }
 
 pub fn Dinner.offered(self) -> List<Dish> { @menu.filter(dish => not @left_out.has(dish.id)) }

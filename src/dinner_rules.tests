@@ -106,7 +106,14 @@ test "nobody is served a dish that she didn't accept, or an ingredient that she 
   expect broken_by_order(refused, it => { it = open_dinner().proposal().order })
     == "nobody is served a dish that she didn't accept"
   allergic.diners[0].avoids = ["eggs"]
-  expect broken_by_order(allergic, _ => {}) == "nobody is served an ingredient that she avoids"
+  expect broken_by_order(allergic, it => { it = open_dinner().proposal().order })
+    == "nobody is served an ingredient that she avoids"
+}
+
+test "an acceptance that was saved before its dish was ruled out feeds nobody" {
+  var allergic = open_dinner()
+  allergic.diners[0].avoids = ["eggs…"]
+  expect allergic.proposal().order.lines.map(line => line.portions) == [[0, 3]]
 }
 
 test "the check of what's served has its own matching of names" {

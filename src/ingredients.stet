@@ -13,20 +13,37 @@ pub fn clashes(listed: [Ingredient], avoided: [Ingredient]) -> List<Ingredient> 
     }
   }
 
+  claim result.is_empty() != any_clash(phrases(listed), phrases(avoided))
+
   parts = phrases(avoided)
-  listed.filter(name => {
-    whole = Phrase(name)
-    parts.any(part => whole.has(part))
-  })
+  phrases(listed).filter(whole => parts.any(part => whole.has(part))).map(whole => whole.name)
+}
+
+pub fn any_clash(listed: [Phrase], avoided: [Phrase]) -> Bool {
+  claim every whole in listed {
+    every part in avoided {
+      if naming.names(whole.name, part.name) { result }
+    }
+  }
+
+  listed.any(whole => avoided.any(part => whole.has(part)))
 }
 
 // A name that's ready to be compared.
-pub type Phrase { pub readonly name: Text, stems: List<List<u8>> }
-  claim are_stems(@stems, naming.words(@name))
+pub type Phrase { pub readonly name: Ingredient, stems: List<List<u8>> }
+  claim if naming.words(@name) returns words { are_stems(@stems, words) }
 
-pub fn phrases(names: [Ingredient]) -> List<Phrase> { names.map(name => Phrase(name)) }
+pub fn phrases(names: [Ingredient]) -> List<Phrase> {
+  claim are_phrases(result, of: names)
 
-fn Phrase.new(name: Str) -> Phrase {
+  names.map(name => Phrase(name))
+}
+
+pub spec fn are_phrases(ready: [Phrase], of: [Ingredient]) -> Bool {
+  ready.size == of.size and every at, name in of { ready[at].name == name }
+}
+
+fn Phrase.new(name: Ingredient) -> Phrase {
   Phrase { name, stems: split(text_search.fold(name)).map(word => stem(word)) }
 }
 
@@ -105,4 +122,14 @@ proof fn runs_share_stems(
       same_words_share_a_stem(whole[start + at], part[at])
     }
   }
+}
+
+pub proof fn finds_what_is_named(
+  listed: [Ingredient],
+  avoided: [Ingredient],
+  wholes: [Phrase],
+  parts: [Phrase],
+) {
+  require are_phrases(wholes, of: listed) and are_phrases(parts, of: avoided)
+  claim if naming.names_any(listed, avoided) returns true { any_clash(wholes, parts) }
 }

@@ -7,7 +7,9 @@ import ./menu { Ingredient }
 pub fn names(listed: Str, avoided: Str) -> Bool { has_run(words(listed), words(avoided)) }
 
 pub fn names_any(listed: [Ingredient], avoided: [Ingredient]) -> Bool {
-  claim result == any name in listed { any other in avoided { names(name, other) } }
+  claim result == any name in listed {
+    any other in avoided { names(name, other) }
+  }
 
   parts = avoided.map(other => words(other))
   listed.any(name => {

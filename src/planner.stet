@@ -118,10 +118,11 @@ fn fills(dish: Dish, diners: [Diner], unmet: [Int]) -> Int {
 
   var total = 0
   for seat, diner in diners {
-    if diner.accepts(dish) { total += unmet[seat] }
+    if unmet[seat] > 0 and diner.accepts(dish) { total += unmet[seat] }
+    if total >= dish.portions { return dish.portions }
   }
 
-  min(total, dish.portions)
+  total
 }
 
 // A tie goes to the cheaper dish, then for variety to the one that's been added less often, and

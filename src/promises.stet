@@ -28,12 +28,9 @@ pub fn serves_only_accepted(final: Order, dinner: Dinner) -> Bool {
 }
 
 pub fn serves_nothing_avoided(final: Order, dinner: Dinner) -> Bool {
-  for seat, diner in dinner.diners {
-    eaten = final.lines.filter(line => line.portions_for(seat) != 0)
-    if eaten.any(line => not diner.avoided_in(line.dish).is_empty()) { return false }
+  every seat, diner in dinner.diners {
+    final.lines.all(line => line.portions_for(seat) == 0 or not diner.must_avoid(line.dish))
   }
-
-  true
 }
 
 // The one above uses the app's own matching of names. This would notice what that misses.

@@ -1,7 +1,8 @@
 // The dish that fills the most isn't always good value. So when an order is over its budget, this
 // looks for a dish that the host could leave out.
 import ../share/money { Money }
-import ./dinner { Dinner }
+import ./diner { kept_safe }
+import ./dinner { Dinner, propose }
 import ./order { Order }
 
 // `total` is what the order would cost without the dish.
@@ -15,11 +16,11 @@ pub fn best(dinner: Dinner, current: Order) -> Saving? {
 
   var dearest = current.lines.sorted_by(line => -line.cost().units / line.portions.sum())
   dearest.truncate(max_tries)
+  offered = dinner.offered()
+  diners = kept_safe(dinner.diners, offered)
   var found = List<Saving>()
   for line in dearest {
-    var trial = copy dinner
-    trial.left_out.push(line.dish.id)
-    other = trial.proposal().order
+    other = propose(offered.filter(dish => dish.id != line.dish.id), diners, dinner.terms).order
     if portions_in(other) == portions_in(current) and other.bill.total() < current.bill.total() {
       found.push(Saving { dish_id: line.dish.id, dish: line.dish.name, total: other.bill.total() })
     }

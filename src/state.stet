@@ -131,7 +131,8 @@ fn guard_final_orders(before: State, after: State, edit tx: saved_state.Tx) {
 
   is_safe = all_new_orders(before, after, promises.serves_nothing_avoided)
     and all_new_orders(before, after, promises.serves_nothing_named)
-  tx.guard_rule("nobody is served an ingredient that she avoids", is_safe)
+  kept_is_safe = tx.keeps_rule("nobody is served an ingredient that she avoids", is_safe)
+  proved require kept_is_safe
 
   is_promised_once =
     all_new_orders(before, after, (final, _) => promises.gives_each_portion_once(final))
