@@ -35,7 +35,7 @@ export query mine(user: User, db: State, id: Text) -> Plate? {
 export mutation set_appetite(user: User, edit db: State, id: Text, appetite: Appetite) {
   var dinner = access.dinner(db, user, id, :choose)
   seat = access.own_seat(user, dinner)
-  dinner.diners[seat].appetite = appetite
+  dinner.change_seat(seat, Diner { ..dinner.diners[seat], appetite })
   db.save_dinner(id, dinner)
 }
 
@@ -49,13 +49,15 @@ export mutation change_avoids(
 ) {
   var dinner = access.dinner(db, user, id, :choose)
   seat = access.own_seat(user, dinner)
-  var names = dinner.diners[seat].avoids.filter(name => not removed.has(name))
+  var me = dinner.diners[seat]
+  var names = me.avoids.filter(name => not removed.has(name))
   for name in added {
     if not names.any(other => text_search.equals_no_case(other, name)) { names.push(name) }
   }
 
   avoids = Ingredients.of(names) else fail calls.invalid("List up to 30 ingredients.")
-  dinner.diners[seat].set_avoids(avoids, dinner.menu)
+  me.set_avoids(avoids, dinner.menu)
+  dinner.change_seat(seat, me)
   db.save_dinner(id, dinner)
 }
 
@@ -65,11 +67,13 @@ export mutation answer(user: User, edit db: State, id: Text, seen: Seen<Dish>, g
   dish = dinner.menu.first_where(it => it.id == seen.value.id)
     else fail calls.not_found(menu.no_such_dish)
   seen.check_unchanged(dish, message: "The host has just changed that dish. Have another look.")
-  if given is :accepted and dinner.diners[seat].avoided_in(dish).first() is some(name) {
+  var me = dinner.diners[seat]
+  if given is :accepted and me.avoided_in(dish).first() is some(name) {
     fail calls.invalid("{dish.name} has {name}, which you avoid.")
   }
 
-  dinner.diners[seat].answers[dish.id] = given
+  me.answers[dish.id] = given
+  dinner.change_seat(seat, me)
   db.save_dinner(id, dinner)
 }
 
@@ -80,6 +84,6 @@ export mutation finish(user: User, edit db: State, id: Text) {
     fail calls.invalid("Accept at least one dish first, or there'll be nothing for you to eat.")
   }
 
-  dinner.diners[seat].is_done = true
+  dinner.change_seat(seat, Diner { ..dinner.diners[seat], is_done: true })
   db.save_dinner(id, dinner)
 }

@@ -34,6 +34,8 @@ pub fn Diner.must_avoid(self, dish: Dish) -> Bool {
 
 // Takes back her answer to each dish that's now ruled out, so that no order can serve it to her.
 pub fn Diner.set_avoids(edit self, avoids: Ingredients, dishes: [Dish]) {
+  claim identical(self, Diner { ..old self, avoids, answers: @answers })
+
   @avoids = avoids
   for dish in dishes {
     if @must_avoid(dish) { _ = @answers.swap_remove(dish.id) }

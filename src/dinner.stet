@@ -3,6 +3,7 @@ import time
 import ../share/money { Money }
 import ./billing
 import ./diner { Diner, kept_safe }
+import ./dinner_rules
 import ./menu { Contact, Dish, Name, Restaurant }
 import ./naming
 import ./order { Order }
@@ -81,6 +82,23 @@ pub fn Dinner.seat_of(self, user_id: Str) -> Size? {
   @diners.find_where(diner => diner.id == user_id)
 }
 
+pub fn Dinner.change_seat(edit self, seat: Size, take changed: Diner) {
+  proved require seat < @diners.size and @diners[seat].id == changed.id
+  claim identical(self, Dinner { ..old self, diners: @diners })
+  claim @diners.size == old @diners.size and every at, diner in @diners {
+    identical(diner, if at == seat { changed } else { old @diners[at] })
+  }
+
+  claim identical(
+    dinner_rules.all_but(@diners, changed.id),
+    dinner_rules.all_but(old @diners, changed.id),
+  )
+
+  spec before = @diners
+  @diners[seat] = changed
+  proof dinner_rules.others_are_unchanged(before, @diners, @diners[seat].id)
+}
+
 // A diner accepted a dish as it then was. If any of it has changed, she has to accept it again.
 pub fn Dinner.follow(edit self, restaurant: Restaurant) {
   claim identical(self, Dinner {
@@ -89,6 +107,8 @@ pub fn Dinner.follow(edit self, restaurant: Restaurant) {
     menu: restaurant.dishes,
     contact: restaurant.contact,
   })
+
+  claim dinner_rules.only_lose_answers(old @diners, @diners)
 
   listed = restaurant.dishes.map(dish => dish.id)
   unchanged = restaurant.dishes.filter(dish => @menu.has(dish)).map(dish => dish.id)

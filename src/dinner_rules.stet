@@ -16,6 +16,10 @@ pub fn host_decides(was: Dinner?, now: Dinner?, user_id: Str) -> Bool {
 pub fn chooses_only_for_self(was: Dinner?, now: Dinner?, user_id: Str) -> Bool {
   (earlier, later) = (others(was, user_id), others(now, user_id))
   if was?.host_id != user_id { return later == earlier }
+  have_no_new_choice(earlier, later)
+}
+
+pub fn have_no_new_choice(earlier: [Diner], later: [Diner]) -> Bool {
   later.all(diner => earlier.any(before => has_no_new_choice(before, diner)))
 }
 
@@ -26,7 +30,11 @@ fn has_no_new_choice(before: Diner, after: Diner) -> Bool {
 
 fn others(dinner: Dinner?, user_id: Str) -> List<Diner> {
   found = dinner else return []
-  found.diners.filter(diner => diner.id != user_id)
+  all_but(found.diners, user_id)
+}
+
+pub fn all_but(diners: [Diner], user_id: Str) -> List<Diner> {
+  diners.filter(diner => diner.id != user_id)
 }
 
 pub fn counts_the_change(was: Dinner?, now: Dinner?) -> Bool {
@@ -42,4 +50,46 @@ pub fn stays_final(was: Dinner?, now: Dinner?) -> Bool {
   if before.is_final() and after.final_order != before.final_order { return false }
   Dinner { ..after, revision: before.revision, final_order: before.final_order, paid: before.paid }
     == before
+}
+
+// ## Lemmas
+
+pub proof fn others_are_unchanged(before: [Diner], after: [Diner], user_id: Str) {
+  require after.size == before.size and every seat, diner in after {
+    identical(diner, before[seat]) or (diner.id == user_id and before[seat].id == user_id)
+  }
+
+  claim identical(all_but(after, user_id), all_but(before, user_id))
+
+  if after.size > 0 {
+    others_are_unchanged(before[..before.size - 1], after[..after.size - 1], user_id)
+  }
+}
+
+pub proof fn others_have_no_new_choice(before: [Diner], after: [Diner], user_id: Str) {
+  require have_no_new_choice(before, after)
+  claim have_no_new_choice(all_but(before, user_id), all_but(after, user_id))
+}
+
+pub spec fn only_lose_answers(before: [Diner], after: [Diner]) -> Bool {
+  opaque
+
+  after.size == before.size
+    and every seat, diner in after { has_no_new_choice(before[seat], diner) }
+}
+
+pub proof fn losing_answers_is_no_choice(before: [Diner], after: [Diner], user_id: Str) {
+  about only_lose_answers(before, after), all_but(after, user_id)
+  claim if only_lose_answers(before, after) {
+    have_no_new_choice(all_but(before, user_id), all_but(after, user_id))
+  }
+
+  if only_lose_answers(before, after) { others_have_no_new_choice(before, after, user_id) }
+}
+
+pub proof fn losing_answers_twice(first: [Diner], second: [Diner], third: [Diner]) {
+  about only_lose_answers(first, second), only_lose_answers(second, third)
+  claim if only_lose_answers(first, second) and only_lose_answers(second, third) {
+    only_lose_answers(first, third)
+  }
 }

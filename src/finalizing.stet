@@ -4,6 +4,7 @@ import server/backend { User }
 import ./access
 import ./account
 import ./dinner { Dinner }
+import ./dinner_rules
 import ./order { Order, portions_for }
 import ./state { State }
 
@@ -33,7 +34,9 @@ export mutation reopen(user: User, edit db: State, id: Text, seen: Seen<Int>) {
 
   // The menu may have been corrected meanwhile. If it's been deleted, the dinner keeps its copy.
   if db.restaurants.has(dinner.restaurant_id) {
+    spec before = dinner.diners
     dinner.follow(access.restaurant(db, user, dinner.restaurant_id))
+    proof dinner_rules.losing_answers_is_no_choice(before, dinner.diners, user.id)
   }
 
   db.save_dinner(id, dinner)

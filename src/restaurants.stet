@@ -5,6 +5,7 @@ import server/backend { Tx, User }
 import server/private_rows { Private }
 import ./access
 import ./dinner { Dinner }
+import ./dinner_rules
 import ./menu { Contact, Dish, DishDetails, Restaurant, max_dishes }
 import ./sample_menu
 import ./state { State }
@@ -119,6 +120,16 @@ fn check_name_is_free(restaurant: Restaurant, dish: Dish) {
 
 fn save(edit db: State, user: User, id: Str, restaurant: Restaurant) {
   db.restaurants.put(id, Private(user.id, restaurant))
+  update_dinners(edit db, user, id, restaurant)
+}
+
+fn update_dinners(edit db: State, user: User, id: Str, restaurant: Restaurant) {
+  claim identical(db.names, old db.names) and identical(db.restaurants, old db.restaurants)
+  claim fails or every key: Text {
+    identical(db.dinners.row(key), (old db).dinners.row(key))
+      or is_rearranged((old db).saved_dinner(key), db.saved_dinner(key), user)
+  }
+
   spec before = db
   for dinner_id in open_dinners_from(db, user, id) {
     invariant every key: Text {
@@ -126,10 +137,20 @@ fn save(edit db: State, user: User, id: Str, restaurant: Restaurant) {
         or is_rearranged(before.saved_dinner(key), db.saved_dinner(key), user)
     }
 
-    var dinner = access.dinner(db, user, dinner_id, :arrange)
-    dinner.follow(restaurant)
-    db.save_dinner(dinner_id, dinner)
+    update_dinner(edit db, user, dinner_id, restaurant)
   }
+}
+
+fn update_dinner(edit db: State, user: User, id: Str, restaurant: Restaurant) {
+  claim identical(db.names, old db.names) and identical(db.restaurants, old db.restaurants)
+  claim if succeeds {
+    db.dinners.differs_only_at(old db.dinners, id)
+      and is_rearranged((old db).saved_dinner(id), db.saved_dinner(id), user)
+  }
+
+  var dinner = access.dinner(db, user, id, :arrange)
+  dinner.follow(restaurant)
+  db.save_dinner(id, dinner)
 }
 
 // This is all that the proofs of `State.rules` need to know about a dinner whose menu has changed.
@@ -140,6 +161,7 @@ spec fn is_rearranged(was: Dinner?, now: Dinner?, user: User) -> Bool {
     and not before.is_final()
     and not after.is_final()
     and after.revision > before.revision
+    and dinner_rules.only_lose_answers(before.diners, after.diners)
 }
 
 fn open_dinners_from(db: State, user: User, restaurant_id: Str) -> List<Text> {

@@ -4,6 +4,7 @@ import server/backend { Tx, User }
 import ./access
 import ./diner { Appetite, Diner }
 import ./dinner { max_diners }
+import ./dinner_rules
 import ./dinners { Overview }
 import ./state { State }
 
@@ -41,7 +42,9 @@ export mutation leave(user: User, edit db: State, id: Text) {
 export mutation remove(user: User, edit db: State, id: Text, diner_id: Text) {
   var dinner = access.dinner(db, user, id, :arrange)
   seat = dinner.seat_of(diner_id) else fail calls.not_found("They've already left the table.")
+  spec before = dinner.diners
   _ = dinner.diners.remove(seat)
+  proof dinner_rules.others_have_no_new_choice(before, dinner.diners, user.id)
   db.save_dinner(id, dinner)
 }
 

@@ -101,7 +101,8 @@ pub State is saved_state.Stored {
       after,
       (was, now) => dinner_rules.chooses_only_for_self(was, now, user_id),
     )
-    tx.guard_rule("nobody chooses for someone else", own_choices)
+    kept_own_choices = tx.keeps_rule("nobody chooses for someone else", own_choices)
+    proved require kept_own_choices
 
     is_counted = all_dinner_changes(before, after, dinner_rules.counts_the_change)
     kept_is_counted =
