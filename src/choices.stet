@@ -62,6 +62,11 @@ export mutation change_avoids(
 }
 
 export mutation answer(user: User, edit db: State, id: Text, seen: Seen<Dish>, given: Answer) {
+  // She can only answer a dish as it now is.
+  claim if succeeds {
+    (old db).saved_dinner(id) is some(saved) and saved.menu.has(seen.value)
+  }
+
   var dinner = access.dinner(db, user, id, :choose)
   seat = access.own_seat(user, dinner)
   dish = dinner.menu.first_where(it => it.id == seen.value.id)

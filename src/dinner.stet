@@ -109,15 +109,14 @@ pub fn Dinner.follow(edit self, restaurant: Restaurant) {
   })
 
   claim dinner_rules.only_lose_answers(old @diners, @diners)
+  claim dinner_rules.accept_nothing_new(@diners, old @menu, @menu)
 
   listed = restaurant.dishes.map(dish => dish.id)
-  unchanged = restaurant.dishes.filter(dish => @menu.has(dish)).map(dish => dish.id)
+  changed = restaurant.dishes.filter(dish => not @menu.has(dish)).map(dish => dish.id)
   for edit diner in @diners {
-    diner.answers.retain((id, answer) => if answer is :accepted {
-      unchanged.has(id)
-    } else {
-      listed.has(id)
-    })
+    diner.answers.retain(
+      (id, answer) => listed.has(id) and (answer is :refused or not changed.has(id))
+    )
   }
 
   @menu = restaurant.dishes

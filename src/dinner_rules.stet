@@ -2,6 +2,7 @@
 // `was` is none for a dinner that's being opened, and `now` for one that's being canceled.
 import ./diner { Diner }
 import ./dinner { Dinner }
+import ./menu { Dish }
 
 // All that anyone but the host can change is the list of diners.
 pub fn host_decides(was: Dinner?, now: Dinner?, user_id: Str) -> Bool {
@@ -50,6 +51,35 @@ pub fn stays_final(was: Dinner?, now: Dinner?) -> Bool {
   if before.is_final() and after.final_order != before.final_order { return false }
   Dinner { ..after, revision: before.revision, final_order: before.final_order, paid: before.paid }
     == before
+}
+
+// A dish that's new, or that has changed in any way, starts with nobody having accepted it.
+pub fn asks_again(was: Dinner?, now: Dinner?) -> Bool {
+  (some(before), some(after)) = (was, now) else return true
+  accept_nothing_new(after.diners, before.menu, after.menu)
+}
+
+pub fn accept_nothing_new(diners: [Diner], old_menu: [Dish], new_menu: [Dish]) -> Bool {
+  new_menu.all(dish => old_menu.has(dish) or diners.all(diner => not diner.accepts(dish)))
+}
+
+// Reopening could change a share that has been paid.
+pub fn reopens_only_unpaid(was: Dinner?, now: Dinner?) -> Bool {
+  (some(before), some(after)) = (was, now) else return true
+  if not before.is_final() or after.is_final() { return true }
+  before.paid.is_empty() and after.paid.is_empty()
+}
+
+// A dinner opens with one seat each, and keeps that. A proof starts from any dinner at all, which
+// is why this lets off one that was already wrong.
+pub fn seats_nobody_twice(was: Dinner?, now: Dinner?) -> Bool {
+  after = now else return true
+  have_one_seat_each(after.diners)
+    or (was is some(before) and not have_one_seat_each(before.diners))
+}
+
+pub fn have_one_seat_each(diners: [Diner]) -> Bool {
+  every seat, diner in diners { diners[..seat].all(earlier => earlier.id != diner.id) }
 }
 
 // ## Lemmas

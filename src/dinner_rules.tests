@@ -1,7 +1,7 @@
 // These tests break each rule on purpose, since the mutations never do.
 import server/saved_state
 import ./diner { Answer }
-import ./menu { Contact, Dish }
+import ./menu { Contact, Dish, Restaurant }
 import ./order { Order }
 import ./party { terms_with }
 import ./promises
@@ -76,6 +76,40 @@ test "a final dinner doesn't change" {
   expect broken_by_edit("ann", final, it => { it.final_order = Order { ..proposed, lines: [] } })
     == rule
   expect broken_by("ann", final, db => db.dinners.remove("1")) == rule
+}
+
+test "a changed dish has to be accepted again" {
+  (rule, open) = ("a changed dish has to be accepted again", open_dinner())
+  rice = open.menu[0]
+  changed = each(
+    Dish { ..rice, name: "Fried rice" },
+    Dish { ..rice, price: 11 },
+    Dish { ..rice, portions: 3 },
+    Dish { ..rice, ingredients: ["egg", "shrimp"] },
+  )
+
+  expect broken_by_edit("ann", open, it => { it.menu[0] = changed }) == rule
+  lotus = Restaurant { contact: open.contact, dishes: [changed] }
+  expect broken_by_edit("ann", open, it => it.follow(lotus)) == ""
+}
+
+test "a dinner with a payment isn't reopened, even by a change that unticks it" {
+  rule = "a dinner with a payment isn't reopened"
+  paid = Dinner { ..open_dinner(), final_order: open_dinner().proposal().order, paid: ["bo"] }
+  expect broken_by_edit("ann", paid, it => it.paid.clear()) == ""
+  expect broken_by_edit("ann", paid, it => { it.final_order = none }) == rule
+  expect broken_by_edit("ann", paid, it => {
+    it.final_order = none
+    it.paid.clear()
+  }) == rule
+}
+
+test "nobody has two seats" {
+  (rule, open, ann) = ("nobody has two seats", open_dinner(), Diner { id: "ann", appetite: 1 })
+  expect broken_by_edit("ann", open, it => it.diners.push(ann)) == ""
+  expect broken_by_edit("bo", open, it => it.diners.push(Diner { id: "bo", appetite: 2 })) == rule
+  expect broken_by("ann", none, db => db.save_dinner("1", Dinner { ..open, diners: [ann, ann] }))
+    == rule
 }
 
 // Finalizes the dinner with the order that it proposes, after `spoil` has edited that.

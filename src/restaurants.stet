@@ -162,6 +162,7 @@ spec fn is_rearranged(was: Dinner?, now: Dinner?, user: User) -> Bool {
     and not after.is_final()
     and after.revision > before.revision
     and dinner_rules.only_lose_answers(before.diners, after.diners)
+    and dinner_rules.accept_nothing_new(after.diners, before.menu, after.menu)
 }
 
 fn open_dinners_from(db: State, user: User, restaurant_id: Str) -> List<Text> {

@@ -113,6 +113,18 @@ pub State is saved_state.Stored {
     kept_stays_final = tx.keeps_rule("a final dinner doesn't change", stays_final)
     proved require kept_stays_final
 
+    asks_again = all_dinner_changes(before, after, dinner_rules.asks_again)
+    kept_asks_again = tx.keeps_rule("a changed dish has to be accepted again", asks_again)
+    proved require kept_asks_again
+
+    is_unpaid = all_dinner_changes(before, after, dinner_rules.reopens_only_unpaid)
+    kept_is_unpaid = tx.keeps_rule("a dinner with a payment isn't reopened", is_unpaid)
+    proved require kept_is_unpaid
+
+    one_seat_each = all_dinner_changes(before, after, dinner_rules.seats_nobody_twice)
+    kept_one_seat_each = tx.keeps_rule("nobody has two seats", one_seat_each)
+    proved require kept_one_seat_each
+
     guard_final_orders(before, after, edit tx)
   }
 }
