@@ -3,11 +3,13 @@
 import ../share/money { Money }
 import ./dinner { Terms }
 import ./order { Charges, Line, Order }
+import ./promises
 
 pub fn priced(take lines: List<Line>, terms: Terms, seat_count: Size) -> Order {
   require lines.all(line => line.portions.size == seat_count and line.quantity >= 0)
   claim identical(result.lines, lines)
     and result.bill.food == lines.sum(line => line.dish.price * line.quantity)
+  claim lines.is_empty() or promises.charges_the_terms(result.bill, terms)
   claim result.shares.size == seat_count
   claim result.shares.sum(cents) == cents(result.bill)
   claim every share in result.shares { cents(share) >= 0 }
@@ -45,6 +47,9 @@ spec fn cents(charges: Charges) -> Int {
 }
 
 pub fn bill_for(lines: [Line], terms: Terms) -> Charges {
+  require lines.all(line => line.quantity >= 0)
+  claim lines.is_empty() or promises.charges_the_terms(result, terms)
+
   food = lines.sum(line => line.cost())
   Charges {
     food,

@@ -55,6 +55,8 @@ pub fn Dinner.proposal(self) -> Proposal {
     }
   }
 
+  claim promises.has_nothing_left_out(result.order, self)
+  claim result.order.lines.is_empty() or promises.charges_the_terms(result.order.bill, @terms)
   claim promises.gives_each_portion_once(result.order)
   claim promises.shares_add_up(result.order, self)
   claim promises.fits_budget(result.order, self) == (result.order.bill.total() <= @terms.budget)

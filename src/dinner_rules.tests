@@ -1,5 +1,6 @@
 // These tests break each rule on purpose, since the mutations never do.
 import server/saved_state
+import ../share/money { Money }
 import ./diner { Answer }
 import ./menu { Contact, Dish, Restaurant }
 import ./order { Order }
@@ -125,6 +126,25 @@ test "a final order fits the budget" {
   tight = Dinner { ..open_dinner(), terms: terms_with(14.99) }
   expect broken_by_order(tight, _ => {}) == rule
   expect broken_by_order(tight, it => { it.bill.food = 1 }) == rule
+}
+
+test "a final order has the dinner's tax, tip and delivery" {
+  (rule, slip) = ("a final order has the dinner's tax, tip and delivery", Money.units(each(-1, 1)))
+  expect broken_by_order(open_dinner(), it => {
+    it.bill.tax_and_tip += slip
+    it.shares[0].tax_and_tip += slip
+  }) == rule
+
+  expect broken_by_order(open_dinner(), it => {
+    it.bill.delivery += slip
+    it.shares[0].delivery += slip
+  }) == rule
+}
+
+test "a final order has no left-out dish" {
+  no_rice = Dinner { ..open_dinner(), left_out: ["rice"] }
+  expect broken_by_order(no_rice, it => { it = open_dinner().proposal().order })
+    == "a final order has no left-out dish"
 }
 
 test "a final order gives everyone enough, and no portion twice" {

@@ -13,6 +13,26 @@ const missed_change = "Someone has just made a change. Look over the order, and 
 // `seen` is the revision of the dinner that was on the host's screen.
 export mutation finalize(user: User, edit db: State, id: Text, seen: Seen<Int>) {
   claim if succeeds { (old db).saved_dinner(id)?.revision == seen.value }
+  claim succeeds
+    == ((old db).saved_dinner(id) is some(was)
+      and was.host_id == user.id
+      and not was.is_final()
+      and was.revision == seen.value
+      and is_ready(was, was.proposal().order))
+
+  // All that it changes is to save that revision's order.
+  claim if succeeds {
+    (old db).saved_dinner(id) is some(was)
+      and db.saved_dinner(id) is some(now)
+      and now.revision == was.revision + 1
+      and identical(now, Dinner {
+        ..was,
+        final_order: was.proposal().order,
+        revision: now.revision,
+      })
+  }
+
+  claim db.differs_only_in_dinner(old db, id)
 
   var dinner = access.dinner(db, user, id, :arrange)
   seen.check_unchanged(dinner.revision, message: missed_change)
@@ -42,13 +62,17 @@ export mutation reopen(user: User, edit db: State, id: Text, seen: Seen<Int>) {
   db.save_dinner(id, dinner)
 }
 
+// Someone is at the table, everyone is fed, and it's within the budget.
+pub spec fn is_ready(dinner: Dinner, proposed: Order) -> Bool {
+  not dinner.diners.is_empty()
+    and not proposed.lines.is_empty()
+    and proposed.bill.total() <= dinner.terms.budget
+    and every seat, diner in dinner.diners { portions_for(proposed.lines, seat) >= diner.appetite }
+}
+
 // Says what keeps this order from being final.
 pub fn obstacles(db: State, dinner: Dinner, proposed: Order) -> List<Text> {
-  claim if result.is_empty() {
-    proposed.bill.total() <= dinner.terms.budget and every seat, diner in dinner.diners {
-      portions_for(proposed.lines, seat) >= diner.appetite
-    }
-  }
+  claim result.is_empty() == is_ready(dinner, proposed)
 
   var reasons = List<Text>()
   if dinner.diners.is_empty() { reasons.push("Nobody is at the table yet.") }

@@ -1,12 +1,22 @@
 // What a final order promises. `State.rules` refuses to save one that breaks any of these. They
 // don't use the planner or the billing, so a mistake there can't excuse itself.
-import ./dinner { Dinner }
+import ./dinner { Dinner, Terms }
 import ./naming
-import ./order { Order }
+import ./order { Charges, Order }
 
 pub fn fits_budget(final: Order, dinner: Dinner) -> Bool {
   final.bill.food == final.lines.sum(line => line.dish.price * line.quantity)
     and final.bill.food + final.bill.tax_and_tip + final.bill.delivery <= dinner.terms.budget
+}
+
+// Without this, an order could fit its budget by leaving off the fees. Half a cent rounds up.
+pub fn charges_the_terms(bill: Charges, terms: Terms) -> Bool {
+  rounding = i128(bill.tax_and_tip.units) * 100 - i128(bill.food.units) * terms.tax_and_tip
+  -50 < rounding <= 50 and bill.delivery == terms.delivery
+}
+
+pub fn has_nothing_left_out(final: Order, dinner: Dinner) -> Bool {
+  final.lines.all(line => not dinner.left_out.has(line.dish.id))
 }
 
 pub fn feeds_everyone(final: Order, dinner: Dinner) -> Bool {
@@ -18,13 +28,9 @@ pub fn feeds_everyone(final: Order, dinner: Dinner) -> Bool {
 }
 
 pub fn serves_only_accepted(final: Order, dinner: Dinner) -> Bool {
-  for seat, diner in dinner.diners {
-    if final.lines.any(line => line.portions_for(seat) != 0 and not diner.accepts(line.dish)) {
-      return false
-    }
+  final.lines.all(line => dinner.menu.has(line.dish)) and every seat, diner in dinner.diners {
+    final.lines.all(line => line.portions_for(seat) == 0 or diner.accepts(line.dish))
   }
-
-  final.lines.all(line => dinner.menu.has(line.dish))
 }
 
 pub fn serves_nothing_avoided(final: Order, dinner: Dinner) -> Bool {

@@ -142,10 +142,9 @@ fn update_dinners(edit db: State, user: User, id: Str, restaurant: Restaurant) {
 }
 
 fn update_dinner(edit db: State, user: User, id: Str, restaurant: Restaurant) {
-  claim identical(db.names, old db.names) and identical(db.restaurants, old db.restaurants)
+  claim db.differs_only_in_dinner(old db, id)
   claim if succeeds {
-    db.dinners.differs_only_at(old db.dinners, id)
-      and is_rearranged((old db).saved_dinner(id), db.saved_dinner(id), user)
+    is_rearranged((old db).saved_dinner(id), db.saved_dinner(id), user)
   }
 
   var dinner = access.dinner(db, user, id, :arrange)

@@ -52,6 +52,12 @@ pub fn State.save_dinner(edit self, id: Str, take dinner: Dinner) {
 
 pub spec fn State.saved_dinner(self, id: Str) -> Dinner? { inside(@dinners.row(id)) }
 
+pub spec fn State.differs_only_in_dinner(self, before: State, id: Str) -> Bool {
+  identical(@names, before.names)
+    and identical(@restaurants, before.restaurants)
+    and @dinners.differs_only_at(before.dinners, id)
+}
+
 pub const database = saved_state.Database<State>.new()
 
 // Users sign in with an email address that they've shown is theirs. Their session is in a cookie.
@@ -134,6 +140,17 @@ fn guard_final_orders(before: State, after: State, edit tx: saved_state.Tx) {
   kept_fits = tx.keeps_rule("a final order fits the budget", fits)
   proved require kept_fits
 
+  has_fees = all_new_orders(before, after, (final, dinner) => {
+    promises.charges_the_terms(final.bill, dinner.terms)
+  })
+
+  kept_has_fees = tx.keeps_rule("a final order has the dinner's tax, tip and delivery", has_fees)
+  proved require kept_has_fees
+
+  is_offered = all_new_orders(before, after, promises.has_nothing_left_out)
+  kept_is_offered = tx.keeps_rule("a final order has no left-out dish", is_offered)
+  proved require kept_is_offered
+
   feeds = all_new_orders(before, after, promises.feeds_everyone)
   kept_feeds = tx.keeps_rule("a final order gives everyone enough", feeds)
   proved require kept_feeds
@@ -143,9 +160,12 @@ fn guard_final_orders(before: State, after: State, edit tx: saved_state.Tx) {
   proved require kept_is_accepted
 
   is_safe = all_new_orders(before, after, promises.serves_nothing_avoided)
-    and all_new_orders(before, after, promises.serves_nothing_named)
   kept_is_safe = tx.keeps_rule("nobody is served an ingredient that she avoids", is_safe)
   proved require kept_is_safe
+
+  is_unnamed = all_new_orders(before, after, promises.serves_nothing_named)
+  kept_is_unnamed = tx.keeps_rule("nobody is served a dish that names what she avoids", is_unnamed)
+  proved require kept_is_unnamed
 
   is_promised_once =
     all_new_orders(before, after, (final, _) => promises.gives_each_portion_once(final))
