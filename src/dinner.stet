@@ -2,7 +2,7 @@
 import time
 import ../share/money { Money }
 import ./billing
-import ./diner { Diner, kept_safe }
+import ./diner { Diner, can_eat, kept_safe }
 import ./dinner_rules
 import ./menu { Contact, Dish, Name, Restaurant }
 import ./naming
@@ -61,6 +61,21 @@ pub fn Dinner.proposal(self) -> Proposal {
   claim promises.shares_add_up(result.order, self)
   claim promises.fits_budget(result.order, self) == (result.order.bill.total() <= @terms.budget)
 
+  // Whoever accepts an offered dish that she needn't avoid gets just what she asked for.
+  claim every seat, diner in @diners {
+    every dish in @offered() {
+      if can_eat(diner, dish, @offered()) {
+        order.portions_for(result.order.lines, seat) == diner.appetite
+      }
+    }
+  }
+
+  // This carries the planner's claims over to the order.
+  claim identical(
+    result.order.lines,
+    planner.plan(@offered(), kept_safe(@diners, @offered())).lines,
+  )
+
   dishes = @offered()
   propose(dishes, kept_safe(@diners, dishes), @terms)
 }
@@ -72,7 +87,12 @@ pub fn propose(dishes: [Dish], diners: [Diner], terms: Terms) -> Proposal {
   Proposal { order: billing.priced(plan.lines, terms, diners.size), steps }
 }
 
-pub fn Dinner.offered(self) -> List<Dish> { @menu.filter(dish => not @left_out.has(dish.id)) }
+pub fn Dinner.offered(self) -> List<Dish> {
+  claim every dish in @menu { result.has(dish) != @left_out.has(dish.id) }
+
+  @menu.filter(dish => not @left_out.has(dish.id))
+}
+
 pub fn Dinner.is_final(self) -> Bool { @final_order is not none }
 
 pub fn Dinner.includes(self, user_id: Str) -> Bool {

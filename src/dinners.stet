@@ -95,6 +95,16 @@ export query list(user: User, db: State) -> List<Overview> {
 }
 
 export query one(user: User, db: State, id: Text) -> DinnerView {
+  claim succeeds == (db.saved_dinner(id) is some(saved) and saved.includes(user.id))
+  claim if succeeds {
+    db.saved_dinner(id) is some(saved)
+      and shows(result, saved, saved.final_order else saved.proposal().order, db)
+  }
+
+  claim if succeeds {
+    (result.for_host is not none) == (db.saved_dinner(id)?.host_id == user.id)
+  }
+
   dinner = access.dinner(db, user, id, :see)
   Proposal { order: current, steps } = match dinner.final_order {
     some(final) => Proposal { order: final, steps: [] }
@@ -105,10 +115,21 @@ export query one(user: User, db: State, id: Text) -> DinnerView {
   DinnerView {
     overview: Overview(db, user, id, dinner),
     seats,
-    order: OrderView(current, seats.map(seat => seat.name)),
+    order: OrderView(current, names_at(db, dinner)),
     steps,
     left_out: dinner.menu.filter(dish => dinner.left_out.has(dish.id)),
     obstacles: finalizing.obstacles(db, dinner, current),
     for_host: if access.is_host(user, dinner) { HostDetails(dinner, current) } else { none },
   }
+}
+
+fn names_at(db: State, dinner: Dinner) -> List<Text> {
+  dinner.diners.map(diner => account.name_of(db, diner.id))
+}
+
+pub spec fn shows(shown: DinnerView, dinner: Dinner, current: Order, db: State) -> Bool {
+  identical(shown.order, OrderView(current, names_at(db, dinner)))
+    and shown.obstacles.is_empty() == finalizing.is_ready(dinner, current)
+    and shown.overview.is_final == dinner.is_final()
+    and if shown.for_host is some(details) { details.revision == dinner.revision }
 }

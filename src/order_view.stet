@@ -21,6 +21,16 @@ pub Share is fields.Fields
 pub data OrderView { dishes: List<OrderedDish>, shares: List<Share>, bill: Charges, total: Money }
 
 pub fn OrderView.new(shown: Order, names: [Text]) -> OrderView {
+  claim result.bill == shown.bill
+    and result.total == shown.bill.food + shown.bill.tax_and_tip + shown.bill.delivery
+  claim result.dishes.size == shown.lines.size and every at, line in shown.lines {
+    result.dishes[at].name == line.dish.name and result.dishes[at].quantity == line.quantity
+  }
+
+  claim result.shares.size == names.size and every seat, share in result.shares {
+    share.name == names[seat] and share.total == shown.shares.get(seat)?.total()
+  }
+
   OrderView {
     dishes: shown.lines.map(line => OrderedDish(line, names)),
     shares: List.filled_by(names.size, seat => Share(shown, seat, names[seat])),
