@@ -1,4 +1,5 @@
 // These tests break each rule on purpose, since the mutations never do.
+import server/private_rows { Private }
 import server/saved_state
 import ../share/money { Money }
 import ./diner { Answer }
@@ -25,7 +26,12 @@ fn open_dinner() -> Dinner {
 // Gives the name of the rule that stops `user_id` from making this change, or "" if none does.
 fn broken_by(user_id: Str, was: Dinner?, change: fn(edit State)) -> Text {
   var before = State {}
-  if was is some(saved) { before.save_dinner("1", saved) }
+  if was is some(saved) {
+    lotus = Restaurant { contact: saved.contact, dishes: saved.menu }
+    before.restaurants.insert("lotus", Private("ann", lotus))
+    before.save_dinner("1", saved)
+  }
+
   var after = copy before, tx = saved_state.fake_tx(user_id, Moment.epoch())
   change(edit after)
   saved_state.run_rules(before, after, edit tx)
@@ -111,6 +117,19 @@ test "nobody has two seats" {
   expect broken_by_edit("bo", open, it => it.diners.push(Diner { id: "bo", appetite: 2 })) == rule
   expect broken_by("ann", none, db => db.save_dinner("1", Dinner { ..open, diners: [ann, ann] }))
     == rule
+}
+
+test "an open dinner has its restaurant's menu, and a final one needn't" {
+  (rule, open) = ("an open dinner has its restaurant's menu", open_dinner())
+  final = Dinner { ..open, final_order: open.proposal().order }
+  lotus = Restaurant { contact: open.contact, dishes: open.menu }
+  corrected = Restaurant { ..lotus, dishes: [Dish { ..open.menu[0], ingredients: ["shrimp"] }] }
+  expect broken_by("ann", open, db => db.restaurants.put("lotus", Private("ann", lotus))) == ""
+  for (dinner, broken) in [(open, rule), (final, "")] {
+    expect broken_by("ann", dinner, db => db.restaurants.put("lotus", Private("ann", corrected)))
+      == broken
+    expect broken_by("ann", dinner, db => db.restaurants.remove("lotus")) == broken
+  }
 }
 
 // Finalizes the dinner with the order that it proposes, after `spoil` has edited that.

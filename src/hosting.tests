@@ -125,6 +125,26 @@ test "a dish that's edited has to be accepted again, and not from an old screen"
   })
 }
 
+test "an edit reaches each open dinner, makes its screens stale, and keeps the other answers" {
+  play(() => {
+    Party { id, ann, .. } = party.of_three()
+    second = ann.send(Server.hosting.open(menu_of(ann).id, terms_with(60), 2))
+    ann.send(Server.choices.answer(second, Seen.of(dish_named(ann, second, "Rice")), :refused))
+    accept(ann, second, ["Curry"])
+    seen = revision(ann, second)
+    add_shrimp_to_rice(ann)
+    for dinner_id in [copy id, copy second] {
+      expect dish_named(ann, dinner_id, "Rice").ingredients == ["rice", "shrimp"]
+    }
+
+    plate = ann.send(Server.choices.mine(second)) else never
+    expect plate.choices.map(choice => choice.answer)
+      == [none, some(:accepted), some(:refused), none]
+    expect ann.send(Server.finalizing.finalize(second, seen)) fails e
+      and e.message.contains("Someone has just made a change.")
+  })
+}
+
 test "a dish that's removed leaves the order" {
   play(() => {
     Party { id, ann, .. } = party.of_three()

@@ -131,6 +131,13 @@ pub State is saved_state.Stored {
     kept_one_seat_each = tx.keeps_rule("nobody has two seats", one_seat_each)
     proved require kept_one_seat_each
 
+    menus_are_current = restaurants.all_changes(before.restaurants, (id, was, now) => {
+      owner = now?.owner else was?.owner else return true
+      open_dinners_follow(after, owner, id)
+    })
+
+    tx.guard_rule("an open dinner has its restaurant's menu", menus_are_current)
+
     guard_final_orders(before, after, edit tx)
   }
 }
@@ -177,6 +184,20 @@ fn guard_final_orders(before: State, after: State, edit tx: saved_state.Tx) {
   proved require kept_adds_up
 }
 
+// An ingredient that the host adds to a dish protects nobody until it reaches the dinner's copy.
+fn open_dinners_follow(db: State, owner: Str, restaurant_id: Str) -> Bool {
+  restaurant = inside(db.restaurants.get(restaurant_id))
+  for row in db.dinners.all_with_key(it => it.person, owner) {
+    dinner = inside(some(row.value())) else never
+    if dinner.restaurant_id != restaurant_id or dinner.is_final() { continue }
+    if restaurant != some(Restaurant { contact: dinner.contact, dishes: dinner.menu }) {
+      return false
+    }
+  }
+
+  true
+}
+
 // Tests each order that this change makes final.
 fn all_new_orders(before: State, after: State, is_kept: fn(Order, Dinner) -> Bool) -> Bool {
   all_dinner_changes(before, after, (was, now) => {
@@ -195,7 +216,7 @@ fn all_dinner_changes(
   after.dinners.all_changes(before.dinners, (_, was, now) => is_allowed(inside(was), inside(now)))
 }
 
-fn inside(row: Private<Dinner>?) -> Dinner? {
+fn inside<T: Copy>(row: Private<T>?) -> T? {
   stored = try row
   try stored.read(private_rows.read_as(stored.owner))
 }
