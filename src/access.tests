@@ -63,6 +63,44 @@ test "neither another diner nor an admin can tell what someone avoids" with scen
   })
 }
 
+// The first test lets staff see everyone's data, so it wouldn't notice this.
+test "staff and admins can't tell what's on a menu, even from an invitation" with scenarios {
+  set_time_limit(5m)
+  two_worlds.run(play, worlds => {
+    (ann, admin, (clerk, _)) = (joined("ann"), signed_in("admin"), invited("clerk", :staff))
+    _ = host_dinner(ann, "ann")
+    grill = ann.send(Server.restaurants.list())[0].id
+    _ = worlds.secretly_either(
+      owner: ann,
+      outsiders: [admin, clerk],
+      () => ann.post_call(Server.restaurants.add_dish(grill, DishDetails {
+        name: "Plum tart",
+        price: 3,
+        portions: 1,
+      })),
+      () => ann.post_call(Server.restaurants.add_dish(grill, DishDetails {
+        name: "Fig roll",
+        price: 5,
+        portions: 2,
+      })),
+    )
+
+    // These make the calls that the test can't make up.
+    _ = (host_dinner(clerk, "clerk"), host_dinner(admin, "admin"), invited("di"))
+  })
+}
+
+test "staff and admins are strangers to someone else's dinner" with scenarios {
+  play(() => {
+    id = host_dinner(joined("ann"), "ann")
+    for outsider in [signed_in("admin"), invited("clerk", :staff).0] {
+      expect outsider.send(Server.dinners.one(id)) fails e and e.message == no_dinner
+      expect outsider.send(Server.dinners.list()).is_empty()
+      expect outsider.send(Server.restaurants.list()).is_empty()
+    }
+  })
+}
+
 // List what a lower role may use after `except`, so that a route that's added later is refused too.
 const only_for_admins = """
   /_calls/people/* except /_calls/people/list /_calls/people/invite /_calls/people/withdraw

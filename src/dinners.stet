@@ -105,6 +105,11 @@ export query one(user: User, db: State, id: Text) -> DinnerView {
     (result.for_host is not none) == (db.saved_dinner(id)?.host_id == user.id)
   }
 
+  // Only the host is sent what someone else avoids.
+  claim if succeeds and result.for_host is none {
+    every seat in result.seats { seat.id == user.id or seat.avoids.is_empty() }
+  }
+
   dinner = access.dinner(db, user, id, :see)
   Proposal { order: current, steps } = match dinner.final_order {
     some(final) => Proposal { order: final, steps: [] }
