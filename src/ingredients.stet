@@ -13,6 +13,7 @@ pub fn clashes(listed: [Ingredient], avoided: [Ingredient]) -> List<Ingredient> 
     }
   }
 
+  // So a diner is shown a dish as ruled out just when an order would keep it from her.
   claim result.is_empty() != any_clash(phrases(listed), phrases(avoided))
 
   parts = phrases(avoided)
@@ -29,9 +30,11 @@ pub fn any_clash(listed: [Phrase], avoided: [Phrase]) -> Bool {
   listed.any(whole => avoided.any(part => whole.has(part)))
 }
 
+data Word { text: Text, stem: List<u8> }
+
 // A name that's ready to be compared.
-pub type Phrase { pub readonly name: Ingredient, stems: List<List<u8>> }
-  claim if naming.words(@name) returns words { are_stems(@stems, words) }
+pub type Phrase { pub readonly name: Ingredient, words: List<Word> }
+  claim if naming.words(@name) returns plain { are_stemmed(@words, of: plain) }
 
 pub fn phrases(names: [Ingredient]) -> List<Phrase> {
   claim are_phrases(result, of: names)
@@ -44,26 +47,35 @@ pub spec fn are_phrases(ready: [Phrase], of: [Ingredient]) -> Bool {
 }
 
 fn Phrase.new(name: Ingredient) -> Phrase {
-  Phrase { name, stems: split(text_search.fold(name)).map(word => stem(word)) }
+  Phrase { name, words: split(text_search.fold(name)).map(text => Word { text, stem: stem(text) }) }
 }
 
 pub fn Phrase.has(self, part: Phrase) -> Bool {
   claim if naming.names(@name, part.name) { result }
 
   // A name that has no words, such as an emoji, is looked for as it was typed.
-  if part.stems.is_empty() { return @name.contains(part.name.trim()) }
+  if part.words.is_empty() { return @name.contains(part.name.trim()) }
 
-  proof runs_share_stems(naming.words(@name), naming.words(part.name), @stems, part.stems)
-  has_run(@stems, part.stems)
+  proof runs_share_stemmed(naming.words(@name), naming.words(part.name), @words, part.words)
+  has_run(@words, part.words)
 }
 
-fn has_run(whole: [List<u8>], part: [List<u8>]) -> Bool {
+fn has_run(whole: [Word], part: [Word]) -> Bool {
   any start in 0..whole.size - part.size + 1 { is_at(whole, start, part) }
 }
 
-fn is_at(whole: [List<u8>], start: Int, part: [List<u8>]) -> Bool {
-  every at in 0..part.size { whole.get(start + at) == part[at] }
+fn is_at(whole: [Word], start: Int, part: [Word]) -> Bool {
+  every at in 0..part.size {
+    whole.get(start + at) is some(word) and are_alike(word, part[at])
+  }
 }
+
+// A stem that joined "octopus" to "octopuses" would also join "roe" to "roses".
+fn are_alike(one: Word, other: Word) -> Bool {
+  one.stem == other.stem or adds_es(one.text, other.text) or adds_es(other.text, one.text)
+}
+
+fn adds_es(single: [u8], plural: [u8]) -> Bool { plural.strip_suffix("es") == single }
 
 // Anything but a letter, a mark or a digit ends a word, and so does what can't be seen.
 fn split(folded: Str) -> List<Text> {
@@ -83,11 +95,10 @@ fn split(folded: Str) -> List<Text> {
   found
 }
 
-// Makes a regular English plural the same as its singular, as with tomatoes, octopuses, anchovies
-// and leaves.
+// Makes a regular English plural the same as its singular, as with tomatoes, anchovies and leaves.
 fn stem(word: [u8]) -> List<u8> {
   single = without_s(word)
-  bare = without_s(single.strip_suffix("e") else single)
+  bare = single.strip_suffix("e") else single
   if bare.strip_suffix("y") is some(start) { return concat([start, "i"]) }
   if bare.strip_suffix("v") is some(start) { return concat([start, "f"]) }
   bare
@@ -98,28 +109,28 @@ fn without_s(word: [u8]) -> [u8] {
   if word.ends_with("ss") { word } else { word.strip_suffix("s") else word }
 }
 
-proof fn same_words_share_a_stem(one: [u8], other: [u8]) {
-  claim if naming.is_same_word(one, other) { stem(one) == stem(other) }
+// ## Lemmas
+
+proof fn same_words_are_alike(one: [u8], other: [u8]) {
+  claim if naming.is_same_word(one, other) {
+    stem(one) == stem(other) or adds_es(one, other) or adds_es(other, one)
+  }
 }
 
-spec fn are_stems(stems: [List<u8>], of: [Text]) -> Bool {
-  stems.size == of.size and every at in 0..of.size { stems[at] == stem(of[at]) }
+spec fn are_stemmed(words: [Word], of: [Text]) -> Bool {
+  words.size == of.size
+    and every at, text in of { words[at].text == text and words[at].stem == stem(text) }
 }
 
-proof fn runs_share_stems(
-  whole: [Text],
-  part: [Text],
-  whole_stems: [List<u8>],
-  part_stems: [List<u8>],
-) {
-  require are_stems(whole_stems, whole) and are_stems(part_stems, part)
-  claim if naming.has_run(whole, part) { has_run(whole_stems, part_stems) }
+proof fn runs_share_stemmed(whole: [Text], part: [Text], whole_words: [Word], part_words: [Word]) {
+  require are_stemmed(whole_words, whole) and are_stemmed(part_words, part)
+  claim if naming.has_run(whole, part) { has_run(whole_words, part_words) }
 
   prove every start in 0..whole.size - part.size + 1 {
-    if naming.is_at(whole, start, part) { is_at(whole_stems, start, part_stems) }
+    if naming.is_at(whole, start, part) { is_at(whole_words, start, part_words) }
   } by {
-    prove every at in 0..part.size { whole_stems[start + at] == part_stems[at] } by {
-      same_words_share_a_stem(whole[start + at], part[at])
+    prove every at in 0..part.size { are_alike(whole_words[start + at], part_words[at]) } by {
+      same_words_are_alike(whole[start + at], part[at])
     }
   }
 }

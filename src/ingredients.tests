@@ -63,6 +63,18 @@ test "only whole words count" {
   expect not finds("fish sauce", "soy sauce") and not finds("?", "rice")
 }
 
+test "among words that look alike, just a singular and its plural match" {
+  alike = """
+    roe roes rose roses anise any base bases bass basses pea peas pear pears peach peaches bee bees
+    beef beet beets cheese cheeses chess ice ices rice mouse mousse mousses oat oats goat leaf leaves
+    """
+  for one in unicode.words(alike) {
+    for other in unicode.words(alike) { expect finds(one, other) == naming.names(other, one) }
+  }
+
+  expect not finds("roe", "rose water")
+}
+
 test "an ingredient always finds itself" (name: Ingredient) { expect finds(name, name) }
 
 expect clashes(["rice", "egg", "shrimp"], ["shrimp", "eggs"]) == ["egg", "shrimp"]

@@ -53,8 +53,6 @@ pub fn is_same_word(one: [u8], other: [u8]) -> Bool {
 }
 
 fn is_plural(word: [u8], of: [u8]) -> Bool {
-  // A word such as "molasses" has no plural.
-  if of.ends_with("es") { return false }
   if of.ends_with("s") { return swaps(of, "", word, "es") }
   swaps(of, "", word, "s")
     or (not of.ends_with("e") and swaps(of, "", word, "es"))
