@@ -1,6 +1,8 @@
+import random
 import ./dinner { Fee, Percent }
 import ./party { terms_with }
 import ./planner { DrawnTable, dish }
+import ./menu
 
 // These terms add 10% for tax and tip, and $4 for delivery.
 fn usual_terms() -> Terms { terms_with(60) }
@@ -41,4 +43,29 @@ test "any order's shares add up, and none is negative" (
   Order { bill, shares, .. } = priced(planner.plan(dishes, diners).lines, terms, diners.size)
   expect shares.sum(share => share.total()) == bill.total()
   expect shares.all(share => share.total() >= 0)
+}
+
+// Splits as NOTES.md says, and calls nothing in the billing.
+fn plain_split(total: Int, weights: [Int]) -> List<Int> {
+  var parts = weights.map(weight => total * weight / weights.sum())
+  losses = List.filled_by(weights.size, seat => (-(total * weights[seat] % weights.sum()), seat))
+  odd_cents = total - parts.sum()
+  for (_, seat) in losses.sorted()[..odd_cents] { parts[seat] += 1 }
+  parts
+}
+
+test "each share is the plain one, to the cent" (seed: u64, tax_and_tip: Percent, delivery: Fee) {
+  var rng = random.new(seed)
+  lines = List.filled_by(3, at => Line {
+    dish: dish("{at}", menu.Price.units(1 + rng.below(3000)), 9),
+    quantity: 1 + rng.below(2),
+    portions: List.filled_by(3, seat => rng.below(3) + if seat == at { 1 } else { 0 }),
+  })
+
+  Order { bill, shares, .. } = priced(lines, Terms { ..usual_terms(), tax_and_tip, delivery }, 3)
+  by_dish = lines.map(line => plain_split(line.dish.price.units * line.quantity, line.portions))
+  food = List.filled_by(3, seat => by_dish.sum(parts => parts[seat]))
+  expect shares.map(share => share.food.units) == food
+  expect shares.map(share => share.tax_and_tip.units) == plain_split(bill.tax_and_tip.units, food)
+  expect shares.map(share => share.delivery.units) == plain_split(delivery.units, [1, 1, 1])
 }

@@ -59,6 +59,9 @@ test "avoiding an ingredient takes back an acceptance, and stops a new one" {
     plate = ann.send(Server.choices.mine(id)) else never
     expect plate.choices.map(choice => choice.answer) == [none, some(:accepted), none, none]
     expect accept(ann, id, ["Rice"]) fails e and e.message == "Rice has egg, which you avoid."
+
+    ann.send(Server.choices.change_avoids(id, [], ["eggs"]))
+    expect (ann.send(Server.choices.mine(id)) else never).choices[0].answer is none
   })
 }
 

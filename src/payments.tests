@@ -1,3 +1,4 @@
+import tasks
 import test_tabs
 import server/scenarios { becomes_true }
 import ./choices
@@ -45,5 +46,25 @@ test "only the host records a payment, of a final share, and that keeps the dinn
     cy.send(Server.choices.set_appetite(id, 4))
     party.finalize(ann, id)
     expect ann.send(paying) fails e and e.message == "Their share has changed since you saw it."
+  })
+}
+
+test "when a payment races with a reopening, exactly one of them gets through" {
+  play(() => {
+    Party { id, ann, .. } = party.of_three()
+    party.finalize(ann, id)
+    cy = ann.send(Server.dinners.one(id)).seats[2]
+    paying = Server.payments.set_paid(id, cy.id, Seen.of(cy.share), true)
+    reopening = Server.finalizing.reopen(id, revision(ann, id))
+    simulate(only: [], () => {
+      replies = tasks.map_index(2, i => {
+        if i == 0 { ann.post_call(paying) } else { ann.post_call(reopening) }
+      })
+
+      shown = ann.send(Server.dinners.one(id))
+      is_final = shown.overview.is_final
+      expect replies.map(reply => reply.status() == 200) == [is_final, not is_final]
+      expect shown.seats[2].has_paid == is_final
+    })
   })
 }
