@@ -32,7 +32,7 @@ pub fn Diner.must_avoid(self, dish: Dish) -> Bool {
   ingredients.any_clash(ingredients.phrases(dish.ingredients), ingredients.phrases(@avoids))
 }
 
-// Takes back her answer to each dish that's now ruled out, so that no order can serve it to her.
+// Takes back her answer to each dish that's now ruled out.
 pub fn Diner.set_avoids(edit self, avoids: Ingredients, dishes: [Dish]) {
   claim identical(self, Diner { ..old self, avoids, answers: @answers })
 

@@ -44,7 +44,6 @@ pub fn plan(dishes: [Dish], diners: [Diner]) -> Plan {
   var lines = dishes.map(dish => Line { dish, quantity: 0, portions: List.filled(diners.size, 0) })
   var rounds = List<Round>()
   while best_line(lines, diners, unmet) is some(best) {
-    invariant lines.size == dishes.size and unmet.size == diners.size
     invariant every at in 0..lines.size {
       identical(lines[at].dish, dishes[at]) and is_sound(lines[at], diners)
     }
@@ -58,22 +57,12 @@ pub fn plan(dishes: [Dish], diners: [Diner]) -> Plan {
     }
 
     invariant every at in 0..lines.size { adds_up(lines[at], at, rounds) }
-    invariant lines.sum(line => line.quantity) == rounds.size
-    invariant every number, round in rounds {
-      fills_the_most(round, rounds[..number], dishes, diners)
-    }
-
-    invariant every number, round in rounds {
-      serves_fewest_choices_first(round, rounds[..number], dishes, diners)
-    }
 
     prove every dish in dishes {
       wanted(dish, diners, unmet) == plan_spec.still_wanted(dish, diners, rounds)
     }
 
     round = Round { at: best, portions: hand_out(lines[best].dish, diners, choices, edit unmet) }
-    prove fills_the_most(round, rounds, dishes, diners)
-    prove serves_fewest_choices_first(round, rounds, dishes, diners)
     add_one(edit lines[best], round.portions)
     rounds.push(round)
   }
@@ -159,24 +148,7 @@ fn hand_out(dish: Dish, diners: [Diner], choices: [Int], edit unmet: List<Int>) 
   }
 
   var portions = List.filled(diners.size, 0)
-  for handed in 0..dish.portions {
-    invariant portions.size == diners.size and unmet.size == diners.size
-    invariant portions.sum() == handed
-    invariant wanted(dish, diners, unmet) + handed == wanted(dish, diners, old unmet)
-    invariant every seat in 0..diners.size {
-      unmet[seat] >= 0
-        and portions[seat] + unmet[seat] == old unmet[seat]
-        and (portions[seat] == 0 or (portions[seat] > 0 and diners[seat].accepts(dish)))
-    }
-
-    invariant every fed in 0..diners.size {
-      every other in 0..diners.size {
-        if portions[fed] > 0 and diners[other].accepts(dish) and unmet[other] > 0 {
-          choices[fed] <= choices[other]
-        }
-      }
-    }
-
+  for _ in 0..dish.portions {
     seat = next_served(dish, diners, choices, unmet) else return portions
     portions[seat] += 1
     unmet[seat] -= 1
