@@ -5,15 +5,16 @@
 - **How is the bill shared?** The brief only says that the shares add up. We have each dish paid for by those who eat it, and don't split the bill evenly.
 - **Who may know what someone avoids?** It can reveal an allergy or a religion, so we show it only to her and to the host, who has to tell the restaurant.
 - **Should the app know families of ingredients?** It compares words, so "shellfish" doesn't rule out "shrimp", nor "nuts" "cashews". A diner is warned when no dish lists a word of hers, and sees each dish's ingredients before she accepts it.
+- **Should a name be found inside a longer word?** Only whole words count, so "milk" doesn't rule out "buttermilk". In a language without spaces, 花生 (peanut) doesn't rule out 花生酱 (peanut sauce). She gets no warning if another dish lists the word by itself.
 
 ## Rules that always hold
 A final order:
-1. It never costs more than the budget, with tax, tip and delivery included.
+1. It never costs more than the budget, with the dinner's tax, tip and delivery included.
 2. Everyone at the table gets as many portions as she asked for.
-3. Nobody is served a dish that she didn't accept, or one that lists an ingredient that she avoids.
+3. Nobody is served a dish that she didn't accept, one that's left out, or one that lists an ingredient that she avoids.
 4. No portion is promised twice.
 5. The shares add up to the total, to the cent, and none is negative.
-6. The host can't finalize from a screen that misses anyone's latest change.
+6. The host can't finalize from a screen that misses anyone's latest change. The order that becomes final is the one that they were shown.
 7. Nothing about it changes, apart from who has paid, unless the host reopens the dinner.
 
 Who may see and do what:
@@ -28,7 +29,7 @@ Who may see and do what:
 
 ## Other rules
 - If two dishes would fill as many portions, the cheaper is added. Next it's the one that has been added less often, and then the first on the menu.
-- A dish's portions go first to whoever accepts the fewest dishes, and then to the hungriest. Nobody is promised more than she asked for, and the rest are shown as spare.
+- A dish's portions go first to whoever accepts the fewest of the offered dishes, then to the hungriest, and then to whoever sat down first. A left-out dish doesn't count. Nobody is promised more than she asked for, and the rest are shown as spare.
 - A dish's eaters pay for it by their portions, spare ones included. Tax and tip are one whole percentage of the food, rounded to the nearest cent, and follow what each person's food cost. Delivery is split evenly. Odd cents go to the shares that were rounded down the most, and then to whoever sat down first.
 - A dish that someone hasn't answered isn't served to her. Until she accepts one, the order can't be finalized, unless the host removes her. Nor can an empty table's.
 - "I'm done choosing" is only a signal. The host is told who hasn't pressed it, and may finalize anyway.

@@ -8,22 +8,35 @@ A group takeout planner, written in Stet. A host enters a restaurant's menu, ope
 It needs no settings or data, and has a sample menu to try. Running and testing it need Node 22.15 or later, and some tests use Chromium. [NOTES.md](NOTES.md) has the open questions and the rules in full.
 
 ## What's proved
-No call to the server can break one of these:
-- An order that's made final fits the budget, gives every diner as many portions as she asked for, serves her only dishes that she accepted, and promises no portion twice. Its shares add up to the cent, and none is negative.
-- Every change to a dinner raises its revision, and the call that finalizes only succeeds with the latest one. That the page sends the revision that it showed is only tested.
-- While a dinner stays final, only its payments change.
+No call to the server can break one of these, and each is checked on every save too:
+- An order that's made final fits the budget, with the dinner's own tax, tip and delivery. It gives every diner as many portions as she asked for, serves her only dishes that she accepted, has no left-out dish, and promises no portion twice. Its shares add up to the cent, and none is negative.
+- It serves nobody a dish that lists an ingredient that she avoids, in the same whole words or their regular plurals. src/naming.stet says what that means, apart from the code that does the matching.
+- Nobody chooses for someone else, and nobody gets a second seat.
+- A dish that changes on a dinner's menu has to be accepted again.
+- Every change to a dinner raises its revision.
+- While a dinner stays final, only its payments change. It isn't reopened while it has one.
 - Only its host changes a dinner's terms, menu, final order or payments, or cancels it. Only its owner changes a restaurant.
 
-It's also proved that the dish that's picked for each step fills the most unmet portions, that anyone who accepts an offered dish is fully fed, and that nobody is charged for food if she's served none. The proofs are about calls that return, and take Stet's store and sign-in on trust.
+These are proved of today's calls, and wouldn't cover another that's added:
+- Finalizing succeeds just when the host of an open dinner sends its latest revision, someone is at the table, everyone is fed and the order fits the budget. That's just when the host is sent no obstacle, and the order that's then final is the one that they were sent with that revision.
+- An order is built one dish at a time, and no offered dish could have filled more unmet portions than the one that was added. Its portions go first to whoever accepts the fewest offered dishes.
+- Anyone who accepts an offered dish that isn't ruled out for her is fully fed. Nobody is charged for food if she's served none.
+- A diner can only answer a dish as it now is.
+- Only the host and the people at the table are sent a dinner's order. Its list of seats tells nobody but the host what someone else avoids.
+
+The proofs are about calls that return, and take Stet's store and sign-in on trust. They say nothing of an order that an earlier release made final.
 
 ## What's only tested
-- A final order serves nobody an ingredient that she avoids, and nobody chooses for someone else. These two are also checked on every save. The matching of ingredients' names is only tested, and the app knows only what the host typed.
-- That a sound order can be finalized, how ties are broken, the amount of tax, the size of each share, and which dish is suggested as a saving.
-- Who can see what. Restaurants and dinners are private rows, which a query can only read through src/access.stet. Tests try the routes as a stranger, and check that other diners aren't told what someone avoids, though they could guess it from what she eats.
-- Everything on the page, and races, lost replies and restarts. A script runs a full table and a full menu through the built server.
+- That a menu's change reaches its open dinners, and that a restaurant isn't deleted under one. Both are also checked whenever a restaurant is saved. That reopening brings in the latest menu is only tested.
+- That case and accents are ignored, and which characters are letters, both of which come from Stet's libraries. That the matching doesn't rule out too much, as "egg" would "eggplant". The app knows only what the host typed.
+- That what a diner enters is saved as she gave it, and that valid calls other than finalizing are accepted.
+- The other tie-breaks and the size of each share, which are compared with plain models, and which dish is suggested as a saving.
+- The rest of who can see what. Restaurants and dinners are private rows, which a query can only read through src/access.stet. Tests try the routes as a stranger, and check that no reply tells staff what's on a menu, or other diners what someone avoids, though they could guess it from what she eats.
+- How an order is turned into each dish's cost and who eats what, and everything on the page, including that it sends the revision that it showed.
+- Races, lost replies and restarts. A script runs a full table and a full menu through the built server.
 
 ## Reading the code
-In src/, start with dinner.stet, planner.stet and billing.stet. promises.stet and dinner_rules.stet have the rules that state.stet applies to every save, and access.stet says who may do what. The page starts in site/src/app.stet.
+In src/, start with dinner.stet, planner.stet and billing.stet. promises.stet and dinner_rules.stet have the rules that state.stet applies to every save, and access.stet says who may do what. naming.stet, plan_spec.stet and shown_order.stet say what the matching, the planner and finalizing have to do. The page starts in site/src/app.stet.
 
 The page uses Stet's look, data_table, dialog, tabs, toasts, MultiSelect, avatars and icons. It leaves out menus, since no screen's header has more than three actions, and those fit on a phone.
 
