@@ -33,6 +33,16 @@ test "a diner is warned if what she avoids rules nothing out" with test_tabs {
   })
 }
 
+test "typing peanut and pressing Enter rules out the peanuts too" with test_tabs {
+  play(() => {
+    ann = joined("ann")
+    tab = ann.open_tab("/dinners/{open_dinner(ann)}")
+    tab.type("Ingredients you avoid", "peanut")
+    tab.press("enter")
+    expect tab.texts(css(".ruled-out p")) == ["Pad thai has peanuts", "Satay has Peanut sauce"]
+  })
+}
+
 test "on a slow network, all that she types to avoid is kept until she removes it" with test_tabs {
   play(() => {
     ann = joined("ann")
