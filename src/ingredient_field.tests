@@ -35,17 +35,19 @@ test "both fields save just what was typed, however it's ended" with test_tabs {
     ann = joined("ann")
     id = open_dinner(ann)
     lotus = ann.send(Server.restaurants.list())[0].id
-    (ending, key) = each(("", "enter"), ("", "tab"), (",", "enter"), (" ", "enter"))
+    (ending, key) = each(("", "enter"), ("", "tab"), (",", "tab"), (" ", "enter"))
     (plate, form) = (ann.open_tab("/dinners/{id}"), begin_dish(ann, lotus))
     for (tab, label) in [(plate, "Ingredients you avoid"), (form, "What's in it")] {
       for name in ["peanut", "nut", "ice", "egg", "egg"] {
         tab.type(label, "{name}{ending}")
         tab.press(key)
       }
+
+      tab.type(label, "lime,")
+      tab.press("enter")  // The field is empty, so this only sends the form.
     }
 
-    form.click("Add dish")
-    expect saved_avoids(ann, id) == ["peanut", "nut", "ice", "egg"]
+    expect saved_avoids(ann, id) == ["peanut", "nut", "ice", "egg", "lime"]
     expect saved_ingredients(ann, lotus) == saved_avoids(ann, id)
   })
 }

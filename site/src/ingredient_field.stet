@@ -12,8 +12,7 @@ pub view IngredientField(
   on.change: Ingredients,
 ) {
   var typed = ""
-  live suggested =
-    Set.of(known).into_list().filter(name => text_search.contains(name, @typed)).sorted()
+  live suggested = suggestions(@typed.trim(), chosen, known)
 
   <div class="stack tight">
     <label for="ingredients">{label}</label>
@@ -27,6 +26,15 @@ pub view IngredientField(
       on.change={on.change(ingredients_in(value))}
     />
   </div>
+}
+
+// Enter picks the first option, so that has to be what was typed, or else there are none. Otherwise
+// "peanut" would be saved as "peanut sauce", which rules out less.
+fn suggestions(typed: Text, chosen: [Ingredient], known: [Ingredient]) -> List<Text> {
+  if typed.is_blank() or chosen.any(name => name == typed) { return [] }
+
+  longer = known.filter(name => name != typed and text_search.contains(name, typed))
+  [typed] + Set.of(longer).into_list().sorted().map(name => Text(name))
 }
 
 fn option_for(name: Text) -> Option { Option { value: name, label: name } }
