@@ -62,6 +62,15 @@ test "a last ingredient is saved even if no comma follows it" with test_tabs {
   })
 }
 
+test "a dish isn't saved without an ingredient that was too long" with test_tabs {
+  play(() => {
+    tab = empty_menu()
+    sauce = "house sauce made with roasted peanuts and sesame oil"
+    enter_dish(tab, "Noodles", "9", "2", ingredients: "egg, {sauce},")
+    expect tab.texts(css("td small")) == []
+  })
+}
+
 test "a mistake in a dish is explained" with test_tabs {
   play(() => {
     tab = empty_menu()
