@@ -63,3 +63,55 @@ test "a suggestion can be picked with the arrows" with test_tabs {
     expect saved_avoids(ann, id) == ["chicken"]
   })
 }
+
+// Each list has one name that can't be saved, which is `misfit`.
+data Overlong { names: List<Text>, misfit: Text, message: Text }
+
+fn overlong_lists() -> List<Overlong> {
+  (long, message) = ("x".repeat(41), "Keep each ingredient to 40 characters.")
+  many = List.filled_by(31, number => "spice {number}")
+  [
+    Overlong { names: [long, "egg", "lime"], misfit: long, message },
+    Overlong { names: ["egg", long, "lime"], misfit: long, message },
+    Overlong { names: ["egg", "lime", long], misfit: long, message },
+    Overlong { names: many, misfit: "spice 30", message: "List up to 30 ingredients." },
+  ]
+}
+
+fn enter(tab: BrowserTab, label: Str, names: [Text], is_pasted: Bool) {
+  if is_pasted { tab.paste(label, names.join(", ")) } else { tab.type(label, names.join(", ")) }
+  tab.press("tab")
+}
+
+test "a dish is saved with all that was entered, or waits to be corrected" with test_tabs {
+  set_time_limit(5m)
+  play(() => {
+    ann = joined("ann")
+    lotus = party.add_lotus(ann)
+    tab = begin_dish(ann, lotus)
+    Overlong { names, misfit, message } = overlong_lists()[each(0..4)]
+    enter(tab, "What's in it", names, is_pasted: each(false, true))
+    tab.click("Add dish")
+    expect saved_ingredients(ann, lotus) is none and tab.screen().contains(message)
+
+    tab.click("Remove: {misfit}")
+    tab.click("Add dish")
+    expect saved_ingredients(ann, lotus)?.join(",") == names.filter(it => it != misfit).join(",")
+  })
+}
+
+test "all that a diner enters is saved, or stays on her screen with the reason" with test_tabs {
+  set_time_limit(5m)
+  play(() => {
+    ann = joined("ann")
+    id = open_dinner(ann)
+    tab = ann.open_tab("/dinners/{id}")
+    Overlong { names, misfit, message } = overlong_lists()[each(0..4)]
+    enter(tab, "Ingredients you avoid", names, is_pasted: each(false, true))
+    expect saved_avoids(ann, id).join(",") == names.filter(it => it != misfit).join(",")
+    expect tab.screen().contains(message)
+
+    tab.click("Remove: {misfit}")
+    expect not tab.screen().contains(message)
+  })
+}
