@@ -1,15 +1,16 @@
 // A field for a list of ingredients. It suggests those that the menu already has, so that each is
 // spelled one way.
-import calls
 import text_search
 import widgets/combobox { MultiSelect, Option }
 import ../../src/menu { Ingredient, Ingredients }
 
+// A name that can't be saved may be an allergen. So this passes it on with the rest, and says what's
+// wrong for as long as it's in `chosen`.
 pub view IngredientField(
   label: Str,
-  chosen: [Ingredient],
+  chosen: [Text],
   known: [Ingredient],
-  on.change: Ingredients,
+  on.change: List<Text>,
 ) {
   var typed = ""
   live suggested = suggestions(@typed.trim(), chosen, known)
@@ -23,15 +24,16 @@ pub view IngredientField(
       chosen={chosen.map(option_for)}
       options={@suggested.map(option_for)}
       on.search={@typed = value}
-      on.change={on.change(ingredients_in(value))}
+      on.change={on.change(value.map(option => option.value))}
     />
+    if problem_with(chosen) is some(problem) { <p class="alert warning" role="alert">{problem}</p> }
   </div>
 }
 
 // Enter picks the first option, so that has to be what was typed, or else there are none. Otherwise
 // "peanut" would be saved as "peanut sauce", which rules out less.
-fn suggestions(typed: Text, chosen: [Ingredient], known: [Ingredient]) -> List<Text> {
-  if typed.is_blank() or chosen.any(name => name == typed) { return [] }
+fn suggestions(typed: Text, chosen: [Text], known: [Ingredient]) -> List<Text> {
+  if typed.is_blank() or chosen.has(typed) { return [] }
 
   longer = known.filter(name => name != typed and text_search.contains(name, typed))
   [typed] + Set.of(longer).into_list().sorted().map(name => Text(name))
@@ -39,10 +41,22 @@ fn suggestions(typed: Text, chosen: [Ingredient], known: [Ingredient]) -> List<T
 
 fn option_for(name: Text) -> Option { Option { value: name, label: name } }
 
-fn ingredients_in(options: [Option]) -> Ingredients {
-  names = options.map(option => {
-    Ingredient.of(option.value) else fail calls.invalid("Keep each ingredient to 40 characters.")
-  })
+// Returns those of the names that can be saved.
+pub fn fitting(names: [Text]) -> Ingredients {
+  short = names.filter_map(name => Ingredient.of(name))
+  short[..min(short.size, 30)]
+}
 
-  Ingredients.of(names) else fail calls.invalid("List up to 30 ingredients.")
+pub fn misfits(names: [Text]) -> List<Text> {
+  saved = fitting(names)
+  names.filter(name => not saved.any(other => other == name))
+}
+
+fn problem_with(names: [Text]) -> Text? {
+  name = try misfits(names).first()
+  if Ingredient.of(name) is none {
+    "“{name}” can't be saved. Keep each ingredient to 40 characters."
+  } else {
+    "“{name}” can't be saved. List up to 30 ingredients."
+  }
 }

@@ -49,6 +49,12 @@ pub view DishEditor(restaurant: Menu, entry: MenuEntry, on.close) {
 }
 
 view DishFields(edit dish: Draft<DishDetails>, restaurant: Menu) {
+  // A name that doesn't fit stays in the draft, which stops the form.
+  fn set_ingredients(names: [Text]) {
+    @dish.ingredients.clear()
+    for name in names { editing.enter(edit @dish.ingredients.add(), name) }
+  }
+
   <Field label="Dish" id="dish-name" value={edit @dish.name} required autocomplete="off"/>
   <div class="pair">
     <Field label="Price ($)" inputmode="decimal" value={edit @dish.price} required/>
@@ -56,9 +62,9 @@ view DishFields(edit dish: Draft<DishDetails>, restaurant: Menu) {
   </div>
   <IngredientField
     label="What's in it"
-    chosen={@dish.ingredients.value() else []}
+    chosen={@dish.ingredients.map(part => Text(part.text()))}
     known={restaurant.entries.flat_map(entry => entry.details.ingredients)}
-    on.change={@dish.ingredients.set(value)}
+    on.change={set_ingredients(value)}
   />
 }
 

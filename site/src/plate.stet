@@ -2,9 +2,8 @@
 import calls
 import icons { Icon }
 import ../../src/choices { Choice, Plate }
-import ../../src/menu { Ingredients }
 import ./dinner_forms { AppetiteOptions }
-import ./ingredient_field { IngredientField }
+import ./ingredient_field { IngredientField, fitting, misfits }
 import ./wording { dollars, portions }
 
 pub view MyPlate(id: Text, plate: Plate, on.finish) {
@@ -47,10 +46,14 @@ pub view MyPlate(id: Text, plate: Plate, on.finish) {
 
 view Needs(id: Text, plate: Plate) {
   live appetite = Server.choices.set_appetite.pending_for(id)?.appetite else plate.appetite
+  var unsaved: List<Text> = []
 
-  fn avoid(names: Ingredients) {
+  fn avoid(entered: [Text]) {
+    @unsaved = misfits(entered)
+    names = fitting(entered)
     added = names.filter(name => not plate.avoids.has(name))
     removed = plate.avoids.filter(name => not names.has(name))
+    if added.is_empty() and removed.is_empty() { return }
     Server.choices.change_avoids(id, added, removed)
   }
 
@@ -64,7 +67,7 @@ view Needs(id: Text, plate: Plate) {
     <div class="stack tight">
       <IngredientField
         label="Ingredients you avoid"
-        chosen={plate.avoids}
+        chosen={plate.avoids.map(name => Text(name)) + @unsaved}
         known={plate.choices.flat_map(choice => choice.dish.ingredients)}
         on.change={avoid(value)}
       />
