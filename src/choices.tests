@@ -60,6 +60,21 @@ test "on a slow network, all that she types to avoid is kept until she removes i
   })
 }
 
+test "on a slow network, what she removes and types again is still avoided" with test_tabs {
+  play(() => {
+    ann = joined("ann")
+    id = open_dinner(ann)
+    ann.send(Server.choices.change_avoids(id, ["peanuts"], []))
+    tab = ann.open_tab("/dinners/{id}")
+    tab.set_network(:late_request(3s))
+    tab.click("Remove: peanuts")
+    tab.type("Ingredients you avoid", "peanuts,")
+    tab.set_network(:ok)
+    wait(30s)
+    expect tab.is_visible("Avoids peanuts")
+  })
+}
+
 test "avoiding an ingredient takes back an acceptance, and stops a new one" {
   play(() => {
     ann = joined("ann")
