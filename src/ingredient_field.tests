@@ -1,6 +1,6 @@
 // The proofs start from what the server is sent. These check that it's sent what was typed.
 import test_tabs { BrowserTab }
-import server/scenarios { TestClient }
+import server/scenarios { TestClient, wait }
 import ./account { joined }
 import ./choices
 import ./main { play }
@@ -113,5 +113,38 @@ test "all that a diner enters is saved, or stays on her screen with the reason" 
 
     tab.click("Remove: {misfit}")
     expect not tab.screen().contains(message)
+  })
+}
+
+type Food = egg | lime
+type Change = add(Food) | remove(Food) | pause
+type Changes = List<Change> where it.size <= 6
+
+test "however slow the network, she avoids what she last said" (changes: Changes) with test_tabs {
+  set_time_limit(5m)
+  play(() => {
+    ann = joined("ann")
+    id = open_dinner(ann)
+    ann.send(Server.choices.change_avoids(id, ["egg"], []))
+    var expected: List<Text> = ["egg"]
+    tab = ann.open_tab("/dinners/{id}")
+    tab.set_network(:late_request(1.5s))
+    for change in changes {
+      match change {
+        :add(food) => {
+          tab.type("Ingredients you avoid", "{food.name},")
+          if not expected.has(food.name) { expected.push(food.name) }
+        }
+        :remove(food) => {
+          if expected.has(food.name) { tab.press_in("Remove: {food.name}", "enter") }
+          expected.retain(name => name != food.name)
+        }
+        :pause => wait(2s)
+      }
+    }
+
+    tab.set_network(:ok)
+    wait(30s)
+    expect saved_avoids(ann, id).join(",") == expected.join(",")
   })
 }
