@@ -1,7 +1,7 @@
 // A diner's own appetite, what she avoids, and her answer to each dish.
 import calls { Seen }
-import text_search
 import server/backend { User }
+import ../share/avoids { changed }
 import ./access
 import ./diner { Answer, Appetite, Diner }
 import ./ingredients
@@ -50,11 +50,7 @@ export mutation change_avoids(
   var dinner = access.dinner(db, user, id, :choose)
   seat = access.own_seat(user, dinner)
   var me = dinner.diners[seat]
-  var names = me.avoids.filter(name => not removed.has(name))
-  for name in added {
-    if not names.any(other => text_search.equals_no_case(other, name)) { names.push(name) }
-  }
-
+  names = changed(me.avoids, added, removed).map(name => Ingredient(name))
   avoids = Ingredients.of(names) else fail calls.invalid("List up to 30 ingredients.")
   me.set_avoids(avoids, dinner.menu)
   dinner.change_seat(seat, me)

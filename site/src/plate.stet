@@ -1,6 +1,7 @@
 // Where a diner says how much she'll eat, what she avoids, and which dishes she accepts.
 import calls
 import icons { Icon }
+import ../../share/avoids
 import ../../src/choices { Choice, Plate }
 import ./dinner_forms { AppetiteOptions }
 import ./ingredient_field { IngredientField, fitting, misfits }
@@ -48,11 +49,21 @@ view Needs(id: Text, plate: Plate) {
   live appetite = Server.choices.set_appetite.pending_for(id)?.appetite else plate.appetite
   var unsaved: List<Text> = []
 
+  // This has the changes that are on their way, or she couldn't take one back.
+  live avoided = {
+    var names: List<Text> = plate.avoids
+    for call in Server.choices.change_avoids.pending {
+      if call.args.id == id { names = avoids.changed(names, call.args.added, call.args.removed) }
+    }
+
+    names
+  }
+
   fn avoid(entered: [Text]) {
     @unsaved = misfits(entered)
     names = fitting(entered)
-    added = names.filter(name => not plate.avoids.has(name))
-    removed = plate.avoids.filter(name => not names.has(name))
+    added = names.filter(name => not @avoided.has(name))
+    removed = fitting(@avoided).filter(name => not names.has(name))
     if added.is_empty() and removed.is_empty() { return }
     Server.choices.change_avoids(id, added, removed)
   }
@@ -67,7 +78,7 @@ view Needs(id: Text, plate: Plate) {
     <div class="stack tight">
       <IngredientField
         label="Ingredients you avoid"
-        chosen={plate.avoids.map(name => Text(name)) + @unsaved}
+        chosen={@avoided + @unsaved}
         known={plate.choices.flat_map(choice => choice.dish.ingredients)}
         on.change={avoid(value)}
       />

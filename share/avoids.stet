@@ -1,0 +1,13 @@
+// How a change applies to a diner's list of what she avoids. The page shows it before it's saved.
+import text_search
+
+pub fn changed(names: [Text], added: [Text], removed: [Text]) -> List<Text> {
+  claim every name in names { removed.has(name) or result.has(name) }
+
+  var kept = names.filter(name => not removed.has(name))
+  for name in added {
+    if not kept.any(other => text_search.equals_no_case(other, name)) { kept.push(name) }
+  }
+
+  kept
+}
