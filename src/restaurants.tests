@@ -85,6 +85,30 @@ test "a mistake in a dish is explained" with test_tabs {
   })
 }
 
+test "a half-entered dish outlasts an edit of another, or a reload" with test_tabs {
+  play(() => {
+    tab = empty_menu()
+    enter_dish(tab, "Rice", "3", "2", ingredients: "rice,")
+    tab.type("Dish", "Noodles")
+    tab.type("Price ($)", "9")
+    tab.type("What's in it", "wheat, shrimp,")
+    wait(2s)
+    if each(true, false) {
+      tab.click("Edit Rice")
+      tab.click("Cancel")
+    } else {
+      tab.reload()
+    }
+
+    expect tab.value("Dish") == "Noodles"
+    tab.type("Portions in it", "2")
+    tab.click("Add dish")
+    expect tab.texts(css("td small")) == ["rice", "wheat, shrimp"]
+    tab.reload()
+    expect tab.value("Dish") == ""
+  })
+}
+
 test "a dish is added once, whatever the network does" with test_tabs {
   play(() => {
     tab = empty_menu()
