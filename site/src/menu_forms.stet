@@ -1,5 +1,6 @@
 // The forms that add to a menu and change it.
 import calls
+import drafts
 import editing { Draft }
 import widgets/dialog { Dialog }
 import ../../src/menu { DishDetails }
@@ -22,6 +23,7 @@ pub view NewDishForm(restaurant: Menu) {
   >
     <h2>"Add a dish"</h2>
     <DishFields dish={edit @draft} restaurant={restaurant}/>
+    <drafts.Autosave name="new dish"/>
     <footer><button class="primary">"Add dish"</button></footer>
   </form>
 }
