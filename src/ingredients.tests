@@ -56,6 +56,11 @@ test "a final e makes no difference, and an emoji finds itself among words" {
   expect finds("gelatin", "gelatine") and finds("🥜", "🥜 sauce") and not finds("🥜", "🥚")
 }
 
+test "in a language without spaces, a name is found inside a longer one" {
+  expect finds("花生", "花生酱") and finds("そば", "国産そば粉") and finds("กุ้ง", "ต้มยำกุ้งสด")
+  expect finds("MSG", "含MSG") and not finds("花生", "花椒")
+}
+
 test "only whole words count" {
   expect not finds("bass", "soup base") and not finds("bee", "beef") and not finds("E22", "E220")
   expect not finds("сыр", "сырой") and not finds("soy sauce", "soy and fish sauce")
