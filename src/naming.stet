@@ -25,8 +25,24 @@ pub fn has_run(whole: [Text], part: [Text]) -> Bool {
 
 pub fn is_at(whole: [Text], start: Int, part: [Text]) -> Bool {
   every at in 0..part.size {
-    whole.get(start + at) is some(word) and is_same_word(word, part[at])
+    whole.get(start + at) is some(word) and word_names(word, part[at])
   }
+}
+
+// Where no spaces are written, one word may begin or end anywhere.
+pub fn word_names(word: Str, avoided: Str) -> Bool {
+  is_same_word(word, avoided) or (word.contains(avoided) and is_unspaced(word))
+}
+
+pub fn is_unspaced(word: Str) -> Bool {
+  for character in word.chars {
+    match unicode.script(character) {
+      :han | :hiragana | :katakana | :thai | :lao | :khmer | :myanmar => return true
+      else => {}
+    }
+  }
+
+  false
 }
 
 pub fn words(name: Str) -> List<Text> { split(text_search.fold(name)) }
