@@ -30,7 +30,11 @@ pub fn any_clash(listed: [Phrase], avoided: [Phrase]) -> Bool {
   listed.any(whole => avoided.any(part => whole.has(part)))
 }
 
-data Word { text: Text, stem: List<u8> }
+data Word { text: Text, stem: List<u8>, is_unspaced: Bool }
+
+fn Word.new(text: Str) -> Word {
+  Word { text, stem: stem(text), is_unspaced: is_unspaced(text) }
+}
 
 // A name that's ready to be compared.
 pub type Phrase { pub readonly name: Ingredient, words: List<Word> }
@@ -47,7 +51,7 @@ pub spec fn are_phrases(ready: [Phrase], of: [Ingredient]) -> Bool {
 }
 
 fn Phrase.new(name: Ingredient) -> Phrase {
-  Phrase { name, words: split(text_search.fold(name)).map(text => Word { text, stem: stem(text) }) }
+  Phrase { name, words: split(text_search.fold(name)).map(text => Word(text)) }
 }
 
 pub fn Phrase.has(self, part: Phrase) -> Bool {
@@ -65,9 +69,25 @@ fn has_run(whole: [Word], part: [Word]) -> Bool {
 }
 
 fn is_at(whole: [Word], start: Int, part: [Word]) -> Bool {
-  every at in 0..part.size {
-    whole.get(start + at) is some(word) and are_alike(word, part[at])
+  every at in 0..part.size { whole.get(start + at) is some(word) and word.has(part[at]) }
+}
+
+fn Word.has(self, part: Word) -> Bool {
+  are_alike(self, part) or (@is_unspaced and @text.contains(part.text))
+}
+
+// These scripts have no spaces, so what looks like one word may be several, as 花生酱 is.
+fn is_unspaced(word: Str) -> Bool {
+  claim same as naming.is_unspaced
+
+  for character in word.chars {
+    if unicode.script(character) is :han | :hiragana | :katakana | :thai | :lao | :khmer
+        | :myanmar {
+      return true
+    }
   }
+
+  false
 }
 
 // A stem that joined "octopus" to "octopuses" would also join "roe" to "roses".
@@ -118,8 +138,11 @@ proof fn same_words_are_alike(one: [u8], other: [u8]) {
 }
 
 spec fn are_stemmed(words: [Word], of: [Text]) -> Bool {
-  words.size == of.size
-    and every at, text in of { words[at].text == text and words[at].stem == stem(text) }
+  words.size == of.size and every at, text in of {
+    words[at].text == text
+      and words[at].stem == stem(text)
+      and words[at].is_unspaced == naming.is_unspaced(text)
+  }
 }
 
 proof fn runs_share_stemmed(whole: [Text], part: [Text], whole_words: [Word], part_words: [Word]) {
@@ -129,7 +152,7 @@ proof fn runs_share_stemmed(whole: [Text], part: [Text], whole_words: [Word], pa
   prove every start in 0..whole.size - part.size + 1 {
     if naming.is_at(whole, start, part) { is_at(whole_words, start, part_words) }
   } by {
-    prove every at in 0..part.size { are_alike(whole_words[start + at], part_words[at]) } by {
+    prove every at in 0..part.size { whole_words[start + at].has(part_words[at]) } by {
       same_words_are_alike(whole[start + at], part[at])
     }
   }
