@@ -1,8 +1,10 @@
-import test_tabs { css }
+import test_tabs { BrowserTab, css }
 import server/scenarios { becomes_true, wait }
 import ./account { joined }
 import ./main { play }
+import ./menu { DishDetails }
 import ./party { Party, accept, dish_named, open_dinner }
+import ./restaurants
 
 with scenarios
 
@@ -30,6 +32,25 @@ test "a diner is warned if what she avoids rules nothing out" with test_tabs {
     tab = ann.open_tab("/dinners/{open_dinner(ann)}")
     tab.type("Ingredients you avoid", "nuts, eggs,")
     expect tab.is_visible("No dish lists nuts by that name, so check the ingredients yourself.")
+  })
+}
+
+// Ann avoids something that the soup lists by that very name, and the pie lists as `listed`.
+fn plate_with_pie(avoided: Ingredient, listed: Ingredient) -> BrowserTab {
+  ann = joined("ann")
+  id = open_dinner(ann)
+  lotus = ann.send(Server.restaurants.list())[0].id
+  soup = DishDetails { name: "Soup", price: 5, portions: 1, ingredients: [avoided] }
+  pie = DishDetails { ..soup, name: "Pie", ingredients: [listed] }
+  for dish in [soup, pie] { ann.send(Server.restaurants.add_dish(lotus, dish)) }
+  ann.send(Server.choices.change_avoids(id, [avoided], []))
+  ann.open_tab("/dinners/{id}")
+}
+
+test "a diner who avoids milk is warned about buttermilk" with test_tabs {
+  play(() => {
+    expect plate_with_pie("milk", "buttermilk").texts(css(".dish .warning"))
+      == ["Check buttermilk against what you avoid."]
   })
 }
 
