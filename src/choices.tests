@@ -54,6 +54,26 @@ test "a diner who avoids milk is warned about buttermilk" with test_tabs {
   })
 }
 
+test "a dish is never offered in silence if one name is inside the other" with test_tabs {
+  set_time_limit(5m)
+  play(() => {
+    (short, long) = each(
+      ("soy", "soybeans"),
+      ("Nuts", "walnut oil"),
+      ("milk", "buttermilkpowder"),
+      ("berries", "strawberry"),
+      ("berry", "blueberries"),
+      ("crab meat", "crabmeat"),
+      ("peanuts", "peanut oil"),
+      ("shrimp", "egg and shrimp"),
+    )
+
+    (avoided, listed) = each((short, long), (long, short))
+    tab = plate_with_pie(avoided, listed)
+    expect tab.count(css(".dish .warning")) == tab.count("Accept Pie")
+  })
+}
+
 test "typing peanut and pressing Enter rules out the peanuts too" with test_tabs {
   play(() => {
     ann = joined("ann")
