@@ -8,8 +8,13 @@ import ./ingredients
 import ./menu { Dish, Ingredient, Ingredients }
 import ./state { State }
 
-// A dish is ruled out if `avoided` has any of its ingredients.
-pub data Choice { dish: Dish, answer: Answer?, avoided: List<Ingredient> }
+// A dish is ruled out if `avoided` has any of its ingredients. She's only warned of `lookalikes`.
+pub data Choice {
+  dish: Dish,
+  answer: Answer?,
+  avoided: List<Ingredient>,
+  lookalikes: List<Ingredient>,
+}
 
 pub data Plate {
   appetite: Appetite,
@@ -27,8 +32,12 @@ export query mine(user: User, db: State, id: Text) -> Plate? {
     appetite: me.appetite,
     avoids: me.avoids,
     unlisted: me.avoids.filter(name => ingredients.clashes(listed, [name]).is_empty()),
-    choices: dinner.offered()
-      .map(dish => Choice { dish, answer: me.answers.get(dish.id), avoided: me.avoided_in(dish) }),
+    choices: dinner.offered().map(dish => Choice {
+      dish,
+      answer: me.answers.get(dish.id),
+      avoided: me.avoided_in(dish),
+      lookalikes: ingredients.lookalikes(dish.ingredients, me.avoids),
+    }),
   }
 }
 

@@ -70,7 +70,7 @@ test "a dish is never offered in silence if one name is inside the other" with t
 
     (avoided, listed) = each((short, long), (long, short))
     tab = plate_with_pie(avoided, listed)
-    expect tab.count(css(".dish .warning")) == tab.count("Accept Pie")
+    expect tab.is_visible("Check {listed} against what you avoid.") == tab.is_visible("Accept Pie")
   })
 }
 

@@ -129,6 +129,35 @@ fn without_s(word: [u8]) -> [u8] {
   if word.ends_with("ss") { word } else { word.strip_suffix("s") else word }
 }
 
+// ## Near misses
+
+// Returns those of `listed` that have an avoided name anywhere in their letters, or are anywhere in
+// one's. Only she can tell "buttermilk" for "milk" from "eggplant" for "egg", so she's warned.
+pub fn lookalikes(listed: [Ingredient], avoided: [Ingredient]) -> List<Ingredient> {
+  others = avoided.map(name => Letters(name))
+  listed.filter(name => {
+    letters = Letters(name)
+    others.any(other => letters.has(other) or other.has(letters))
+  })
+}
+
+// A name's words run together, and what that may be as a singular or a plural.
+data Letters { text: Text, forms: List<Text> }
+
+fn Letters.new(name: Str) -> Letters {
+  text = split(text_search.fold(name)).join("")
+  var forms = List<Text>()
+  for (ending, other) in [("", ""), ("s", ""), ("es", ""), ("ies", "y"), ("y", "ies")] {
+    if text.strip_suffix(ending) is some(start) and not start.is_empty() {
+      forms.push("{start}{other}")
+    }
+  }
+
+  Letters { text, forms }
+}
+
+fn Letters.has(self, part: Letters) -> Bool { part.forms.any(form => @text.contains(form)) }
+
 // ## Lemmas
 
 proof fn same_words_are_alike(one: [u8], other: [u8]) {

@@ -84,3 +84,4 @@ test "an ingredient always finds itself" (name: Ingredient) { expect finds(name,
 
 expect clashes(["rice", "egg", "shrimp"], ["shrimp", "eggs"]) == ["egg", "shrimp"]
 expect clashes(["rice"], []).is_empty()
+expect lookalikes(["rice", "eggplant", "🥜", "shrimp"], ["eggs", "rye", "?"]) == ["eggplant"]

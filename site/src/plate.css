@@ -5,6 +5,7 @@
 .dish { display: flex; flex-direction: column; gap: 0.25rem; padding: 1rem }
 .dish h3, .dish p { margin: 0 }
 .dish h3 { font-size: 1.1rem }
+.dish .alert { padding: 0.4rem 0.6rem; font-size: 0.875rem }
 .answers { display: grid; grid-template-columns: 1fr 1fr; gap: 0.5rem; margin-top: auto; padding-top: 0.6rem }
 .answers button { padding-inline: 0.5rem }
 

@@ -38,6 +38,7 @@ pub view MyPlate(id: Text, plate: Plate, on.finish) {
   if not @ruled_out.is_empty() {
     <div class="ruled-out stack tight">
       <h3>"Ruled out for you"</h3>
+      <small class="muted">"This goes by name alone, so read the other dishes' ingredients too."</small>
       for choice in @ruled_out key choice.dish.id {
         <p class="muted"><b>{choice.dish.name}</b>" has {choice.avoided.join(", ")}"</p>
       }
@@ -110,6 +111,9 @@ view DishCard(id: Text, choice: Choice) {
         {@dish.ingredients.join(", ")}
       }
     </small>
+    if not choice.lookalikes.is_empty() {
+      <p class="alert warning">"Check {choice.lookalikes.join(" and ")} against what you avoid."</p>
+    }
     <div class="answers">
       <button
         aria-label="Accept {@dish.name}"
