@@ -180,3 +180,15 @@ test "a restaurant can't be deleted under an open dinner, and a final one outlas
     expect ann.send(Server.dinners.one(id)).order.total == 36.45
   })
 }
+
+test "a dinner that has outlasted its restaurant doesn't offer to edit the menu" with test_tabs {
+  play(() => {
+    Party { id, ann, .. } = party.of_three()
+    expect ann.open_tab("/dinners/{id}").is_visible("Edit menu")
+    party.finalize(ann, id)
+    ann.send(Server.restaurants.delete(Seen.of(menu_of(ann))))
+    ann.send(Server.finalizing.reopen(id, revision(ann, id)))
+    tab = ann.open_tab("/dinners/{id}")
+    expect tab.is_visible("Edit dinner") and not tab.is_visible("Edit menu")
+  })
+}
