@@ -36,7 +36,12 @@ pub data Seat {
 }
 
 // What only the host is sent.
-pub data HostDetails { invite_code: Text, restaurant_id: Text, revision: Int, saving: Saving? }
+pub data HostDetails {
+  invite_code: Text,
+  restaurant_id: Text?,  // It's none if the restaurant has been deleted.
+  revision: Int,
+  saving: Saving?,
+}
 
 // One query gives all of this, so the revision that the host sends back is that of what they saw.
 pub data DinnerView {
