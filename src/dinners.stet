@@ -83,10 +83,10 @@ fn Seat.new(db: State, user: User, dinner: Dinner, seat: Int, current: Order) ->
   }
 }
 
-fn HostDetails.new(dinner: Dinner, current: Order) -> HostDetails {
+fn HostDetails.new(db: State, dinner: Dinner, current: Order) -> HostDetails {
   HostDetails {
     invite_code: dinner.invite_code,
-    restaurant_id: dinner.restaurant_id,
+    restaurant_id: if db.restaurants.has(dinner.restaurant_id) { dinner.restaurant_id } else { none },
     revision: dinner.revision,
     saving: savings.best(dinner, current),
   }
@@ -129,7 +129,7 @@ export query one(user: User, db: State, id: Text) -> DinnerView {
     steps,
     left_out: dinner.menu.filter(dish => dinner.left_out.has(dish.id)),
     obstacles: finalizing.obstacles(db, dinner, current),
-    for_host: if access.is_host(user, dinner) { HostDetails(dinner, current) } else { none },
+    for_host: if access.is_host(user, dinner) { HostDetails(db, dinner, current) } else { none },
   }
 }
 

@@ -84,7 +84,9 @@ view DinnerHeader(dinner: DinnerView) {
     </hgroup>
     if dinner.for_host is some(details) and not @overview.is_final {
       <button class="ghost" on.click={@is_editing = true}>"Edit dinner"</button>
-      <a class="button ghost" href="/restaurants/{details.restaurant_id}">"Edit menu"</a>
+      if details.restaurant_id is some(restaurant_id) {
+        <a class="button ghost" href="/restaurants/{restaurant_id}">"Edit menu"</a>
+      }
       <button class="ghost" on.click={cancel()}>"Cancel dinner"</button>
     }
   </header>
