@@ -169,6 +169,17 @@ test "a final order ignores the menu's changes until it's reopened" {
   })
 }
 
+test "the host is told if a final order's dish turns out to have shrimp" with test_tabs {
+  play(() => {
+    Party { id, ann, bo, .. } = party.of_three()
+    bo.send(Server.choices.change_avoids(id, ["shrimp"], []))
+    party.finalize(ann, id)
+    add_shrimp_to_rice(ann)
+    warning = "bo is served Rice, but avoids its shrimp."
+    expect ann.open_tab("/dinners/{id}").is_visible(warning)
+  })
+}
+
 test "a restaurant can't be deleted under an open dinner, and a final one outlasts it" {
   play(() => {
     Party { id, ann, .. } = party.of_three()
