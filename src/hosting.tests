@@ -180,6 +180,24 @@ test "the host is told if a final order's dish turns out to have shrimp" with te
   })
 }
 
+test "only the host is warned, and just about those who are served the dish" with test_tabs {
+  play(() => {
+    Party { id, ann, bo, cy } = party.of_three()
+    for eater in [bo, cy] { eater.send(Server.choices.change_avoids(id, ["Prawns"], [])) }
+    party.finalize(ann, id)
+    (lotus, at) = (menu_of(ann), each(0..4))
+    (dish_id, was) = (lotus.entries[at].id, lotus.entries[at].details)
+    correction = Edit.of(was, DishDetails { ..was, ingredients: ["prawn paste"] })
+    _ = ann.send(Server.restaurants.change_dish(lotus.id, dish_id, correction))
+
+    ordered = ann.send(Server.dinners.one(id)).order.dishes.filter(dish => dish.id == dish_id)
+    at_risk = ordered.flat_map(dish => dish.servings).filter(serving => serving.name != "ann")
+    expect ann.open_tab("/dinners/{id}").texts(css(".unsafe b"))
+      == at_risk.map(it => "{it.name} is served {was.name}, but avoids its prawn paste.")
+    expect not cy.post_call(Server.dinners.one(id)).contains("prawn paste")
+  })
+}
+
 test "a restaurant can't be deleted under an open dinner, and a final one outlasts it" {
   play(() => {
     Party { id, ann, .. } = party.of_three()
