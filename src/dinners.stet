@@ -41,6 +41,7 @@ pub data HostDetails {
   restaurant_id: Text?,  // It's none if the restaurant has been deleted.
   revision: Int,
   saving: Saving?,
+  unsafe_servings: List<Text>,
 }
 
 // One query gives all of this, so the revision that the host sends back is that of what they saw.
@@ -83,12 +84,13 @@ fn Seat.new(db: State, user: User, dinner: Dinner, seat: Int, current: Order) ->
   }
 }
 
-fn HostDetails.new(db: State, dinner: Dinner, current: Order) -> HostDetails {
+fn HostDetails.new(db: State, user: User, dinner: Dinner, current: Order) -> HostDetails {
   HostDetails {
     invite_code: dinner.invite_code,
     restaurant_id: if db.restaurants.has(dinner.restaurant_id) { dinner.restaurant_id } else { none },
     revision: dinner.revision,
     saving: savings.best(dinner, current),
+    unsafe_servings: finalizing.unsafe_servings(db, user, dinner),
   }
 }
 
@@ -129,7 +131,7 @@ export query one(user: User, db: State, id: Text) -> DinnerView {
     steps,
     left_out: dinner.menu.filter(dish => dinner.left_out.has(dish.id)),
     obstacles: finalizing.obstacles(db, dinner, current),
-    for_host: if access.is_host(user, dinner) { HostDetails(db, dinner, current) } else { none },
+    for_host: if access.is_host(user, dinner) { HostDetails(db, user, dinner, current) } else { none },
   }
 }
 
