@@ -9,6 +9,7 @@ import ./dinner_rules
 import ./menu { Restaurant }
 import ./order { Order }
 import ./promises
+import ./quota
 import ./roles { Role }
 
 // A form shows the message that follows each `where`.
@@ -18,15 +19,22 @@ pub type UserName = Text
 pub data RestaurantIndexes { owner: store.Index<Text> }
 
 pub RestaurantIndexes is store.Indexes<Text, Private<Restaurant>> {
-  fn add_keys(edit self, _id: Text, stored: Private<Restaurant>) { @owner.add(stored.owner) }
+  fn add_keys(edit self, _id: Text, stored: Private<Restaurant>) {
+    @owner.add_amount(stored.owner, quota.bytes_for(stored.read_for_index(@owner).dishes))
+  }
 }
 
-pub data DinnerIndexes { person: store.Index<Text>, invite_code: store.Index<Text> }
+pub data DinnerIndexes {
+  host: store.Index<Text>,
+  person: store.Index<Text>,
+  invite_code: store.Index<Text>,
+}
 
 pub DinnerIndexes is store.Indexes<Text, Private<Dinner>> {
   fn add_keys(edit self, _id: Text, stored: Private<Dinner>) {
     dinner = stored.read_for_index(@person)
     @invite_code.add_unique(dinner.invite_code)
+    @host.add_amount(dinner.host_id, quota.bytes_for(dinner.menu))
     @person.add(dinner.host_id)
     for diner in dinner.diners { @person.add(diner.id) }
   }
@@ -138,8 +146,18 @@ pub State is saved_state.Stored {
 
     tx.guard_rule("an open dinner has its restaurant's menu", menus_are_current)
 
+    tx.guard_rule(
+      "an account doesn't grow past its quota",
+      bytes_of(after, user_id) <= max(bytes_of(before, user_id), quota.max_bytes),
+      message: "Your account is full. Delete a restaurant, or reopen and cancel an old dinner.",
+    )
+
     guard_final_orders(before, after, edit tx)
   }
+}
+
+fn bytes_of(db: State, user_id: Str) -> Int {
+  db.restaurants.sum_by(it => it.owner, user_id) + db.dinners.sum_by(it => it.host, user_id)
 }
 
 fn guard_final_orders(before: State, after: State, edit tx: saved_state.Tx) {
