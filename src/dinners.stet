@@ -87,7 +87,11 @@ fn Seat.new(db: State, user: User, dinner: Dinner, seat: Int, current: Order) ->
 fn HostDetails.new(db: State, user: User, dinner: Dinner, current: Order) -> HostDetails {
   HostDetails {
     invite_code: dinner.invite_code,
-    restaurant_id: if db.restaurants.has(dinner.restaurant_id) { dinner.restaurant_id } else { none },
+    restaurant_id: if db.restaurants.has(dinner.restaurant_id) {
+      dinner.restaurant_id
+    } else {
+      none
+    },
     revision: dinner.revision,
     saving: savings.best(dinner, current),
     unsafe_servings: finalizing.unsafe_servings(db, user, dinner),
@@ -131,7 +135,11 @@ export query one(user: User, db: State, id: Text) -> DinnerView {
     steps,
     left_out: dinner.menu.filter(dish => dinner.left_out.has(dish.id)),
     obstacles: finalizing.obstacles(db, dinner, current),
-    for_host: if access.is_host(user, dinner) { HostDetails(db, user, dinner, current) } else { none },
+    for_host: if access.is_host(user, dinner) {
+      HostDetails(db, user, dinner, current)
+    } else {
+      none
+    },
   }
 }
 

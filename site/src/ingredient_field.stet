@@ -4,14 +4,9 @@ import text_search
 import widgets/combobox { MultiSelect, Option }
 import ../../src/menu { Ingredient, Ingredients }
 
-// A name that can't be saved may be an allergen. So this passes it on with the rest, and says what's
-// wrong for as long as it's in `chosen`.
-pub view IngredientField(
-  label: Str,
-  chosen: [Text],
-  known: [Ingredient],
-  on.change: List<Text>,
-) {
+// A name that can't be saved may be an allergen. So this passes it on with the rest, and says
+// what's wrong for as long as it's in `chosen`.
+pub view IngredientField(label: Str, chosen: [Text], known: [Ingredient], on.change: List<Text>) {
   var typed = ""
   live suggested = suggestions(@typed.trim(), chosen, known)
 

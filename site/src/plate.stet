@@ -38,7 +38,9 @@ pub view MyPlate(id: Text, plate: Plate, on.finish) {
   if not @ruled_out.is_empty() {
     <div class="ruled-out stack tight">
       <h3>"Ruled out for you"</h3>
-      <small class="muted">"This goes by name alone, so read the other dishes' ingredients too."</small>
+      <small class="muted">
+        "This goes by name alone, so read the other dishes' ingredients too."
+      </small>
       for choice in @ruled_out key choice.dish.id {
         <p class="muted"><b>{choice.dish.name}</b>" has {choice.avoided.join(", ")}"</p>
       }
@@ -54,7 +56,9 @@ view Needs(id: Text, plate: Plate) {
   live avoided = {
     var names: List<Text> = plate.avoids
     for call in Server.choices.change_avoids.pending {
-      if call.args.id == id { names = avoids.changed(names, call.args.added, call.args.removed) }
+      if call.args.id == id {
+        names = avoids.changed(names, call.args.added, call.args.removed)
+      }
     }
 
     names
