@@ -1,7 +1,8 @@
 // A diner's own appetite, what she avoids, and her answer to each dish.
 import calls { Seen }
+import text_search
 import server/backend { User }
-import ../share/avoids { changed }
+import ../share/avoids
 import ./access
 import ./diner { Answer, Appetite, Diner }
 import ./ingredients
@@ -59,11 +60,19 @@ export mutation change_avoids(
   var dinner = access.dinner(db, user, id, :choose)
   seat = access.own_seat(user, dinner)
   var me = dinner.diners[seat]
-  names = changed(me.avoids, added, removed).map(name => Ingredient(name))
-  avoids = Ingredients.of(names) else fail calls.invalid("List up to 30 ingredients.")
-  me.set_avoids(avoids, dinner.menu)
+  me.set_avoids(changed_avoids(me.avoids, added, removed), dinner.menu)
   dinner.change_seat(seat, me)
   db.save_dinner(id, dinner)
+}
+
+fn changed_avoids(was: Ingredients, added: Ingredients, removed: Ingredients) -> Ingredients {
+  claim fails or every name in was { removed.has(name) or result.has(name) }
+  claim fails or every name in added {
+    any saved in result { saved == name or text_search.equals_no_case(saved, name) }
+  }
+
+  names = avoids.changed(was, added, removed).map(name => Ingredient(name))
+  Ingredients.of(names) else fail calls.invalid("List up to 30 ingredients.")
 }
 
 export mutation answer(user: User, edit db: State, id: Text, seen: Seen<Dish>, given: Answer) {

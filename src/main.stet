@@ -17,6 +17,7 @@ import ./people
 import ./routes
 import ./shown_order
 import ./state { database }
+import ./stated_needs
 
 // Only these functions can look inside a private row.
 claim never uses private_rows.read_as except [
