@@ -1,11 +1,14 @@
 # Notes
 
 ## Open questions
-- **Should the order give way to the budget?** The brief says to keep adding the dish that fills the most unmet portions. That can go over the budget even when a cheaper order exists. We follow the brief, and refuse to finalize. The host can then raise the budget, or leave a dish out.
-- **How is the bill shared?** The brief only says that the shares add up. We have each dish paid for by those who eat it, and don't split the bill evenly.
+- **Should the order give way to the budget?** The brief says to keep adding the dish that fills the most unmet portions. That can go over the budget even when a cheaper order exists: for five portions it takes a $100 tray over two $11.50 rices. We follow the brief, and refuse to finalize. The host can then raise the budget, or leave a dish out.
+- **How is the bill shared?** The brief only says that the shares add up. We have each dish paid for by those who eat it, and don't split the bill evenly. So someone who alone is served 5 of a $100 tray's 20 portions pays for all of it. Spare portions could be shared by the table instead.
 - **Who may know what someone avoids?** It can reveal an allergy or a religion, so we show it only to her and to the host, who has to tell the restaurant.
-- **Should the app know families of ingredients?** It compares words, so "shellfish" doesn't rule out "shrimp", nor "nuts" "cashews". A diner is warned when no dish lists a word of hers, and sees each dish's ingredients before she accepts it.
-- **Should a name be found inside a longer word?** Only whole words count, so "milk" doesn't rule out "buttermilk". In a language without spaces, 花生 (peanut) doesn't rule out 花生酱 (peanut sauce). She gets no warning if another dish lists the word by itself.
+- **Should the app know families of ingredients?** It compares words, so "shellfish" doesn't rule out "shrimp", nor "nuts" "cashews". A diner is warned when no dish lists a word of hers, and sees each dish's ingredients before she accepts it. If one dish lists "shellfish" and another "shrimp", she only gets a general reminder. The same goes for other spellings, such as "chili" and "chilli".
+- **Should a name inside a longer word rule a dish out?** "milk" doesn't rule out "buttermilk", nor "peanut oil" "peanuts". The dish has a warning, but she can accept it, and an earlier acceptance stands. Ruling it out would also keep eggplant from someone who avoids egg.
+- **Should correcting a menu reopen a final order?** If a dish turns out to have something that its eater avoids, the order stands, and the host is warned on that dinner's screen. She isn't told, since only the host can see the restaurant.
+- **Should removing someone replace the link?** It doesn't, so they can come back by it until the host does.
+- **Should anyone be able to join?** Each account has 40 MB, but nothing limits the number of accounts. A menu that's made to be slow can also hold up other people's saves by a second or two, again and again. share/joining.stet can make joining by invitation only.
 
 ## Rules that always hold
 A final order:
@@ -33,11 +36,14 @@ Who may see and do what:
 - A dish's eaters pay for it by their portions, spare ones included. Tax and tip are one whole percentage of the food, rounded to the nearest cent, and follow what each person's food cost. Delivery is split evenly. Odd cents go to the shares that were rounded down the most, and then to whoever sat down first.
 - A dish that someone hasn't answered isn't served to her. Until she accepts one, the order can't be finalized, unless the host removes her. Nor can an empty table's.
 - "I'm done choosing" is only a signal. The host is told who hasn't pressed it, and may finalize anyway.
-- Ingredients match by whole words, ignoring case, accents and regular plurals. "peanuts" rules out "Peanut sauce", and "milk" rules out "coconut milk", but "egg" doesn't rule out "eggplant". Anything but a letter or a digit ends a word, as in "rice•egg". A final e is ignored too, so "gelatin" rules out "gelatine". A name with no words, such as an emoji, is looked for as it was typed.
+- Ingredients match by whole words, ignoring case, accents and regular plurals. "peanuts" rules out "Peanut sauce", and "milk" rules out "coconut milk", but "egg" doesn't rule out "eggplant". Anything but a letter or a digit ends a word, as in "rice•egg". A final e is ignored too, so "gelatin" rules out "gelatine". A name with no words, such as an emoji, is looked for as it was typed. In Chinese, Japanese, Thai, Lao, Khmer and Burmese, which have no spaces, a name is found inside a longer one, so 花生 rules out 花生酱.
+- A dish that isn't ruled out has a warning if one of its ingredients and something that she avoids are inside one another, ignoring spaces and plurals.
+- Enter saves an ingredient as it was typed, and a suggestion has to be picked. One that's too long, or one too many, stays in its field with the reason, and a dish isn't saved until that's dealt with.
+- A half-entered new dish is kept on the host's device until it's added.
 - Avoiding an ingredient takes back her answers to the dishes that have it. They don't come back if she stops avoiding it.
 - A menu's changes reach its open dinners at once, and a final one when it's reopened. A dish that has changed in any way has to be accepted again.
 - A dish that the host leaves out isn't offered or ordered. Its answers are kept in case it's brought back.
-- A dinner can't be reopened while anyone is ticked as having paid, and only an open one can be canceled. A restaurant can't be deleted while an open dinner uses it.
+- A dinner can't be reopened while anyone is ticked as having paid, and only an open one can be canceled. A restaurant can't be deleted while an open dinner uses it. If it's deleted after that, a reopened dinner keeps its menu, which can't be edited.
 - A dinner can't be set for a day that's over in every time zone. Nothing happens when its day passes.
-- Someone who is removed can come back by the link, until the host replaces it.
 - A table seats 30, and an appetite is 1 to 10 portions. A menu has up to 100 dishes with different names, each of 1 to 50 portions and up to $1,000. A list of ingredients has up to 30. All money is in dollars.
+- An account's restaurants and the dinners that it hosts can take about 40 MB, which is over 500 dinners with 100 ordinary dishes each. Past that, nothing that would add to them is saved. Diners' choices don't count.

@@ -10,7 +10,7 @@ It needs no settings or data, and has a sample menu to try. Running and testing 
 ## What's proved
 No call to the server can break one of these, and each is checked on every save too:
 - An order that's made final fits the budget, with the dinner's own tax, tip and delivery. It gives every diner as many portions as she asked for, serves her only dishes that she accepted, has no left-out dish, and promises no portion twice. Its shares add up to the cent, and none is negative.
-- It serves nobody a dish that lists an ingredient that she avoids, in the same whole words or their regular plurals. src/naming.stet says what that means, apart from the code that does the matching.
+- It serves nobody a dish that then lists an ingredient that she avoids, in the same whole words or their regular plurals, or inside a name in a script without spaces. src/naming.stet says what that means, apart from the code that does the matching.
 - Nobody chooses for someone else, and nobody gets a second seat.
 - A dish that changes on a dinner's menu has to be accepted again.
 - Every change to a dinner raises its revision.
@@ -22,21 +22,24 @@ These are proved of today's calls, and wouldn't cover another that's added:
 - An order is built one dish at a time, and no offered dish could have filled more unmet portions than the one that was added. Its portions go first to whoever accepts the fewest offered dishes.
 - Anyone who accepts an offered dish that isn't ruled out for her is fully fed. Nobody is charged for food if she's served none.
 - A diner can only answer a dish as it now is.
+- Her calls save the appetite, the answer or the ingredients that they were sent, unless she already avoids that one in another case. While she keeps her seat, they only drop an ingredient if she removes it.
 - Only the host and the people at the table are sent a dinner's order. Its list of seats tells nobody but the host what someone else avoids.
 
 The proofs are about calls that return, and take Stet's store and sign-in on trust. They say nothing of an order that an earlier release made final.
 
 ## What's only tested
 - That a menu's change reaches its open dinners, and that a restaurant isn't deleted under one. Both are also checked whenever a restaurant is saved. That reopening brings in the latest menu is only tested.
-- That case and accents are ignored, and which characters are letters, both of which come from Stet's libraries. That the matching doesn't rule out too much, as "egg" would "eggplant". The app knows only what the host typed.
-- That what a diner enters is saved as she gave it, and that valid calls other than finalizing are accepted.
+- That case and accents are ignored, and which characters are letters or belong to which script, all of which come from Stet's libraries. That the matching doesn't rule out too much, as "egg" would "eggplant". The app knows only what the host typed.
+- That the page sends what was typed, and that valid calls other than finalizing are accepted.
+- The warnings about an ingredient that looks like an avoided one, and about a final order whose menu has been corrected.
+- That an account stays within its quota, which is also checked on every save.
 - The other tie-breaks and the size of each share, which are compared with plain models, and which dish is suggested as a saving.
 - The rest of who can see what. Restaurants and dinners are private rows, which a query can only read through src/access.stet. Tests try the routes as a stranger, and check that no reply tells staff what's on a menu, or other diners what someone avoids, though they could guess it from what she eats.
 - How an order is turned into each dish's cost and who eats what, and everything on the page, including that it sends the revision that it showed.
-- Races, lost replies and restarts. A script runs a full table and a full menu through the built server.
+- Races, lost replies and restarts. Scripts run a full table, a full menu and a full account through the built server.
 
 ## Reading the code
-In src/, start with dinner.stet, planner.stet and billing.stet. promises.stet and dinner_rules.stet have the rules that state.stet applies to every save, and access.stet says who may do what. naming.stet, plan_spec.stet and shown_order.stet say what the matching, the planner and finalizing have to do. The page starts in site/src/app.stet.
+In src/, start with dinner.stet, planner.stet and billing.stet. promises.stet and dinner_rules.stet have the rules that state.stet applies to every save, and access.stet says who may do what. naming.stet, plan_spec.stet, stated_needs.stet and shown_order.stet say what the matching, the planner, a diner's calls and finalizing have to do. The page starts in site/src/app.stet.
 
 The page uses Stet's look, data_table, dialog, tabs, toasts, MultiSelect, avatars and icons. It leaves out menus, since no screen's header has more than three actions, and those fit on a phone.
 

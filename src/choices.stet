@@ -65,6 +65,7 @@ export mutation change_avoids(
   db.save_dinner(id, dinner)
 }
 
+// This carries the shared function's claims over to the saved type.
 fn changed_avoids(was: Ingredients, added: Ingredients, removed: Ingredients) -> Ingredients {
   claim fails or every name in was { removed.has(name) or result.has(name) }
   claim fails or every name in added {
