@@ -22,7 +22,7 @@ These are proved of today's calls, and wouldn't cover another that's added:
 - An order is built one dish at a time, and no offered dish could have filled more unmet portions than the one that was added. Its portions go first to whoever accepts the fewest offered dishes.
 - Anyone who accepts an offered dish that isn't ruled out for her is fully fed. Nobody is charged for food if she's served none.
 - A diner can only answer a dish as it now is.
-- Her calls save the appetite, the answer or the ingredients that they were sent, unless she already avoids that one in another case. While she keeps her seat, they only drop an ingredient if she removes it.
+- Her appetite, her answers and what she adds to avoid are saved as they were sent, apart from a repeat that differs only in case. Neither those calls nor "I'm done choosing" drops an ingredient that she didn't remove.
 - Only the host and the people at the table are sent a dinner's order. Its list of seats tells nobody but the host what someone else avoids.
 
 The proofs are about calls that return, and take Stet's store and sign-in on trust. They say nothing of an order that an earlier release made final.

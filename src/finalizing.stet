@@ -90,6 +90,8 @@ pub fn obstacles(db: State, dinner: Dinner, proposed: Order) -> List<Text> {
 // A final order doesn't follow the menu, so this tells the host whom a correction has put at risk.
 pub fn unsafe_servings(db: State, user: User, dinner: Dinner) -> List<Text> {
   final = dinner.final_order else return []
+
+  // The host can only fail to read the restaurant if they've deleted it.
   latest = (access.restaurant(db, user, dinner.restaurant_id).dishes) catch _ { dinner.menu }
   var warnings = List<Text>()
   for line in final.lines {
