@@ -79,3 +79,17 @@ pub fn of_three(budget: Budget = 60) -> Party {
   accept(cy, id, ["Curry", "Satay"])
   Party { id, ann, bo, cy }
 }
+
+// ## A dinner with a menu of its own, and no fees
+
+pub fn add_restaurant(host: TestClient, menu: [DishDetails]) -> Text {
+  id = host.send(Server.restaurants.add(Contact { name: "Corner", phone: "" }))
+  for details in menu { host.send(Server.restaurants.add_dish(id, details)) }
+  id
+}
+
+// The host isn't eating.
+pub fn open_plain(host: TestClient, restaurant_id: Str) -> Text {
+  terms = Terms { ..terms_with(200), tax_and_tip: 0, delivery: 0 }
+  host.send(Server.hosting.open(restaurant_id, terms, none))
+}
