@@ -1,13 +1,16 @@
 import calls { Edit }
+import random
 import test_tabs { BrowserTab, css }
 import server/scenarios { TestClient, wait }
 import ./account { joined }
 import ./choices
 import ./dinners
 import ./main { play }
-import ./menu { DishDetails, Ingredients }
+import ./menu { DishDetails, Ingredient, Ingredients }
+import ./order_view { OrderView }
 import ./party { Party, accept, seated }
 import ./restaurants { Menu }
+import ./seats
 
 with scenarios
 
@@ -79,5 +82,100 @@ test "a diner and her host are told to check a lookalike that's added" with test
       == ["bo is served Curry. Check its buttermilk against what they avoid."]
     expect warnings_in(bo.open_tab("/dinners/{id}"))
       == ["You're served Curry. Check its buttermilk against what you avoid."]
+  })
+}
+
+// ## Drawn evenings
+
+type Person = ann | bo | cy
+type Course = curry | pie | soup
+type Stuff = rice | peanuts | milk | buttermilk | eggplant
+type Risk = avoided | lookalike | harmless
+
+// Ann avoids peanuts, Bo peanuts and milk, and Cy eggs.
+table risk(person: Person, stuff: Stuff) -> Risk {
+  :ann or :bo | :peanuts    => :avoided
+  :bo         | :milk       => :avoided
+  :bo         | :buttermilk => :lookalike
+  :cy         | :eggplant   => :lookalike
+  _           | _           => :harmless
+}
+
+type Recipe = List<Stuff>
+
+fn names_of(recipe: [Stuff]) -> Ingredients {
+  Ingredients(recipe.map(stuff => Ingredient(stuff.name)))
+}
+
+// What the screen of `reader` should say, given what each dish lists and listed when it was
+// accepted.
+fn due_to(reader: Person, shown: OrderView, accepted: [Recipe], listed: [Recipe]) -> List<Text> {
+  var due = List<Text>()
+  for dish in shown.dishes {
+    at = Int(Course.from_name(dish.name) else never)
+    for serving in dish.servings {
+      eater = Person.from_name(serving.name) else never
+      if reader != eater and reader != :ann { continue }
+      (served, avoid, they) = if reader == eater {
+        ("You're", "avoid", "you")
+      } else {
+        ("{eater.name} is", "avoids", "they")
+      }
+
+      avoided = names_of(listed[at].filter(it => risk(eater, it) == :avoided)).join(" and ")
+      alike = listed[at].filter(it => risk(eater, it) == :lookalike and not accepted[at].has(it))
+      if avoided != "" {
+        due.push("{served} served {dish.name}, but {avoid} its {avoided}.")
+      }
+
+      if not alike.is_empty() {
+        check = "Check its {names_of(alike).join(" and ")} against what {they} avoid."
+        due.push("{served} served {dish.name}. {check}")
+      }
+    }
+  }
+
+  due.sorted()
+}
+
+// Ann and Bo share the curry, and Bo and Cy the pie. Nobody has the soup.
+test "each screen has just the warnings that are due to its reader" (seed: u64) with test_tabs {
+  set_time_limit(5m)
+  play(() => {
+    accepted: List<Recipe> = [[:rice], [:buttermilk], [:rice]]
+    ann = joined("ann")
+    id = party.open_plain(ann, party.add_restaurant(ann, Course.all.map(course => DishDetails {
+      name: menu.Name(course.name),
+      price: 10,
+      portions: 2,
+      ingredients: names_of(accepted[Int(course)]),
+    })))
+
+    _ = ann.send(Server.seats.sit_down(party.invite_code(ann, id), 1))
+    (bo, cy) = (seated(ann, id, "bo"), seated(ann, id, "cy", appetite: 1))
+    ann.send(Server.choices.change_avoids(id, ["peanuts"], []))
+    bo.send(Server.choices.change_avoids(id, ["peanuts", "milk"], []))
+    cy.send(Server.choices.change_avoids(id, ["eggs"], []))
+    accept(ann, id, ["curry"])
+    accept(bo, id, ["curry", "pie"])
+    accept(cy, id, ["pie"])
+    party.finalize(ann, id)
+
+    final = ann.send(Server.dinners.one(id)).order
+    tabs = [ann, bo, cy].map(person => person.open_tab("/dinners/{id}"))
+    var listed = copy accepted, rng = random.new(seed)
+    for _ in 0..20 {
+      course = Course.all[rng.below(3)]
+      var recipe = Recipe()
+      for stuff in Stuff.all {
+        if rng.below(3) == 0 { recipe.push(stuff) }
+      }
+
+      correct(ann, course.name, names_of(recipe))
+      listed[Int(course)] = recipe
+      for reader in Person.all {
+        expect warnings_in(tabs[Int(reader)]).sorted() == due_to(reader, final, accepted, listed)
+      }
+    }
   })
 }
