@@ -6,7 +6,6 @@
 - **Who may know what someone avoids?** It can reveal an allergy or a religion, so we show it only to her and to the host, who has to tell the restaurant.
 - **Should the app know families of ingredients?** It compares words, so "shellfish" doesn't rule out "shrimp", nor "nuts" "cashews". A diner is warned when no dish lists a word of hers, and sees each dish's ingredients before she accepts it. If one dish lists "shellfish" and another "shrimp", she only gets a general reminder. The same goes for other spellings, such as "chili" and "chilli".
 - **Should a name inside a longer word rule a dish out?** "milk" doesn't rule out "buttermilk", nor "peanut oil" "peanuts". The dish has a warning, but she can accept it, and an earlier acceptance stands. Ruling it out would also keep eggplant from someone who avoids egg.
-- **Should correcting a menu reopen a final order?** If a dish turns out to have something that its eater avoids, the order stands, and the host is warned on that dinner's screen. She isn't told, since only the host can see the restaurant.
 - **Should removing someone replace the link?** It doesn't, so they can come back by it until the host does.
 - **Should anyone be able to join?** Each account has 40 MB, but nothing limits the number of accounts. A menu that's made to be slow can also hold up other people's saves by a second or two, again and again. share/joining.stet can make joining by invitation only.
 
@@ -23,7 +22,7 @@ A final order:
 Who may see and do what:
 
 8. Anyone can create an account, enter restaurants and host dinners. A visitor sees only the sign-in page.
-9. A restaurant is seen and changed only by the person who entered it.
+9. A restaurant is seen and changed only by the person who entered it. A warning about a final order tells a diner only its dish and its ingredients.
 10. A dinner is seen only by its host and the people at its table. They all see its menu, its budget, everyone's appetite, who eats what and what they owe.
 11. Someone who is signed in and has the invitation link sees the dinner's name, day, host, restaurant, budget, fees and head count, and can take a seat while it's open.
 12. Nobody can state another person's appetite or what she avoids, or accept a dish for her. That includes the host.
@@ -37,11 +36,12 @@ Who may see and do what:
 - A dish that someone hasn't answered isn't served to her. Until she accepts one, the order can't be finalized, unless the host removes her. Nor can an empty table's.
 - "I'm done choosing" is only a signal. The host is told who hasn't pressed it, and may finalize anyway.
 - Ingredients match by whole words, ignoring case, accents and regular plurals. "peanuts" rules out "Peanut sauce", and "milk" rules out "coconut milk", but "egg" doesn't rule out "eggplant". Anything but a letter or a digit ends a word, as in "rice•egg". A final e is ignored too, so "gelatin" rules out "gelatine". A name with no words, such as an emoji, is looked for as it was typed. In Chinese, Japanese, Thai, Lao, Khmer and Burmese, which have no spaces, a name is found inside a longer one, so 花生 rules out 花生酱.
-- A dish that isn't ruled out has a warning if one of its ingredients and something that she avoids are inside one another, ignoring spaces and plurals.
+- An ingredient is a lookalike if it and something that she avoids are inside one another, ignoring spaces and plurals. A dish that has one is offered with a warning.
 - Enter saves an ingredient as it was typed, and a suggestion has to be picked. One that's too long, or one too many, stays in its field with the reason, and a dish isn't saved until that's dealt with.
 - A half-entered new dish is kept on the host's device until it's added.
 - Avoiding an ingredient takes back her answers to the dishes that have it. They don't come back if she stops avoiding it.
 - A menu's changes reach its open dinners at once, and a final one when it's reopened. A dish that has changed in any way has to be accepted again.
+- A correction doesn't reopen a final dinner. If a dish that someone is served now lists something that she avoids, or a lookalike that it didn't list when she accepted it, she and the host are warned at the top of that dinner's screen. The warning has the name that the dish was ordered by. A lookalike that has only changed its case isn't new.
 - A dish that the host leaves out isn't offered or ordered. Its answers are kept in case it's brought back.
 - A dinner can't be reopened while anyone is ticked as having paid, and only an open one can be canceled. A restaurant can't be deleted while an open dinner uses it. If it's deleted after that, a reopened dinner keeps its menu, which can't be edited.
 - A dinner can't be set for a day that's over in every time zone. Nothing happens when its day passes.

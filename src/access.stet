@@ -7,6 +7,7 @@ import ./diner { Diner }
 import ./dinner { Dinner }
 import ./menu { Ingredient, Restaurant }
 import ./state { State }
+import ./warnings { Warning }
 
 // A stranger gets the same answer as for something that doesn't exist.
 const no_restaurant = "We can't find that restaurant."
@@ -78,6 +79,28 @@ pub fn own_seat(user: User, found: Dinner) -> Size {
 }
 
 // What someone avoids can reveal an allergy or a religion, so other diners aren't told.
+fn may_know_avoids(user: User, found: Dinner, diner: Diner) -> Bool {
+  is_host(user, found) or diner.id == user.id
+}
+
 pub fn avoids_of(user: User, found: Dinner, diner: Diner) -> List<Ingredient> {
-  if is_host(user, found) or diner.id == user.id { diner.avoids } else { [] }
+  if may_know_avoids(user, found, diner) { diner.avoids } else { [] }
+}
+
+// This reads the host's restaurant for a diner, so it gives out nothing but the warnings.
+pub fn warnings_for(db: State, user: User, found: Dinner) -> List<Warning> {
+  final = found.final_order else return []
+  stored = db.restaurants.get(found.restaurant_id)
+  latest = stored?.read(private_rows.read_as(found.host_id))
+  var due = List<Warning>()
+  for seat, diner in found.diners {
+    if not may_know_avoids(user, found, diner) { continue }
+    for line in final.lines {
+      if line.portions_for(seat) == 0 { continue }
+      listed = latest?.ingredients_of(line.dish.id) else line.dish.ingredients
+      if warnings.for_serving(seat, diner, line.dish, listed) is some(warning) { due.push(warning) }
+    }
+  }
+
+  due
 }

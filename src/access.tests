@@ -63,6 +63,24 @@ test "neither another diner nor an admin can tell what someone avoids" with scen
   })
 }
 
+test "another diner can't tell that someone has been warned" with scenarios {
+  set_time_limit(5m)
+  two_worlds.run(play, worlds => {
+    Party { id, ann, bo, cy } = party.of_three()
+    cy.send(Server.choices.change_avoids(id, ["pork"], []))
+    party.finalize(ann, id)
+    lotus = ann.send(Server.restaurants.one(ann.send(Server.restaurants.list())[0].id))
+    (satay, was) = (lotus.entries[3].id, lotus.entries[3].details)  // Bo and Cy share it.
+    _ = worlds.secretly(owner: ann, outsiders: [bo], () => {
+      correction = Edit.of(was, DishDetails { ..was, ingredients: ["pork"] })
+      ann.post_call(Server.restaurants.change_dish(lotus.id, satay, correction))
+    })
+
+    // These make the calls that the test can't make up.
+    _ = (host_dinner(bo, "bo"), invited("di"))
+  })
+}
+
 // The first test lets staff see everyone's data, so it wouldn't notice this.
 test "staff and admins can't tell what's on a menu, even from an invitation" with scenarios {
   set_time_limit(5m)

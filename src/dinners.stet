@@ -10,6 +10,7 @@ import ./order { Order, portions_for }
 import ./order_view { OrderView }
 import ./savings { Saving }
 import ./state { State }
+import ./warnings { Warning }
 
 // An invitation shows this too.
 pub data Overview {
@@ -41,7 +42,6 @@ pub data HostDetails {
   restaurant_id: Text?,  // It's none if the restaurant has been deleted.
   revision: Int,
   saving: Saving?,
-  unsafe_servings: List<Text>,
 }
 
 // One query gives all of this, so the revision that the host sends back is that of what they saw.
@@ -52,6 +52,7 @@ pub data DinnerView {
   steps: List<Step>,
   left_out: List<Dish>,
   obstacles: List<Text>,
+  warnings: List<Warning>,
   for_host: HostDetails?,
 }
 
@@ -84,7 +85,7 @@ fn Seat.new(db: State, user: User, dinner: Dinner, seat: Int, current: Order) ->
   }
 }
 
-fn HostDetails.new(db: State, user: User, dinner: Dinner, current: Order) -> HostDetails {
+fn HostDetails.new(db: State, dinner: Dinner, current: Order) -> HostDetails {
   HostDetails {
     invite_code: dinner.invite_code,
     restaurant_id: if db.restaurants.has(dinner.restaurant_id) {
@@ -94,7 +95,6 @@ fn HostDetails.new(db: State, user: User, dinner: Dinner, current: Order) -> Hos
     },
     revision: dinner.revision,
     saving: savings.best(dinner, current),
-    unsafe_servings: finalizing.unsafe_servings(db, user, dinner),
   }
 }
 
@@ -135,8 +135,9 @@ export query one(user: User, db: State, id: Text) -> DinnerView {
     steps,
     left_out: dinner.menu.filter(dish => dinner.left_out.has(dish.id)),
     obstacles: finalizing.obstacles(db, dinner, current),
+    warnings: access.warnings_for(db, user, dinner),
     for_host: if access.is_host(user, dinner) {
-      HostDetails(db, user, dinner, current)
+      HostDetails(db, dinner, current)
     } else {
       none
     },

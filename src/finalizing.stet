@@ -86,23 +86,3 @@ pub fn obstacles(db: State, dinner: Dinner, proposed: Order) -> List<Text> {
   if excess > 0 { reasons.push("The order is ${excess} over the budget.") }
   reasons
 }
-
-// A final order doesn't follow the menu, so this tells the host whom a correction has put at risk.
-pub fn unsafe_servings(db: State, user: User, dinner: Dinner) -> List<Text> {
-  final = dinner.final_order else return []
-
-  // The host can only fail to read the restaurant if they've deleted it.
-  latest = (access.restaurant(db, user, dinner.restaurant_id).dishes) catch _ { dinner.menu }
-  var warnings = List<Text>()
-  for line in final.lines {
-    dish = latest.first_where(it => it.id == line.dish.id) else line.dish
-    for seat, diner in dinner.diners {
-      if line.portions_for(seat) > 0 and diner.avoided_in(dish).first() is some(ingredient) {
-        name = account.name_of(db, diner.id)
-        warnings.push("{name} is served {line.dish.name}, but avoids its {ingredient}.")
-      }
-    }
-  }
-
-  warnings
-}

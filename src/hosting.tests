@@ -180,7 +180,7 @@ test "the host is told if a final order's dish turns out to have shrimp" with te
   })
 }
 
-test "only the host is warned, and just about those who are served the dish" with test_tabs {
+test "the host is warned just about those who are served the dish" with test_tabs {
   play(() => {
     Party { id, ann, bo, cy } = party.of_three()
     for eater in [bo, cy] { eater.send(Server.choices.change_avoids(id, ["Prawns"], [])) }
@@ -194,7 +194,8 @@ test "only the host is warned, and just about those who are served the dish" wit
     at_risk = ordered.flat_map(dish => dish.servings).filter(serving => serving.name != "ann")
     expect ann.open_tab("/dinners/{id}").texts(css(".unsafe b"))
       == at_risk.map(it => "{it.name} is served {was.name}, but avoids its prawn paste.")
-    expect not cy.post_call(Server.dinners.one(id)).contains("prawn paste")
+    expect cy.post_call(Server.dinners.one(id)).contains("prawn paste")
+      == at_risk.any(it => it.name == "cy")
   })
 }
 

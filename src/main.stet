@@ -24,6 +24,7 @@ claim never uses private_rows.read_as except [
   access.restaurant,
   access.dinner,
   access.invited_to,
+  access.warnings_for,
   state.State.rules,
 ]
 

@@ -35,3 +35,8 @@ pub fn Dish.new(id: Str, details: DishDetails) -> Dish {
 
 pub data Contact { name: Name, phone: Phone }
 pub data Restaurant { contact: Contact, dishes: List<Dish> = [] }
+
+// What a dish that was ordered lists now, or none if the restaurant doesn't say.
+pub fn Restaurant.ingredients_of(self, dish_id: Str) -> Ingredients? {
+  @dishes.first_where(dish => dish.id == dish_id)?.ingredients
+}

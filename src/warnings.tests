@@ -85,6 +85,27 @@ test "a diner and her host are told to check a lookalike that's added" with test
   })
 }
 
+test "a warning has the dish's name from the order, and nothing else that's new" with test_tabs {
+  play(() => {
+    Party { id, ann, bo, .. } = curry_night()
+    Menu { id: corner, entries, .. } = menu_of(ann)
+    korma = DishDetails { name: "Korma", price: 77, portions: 4, ingredients: ["saffron", "milk"] }
+    _ = ann.send(
+      Server.restaurants.change_dish(corner, entries[0].id, Edit.of(entries[0].details, korma))
+    )
+    expect warnings_in(bo.open_tab("/dinners/{id}")) == ["You're served Curry, but avoid its milk."]
+    expect not all_sent_to(bo, id)
+      .any(reply => reply.contains("Korma") or reply.contains("saffron"))
+  })
+}
+
+test "a lookalike that she accepted isn't new in another case, but is in another form" {
+  bo = Diner { id: "bo", appetite: 1, avoids: ["milk"] }
+  pie = Dish { id: "pie", name: "Pie", price: 9, portions: 2, ingredients: ["buttermilk"] }
+  expect for_serving(0, bo, pie, ["flour", "Buttermilk"]) is none
+  expect for_serving(0, bo, pie, ["buttermilk", "milkfat"])?.lookalikes == ["milkfat"]
+}
+
 // ## Drawn evenings
 
 type Person = ann | bo | cy

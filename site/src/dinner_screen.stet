@@ -11,6 +11,7 @@ import ./guest_list { FirstInvitation, GuestList }
 import ./home_screen { StageBadge }
 import ./layout { Shell }
 import ./order_pane { OrderPane }
+import ./order_warnings { OrderWarnings }
 import ./plate { MyPlate }
 import ./settling { Settling }
 import ./wording
@@ -26,6 +27,7 @@ view DinnerScreen(id: Text, edit pane: Pane = :plate) at "/dinners/{id}" in Shel
 
   <title>{@dinner.overview.terms.title}</title>
   <DinnerHeader dinner={@dinner}/>
+  <OrderWarnings dinner={@dinner}/>
   <div class="with-side">
     <div class="stack">
       <FirstInvitation dinner={@dinner}/>

@@ -6,14 +6,6 @@ import ./copy_button { CopyButton }
 import ./wording { dollars }
 
 pub view Settling(dinner: DinnerView) {
-  if dinner.for_host is some(details) and not details.unsafe_servings.is_empty() {
-    <div class="alert warning unsafe" role="alert">
-      <div class="stack tight">
-        for i, warning in details.unsafe_servings key i { <b>{warning}</b> }
-        <p>"Reopen the dinner to change the order."</p>
-      </div>
-    </div>
-  }
   if dinner.overview.is_host {
     <div class="columns">
       <PlaceOrder dinner={dinner}/>
