@@ -1,10 +1,11 @@
-import calls { Edit }
+import calls { Edit, Seen }
 import random
 import test_tabs { BrowserTab, css }
-import server/scenarios { TestClient, wait }
+import server/scenarios { TestClient, kill, start, wait }
 import ./account { joined }
 import ./choices
 import ./dinners
+import ./finalizing
 import ./main { play }
 import ./menu { DishDetails, Ingredient, Ingredients }
 import ./order_view { OrderView }
@@ -38,6 +39,20 @@ fn correct(host: TestClient, name: Str, ingredients: Ingredients) {
   entry = entries.first_where(it => it.details.name == name) else panic("there's no such dish")
   correction = Edit.of(entry.details, DishDetails { ..entry.details, ingredients })
   _ = host.send(Server.restaurants.change_dish(id, entry.id, correction))
+}
+
+fn remove(host: TestClient, name: Str) {
+  Menu { id, entries, .. } = menu_of(host)
+  entry = entries.first_where(it => it.details.name == name) else panic("there's no such dish")
+  host.send(Server.restaurants.remove_dish(id, Seen.of(entry)))
+}
+
+fn delete_restaurant(host: TestClient) {
+  host.send(Server.restaurants.delete(Seen.of(menu_of(host))))
+}
+
+fn reopen(host: TestClient, id: Str) {
+  host.send(Server.finalizing.reopen(id, party.revision(host, id)))
 }
 
 // Gives the tab a moment to catch up.
@@ -104,6 +119,49 @@ test "a lookalike that she accepted isn't new in another case, but is in another
   pie = Dish { id: "pie", name: "Pie", price: 9, portions: 2, ingredients: ["buttermilk"] }
   expect for_serving(0, bo, pie, ["flour", "Buttermilk"]) is none
   expect for_serving(0, bo, pie, ["buttermilk", "milkfat"])?.lookalikes == ["milkfat"]
+}
+
+test "warnings outlast their dish and a restart, until the dinner is reopened" with test_tabs {
+  play(() => {
+    Party { id, ann, bo, .. } = curry_night()
+    correct(ann, "Curry", ["rice", "buttermilk"])
+    remove(ann, "Curry")
+    if each(false, true) {
+      kill()
+      start([])
+    }
+
+    (host, friend) = (ann.open_tab("/dinners/{id}"), bo.open_tab("/dinners/{id}"))
+    expect warnings_in(host)
+      == ["bo is served Curry. Check its buttermilk against what they avoid."]
+    expect warnings_in(friend)
+      == ["You're served Curry. Check its buttermilk against what you avoid."]
+
+    reopen(ann, id)
+    expect warnings_in(host) == [] and warnings_in(friend) == []
+    expect friend.texts(css(".dish h3")) == ["Soup"] and friend.count(css(".dish .warning")) == 0
+  })
+}
+
+test "warnings outlast their restaurant, and reopening brings in its last menu" with test_tabs {
+  play(() => {
+    Party { id, ann, bo, cy } = curry_night()
+    correct(ann, "Curry", ["rice", "peanuts"])
+    corner = menu_of(ann).id
+    delete_restaurant(ann)
+    expect ann.send(Server.restaurants.list()).is_empty()
+    expect ann.send(Server.restaurants.one(corner)) fails e and e.kind is :not_found
+    (host, friend) = (ann.open_tab("/dinners/{id}"), bo.open_tab("/dinners/{id}"))
+    expect warnings_in(host) == ["bo is served Curry, but avoids its peanuts."]
+    expect warnings_in(friend) == ["You're served Curry, but avoid its peanuts."]
+
+    reopen(ann, id)
+    expect warnings_in(host) == [] and warnings_in(friend) == []
+    expect friend.texts(css(".ruled-out p")) == ["Curry has peanuts"]
+    curry = (cy.send(Server.choices.mine(id)) else never).choices[0]
+    expect curry.dish.ingredients == ["rice", "peanuts"] and curry.answer is none
+    expect party.finalize(ann, id) fails e and e.message == "bo still needs to accept a dish."
+  })
 }
 
 // ## Drawn evenings
