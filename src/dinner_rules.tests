@@ -32,6 +32,10 @@ fn broken_by(user_id: Str, was: Dinner?, change: fn(edit State)) -> Text {
     before.save_dinner("1", saved)
   }
 
+  broken_from(before, user_id, change)
+}
+
+fn broken_from(before: State, user_id: Str, change: fn(edit State)) -> Text {
   var after = copy before, tx = saved_state.fake_tx(user_id, Moment.epoch())
   change(edit after)
   saved_state.run_rules(before, after, edit tx)
@@ -130,6 +134,21 @@ test "an open dinner has its restaurant's menu, and a final one needn't" {
       == broken
     expect broken_by("ann", dinner, db => db.restaurants.remove("lotus")) == broken
   }
+}
+
+test "deleting loses no correction to a final order's dish" {
+  open = open_dinner()
+  corrected = Dish { ..open.menu[0], ingredients: ["shrimp"] }
+  lotus = Restaurant { contact: open.contact, dishes: [corrected] }
+  var before = State {}
+  before.restaurants.insert("lotus", Private("ann", lotus))
+  before.save_dinner("1", Dinner { ..open, final_order: open.proposal().order })
+
+  rule = "deleting loses no correction to a final order's dish"
+  expect broken_from(before, "ann", db => db.restaurants.remove("lotus")) == rule
+  emptied = Restaurant { ..lotus, dishes: [] }
+  expect broken_from(before, "ann", db => db.restaurants.put("lotus", Private("ann", emptied)))
+    == rule
 }
 
 // Finalizes the dinner with the order that it proposes, after `spoil` has edited that.

@@ -146,6 +146,12 @@ pub State is saved_state.Stored {
 
     tx.guard_rule("an open dinner has its restaurant's menu", menus_are_current)
 
+    keeps_corrections = restaurants.all_changes(before.restaurants, (id, was, _) => {
+      keeps_corrections_to(before, after, was?.owner else return true, id)
+    })
+
+    tx.guard_rule("deleting loses no correction to a final order's dish", keeps_corrections)
+
     tx.guard_rule(
       "an account doesn't grow past its quota",
       bytes_of(after, user_id) <= max(bytes_of(before, user_id), quota.max_bytes),
@@ -210,6 +216,26 @@ fn open_dinners_follow(db: State, owner: Str, restaurant_id: Str) -> Bool {
     if dinner.restaurant_id != restaurant_id or dinner.is_final() { continue }
     if restaurant != some(Restaurant { contact: dinner.contact, dishes: dinner.menu }) {
       return false
+    }
+  }
+
+  true
+}
+
+// A final order's warnings go by what its dishes last listed. Only a dish that's still on the menu
+// can be corrected, so for any other that mustn't change.
+fn keeps_corrections_to(before: State, after: State, owner: Str, restaurant_id: Str) -> Bool {
+  was = inside(before.restaurants.get(restaurant_id)) else return true
+  now = inside(after.restaurants.get(restaurant_id))
+  on_menu = now?.dishes else []
+  gone = was.dishes.filter(dish => not on_menu.any(other => other.id == dish.id))
+  if gone.is_empty() { return true }
+
+  for row in after.dinners.all_with_key(it => it.host, owner) {
+    final = inside(some(row.value()))?.final_order else continue
+    for line in final.lines {
+      dish = gone.first_where(it => it.id == line.dish.id) else continue
+      if (now?.ingredients_of(dish.id) else line.dish.ingredients) != dish.ingredients { return false }
     }
   }
 

@@ -167,7 +167,7 @@ test "warnings outlast their restaurant, and reopening brings in its last menu" 
 // ## Drawn evenings
 
 type Person = ann | bo | cy
-type Course = curry | pie | soup
+type Course = curry | pie | soup | bread
 type Stuff = rice | peanuts | milk | buttermilk | eggplant
 type Risk = avoided | lookalike | harmless
 
@@ -217,43 +217,101 @@ fn due_to(reader: Person, shown: OrderView, accepted: [Recipe], listed: [Recipe]
   due.sorted()
 }
 
-// Ann and Bo share the curry, and Bo and Cy the pie. Nobody has the soup.
-test "each screen has just the warnings that are due to its reader" (seed: u64) with test_tabs {
-  set_time_limit(5m)
-  play(() => {
-    accepted: List<Recipe> = [[:rice], [:buttermilk], [:rice]]
-    ann = joined("ann")
-    id = party.open_plain(ann, party.add_restaurant(ann, Course.all.map(course => DishDetails {
-      name: menu.Name(course.name),
-      price: 10,
-      portions: 2,
-      ingredients: names_of(accepted[Int(course)]),
-    })))
+// A final dinner, with what each course listed when it was accepted, and each person's screen.
+data Sitting { id: Text, accepted: List<Recipe>, tabs: List<BrowserTab> }
 
-    _ = ann.send(Server.seats.sit_down(party.invite_code(ann, id), 1))
-    (bo, cy) = (seated(ann, id, "bo"), seated(ann, id, "cy", appetite: 1))
-    ann.send(Server.choices.change_avoids(id, ["peanuts"], []))
-    bo.send(Server.choices.change_avoids(id, ["peanuts", "milk"], []))
-    cy.send(Server.choices.change_avoids(id, ["eggs"], []))
-    accept(ann, id, ["curry"])
-    accept(bo, id, ["curry", "pie"])
-    accept(cy, id, ["pie"])
-    party.finalize(ann, id)
+// The model of the restaurant. A course that's been removed keeps its last recipe in `listed`.
+data Kitchen { listed: List<Recipe>, on_menu: List<Course>, is_deleted: Bool = false }
 
-    final = ann.send(Server.dinners.one(id)).order
-    tabs = [ann, bo, cy].map(person => person.open_tab("/dinners/{id}"))
-    var listed = copy accepted, rng = random.new(seed)
-    for _ in 0..20 {
-      course = Course.all[rng.below(3)]
+fn open_sitting(people: [TestClient], restaurant_id: Str, kitchen: Kitchen) -> Sitting {
+  id = party.open_plain(people[0], restaurant_id)
+  avoids: List<Ingredients> = [["peanuts"], ["peanuts", "milk"], ["eggs"]]
+  for at, person in people {
+    _ = person.send(
+      Server.seats.sit_down(party.invite_code(people[0], id), if at == 1 { 2 } else { 1 })
+    )
+    person.send(Server.choices.change_avoids(id, avoids[at], []))
+  }
+
+  choose_and_finalize(people, id)
+  Sitting { id, accepted: kitchen.listed, tabs: people.map(it => it.open_tab("/dinners/{id}")) }
+}
+
+// Ann and Bo like the curry, and Bo and Cy the pie. Bread is the last resort, and nobody has soup.
+fn choose_and_finalize(people: [TestClient], id: Str) {
+  likes: List<List<Text>> = [["curry", "bread"], ["curry", "pie", "bread"], ["pie", "bread"]]
+  for at, person in people {
+    for choice in (person.send(Server.choices.mine(id)) else never).choices {
+      if likes[at].has(choice.dish.name) and choice.avoided.is_empty() {
+        accept(person, id, [choice.dish.name])
+      }
+    }
+  }
+
+  party.finalize(people[0], id)
+}
+
+fn reorder(people: [TestClient], edit sitting: Sitting, kitchen: Kitchen) {
+  reopen(people[0], sitting.id)
+  offered = (people[0].send(Server.choices.mine(sitting.id)) else never).choices
+  expect offered.map(it => (Text(it.dish.name), it.dish.ingredients))
+    == kitchen.on_menu.map(course => (Text(course.name), names_of(kitchen.listed[Int(course)])))
+  choose_and_finalize(people, sitting.id)
+  sitting.accepted = kitchen.listed
+}
+
+fn change_menu(host: TestClient, edit kitchen: Kitchen, edit rng: random.Rng) {
+  course = Course.all[rng.below(3)]
+  if kitchen.is_deleted or not kitchen.on_menu.has(course) { return }
+  match rng.below(10) {
+    0 => {
+      delete_restaurant(host)
+      kitchen.is_deleted = true
+    }
+    1 | 2 => {
+      remove(host, course.name)
+      kitchen.on_menu.retain(other => other != course)
+    }
+    else => {
       var recipe = Recipe()
       for stuff in Stuff.all {
         if rng.below(3) == 0 { recipe.push(stuff) }
       }
 
-      correct(ann, course.name, names_of(recipe))
-      listed[Int(course)] = recipe
-      for reader in Person.all {
-        expect warnings_in(tabs[Int(reader)]).sorted() == due_to(reader, final, accepted, listed)
+      correct(host, course.name, names_of(recipe))
+      kitchen.listed[Int(course)] = recipe
+    }
+  }
+}
+
+// Two dinners use one restaurant, so that reopening one mustn't cost the other its warnings.
+test "each screen has just the warnings that are due to its reader" (seed: u64) with test_tabs {
+  set_time_limit(5m)
+  play(() => {
+    people = Person.all.map(person => joined(person.name))
+    var kitchen = Kitchen { listed: [[:rice], [:buttermilk], [:rice], []], on_menu: Course.all }
+    corner = party.add_restaurant(people[0], Course.all.map(course => DishDetails {
+      name: menu.Name(course.name),
+      price: if course is :bread { 20 } else { 10 },
+      portions: if course is :bread { 1 } else { 2 },
+      ingredients: names_of(kitchen.listed[Int(course)]),
+    }))
+
+    var sittings = List.filled_by(2, _ => open_sitting(people, corner, kitchen))
+    var rng = random.new(seed)
+    for _ in 0..20 {
+      if rng.below(6) == 0 {
+        reorder(people, edit sittings[rng.below(2)], kitchen)
+      } else {
+        change_menu(people[0], edit kitchen, edit rng)
+      }
+
+      for sitting in sittings {
+        final = people[0].send(Server.dinners.one(sitting.id)).order
+        for reader in Person.all {
+          expect warnings_in(sitting.tabs[Int(reader)]).sorted()
+            == due_to(reader, final, sitting.accepted, kitchen.listed)
+        }
       }
     }
   })
