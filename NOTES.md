@@ -18,16 +18,17 @@ A final order:
 5. The shares add up to the total, to the cent, and none is negative.
 6. The host can't finalize from a screen that misses anyone's latest change. The order that becomes final is the one that they were shown.
 7. Nothing about it changes, apart from who has paid, unless the host reopens the dinner.
+8. If it turns out to have something that its eater avoids, she and the host are both told, whatever is deleted afterwards, and nobody else is.
 
 Who may see and do what:
 
-8. Anyone can create an account, enter restaurants and host dinners. A visitor sees only the sign-in page.
-9. A restaurant is seen and changed only by the person who entered it. A warning about a final order tells a diner only its dish and its ingredients.
-10. A dinner is seen only by its host and the people at its table. They all see its menu, its budget, everyone's appetite, who eats what and what they owe.
-11. Someone who is signed in and has the invitation link sees the dinner's name, day, host, restaurant, budget, fees and head count, and can take a seat while it's open.
-12. Nobody can state another person's appetite or what she avoids, or accept a dish for her. That includes the host.
-13. Only the host changes a dinner's terms or menu, removes someone else, finalizes, reopens, cancels or records a payment.
-14. Staff and admins manage accounts. That shows them nobody's restaurants or dinners.
+9. Anyone can create an account, enter restaurants and host dinners. A visitor sees only the sign-in page.
+10. A restaurant is seen and changed only by the person who entered it. A warning about a final order tells a diner only its dish and its ingredients.
+11. A dinner is seen only by its host and the people at its table. They all see its menu, its budget, everyone's appetite, who eats what and what they owe.
+12. Someone who is signed in and has the invitation link sees the dinner's name, day, host, restaurant, budget, fees and head count, and can take a seat while it's open.
+13. Nobody can state another person's appetite or what she avoids, or accept a dish for her. That includes the host.
+14. Only the host changes a dinner's terms or menu, removes someone else, finalizes, reopens, cancels or records a payment.
+15. Staff and admins manage accounts. That shows them nobody's restaurants or dinners.
 
 ## Other rules
 - If two dishes would fill as many portions, the cheaper is added. Next it's the one that has been added less often, and then the first on the menu.
@@ -41,9 +42,9 @@ Who may see and do what:
 - A half-entered new dish is kept on the host's device until it's added.
 - Avoiding an ingredient takes back her answers to the dishes that have it. They don't come back if she stops avoiding it.
 - A menu's changes reach its open dinners at once, and a final one when it's reopened. A dish that has changed in any way has to be accepted again.
-- A correction doesn't reopen a final dinner. If a dish that someone is served now lists something that she avoids, or a lookalike that it didn't list when she accepted it, she and the host are warned at the top of that dinner's screen. The warning has the name that the dish was ordered by. A lookalike that has only changed its case isn't new.
+- A correction doesn't reopen a final dinner. If a dish that someone is served now lists something that she avoids, or a lookalike that it didn't list when she accepted it, she and the host are warned at the top of that dinner's screen. The warning has the name that the dish was ordered by. A lookalike that has only changed its case isn't new. A warning goes only when another correction ends it, or the dinner is reopened.
 - A dish that the host leaves out isn't offered or ordered. Its answers are kept in case it's brought back.
-- A dinner can't be reopened while anyone is ticked as having paid, and only an open one can be canceled. A restaurant can't be deleted while an open dinner uses it. If it's deleted after that, a reopened dinner keeps its menu, which can't be edited.
+- A dinner can't be reopened while anyone is ticked as having paid, and only an open one can be canceled. A restaurant can't be deleted while an open dinner uses it. If it's deleted after that, a reopened dinner gets the menu as it last stood, which can't be edited.
 - A dinner can't be set for a day that's over in every time zone. Nothing happens when its day passes.
 - A table seats 30, and an appetite is 1 to 10 portions. A menu has up to 100 dishes with different names, each of 1 to 50 portions and up to $1,000. A list of ingredients has up to 30. All money is in dollars.
-- An account's restaurants and the dinners that it hosts can take about 40 MB, which is over 500 dinners with 100 ordinary dishes each. Past that, nothing that would add to them is saved. Diners' choices don't count.
+- An account's restaurants and the dinners that it hosts can take about 40 MB, which is over 500 dinners with 100 ordinary dishes each. Past that, nothing that would add to them is saved. Diners' choices don't count. A full account can still delete things, but a deleted dish or restaurant keeps its room while a final dinner needs its corrections. So that such a dinner can always be canceled, reopening it may go 1 MB over.

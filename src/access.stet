@@ -20,6 +20,14 @@ pub fn restaurant(db: State, user: User, id: Str) -> Restaurant {
   stored.read(private_rows.read_as(user.id)) else fail calls.not_found(no_restaurant)
 }
 
+// Gives the user's own restaurant as it last stood, even if it's been deleted, while that's kept.
+pub fn last_restaurant(db: State, user: User, id: Str) -> Restaurant? { last_known(db, user.id, id) }
+
+fn last_known(db: State, owner: Str, id: Str) -> Restaurant? {
+  stored = db.restaurants.get(id) else try db.deleted_restaurants.get(id)
+  try stored.read(private_rows.read_as(owner))
+}
+
 pub fn restaurant_ids(db: State, user: User) -> List<Text> {
   db.restaurants.all_with_key(it => it.owner, user.id).keys()
 }
@@ -90,8 +98,7 @@ pub fn avoids_of(user: User, found: Dinner, diner: Diner) -> List<Ingredient> {
 // This reads the host's restaurant for a diner, so it gives out nothing but the warnings.
 pub fn warnings_for(db: State, user: User, found: Dinner) -> List<Warning> {
   final = found.final_order else return []
-  stored = db.restaurants.get(found.restaurant_id)
-  latest = stored?.read(private_rows.read_as(found.host_id))
+  latest = last_known(db, found.host_id, found.restaurant_id)
   var due = List<Warning>()
   for seat, diner in found.diners {
     if not may_know_avoids(user, found, diner) { continue }

@@ -149,6 +149,15 @@ test "deleting loses no correction to a final order's dish" {
   emptied = Restaurant { ..lotus, dishes: [] }
   expect broken_from(before, "ann", db => db.restaurants.put("lotus", Private("ann", emptied)))
     == rule
+
+  var deleted = copy before
+  deleted.restaurants.remove("lotus")
+  deleted.deleted_restaurants.put("lotus", Private("ann", Restaurant {
+    ..emptied,
+    removed: [corrected],
+  }))
+
+  expect broken_from(deleted, "ann", db => db.deleted_restaurants.remove("lotus")) == rule
 }
 
 // Finalizes the dinner with the order that it proposes, after `spoil` has edited that.

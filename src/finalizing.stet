@@ -6,6 +6,7 @@ import ./account
 import ./dinner { Dinner }
 import ./dinner_rules
 import ./order { Order, portions_for }
+import ./restaurants
 import ./state { State }
 
 const missed_change = "Someone has just made a change. Look over the order, and finalize it again."
@@ -52,14 +53,15 @@ export mutation reopen(user: User, edit db: State, id: Text, seen: Seen<Int>) {
 
   dinner.final_order = none
 
-  // The menu may have been corrected meanwhile. If it's been deleted, the dinner keeps its copy.
-  if db.restaurants.has(dinner.restaurant_id) {
+  // The menu may have been corrected meanwhile. If it isn't kept, the dinner's copy is the last.
+  if access.last_restaurant(db, user, dinner.restaurant_id) is some(restaurant) {
     spec before = dinner.diners
-    dinner.follow(access.restaurant(db, user, dinner.restaurant_id))
+    dinner.follow(restaurant)
     proof dinner_rules.losing_answers_is_no_choice(before, dinner.diners, user.id)
   }
 
   db.save_dinner(id, dinner)
+  restaurants.forget_deleted(edit db, user, dinner.restaurant_id)
 }
 
 // Someone is at the table, everyone is fed, and it's within the budget.

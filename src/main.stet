@@ -22,6 +22,7 @@ import ./stated_needs
 // Only these functions can look inside a private row.
 claim never uses private_rows.read_as except [
   access.restaurant,
+  access.last_restaurant,
   access.dinner,
   access.invited_to,
   access.warnings_for,

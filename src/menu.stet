@@ -34,9 +34,16 @@ pub fn Dish.new(id: Str, details: DishDetails) -> Dish {
 }
 
 pub data Contact { name: Name, phone: Phone }
-pub data Restaurant { contact: Contact, dishes: List<Dish> = [] }
 
-// What a dish that was ordered lists now, or none if the restaurant doesn't say.
+pub data Restaurant {
+  contact: Contact,
+  dishes: List<Dish> = [],
+  removed: List<Dish> = [],  // Off the menu, but corrected since a final order was made with them.
+}
+
+// What a dish last listed, or none if the restaurant no longer says.
 pub fn Restaurant.ingredients_of(self, dish_id: Str) -> Ingredients? {
-  @dishes.first_where(dish => dish.id == dish_id)?.ingredients
+  found = @dishes.first_where(dish => dish.id == dish_id)
+    else try @removed.first_where(dish => dish.id == dish_id)
+  found.ingredients
 }

@@ -25,7 +25,7 @@ fn Menu.new(id: Str, restaurant: Restaurant) -> Menu {
 
 export query list(user: User, db: State) -> List<ListedRestaurant> {
   access.restaurant_ids(db, user).map(id => {
-    Restaurant { contact, dishes } = access.restaurant(db, user, id)
+    Restaurant { contact, dishes, .. } = access.restaurant(db, user, id)
     ListedRestaurant { id, name: contact.name, dish_names: dishes.map(dish => Text(dish.name)) }
   })
 }
@@ -61,12 +61,15 @@ export mutation change_contact(
 
 export mutation delete(user: User, edit db: State, seen: Seen<Menu>) {
   id = seen.value.id
-  seen.check_unchanged(Menu(id, access.restaurant(db, user, id)))
+  restaurant = access.restaurant(db, user, id)
+  seen.check_unchanged(Menu(id, restaurant))
   if not open_dinners_from(db, user, id).is_empty() {
     fail calls.invalid("An open dinner is using this menu. Finalize or cancel that first.")
   }
 
   db.restaurants.remove(id)
+  db.deleted_restaurants.insert(id, Private(user.id, restaurant))
+  forget_deleted(edit db, user, id)
 }
 
 export mutation add_dish(user: User, edit db: State, edit tx: Tx, id: Text, details: DishDetails) {
@@ -102,7 +105,37 @@ export mutation remove_dish(user: User, edit db: State, id: Text, seen: Seen<Men
   var restaurant = access.restaurant(db, user, id)
   removed = restaurant.dishes.remove(position_of(restaurant, seen.value.id))
   seen.check_unchanged(MenuEntry(removed))
+  restaurant.removed.push(removed)
   save(edit db, user, id, restaurant)
+  forget_deleted(edit db, user, id)
+}
+
+// A deleted dish or restaurant is kept for the final dinners that have an older copy of it, which
+// need it for their warnings and to be reopened. This drops whatever none of them needs.
+pub fn forget_deleted(edit db: State, user: User, id: Str) {
+  var restaurant = access.last_restaurant(db, user, id) else return
+  is_deleted = not db.restaurants.has(id)
+  if not is_deleted and restaurant.removed.is_empty() { return }
+
+  var corrected = Set<Text>(), has_older_copy = false
+  for dinner_id in access.dinner_ids(db, user) {
+    dinner = access.dinner(db, user, dinner_id, :see)
+    if dinner.restaurant_id != id { continue }
+    final = dinner.final_order else continue
+    if dinner.menu != restaurant.dishes or dinner.contact != restaurant.contact { has_older_copy = true }
+    for line in final.lines {
+      if restaurant.ingredients_of(line.dish.id) != line.dish.ingredients { corrected.add(line.dish.id) }
+    }
+  }
+
+  restaurant.removed.retain(dish => corrected.has(dish.id))
+  if not is_deleted {
+    db.restaurants.put(id, Private(user.id, restaurant))
+  } else if has_older_copy {
+    db.deleted_restaurants.put(id, Private(user.id, restaurant))
+  } else {
+    db.deleted_restaurants.remove(id)
+  }
 }
 
 fn position_of(restaurant: Restaurant, dish_id: Str) -> Size {

@@ -20,7 +20,8 @@ pub data RestaurantIndexes { owner: store.Index<Text> }
 
 pub RestaurantIndexes is store.Indexes<Text, Private<Restaurant>> {
   fn add_keys(edit self, _id: Text, stored: Private<Restaurant>) {
-    @owner.add_amount(stored.owner, quota.bytes_for(stored.read_for_index(@owner).dishes))
+    restaurant = stored.read_for_index(@owner)
+    @owner.add_amount(stored.owner, quota.bytes_for(restaurant.dishes + restaurant.removed))
   }
 }
 
@@ -40,12 +41,15 @@ pub DinnerIndexes is store.Indexes<Text, Private<Dinner>> {
   }
 }
 
+type Restaurants = store.Table<Text, Private<Restaurant>, store.InMemory, RestaurantIndexes>
+
 pub type State {
   // By user id. Show these to others, and not email addresses.
   pub names: store.Table<Text, UserName> = store.Table(),
   // By id. Each belongs to the person who entered it.
-  pub restaurants: store.Table<Text, Private<Restaurant>, store.InMemory, RestaurantIndexes> =
-    store.Table(),
+  pub restaurants: Restaurants = store.Table(),
+  // Each is as it last stood, and is only kept while a final dinner has an older copy of it.
+  pub deleted_restaurants: Restaurants = store.Table(),
   // By id. Each belongs to its host.
   pub dinners: store.Table<Text, Private<Dinner>, store.InMemory, DinnerIndexes> = store.Table(),
 }
@@ -63,6 +67,7 @@ pub spec fn State.saved_dinner(self, id: Str) -> Dinner? { inside(@dinners.row(i
 pub spec fn State.differs_only_in_dinner(self, before: State, id: Str) -> Bool {
   identical(@names, before.names)
     and identical(@restaurants, before.restaurants)
+    and identical(@deleted_restaurants, before.deleted_restaurants)
     and @dinners.differs_only_at(before.dinners, id)
 }
 
@@ -88,7 +93,7 @@ pub State is saved_state.Stored {
   // nothing is saved. Those with a `proved require` are also proved of every mutation.
   fn rules(before: State, after: State, edit tx: saved_state.Tx) {
     // A new table won't compile until it's listed here. Give it a rule, or write `name: _`.
-    State { names, restaurants, dinners: _ } = after
+    State { names, restaurants, deleted_restaurants, dinners: _ } = after
 
     only_own_name = names.all_changes(before.names, (member_id, _, _) => member_id == tx.user_id)
     tx.guard_rule(
@@ -96,10 +101,8 @@ pub State is saved_state.Stored {
       only_own_name or tx.role >= Role.staff.rank(),
     )
 
-    only_own_restaurants = restaurants.all_old_rows(
-      before.restaurants,
-      row => row.owner == tx.user_id,
-    ) and restaurants.all_new_values(before.restaurants, row => row.owner, id => id == tx.user_id)
+    only_own_restaurants = changes_only_own(before.restaurants, restaurants, tx.user_id)
+      and changes_only_own(before.deleted_restaurants, deleted_restaurants, tx.user_id)
     kept_only_own_restaurants =
       tx.keeps_rule("only its owner changes a restaurant", only_own_restaurants)
     proved require kept_only_own_restaurants
@@ -147,14 +150,18 @@ pub State is saved_state.Stored {
     tx.guard_rule("an open dinner has its restaurant's menu", menus_are_current)
 
     keeps_corrections = restaurants.all_changes(before.restaurants, (id, was, _) => {
-      keeps_corrections_to(before, after, was?.owner else return true, id)
+      keeps_corrections_of(was, after, id)
     })
+      and deleted_restaurants.all_changes(before.deleted_restaurants, (id, was, _) => {
+        keeps_corrections_of(was, after, id)
+      })
 
     tx.guard_rule("deleting loses no correction to a final order's dish", keeps_corrections)
 
+    extra = if reopens_without_restaurant(before, after) { quota.reopening_bytes } else { 0 }
     tx.guard_rule(
       "an account doesn't grow past its quota",
-      bytes_of(after, user_id) <= max(bytes_of(before, user_id), quota.max_bytes),
+      bytes_of(after, user_id) <= max(bytes_of(before, user_id), quota.max_bytes + extra),
       message: "Your account is full. Delete a restaurant, or reopen and cancel an old dinner.",
     )
 
@@ -162,8 +169,22 @@ pub State is saved_state.Stored {
   }
 }
 
+fn changes_only_own(before: Restaurants, after: Restaurants, user_id: Str) -> Bool {
+  after.all_old_rows(before, row => row.owner == user_id)
+    and after.all_new_values(before, row => row.owner, id => id == user_id)
+}
+
 fn bytes_of(db: State, user_id: Str) -> Int {
-  db.restaurants.sum_by(it => it.owner, user_id) + db.dinners.sum_by(it => it.host, user_id)
+  db.restaurants.sum_by(it => it.owner, user_id)
+    + db.deleted_restaurants.sum_by(it => it.owner, user_id)
+    + db.dinners.sum_by(it => it.host, user_id)
+}
+
+fn reopens_without_restaurant(before: State, after: State) -> Bool {
+  not all_dinner_changes(before, after, (was, now) => {
+    (some(earlier), some(later)) = (was, now) else return true
+    not earlier.is_final() or later.is_final() or after.restaurants.has(later.restaurant_id)
+  })
 }
 
 fn guard_final_orders(before: State, after: State, edit tx: saved_state.Tx) {
@@ -214,9 +235,7 @@ fn open_dinners_follow(db: State, owner: Str, restaurant_id: Str) -> Bool {
   for row in db.dinners.all_with_key(it => it.person, owner) {
     dinner = inside(some(row.value())) else never
     if dinner.restaurant_id != restaurant_id or dinner.is_final() { continue }
-    if restaurant != some(Restaurant { contact: dinner.contact, dishes: dinner.menu }) {
-      return false
-    }
+    if restaurant?.contact != dinner.contact or restaurant?.dishes != dinner.menu { return false }
   }
 
   true
@@ -224,18 +243,21 @@ fn open_dinners_follow(db: State, owner: Str, restaurant_id: Str) -> Bool {
 
 // A final order's warnings go by what its dishes last listed. Only a dish that's still on the menu
 // can be corrected, so for any other that mustn't change.
-fn keeps_corrections_to(before: State, after: State, owner: Str, restaurant_id: Str) -> Bool {
-  was = inside(before.restaurants.get(restaurant_id)) else return true
-  now = inside(after.restaurants.get(restaurant_id))
-  on_menu = now?.dishes else []
-  gone = was.dishes.filter(dish => not on_menu.any(other => other.id == dish.id))
+fn keeps_corrections_of(stored: Private<Restaurant>?, after: State, id: Str) -> Bool {
+  (some(owner), some(was)) = (stored?.owner, inside(stored)) else return true
+  current = inside(after.restaurants.get(id))
+  on_menu = Set.of(current?.dishes.map(dish => dish.id) else [])
+  gone = (was.dishes + was.removed).filter(dish => not on_menu.has(dish.id))
   if gone.is_empty() { return true }
 
+  now = if current is none { inside(after.deleted_restaurants.get(id)) } else { current }
   for row in after.dinners.all_with_key(it => it.host, owner) {
     final = inside(some(row.value()))?.final_order else continue
     for line in final.lines {
       dish = gone.first_where(it => it.id == line.dish.id) else continue
-      if (now?.ingredients_of(dish.id) else line.dish.ingredients) != dish.ingredients { return false }
+      if (now?.ingredients_of(dish.id) else line.dish.ingredients) != dish.ingredients {
+        return false
+      }
     }
   }
 

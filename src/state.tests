@@ -35,6 +35,8 @@ test "only its owner changes a restaurant" {
   expect not is_allowed("bo", current => current.restaurants.remove("1"))
   expect not is_allowed("bo", current => current.restaurants.put("1", restaurant_of("bo")))
   expect not is_allowed("bo", current => current.restaurants.put("2", restaurant_of("ann")))
+  expect is_allowed("bo", current => current.deleted_restaurants.put("2", restaurant_of("bo")))
+  expect not is_allowed("bo", current => current.deleted_restaurants.put("2", restaurant_of("ann")))
 }
 
 // ## How much one account may store
@@ -84,6 +86,10 @@ test "an account that's full can't grow in any way, but can do all else" {
   }))
 
   expect not allows(full, "ann", db => db.save_dinner("small", Dinner { ..small, menu: [pie] }))
+
+  expect not allows(full, "ann", db => db.deleted_restaurants.put("new", restaurant_of("ann")))
+  lotus = Restaurant { contact: small.contact, removed: [pie] }
+  expect not allows(full, "ann", db => db.restaurants.put("small", Private("ann", lotus)))
 
   expect allows(full, "ann", db => db.dinners.remove("small"))
   expect allows(full, "bo", db => put_restaurant(edit db, "bo", "new", full_menu))
