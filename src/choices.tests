@@ -1,9 +1,11 @@
 import test_tabs { BrowserTab, css }
-import server/scenarios { becomes_true, wait }
+import server/scenarios { TestClient, becomes_true, wait }
 import ./account { joined }
+import ./dinners
+import ./hosting
 import ./main { play }
 import ./menu { DishDetails }
-import ./party { Party, accept, dish_named, open_dinner }
+import ./party { Party, accept, dish_named, open_dinner, seated }
 import ./restaurants
 
 with scenarios
@@ -169,5 +171,101 @@ test "a diner who has accepted nothing isn't done" {
     ann = joined("ann")
     expect ann.send(Server.choices.finish(open_dinner(ann))) fails e
       and e.message.contains("Accept at least one dish first")
+  })
+}
+
+// ## An acceptance from before a warning
+
+const fried_chicken = DishDetails {
+  name: "Fried chicken",
+  price: 12,
+  portions: 2,
+  ingredients: ["chicken", "buttermilk"],
+}
+
+const rice = DishDetails { name: "Rice", price: 14, portions: 2, ingredients: ["rice"] }
+
+const pancakes = DishDetails {
+  name: "Pancakes",
+  price: 9,
+  portions: 2,
+  ingredients: ["buttermilk"],
+}
+
+// Ann hosts, and Bo wants two portions.
+fn table_for_one(dishes: [DishDetails]) -> (Text, TestClient, TestClient) {
+  ann = joined("ann")
+  id = party.open_plain(ann, party.add_restaurant(ann, dishes))
+  bo = seated(ann, id, "bo")
+  (id, ann, bo)
+}
+
+fn answers_of(eater: TestClient, id: Str) -> List<Answer?> {
+  (eater.send(Server.choices.mine(id)) else never).choices.map(choice => choice.answer)
+}
+
+fn order_of(eater: TestClient, id: Str) -> Text {
+  shown = eater.send(Server.dinners.one(id)).order
+  "{shown.dishes.map(dish => "{dish.quantity} {dish.name}").join(", ")} for {shown.total}"
+}
+
+test "adding milk takes back her acceptance of buttermilk, until she gives it again"
+    with test_tabs {
+  play(() => {
+    (id, ann, bo) = table_for_one([fried_chicken, rice])
+    accept(bo, id, ["Fried chicken", "Rice"])
+    expect order_of(bo, id) == "1 Fried chicken for 12.00"
+
+    tab = bo.open_tab("/dinners/{id}")
+    tab.type("Ingredients you avoid", "milk,")
+    expect answers_of(bo, id) == [none, some(:accepted)] and order_of(bo, id) == "1 Rice for 14.00"
+    expect tab.texts(css(".dish .warning")) == ["Check buttermilk against what you avoid."]
+
+    tab.click("Accept Fried chicken")
+    expect order_of(bo, id) == "1 Fried chicken for 12.00"
+    tab.type("Ingredients you avoid", "pork,")
+    expect order_of(bo, id) == "1 Fried chicken for 12.00"
+    party.finalize(ann, id)
+    expect [ann, bo].all(person => person.send(Server.dinners.one(id)).warnings.is_empty())
+  })
+}
+
+test "adding milk takes back a left-out dish too, and leaves a refusal" {
+  play(() => {
+    (id, ann, bo) = table_for_one([fried_chicken, rice, pancakes])
+    accept(bo, id, ["Fried chicken"])
+    bo.send(Server.choices.answer(id, Seen.of(dish_named(bo, id, "Pancakes")), :refused))
+    chicken_id = dish_named(bo, id, "Fried chicken").id
+    ann.send(Server.hosting.set_left_out(id, chicken_id, true))
+    bo.send(Server.choices.change_avoids(id, ["milk"], []))
+    ann.send(Server.hosting.set_left_out(id, chicken_id, false))
+    expect answers_of(bo, id) == [none, none, some(:refused)]
+    expect party.finalize(ann, id) fails e and e.message == "bo still needs to accept a dish."
+
+    bo.send(Server.choices.change_avoids(id, [], ["milk"]))
+    expect answers_of(bo, id) == [none, none, some(:refused)]
+  })
+}
+
+test "a dish can't be accepted from a screen that lacks its warning" with test_tabs {
+  play(() => {
+    (id, _, bo) = table_for_one([fried_chicken, rice])
+    (stale, other) = (bo.open_tab("/dinners/{id}"), bo.open_tab("/dinners/{id}"))
+    stale.set_network(:offline)
+    other.type("Ingredients you avoid", "milk,")
+    expect stale.count(css(".dish .warning")) == 0
+    stale.click("Accept Fried chicken")
+    stale.click("Accept Rice")
+    stale.set_network(:ok)
+    expect becomes_true(20s, () => answers_of(bo, id)[1] == :accepted)
+    expect answers_of(bo, id)[0] is none
+    expect stale.has_text(
+      css("body"),
+      "Fried chicken now has a warning for you. Have another look.",
+    )
+
+    expect becomes_true(20s, () => stale.is_visible("Check buttermilk against what you avoid."))
+    stale.click("Accept Fried chicken")
+    expect answers_of(bo, id) == [some(:accepted), some(:accepted)]
   })
 }
