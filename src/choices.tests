@@ -1,3 +1,4 @@
+import random
 import test_tabs { BrowserTab, css }
 import server/scenarios { TestClient, becomes_true, wait }
 import ./account { joined }
@@ -267,5 +268,74 @@ test "a dish can't be accepted from a screen that lacks its warning" with test_t
     expect becomes_true(20s, () => stale.is_visible("Check buttermilk against what you avoid."))
     stale.click("Accept Fried chicken")
     expect answers_of(bo, id) == [some(:accepted), some(:accepted)]
+  })
+}
+
+// The ingredient that each name looks like. Milk also rules out a dish that lists plain milk.
+table Worry | looks_like: Str {
+  milk      | "buttermilk"
+  butter    | "buttermilk"
+  egg       | "eggplant"
+}
+
+fn is_ruled_out(dish: Dish, worries: [Worry]) -> Bool {
+  worries.has(:milk) and dish.ingredients.has("milk")
+}
+
+fn resembles(dish: Dish, worry: Worry) -> Bool {
+  dish.ingredients.has(Ingredient(worry.looks_like))
+}
+
+// Bo answers from `screen`, which only catches up now and then.
+test "her answers are just those that she gave with today's warnings in view" (seed: u64) {
+  set_time_limit(5m)
+  play(() => {
+    recipes: List<Ingredients> = [
+      ["buttermilk"],
+      ["buttermilk", "eggplant"],
+      ["milk", "eggplant"],
+      ["rice"],
+    ]
+    (id, _, bo) = table_for_one(List.filled_by(4, at => DishDetails {
+      ..rice,
+      name: menu.Name("No. {at}"),
+      ingredients: recipes[at],
+    }))
+
+    var screen = bo.send(Server.choices.mine(id)) else never
+    var worries = List<Worry>(), expected = List<Answer?>.filled(4, none), rng = random.new(seed)
+    for _ in 0..60 {
+      (worry, at) = (Worry.all[rng.below(3)], rng.below(4))
+      match rng.below(8) {
+        0 => screen = bo.send(Server.choices.mine(id)) else never
+        1 => {
+          bo.send(Server.choices.change_avoids(id, [], [Ingredient(worry.name)]))
+          worries.retain(other => other != worry)
+        }
+        2 | 3 => {
+          bo.send(Server.choices.change_avoids(id, [Ingredient(worry.name)], []))
+          is_new = not worries.has(worry)
+          if is_new { worries.push(worry) }
+          for i, choice in screen.choices {
+            is_taken_back = is_new and resembles(choice.dish, worry) and expected[i] == :accepted
+            if is_taken_back or is_ruled_out(choice.dish, worries) { expected[i] = none }
+          }
+        }
+        else => {
+          (choice, given) =
+            (screen.choices[at], if rng.below(4) == 0 { Answer.refused } else { Answer.accepted })
+          was_warned = worries.all(it => {
+            not resembles(choice.dish, it) or choice.lookalikes.has(Ingredient(it.looks_like))
+          })
+
+          counts = given is :refused or (was_warned and not is_ruled_out(choice.dish, worries))
+          reply = bo.post_call(Server.choices.answer(id, Seen.of(choice.dish), given))
+          expect (reply.status() == 200) == counts and reply.status() < 500
+          if counts { expected[at] = given }
+        }
+      }
+
+      expect answers_of(bo, id) == expected
+    }
   })
 }
