@@ -5,7 +5,6 @@
 - **How is the bill shared?** The brief only says that the shares add up. We have each dish paid for by those who eat it, and don't split the bill evenly. So someone who alone is served 5 of a $100 tray's 20 portions pays for all of it. Spare portions could be shared by the table instead.
 - **Who may know what someone avoids?** It can reveal an allergy or a religion, so we show it only to her and to the host, who has to tell the restaurant.
 - **Should the app know families of ingredients?** It compares words, so "shellfish" doesn't rule out "shrimp", nor "nuts" "cashews". A diner is warned when no dish lists a word of hers, and sees each dish's ingredients before she accepts it. If one dish lists "shellfish" and another "shrimp", she only gets a general reminder. The same goes for other spellings, such as "chili" and "chilli".
-- **Should a name inside a longer word rule a dish out?** "milk" doesn't rule out "buttermilk", nor "peanut oil" "peanuts". The dish has a warning, but she can accept it, and an earlier acceptance stands. Ruling it out would also keep eggplant from someone who avoids egg.
 - **Should removing someone replace the link?** It doesn't, so they can come back by it until the host does.
 - **Should anyone be able to join?** Each account has 40 MB, but nothing limits the number of accounts. A menu that's made to be slow can also hold up other people's saves by a second or two, again and again. share/joining.stet can make joining by invitation only.
 
@@ -20,15 +19,19 @@ A final order:
 7. Nothing about it changes, apart from who has paid, unless the host reopens the dinner.
 8. If it turns out to have something that its eater avoids, she and the host are both told, whatever is deleted afterwards, and nobody else is.
 
+A diner's choices:
+
+9. Her accepting a dish that has a warning counts only if she was shown that warning. An acceptance that an earlier release saved still stands.
+
 Who may see and do what:
 
-9. Anyone can create an account, enter restaurants and host dinners. A visitor sees only the sign-in page.
-10. A restaurant is seen and changed only by the person who entered it. A warning about a final order tells a diner only its dish and its ingredients.
-11. A dinner is seen only by its host and the people at its table. They all see its menu, its budget, everyone's appetite, who eats what and what they owe.
-12. Someone who is signed in and has the invitation link sees the dinner's name, day, host, restaurant, budget, fees and head count, and can take a seat while it's open.
-13. Nobody can state another person's appetite or what she avoids, or accept a dish for her. That includes the host.
-14. Only the host changes a dinner's terms or menu, removes someone else, finalizes, reopens, cancels or records a payment.
-15. Staff and admins manage accounts. That shows them nobody's restaurants or dinners.
+10. Anyone can create an account, enter restaurants and host dinners. A visitor sees only the sign-in page.
+11. A restaurant is seen and changed only by the person who entered it. A warning about a final order tells a diner only its dish and its ingredients.
+12. A dinner is seen only by its host and the people at its table. They all see its menu, its budget, everyone's appetite, who eats what and what they owe.
+13. Someone who is signed in and has the invitation link sees the dinner's name, day, host, restaurant, budget, fees and head count, and can take a seat while it's open.
+14. Nobody can state another person's appetite or what she avoids, or accept a dish for her. That includes the host.
+15. Only the host changes a dinner's terms or menu, removes someone else, finalizes, reopens, cancels or records a payment.
+16. Staff and admins manage accounts. That shows them nobody's restaurants or dinners.
 
 ## Other rules
 - If two dishes would fill as many portions, the cheaper is added. Next it's the one that has been added less often, and then the first on the menu.
@@ -37,10 +40,10 @@ Who may see and do what:
 - A dish that someone hasn't answered isn't served to her. Until she accepts one, the order can't be finalized, unless the host removes her. Nor can an empty table's.
 - "I'm done choosing" is only a signal. The host is told who hasn't pressed it, and may finalize anyway.
 - Ingredients match by whole words, ignoring case, accents and regular plurals. "peanuts" rules out "Peanut sauce", and "milk" rules out "coconut milk", but "egg" doesn't rule out "eggplant". Anything but a letter or a digit ends a word, as in "rice•egg". A final e is ignored too, so "gelatin" rules out "gelatine". A name with no words, such as an emoji, is looked for as it was typed. In Chinese, Japanese, Thai, Lao, Khmer and Burmese, which have no spaces, a name is found inside a longer one, so 花生 rules out 花生酱.
-- An ingredient is a lookalike if it and something that she avoids are inside one another, ignoring spaces and plurals. A dish that has one is offered with a warning.
+- An ingredient is a lookalike if it and something that she avoids are inside one another, ignoring spaces and plurals. A dish that has one is offered with a warning, and isn't ruled out. Accepting it is refused if her screen lacked any lookalike that the warning now names.
 - Enter saves an ingredient as it was typed, and a suggestion has to be picked. One that's too long, or one too many, stays in its field with the reason, and a dish isn't saved until that's dealt with.
 - A half-entered new dish is kept on the host's device until it's added.
-- Avoiding an ingredient takes back her answers to the dishes that have it. They don't come back if she stops avoiding it.
+- Avoiding an ingredient takes back her answers to the dishes that have it. It also takes back her acceptance, but not her refusal, of each dish with a lookalike of it, even one that's left out. They don't come back if she stops avoiding it. Typing a name that's already on her list takes back no acceptance.
 - A menu's changes reach its open dinners at once, and a final one when it's reopened. A dish that has changed in any way has to be accepted again.
 - A correction doesn't reopen a final dinner. If a dish that someone is served now lists something that she avoids, or a lookalike that it didn't list when she accepted it, she and the host are warned at the top of that dinner's screen. The warning has the name that the dish was ordered by. A lookalike that has only changed its case isn't new. A warning goes only when another correction ends it, or the dinner is reopened.
 - A dish that the host leaves out isn't offered or ordered. Its answers are kept in case it's brought back.

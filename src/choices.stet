@@ -37,7 +37,7 @@ export query mine(user: User, db: State, id: Text) -> Plate? {
       dish,
       answer: me.answers.get(dish.id),
       avoided: me.avoided_in(dish),
-      lookalikes: ingredients.lookalikes(dish.ingredients, me.avoids),
+      lookalikes: me.lookalikes_in(dish),
     }),
   }
 }
@@ -76,7 +76,15 @@ fn changed_avoids(was: Ingredients, added: Ingredients, removed: Ingredients) ->
   Ingredients.of(names) else fail calls.invalid("List up to 30 ingredients.")
 }
 
-export mutation answer(user: User, edit db: State, id: Text, seen: Seen<Dish>, given: Answer) {
+// `warned_of` has the lookalikes that her screen showed for the dish.
+export mutation answer(
+  user: User,
+  edit db: State,
+  id: Text,
+  seen: Seen<Dish>,
+  given: Answer,
+  warned_of: List<Ingredient> = [],
+) {
   // She can only answer a dish as it now is.
   claim if succeeds {
     (old db).saved_dinner(id) is some(saved) and saved.menu.has(seen.value)
@@ -90,6 +98,10 @@ export mutation answer(user: User, edit db: State, id: Text, seen: Seen<Dish>, g
   var me = dinner.diners[seat]
   if given is :accepted and me.avoided_in(dish).first() is some(name) {
     fail calls.invalid("{dish.name} has {name}, which you avoid.")
+  }
+
+  if given is :accepted and not me.lookalikes_in(dish).all(name => warned_of.has(name)) {
+    fail calls.invalid("{dish.name} now has a warning for you. Have another look.")
   }
 
   me.answers[dish.id] = given

@@ -1,4 +1,5 @@
 import random
+import tasks
 import test_tabs { BrowserTab, css }
 import server/scenarios { TestClient, becomes_true, wait }
 import ./account { joined }
@@ -123,10 +124,10 @@ test "avoiding an ingredient takes back an acceptance, and stops a new one" {
   play(() => {
     ann = joined("ann")
     id = open_dinner(ann)
-    accept(ann, id, ["Pad thai", "Curry"])
+    accept(ann, id, ["Pad thai", "Curry", "Satay"])  // The curry's eggplant is a lookalike.
     ann.send(Server.choices.change_avoids(id, ["eggs"], []))
     plate = ann.send(Server.choices.mine(id)) else never
-    expect plate.choices.map(choice => choice.answer) == [none, some(:accepted), none, none]
+    expect plate.choices.map(choice => choice.answer) == [none, none, none, some(:accepted)]
     expect accept(ann, id, ["Rice"]) fails e and e.message == "Rice has egg, which you avoid."
 
     ann.send(Server.choices.change_avoids(id, [], ["eggs"]))
@@ -311,6 +312,9 @@ test "her answers are just those that she gave with today's warnings in view" (s
         1 => {
           bo.send(Server.choices.change_avoids(id, [], [Ingredient(worry.name)]))
           worries.retain(other => other != worry)
+          for i, choice in screen.choices {
+            if is_ruled_out(choice.dish, worries) { expected[i] = none }
+          }
         }
         2 | 3 => {
           bo.send(Server.choices.change_avoids(id, [Ingredient(worry.name)], []))
@@ -329,7 +333,8 @@ test "her answers are just those that she gave with today's warnings in view" (s
           })
 
           counts = given is :refused or (was_warned and not is_ruled_out(choice.dish, worries))
-          reply = bo.post_call(Server.choices.answer(id, Seen.of(choice.dish), given))
+          reply =
+            bo.post_call(Server.choices.answer(id, Seen.of(choice.dish), given, choice.lookalikes))
           expect (reply.status() == 200) == counts and reply.status() < 500
           if counts { expected[at] = given }
         }
@@ -337,5 +342,23 @@ test "her answers are just those that she gave with today's warnings in view" (s
 
       expect answers_of(bo, id) == expected
     }
+  })
+}
+
+test "when her acceptance races with her adding milk, it doesn't count" {
+  play(() => {
+    (id, _, bo) = table_for_one([fried_chicken])
+    accepting = Server.choices.answer(id, Seen.of(dish_named(bo, id, "Fried chicken")), :accepted)
+    simulate(only: [], () => {
+      _ = tasks.map_index(2, i => {
+        if i == 0 {
+          bo.post_call(accepting)
+        } else {
+          bo.post_call(Server.choices.change_avoids(id, ["milk"], []))
+        }
+      })
+
+      expect answers_of(bo, id) == [none]
+    })
   })
 }

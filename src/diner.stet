@@ -32,13 +32,20 @@ pub fn Diner.must_avoid(self, dish: Dish) -> Bool {
   ingredients.any_clash(ingredients.phrases(dish.ingredients), ingredients.phrases(@avoids))
 }
 
-// Takes back her answer to each dish that's now ruled out.
+pub fn Diner.lookalikes_in(self, dish: Dish) -> List<Ingredient> {
+  ingredients.lookalikes(dish.ingredients, @avoids)
+}
+
+// Takes back her answer to each dish that's now ruled out, and her acceptance of each that has a
+// lookalike of a name that's new.
 pub fn Diner.set_avoids(edit self, avoids: Ingredients, dishes: [Dish]) {
   claim identical(self, Diner { ..old self, avoids, answers: @answers })
 
+  added = avoids.filter(name => not @avoids.has(name))
   @avoids = avoids
   for dish in dishes {
-    if @must_avoid(dish) { _ = @answers.swap_remove(dish.id) }
+    is_in_doubt = @accepts(dish) and not ingredients.lookalikes(dish.ingredients, added).is_empty()
+    if is_in_doubt or @must_avoid(dish) { _ = @answers.swap_remove(dish.id) }
   }
 }
 

@@ -3,7 +3,7 @@ import calls { Seen }
 import time
 import server/scenarios { TestClient }
 import ./account { joined }
-import ./choices
+import ./choices { Choice }
 import ./diner { Appetite }
 import ./dinner { Budget, Terms }
 import ./dinners
@@ -46,14 +46,17 @@ pub fn seated(host: TestClient, id: Str, name: Str, appetite: Appetite = 2) -> T
   friend
 }
 
-pub fn dish_named(eater: TestClient, id: Str, name: Str) -> Dish {
+fn choice_named(eater: TestClient, id: Str, name: Str) -> Choice {
   plate = eater.send(Server.choices.mine(id)) else panic("they have no seat")
-  plate.choices.first_where(it => it.dish.name == name)?.dish else panic("there's no such dish")
+  plate.choices.first_where(it => it.dish.name == name) else panic("there's no such dish")
 }
+
+pub fn dish_named(eater: TestClient, id: Str, name: Str) -> Dish { choice_named(eater, id, name).dish }
 
 pub fn accept(eater: TestClient, id: Str, names: [Str]) {
   for name in names {
-    eater.send(Server.choices.answer(id, Seen.of(dish_named(eater, id, name)), :accepted))
+    Choice { dish, lookalikes, .. } = choice_named(eater, id, name)
+    eater.send(Server.choices.answer(id, Seen.of(dish), :accepted, lookalikes))
   }
 }
 

@@ -5,7 +5,7 @@ import text_search
 import server/backend { User }
 import ./choices
 import ./diner { Answer, Appetite, Diner }
-import ./menu { Dish, Ingredients }
+import ./menu { Dish, Ingredient, Ingredients }
 import ./state { State }
 
 pub fn set_appetite(user: User, edit db: State, id: Text, appetite: Appetite) {
@@ -35,7 +35,7 @@ pub fn change_avoids(
   choices.change_avoids(user, edit db, id, added, removed)
 }
 
-pub fn answer(user: User, edit db: State, id: Text, seen: Seen<Dish>, given: Answer) {
+pub fn answer(user: User, edit db: State, id: Text, seen: Seen<Dish>, given: Answer, warned_of: List<Ingredient>) {
   claim if succeeds {
     her_seat(old db, db, id, user) is some((was, now))
       and identical(now, Diner { ..was, answers: now.answers })
@@ -45,7 +45,7 @@ pub fn answer(user: User, edit db: State, id: Text, seen: Seen<Dish>, given: Ans
       }
   }
 
-  choices.answer(user, edit db, id, seen, given)
+  choices.answer(user, edit db, id, seen, given, warned_of)
 }
 
 pub fn finish(user: User, edit db: State, id: Text) {

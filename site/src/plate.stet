@@ -122,7 +122,7 @@ view DishCard(id: Text, choice: Choice) {
       <button
         aria-label="Accept {@dish.name}"
         aria-pressed={choice.answer == :accepted}
-        on.click={await Server.choices.answer(id, @decision.seen, :accepted)}
+        on.click={await Server.choices.answer(id, @decision.seen, :accepted, choice.lookalikes)}
       >
         <Icon name={icons.check}/>"Accept"
       </button>
