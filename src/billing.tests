@@ -69,3 +69,54 @@ test "each share is the plain one, to the cent" (seed: u64, tax_and_tip: Percent
   expect shares.map(share => share.tax_and_tip.units) == plain_split(bill.tax_and_tip.units, food)
   expect shares.map(share => share.delivery.units) == plain_split(delivery.units, [1, 1, 1])
 }
+
+// Up to 30 seats want up to 10 portions each, from up to 100 dishes of any price and size. A seat
+// may be served nothing, and prices are often round, so that shares tie.
+fn draw_lines(edit rng: random.Rng, seat_count: Size) -> List<Line> {
+  dish_count = 1 + rng.below(if rng.below(2) == 0 { 3 } else { menu.max_dishes })
+  var lines = List.filled_by(dish_count, at => {
+    cents = if rng.below(2) == 0 { 1 + rng.below(100_000) } else { 10.pow(rng.below(6)) }
+    size = if rng.below(4) == 0 { 1 } else { 1 + rng.below(50) }
+    Line {
+      dish: dish("{at}", menu.Price.units(cents), size),
+      quantity: 0,
+      portions: List.filled(seat_count, 0),
+    }
+  })
+
+  for seat in 0..seat_count {
+    (favorite, appetite) =
+      (rng.below(dish_count), if rng.below(3) == 0 { 10 } else { rng.below(11) })
+    is_loyal = rng.below(2) == 0
+    for _ in 0..appetite {
+      lines[if is_loyal { favorite } else { rng.below(dish_count) }].portions[seat] += 1
+    }
+  }
+
+  for edit line in lines {
+    line.quantity = line.portions.sum().ceil_div(line.dish.portions)
+  }
+
+  lines.filter(line => line.quantity > 0)
+}
+
+test "each share is the plain one, at any size" (seed: u64, tax_and_tip: Percent, delivery: Fee) {
+  var rng = random.new(seed)
+  seat_count = if rng.below(3) == 0 { dinner.max_diners } else { 1 + rng.below(dinner.max_diners) }
+  lines = draw_lines(edit rng, seat_count)
+  if lines.is_empty() { return }
+
+  shares = priced(lines, Terms { ..usual_terms(), tax_and_tip, delivery }, seat_count).shares
+  by_dish = lines.map(line => plain_split(line.dish.price.units * line.quantity, line.portions))
+  food = List.filled_by(seat_count, seat => by_dish.sum(parts => parts[seat]))
+  eaters = List.filled_by(seat_count, seat => if lines.any(line => line.portions[seat] > 0) {
+    1
+  } else {
+    0
+  })
+
+  expect shares.map(share => share.food.units) == food
+  expect shares.map(share => share.tax_and_tip.units)
+    == plain_split((food.sum() * tax_and_tip + 50) / 100, food)
+  expect shares.map(share => share.delivery.units) == plain_split(delivery.units, eaters)
+}

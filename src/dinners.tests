@@ -5,6 +5,7 @@ import ./account { joined }
 import ./choices
 import ./hosting
 import ./main { play }
+import ./menu { DishDetails }
 import ./party { Party, add_lotus, open_dinner, seated, terms_with }
 
 with scenarios
@@ -36,6 +37,22 @@ test "everyone sees who eats what, and what they owe" with test_tabs {
     tab.click("How this order was built")
     expect tab.texts(css(".steps li"))
       == ["Rice filled 4 portions", "Satay filled 2 portions", "Satay filled 1 portion"]
+  })
+}
+
+test "someone who eats ten portions of twelve pays for ten" with test_tabs {
+  play(() => {
+    ann = joined("ann")
+    corner = party.add_restaurant(ann, [DishDetails { name: "Tray", price: 60, portions: 12 }])
+    id = ann.send(Server.hosting.open(corner, terms_with(200), 10))
+    bo = seated(ann, id, "bo")
+    for eater in [copy ann, copy bo] { party.accept(eater, id, ["Tray"]) }
+    party.finalize(ann, id)
+
+    tab = bo.open_tab("/dinners/{id}")
+    expect tab.is_visible("$70.00 of $200.00") and tab.is_visible("The order is final. You owe ann $13.00.")
+    expect tab.texts(css(".amount")).chunks(4).map(row => row.join(" "))
+      == ["$50.00 $5.00 $2.00 $57.00", "$10.00 $1.00 $2.00 $13.00"]
   })
 }
 
