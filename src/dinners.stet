@@ -136,11 +136,7 @@ export query one(user: User, db: State, id: Text) -> DinnerView {
     left_out: dinner.menu.filter(dish => dinner.left_out.has(dish.id)),
     obstacles: finalizing.obstacles(db, dinner, current),
     warnings: access.warnings_for(db, user, dinner),
-    for_host: if access.is_host(user, dinner) {
-      HostDetails(db, dinner, current)
-    } else {
-      none
-    },
+    for_host: if access.is_host(user, dinner) { HostDetails(db, dinner, current) } else { none },
   }
 }
 

@@ -32,7 +32,9 @@ test "everyone sees who eats what, and what they owe" with test_tabs {
 
     expect tab.is_visible("$36.45 of $60.00") and tab.is_visible("$23.55 to spare")
     expect tab.attribute(css(".gauge div"), "style") is some(style) and style.contains("60%")
-    expect tab.texts(css(".bill dd")) == ["$29.50", "$2.95", "$4.00", "$14.25"]
+    expect tab.texts(css(".bill h2")) == ["The whole table", "Your share"]
+    expect tab.texts(css(".bill > dl dd")) == ["$29.50", "$2.95", "$4.00"]
+    expect tab.texts(css(".mine b, .mine dd")) == ["$14.25", "$11.75", "$1.17", "$1.33"]
 
     tab.click("How this order was built")
     expect tab.texts(css(".steps li"))
@@ -50,7 +52,8 @@ test "someone who eats ten portions of twelve pays for ten" with test_tabs {
     party.finalize(ann, id)
 
     tab = bo.open_tab("/dinners/{id}")
-    expect tab.is_visible("$70.00 of $200.00") and tab.is_visible("The order is final. You owe ann $13.00.")
+    expect tab.is_visible("$70.00 of $200.00")
+      and tab.is_visible("The order is final. You owe ann $13.00.")
     expect tab.texts(css(".amount")).chunks(4).map(row => row.join(" "))
       == ["$50.00 $5.00 $2.00 $57.00", "$10.00 $1.00 $2.00 $13.00"]
   })
@@ -75,6 +78,7 @@ test "a new dinner's order is empty, and costs nothing" with test_tabs {
     tab = ann.open_tab("/dinners/{open_dinner(ann, appetite: none)}")
     expect tab.is_visible("The order will appear here as soon as someone accepts a dish.")
     expect tab.is_visible("$0.00 of $60.00") and not tab.is_visible("Your plate")
+    expect tab.texts(css(".bill h2")) == ["The whole table"]
   })
 }
 

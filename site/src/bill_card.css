@@ -11,4 +11,6 @@
 dl { display: grid; grid-template-columns: 1fr auto; gap: 0.3rem 0; margin: 0 }
 dt, dd { margin: 0; font-size: inherit }
 dd { text-align: end; font-variant-numeric: tabular-nums }
-.mine { padding-top: 0.4rem; border-top: 1px dashed var(--muted-foreground); color: var(--foreground); font-weight: 700 }
+
+.mine { padding: 0.9rem 1rem; border-radius: var(--radius); background: var(--tint) }
+.mine .total b { font-size: 1.6rem }
