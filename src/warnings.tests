@@ -80,7 +80,7 @@ test "a diner and her host are told of peanuts, until they're taken off again" w
     sent_to_bo = all_sent_to(bo, id)
     correct(ann, "Soup", ["leek", "peanuts"])
     expect warnings_in(host) == ["bo is served Curry, but avoids its peanuts."]
-    expect warnings_in(friend) == ["You're served Curry, but avoid its peanuts."]
+    expect warnings_in(friend) == ["You're served Curry, but you avoid its peanuts."]
     expect all_sent_to(bo, id) == sent_to_bo and all_sent_to(cy, id) == sent_to_cy
     expect bo.send(Server.dinners.one(id)).order == final and friend.is_visible("Final")
 
@@ -108,7 +108,8 @@ test "a warning has the dish's name from the order, and nothing else that's new"
     _ = ann.send(
       Server.restaurants.change_dish(corner, entries[0].id, Edit.of(entries[0].details, korma))
     )
-    expect warnings_in(bo.open_tab("/dinners/{id}")) == ["You're served Curry, but avoid its milk."]
+    expect warnings_in(bo.open_tab("/dinners/{id}"))
+      == ["You're served Curry, but you avoid its milk."]
     expect not all_sent_to(bo, id)
       .any(reply => reply.contains("Korma") or reply.contains("saffron"))
   })
@@ -153,7 +154,7 @@ test "warnings outlast their restaurant, and reopening brings in its last menu" 
     expect ann.send(Server.restaurants.one(corner)) fails e and e.kind is :not_found
     (host, friend) = (ann.open_tab("/dinners/{id}"), bo.open_tab("/dinners/{id}"))
     expect warnings_in(host) == ["bo is served Curry, but avoids its peanuts."]
-    expect warnings_in(friend) == ["You're served Curry, but avoid its peanuts."]
+    expect warnings_in(friend) == ["You're served Curry, but you avoid its peanuts."]
 
     reopen(ann, id)
     expect warnings_in(host) == [] and warnings_in(friend) == []
@@ -196,7 +197,7 @@ fn due_to(reader: Person, shown: OrderView, accepted: [Recipe], listed: [Recipe]
       eater = Person.from_name(serving.name) else never
       if reader != eater and reader != :ann { continue }
       (served, avoid, they) = if reader == eater {
-        ("You're", "avoid", "you")
+        ("You're", "you avoid", "you")
       } else {
         ("{eater.name} is", "avoids", "they")
       }
