@@ -24,6 +24,18 @@ async function seatGuest(number, id, code) {
   for (const { dish } of choices.slice(number * 3, number * 3 + 13)) {
     await guest("choices/answer", { id, seen: dish, given: "accepted" });
   }
+  return guest;
+}
+
+// Every dish turns out to have 15 things that everyone avoids and 15 lookalikes, and is then deleted.
+async function correctAndDelete(host, id) {
+  const listed = ingredients("avoided").map((name, i) => (i < 15 ? name : name.slice(1)));
+  for (const { id: dish_id, details: was } of (await host("restaurants/one", { id })).entries) {
+    await host("restaurants/change_dish", { id, dish_id, change: { was, now: { ...was, ingredients: listed } } });
+    await host("restaurants/remove_dish", { id, seen: { id: dish_id, details: { ...was, ingredients: listed } } });
+  }
+  const seen = await host("restaurants/one", { id });
+  await timed("delete", () => host("restaurants/delete", { seen }));
 }
 
 try {
@@ -31,7 +43,8 @@ try {
   const host = await signUp("host");
   const id = await openDinner(host);
   const code = (await host("dinners/one", { id })).for_host.invite_code;
-  for (let number = 0; number < 30; number++) await seatGuest(number, id, code);
+  let guest;
+  for (let number = 0; number < 30; number++) guest = await seatGuest(number, id, code);
 
   // Over its budget, the host's screen also searches for a dish to leave out.
   const over = await timed("over budget", () => host("dinners/one", { id }));
@@ -41,9 +54,18 @@ try {
 
   const within = await timed("within budget", () => host("dinners/one", { id }));
   await timed("finalize", () => host("finalizing/finalize", { id, seen: within.for_host.revision }));
-  const { overview, seats } = await host("dinners/one", { id });
+  const { overview, seats, order, for_host } = await host("dinners/one", { id });
   assert.ok(overview.is_final);
   assert.deepEqual(seats.map(seat => seat.share), [...Array(10).fill(2033.34), ...Array(20).fill(2033.33)]);
+
+  await correctAndDelete(host, for_host.restaurant_id);
+  const { warnings } = await timed("host's warnings", () => host("dinners/one", { id }));
+  assert.equal(warnings.length, order.dishes.flatMap(dish => dish.servings).length);
+  assert.ok(warnings.every(it => it.avoided.length === 15 && it.lookalikes.length === 15));
+  const own = await timed("guest's warnings", () => guest("dinners/one", { id }));
+  assert.deepEqual(own.warnings, warnings.filter(it => it.seat === 29));
+  await timed("reopen", () => host("finalizing/reopen", { id, seen: for_host.revision }));
+  assert.deepEqual((await guest("choices/mine", { id })).choices, []);
 } finally {
   server.kill();
 }
