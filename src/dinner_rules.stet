@@ -117,6 +117,11 @@ pub proof fn losing_answers_is_no_choice(before: [Diner], after: [Diner], user_i
   if only_lose_answers(before, after) { others_have_no_new_choice(before, after, user_id) }
 }
 
+pub proof fn losing_answers_keeps_seats(before: [Diner], after: [Diner]) {
+  require only_lose_answers(before, after)
+  claim have_one_seat_each(after) == have_one_seat_each(before)
+}
+
 pub proof fn losing_answers_twice(first: [Diner], second: [Diner], third: [Diner]) {
   about only_lose_answers(first, second), only_lose_answers(second, third)
   claim if only_lose_answers(first, second) and only_lose_answers(second, third) {

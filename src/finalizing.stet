@@ -58,6 +58,7 @@ export mutation reopen(user: User, edit db: State, id: Text, seen: Seen<Int>) {
     spec before = dinner.diners
     dinner.follow(restaurant)
     proof dinner_rules.losing_answers_is_no_choice(before, dinner.diners, user.id)
+    proof dinner_rules.losing_answers_keeps_seats(before, dinner.diners)
   }
 
   db.save_dinner(id, dinner)

@@ -113,6 +113,8 @@ export mutation remove_dish(user: User, edit db: State, id: Text, seen: Seen<Men
 // A deleted dish or restaurant is kept for the final dinners that have an older copy of it, which
 // need it for their warnings and to be reopened. This drops whatever none of them needs.
 pub fn forget_deleted(edit db: State, user: User, id: Str) {
+  claim identical(db.names, old db.names) and identical(db.dinners, old db.dinners)
+
   var restaurant = access.last_restaurant(db, user, id) else return
   is_deleted = not db.restaurants.has(id)
   if not is_deleted and restaurant.removed.is_empty() { return }
