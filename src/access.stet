@@ -21,7 +21,9 @@ pub fn restaurant(db: State, user: User, id: Str) -> Restaurant {
 }
 
 // Gives the user's own restaurant as it last stood, even if it's been deleted, while that's kept.
-pub fn last_restaurant(db: State, user: User, id: Str) -> Restaurant? { last_known(db, user.id, id) }
+pub fn last_restaurant(db: State, user: User, id: Str) -> Restaurant? {
+  last_known(db, user.id, id)
+}
 
 fn last_known(db: State, owner: Str, id: Str) -> Restaurant? {
   stored = db.restaurants.get(id) else try db.deleted_restaurants.get(id)

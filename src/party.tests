@@ -51,7 +51,9 @@ fn choice_named(eater: TestClient, id: Str, name: Str) -> Choice {
   plate.choices.first_where(it => it.dish.name == name) else panic("there's no such dish")
 }
 
-pub fn dish_named(eater: TestClient, id: Str, name: Str) -> Dish { choice_named(eater, id, name).dish }
+pub fn dish_named(eater: TestClient, id: Str, name: Str) -> Dish {
+  choice_named(eater, id, name).dish
+}
 
 pub fn accept(eater: TestClient, id: Str, names: [Str]) {
   for name in names {

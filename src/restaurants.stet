@@ -124,9 +124,14 @@ pub fn forget_deleted(edit db: State, user: User, id: Str) {
     dinner = access.dinner(db, user, dinner_id, :see)
     if dinner.restaurant_id != id { continue }
     final = dinner.final_order else continue
-    if dinner.menu != restaurant.dishes or dinner.contact != restaurant.contact { has_older_copy = true }
+    if dinner.menu != restaurant.dishes or dinner.contact != restaurant.contact {
+      has_older_copy = true
+    }
+
     for line in final.lines {
-      if restaurant.ingredients_of(line.dish.id) != line.dish.ingredients { corrected.add(line.dish.id) }
+      if restaurant.ingredients_of(line.dish.id) != line.dish.ingredients {
+        corrected.add(line.dish.id)
+      }
     }
   }
 

@@ -35,7 +35,14 @@ pub fn change_avoids(
   choices.change_avoids(user, edit db, id, added, removed)
 }
 
-pub fn answer(user: User, edit db: State, id: Text, seen: Seen<Dish>, given: Answer, warned_of: List<Ingredient>) {
+pub fn answer(
+  user: User,
+  edit db: State,
+  id: Text,
+  seen: Seen<Dish>,
+  given: Answer,
+  warned_of: List<Ingredient>,
+) {
   claim if succeeds {
     her_seat(old db, db, id, user) is some((was, now))
       and identical(now, Diner { ..was, answers: now.answers })

@@ -20,9 +20,14 @@ pub view OrderWarnings(dinner: DinnerView) {
 }
 
 view Serving(warning: Warning, eater: Seat) {
-  (subject, avoids, pronoun) =
-    if eater.is_me { ("You're", "you avoid", "you") } else { ("{eater.name} is", "avoids", "they") }
+  (subject, avoids, pronoun) = if eater.is_me {
+    ("You're", "you avoid", "you")
+  } else {
+    ("{eater.name} is", "avoids", "they")
+  }
+
   served = "{subject} served {warning.dish}"
+
   if not warning.avoided.is_empty() {
     <b>"{served}, but {avoids} its {warning.avoided.join(" and ")}."</b>
   }
