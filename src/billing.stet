@@ -1,6 +1,7 @@
 // Works out what an order costs, and who pays what. In each split, the odd cents go to those whose
 // shares were rounded down the most, and then to the earliest seats.
 import ../share/money { Money }
+import ./bill_spec
 import ./dinner { Terms }
 import ./order { Charges, Line, Order }
 import ./promises
@@ -13,6 +14,7 @@ pub fn priced(take lines: List<Line>, terms: Terms, seat_count: Size) -> Order {
   claim result.shares.size == seat_count
   claim result.shares.sum(cents) == cents(result.bill)
   claim every share in result.shares { cents(share) >= 0 }
+  claim bill_spec.follows_the_rules(result)
 
   // Nobody is charged for food if she's served none.
   claim every seat in 0..seat_count {
@@ -63,6 +65,7 @@ fn food_shares(lines: [Line], seat_count: Size) -> List<Money> {
   require lines.all(line => line.portions.size == seat_count and line.quantity >= 0)
   claim result.size == seat_count and result.sum() == lines.sum(line => line.cost())
   claim every share in result { share >= 0 }
+  claim every seat, share in result { share == bill_spec.food_of(lines, seat) }
   claim every seat in 0..seat_count {
     if lines.all(line => line.portions[seat] == 0) { result[seat] == 0 }
   }
@@ -78,6 +81,7 @@ fn food_shares(lines: [Line], seat_count: Size) -> List<Money> {
 // Before anyone has been served, there's nothing to split and nobody has any weight.
 fn split(amount: Money, weights: [Int]) -> List<Money> {
   claim result.size == weights.size and result.sum() == amount
+  claim every at, share in result { share == bill_spec.part(amount, weights, at) }
   claim every at, weight in weights {
     if weight == 0 { result[at] == 0 }
   }

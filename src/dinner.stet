@@ -1,6 +1,7 @@
 // A dinner as it's saved. Everything that its order depends on is in this one record.
 import time
 import ../share/money { Money }
+import ./bill_spec
 import ./billing
 import ./diner { Diner, can_eat, kept_safe }
 import ./dinner_rules
@@ -59,6 +60,7 @@ pub fn Dinner.proposal(self) -> Proposal {
   claim result.order.lines.is_empty() or promises.charges_the_terms(result.order.bill, @terms)
   claim promises.gives_each_portion_once(result.order)
   claim promises.shares_add_up(result.order, self)
+  claim bill_spec.follows_the_rules(result.order)
   claim promises.fits_budget(result.order, self) == (result.order.bill.total() <= @terms.budget)
 
   // Whoever accepts an offered dish that she needn't avoid gets just what she asked for.

@@ -146,6 +146,7 @@ fn names_at(db: State, dinner: Dinner) -> List<Text> {
 
 pub spec fn shows(shown: DinnerView, dinner: Dinner, current: Order, db: State) -> Bool {
   identical(shown.order, OrderView(current, names_at(db, dinner)))
+    and (every at, seat in shown.seats { seat.share == current.shares.get(at)?.total() })
     and shown.obstacles.is_empty() == finalizing.is_ready(dinner, current)
     and shown.overview.is_final == dinner.is_final()
     and if shown.for_host is some(details) { details.revision == dinner.revision }

@@ -28,7 +28,9 @@ pub fn OrderView.new(shown: Order, names: [Text]) -> OrderView {
   }
 
   claim result.shares.size == names.size and every seat, share in result.shares {
-    share.name == names[seat] and share.total == shown.shares.get(seat)?.total()
+    share.name == names[seat]
+      and share.charges == shown.shares.get(seat)
+      and share.total == shown.shares.get(seat)?.total()
   }
 
   OrderView {
