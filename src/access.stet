@@ -22,6 +22,10 @@ pub fn restaurant(db: State, user: User, id: Str) -> Restaurant {
 
 // Gives the user's own restaurant as it last stood, even if it's been deleted, while that's kept.
 pub fn last_restaurant(db: State, user: User, id: Str) -> Restaurant? {
+  claim if result is not none {
+    db.restaurants.row(id)?.owner == user.id or db.deleted_restaurants.row(id)?.owner == user.id
+  }
+
   last_known(db, user.id, id)
 }
 
@@ -99,15 +103,29 @@ pub fn avoids_of(user: User, found: Dinner, diner: Diner) -> List<Ingredient> {
 
 // This reads the host's restaurant for a diner, so it gives out nothing but the warnings.
 pub fn warnings_for(db: State, user: User, found: Dinner) -> List<Warning> {
+  claim found.host_id == user.id
+    or every warning in result { found.diners.get(warning.seat)?.id == user.id }
+  claim every seat, diner in found.diners {
+    if found.final_order is some(final) and (user.id == found.host_id or user.id == diner.id) {
+      latest = last_known(db, found.host_id, found.restaurant_id)
+      every warning in warnings.for_seat(seat, diner, final.lines, latest) { result.has(warning) }
+    }
+  }
+
   final = found.final_order else return []
   latest = last_known(db, found.host_id, found.restaurant_id)
   var due = List<Warning>()
   for seat, diner in found.diners {
-    if not may_know_avoids(user, found, diner) { continue }
-    for line in final.lines {
-      if line.portions_for(seat) == 0 { continue }
-      listed = latest?.ingredients_of(line.dish.id) else line.dish.ingredients
-      if warnings.for_serving(seat, diner, line.dish, listed) is some(warning) { due.push(warning) }
+    invariant every earlier in 0..seat {
+      if may_know_avoids(user, found, found.diners[earlier]) {
+        every warning in warnings.for_seat(earlier, found.diners[earlier], final.lines, latest) {
+          due.has(warning)
+        }
+      }
+    }
+
+    if may_know_avoids(user, found, diner) {
+      due.append(warnings.for_seat(seat, diner, final.lines, latest))
     }
   }
 

@@ -40,12 +40,24 @@ pub fn Diner.lookalikes_in(self, dish: Dish) -> List<Ingredient> {
 // lookalike of a name that's new.
 pub fn Diner.set_avoids(edit self, avoids: Ingredients, dishes: [Dish]) {
   claim identical(self, Diner { ..old self, avoids, answers: @answers })
+  claim @accepts_no_new_lookalike(old self, dishes)
 
   added = avoids.filter(name => not @avoids.has(name))
   @avoids = avoids
-  for dish in dishes {
+  for at, dish in dishes {
+    invariant @accepts_no_new_lookalike(old self, dishes[..at])
+
     is_in_doubt = @accepts(dish) and not ingredients.lookalikes(dish.ingredients, added).is_empty()
     if is_in_doubt or @must_avoid(dish) { _ = @answers.swap_remove(dish.id) }
+  }
+}
+
+pub spec fn Diner.accepts_no_new_lookalike(self, was: Diner, dishes: [Dish]) -> Bool {
+  every dish in dishes {
+    not @accepts(dish) or every name in @avoids {
+      was.avoids.has(name)
+        or every listed in dish.ingredients { not ingredients.looks_like(listed, name) }
+    }
   }
 }
 

@@ -121,6 +121,11 @@ export query one(user: User, db: State, id: Text) -> DinnerView {
     every seat in result.seats { seat.id == user.id or seat.avoids.is_empty() }
   }
 
+  claim if succeeds {
+    db.saved_dinner(id) is some(saved)
+      and identical(result.warnings, access.warnings_for(db, user, saved))
+  }
+
   dinner = access.dinner(db, user, id, :see)
   Proposal { order: current, steps } = match dinner.final_order {
     some(final) => Proposal { order: final, steps: [] }

@@ -134,11 +134,19 @@ fn without_s(word: [u8]) -> [u8] {
 // Returns those of `listed` that have an avoided name anywhere in their letters, or are anywhere in
 // one's. Only she can tell "buttermilk" for "milk" from "eggplant" for "egg", so she's warned.
 pub fn lookalikes(listed: [Ingredient], avoided: [Ingredient]) -> List<Ingredient> {
+  claim every name in listed {
+    result.has(name) == any other in avoided { looks_like(name, other) }
+  }
+
   others = avoided.map(name => Letters(name))
   listed.filter(name => {
     letters = Letters(name)
     others.any(other => letters.has(other) or other.has(letters))
   })
+}
+
+pub spec fn looks_like(listed: Ingredient, avoided: Ingredient) -> Bool {
+  Letters(listed).has(Letters(avoided)) or Letters(avoided).has(Letters(listed))
 }
 
 // A name's words run together, and what that may be as a singular or a plural.

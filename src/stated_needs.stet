@@ -32,6 +32,13 @@ pub fn change_avoids(
       }
   }
 
+  // No acceptance outlasts a new name that the dish has a lookalike of.
+  claim if succeeds {
+    (old db).saved_dinner(id) is some(saved)
+      and her_seat(old db, db, id, user) is some((was, now))
+      and now.accepts_no_new_lookalike(was, saved.menu)
+  }
+
   choices.change_avoids(user, edit db, id, added, removed)
 }
 
@@ -50,6 +57,12 @@ pub fn answer(
         now.answers.get(dish_id)
           == if dish_id == seen.value.id { some(given) } else { was.answers.get(dish_id) }
       }
+  }
+
+  // She only accepts a dish if her screen showed each lookalike that it now has.
+  claim if succeeds and given is :accepted {
+    her_seat(old db, db, id, user) is some((was, _))
+      and every name in was.lookalikes_in(seen.value) { warned_of.has(name) }
   }
 
   choices.answer(user, edit db, id, seen, given, warned_of)

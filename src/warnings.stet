@@ -2,13 +2,35 @@
 import text_search
 import ./diner { Diner }
 import ./ingredients
-import ./menu { Dish, Ingredient }
+import ./menu { Dish, Ingredient, Restaurant }
+import ./naming
+import ./order { Line }
 
 // This is all that a diner is told of the later menu, so `dish` is the name that the order has.
 pub data Warning { seat: Size, dish: Text, avoided: List<Ingredient>, lookalikes: List<Ingredient> }
 
+// `latest` is the restaurant as it last stood. What it doesn't say is as it was in the order.
+pub fn for_seat(seat: Size, diner: Diner, lines: [Line], latest: Restaurant?) -> List<Warning> {
+  claim every warning in result { warning.seat == seat }
+
+  // Whatever she avoids in a dish that she's served is in a warning about that dish.
+  claim every line in lines {
+    every name in latest?.ingredients_of(line.dish.id) else line.dish.ingredients {
+      if line.portions_for(seat) > 0 and any other in diner.avoids { naming.names(name, other) } {
+        any warning in result { warning.dish == line.dish.name and warning.avoided.has(name) }
+      }
+    }
+  }
+
+  lines.filter_map(line => {
+    if line.portions_for(seat) <= 0 { return none }
+    listed = latest?.ingredients_of(line.dish.id) else line.dish.ingredients
+    for_serving(seat, diner, line.dish, listed)
+  })
+}
+
 // `ordered` is a dish that she's served, as she accepted it, and `listed` is what it lists now.
-pub fn for_serving(seat: Size, diner: Diner, ordered: Dish, listed: [Ingredient]) -> Warning? {
+fn for_serving(seat: Size, diner: Diner, ordered: Dish, listed: [Ingredient]) -> Warning? {
   avoided = ingredients.clashes(listed, diner.avoids)
   added = listed.filter(name => {
     not avoided.has(name)
