@@ -91,6 +91,16 @@ test "an account that's full can't grow in any way, but can do all else" {
   lotus = Restaurant { contact: small.contact, removed: [pie] }
   expect not allows(full, "ann", db => db.restaurants.put("small", Private("ann", lotus)))
 
+  // Reopening has a little more room, but this account is past that too.
+  var settled = copy full
+  settled.save_dinner("small", Dinner { ..small, final_order: small.proposal().order })
+  reopened = Dinner { ..small, revision: 2 }
+  expect allows(settled, "ann", db => db.save_dinner("small", reopened))
+  expect not allows(settled, "ann", db => db.save_dinner("small", Dinner {
+    ..reopened,
+    menu: [pie],
+  }))
+
   expect allows(full, "ann", db => db.dinners.remove("small"))
   expect allows(full, "bo", db => put_restaurant(edit db, "bo", "new", full_menu))
   for id in ["ann", "bo"] {
