@@ -1,12 +1,7 @@
 # Notes
 
 ## Open questions
-- **Should the order give way to the budget?** The brief says to keep adding the dish that fills the most unmet portions. That can go over the budget even when a cheaper order exists: for five portions it takes a $100 tray over two $11.50 rices. We follow the brief, and refuse to finalize. The host can then raise the budget, or leave a dish out.
-- **How is the bill shared?** The brief only says that the shares add up. We have each dish paid for by those who eat it, and don't split the bill evenly. So someone who alone is served 5 of a $100 tray's 20 portions pays for all of it. Spare portions could be shared by the table instead.
-- **Who may know what someone avoids?** It can reveal an allergy or a religion, so we show it only to her and to the host, who has to tell the restaurant.
-- **Should the app know families of ingredients?** It compares words, so "shellfish" doesn't rule out "shrimp", nor "nuts" "cashews". A diner is warned when no dish lists a word of hers, and sees each dish's ingredients before she accepts it. If one dish lists "shellfish" and another "shrimp", she only gets a general reminder. The same goes for other spellings, such as "chili" and "chilli".
-- **Should removing someone replace the link?** It doesn't, so they can come back by it until the host does.
-- **Should anyone be able to join?** Each account has 40 MB, but nothing limits the number of accounts. A menu that's made to be slow can also hold up other people's saves by a second or two, again and again. share/joining.stet can make joining by invitation only.
+- **Is a dish that's deleted and entered again the same dish?** We take it for a new one, even under the same name. So it doesn't end a warning about the old one, but nor do its ingredients bring one. A host has to edit a dish for its eaters to be warned.
 
 ## Rules that always hold
 A final order:
@@ -14,7 +9,7 @@ A final order:
 2. Everyone at the table gets as many portions as she asked for.
 3. Nobody is served a dish that she didn't accept, one that's left out, or one that lists an ingredient that she avoids.
 4. No portion is promised twice.
-5. The shares add up to the total, to the cent, and none is negative.
+5. Each share is what the billing rules below give, to the cent. The shares add up to the total, and none is negative.
 6. The host can't finalize from a screen that misses anyone's latest change. The order that becomes final is the one that they were shown.
 7. Nothing about it changes, apart from who has paid, unless the host reopens the dinner.
 8. If it turns out to have something that its eater avoids, she and the host are both told, whatever is deleted afterwards, and nobody else is.
@@ -27,13 +22,14 @@ Who may see and do what:
 
 10. Anyone can create an account, enter restaurants and host dinners. A visitor sees only the sign-in page.
 11. A restaurant is seen and changed only by the person who entered it. A warning about a final order tells a diner only its dish and its ingredients.
-12. A dinner is seen only by its host and the people at its table. They all see its menu, its budget, everyone's appetite, who eats what and what they owe.
+12. A dinner is seen only by its host and the people at its table. They all see its menu, its budget, everyone's appetite, who eats what and what they owe. What someone avoids is for her and the host alone.
 13. Someone who is signed in and has the invitation link sees the dinner's name, day, host, restaurant, budget, fees and head count, and can take a seat while it's open.
 14. Nobody can state another person's appetite or what she avoids, or accept a dish for her. That includes the host.
 15. Only the host changes a dinner's terms or menu, removes someone else, finalizes, reopens, cancels or records a payment.
 16. Staff and admins manage accounts. That shows them nobody's restaurants or dinners.
 
 ## Other rules
+- The order follows the brief's rule even if that goes over the budget and a cheaper order wouldn't. It can't be finalized until the host raises the budget, or leaves a dish out.
 - If two dishes would fill as many portions, the cheaper is added. Next it's the one that has been added less often, and then the first on the menu.
 - A dish's portions go first to whoever accepts the fewest of the offered dishes, then to the hungriest, and then to whoever sat down first. A left-out dish doesn't count. Nobody is promised more than she asked for, and the rest are shown as spare.
 - A dish's eaters pay for it by their portions, spare ones included. Tax and tip are one whole percentage of the food, rounded to the nearest cent, and follow what each person's food cost. Delivery is split evenly. Odd cents go to the shares that were rounded down the most, and then to whoever sat down first.
@@ -43,11 +39,12 @@ Who may see and do what:
 - An ingredient is a lookalike if it and something that she avoids are inside one another, ignoring spaces and plurals. A dish that has one is offered with a warning, and isn't ruled out. Accepting it is refused if her screen lacked any lookalike that the warning now names.
 - Enter saves an ingredient as it was typed, and a suggestion has to be picked. One that's too long, or one too many, stays in its field with the reason, and a dish isn't saved until that's dealt with.
 - A half-entered new dish is kept on the host's device until it's added.
-- Avoiding an ingredient takes back her answers to the dishes that have it. It also takes back her acceptance, but not her refusal, of each dish with a lookalike of it, even one that's left out. They don't come back if she stops avoiding it. Typing a name that's already on her list takes back no acceptance.
+- Avoiding an ingredient takes back her answers to the dishes that have it. It also takes back her acceptance, but not her refusal, of each other dish with a lookalike of it, even one that's left out. None of those comes back if she stops avoiding it. Typing a name that's already on her list takes back no acceptance.
 - A menu's changes reach its open dinners at once, and a final one when it's reopened. A dish that has changed in any way has to be accepted again.
 - A correction doesn't reopen a final dinner. If a dish that someone is served now lists something that she avoids, or a lookalike that it didn't list when she accepted it, she and the host are warned at the top of that dinner's screen. The warning has the name that the dish was ordered by. A lookalike that has only changed its case isn't new. A warning goes only when another correction ends it, or the dinner is reopened.
 - A dish that the host leaves out isn't offered or ordered. Its answers are kept in case it's brought back.
 - A dinner can't be reopened while anyone is ticked as having paid, and only an open one can be canceled. A restaurant can't be deleted while an open dinner uses it. If it's deleted after that, a reopened dinner gets the menu as it last stood, which can't be edited.
+- Removing someone doesn't replace the link, so they can come back by it until the host does.
 - A dinner can't be set for a day that's over in every time zone. Nothing happens when its day passes.
 - A table seats 30, and an appetite is 1 to 10 portions. A menu has up to 100 dishes with different names, each of 1 to 50 portions and up to $1,000. A list of ingredients has up to 30. All money is in dollars.
-- An account's restaurants and the dinners that it hosts can take about 40 MB, which is over 500 dinners with 100 ordinary dishes each. Past that, nothing that would add to them is saved. Diners' choices don't count. A full account can still delete things, but a deleted dish or restaurant keeps its room while a final dinner needs its corrections. So that such a dinner can always be canceled, reopening it may go 1 MB over.
+- An account's restaurants and the dinners that it hosts can take about 40 MB, which is over 500 dinners with 100 ordinary dishes each. Past that, nothing that would add to them is saved. Diners' choices don't count. A full account can still delete things, but a deleted dish or restaurant keeps its room while a final dinner needs its later changes. Reopening a dinner whose restaurant is deleted may go 1 MB over, so that it can be canceled.

@@ -7,6 +7,8 @@ A group takeout planner, written in Stet. A host enters a restaurant's menu, ope
 
 It needs no settings or data, and has a sample menu to try. Running and testing it need Node 22.15 or later, and some tests use Chromium. [NOTES.md](NOTES.md) has the open questions and the rules in full.
 
+**The app goes by the names that people type, and knows no families of ingredients or other spellings.** Avoiding "shellfish" doesn't rule out "shrimp", or bring a warning on that dish, and "chili" doesn't find "chilli". A lookalike, such as "buttermilk" for "milk", brings a warning but doesn't rule the dish out. So read a dish's ingredients before you accept it.
+
 ## What's proved
 No call to the server can break one of these, and each is checked on every save too:
 - An order that's made final fits the budget, with the dinner's own tax, tip and delivery. It gives every diner as many portions as she asked for, serves her only dishes that she accepted, has no left-out dish, and promises no portion twice. Its shares add up to the cent, and none is negative.
@@ -21,25 +23,28 @@ These are proved of today's calls, and wouldn't cover another that's added:
 - Finalizing succeeds just when the host of an open dinner sends its latest revision, someone is at the table, everyone is fed and the order fits the budget. That's just when the host is sent no obstacle, and the order that's then final is the one that they were sent with that revision.
 - An order is built one dish at a time, and no offered dish could have filled more unmet portions than the one that was added. Its portions go first to whoever accepts the fewest offered dishes.
 - Anyone who accepts an offered dish that isn't ruled out for her is fully fed. Nobody is charged for food if she's served none.
-- A diner can only answer a dish as it now is.
+- Each person's food, tax and tip, and delivery are the parts that the billing rules give her, in the order that's proposed and made final, and those are the amounts that are sent. src/bill_spec.stet says what that means. Each part is within a cent of its exact proportion, but which parts get the odd cents is left to Stet's library, and is only tested.
+- A diner can only answer a dish as it now is. She can only accept it if her call names each lookalike that it now has for her. Adding a name to avoid leaves her no acceptance of a dish with a lookalike of that name. Which names look alike is only tested.
+- If a dish in a final order last listed something that its eater avoids, she and the host are each sent a warning that names the dish and the ingredient. No other diner is sent it. Finding what a dish last listed is only tested.
 - Her appetite, her answers and what she adds to avoid are saved as they were sent, apart from a repeat that differs only in case. Neither those calls nor "I'm done choosing" drops an ingredient that she didn't remove.
 - Only the host and the people at the table are sent a dinner's order. Its list of seats tells nobody but the host what someone else avoids.
 
 The proofs are about calls that return, and take Stet's store and sign-in on trust. They say nothing of an order that an earlier release made final.
 
 ## What's only tested
-- That a menu's change reaches its open dinners, and that a restaurant isn't deleted under one. Both are also checked whenever a restaurant is saved. That reopening brings in the latest menu is only tested.
+- That a menu's change reaches its open dinners, and that a restaurant isn't deleted under one. Both are also checked whenever a restaurant is saved. That reopening brings in the latest menu, even a deleted restaurant's, is only tested.
+- That deleting a dish or a restaurant loses no correction to a final order, which is also checked on every save.
 - That case and accents are ignored, and which characters are letters or belong to which script, all of which come from Stet's libraries. That the matching doesn't rule out too much, as "egg" would "eggplant". The app knows only what the host typed.
 - That the page sends what was typed, and that valid calls other than finalizing are accepted.
-- The warnings about an ingredient that looks like an avoided one, and about a final order whose menu has been corrected.
+- The warnings about a lookalike, on her plate or in a final order. That nobody is warned without cause, or told more of the later menu, and that no more of her answers are taken back than should be. Drawn evenings compare these with plain models.
 - That an account stays within its quota, which is also checked on every save.
-- The other tie-breaks and the size of each share, which are compared with plain models, and which dish is suggested as a saving.
+- The other tie-breaks, which are compared with a plain model, and which dish is suggested as a saving. Each share's odd cents are compared with one too, up to the largest table and menu.
 - The rest of who can see what. Restaurants and dinners are private rows, which a query can only read through src/access.stet. Tests try the routes as a stranger, and check that no reply tells staff what's on a menu, or other diners what someone avoids, though they could guess it from what she eats.
-- How an order is turned into each dish's cost and who eats what, and everything on the page, including that it sends the revision that it showed.
+- How an order is turned into each dish's cost and who eats what, and everything on the page, including that it sends the revision and the lookalikes that it showed.
 - Races, lost replies and restarts. Scripts run a full table, a full menu and a full account through the built server.
 
 ## Reading the code
-In src/, start with dinner.stet, planner.stet and billing.stet. promises.stet and dinner_rules.stet have the rules that state.stet applies to every save, and access.stet says who may do what. naming.stet, plan_spec.stet, stated_needs.stet and shown_order.stet say what the matching, the planner, a diner's calls and finalizing have to do. The page starts in site/src/app.stet.
+In src/, start with dinner.stet, planner.stet and billing.stet. promises.stet and dinner_rules.stet have the rules that state.stet applies to every save, and access.stet says who may do what. warnings.stet finds whom a correction puts at risk. naming.stet, plan_spec.stet, bill_spec.stet, stated_needs.stet and shown_order.stet say what the matching, the planner, the billing, a diner's calls and finalizing have to do. The page starts in site/src/app.stet.
 
 The page uses Stet's look, data_table, dialog, tabs, toasts, MultiSelect, avatars and icons. It leaves out menus, since no screen's header has more than three actions, and those fit on a phone.
 
@@ -53,4 +58,6 @@ For a hosting service, run `stet release --verify --target x86_64-linux-gnu` and
 - ADMIN_EMAIL and ADMIN_PASSWORD add an admin. Use an address that's yours, since its mail can reset the password. If no admin can sign in, a new address adds another.
 - SMTP is the mail relay's HOST:PORT, and SMTP_LOGIN is user:password@HOST if it needs a login. MAIL_FROM is the sender's address, and SITE_URL is where a mail's links lead. Nobody can sign up without mail, so to try a built server on your own machine, set SMTP=log.
 
-Anyone can join, unless share/joining.stet says otherwise. Staff can invite members and disable them. Admins give roles, and can demote or disable each other.
+**Anyone can join, which is a risk on a public server.** Each account can store 40 MB, all of it held in memory, and nothing limits the number of accounts, so a stranger could fill the server. A menu that's made to be slow can also hold up other people's saves by a second or two, again and again. To have people join by invitation only, set `anyone_may_join` to false in share/joining.stet.
+
+Staff can invite members and disable them. Admins give roles, and can demote or disable each other.
