@@ -159,7 +159,9 @@ fn host_dinner(host: TestClient, name: Str) -> Text {
 
 // The test can't find these calls by itself, since each depends on the one before.
 fn finalize_and_reopen(host: TestClient, id: Str, dish: Str) {
-  host.send(Server.choices.answer(id, Seen.of(party.dish_named(host, id, dish)), :refused))
+  host.send(Server.choices.answer(id, Seen.of(party.dish_named(host, id, dish)), :refused, [
+    "nuts", "soy",
+  ]))
   party.accept(host, id, [dish])
   party.finalize(host, id)
   seat = host.send(Server.dinners.one(id)).seats[0]
