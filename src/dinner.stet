@@ -118,9 +118,12 @@ pub fn Dinner.change_seat(edit self, seat: Size, take changed: Diner) {
     dinner_rules.all_but(old @diners, changed.id),
   )
 
+  claim dinner_rules.have_one_seat_each(@diners) == dinner_rules.have_one_seat_each(old @diners)
+
   spec before = @diners
   @diners[seat] = changed
   proof dinner_rules.others_are_unchanged(before, @diners, @diners[seat].id)
+  proof dinner_rules.same_people_keep_seats(before, @diners)
 }
 
 // A diner accepted a dish as it then was. If any of it has changed, she has to accept it again.

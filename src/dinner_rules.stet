@@ -96,6 +96,23 @@ pub proof fn others_are_unchanged(before: [Diner], after: [Diner], user_id: Str)
   }
 }
 
+pub proof fn same_people_keep_seats(before: [Diner], after: [Diner]) {
+  require after.size == before.size and every seat, diner in after { diner.id == before[seat].id }
+  claim have_one_seat_each(after) == have_one_seat_each(before)
+}
+
+pub proof fn leaving_keeps_seats(before: [Diner], user_id: Str) {
+  claim if have_one_seat_each(before) { have_one_seat_each(all_but(before, user_id)) }
+}
+
+pub proof fn removing_keeps_seats(before: [Diner], after: [Diner], removed: Int) {
+  require after.size == before.size - 1 and every seat, diner in after {
+    diner.id == before[if seat < removed { seat } else { seat + 1 }].id
+  }
+
+  claim if have_one_seat_each(before) { have_one_seat_each(after) }
+}
+
 pub proof fn others_have_no_new_choice(before: [Diner], after: [Diner], user_id: Str) {
   require have_no_new_choice(before, after)
   claim have_no_new_choice(all_but(before, user_id), all_but(after, user_id))

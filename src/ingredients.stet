@@ -146,6 +146,8 @@ pub fn lookalikes(listed: [Ingredient], avoided: [Ingredient]) -> List<Ingredien
 }
 
 pub spec fn looks_like(listed: Ingredient, avoided: Ingredient) -> Bool {
+  opaque
+
   Letters(listed).has(Letters(avoided)) or Letters(avoided).has(Letters(listed))
 }
 

@@ -35,6 +35,7 @@ export mutation sit_down(user: User, edit db: State, code: Text, appetite: Appet
 
 export mutation leave(user: User, edit db: State, id: Text) {
   var dinner = access.dinner(db, user, id, :choose)
+  proof dinner_rules.leaving_keeps_seats(dinner.diners, user.id)
   dinner.diners.retain(diner => diner.id != user.id)
   db.save_dinner(id, dinner)
 }
@@ -45,6 +46,7 @@ export mutation remove(user: User, edit db: State, id: Text, diner_id: Text) {
   spec before = dinner.diners
   _ = dinner.diners.remove(seat)
   proof dinner_rules.others_have_no_new_choice(before, dinner.diners, user.id)
+  proof dinner_rules.removing_keeps_seats(before, dinner.diners, seat)
   db.save_dinner(id, dinner)
 }
 
