@@ -307,10 +307,11 @@ test "each screen has just the warnings that are due to its reader" (seed: u64) 
         change_menu(people[0], edit kitchen, edit rng)
       }
 
+      wait(1s)
       for sitting in sittings {
         final = people[0].send(Server.dinners.one(sitting.id)).order
         for reader in Person.all {
-          expect warnings_in(sitting.tabs[Int(reader)]).sorted()
+          expect sitting.tabs[Int(reader)].texts(css(".unsafe b")).sorted()
             == due_to(reader, final, sitting.accepted, kitchen.listed)
         }
       }
