@@ -23,7 +23,7 @@ These are proved of today's calls, and wouldn't cover another that's added:
 - Finalizing succeeds just when the host of an open dinner sends its latest revision, someone is at the table, everyone is fed and the order fits the budget. That's just when the host is sent no obstacle, and the order that's then final is the one that they were sent with that revision.
 - An order is built one dish at a time, and no offered dish could have filled more unmet portions than the one that was added. Its portions go first to whoever accepts the fewest offered dishes.
 - Anyone who accepts an offered dish that isn't ruled out for her is fully fed. Nobody is charged for food if she's served none.
-- Each person's food, tax and tip, and delivery are the parts that the billing rules give her, in the order that's proposed and made final, and those are the amounts that are sent. src/bill_spec.stet says what that means. Each part is within a cent of its exact proportion, but which parts get the odd cents is left to Stet's library, and is only tested.
+- Each person's food, tax and tip, and delivery are the parts that the billing rules give her, in the order that's proposed and made final, and those are the amounts that are sent. src/bill_spec.stet says what that means. It leaves dividing an amount by weights to Stet's library, so who gets the odd cents is only tested.
 - A diner can only answer a dish as it now is. She can only accept it if her call names each lookalike that it now has for her. Adding a name to avoid leaves her no acceptance of a dish with a lookalike of that name. Which names look alike is only tested.
 - If a dish in a final order last listed something that its eater avoids, she and the host are each sent a warning that names the dish and the ingredient. No other diner is sent it. Finding what a dish last listed is only tested.
 - Her appetite, her answers and what she adds to avoid are saved as they were sent, apart from a repeat that differs only in case. Neither those calls nor "I'm done choosing" drops an ingredient that she didn't remove.
