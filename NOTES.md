@@ -1,11 +1,11 @@
 # Notes
 
 ## Open questions
-- **Is a dish that's deleted and entered again the same dish?** We take it for a new one, even under the same name. So it doesn't end a warning about the old one, but nor do its ingredients bring one. A host has to edit a dish for its eaters to be warned.
+None.
 
 ## Rules that always hold
 A final order:
-1. It never costs more than the budget, with the dinner's tax, tip and delivery included.
+1. It fits: it never costs more than the budget, or charges a diner more than her limit, with the dinner's tax, tip and delivery included.
 2. Everyone at the table gets as many portions as she asked for.
 3. Nobody is served a dish that she didn't accept, one that's left out, or one that lists an ingredient that she avoids.
 4. No portion is promised twice.
@@ -17,20 +17,27 @@ A final order:
 A diner's choices:
 
 9. Her accepting a dish that has a warning counts only if she was shown that warning. An acceptance that an earlier release saved still stands.
+10. If the usual order fits, it's the one used. Saving money never leaves anyone hungry or changes her answers.
 
 Who may see and do what:
 
-10. Anyone can create an account, enter restaurants and host dinners. A visitor sees only the sign-in page.
-11. A restaurant is seen and changed only by the person who entered it. A warning about a final order tells a diner only its dish and its ingredients.
-12. A dinner is seen only by its host and the people at its table. They all see its menu, its budget, everyone's appetite, who eats what and what they owe. What someone avoids is for her and the host alone.
-13. Someone who is signed in and has the invitation link sees the dinner's name, day, host, restaurant, budget, fees and head count, and can take a seat while it's open.
-14. Nobody can state another person's appetite or what she avoids, or accept a dish for her. That includes the host.
-15. Only the host changes a dinner's terms or menu, removes someone else, finalizes, reopens, cancels or records a payment.
-16. Staff and admins manage accounts. That shows them nobody's restaurants or dinners.
+11. Anyone can create an account, enter restaurants and host dinners. A visitor sees only the sign-in page.
+12. A restaurant is seen and changed only by the person who entered it. A warning about a final order tells a diner only its dish and its ingredients.
+13. A dinner is seen only by its host and the people at its table. They all see its menu, its budget, everyone's appetite, who eats what and what they owe. What someone avoids, and her limit, are for her and the host alone. Which dishes were passed up for her is for her alone.
+14. Someone who is signed in and has the invitation link sees the dinner's name, day, host, restaurant, budget, fees and head count, and can take a seat while it's open.
+15. Nobody can state another person's appetite, her limit or what she avoids, or accept a dish for her. That includes the host.
+16. Only the host changes a dinner's terms or menu, removes someone else, finalizes, reopens, cancels or records a payment.
+17. Staff and admins manage accounts. That shows them nobody's restaurants or dinners.
 
 ## Other rules
-- The order follows the brief's rule even if that goes over the budget and a cheaper order wouldn't. It can't be finalized until the host raises the budget, or leaves a dish out.
-- If two dishes would fill as many portions, the cheaper is added. Next it's the one that has been added less often, and then the first on the menu.
+- A diner's limit is from $1 to $100,000. She starts with none, can change or clear it while the dinner is open, and loses it with her seat.
+- After any change these orders are tried afresh, and the first that fits is used: the usual one, up to ten trimmed ones, and the best-value one. If none fits, the one shown has the fewest diners over their limits, then the lowest total, and then was tried first. Someone who has accepted nothing doesn't affect that.
+- The usual order follows the brief's rule. If two dishes would fill as many portions, the cheaper is added. Next it's the one that has been added less often, and then the first on the menu.
+- A trimmed order follows the same rule, after more dishes are passed up. A passed-up dish counts as one that she didn't accept, in that and later trimmed orders. A dish's rate is its price divided by its portions, unrounded. She can pass up a dish only if she accepts an offered one with a lower rate, which isn't ruled out for her.
+- Going by the order just tried, everyone who's over her limit passes up the highest-rate dish that she's served, if she can. If nobody did, everyone who can passes up the highest-rate ordered dish that one of its eaters can. If there's no such dish, trimming stops. Between equal rates, it's the first on the menu.
+- The best-value order has nothing passed up, and repeatedly adds the dish that costs least for each unmet portion that it would fill. A tie goes to the one that fills more, then to the one added less often, and then to the first on the menu.
+- While a dinner is open, everyone sees which kind its order is and why, and each diner sees what was passed up for her in that order. A final order shows neither.
+- A diner who's over her limit is told by how much, and that accepting cheaper dishes may help. The host is told who is over, and by how much. Other diners are told only that someone is, in the same words whoever and however many it is. One who's over herself isn't told whether anyone else is.
 - A dish's portions go first to whoever accepts the fewest of the offered dishes, then to the hungriest, and then to whoever sat down first. A left-out dish doesn't count. Nobody is promised more than she asked for, and the rest are shown as spare.
 - A dish's eaters pay for it by their portions, spare ones included. Tax and tip are one whole percentage of the food, rounded to the nearest cent, and follow what each person's food cost. Delivery is split evenly. Odd cents go to the shares that were rounded down the most, and then to whoever sat down first.
 - A dish that someone hasn't answered isn't served to her. Until she accepts one, the order can't be finalized, unless the host removes her. Nor can an empty table's.
@@ -41,10 +48,11 @@ Who may see and do what:
 - A half-entered new dish is kept on the host's device until it's added.
 - Avoiding an ingredient takes back her answers to the dishes that have it. It also takes back her acceptance, but not her refusal, of each other dish with a lookalike of it, even one that's left out. None of those comes back if she stops avoiding it. Typing a name that's already on her list takes back no acceptance.
 - A menu's changes reach its open dinners at once, and a final one when it's reopened. A dish that has changed in any way has to be accepted again.
+- A dish that's deleted and entered again is a new dish, even under the same name. It doesn't end a warning about the old one, and its ingredients don't bring one. A host has to edit a dish for its eaters to be warned.
 - A correction doesn't reopen a final dinner. If a dish that someone is served now lists something that she avoids, or a lookalike that it didn't list when she accepted it, she and the host are warned at the top of that dinner's screen. The warning has the name that the dish was ordered by. A lookalike that has only changed its case isn't new. A warning goes only when another correction ends it, or the dinner is reopened.
 - A dish that the host leaves out isn't offered or ordered. Its answers are kept in case it's brought back.
 - A dinner can't be reopened while anyone is ticked as having paid, and only an open one can be canceled. A restaurant can't be deleted while an open dinner uses it. If it's deleted after that, a reopened dinner gets the menu as it last stood, which can't be edited.
 - Removing someone doesn't replace the link, so they can come back by it until the host does.
 - A dinner can't be set for a day that's over in every time zone. Nothing happens when its day passes.
 - A table seats 30, and an appetite is 1 to 10 portions. A menu has up to 100 dishes with different names, each of 1 to 50 portions and up to $1,000. A list of ingredients has up to 30. All money is in dollars.
-- An account's restaurants and the dinners that it hosts can take about 40 MB, which is over 500 dinners with 100 ordinary dishes each. Past that, nothing that would add to them is saved. Diners' choices don't count. A full account can still delete things, but a deleted dish or restaurant keeps its room while a final dinner needs its later changes. Reopening a dinner whose restaurant is deleted may go 1 MB over, so that it can be canceled.
+- An account's restaurants and the dinners that it hosts can take about 40 MB, which is over 500 dinners with 100 ordinary dishes each. Past that, nothing that would add to them is saved. Diners' choices don't count. A full account can still delete things, but a deleted dish or restaurant keeps its room while a final dinner needs its later changes. Reopening a dinner whose restaurant is deleted keeps an extra 1 MB, so that a full account can still cancel it.
