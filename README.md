@@ -38,7 +38,7 @@ The proofs are about calls that return, and take Stet's store and sign-in on tru
 - That the page sends what was typed, and that valid calls other than finalizing are accepted.
 - The warnings about a lookalike, on her plate or in a final order. That nobody is warned without cause, or told more of the later menu, and that no more of her answers are taken back than should be. Drawn evenings compare these with plain models.
 - That an account stays within its quota, which is also checked on every save.
-- The other tie-breaks, which are compared with a plain model, and which dish is suggested as a saving. Each share's odd cents are compared with one too, up to the largest table and menu.
+- The other tie-breaks, which are compared with a plain model. Each share's odd cents are compared with one too, up to the largest table and menu.
 - The rest of who can see what. Restaurants and dinners are private rows, which a query can only read through src/access.stet. Tests try the routes as a stranger, and check that no reply tells staff what's on a menu, or other diners what someone avoids, though they could guess it from what she eats.
 - How an order is turned into each dish's cost and who eats what, and everything on the page, including that it sends the revision and the lookalikes that it showed.
 - Races, lost replies and restarts. Scripts run a full table, a full menu and a full account through the built server.

@@ -8,7 +8,6 @@ import ./finalizing
 import ./menu { Contact, Dish, Ingredient }
 import ./order { Order, portions_for }
 import ./order_view { OrderView }
-import ./savings { Saving }
 import ./state { State }
 import ./warnings { Warning }
 
@@ -41,7 +40,6 @@ pub data HostDetails {
   invite_code: Text,
   restaurant_id: Text?,  // It's none if the restaurant has been deleted.
   revision: Int,
-  saving: Saving?,
 }
 
 // One query gives all of this, so the revision that the host sends back is that of what they saw.
@@ -85,7 +83,7 @@ fn Seat.new(db: State, user: User, dinner: Dinner, seat: Int, current: Order) ->
   }
 }
 
-fn HostDetails.new(db: State, dinner: Dinner, current: Order) -> HostDetails {
+fn HostDetails.new(db: State, dinner: Dinner) -> HostDetails {
   HostDetails {
     invite_code: dinner.invite_code,
     restaurant_id: if db.restaurants.has(dinner.restaurant_id) {
@@ -94,7 +92,6 @@ fn HostDetails.new(db: State, dinner: Dinner, current: Order) -> HostDetails {
       none
     },
     revision: dinner.revision,
-    saving: savings.best(dinner, current),
   }
 }
 
@@ -141,7 +138,7 @@ export query one(user: User, db: State, id: Text) -> DinnerView {
     left_out: dinner.menu.filter(dish => dinner.left_out.has(dish.id)),
     obstacles: finalizing.obstacles(db, dinner, current),
     warnings: access.warnings_for(db, user, dinner),
-    for_host: if access.is_host(user, dinner) { HostDetails(db, dinner, current) } else { none },
+    for_host: if access.is_host(user, dinner) { HostDetails(db, dinner) } else { none },
   }
 }
 

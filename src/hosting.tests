@@ -7,7 +7,7 @@ import ./dinners
 import ./finalizing
 import ./main { play }
 import ./menu { Contact, DishDetails }
-import ./party { Party, accept, dish_named, open_dinner, revision, terms_with }
+import ./party { Party, accept, dish_named, open_dinner, revision, seated, terms_with }
 import ./restaurants { Menu }
 
 with scenarios
@@ -220,5 +220,63 @@ test "a dinner that has outlasted its restaurant doesn't offer to edit the menu"
     ann.send(Server.finalizing.reopen(id, revision(ann, id)))
     tab = ann.open_tab("/dinners/{id}")
     expect tab.is_visible("Edit dinner") and not tab.is_visible("Edit menu")
+  })
+}
+
+// ## Leaving a dish out
+
+test "the host leaves a dish out, and can bring it back" with test_tabs {
+  play(() => {
+    ann = joined("ann")
+    id = open_dinner(ann, budget: 30, appetite: none)
+    bo = seated(ann, id, "bo", appetite: 4)
+    accept(bo, id, ["Pad thai", "Satay"])
+
+    // Pad thai and a satay are $23 of food, where two satays would be $18.
+    host = ann.open_tab("/dinners/{id}")
+    expect host.is_visible("$29.30 of $30.00")
+    host.click("Leave out Pad thai")
+    expect host.is_visible("$23.80 of $30.00") and host.texts(css(".line h3")) == ["2 × Satay"]
+    expect not bo.open_tab("/dinners/{id}").is_visible("Accept Pad thai")
+
+    wait(1s)
+    host.click("Bring back Pad thai")
+    expect host.is_visible("$29.30 of $30.00")
+    wait(1s)
+    host.click("Leave out Satay")
+    expect host.texts(css(".line h3")) == ["2 × Pad thai"]
+  })
+}
+
+test "only the host can leave a dish out" {
+  play(() => {
+    Party { id, bo, .. } = party.of_three()
+    leaving_out = Server.hosting.set_left_out(id, dish_named(bo, id, "Rice").id, true)
+    expect bo.send(leaving_out) fails e and e.kind is :forbidden
+  })
+}
+
+test "having accepted dishes that are now left out doesn't change the order" {
+  play(() => {
+    ann = joined("ann")
+    bakery = ann.send(Server.restaurants.add(Contact { name: "Bakery", phone: "" }))
+    dishes = [
+      DishDetails { name: "Pie", price: 20, portions: 3 },
+      DishDetails { name: "Roll", price: 2, portions: 2 },
+      DishDetails { name: "Bun", price: 1, portions: 1 },
+      DishDetails { name: "Tart", price: 1, portions: 1 },
+    ]
+    for details in dishes { ann.send(Server.restaurants.add_dish(bakery, details)) }
+
+    no_fees = Terms { ..terms_with(60), tax_and_tip: 0, delivery: 0 }
+    id = ann.send(Server.hosting.open(bakery, no_fees, 2))
+    bo = seated(ann, id, "bo", appetite: 3)
+    accept(ann, id, ["Pie", "Roll"])
+    accept(bo, id, ["Pie", "Bun", "Tart"])
+    for name in ["Bun", "Tart"] {
+      ann.send(Server.hosting.set_left_out(id, dish_named(ann, id, name).id, true))
+    }
+
+    expect ann.send(Server.dinners.one(id)).order.total == 22
   })
 }

@@ -3,7 +3,6 @@ import calls { Seen }
 import widgets/dialog
 import ../../src/dinners { DinnerView }
 import ../../src/finalizing
-import ../../src/hosting
 import ./wording { dollars }
 
 pub view FinalizeControls(dinner: DinnerView) {
@@ -15,14 +14,6 @@ pub view FinalizeControls(dinner: DinnerView) {
     </div>
   }
   if dinner.for_host is some(details) {
-    if details.saving is some(saving) {
-      <p>"Without {saving.dish}, it would come to {dollars(saving.total)}."</p>
-      <button
-        on.click={await Server.hosting.set_left_out(dinner.overview.id, saving.dish_id, true)}
-      >
-        "Leave it out"
-      </button>
-    }
     if dinner.overview.is_final {
       <ReopenButton id={dinner.overview.id} revision={details.revision}/>
     } else {
