@@ -3,9 +3,11 @@
 import calls
 import server/backend { User }
 import server/private_rows
-import ./diner { Diner }
+import ../share/money { Money }
+import ./diner { Diner, Limit }
 import ./dinner { Dinner }
 import ./menu { Ingredient, Restaurant }
+import ./order { Order }
 import ./state { State }
 import ./warnings { Warning }
 
@@ -92,13 +94,32 @@ pub fn own_seat(user: User, found: Dinner) -> Size {
   found.seat_of(user.id) else fail calls.forbidden("Take a seat at the table first.")
 }
 
-// What someone avoids can reveal an allergy or a religion, so other diners aren't told.
-fn may_know_avoids(user: User, found: Dinner, diner: Diner) -> Bool {
+// What someone avoids can reveal an allergy or a religion, and her limit that she's short of money.
+// So other diners aren't told.
+fn may_know_needs(user: User, found: Dinner, diner: Diner) -> Bool {
   is_host(user, found) or diner.id == user.id
 }
 
 pub fn avoids_of(user: User, found: Dinner, diner: Diner) -> List<Ingredient> {
-  if may_know_avoids(user, found, diner) { diner.avoids } else { [] }
+  if may_know_needs(user, found, diner) { diner.avoids } else { [] }
+}
+
+pub fn limit_of(user: User, found: Dinner, diner: Diner) -> Limit? {
+  if may_know_needs(user, found, diner) { diner.limit } else { none }
+}
+
+// A share that's over its diner's limit.
+pub data Overrun { diner_id: Text, excess: Money }
+
+// Gives those that the user may know of. An excess would give away the limit.
+pub fn overruns_for(user: User, found: Dinner, proposed: Order) -> List<Overrun> {
+  var known = List<Overrun>()
+  for seat, diner in found.diners {
+    excess = diner.excess(proposed.shares[seat].total()) else continue
+    if may_know_needs(user, found, diner) { known.push(Overrun { diner_id: diner.id, excess }) }
+  }
+
+  known
 }
 
 // This reads the host's restaurant for a diner, so it gives out nothing but the warnings.
@@ -117,14 +138,14 @@ pub fn warnings_for(db: State, user: User, found: Dinner) -> List<Warning> {
   var due = List<Warning>()
   for seat, diner in found.diners {
     invariant every earlier in 0..seat {
-      if may_know_avoids(user, found, found.diners[earlier]) {
+      if may_know_needs(user, found, found.diners[earlier]) {
         every warning in warnings.for_seat(earlier, found.diners[earlier], final.lines, latest) {
           due.has(warning)
         }
       }
     }
 
-    if may_know_avoids(user, found, diner) {
+    if may_know_needs(user, found, diner) {
       due.append(warnings.for_seat(seat, diner, final.lines, latest))
     }
   }

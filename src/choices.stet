@@ -1,10 +1,10 @@
-// A diner's own appetite, what she avoids, and her answer to each dish.
-import calls { Seen }
+// A diner's own appetite and limit, what she avoids, and her answer to each dish.
+import calls { Edit, Seen }
 import text_search
 import server/backend { User }
 import ../share/avoids
 import ./access
-import ./diner { Answer, Appetite, Diner }
+import ./diner { Answer, Appetite, Diner, Limit }
 import ./ingredients
 import ./menu { Dish, Ingredient, Ingredients }
 import ./state { State }
@@ -19,6 +19,7 @@ pub data Choice {
 
 pub data Plate {
   appetite: Appetite,
+  limit: Limit?,
   avoids: Ingredients,
   unlisted: List<Ingredient>,  // What she avoids that no dish lists, and so rules nothing out.
   choices: List<Choice>,
@@ -31,6 +32,7 @@ export query mine(user: User, db: State, id: Text) -> Plate? {
   listed = dinner.menu.flat_map(dish => dish.ingredients)
   Plate {
     appetite: me.appetite,
+    limit: me.limit,
     avoids: me.avoids,
     unlisted: me.avoids.filter(name => ingredients.clashes(listed, [name]).is_empty()),
     choices: dinner.offered().map(dish => Choice {
@@ -47,6 +49,16 @@ export mutation set_appetite(user: User, edit db: State, id: Text, appetite: App
   seat = access.own_seat(user, dinner)
   dinner.change_seat(seat, Diner { ..dinner.diners[seat], appetite })
   db.save_dinner(id, dinner)
+}
+
+// This takes an Edit, or a screen that's behind could undo a lower limit.
+export mutation set_limit(user: User, edit db: State, id: Text, change: Edit<Limit?>) -> Limit? {
+  var dinner = access.dinner(db, user, id, :choose)
+  seat = access.own_seat(user, dinner)
+  limit = change.over(dinner.diners[seat].limit)
+  dinner.change_seat(seat, Diner { ..dinner.diners[seat], limit })
+  db.save_dinner(id, dinner)
+  limit
 }
 
 // This doesn't take the whole list, or a screen that's behind could drop an allergy from it.

@@ -1,4 +1,5 @@
 // One person at a dinner's table, and what she has said that she'll eat.
+import ../share/money { Money }
 import ./ingredients { Phrase }
 import ./menu { Dish, Ingredient, Ingredients }
 import ./naming
@@ -6,12 +7,24 @@ import ./naming
 pub type Appetite = Int where 1 <= it <= 10, "Choose from 1 to 10 portions."
 pub type Answer = accepted | refused
 
+// The most that she'll pay, with tax, tip and delivery included.
+pub type Limit = Money where 1 <= it <= 100_000, "Enter a limit from $1 to $100,000."
+
 pub data Diner {
   key id: Text,
   appetite: Appetite,
   avoids: Ingredients = [],
   answers: Map<Text, Answer> = Map(),  // By dish id.
   is_done: Bool = false,               // She has said that the host needn't wait for her.
+  limit: Limit? = none,
+}
+
+// How far this share is over her limit, or none if it isn't.
+pub fn Diner.excess(self, share: Money) -> Money? {
+  claim result == if @limit is some(most) and share > most { some(share - most) } else { none }
+
+  most = try @limit
+  if share > most { share - most } else { none }
 }
 
 pub fn Diner.accepts(self, dish: Dish) -> Bool {

@@ -67,6 +67,7 @@ test "nobody chooses for someone else" {
   expect broken_by_edit(meddler, open, it => { it.diners[0].avoids = ["egg"] }) == rule
   expect broken_by_edit(meddler, open, it => { it.diners[0].answers["pie"] = :accepted }) == rule
   expect broken_by_edit(meddler, open, it => { it.diners[0].appetite = 5 }) == rule
+  expect broken_by_edit(meddler, open, it => { it.diners[0].limit = 5 }) == rule
   expect broken_by_edit(meddler, open, it => it.diners.push(Diner { id: "di", appetite: 1 }))
     == rule
 }
@@ -173,6 +174,15 @@ test "a final order fits the budget" {
   tight = Dinner { ..open_dinner(), terms: terms_with(14.99) }
   expect broken_by_order(tight, _ => {}) == rule
   expect broken_by_order(tight, it => { it.bill.food = 1 }) == rule
+}
+
+// Bo's share is $2.50 of food, $0.25 of tax and tip and $2 of delivery.
+test "a final order charges nobody over her limit" {
+  var limited = open_dinner()
+  limited.diners[0].limit = 4.75
+  expect broken_by_order(limited, _ => {}) == ""
+  limited.diners[0].limit = 4.74
+  expect broken_by_order(limited, _ => {}) == "a final order charges nobody over her limit"
 }
 
 test "a final order has the dinner's tax, tip and delivery" {

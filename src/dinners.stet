@@ -3,6 +3,7 @@ import server/backend { User }
 import ../share/money { Money }
 import ./access
 import ./account
+import ./diner { Limit }
 import ./dinner { Dinner, Proposal, Step, Terms }
 import ./finalizing
 import ./menu { Contact, Dish, Ingredient }
@@ -33,6 +34,7 @@ pub data Seat {
   share: Money,
   has_paid: Bool,
   avoids: List<Ingredient>,
+  limit: Limit?,
 }
 
 // What only the host is sent.
@@ -80,6 +82,7 @@ fn Seat.new(db: State, user: User, dinner: Dinner, seat: Int, current: Order) ->
     share: current.shares[seat].total(),
     has_paid: dinner.paid.has(diner.id),
     avoids: access.avoids_of(user, dinner, diner),
+    limit: access.limit_of(user, dinner, diner),
   }
 }
 
@@ -113,9 +116,11 @@ export query one(user: User, db: State, id: Text) -> DinnerView {
     (result.for_host is not none) == (db.saved_dinner(id)?.host_id == user.id)
   }
 
-  // Only the host is sent what someone else avoids.
+  // Only the host is sent what someone else avoids, or her limit.
   claim if succeeds and result.for_host is none {
-    every seat in result.seats { seat.id == user.id or seat.avoids.is_empty() }
+    every seat in result.seats {
+      seat.id == user.id or (seat.avoids.is_empty() and seat.limit is none)
+    }
   }
 
   claim if succeeds {
@@ -136,7 +141,7 @@ export query one(user: User, db: State, id: Text) -> DinnerView {
     order: OrderView(current, names_at(db, dinner)),
     steps,
     left_out: dinner.menu.filter(dish => dinner.left_out.has(dish.id)),
-    obstacles: finalizing.obstacles(db, dinner, current),
+    obstacles: finalizing.obstacles(db, user, dinner, current),
     warnings: access.warnings_for(db, user, dinner),
     for_host: if access.is_host(user, dinner) { HostDetails(db, dinner) } else { none },
   }

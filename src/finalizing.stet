@@ -6,6 +6,7 @@ import ./account
 import ./dinner { Dinner }
 import ./dinner_rules
 import ./order { Order, portions_for }
+import ./promises
 import ./restaurants
 import ./state { State }
 
@@ -38,7 +39,7 @@ export mutation finalize(user: User, edit db: State, id: Text, seen: Seen<Int>) 
   var dinner = access.dinner(db, user, id, :arrange)
   seen.check_unchanged(dinner.revision, message: missed_change)
   proposed = dinner.proposal().order
-  if obstacles(db, dinner, proposed).first() is some(reason) { fail calls.invalid(reason) }
+  if obstacles(db, user, dinner, proposed).first() is some(reason) { fail calls.invalid(reason) }
 
   dinner.final_order = proposed
   db.save_dinner(id, dinner)
@@ -65,16 +66,17 @@ export mutation reopen(user: User, edit db: State, id: Text, seen: Seen<Int>) {
   restaurants.forget_deleted(edit db, user, dinner.restaurant_id)
 }
 
-// Someone is at the table, everyone is fed, and it's within the budget.
+// Someone is at the table, everyone is fed, and it's within the budget and everyone's limit.
 pub spec fn is_ready(dinner: Dinner, proposed: Order) -> Bool {
   not dinner.diners.is_empty()
     and not proposed.lines.is_empty()
     and proposed.bill.total() <= dinner.terms.budget
+    and promises.keeps_limits(proposed, dinner)
     and every seat, diner in dinner.diners { portions_for(proposed.lines, seat) >= diner.appetite }
 }
 
-// Says what keeps this order from being final.
-pub fn obstacles(db: State, dinner: Dinner, proposed: Order) -> List<Text> {
+// Tells the user what keeps this order from being final.
+pub fn obstacles(db: State, user: User, dinner: Dinner, proposed: Order) -> List<Text> {
   claim result.is_empty() == is_ready(dinner, proposed)
 
   var reasons = List<Text>()
@@ -87,5 +89,19 @@ pub fn obstacles(db: State, dinner: Dinner, proposed: Order) -> List<Text> {
 
   excess = proposed.bill.total() - dinner.terms.budget
   if excess > 0 { reasons.push("The order is ${excess} over the budget.") }
-  reasons
+  reasons + limit_obstacles(db, user, dinner, proposed)
+}
+
+const someone_is_over = "Someone's share is over a limit."
+
+fn limit_obstacles(db: State, user: User, dinner: Dinner, proposed: Order) -> List<Text> {
+  if proposed.count_over_limit(dinner.diners) == 0 { return [] }
+
+  known = access.overruns_for(user, dinner, proposed)
+  if known.is_empty() { return [someone_is_over] }
+  known.map(overrun => if overrun.diner_id == user.id {
+    "You're ${overrun.excess} over your limit. Accepting cheaper dishes may help."
+  } else {
+    "{account.name_of(db, overrun.diner_id)} is ${overrun.excess} over their limit."
+  })
 }

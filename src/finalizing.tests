@@ -4,9 +4,11 @@ import test_tabs { css }
 import server/scenarios { becomes_true, kill, start, wait }
 import ./account { joined }
 import ./choices
+import ./diner { Limit }
 import ./dinners
 import ./hosting
 import ./main { play }
+import ./menu { DishDetails }
 import ./party { Party, accept, invite_code, open_dinner, revision, seated, terms_with }
 import ./seats
 
@@ -52,11 +54,12 @@ test "any change makes the host's screen stale, even one that leaves the order a
   play(() => {
     Party { id, ann, cy, .. } = party.of_three()
     seen = revision(ann, id)
-    match each(0..5) {
+    match each(0..6) {
       0 => cy.send(Server.choices.change_avoids(id, ["pork"], []))
       1 => accept(ann, id, ["Curry"])
       2 => cy.send(Server.seats.leave(id))
       3 => { _ = seated(ann, id, "di") }
+      4 => party.set_limit(cy, id, 100)
       else => {
         cy.send(Server.choices.set_appetite(id, 3))
         cy.send(Server.choices.set_appetite(id, 2))
@@ -94,6 +97,66 @@ test "an order can use the whole budget, but not a cent more" {
     expect party.finalize(ann, id) fails e and e.message == "The order is $0.01 over the budget."
     _ = ann.send(Server.hosting.change_terms(id, Edit.of(terms_with(36.44), terms_with(36.45))))
     party.finalize(ann, id)
+  })
+}
+
+// Bo and Cy share a $20 pie, and there's nothing cheaper.
+fn sharing_a_pie() -> Party {
+  ann = joined("ann")
+  id = party.open_plain(ann, party.add_restaurant(ann, [
+    DishDetails { name: "Pie", price: 20, portions: 4 },
+  ]))
+  (bo, cy) = (seated(ann, id, "bo"), seated(ann, id, "cy"))
+  for eater in [copy bo, copy cy] { accept(eater, id, ["Pie"]) }
+  Party { id, ann, bo, cy }
+}
+
+test "a share can use the whole limit, but not a cent more" {
+  play(() => {
+    Party { id, ann, bo, .. } = sharing_a_pie()
+    party.set_limit(bo, id, 9.99)
+    expect party.finalize(ann, id) fails e and e.message == "bo is $0.01 over their limit."
+    party.set_limit(bo, id, 10)
+    party.finalize(ann, id)
+  })
+}
+
+test "only the host hears who else is over a limit, or how many are" {
+  play(() => {
+    Party { id, ann, bo, cy } = sharing_a_pie()
+    di = seated(ann, id, "di", appetite: 4)
+    accept(di, id, ["Pie"])
+    party.set_limit(bo, id, 9)
+    for reader in [copy cy, copy di] {
+      expect reader.send(Server.dinners.one(id)).obstacles == ["Someone's share is over a limit."]
+    }
+
+    party.set_limit(cy, id, 7.50)
+    expect [ann, bo, cy, di].map(reader => reader.send(Server.dinners.one(id)).obstacles) == [
+      ["bo is $1.00 over their limit.", "cy is $2.50 over their limit."],
+      ["You're $1.00 over your limit. Accepting cheaper dishes may help."],
+      ["You're $2.50 over your limit. Accepting cheaper dishes may help."],
+      ["Someone's share is over a limit."],
+    ]
+  })
+}
+
+test "when a new limit races with the host, no final order breaks it" {
+  play(() => {
+    Party { id, ann, bo, .. } = sharing_a_pie()
+    finalizing = Server.finalizing.finalize(id, revision(ann, id))
+    limiting = Server.choices.set_limit(id, Edit<Limit?>.of(none, 9))
+    simulate(only: [], () => {
+      replies = tasks.map_index(2, i => if i == 0 {
+        ann.post_call(finalizing)
+      } else {
+        bo.post_call(limiting)
+      })
+
+      is_final = ann.send(Server.dinners.one(id)).overview.is_final
+      expect replies.map(reply => reply.status() == 200) == [is_final, not is_final]
+      expect (party.limit_of(bo, id) is none) == is_final
+    })
   })
 }
 

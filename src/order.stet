@@ -1,6 +1,7 @@
 // An order. Its lists that have an entry for each diner are by seat, which is her position in the
 // dinner's list of diners.
 import ../share/money { Money }
+import ./diner { Diner }
 import ./menu { Dish }
 
 // How many of a dish to buy, and how many portions of it go to each seat.
@@ -17,3 +18,12 @@ pub fn Line.cost(self) -> Money { @dish.price * @quantity }
 pub fn Line.portions_for(self, seat: Int) -> Int { @portions.get(seat) else 0 }
 
 pub fn portions_for(lines: [Line], seat: Int) -> Int { lines.sum(line => line.portions_for(seat)) }
+
+pub fn Order.count_over_limit(self, diners: [Diner]) -> Int {
+  var count = 0
+  for seat, diner in diners {
+    if diner.excess(@shares[seat].total()) is not none { count += 1 }
+  }
+
+  count
+}

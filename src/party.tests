@@ -1,10 +1,10 @@
 // The dinner that the scenes share. Its menu is small enough to work orders out by hand.
-import calls { Seen }
+import calls { Edit, Seen }
 import time
 import server/scenarios { TestClient }
 import ./account { joined }
 import ./choices { Choice }
-import ./diner { Appetite }
+import ./diner { Appetite, Limit }
 import ./dinner { Budget, Terms }
 import ./dinners
 import ./finalizing
@@ -60,6 +60,14 @@ pub fn accept(eater: TestClient, id: Str, names: [Str]) {
     Choice { dish, lookalikes, .. } = choice_named(eater, id, name)
     eater.send(Server.choices.answer(id, Seen.of(dish), :accepted, lookalikes))
   }
+}
+
+pub fn limit_of(eater: TestClient, id: Str) -> Limit? {
+  (eater.send(Server.choices.mine(id)) else panic("they have no seat")).limit
+}
+
+pub fn set_limit(eater: TestClient, id: Str, limit: Limit?) {
+  _ = eater.send(Server.choices.set_limit(id, Edit.of(limit_of(eater, id), limit)))
 }
 
 // What the host's screen would send if it were up to date.

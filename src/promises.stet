@@ -9,6 +9,16 @@ pub fn fits_budget(final: Order, dinner: Dinner) -> Bool {
     and final.bill.food + final.bill.tax_and_tip + final.bill.delivery <= dinner.terms.budget
 }
 
+pub fn keeps_limits(final: Order, dinner: Dinner) -> Bool {
+  for seat, diner in dinner.diners {
+    most = diner.limit else continue
+    share = final.shares.get(seat) else return false
+    if share.food + share.tax_and_tip + share.delivery > most { return false }
+  }
+
+  true
+}
+
 // Without this, an order could fit its budget by leaving off the fees. Half a cent rounds up.
 pub fn charges_the_terms(bill: Charges, terms: Terms) -> Bool {
   rounding = i128(bill.tax_and_tip.units) * 100 - i128(bill.food.units) * terms.tax_and_tip

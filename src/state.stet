@@ -192,6 +192,10 @@ fn guard_final_orders(before: State, after: State, edit tx: saved_state.Tx) {
   kept_fits = tx.keeps_rule("a final order fits the budget", fits)
   proved require kept_fits
 
+  keeps_limits = all_new_orders(before, after, promises.keeps_limits)
+  kept_keeps_limits = tx.keeps_rule("a final order charges nobody over her limit", keeps_limits)
+  proved require kept_keeps_limits
+
   has_fees = all_new_orders(before, after, (final, dinner) => {
     promises.charges_the_terms(final.bill, dinner.terms)
   })
