@@ -4,6 +4,7 @@ import server/scenarios { TestClient, anonymous }
 import server/two_worlds
 import ./account { joined, signed_in }
 import ./choices
+import ./diner { Limit }
 import ./dinner { Terms }
 import ./dinners
 import ./finalizing
@@ -57,6 +58,20 @@ test "neither another diner nor an admin can tell what someone avoids" with scen
       () => cy.post_call(Server.choices.change_avoids(id, ["egg"], [])),
       () => cy.post_call(Server.choices.change_avoids(id, ["pork", "milk"], [])),
     )
+
+    // These make the calls that the test can't make up.
+    _ = (host_dinner(bo, "bo"), host_dinner(admin, "admin"), invited("di"))
+  })
+}
+
+test "neither another diner nor an admin can tell what someone's limit is" with scenarios {
+  set_time_limit(5m)
+  two_worlds.run(play, worlds => {
+    Party { id, bo, cy, .. } = party.of_three()
+    admin = signed_in("admin")
+    _ = worlds.secretly(owner: cy, outsiders: [bo, admin], () => {
+      cy.post_call(Server.choices.set_limit(id, Edit<Limit?>.of(none, 100)))
+    })
 
     // These make the calls that the test can't make up.
     _ = (host_dinner(bo, "bo"), host_dinner(admin, "admin"), invited("di"))

@@ -362,3 +362,65 @@ test "when her acceptance races with her adding milk, it doesn't count" {
     })
   })
 }
+
+// ## Her limit
+
+const limit_field = "Most you'll pay ($)"
+
+test "she sets a limit and clears it, and only she and the host see it" with test_tabs {
+  play(() => {
+    Party { id, ann, bo, cy } = party.of_three()
+    tab = bo.open_tab("/dinners/{id}")
+    expect tab.value(limit_field) == ""
+    tab.type(limit_field, "23.5")
+    tab.press_in(limit_field, "enter")
+    expect party.limit_of(bo, id) == 23.50
+    expect tab.has_text(css("form.limit"), "You won't pay more than $23.50")
+    for (reader, shown) in [(copy ann, 1), (copy bo, 1), (copy cy, 0)] {
+      expect reader.open_tab("/dinners/{id}").texts(css(".guests .limit"))
+        == List.filled(shown, "Pays up to $23.50")
+    }
+
+    // She doesn't have to press Enter.
+    tab.type(limit_field, "")
+    tab.click("I'm done choosing")
+    expect party.limit_of(bo, id) is none
+  })
+}
+
+// Sets a first limit without the page's checks, and gives the reply's status.
+fn post_limit(eater: TestClient, id: Str, number: Str) -> Int {
+  body = `{"id":"` + id + `","change":{"was":null,"now":` + number + "}}"
+  eater.post("/_calls/choices/set_limit", body).status()
+}
+
+test "a limit is in whole cents, from $1 to $100,000" with test_tabs {
+  play(() => {
+    Party { id, bo, .. } = party.of_three()
+    tab = bo.open_tab("/dinners/{id}")
+    for typed in ["0.99", "20.005", "100000.01"] {
+      tab.type(limit_field, typed)
+      tab.press_in(limit_field, "enter")
+      expect tab.count(css(".field-error")) == 1
+      expect post_limit(bo, id, typed) == 400
+      expect party.limit_of(bo, id) is none
+    }
+
+    expect post_limit(bo, id, "20.01") == 200
+    tab.reload()
+    for (typed, cents) in [("1", 100), ("100000", 10_000_000)] {
+      tab.type(limit_field, typed)
+      tab.press_in(limit_field, "enter")
+      expect party.limit_of(bo, id)?.units == cents
+    }
+  })
+}
+
+test "a screen that's behind can't undo her limit" {
+  play(() => {
+    Party { id, bo, .. } = party.of_three()
+    party.set_limit(bo, id, 20)
+    expect bo.send(Server.choices.set_limit(id, Edit<Limit?>.of(none, 50))) fails _
+    expect party.limit_of(bo, id) == 20
+  })
+}

@@ -6,7 +6,7 @@ import widgets/dialog
 import ../../src/dinners { DinnerView, Overview, Seat }
 import ../../src/seats
 import ./invite_link { InviteLink }
-import ./wording { portions }
+import ./wording { dollars, portions }
 
 fn has_guests(dinner: DinnerView) -> Bool { dinner.seats.any(seat => not seat.is_me) }
 
@@ -77,6 +77,7 @@ view Guest(overview: Overview, seat: Seat) {
         if seat.is_done and not overview.is_final { <span class="badge success">"Done"</span> }
       </div>
       if not seat.avoids.is_empty() { <small>"Avoids {seat.avoids.join(", ")}"</small> }
+      if seat.limit is some(most) { <small class="limit">"Pays up to {dollars(most)}"</small> }
     </div>
     if seat.is_me and not overview.is_final {
       <button class="ghost icon small" aria-label="Leave the table" on.click={leave()}>

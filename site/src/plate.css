@@ -1,5 +1,6 @@
 .needs { display: grid; gap: 1rem; align-items: start }
 @media (min-width: 36rem) { .needs { grid-template-columns: 10rem minmax(0, 1fr) } }
+@media (min-width: 36rem) { .limit small { margin-top: 1.9rem } }
 
 .dishes { display: grid; grid-template-columns: repeat(auto-fill, minmax(14rem, 1fr)); gap: 0.75rem }
 .dish { display: flex; flex-direction: column; gap: 0.25rem; padding: 1rem }

@@ -1,10 +1,13 @@
-// Where a diner says how much she'll eat, what she avoids, and which dishes she accepts.
+// Where a diner says how much she'll eat and pay, what she avoids, and which dishes she accepts.
 import calls
+import editing { Draft }
 import icons { Icon }
 import ../../share/avoids
 import ../../src/choices { Choice, Plate }
+import ../../src/diner { Limit }
 import ./dinner_forms { AppetiteOptions }
 import ./ingredient_field { IngredientField, fitting, misfits }
+import ./layout { Field }
 import ./wording { dollars, portions }
 
 pub view MyPlate(id: Text, plate: Plate, on.finish) {
@@ -12,6 +15,7 @@ pub view MyPlate(id: Text, plate: Plate, on.finish) {
   live ruled_out = plate.choices.filter(choice => not choice.avoided.is_empty())
 
   <Needs id={id} plate={plate}/>
+  <LimitForm id={id} limit={plate.limit}/>
   <hgroup>
     <h2>"Which would you eat?"</h2>
     <p>"You'll only be served what you accept. The more you accept, the easier it is to share."</p>
@@ -95,6 +99,35 @@ view Needs(id: Text, plate: Plate) {
       "No dish lists {plate.unlisted.join(" or ")} by that name, so check the ingredients yourself."
     </p>
   }
+}
+
+// Leaving the field saves it too, since all else on her plate is saved as she goes.
+view LimitForm(id: Text, limit: Limit?) {
+  var draft = Draft.of(limit)
+
+  // allow(form-timing): it has just one field, and its Edit can't write over a later save.
+  <form
+    class="needs limit"
+    edits={edit @draft}
+    key={id}
+    on.change={form.submit()}
+    on.submit={await Server.choices.set_limit(id, form)}
+  >
+    <Field
+      label="Most you'll pay ($)"
+      inputmode="decimal"
+      placeholder="No limit"
+      value={edit @draft}
+    />
+    <small class="muted" role="status">
+      if limit is some(most) {
+        "You won't pay more than {dollars(most)}, with tax, tip and delivery. Clear this to have no limit. "
+      } else {
+        "You have no limit. One would cover tax, tip and delivery too. "
+      }
+      "Only you and the host can see it."
+    </small>
+  </form>
 }
 
 view DishCard(id: Text, choice: Choice) {
