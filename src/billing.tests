@@ -40,7 +40,8 @@ test "any order's shares add up, and none is negative" (
 ) {
   (dishes, diners) = drawn.parts()
   terms = Terms { ..usual_terms(), tax_and_tip, delivery }
-  Order { bill, shares, .. } = priced(planner.plan(dishes, diners).lines, terms, diners.size)
+  Order { bill, shares, .. } =
+    priced(planner.plan(dishes, diners, :most_filling).lines, terms, diners.size)
   expect shares.sum(share => share.total()) == bill.total()
   expect shares.all(share => share.total() >= 0)
 }

@@ -75,7 +75,7 @@ pub fn Dinner.proposal(self) -> Proposal {
   // This carries the planner's claims over to the order.
   claim identical(
     result.order.lines,
-    planner.plan(@offered(), kept_safe(@diners, @offered())).lines,
+    planner.plan(@offered(), kept_safe(@diners, @offered()), :most_filling).lines,
   )
 
   dishes = @offered()
@@ -83,7 +83,7 @@ pub fn Dinner.proposal(self) -> Proposal {
 }
 
 pub fn propose(dishes: [Dish], diners: [Diner], terms: Terms) -> Proposal {
-  plan = planner.plan(dishes, diners)
+  plan = planner.plan(dishes, diners, :most_filling)
   steps =
     plan.rounds.map(round => Step { dish: dishes[round.at].name, filled: round.portions.sum() })
   Proposal { order: billing.priced(plan.lines, terms, diners.size), steps }

@@ -2,7 +2,7 @@
 import ./diner { Diner }
 import ./menu { Dish }
 import ./order { Line }
-import ./planner { Round }
+import ./planner { Aim, Round }
 
 pub spec fn served(lines: [Line], seat: Int) -> Int {
   lines.sum(line => line.portions.get(seat) else 0)
@@ -30,12 +30,13 @@ pub spec fn still_wanted(dish: Dish, diners: [Diner], rounds: [Round]) -> Int {
     .sum(seat => if diners[seat].accepts(dish) { unmet_after(rounds, diners, seat) } else { 0 })
 }
 
-// The round only hands out portions that were unmet, and no dish could have filled more.
-pub spec fn fills_the_most(
+// The round only hands out portions that were unmet, and no dish would have been better.
+pub spec fn adds_the_best(
   round: Round,
   earlier: [Round],
   dishes: [Dish],
   diners: [Diner],
+  aim: Aim,
 ) -> Bool {
   round.at < dishes.size
     and round.portions.size == diners.size
@@ -44,8 +45,17 @@ pub spec fn fills_the_most(
       0 <= round.portions[seat] <= unmet_after(earlier, diners, seat)
     })
     and every dish in dishes {
-      min(dish.portions, still_wanted(dish, diners, earlier)) <= round.portions.sum()
+      would_fill = min(dish.portions, still_wanted(dish, diners, earlier))
+      is_no_worse(dishes[round.at], round.portions.sum(), dish, would_fill, aim)
     }
+}
+
+// `added` fills at least as many portions as `other` would, or costs no more for each.
+pub spec fn is_no_worse(added: Dish, filled: Int, other: Dish, would_fill: Int, aim: Aim) -> Bool {
+  match aim {
+    :most_filling => would_fill <= filled
+    :best_value => added.price.units * would_fill <= other.price.units * filled
+  }
 }
 
 // Nobody gets a portion that someone with fewer choices is left wanting.

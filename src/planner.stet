@@ -1,9 +1,14 @@
-// Builds an order by repeatedly adding the dish that fills the most unmet portions. `unmet` has how
-// many portions each seat still needs, and `choices` how many of the offered dishes she accepts.
+// Builds an order by repeatedly adding the best dish. `unmet` has how many portions each seat still
+// needs, and `choices` how many of the offered dishes she accepts.
 import ./diner { Diner }
-import ./menu { Dish }
+import ./menu { Dish, Portions }
 import ./order { Line }
-import ./plan_spec { adds_up, fills_the_most, given, is_sound, served, serves_fewest_choices_first }
+import ./plan_spec {
+  adds_the_best, adds_up, given, is_no_worse, is_sound, served, serves_fewest_choices_first,
+}
+
+// The best dish fills the most unmet portions, or costs the least for each one that it fills.
+pub type Aim = most_filling | best_value
 
 // One dish that was added: its position among the dishes, and how many portions each seat got.
 pub data Round { at: Size, portions: List<Int> }
@@ -11,7 +16,7 @@ pub data Round { at: Size, portions: List<Int> }
 // The lines are the rounds, added up by dish.
 pub data Plan { lines: List<Line>, rounds: List<Round> }
 
-pub fn plan(dishes: [Dish], diners: [Diner]) -> Plan {
+pub fn plan(dishes: [Dish], diners: [Diner], aim: Aim) -> Plan {
   claim every line in result.lines { dishes.has(line.dish) and is_sound(line, diners) }
 
   // Whoever accepts any dish at all gets just as many portions as she asked for.
@@ -22,7 +27,7 @@ pub fn plan(dishes: [Dish], diners: [Diner]) -> Plan {
   }
 
   claim every number, round in result.rounds {
-    fills_the_most(round, result.rounds[..number], dishes, diners)
+    adds_the_best(round, result.rounds[..number], dishes, diners, aim)
   }
 
   claim every number, round in result.rounds {
@@ -43,7 +48,7 @@ pub fn plan(dishes: [Dish], diners: [Diner]) -> Plan {
   var unmet = diners.map(diner => Int(diner.appetite))
   var lines = dishes.map(dish => Line { dish, quantity: 0, portions: List.filled(diners.size, 0) })
   var rounds = List<Round>()
-  while best_line(lines, diners, unmet) is some(best) {
+  while best_line(lines, diners, unmet, aim) is some(best) {
     invariant every at in 0..lines.size {
       identical(lines[at].dish, dishes[at]) and is_sound(lines[at], diners)
     }
@@ -114,17 +119,31 @@ fn fills(dish: Dish, diners: [Diner], unmet: [Int]) -> Int {
   total
 }
 
-// A tie goes to the cheaper dish, then for variety to the one that's been added less often, and
-// then to the first on the menu.
-fn best_line(lines: [Line], diners: [Diner], unmet: [Int]) -> Int? {
-  claim every line in lines {
-    fills(line.dish, diners, unmet)
-      <= if result is some(at) { fills(lines[at].dish, diners, unmet) } else { 0 }
+// Between dishes that fill as many, the cheaper wins, and between those of equal value, the more
+// filling. Next, for variety, it's the one that's been added less often, and then the first.
+fn best_line(lines: [Line], diners: [Diner], unmet: [Int], aim: Aim) -> Int? {
+  claim match result {
+    none => every line in lines { fills(line.dish, diners, unmet) == 0 }
+    some(at) => fills(lines[at].dish, diners, unmet) > 0 and every line in lines {
+      is_no_worse(
+        lines[at].dish,
+        fills(lines[at].dish, diners, unmet),
+        line.dish,
+        fills(line.dish, diners, unmet),
+        aim,
+      )
+    }
   }
 
-  ranks = lines.map(line => (-fills(line.dish, diners, unmet), line.dish.price, line.quantity))
-  best = try positions(lines.size).min_by(at => ranks[at])
-  if fills(lines[best].dish, diners, unmet) > 0 { best } else { none }
+  filled = lines.map(line => fills(line.dish, diners, unmet))
+  positions(lines.size).filter(at => filled[at] > 0).min_by(at => rank(lines[at], filled[at], aim))
+}
+
+fn rank(line: Line, filled: Portions, aim: Aim) -> (Int, Int, Int) {
+  match aim {
+    :most_filling => (-filled, line.dish.price.units, line.quantity)
+    :best_value => (menu.rate(line.dish.price, filled), -filled, line.quantity)
+  }
 }
 
 // Hands out one of the dish, a portion at a time, and returns what each seat got.
