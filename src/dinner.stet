@@ -2,7 +2,6 @@
 import time
 import ../share/money { Money }
 import ./bill_spec
-import ./billing
 import ./diner { Diner, can_eat, kept_safe }
 import ./dinner_rules
 import ./menu { Contact, Dish, Name, Restaurant }
@@ -10,6 +9,7 @@ import ./naming
 import ./order { Order }
 import ./planner
 import ./promises
+import ./search { Proposal }
 
 pub const max_diners = 30
 
@@ -33,11 +33,6 @@ pub data Dinner {
   final_order: Order? = none,  // The dinner is open until it has one.
   paid: List<Text> = [],  // The ids of the diners who have paid the host.
 }
-
-// A dish that was added, and how many unmet portions it filled.
-pub data Step { dish: Text, filled: Int }
-
-pub data Proposal { order: Order, steps: List<Step> }
 
 // An open dinner's order isn't saved, but worked out afresh, so it can't be out of date.
 pub fn Dinner.proposal(self) -> Proposal {
@@ -75,18 +70,11 @@ pub fn Dinner.proposal(self) -> Proposal {
   // This carries the planner's claims over to the order.
   claim identical(
     result.order.lines,
-    planner.plan(@offered(), kept_safe(@diners, @offered()), :most_filling).lines,
+    planner.plan(@offered(), result.diners, result.kind.aim).lines,
   )
 
   dishes = @offered()
-  propose(dishes, kept_safe(@diners, dishes), @terms)
-}
-
-pub fn propose(dishes: [Dish], diners: [Diner], terms: Terms) -> Proposal {
-  plan = planner.plan(dishes, diners, :most_filling)
-  steps =
-    plan.rounds.map(round => Step { dish: dishes[round.at].name, filled: round.portions.sum() })
-  Proposal { order: billing.priced(plan.lines, terms, diners.size), steps }
+  search.best(dishes, kept_safe(@diners, dishes), @terms)
 }
 
 pub fn Dinner.offered(self) -> List<Dish> {

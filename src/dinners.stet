@@ -4,11 +4,12 @@ import ../share/money { Money }
 import ./access
 import ./account
 import ./diner { Limit }
-import ./dinner { Dinner, Proposal, Step, Terms }
+import ./dinner { Dinner, Terms }
 import ./finalizing
 import ./menu { Contact, Dish, Ingredient }
 import ./order { Order, portions_for }
 import ./order_view { OrderView }
+import ./search { Step }
 import ./state { State }
 import ./warnings { Warning }
 
@@ -129,9 +130,12 @@ export query one(user: User, db: State, id: Text) -> DinnerView {
   }
 
   dinner = access.dinner(db, user, id, :see)
-  Proposal { order: current, steps } = match dinner.final_order {
-    some(final) => Proposal { order: final, steps: [] }
-    none => dinner.proposal()
+  (current, steps) = match dinner.final_order {
+    some(final) => (final, List<Step>())
+    none => {
+      proposal = dinner.proposal()
+      (proposal.order, proposal.steps)
+    }
   }
 
   seats = List.filled_by(dinner.diners.size, seat => Seat(db, user, dinner, seat, current))

@@ -37,8 +37,14 @@ pub fn Dish.new(id: Str, details: DishDetails) -> Dish {
 // portions can't differ by less than that, so these compare just as the unrounded ones do.
 pub fn rate(price: Price, portions: Portions) -> Int { price.units * 2500 / portions }
 
-pub proof fn rates_are_exact(price: Price, portions: Portions, other: Price, other_portions: Portions) {
-  claim (rate(price, portions) < rate(other, other_portions)) == (price.units * other_portions < other.units * portions)
+pub proof fn rates_are_exact(
+  price: Price,
+  portions: Portions,
+  other: Price,
+  other_portions: Portions,
+) {
+  claim (rate(price, portions) < rate(other, other_portions))
+    == (price.units * other_portions < other.units * portions)
 }
 
 pub data Contact { name: Name, phone: Phone }

@@ -4,7 +4,7 @@ import icons { Icon }
 import ../../src/dinners { DinnerView, Overview }
 import ../../src/hosting
 import ../../src/order_view { OrderedDish }
-import ../../src/dinner { Step }
+import ../../src/search { Step }
 import ./share_table { ShareTable }
 import ./wording { dollars, portions }
 
