@@ -6,8 +6,9 @@ import server/private_rows
 import ../share/money { Money }
 import ./diner { Diner, Limit }
 import ./dinner { Dinner }
-import ./menu { Ingredient, Restaurant }
+import ./menu { Dish, Ingredient, Restaurant }
 import ./order { Order }
+import ./search { Proposal }
 import ./state { State }
 import ./warnings { Warning }
 
@@ -120,6 +121,15 @@ pub fn overruns_for(user: User, found: Dinner, proposed: Order) -> List<Overrun>
   }
 
   known
+}
+
+// Not even the host is told what was passed up for someone else.
+pub fn passed_up_for(user: User, found: Dinner, proposal: Proposal) -> List<Dish> {
+  seat = found.seat_of(user.id) else return []
+  me = found.diners[seat]
+  found.offered().filter(dish => {
+    me.accepts(dish) and not proposal.diners[seat].accepts(dish) and not me.must_avoid(dish)
+  })
 }
 
 // This reads the host's restaurant for a diner, so it gives out nothing but the warnings.

@@ -9,7 +9,7 @@ import ./finalizing
 import ./menu { Contact, Dish, Ingredient }
 import ./order { Order, portions_for }
 import ./order_view { OrderView }
-import ./search { Step }
+import ./search { Kind, Proposal, Step }
 import ./state { State }
 import ./warnings { Warning }
 
@@ -45,12 +45,15 @@ pub data HostDetails {
   revision: Int,
 }
 
+// How an open dinner's order was found. `passed_up` has only the reader's own dishes.
+pub data Origin { kind: Kind, fits: Bool, steps: List<Step>, passed_up: List<Text> }
+
 // One query gives all of this, so the revision that the host sends back is that of what they saw.
 pub data DinnerView {
   overview: Overview,
   seats: List<Seat>,
   order: OrderView,
-  steps: List<Step>,
+  origin: Origin?,  // It's none once the order is final.
   left_out: List<Dish>,
   obstacles: List<Text>,
   warnings: List<Warning>,
@@ -99,6 +102,15 @@ fn HostDetails.new(db: State, dinner: Dinner) -> HostDetails {
   }
 }
 
+fn Origin.new(user: User, dinner: Dinner, proposal: Proposal) -> Origin {
+  Origin {
+    kind: proposal.kind,
+    fits: search.fits(proposal.order, dinner.diners, dinner.terms),
+    steps: proposal.steps,
+    passed_up: access.passed_up_for(user, dinner, proposal).map(dish => dish.name),
+  }
+}
+
 // Gives the latest first.
 export query list(user: User, db: State) -> List<Overview> {
   ids = access.dinner_ids(db, user)
@@ -130,20 +142,26 @@ export query one(user: User, db: State, id: Text) -> DinnerView {
   }
 
   dinner = access.dinner(db, user, id, :see)
-  (current, steps) = match dinner.final_order {
-    some(final) => (final, List<Step>())
-    none => {
-      proposal = dinner.proposal()
-      (proposal.order, proposal.steps)
-    }
-  }
+  if dinner.final_order is some(final) { return DinnerView(db, user, id, dinner, final, none) }
 
+  proposal = dinner.proposal()
+  DinnerView(db, user, id, dinner, proposal.order, Origin(user, dinner, proposal))
+}
+
+fn DinnerView.new(
+  db: State,
+  user: User,
+  id: Str,
+  dinner: Dinner,
+  current: Order,
+  take origin: Origin?,
+) -> DinnerView {
   seats = List.filled_by(dinner.diners.size, seat => Seat(db, user, dinner, seat, current))
   DinnerView {
     overview: Overview(db, user, id, dinner),
     seats,
     order: OrderView(current, names_at(db, dinner)),
-    steps,
+    origin,
     left_out: dinner.menu.filter(dish => dinner.left_out.has(dish.id)),
     obstacles: finalizing.obstacles(db, user, dinner, current),
     warnings: access.warnings_for(db, user, dinner),

@@ -46,9 +46,8 @@ try {
   let guest;
   for (let number = 0; number < 30; number++) guest = await seatGuest(number, id, code);
 
-  // Over its budget, the host's screen also searches for a dish to leave out.
   const over = await timed("over budget", () => host("dinners/one", { id }));
-  assert.equal(over.steps.length, 300);
+  assert.equal(over.origin.steps.length, 300);
   const was = over.overview.terms;
   await host("hosting/change_terms", { id, change: { was, now: { ...was, budget: 61_000 } } });
 

@@ -1,10 +1,10 @@
 // The order: what to buy, who eats it, and what each of them owes.
 import avatar { Avatar }
 import icons { Icon }
-import ../../src/dinners { DinnerView, Overview }
+import ../../src/dinners { DinnerView, Origin, Overview }
 import ../../src/hosting
 import ../../src/order_view { OrderedDish }
-import ../../src/search { Step }
+import ../../src/search { Kind }
 import ./share_table { ShareTable }
 import ./wording { dollars, portions }
 
@@ -21,7 +21,7 @@ pub view OrderPane(dinner: DinnerView) {
     </ul>
     <h2>"Who owes what"</h2>
     <ShareTable dinner={dinner}/>
-    if not dinner.steps.is_empty() { <Steps steps={dinner.steps}/> }
+    if dinner.origin is some(origin) { <Steps origin={origin}/> }
   }
   if not dinner.left_out.is_empty() { <LeftOut dinner={dinner}/> }
 }
@@ -76,14 +76,18 @@ view OrderLine(overview: Overview, dish: OrderedDish) {
   </li>
 }
 
-view Steps(steps: [Step]) {
+table method(kind: Kind) -> Str {
+  :usual => "Each step adds the dish that fills the most unmet portions, or the cheaper of two that tie."
+  :trimmed => "Some dishes that cost more for a portion were passed up first. Of the rest, each step adds the one that fills the most unmet portions, or the cheaper of two that tie."
+  :best_value => "Each step adds the dish that costs least for each unmet portion that it fills, or the more filling of two that tie."
+}
+
+view Steps(origin: Origin) {
   <details>
     <summary>"How this order was built"</summary>
-    <p>
-      "Each step adds the dish that fills the most unmet portions, or the cheaper of two that tie."
-    </p>
+    <p class="method">{method(origin.kind)}</p>
     <ol class="steps">
-      for i, step in steps key i { <li>"{step.dish} filled {portions(step.filled)}"</li> }
+      for i, step in origin.steps key i { <li>"{step.dish} filled {portions(step.filled)}"</li> }
     </ol>
   </details>
 }
