@@ -114,6 +114,8 @@ pub data Overrun { diner_id: Text, excess: Money }
 
 // Gives those that the user may know of. An excess would give away the limit.
 pub fn overruns_for(user: User, found: Dinner, proposed: Order) -> List<Overrun> {
+  claim found.host_id == user.id or every overrun in result { overrun.diner_id == user.id }
+
   var known = List<Overrun>()
   for seat, diner in found.diners {
     excess = diner.excess(proposed.shares[seat].total()) else continue

@@ -44,7 +44,7 @@ pub fn priced(take lines: List<Line>, terms: Terms, seat_count: Size) -> Order {
   Order { lines, bill, shares }
 }
 
-spec fn cents(charges: Charges) -> Int {
+pub spec fn cents(charges: Charges) -> Int {
   charges.food.units + charges.tax_and_tip.units + charges.delivery.units
 }
 

@@ -94,6 +94,7 @@ pub fn kept_safe(diners: [Diner], dishes: [Dish]) -> List<Diner> {
 // `safe` accepts the dishes that `diner` does, apart from those that she has to avoid.
 pub spec fn is_kept_safe(safe: Diner, diner: Diner, dishes: [Dish]) -> Bool {
   safe.appetite == diner.appetite
+    and safe.limit == diner.limit
     and every dish in dishes { safe.accepts(dish) == can_eat(diner, dish, dishes) }
 }
 
@@ -116,7 +117,7 @@ fn without_clashes(diner: Diner, dishes: [Dish], labels: [List<Phrase>]) -> Dine
   avoided = ingredients.phrases(diner.avoids)
   var safe = copy diner
   for at, dish in dishes {
-    invariant safe.appetite == diner.appetite
+    invariant safe.appetite == diner.appetite and safe.limit == diner.limit
     invariant every other in dishes {
       safe.accepts(other)
         == (diner.accepts(other) and every i in 0..at {

@@ -67,6 +67,18 @@ pub fn Dinner.proposal(self) -> Proposal {
     }
   }
 
+  // If the usual order fits, it's the one used.
+  claim if search.propose(
+    :usual,
+    @offered(),
+    kept_safe(@diners, @offered()),
+    @terms,
+  ) returns usual {
+    if usual.order.bill.total() <= @terms.budget and promises.keeps_limits(usual.order, self) {
+      identical(result, usual)
+    }
+  }
+
   // This carries the planner's claims over to the order.
   claim identical(
     result.order.lines,

@@ -95,6 +95,17 @@ pub fn obstacles(db: State, user: User, dinner: Dinner, proposed: Order) -> List
 const someone_is_over = "Someone's share is over a limit."
 
 fn limit_obstacles(db: State, user: User, dinner: Dinner, proposed: Order) -> List<Text> {
+  claim result.is_empty() == promises.keeps_limits(proposed, dinner)
+
+  // A guest who's within her own limit gets the same words, whoever is over and however many are.
+  spec is_within = every seat, diner in dinner.diners {
+    diner.id != user.id or diner.excess(proposed.shares[seat].total()) is none
+  }
+
+  claim if dinner.host_id != user.id and is_within {
+    result.is_empty() or result == [someone_is_over]
+  }
+
   if proposed.count_over_limit(dinner.diners) == 0 { return [] }
 
   known = access.overruns_for(user, dinner, proposed)

@@ -45,6 +45,15 @@ pub proof fn rates_are_exact(
 ) {
   claim (rate(price, portions) < rate(other, other_portions))
     == (price.units * other_portions < other.units * portions)
+
+  (one, two) = (rate(price, portions), rate(other, other_portions))
+  both = portions * other_portions
+  prove 1 <= both <= 2500
+  prove one * portions <= price.units * 2500 < (one + 1) * portions
+  prove two * other_portions <= other.units * 2500 < (two + 1) * other_portions
+  prove one * both <= price.units * other_portions * 2500 < (one + 1) * both
+  prove two * both <= other.units * portions * 2500 < (two + 1) * both
+  prove (one < two) == ((one + 1) * both <= two * both)
 }
 
 pub data Contact { name: Name, phone: Phone }

@@ -20,6 +20,11 @@ pub fn Line.portions_for(self, seat: Int) -> Int { @portions.get(seat) else 0 }
 pub fn portions_for(lines: [Line], seat: Int) -> Int { lines.sum(line => line.portions_for(seat)) }
 
 pub fn Order.count_over_limit(self, diners: [Diner]) -> Int {
+  claim result >= 0
+  claim (result == 0) == every seat, diner in diners {
+    if diner.limit is some(most) { @shares.get(seat) is some(share) and share.total() <= most }
+  }
+
   var count = 0
   for seat, diner in diners {
     if diner.excess(@shares[seat].total()) is not none { count += 1 }

@@ -136,7 +136,15 @@ fn best_line(lines: [Line], diners: [Diner], unmet: [Int], aim: Aim) -> Int? {
   }
 
   filled = lines.map(line => fills(line.dish, diners, unmet))
-  positions(lines.size).filter(at => filled[at] > 0).min_by(at => rank(lines[at], filled[at], aim))
+  wanted_lines = positions(lines.size).filter(at => filled[at] > 0)
+  best = try wanted_lines.min_by(at => rank(lines[at], filled[at], aim))
+  prove every at in wanted_lines {
+    is_no_worse(lines[best].dish, filled[best], lines[at].dish, filled[at], aim)
+  } by {
+    menu.rates_are_exact(lines[at].dish.price, filled[at], lines[best].dish.price, filled[best])
+  }
+
+  best
 }
 
 fn rank(line: Line, filled: Portions, aim: Aim) -> (Int, Int, Int) {

@@ -1,10 +1,10 @@
 // Proves that a diner's own calls save what she said. The rules for a final order would all hold of
 // one that had forgotten her allergy. Nothing calls this code.
-import calls { Seen }
+import calls { Edit, Seen }
 import text_search
 import server/backend { User }
 import ./choices
-import ./diner { Answer, Appetite, Diner }
+import ./diner { Answer, Appetite, Diner, Limit }
 import ./menu { Dish, Ingredient, Ingredients }
 import ./state { State }
 
@@ -14,6 +14,15 @@ pub fn set_appetite(user: User, edit db: State, id: Text, appetite: Appetite) {
   }
 
   choices.set_appetite(user, edit db, id, appetite)
+}
+
+pub fn set_limit(user: User, edit db: State, id: Text, change: Edit<Limit?>) {
+  claim if succeeds {
+    her_seat(old db, db, id, user) is some((was, now))
+      and identical(now, Diner { ..was, limit: change.over(was.limit) })
+  }
+
+  _ = choices.set_limit(user, edit db, id, change)
 }
 
 pub fn change_avoids(
@@ -26,6 +35,7 @@ pub fn change_avoids(
   claim if succeeds {
     her_seat(old db, db, id, user) is some((was, now))
       and now.appetite == was.appetite
+      and now.limit == was.limit
       and (every name in was.avoids { removed.has(name) or now.avoids.has(name) })
       and every name in added {
         any saved in now.avoids { saved == name or text_search.equals_no_case(saved, name) }

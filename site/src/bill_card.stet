@@ -46,17 +46,17 @@ pub view BillCard(dinner: DinnerView) {
 }
 
 table title(kind: Kind) -> Str {
-  :usual => "The usual order"
-  :trimmed => "A trimmed order"
+  :usual      => "The usual order"
+  :trimmed    => "A trimmed order"
   :best_value => "The best-value order"
 }
 
 // These don't say whether the budget or a limit was in the way, which could give someone away.
 table reason(kind: Kind, fits: Bool) -> Str {
-  :usual | true => "It fits the budget and any limits, so nothing had to be trimmed."
-  :trimmed | true => "The usual order was over the budget or a limit, so some pricier dishes were passed up."
-  :best_value | true => "The usual order couldn't be trimmed to fit, so each dish was chosen for its value."
-  _ | false => "No order that was tried fits the budget and any limits, and this one comes closest."
+  :usual      | true  => "It fits the budget and any limits, so nothing had to be trimmed."
+  :trimmed    | true  => "The usual order was over the budget or a limit, so some pricier dishes were passed up."
+  :best_value | true  => "The usual order couldn't be trimmed to fit, so each dish was chosen for its value."
+  _           | false => "No order that was tried fits the budget and any limits, and this one comes closest."
 }
 
 view OrderKind(origin: Origin) {

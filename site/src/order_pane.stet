@@ -77,8 +77,8 @@ view OrderLine(overview: Overview, dish: OrderedDish) {
 }
 
 table method(kind: Kind) -> Str {
-  :usual => "Each step adds the dish that fills the most unmet portions, or the cheaper of two that tie."
-  :trimmed => "Some dishes that cost more for a portion were passed up first. Of the rest, each step adds the one that fills the most unmet portions, or the cheaper of two that tie."
+  :usual      => "Each step adds the dish that fills the most unmet portions, or the cheaper of two that tie."
+  :trimmed    => "Some dishes that cost more for a portion were passed up first. Of the rest, each step adds the one that fills the most unmet portions, or the cheaper of two that tie."
   :best_value => "Each step adds the dish that costs least for each unmet portion that it fills, or the more filling of two that tie."
 }
 
