@@ -128,10 +128,7 @@ pub fn overruns_for(user: User, found: Dinner, proposed: Order) -> List<Overrun>
 // Not even the host is told what was passed up for someone else.
 pub fn passed_up_for(user: User, found: Dinner, proposal: Proposal) -> List<Dish> {
   seat = found.seat_of(user.id) else return []
-  me = found.diners[seat]
-  found.offered().filter(dish => {
-    me.accepts(dish) and not proposal.diners[seat].accepts(dish) and not me.must_avoid(dish)
-  })
+  found.passed_up(seat, proposal)
 }
 
 // This reads the host's restaurant for a diner, so it gives out nothing but the warnings.

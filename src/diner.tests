@@ -19,12 +19,14 @@ type Event =
   | allow(Which)
   | change_recipe(dish: Which, ingredient: Which)
   | leave_out(dish: Which, is_left_out: Bool)
+  | set_limit(Which)
   | finalize
   | reopen
 
 type Evening = List<Event> where it.size <= 16
 
 const pantry: List<Ingredient> = ["egg", "rice", "chicken", "milk"]
+const limits: List<Limit?> = [none, 5, 14, 20]
 
 // Bo does the choosing, and Ann the hosting.
 fn happen(group: Party, event: Event) -> Reply {
@@ -42,19 +44,27 @@ fn happen(group: Party, event: Event) -> Reply {
     }
     :leave_out(at, is_left_out) =>
       ann.post_call(Server.hosting.set_left_out(id, dishes[at].id, is_left_out))
+    :set_limit(at) =>
+      bo.post_call(Server.choices.set_limit(id, Edit.of(party.limit_of(bo, id), limits[at])))
     :finalize => ann.post_call(Server.finalizing.finalize(id, revision(ann, id)))
     :reopen => ann.post_call(Server.finalizing.reopen(id, revision(ann, id)))
   }
 }
 
-test "whatever happens, no order serves someone what he avoids" (evening: Evening) with scenarios {
+test "whatever happens, no order serves someone what he avoids, or is final over his limit" (
+  evening: Evening,
+) with scenarios {
   set_time_limit(5m)
   play(() => {
     group = party.of_three()
     for event in evening {
       expect happen(group, event).status() < 500
       plate = group.bo.send(Server.choices.mine(group.id)) else never
-      for ordered in group.bo.send(Server.dinners.one(group.id)).order.dishes {
+      shown = group.bo.send(Server.dinners.one(group.id))
+      expect not (shown.overview.is_final
+        and plate.limit is some(most)
+        and shown.seats[1].share > most)
+      for ordered in shown.order.dishes {
         if not ordered.servings.any(serving => serving.name == "bo") { continue }
         choice =
           plate.choices.first_where(it => it.dish.id == ordered.id) else panic("it isn't offered")

@@ -89,6 +89,14 @@ pub fn Dinner.proposal(self) -> Proposal {
   search.best(dishes, kept_safe(@diners, dishes), @terms)
 }
 
+// The search never saw an acceptance of a dish that's ruled out for her, so it didn't pass that up.
+pub fn Dinner.passed_up(self, seat: Size, proposal: Proposal) -> List<Dish> {
+  diner = @diners[seat]
+  @offered().filter(dish => {
+    diner.accepts(dish) and not proposal.diners[seat].accepts(dish) and not diner.must_avoid(dish)
+  })
+}
+
 pub fn Dinner.offered(self) -> List<Dish> {
   claim every dish in @menu { result.has(dish) != @left_out.has(dish.id) }
 

@@ -225,6 +225,7 @@ test "an acceptance that was saved before its dish was ruled out feeds nobody" {
   var allergic = open_dinner()
   allergic.diners[0].avoids = ["eggs…"]
   expect allergic.proposal().order.lines.map(line => line.portions) == [[0, 3]]
+  expect allergic.passed_up(0, allergic.proposal()).is_empty()
 }
 
 test "the check of what's served has its own matching of names" {

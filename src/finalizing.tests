@@ -131,13 +131,18 @@ test "only the host hears who else is over a limit, or how many are" {
       expect reader.send(Server.dinners.one(id)).obstacles == ["Someone's share is over a limit."]
     }
 
+    while_bo_is_over = di.send(Server.dinners.one(id))
     party.set_limit(cy, id, 7.50)
+    expect di.send(Server.dinners.one(id)) == while_bo_is_over
     expect [ann, bo, cy, di].map(reader => reader.send(Server.dinners.one(id)).obstacles) == [
       ["bo is $1.00 over their limit.", "cy is $2.50 over their limit."],
       ["You're $1.00 over your limit. Accepting cheaper dishes may help."],
       ["You're $2.50 over your limit. Accepting cheaper dishes may help."],
       ["Someone's share is over a limit."],
     ]
+
+    party.set_limit(bo, id, none)
+    expect di.send(Server.dinners.one(id)) == while_bo_is_over
   })
 }
 
