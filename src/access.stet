@@ -146,14 +146,6 @@ pub fn warnings_for(db: State, user: User, found: Dinner) -> List<Warning> {
   latest = last_known(db, found.host_id, found.restaurant_id)
   var due = List<Warning>()
   for seat, diner in found.diners {
-    invariant every earlier in 0..seat {
-      if may_know_needs(user, found, found.diners[earlier]) {
-        every warning in warnings.for_seat(earlier, found.diners[earlier], final.lines, latest) {
-          due.has(warning)
-        }
-      }
-    }
-
     if may_know_needs(user, found, diner) {
       due.append(warnings.for_seat(seat, diner, final.lines, latest))
     }

@@ -79,7 +79,8 @@ pub fn Dinner.proposal(self) -> Proposal {
     }
   }
 
-  // This carries the planner's claims over to the order.
+  // These carry the planner's claims over to the order.
+  claim search.is_for(result, @offered(), kept_safe(@diners, @offered()))
   claim identical(
     result.order.lines,
     planner.plan(@offered(), result.diners, result.kind.aim).lines,

@@ -49,11 +49,14 @@ pub proof fn rates_are_exact(
   (one, two) = (rate(price, portions), rate(other, other_portions))
   both = portions * other_portions
   prove 1 <= both <= 2500
+
+  // Each rate is rounded down by less than 1.
   prove one * portions <= price.units * 2500 < (one + 1) * portions
   prove two * other_portions <= other.units * 2500 < (two + 1) * other_portions
+
+  // Over a common denominator that's less than `both`, and unequal prices are 2,500 or more apart.
   prove one * both <= price.units * other_portions * 2500 < (one + 1) * both
   prove two * both <= other.units * portions * 2500 < (two + 1) * both
-  prove (one < two) == ((one + 1) * both <= two * both)
 }
 
 pub data Contact { name: Name, phone: Phone }

@@ -1,5 +1,5 @@
 // What a final order promises. `State.rules` refuses to save one that breaks any of these. They
-// don't use the planner or the billing, so a mistake there can't excuse itself.
+// don't use the search, the planner or the billing, so a mistake there can't excuse itself.
 import ./dinner { Dinner, Terms }
 import ./naming
 import ./order { Charges, Order }

@@ -19,6 +19,9 @@ pub table Kind | aim: Aim {
   best_value   | :best_value
 }
 
+// The claims about an order go by this table, so they wouldn't notice a slip in it.
+claim every kind: Kind { (kind.aim is :best_value) == (kind is :best_value) }
+
 // A dish that was added, and how many unmet portions it filled.
 pub data Step { dish: Text, filled: Int }
 
