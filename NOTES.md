@@ -1,7 +1,7 @@
 # Notes
 
 ## Open questions
-None.
+- Should "Same as last time" bring over her acceptance of a dish whose price alone has changed? It doesn't, since a dish that has changed in any way has to be accepted again.
 
 ## Rules that always hold
 A final order:
@@ -18,16 +18,18 @@ A diner's choices:
 
 9. Her accepting a dish that has a warning counts only if she was shown that warning. An acceptance that an earlier release saved still stands.
 10. If the usual order fits, it's the one used. Saving money never leaves anyone hungry or changes her answers.
+11. "Same as last time" never drops something that she avoids, or swaps an answer that she gave here for an old one.
+12. It brings over only her own choices, and only when she presses it. Last time's dinner doesn't change.
 
 Who may see and do what:
 
-11. Anyone can create an account, enter restaurants and host dinners. A visitor sees only the sign-in page.
-12. A restaurant is seen and changed only by the person who entered it. A warning about a final order tells a diner only its dish and its ingredients.
-13. A dinner is seen only by its host and the people at its table. They all see its menu, its budget, everyone's appetite, who eats what and what they owe. What someone avoids, and her limit, are for her and the host alone. Which dishes were passed up for her is for her alone.
-14. Someone who is signed in and has the invitation link sees the dinner's name, day, host, restaurant, budget, fees and head count, and can take a seat while it's open.
-15. Nobody can state another person's appetite, her limit or what she avoids, or accept a dish for her. That includes the host.
-16. Only the host changes a dinner's terms or menu, removes someone else, finalizes, reopens, cancels or records a payment.
-17. Staff and admins manage accounts. That shows them nobody's restaurants or dinners.
+13. Anyone can create an account, enter restaurants and host dinners. A visitor sees only the sign-in page.
+14. A restaurant is seen and changed only by the person who entered it. A warning about a final order tells a diner only its dish and its ingredients.
+15. A dinner is seen only by its host and the people at its table. They all see its menu, its budget, everyone's appetite, who eats what and what they owe. What someone avoids, and her limit, are for her and the host alone. Which dishes were passed up for her is for her alone.
+16. Someone who is signed in and has the invitation link sees the dinner's name, day, host, restaurant, budget, fees and head count, and can take a seat while it's open.
+17. Nobody can state another person's appetite, her limit or what she avoids, or accept a dish for her. That includes the host.
+18. Only the host changes a dinner's terms or menu, removes someone else, finalizes, reopens, cancels or records a payment.
+19. Staff and admins manage accounts. That shows them nobody's restaurants or dinners.
 
 ## Other rules
 - A diner's limit is from $1 to $100,000. She starts with none, can change or clear it while the dinner is open, and loses it with her seat.
@@ -47,6 +49,10 @@ Who may see and do what:
 - Enter saves an ingredient as it was typed, and a suggestion has to be picked. One that's too long, or one too many, stays in its field with the reason, and a dish isn't saved until that's dealt with.
 - A half-entered new dish is kept on the host's device until it's added.
 - Avoiding an ingredient takes back her answers to the dishes that have it. It also takes back her acceptance, but not her refusal, of each other dish with a lookalike of it, even one that's left out. None of those comes back if she stops avoiding it. Typing a name that's already on her list takes back no acceptance.
+- Last time is the final dinner with the latest day, among those from the same restaurant at which she has a seat, even if that day is after this dinner's. Between two on one day, it's the one that's higher in her list of dinners. Another restaurant with the same name doesn't count. If there's one, her plate in an open dinner has "Same as last time", with its name and day.
+- One press adds what she avoided then, brings over her answers to the dishes that she hasn't answered here, and tells her how many came over. That includes a dish that's left out, then or now. It leaves her appetite, her limit and "I'm done choosing" alone. It's refused, and changes nothing, if she'd avoid more than 30 ingredients, or if last time is no longer the dinner that her screen named.
+- An old refusal comes over even if its dish has changed or is ruled out. An old acceptance doesn't if the dish has changed in any way, is now ruled out for her, or has a lookalike of a name that she didn't avoid then, apart from its case (rules 3 and 9).
+- The names that a press adds take back answers just as if she'd typed them. That press leaves those dishes unanswered, and a later one treats them like any other unanswered dish.
 - A menu's changes reach its open dinners at once, and a final one when it's reopened. A dish that has changed in any way has to be accepted again.
 - A dish that's deleted and entered again is a new dish, even under the same name. It doesn't end a warning about the old one, and its ingredients don't bring one. A host has to edit a dish for its eaters to be warned.
 - A correction doesn't reopen a final dinner. If a dish that someone is served now lists something that she avoids, or a lookalike that it didn't list when she accepted it, she and the host are warned at the top of that dinner's screen. The warning has the name that the dish was ordered by. A lookalike that has only changed its case isn't new. A warning goes only when another correction ends it, or the dinner is reopened.
