@@ -85,6 +85,15 @@ pub fn dinner_ids(db: State, user: User) -> List<Text> {
   db.dinners.all_with_key(it => it.person, user.id).keys()
 }
 
+// Gives the id of the user's last final dinner from this one's restaurant, while this one is open.
+// Two on one day go by their ids, as they do in her list.
+pub fn last_time_id(db: State, user: User, found: Dinner) -> Text? {
+  if found.is_final() { return none }
+
+  finals = db.dinners.all_by(it => it.final_seat).under((user.id, found.restaurant_id))
+  try finals.reversed().limit(1).keys().first()
+}
+
 pub fn is_host(user: User, found: Dinner) -> Bool { found.host_id == user.id }
 
 pub fn may_arrange(user: User, found: Dinner) -> Bool {

@@ -1,6 +1,7 @@
 // A diner's own appetite and limit, what she avoids, and her answer to each dish.
 import calls { Edit, Seen }
 import text_search
+import time
 import server/backend { User }
 import ../share/avoids
 import ./access
@@ -17,12 +18,16 @@ pub data Choice {
   lookalikes: List<Ingredient>,
 }
 
+// The dinner that "Same as last time" would bring her choices from.
+pub data LastTime { id: Text, title: Text, day: time.Date }
+
 pub data Plate {
   appetite: Appetite,
   limit: Limit?,
   avoids: Ingredients,
   unlisted: List<Ingredient>,  // What she avoids that no dish lists, and so rules nothing out.
   choices: List<Choice>,
+  last_time: LastTime?,
 }
 
 // This is none for a host who isn't eating.
@@ -40,6 +45,10 @@ export query mine(user: User, db: State, id: Text) -> Plate? {
       answer: me.answers.get(dish.id),
       avoided: me.avoided_in(dish),
       lookalikes: me.lookalikes_in(dish),
+    }),
+    last_time: access.last_time_id(db, user, dinner).map(last_id => {
+      terms = access.dinner(db, user, last_id, :see).terms
+      LastTime { id: last_id, title: terms.title, day: terms.day }
     }),
   }
 }

@@ -1,5 +1,6 @@
 // What the server saves, and the rules that it follows. Rows are held in memory, and each change is
 // synced to a log on disk before the reply is sent.
+import time
 import server/members
 import server/private_rows { Private }
 import server/saved_state
@@ -29,6 +30,7 @@ pub data DinnerIndexes {
   host: store.Index<Text>,
   person: store.Index<Text>,
   invite_code: store.Index<Text>,
+  final_seat: store.Index<(Text, Text, time.Date)>,  // The diner, the restaurant and the day.
 }
 
 pub DinnerIndexes is store.Indexes<Text, Private<Dinner>> {
@@ -37,7 +39,10 @@ pub DinnerIndexes is store.Indexes<Text, Private<Dinner>> {
     @invite_code.add_unique(dinner.invite_code)
     @host.add_amount(dinner.host_id, quota.bytes_for(dinner.menu))
     @person.add(dinner.host_id)
-    for diner in dinner.diners { @person.add(diner.id) }
+    for diner in dinner.diners {
+      @person.add(diner.id)
+      if dinner.is_final() { @final_seat.add((diner.id, dinner.restaurant_id, dinner.terms.day)) }
+    }
   }
 }
 
