@@ -167,9 +167,12 @@ fn host_dinner(host: TestClient, name: Str) -> Text {
   pie_id = host.send(Server.restaurants.one(restaurant_id)).entries[0].id
   repricing = Edit.of(pie, DishDetails { ..pie, price: 8 })
   _ = host.send(Server.restaurants.change_dish(restaurant_id, pie_id, repricing))
-  host.send(
-    Server.hosting.open(restaurant_id, Terms { ..terms_with(60), title: "{name} night" }, 2)
-  )
+  opening = Server.hosting.open(restaurant_id, Terms { ..terms_with(60), title: "{name} night" }, 2)
+  (last_id, id) = (host.send(opening), host.send(opening))
+  party.accept(host, last_id, [pie.name])
+  party.finalize(host, last_id)
+  _ = host.send(Server.choices.repeat_last_time(id, last_id))
+  id
 }
 
 // The test can't find these calls by itself, since each depends on the one before.

@@ -81,20 +81,27 @@ export mutation change_avoids(
   var dinner = access.dinner(db, user, id, :choose)
   seat = access.own_seat(user, dinner)
   var me = dinner.diners[seat]
-  me.set_avoids(changed_avoids(me.avoids, added, removed), dinner.menu)
+  names =
+    changed_avoids(me.avoids, added, removed) else fail calls.invalid("List up to 30 ingredients.")
+  me.set_avoids(names, dinner.menu)
   dinner.change_seat(seat, me)
   db.save_dinner(id, dinner)
 }
 
-// This carries the shared function's claims over to the saved type.
-fn changed_avoids(was: Ingredients, added: Ingredients, removed: Ingredients) -> Ingredients {
-  claim fails or every name in was { removed.has(name) or result.has(name) }
-  claim fails or every name in added {
-    any saved in result { saved == name or text_search.equals_no_case(saved, name) }
+// This carries the shared function's claims over to the saved type. It's none if there are too
+// many.
+fn changed_avoids(was: Ingredients, added: Ingredients, removed: Ingredients) -> Ingredients? {
+  claim if result is some(names) {
+    every name in was { removed.has(name) or names.has(name) }
   }
 
-  names = avoids.changed(was, added, removed).map(name => Ingredient(name))
-  Ingredients.of(names) else fail calls.invalid("List up to 30 ingredients.")
+  claim if result is some(names) {
+    every name in added {
+      any saved in names { saved == name or text_search.equals_no_case(saved, name) }
+    }
+  }
+
+  Ingredients.of(avoids.changed(was, added, removed).map(name => Ingredient(name)))
 }
 
 // `warned_of` has the lookalikes that her screen showed for the dish.
@@ -128,6 +135,27 @@ export mutation answer(
   me.answers[dish.id] = given
   dinner.change_seat(seat, me)
   db.save_dinner(id, dinner)
+}
+
+const last_time_changed = "That dinner no longer counts as last time. Have another look."
+
+const too_many_to_avoid =
+  "With last time's, you'd avoid more than 30 ingredients. Remove some, and try again."
+
+// `last_id` is the dinner that her screen named. Returns how many answers came over.
+export mutation repeat_last_time(user: User, edit db: State, id: Text, last_id: Text) -> Int {
+  var dinner = access.dinner(db, user, id, :choose)
+  seat = access.own_seat(user, dinner)
+  if access.last_time_id(db, user, dinner) != last_id { fail calls.invalid(last_time_changed) }
+
+  last = access.dinner(db, user, last_id, :see)
+  then = last.diners[access.own_seat(user, last)]
+  var me = dinner.diners[seat]
+  names = changed_avoids(me.avoids, then.avoids, []) else fail calls.invalid(too_many_to_avoid)
+  count = me.bring_over(names, dinner.menu, then, last.menu)
+  dinner.change_seat(seat, me)
+  db.save_dinner(id, dinner)
+  count
 }
 
 export mutation finish(user: User, edit db: State, id: Text) {

@@ -1,4 +1,5 @@
 // One person at a dinner's table, and what she has said that she'll eat.
+import text_search
 import ../share/money { Money }
 import ./ingredients { Phrase }
 import ./menu { Dish, Ingredient, Ingredients }
@@ -72,6 +73,41 @@ pub spec fn Diner.accepts_no_new_lookalike(self, was: Diner, dishes: [Dish]) -> 
         or every listed in dish.ingredients { not ingredients.looks_like(listed, name) }
     }
   }
+}
+
+// Brings over her answers from another dinner, where she was `then` and the menu was `old_dishes`,
+// and returns how many came. `avoids` is her list with that dinner's added.
+pub fn Diner.bring_over(
+  edit self,
+  avoids: Ingredients,
+  dishes: [Dish],
+  then: Diner,
+  old_dishes: [Dish],
+) -> Int {
+  // These are found first, so that an answer that a new name takes back isn't swapped for an old one.
+  unanswered = dishes.filter(dish => not @answers.has(dish.id))
+  if avoids != @avoids { @set_avoids(avoids, dishes) }
+
+  // She accepted a dish as it then was, and was only warned about what she then avoided.
+  unwarned = avoids.filter(name => not then.avoids_name(name))
+  var count = 0
+  for dish in unanswered {
+    given = then.answers.get(dish.id) else continue
+    still_stands = given is :refused
+      or (old_dishes.has(dish)
+        and not @must_avoid(dish)
+        and ingredients.lookalikes(dish.ingredients, unwarned).is_empty())
+    if still_stands {
+      @answers[dish.id] = given
+      count += 1
+    }
+  }
+
+  count
+}
+
+fn Diner.avoids_name(self, name: Str) -> Bool {
+  @avoids.any(other => text_search.equals_no_case(other, name))
 }
 
 // Gives the diners as the planner should see them. An answer may have been saved when the matching

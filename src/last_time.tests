@@ -9,9 +9,9 @@ import ./dinners
 import ./finalizing
 import ./hosting
 import ./main { play }
-import ./menu { DishDetails, Name }
+import ./menu { DishDetails, Ingredient, Ingredients, Name }
 import ./party { accept, dish_named, invite_code, seated }
-import ./restaurants
+import ./restaurants { MenuEntry }
 import ./seats
 
 with scenarios
@@ -45,7 +45,7 @@ fn two_weeks() -> Weeks {
   week_one = open_on(ann, restaurant_id, "Week one", 5)
   bo = seated(ann, week_one, "bo", appetite: 3)
   party.set_limit(bo, week_one, 40)
-  bo.send(Server.choices.change_avoids(week_one, ["peanuts"], []))
+  avoid(bo, week_one, ["peanuts"])
   accept(bo, week_one, ["Curry", "Rolls"])
   refuse(bo, week_one, "Tofu")
   bo.send(Server.choices.finish(week_one))
@@ -82,6 +82,41 @@ fn plate_of(eater: TestClient, id: Str) -> Plate {
 }
 
 fn named_for(eater: TestClient, id: Str) -> Text? { plate_of(eater, id).last_time?.title }
+
+fn press(eater: TestClient, id: Str) -> Int {
+  last = plate_of(eater, id).last_time else panic("they have no button")
+  eater.send(Server.choices.repeat_last_time(id, last.id))
+}
+
+fn avoid(eater: TestClient, id: Str, names: Ingredients) {
+  eater.send(Server.choices.change_avoids(id, names, []))
+}
+
+fn answers_of(eater: TestClient, id: Str) -> Text {
+  answered = plate_of(eater, id).choices.filter_map(choice => {
+    given = try choice.answer
+    "{choice.dish.name} {given.name}"
+  })
+
+  answered.join(", ")
+}
+
+fn order_of(eater: TestClient, id: Str) -> Text {
+  shown = eater.send(Server.dinners.one(id)).order
+  "{shown.dishes.map(dish => "{dish.quantity} {dish.name}").join(", ")} for {shown.total}"
+}
+
+fn Weeks.entry(self, name: Str) -> MenuEntry {
+  entries = @ann.send(Server.restaurants.one(@restaurant_id)).entries
+  entries.first_where(it => it.details.name == name) else panic("there's no such dish")
+}
+
+fn Weeks.change_dish(self, name: Str, change: fn(DishDetails) -> DishDetails) {
+  MenuEntry { id, details } = @entry(name)
+  _ = @ann.send(
+    Server.restaurants.change_dish(@restaurant_id, id, Edit.of(details, change(details)))
+  )
+}
 
 // ## Which dinner was last time
 
@@ -126,5 +161,195 @@ test "there's no last time for a newcomer, for a host who didn't eat, or at a fi
     _ = ann.send(Server.seats.sit_down(invite_code(ann, id), 1))
     expect named_for(seated(ann, id, "cy"), id) is none and named_for(ann, id) is none
     expect named_for(bo, week_one) is none
+  })
+}
+
+// ## What a press does
+
+const week_ones_answers = "Curry accepted, Rolls accepted, Tofu refused"
+
+test "a press brings over what she avoided and her answers, and nothing else" {
+  play(() => {
+    Weeks { bo, id, .. } = two_weeks()
+    expect answers_of(bo, id) == "" and plate_of(bo, id).avoids.is_empty()
+    expect press(bo, id) == 3
+    plate = plate_of(bo, id)
+    expect plate.avoids == ["peanuts"] and plate.choices[2].avoided == ["peanuts"]
+    expect answers_of(bo, id) == week_ones_answers
+    expect plate.appetite == 2 and plate.limit is none
+    expect not bo.send(Server.dinners.one(id)).seats[0].is_done
+    expect order_of(bo, id) == "1 Rolls for 8.00"
+
+    expect press(bo, id) == 0
+    expect plate_of(bo, id) == plate
+  })
+}
+
+test "what she has already said here stays" {
+  play(() => {
+    Weeks { bo, id, .. } = two_weeks()
+    avoid(bo, id, ["Peanuts", "olives"])
+    refuse(bo, id, "Rolls")
+    accept(bo, id, ["Tofu"])
+    party.set_limit(bo, id, 25)
+    bo.send(Server.choices.finish(id))
+    expect press(bo, id) == 1
+    expect plate_of(bo, id).avoids == ["Peanuts", "olives"] and plate_of(bo, id).limit == 25
+    expect answers_of(bo, id) == "Curry accepted, Rolls refused, Tofu accepted"
+    expect bo.send(Server.dinners.one(id)).seats[0].is_done
+    expect order_of(bo, id) == "1 Tofu for 12.00"
+  })
+}
+
+test "an answer comes over to a left-out dish, but not to a deleted or a new one" {
+  play(() => {
+    weeks = two_weeks()
+    Weeks { ann, bo, restaurant_id, id, .. } = weeks
+    ann.send(Server.restaurants.remove_dish(restaurant_id, Seen.of(weeks.entry("Rolls"))))
+    noodles = DishDetails { name: "Noodles", price: 9, portions: 2, ingredients: ["wheat"] }
+    ann.send(Server.restaurants.add_dish(restaurant_id, noodles))
+    ann.send(Server.hosting.set_left_out(id, weeks.entry("Curry").id, true))
+    expect press(bo, id) == 2
+    expect answers_of(bo, id) == "Tofu refused" and order_of(bo, id) == " for 0.00"
+
+    ann.send(Server.hosting.set_left_out(id, weeks.entry("Curry").id, false))
+    expect order_of(bo, id) == "1 Curry for 15.00"
+  })
+}
+
+test "an answer comes over from a dish that was left out then" {
+  play(() => {
+    weeks = two_weeks()
+    Weeks { ann, bo, week_one, id, .. } = weeks
+    reopen(ann, week_one)
+    for name in ["Curry", "Tofu"] {
+      ann.send(Server.hosting.set_left_out(week_one, weeks.entry(name).id, true))
+    }
+
+    party.finalize(ann, week_one)
+    expect press(bo, id) == 3 and answers_of(bo, id) == week_ones_answers
+  })
+}
+
+test "a press brings over only the last dinner's choices" {
+  play(() => {
+    weeks = two_weeks()
+    Weeks { bo, id, .. } = weeks
+    _ = weeks.add_three_more()
+    expect named_for(bo, id) == "Lunch" and press(bo, id) == 1
+    expect plate_of(bo, id).avoids.is_empty() and order_of(bo, id) == "2 Soup for 12.00"
+  })
+}
+
+test "a press is refused if it names a dinner that's no longer last time" {
+  play(() => {
+    weeks = two_weeks()
+    Weeks { ann, bo, week_one, id, .. } = weeks
+    lunch = weeks.add_three_more()
+    plate = plate_of(bo, id)
+    expect bo.send(Server.choices.repeat_last_time(id, week_one)) fails e
+      and e.message.contains("no longer counts as last time")
+
+    reopen(ann, lunch)
+    expect bo.send(Server.choices.repeat_last_time(id, lunch)) fails e
+      and e.message.contains("no longer counts as last time")
+    expect Plate { ..plate_of(bo, id), last_time: plate.last_time } == plate
+    expect named_for(bo, id) == "Week one"
+  })
+}
+
+fn spices(count: Int) -> Ingredients { List.filled_by(count, at => Ingredient("spice {at + 1}")) }
+
+test "a press is refused if she'd avoid more than 30 ingredients" {
+  play(() => {
+    Weeks { ann, bo, id, .. } = two_weeks()
+    avoid(bo, id, spices(30))
+    before = (plate_of(bo, id), party.revision(ann, id).value)
+    expect press(bo, id) fails e and e.message.contains("more than 30 ingredients")
+    expect (plate_of(bo, id), party.revision(ann, id).value) == before
+
+    bo.send(Server.choices.change_avoids(id, [], ["spice 30"]))
+    expect press(bo, id) == 3
+    expect plate_of(bo, id).avoids == spices(29) + ["peanuts"]
+    expect press(bo, id) == 0  // Peanuts aren't counted twice.
+  })
+}
+
+test "a press changes only her own seat, and only while the dinner is open" {
+  play(() => {
+    Weeks { ann, bo, week_one, id, .. } = two_weeks()
+    cy = seated(ann, id, "cy", appetite: 1)
+    pressing = Server.choices.repeat_last_time(id, week_one)
+    before = (plate_of(cy, id), plate_of(bo, week_one), ann.send(Server.dinners.one(week_one)))
+    expect named_for(cy, id) is none
+    expect cy.send(pressing) fails e and e.message.contains("no longer counts as last time")
+    expect ann.send(pressing) fails e and e.message == "Take a seat at the table first."
+    expect bo.send(pressing) == 3
+    expect (plate_of(cy, id), plate_of(bo, week_one), ann.send(Server.dinners.one(week_one)))
+      == before
+
+    accept(cy, id, ["Soup"])
+    party.finalize(ann, id)
+    expect order_of(bo, id) == "1 Rolls, 1 Soup for 14.00"
+    expect named_for(bo, id) is none
+    expect bo.send(pressing) fails e and e.message.contains("The order is already final")
+  })
+}
+
+// ## An answer that no longer stands
+
+test "a dish that has changed in any way has to be accepted again, but stays refused" {
+  play(() => {
+    weeks = two_weeks()
+    changed = each(
+      DishDetails { ..dishes[0], name: "Red curry" },
+      DishDetails { ..dishes[0], price: 14 },
+      DishDetails { ..dishes[0], portions: 4 },
+      DishDetails { ..dishes[0], ingredients: ["chicken", "shrimp"] },
+    )
+
+    weeks.change_dish("Curry", _ => copy changed)
+    weeks.change_dish("Tofu", was => DishDetails { ..was, price: 11 })
+    expect press(weeks.bo, weeks.id) == 2
+    expect answers_of(weeks.bo, weeks.id) == "Rolls accepted, Tofu refused"
+  })
+}
+
+test "an acceptance doesn't come over to a dish that's now ruled out, or has a new warning" {
+  play(() => {
+    Weeks { bo, id, .. } = two_weeks()
+    name: Ingredient = each("chicken", "chick")
+    avoid(bo, id, [name, "tofu"])
+    expect press(bo, id) == 2 and press(bo, id) == 0
+    expect answers_of(bo, id) == "Rolls accepted, Tofu refused"
+  })
+}
+
+test "an acceptance comes over with a warning that she was shown then" {
+  play(() => {
+    Weeks { ann, bo, week_one, id, .. } = two_weeks()
+    reopen(ann, week_one)
+    avoid(bo, week_one, ["chick"])
+    accept(bo, week_one, ["Curry"])
+    party.finalize(ann, week_one)
+
+    already: Ingredients = each([], ["Chick"])
+    avoid(bo, id, already)
+    expect press(bo, id) == 3 and answers_of(bo, id) == week_ones_answers
+    expect plate_of(bo, id).choices[0].lookalikes == ["chicken"]
+  })
+}
+
+test "the names that come over take back acceptances, and no old answer takes their place" {
+  play(() => {
+    Weeks { ann, bo, week_one, id, .. } = two_weeks()
+    reopen(ann, week_one)
+    avoid(bo, week_one, ["chick"])
+    refuse(bo, week_one, "Curry")
+    party.finalize(ann, week_one)
+
+    accept(bo, id, ["Curry", "Satay", "Soup"])
+    expect press(bo, id) == 2
+    expect answers_of(bo, id) == "Rolls accepted, Tofu refused, Soup accepted"
   })
 }
