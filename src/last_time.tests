@@ -1,7 +1,8 @@
 // "Same as last time": which dinner that is, and what a press brings over from it.
 import calls { Edit, Seen }
+import test_tabs { css }
 import time
-import server/scenarios { TestClient, kill, start }
+import server/scenarios { TestClient, becomes_true, kill, start }
 import ./account { joined }
 import ./choices { Plate }
 import ./dinner { Terms }
@@ -351,5 +352,79 @@ test "the names that come over take back acceptances, and no old answer takes th
     accept(bo, id, ["Curry", "Satay", "Soup"])
     expect press(bo, id) == 2
     expect answers_of(bo, id) == "Rolls accepted, Tofu refused, Soup accepted"
+  })
+}
+
+// ## The button
+
+const button = "Same as last time"
+
+test "the button names last time, and a press says how many answers came over" with test_tabs {
+  play(() => {
+    Weeks { bo, id, .. } = two_weeks()
+    tab = bo.open_tab("/dinners/{id}")
+    expect tab.texts(css("#last-time")) == ["Week one · Mar 5, 2027"]
+    tab.click(button)
+    expect tab.is_visible("3 answers came over.") and tab.is_visible("Remove: peanuts")
+    expect tab.texts(css(".accepted h3")) == ["Curry", "Rolls"]
+    expect tab.texts(css(".refused h3")) == ["Tofu"]
+    expect tab.texts(css(".ruled-out p")) == ["Satay has peanuts"]
+
+    tab.click("Refuse Rolls")
+    tab.click(button)
+    expect tab.is_visible("0 answers came over.")
+    expect tab.texts(css(".refused h3")) == ["Rolls", "Tofu"]
+  })
+}
+
+test "a screen that still names Lunch is refused, and then names Week one" with test_tabs {
+  play(() => {
+    weeks = two_weeks()
+    Weeks { ann, bo, id, .. } = weeks
+    lunch = weeks.add_three_more()
+    (stale, current) = (bo.open_tab("/dinners/{id}"), bo.open_tab("/dinners/{id}"))
+    stale.set_network(:offline)
+    reopen(ann, lunch)
+    expect stale.texts(css("#last-time")) == ["Lunch · Mar 7, 2027"]
+    stale.click(button)
+    stale.set_network(:ok)
+    expect becomes_true(20s, () => stale.has_text(css("body"), "no longer counts as last time"))
+    expect answers_of(bo, id) == ""
+    expect becomes_true(20s, () => stale.is_visible("Week one · Mar 5, 2027"))
+
+    // A screen that has kept up needs just one press.
+    current.click(button)
+    expect answers_of(bo, id) == week_ones_answers
+  })
+}
+
+test "she's told why a press is refused, and the count if its reply is lost" with test_tabs {
+  play(() => {
+    Weeks { bo, id, .. } = two_weeks()
+    avoid(bo, id, spices(30))
+    accept(bo, id, ["Curry", "Rolls"])
+    tab = bo.open_tab("/dinners/{id}")
+    tab.click(button)
+    expect tab.has_text(css("body"), "you'd avoid more than 30 ingredients")
+
+    tab.click("Remove: spice 1")
+    tab.set_network(:lost_reply(1))
+    tab.click(button)
+    expect becomes_true(20s, () => tab.is_visible("1 answer came over."))
+  })
+}
+
+test "a newcomer has no button, and nobody has one once the order is final" with test_tabs {
+  play(() => {
+    Weeks { ann, bo, id, .. } = two_weeks()
+    cy = seated(ann, id, "cy", appetite: 1)
+    newcomer = cy.open_tab("/dinners/{id}")
+    expect not newcomer.is_visible(button)
+    newcomer.click("Accept Soup")
+
+    tab = bo.open_tab("/dinners/{id}")
+    tab.click(button)
+    party.finalize(ann, id)
+    expect becomes_true(20s, () => not tab.is_visible(button))
   })
 }

@@ -2,8 +2,10 @@
 import calls
 import editing { Draft }
 import icons { Icon }
+import locale
+import widgets/toasts
 import ../../share/avoids
-import ../../src/choices { Choice, Plate }
+import ../../src/choices { Choice, LastTime, Plate }
 import ../../src/diner { Limit }
 import ./dinner_forms { AppetiteOptions }
 import ./ingredient_field { IngredientField, fitting, misfits }
@@ -14,6 +16,7 @@ pub view MyPlate(id: Text, plate: Plate, on.finish) {
   live offered = plate.choices.filter(choice => choice.avoided.is_empty())
   live ruled_out = plate.choices.filter(choice => not choice.avoided.is_empty())
 
+  if plate.last_time is some(last) { <SameAsLastTime id={id} last={last}/> }
   <Needs id={id} plate={plate}/>
   <LimitForm id={id} limit={plate.limit}/>
   <hgroup>
@@ -50,6 +53,21 @@ pub view MyPlate(id: Text, plate: Plate, on.finish) {
       }
     </div>
   }
+}
+
+view SameAsLastTime(id: Text, last: LastTime) {
+  <div class="row">
+    <button
+      aria-describedby="last-time"
+      on.click={
+        count = await Server.choices.repeat_last_time(id, last.id)
+        toasts.show("{count.with_noun("answer", "answers")} came over.", kind: :success)
+      }
+    >
+      <Icon name={icons.history}/>"Same as last time"
+    </button>
+    <p id="last-time" class="muted">"{last.title} · {locale.date(last.day)}"</p>
+  </div>
 }
 
 view Needs(id: Text, plate: Plate) {
