@@ -1,16 +1,19 @@
 // "Same as last time": which dinner that is, and what a press brings over from it.
 import calls { Edit, Seen }
+import random
+import tasks
 import test_tabs { css }
 import time
 import server/scenarios { TestClient, becomes_true, kill, start }
 import ./account { joined }
 import ./choices { Plate }
+import ./diner { Answer }
 import ./dinner { Terms }
 import ./dinners
 import ./finalizing
 import ./hosting
 import ./main { play }
-import ./menu { DishDetails, Ingredient, Ingredients, Name }
+import ./menu { Dish, DishDetails, Ingredient, Ingredients, Name }
 import ./party { accept, dish_named, invite_code, seated }
 import ./restaurants { MenuEntry }
 import ./seats
@@ -352,6 +355,109 @@ test "the names that come over take back acceptances, and no old answer takes th
     accept(bo, id, ["Curry", "Satay", "Soup"])
     expect press(bo, id) == 2
     expect answers_of(bo, id) == "Rolls accepted, Tofu refused, Soup accepted"
+  })
+}
+
+test "whichever way a press races, her new choices stand and no changed dish is accepted" {
+  play(() => {
+    weeks = two_weeks()
+    Weeks { ann, bo, restaurant_id, week_one, id } = weeks
+    MenuEntry { id: rolls_id, details: rolls } = weeks.entry("Rolls")
+    correction = Edit.of(rolls, DishDetails { ..rolls, ingredients: ["cabbage", "shrimp"] })
+    tofu = Seen.of(dish_named(bo, id, "Tofu"))
+    simulate(only: [], () => {
+      replies = tasks.map_index(4, i => match i {
+        0 => bo.post_call(Server.choices.repeat_last_time(id, week_one))
+        1 => bo.post_call(Server.choices.answer(id, tofu, :accepted))
+        2 => bo.post_call(Server.choices.change_avoids(id, ["chick"], []))
+        else => ann.post_call(Server.restaurants.change_dish(restaurant_id, rolls_id, correction))
+      })
+
+      expect replies.all(reply => reply.status() == 200)
+      expect plate_of(bo, id).avoids.sorted() == ["chick", "peanuts"]
+      expect answers_of(bo, id) == "Tofu accepted"
+    })
+  })
+}
+
+// ## A plain model
+
+// Some are whole ingredients, some are parts of one, and some differ only in case.
+const worries: List<Ingredient> = ["chicken", "chick", "Chick", "hick", "tofu", "TOFU", "pea"]
+
+fn has_name(names: [Ingredient], name: Str) -> Bool {
+  names.any(other => other.equals_no_case_ascii(name))
+}
+
+// Every dish here has one ingredient.
+fn is_ruled_out(dish: Dish, names: [Ingredient]) -> Bool { has_name(names, dish.ingredients[0]) }
+
+fn has_warning(dish: Dish, names: [Ingredient]) -> Bool {
+  names.any(name => dish.ingredients[0].contains(name.lower_ascii()))
+}
+
+fn choose_at_random(eater: TestClient, id: Str, edit rng: random.Rng) {
+  for _ in 0..rng.below(12) {
+    choice = plate_of(eater, id).choices[rng.below(4)]
+    match rng.below(4) {
+      0 => avoid(eater, id, [worries[rng.below(worries.size)]])
+      1 if choice.avoided.is_empty() => refuse(eater, id, choice.dish.name)
+      else => if choice.avoided.is_empty() { accept(eater, id, [choice.dish.name]) }
+    }
+  }
+}
+
+// What a press should leave as her answer to the dish at `at`, going by her two plates.
+fn answer_due(then: Plate, was: Plate, at: Int) -> Answer? {
+  (earlier, choice) = (then.choices[at], was.choices[at])
+  added = then.avoids.filter(name => not has_name(was.avoids, name))
+  if choice.answer is some(given) {
+    is_taken_back =
+      is_ruled_out(choice.dish, added) or (given is :accepted and has_warning(choice.dish, added))
+    return if is_taken_back { none } else { given }
+  }
+
+  unwarned = was.avoids.filter(name => not has_name(then.avoids, name))
+  is_in_doubt = earlier.dish != choice.dish or has_warning(choice.dish, unwarned)
+  if earlier.answer == :accepted and is_in_doubt { none } else { earlier.answer }
+}
+
+test "a press agrees with a plain model, and accepts nothing that she wasn't shown" (seed: u64) {
+  set_time_limit(5m)
+  play(() => {
+    weeks = two_weeks()
+    Weeks { ann, bo, restaurant_id, .. } = weeks
+    var rng = random.new(seed)
+    for day in 13..=24 {
+      last_id = weeks.add_dinner(restaurant_id, "Then", day)
+      choose_at_random(bo, last_id, edit rng)
+      party.finalize(ann, last_id)
+      then = plate_of(bo, last_id)
+      listed: Ingredient = ["chicken", "tofu", "chickpeas"][rng.below(3)]
+      weeks.change_dish(dishes[rng.below(4)].name, it => DishDetails {
+        ..it,
+        ingredients: [listed],
+      })
+
+      id = open_on(ann, restaurant_id, "Now", 31)
+      _ = bo.send(Server.seats.sit_down(invite_code(ann, id), 2))
+      choose_at_random(bo, id, edit rng)
+      was = plate_of(bo, id)
+      count = press(bo, id)
+      now = plate_of(bo, id)
+      expect now.avoids == was.avoids + then.avoids.filter(name => not has_name(was.avoids, name))
+      expect now.choices.map(it => it.answer) == List.filled_by(5, at => answer_due(then, was, at))
+
+      var arrived = 0
+      for at, choice in now.choices {
+        if choice.answer is none or was.choices[at].answer is not none { continue }
+        arrived += 1
+        expect choice.answer == :refused
+          or (choice == then.choices[at] and choice.avoided.is_empty())
+      }
+
+      expect count == arrived and plate_of(bo, last_id) == then
+    }
   })
 }
 
