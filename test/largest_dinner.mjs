@@ -27,6 +27,22 @@ async function seatGuest(number, id, code) {
   return guest;
 }
 
+// Everyone comes again, and one press each gives the same shares.
+async function repeatDinner(host, guests, last_id) {
+  const last = await host("dinners/one", { id: last_id });
+  const { restaurant_id } = last.for_host;
+  const id = await host("hosting/open", { restaurant_id, terms: last.overview.terms, appetite: null });
+  const code = (await host("dinners/one", { id })).for_host.invite_code;
+  for (const guest of guests) await guest("seats/sit_down", { code, appetite: 10 });
+  await timed("30 presses", () => Promise.all(guests.map(guest => guest("choices/repeat_last_time", { id, last_id }))));
+
+  const { last_time, ...plate } = await timed("plate", () => guests[0]("choices/mine", { id }));
+  assert.equal(last_time.id, last_id);
+  assert.deepEqual(plate, await guests[0]("choices/mine", { id: last_id }));
+  assert.deepEqual((await host("dinners/one", { id })).order, last.order);
+  await host("hosting/cancel", { id });
+}
+
 // Every dish turns out to have 15 things that everyone avoids and 15 lookalikes, and is then deleted.
 async function correctAndDelete(host, id) {
   const listed = ingredients("avoided").map((name, i) => (i < 15 ? name : name.slice(1)));
@@ -43,8 +59,9 @@ try {
   const host = await signUp("host");
   const id = await openDinner(host);
   const code = (await host("dinners/one", { id })).for_host.invite_code;
-  let guest;
-  for (let number = 0; number < 30; number++) guest = await seatGuest(number, id, code);
+  const guests = [];
+  for (let number = 0; number < 30; number++) guests.push(await seatGuest(number, id, code));
+  const guest = guests.at(-1);
 
   const over = await timed("over budget", () => host("dinners/one", { id }));
   assert.equal(over.origin.steps.length, 300);
@@ -57,6 +74,7 @@ try {
   assert.ok(overview.is_final);
   assert.deepEqual(seats.map(seat => seat.share), [...Array(10).fill(2033.34), ...Array(20).fill(2033.33)]);
 
+  await repeatDinner(host, guests, id);
   await correctAndDelete(host, for_host.restaurant_id);
   const { warnings } = await timed("host's warnings", () => host("dinners/one", { id }));
   assert.equal(warnings.length, order.dishes.flatMap(dish => dish.servings).length);
