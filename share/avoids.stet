@@ -3,6 +3,7 @@ import text_search
 
 pub fn changed(names: [Text], added: [Text], removed: [Text]) -> List<Text> {
   claim every name in names { removed.has(name) or result.has(name) }
+  claim every name in result { names.has(name) or added.has(name) }
   claim every name in added {
     any saved in result { saved == name or text_search.equals_no_case(saved, name) }
   }

@@ -6,6 +6,8 @@ import server/backend { User }
 import ../share/avoids
 import ./access
 import ./diner { Answer, Appetite, Diner, Limit }
+import ./dinner { Dinner }
+import ./dinner_rules
 import ./ingredients
 import ./menu { Dish, Ingredient, Ingredients }
 import ./state { State }
@@ -101,6 +103,10 @@ fn changed_avoids(was: Ingredients, added: Ingredients, removed: Ingredients) ->
     }
   }
 
+  claim if result is some(names) {
+    every name in names { was.has(name) or added.has(name) }
+  }
+
   Ingredients.of(avoids.changed(was, added, removed).map(name => Ingredient(name)))
 }
 
@@ -144,18 +150,68 @@ const too_many_to_avoid =
 
 // `last_id` is the dinner that her screen named. Returns how many answers came over.
 export mutation repeat_last_time(user: User, edit db: State, id: Text, last_id: Text) -> Int {
+  claim db.differs_only_in_dinner(old db, id)
+  claim if succeeds {
+    changes_only_own_seat((old db).saved_dinner(id), db.saved_dinner(id), user)
+  }
+
+  // Her seat is made from her own at the two dinners.
+  claim if succeeds {
+    (old db).saved_dinner(id) is some(before)
+      and db.saved_dinner(id) is some(after)
+      and (old db).saved_dinner(last_id) is some(last)
+      and before.seat_of(user.id) is some(at)
+      and last.seat_of(user.id) is some(last_at)
+      and after.diners.get(at) is some(now)
+      and now.repeats(before.diners[at], before.menu, last.diners[last_at], last.menu)
+  }
+
   var dinner = access.dinner(db, user, id, :choose)
   seat = access.own_seat(user, dinner)
-  if access.last_time_id(db, user, dinner) != last_id { fail calls.invalid(last_time_changed) }
-
-  last = access.dinner(db, user, last_id, :see)
-  then = last.diners[access.own_seat(user, last)]
-  var me = dinner.diners[seat]
-  names = changed_avoids(me.avoids, then.avoids, []) else fail calls.invalid(too_many_to_avoid)
-  count = me.bring_over(names, dinner.menu, then, last.menu)
+  (then, old_menu) = seat_last_time(db, user, dinner, last_id)
+  (me, count) = repeated(dinner.diners[seat], dinner.menu, then, old_menu)
+  prove db.saved_dinner(id) is some(saved) and identical(saved, dinner) and not saved.is_final()
   dinner.change_seat(seat, me)
   db.save_dinner(id, dinner)
   count
+}
+
+// This is all that the proofs of `State.rules` need to know about a press.
+spec fn changes_only_own_seat(was: Dinner?, now: Dinner?, user: User) -> Bool {
+  (some(before), some(after)) = (was, now) else return false
+  not before.is_final()
+    and identical(after, Dinner { ..before, diners: after.diners, revision: after.revision })
+    and after.revision > before.revision
+    and identical(
+      dinner_rules.all_but(after.diners, user.id),
+      dinner_rules.all_but(before.diners, user.id),
+    )
+    and dinner_rules.have_one_seat_each(after.diners)
+      == dinner_rules.have_one_seat_each(before.diners)
+}
+
+// Gives her seat after the press, and how many answers came over.
+fn repeated(was: Diner, dishes: [Dish], then: Diner, old_dishes: [Dish]) -> (Diner, Size) {
+  claim fails or (result.0.id == was.id and result.0.repeats(was, dishes, then, old_dishes))
+
+  names = changed_avoids(was.avoids, then.avoids, []) else fail calls.invalid(too_many_to_avoid)
+  var me = copy was
+  count = me.bring_over(names, dishes, then, old_dishes)
+  (me, count)
+}
+
+// Gives her own seat last time, and the menu as it then was.
+fn seat_last_time(db: State, user: User, dinner: Dinner, last_id: Str) -> (Diner, List<Dish>) {
+  claim if succeeds {
+    db.saved_dinner(last_id) is some(last)
+      and last.seat_of(user.id) is some(seat)
+      and identical(result, (last.diners[seat], last.menu))
+  }
+
+  if access.last_time_id(db, user, dinner) != last_id { fail calls.invalid(last_time_changed) }
+
+  last = access.dinner(db, user, last_id, :see)
+  (last.diners[access.own_seat(user, last)], last.menu)
 }
 
 export mutation finish(user: User, edit db: State, id: Text) {

@@ -41,7 +41,9 @@ pub DinnerIndexes is store.Indexes<Text, Private<Dinner>> {
     @person.add(dinner.host_id)
     for diner in dinner.diners {
       @person.add(diner.id)
-      if dinner.is_final() { @final_seat.add((diner.id, dinner.restaurant_id, dinner.terms.day)) }
+      if dinner.is_final() {
+        @final_seat.add((diner.id, dinner.restaurant_id, dinner.terms.day))
+      }
     }
   }
 }
