@@ -1,6 +1,6 @@
 # Dinner for the Whole Table
 
-A group takeout planner, written in Stet. A host enters a restaurant's menu, opens a dinner with a budget, and sends friends a link. Each says how hungry she is, what she avoids and the most she'll pay, and accepts or refuses the dishes that remain. One shared order builds itself on everyone's screen, with who eats what and what they owe. The host finalizes it, places it, and ticks people off as they pay.
+A group takeout planner, written in Stet. A host enters a restaurant's menu, opens a dinner with a budget, and sends friends a link. Each says how hungry she is, what she avoids and the most she'll pay, and accepts or refuses the dishes that remain. If she has eaten from that restaurant before, "Same as last time" brings over what she avoided and her answers. One shared order builds itself on everyone's screen, with who eats what and what they owe. The host finalizes it, places it, and ticks people off as they pay.
 
     stet run --watch    # serves it at http://127.0.0.1:8081, and prints the code to sign up with
     stet prove --thorough && stet test --thorough --scripts
@@ -29,9 +29,10 @@ These are proved of today's calls, and wouldn't cover another that's added:
 - An order is built one dish at a time. In the usual order, no offered dish could have filled more unmet portions than the one that was added, and in the best-value order none would have cost less for each. Its portions go first to whoever accepts the fewest offered dishes. A trimmed order is built as the usual one is, from only some of each diner's acceptances.
 - Anyone who accepts an offered dish that isn't ruled out for her is fully fed, whichever order is used, and finalizing changes nobody's answers. Nobody is charged for food if she's served none.
 - Each person's food, tax and tip, and delivery are the parts that the billing rules give her, in the order that's proposed and made final, and those are the amounts that are sent. src/bill_spec.stet says what that means. It leaves dividing an amount by weights to Stet's library, so who gets the odd cents is only tested.
-- A diner can only answer a dish as it now is. She can only accept it if her call names each lookalike that it now has for her. Adding a name to avoid leaves her no acceptance of a dish with a lookalike of that name. Which names look alike is only tested.
+- Apart from what "Same as last time" brings over, a diner can only answer a dish as it now is. She can only accept it if her call names each lookalike that it now has for her. Adding a name to avoid leaves her no acceptance of a dish with a lookalike of that name. Which names look alike is only tested.
 - If a dish in a final order last listed something that its eater avoids, she and the host are each sent a warning that names the dish and the ingredient. No other diner is sent it. Finding what a dish last listed is only tested.
 - Her appetite, her limit, her answers and what she adds to avoid are saved as they were sent, apart from a repeat that differs only in case. Neither those calls nor "I'm done choosing" drops an ingredient that she didn't remove, and only the one that sets her limit changes it.
+- "Same as last time" changes no other dinner, and nothing of hers but what she avoids and her answers. It adds what she avoided at the dinner that her call names, drops nothing that she avoids, and swaps no answer that she has here for an old one. Each dish that she hasn't answered gets her own answer from that dinner, except for an acceptance of a dish that has changed, is ruled out for her, or has a lookalike of a name that she didn't avoid then. No acceptance from here outlasts an added name that its dish has a lookalike of. Which dinner counts as last time is only tested.
 - Only the host and the people at the table are sent a dinner's order. Its list of seats tells nobody but the host what someone else avoids, or her limit.
 
 The proofs are about calls that return, and take Stet's store and sign-in on trust. They say nothing of an order that an earlier release made final.
@@ -42,6 +43,7 @@ The proofs are about calls that return, and take Stet's store and sign-in on tru
 - That case and accents are ignored, and which characters are letters or belong to which script, all of which come from Stet's libraries. That the matching doesn't rule out too much, as "egg" would "eggplant". The app knows only what the host typed.
 - That the page sends what was typed, and that valid calls other than finalizing are accepted.
 - The warnings about a lookalike, on her plate or in a final order. That nobody is warned without cause, or told more of the later menu, and that no more of her answers are taken back than should be. Drawn evenings compare these with plain models.
+- That "Same as last time" takes back no more of her answers than typing its names would, repeats no name, and tells her the right count. Those are compared with a plain model. That it's refused for a dinner that's no longer last time.
 - That an account stays within its quota, which is also checked on every save.
 - Which dishes are passed up, and which order is used when the usual one doesn't fit. Those are compared with a plain model. That each diner is shown only what was passed up for her, and what each person is told when a share is over a limit.
 - The other tie-breaks, which are compared with a plain model. Each share's odd cents are compared with one too, up to the largest table and menu.
@@ -50,7 +52,7 @@ The proofs are about calls that return, and take Stet's store and sign-in on tru
 - Races, lost replies and restarts. Scripts run a full table, a full menu and a full account through the built server, and check that the largest dinner's screen takes under half a second with all twelve orders tried.
 
 ## Reading the code
-In src/, start with dinner.stet, search.stet, trimming.stet, planner.stet and billing.stet. promises.stet and dinner_rules.stet have the rules that state.stet applies to every save, and access.stet says who may do what. warnings.stet finds whom a correction puts at risk. naming.stet, plan_spec.stet, bill_spec.stet, stated_needs.stet and shown_order.stet say what the matching, the planner, the billing, a diner's calls and finalizing have to do. The page starts in site/src/app.stet.
+In src/, start with dinner.stet, search.stet, trimming.stet, planner.stet and billing.stet. promises.stet and dinner_rules.stet have the rules that state.stet applies to every save, and access.stet says who may do what. warnings.stet finds whom a correction puts at risk, and diner.stet ends with what "Same as last time" brings over. naming.stet, plan_spec.stet, bill_spec.stet, stated_needs.stet and shown_order.stet say what the matching, the planner, the billing, a diner's calls and finalizing have to do. The page starts in site/src/app.stet.
 
 The page uses Stet's look, data_table, dialog, tabs, toasts, MultiSelect, avatars and icons. It leaves out menus, since no screen's header has more than three actions, and those fit on a phone.
 
