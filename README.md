@@ -14,28 +14,46 @@ If the usual order is over the budget or someone's limit, the app tries up to te
 **Other diners might guess who has a limit, and roughly what it is.** They're never sent it, or told who is over one, but they see who eats what and what they owe, and can watch that change.
 
 ## What's proved
+**The proofs start from what reaches the server.** The page is only tested, and [REVIEWS.md](REVIEWS.md) has cases where it loses an answer, or something to avoid, without saying so. They also go by a dinner's own copy of the menu. That the host's edits reach that copy is only tested.
+
 No call to the server can break one of these, and each is checked on every save too:
-- An order that's made final fits the budget and charges nobody more than her limit, with the dinner's own tax, tip and delivery. It gives every diner as many portions as she asked for, serves her only dishes that she accepted, has no left-out dish, and promises no portion twice. Its shares add up to the cent, and none is negative.
-- It serves nobody a dish that then lists an ingredient that she avoids, in the same whole words or their regular plurals, or inside a name in a script without spaces. src/naming.stet says what that means, apart from the code that does the matching.
-- Nobody chooses for someone else or changes her limit, and nobody gets a second seat.
-- A dish that changes on a dinner's menu has to be accepted again.
-- Every change to a dinner raises its revision.
-- While a dinner stays final, only its payments change. It isn't reopened while it has one.
+- A final order fits the budget and charges nobody more than her limit, with the dinner's tax, tip and delivery. Its shares add up to the cent, and none is negative.
+- It gives every diner as many portions as she asked for, only of dishes that she accepted. It has no left-out dish, and promises no portion twice.
+- When it's made final, it serves nobody a dish that lists something that she avoids. The ingredient has to contain the whole of her name for it, word for word, apart from regular plurals. So "peanuts" covers "peanut sauce", but "peanut oil" doesn't. In a script without spaces, her name can be anywhere inside it.
+- Nobody chooses for someone else or changes her limit. The host can only remove her, or cause her answers to be taken back. Nobody gets a second seat.
+- A dish that changes has to be accepted again.
+- After any change to a dinner, a screen from before it counts as out of date for finalizing.
+- While a dinner stays final, only the record of who has paid changes. It isn't reopened while anyone is ticked as having paid.
 - Only its host changes a dinner's terms, menu, final order or payments, or cancels it. Only its owner changes a restaurant.
 
-These are proved of today's calls, and wouldn't cover another that's added:
-- Finalizing succeeds just when the host of an open dinner sends its latest revision, someone is at the table, everyone is fed and the order fits the budget and every limit. That's just when the host is sent no obstacle, and the order that's then final is the one that they were sent with that revision.
+The rest are proved of today's calls, and wouldn't cover another that's added.
+
+Finalizing and the order:
+- The host can finalize an open dinner exactly when their screen is up to date and is sent no obstacle. That means that someone is at the table, everyone is fed, and the order fits the budget and every limit.
+- The order that becomes final is the one that their screen was sent. Finalizing changes nobody's answers.
 - If the usual order fits, it's the one used.
-- An order is built one dish at a time. In the usual order, no offered dish could have filled more unmet portions than the one that was added, and in the best-value order none would have cost less for each. Its portions go first to whoever accepts the fewest offered dishes. A trimmed order is built as the usual one is, from only some of each diner's acceptances.
-- Anyone who accepts an offered dish that isn't ruled out for her is fully fed, whichever order is used, and finalizing changes nobody's answers. Nobody is charged for food if she's served none.
-- Each person's food, tax and tip, and delivery are the parts that the billing rules give her, in the order that's proposed and made final, and those are the amounts that are sent. src/bill_spec.stet says what that means. It leaves dividing an amount by weights to Stet's library, so who gets the odd cents is only tested.
-- Apart from what "Same as last time" brings over, a diner can only answer a dish as it now is. She can only accept it if her call names each lookalike that it now has for her. Adding a name to avoid leaves her no acceptance of a dish with a lookalike of that name. Which names look alike is only tested.
-- If a dish in a final order last listed something that its eater avoids, she and the host are each sent a warning that names the dish and the ingredient. No other diner is sent it. Finding what a dish last listed is only tested.
-- Her appetite, her limit, her answers and what she adds to avoid are saved as they were sent, apart from a repeat that differs only in case. Neither those calls nor "I'm done choosing" drops an ingredient that she didn't remove, and only the one that sets her limit changes it.
-- "Same as last time" changes no other dinner, and nothing of hers but what she avoids and her answers. It adds what she avoided at the dinner that her call names, drops nothing that she avoids, and swaps no answer that she has here for an old one. Each dish that she hasn't answered gets her own answer from that dinner, except for an acceptance of a dish that has changed, is ruled out for her, or has a lookalike of a name that she didn't avoid then. No acceptance from here outlasts an added name that its dish has a lookalike of. Which dinner counts as last time is only tested.
+- An order is built one dish at a time. The usual order adds one that fills the most unmet portions, and the best-value order one that costs least for each that it fills. A trimmed order is built as the usual one is, from only some of each diner's acceptances.
+- A dish's portions go first to whoever accepts the fewest offered dishes.
+- Anyone who accepts an offered dish that isn't ruled out for her is fully fed, whichever order is used.
+- Each person's food, tax and tip, and delivery follow the billing rules in NOTES.md, and those are the amounts that are sent. Nobody pays for food if she's served none. Who gets the odd cents is only tested.
+
+A diner's choices:
+- Her appetite, her limit, her answers and what she adds to avoid are saved as they were sent, apart from a repeated name that differs only in case.
+- Saving one of those, or pressing "I'm done choosing", drops nothing that she avoids unless she removes it, and keeps her limit unless she changes it. It isn't proved that using the invitation again keeps her choices.
+- Accept and Refuse only work on a dish as it now is, and Accept only if the page says that it showed each of the dish's lookalikes.
+- Adding a name to avoid takes back her acceptance of each dish with a lookalike of it. Which names look alike is only tested.
+
+One press of "Same as last time":
+- It changes only what she avoids and her answers, and only at this dinner.
+- It adds what she avoided last time, and drops nothing that she avoids. Which dinner was last time is only tested.
+- Each dish that she hasn't answered gets her own answer from last time. But an acceptance doesn't come over if the dish has changed, is ruled out for her, or has a lookalike of a name that she didn't avoid then.
+- It doesn't swap an answer that she has here for an old one. **It can take one back, though, and a second press can then bring the old one.** It takes back her acceptance of each dish with a lookalike of a name that it adds. That it keeps the answers that it should is only tested.
+
+Who is told what:
+- If a dish in a final order turns out to list something that its eater avoids, she and the host are each sent a warning that names the dish and the ingredient. No other diner is sent it. Finding what the dish last listed is only tested.
 - Only the host and the people at the table are sent a dinner's order. Its list of seats tells nobody but the host what someone else avoids, or her limit.
 
-The proofs are about calls that return, and take Stet's store and sign-in on trust. They say nothing of an order that an earlier release made final.
+The proofs don't rule out a call that crashes or never ends, and they take Stet's libraries, store and sign-in on trust. They say nothing of an order that an earlier release made final.
 
 ## What's only tested
 - That a menu's change reaches its open dinners, and that a restaurant isn't deleted under one. Both are also checked whenever a restaurant is saved. That reopening brings in the latest menu, even a deleted restaurant's, is only tested.
