@@ -49,3 +49,34 @@ I saw each of these. They follow README.md or NOTES.md, but could hurt someone.
 - **Someone who is removed can come back by the link,** with nothing on her list of what she avoids.
 - **A change of price alone, even a cut, stops an acceptance from coming over.** That's NOTES.md's open question.
 - **One slow menu held up another account's save for 2.3 s,** about as README.md warns.
+
+## 2027-01-08, of c5848ef
+
+The code is the same as in the review above, so its four bugs are still open. This one looked elsewhere.
+
+### What I tried
+- **Earlier releases' data:** open, final and paid dinners, and one whose restaurant was deleted, saved by ff35c5e, b8ab9e1 and cd2a8b1. Nothing was lost, and reopening and "Same as last time" worked on them.
+- **Other places:** five browser languages, three time zones, and ten ways of writing a limit. No day or amount was misread.
+- **The page, in scenes and in Chromium:** the limit field on a slow or dead network, an ended session, Back, a Japanese input method, drafts, two edits of one dish's ingredients, a phone, and sorting and paging at 30 diners.
+- **Odd text:** 31 pairs of names, with ligatures, soft hyphens and other encodings of the same letters. Also markup and control characters in names, and the year 9999.
+- **Size:** 30 live tabs on the largest dinner (0.3 s for a save and its screen), and a full account of 725 dinners through a restart and a deletion (0.2 s at worst).
+- **Accounts and storage:** staff inviting or withdrawing someone whom they shouldn't, a second server on the same folder, and a journal that's cut short. The second server waited, and the rest were refused with a reason.
+
+### Bugs
+**5. She's served the very ingredient that she avoids, if its letters are encoded another way.** Unicode can write ピ as one character (U+30D4) or as two (U+30D2 U+309A). They look the same, and pasted text can have either.
+- Input: Ann pastes `ピーナッツ` (peanuts), with the two-character ピ, as Satay's ingredient. That's `"ピーナッツ".normalize("NFD")` in JavaScript. Bo types `ピーナッツ` as usual in "Ingredients you avoid", and presses Accept on Satay.
+- Right: Satay is ruled out, by NOTES.md's rule 3, as it's the same word. `jalapeño`, `sữa` and `йогурт` are found when they're encoded that way.
+- Seen, in Chromium: Satay is offered with no warning, her acceptance is saved, and Ann finalizes it for her. Her plate says that no dish lists ピーナッツ. If another dish lists it in the usual form, she's told nothing at all.
+- Correcting a final order's dish with that form warns neither of them (rule 8), though the usual form does.
+- The same happens with `エビ` (shrimp), Korean `땅콩` (peanut) and Hindi `ज़` (U+095B against U+091C U+093C), none of which rules out or warns of its other form.
+
+### For the owner to decide
+I saw each of these. An owner could fairly accept them, but they could hurt someone.
+- **Two diners with one name can't tell whose food is whose.** One Sam avoids peanuts and gets Rice, and the other gets Satay, each for $12.50. The final screen says "Sam" under both dishes and in both rows of what's owed. Only the guest list says "(you)", her plate is gone, and nobody can change their name.
+- **A warning about a final order doesn't show in her list of dinners.** After Ann adds what Bo avoids to Bo's dish, its tile just says "Final". She only finds out if she opens that dinner again.
+- **A final order shows a guest no ingredients,** so she can't check them when the food comes.
+- **A reload drops a name that she's still typing, with no notice.** She has accepted Satay, types `peanuts` with no comma or Enter, and reloads. The field is empty, and Satay can be finalized for her. The limit field and the new-dish form quote what was lost.
+- **"Same as last time" carries forward an acceptance that never had its warning.** Under ff35c5e, Bo accepted Pancakes (buttermilk) and avoided milk, and was shown no warning. A press at a new dinner accepts them again. Her plate now shows the warning, but rule 9 only excuses an acceptance that an earlier release saved.
+- **A full account can't add an allergen to a dish.** The edit is refused with "Your account is full", so its eaters aren't warned until the host makes room.
+- **"Keep mine" is offered without showing what it would drop.** Ann adds peanuts to a dish on her phone while adding egg on her laptop. The laptop says only "Ingredients: This changed while you were editing", and peanuts aren't shown.
+- **More forms of a name are missed, with no warning on the dish:** half-width `ｴﾋﾞ` for `エビ`, decorative `𝐩𝐞𝐚𝐧𝐮𝐭𝐬`, and a listed 🌶 for an avoided 🌶️, which has U+FE0F after it.
