@@ -7,7 +7,7 @@ import ./dinners
 import ./hosting
 import ./main { play }
 import ./menu { DishDetails }
-import ./party { Party, accept, dish_named, open_dinner, seated }
+import ./party { Party, accept, dish_named, open_dinner, order_of, seated }
 import ./restaurants
 
 with scenarios
@@ -204,11 +204,6 @@ fn table_for_one(dishes: [DishDetails]) -> (Text, TestClient, TestClient) {
 
 fn answers_of(eater: TestClient, id: Str) -> List<Answer?> {
   (eater.send(Server.choices.mine(id)) else never).choices.map(choice => choice.answer)
-}
-
-fn order_of(eater: TestClient, id: Str) -> Text {
-  shown = eater.send(Server.dinners.one(id)).order
-  "{shown.dishes.map(dish => "{dish.quantity} {dish.name}").join(", ")} for {shown.total}"
 }
 
 test "adding milk takes back her acceptance of buttermilk, until she gives it again"

@@ -9,7 +9,7 @@ import ./dinner { Budget, Terms }
 import ./dinners
 import ./finalizing
 import ./hosting
-import ./menu { Contact, Dish, DishDetails }
+import ./menu { Contact, Dish, DishDetails, Ingredient }
 import ./restaurants
 import ./seats
 
@@ -105,4 +105,22 @@ pub fn add_restaurant(host: TestClient, menu: [DishDetails]) -> Text {
 pub fn open_plain(host: TestClient, restaurant_id: Str) -> Text {
   terms = Terms { ..terms_with(200), tax_and_tip: 0, delivery: 0 }
   host.send(Server.hosting.open(restaurant_id, terms, none))
+}
+
+// Ann hosts, and Bo wants two portions. Satay lists `in_satay`.
+pub fn for_bo(in_satay: Ingredient = "peanuts") -> (Text, TestClient, TestClient) {
+  ann = joined("ann")
+  id = open_plain(ann, add_restaurant(ann, [
+    DishDetails { name: "Curry", price: 15, portions: 3, ingredients: ["chicken"] },
+    DishDetails { name: "Satay", price: 10, portions: 2, ingredients: [in_satay] },
+    DishDetails { name: "Rice", price: 8, portions: 2, ingredients: ["rice"] },
+  ]))
+
+  bo = seated(ann, id, "bo")
+  (id, ann, bo)
+}
+
+pub fn order_of(eater: TestClient, id: Str) -> Text {
+  shown = eater.send(Server.dinners.one(id)).order
+  "{shown.dishes.map(dish => "{dish.quantity} {dish.name}").join(", ")} for {shown.total}"
 }
