@@ -31,6 +31,10 @@ Who may see and do what:
 18. Only the host changes a dinner's terms or menu, removes someone else, finalizes, reopens, cancels or records a payment.
 19. Staff and admins manage accounts. That shows them nobody's restaurants or dinners.
 
+What the page promises:
+
+20. On a control that can be set back and forth, the last press is what's saved. If it can't be saved, whoever pressed it is told.
+
 ## Other rules
 - A diner's limit is from $1 to $100,000. She starts with none, can change or clear it while the dinner is open, and loses it with her seat.
 - After any change these orders are tried afresh, and the first that fits is used: the usual one, up to ten trimmed ones, and the best-value one. If none fits, the one shown has the fewest diners over their limits, then the lowest total, and then was tried first. Someone who has accepted nothing doesn't affect that.

@@ -6,7 +6,6 @@ import ./account { signed_in }
 import ./choices
 import ./diner { Answer }
 import ./dinners
-import ./finalizing
 import ./main { play }
 import ./party { accept, order_of }
 import ./people { invited }
@@ -59,6 +58,25 @@ test "someone who is ticked and unticked on a slow network hasn't paid" with tes
     tab.click("Reopen the dinner")
     tab.click("Reopen")
     expect not ann.send(Server.dinners.one(id)).overview.is_final
+  })
+}
+
+test "a press shows at once, and goes back with a notice if its dish has changed" with test_tabs {
+  play(() => {
+    (id, ann, bo) = party.for_bo()
+    tab = bo.open_tab("/dinners/{id}")
+    party.correct(ann, "Curry", ["chicken", "lime"])
+    wait(2s)
+    tab.click("Accept Curry")
+    wait(2s)
+    expect answer_to_curry(bo, id) is none and tab.count(role(:alert)) > 0
+    expect tab.texts(css(".accepted h3")) == []
+
+    tab.set_network(:late_request(1.9s))
+    tab.click("Accept Curry")
+    expect tab.texts(css(".accepted h3")) == ["Curry"] and answer_to_curry(bo, id) is none
+    wait(5s)
+    expect answer_to_curry(bo, id) == :accepted
   })
 }
 

@@ -9,8 +9,8 @@ import ./dinner { Budget, Terms }
 import ./dinners
 import ./finalizing
 import ./hosting
-import ./menu { Contact, Dish, DishDetails, Ingredient }
-import ./restaurants
+import ./menu { Contact, Dish, DishDetails, Ingredient, Ingredients }
+import ./restaurants { Menu }
 import ./seats
 
 const dishes: List<DishDetails> = [
@@ -99,6 +99,17 @@ pub fn add_restaurant(host: TestClient, menu: [DishDetails]) -> Text {
   id = host.send(Server.restaurants.add(Contact { name: "Corner", phone: "" }))
   for details in menu { host.send(Server.restaurants.add_dish(id, details)) }
   id
+}
+
+pub fn menu_of(host: TestClient) -> Menu {
+  host.send(Server.restaurants.one(host.send(Server.restaurants.list())[0].id))
+}
+
+pub fn correct(host: TestClient, name: Str, ingredients: Ingredients) {
+  Menu { id, entries, .. } = menu_of(host)
+  entry = entries.first_where(it => it.details.name == name) else panic("there's no such dish")
+  correction = Edit.of(entry.details, DishDetails { ..entry.details, ingredients })
+  _ = host.send(Server.restaurants.change_dish(id, entry.id, correction))
 }
 
 // The host isn't eating.

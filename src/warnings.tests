@@ -9,7 +9,7 @@ import ./finalizing
 import ./main { play }
 import ./menu { DishDetails, Ingredient, Ingredients }
 import ./order_view { OrderView }
-import ./party { Party, accept, seated }
+import ./party { Party, accept, correct, menu_of, seated }
 import ./restaurants { Menu }
 import ./seats
 
@@ -28,17 +28,6 @@ fn curry_night() -> Party {
   for eater in [copy bo, copy cy] { accept(eater, id, ["Curry"]) }
   party.finalize(ann, id)
   Party { id, ann, bo, cy }
-}
-
-fn menu_of(host: TestClient) -> Menu {
-  host.send(Server.restaurants.one(host.send(Server.restaurants.list())[0].id))
-}
-
-fn correct(host: TestClient, name: Str, ingredients: Ingredients) {
-  Menu { id, entries, .. } = menu_of(host)
-  entry = entries.first_where(it => it.details.name == name) else panic("there's no such dish")
-  correction = Edit.of(entry.details, DishDetails { ..entry.details, ingredients })
-  _ = host.send(Server.restaurants.change_dish(id, entry.id, correction))
 }
 
 fn remove(host: TestClient, name: Str) {

@@ -40,19 +40,21 @@ view PeopleScreen() at "/people" in Narrow {
 }
 
 view PersonRow(person: Person, is_admin: Bool) {
+  live current = Server.people.set_role.pending_for(person.id)?.role else person.role
+
   <li tabindex="-1">
     <div>
       "{person.name} ({person.email})"
       <small>
-        {person.role.name}
+        {@current.name}
         if person.is_invited { ", invited" }
       </small>
     </div>
     if person.may_change {
-      for role in Role.all.filter(it => is_admin and it != person.role) key role {
+      for role in Role.all.filter(it => is_admin and it != @current) key role {
         <button
           aria-label="Make {person.email} {role.name}"
-          on.click={await Server.people.set_role(person.id, role)}
+          on.click={Server.people.set_role(person.id, role)}
         >
           "Make {role.name}"
         </button>

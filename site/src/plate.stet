@@ -152,11 +152,16 @@ view DishCard(id: Text, choice: Choice) {
   live dish = choice.dish
   live decision = calls.deciding_on(@dish)
 
-  <div
-    class="card dish"
-    class.accepted={choice.answer == :accepted}
-    class.refused={choice.answer == :refused}
-  >
+  // A button that awaited its save would drop presses, so this shows the last that's on its way.
+  live answer = {
+    last = Server.choices.answer.pending.last_where(call => {
+      call.args.id == id and call.args.seen.value.id == @dish.id
+    })
+
+    if last is some(call) { some(call.args.given) } else { choice.answer }
+  }
+
+  <div class="card dish" class.accepted={@answer == :accepted} class.refused={@answer == :refused}>
     <h3>{@dish.name}</h3>
     <p class="price">"{dollars(@dish.price)} for {portions(@dish.portions)}"</p>
     <small class="muted">
@@ -172,15 +177,15 @@ view DishCard(id: Text, choice: Choice) {
     <div class="answers">
       <button
         aria-label="Accept {@dish.name}"
-        aria-pressed={choice.answer == :accepted}
-        on.click={await Server.choices.answer(id, @decision.seen, :accepted, choice.lookalikes)}
+        aria-pressed={@answer == :accepted}
+        on.click={Server.choices.answer(id, @decision.seen, :accepted, choice.lookalikes)}
       >
         <Icon name={icons.check}/>"Accept"
       </button>
       <button
         aria-label="Refuse {@dish.name}"
-        aria-pressed={choice.answer == :refused}
-        on.click={await Server.choices.answer(id, @decision.seen, :refused)}
+        aria-pressed={@answer == :refused}
+        on.click={Server.choices.answer(id, @decision.seen, :refused)}
       >
         <Icon name={icons.x}/>"Refuse"
       </button>

@@ -57,12 +57,15 @@ view Collect(dinner: DinnerView) {
 
 view PaidBox(id: Text, seat: Seat) {
   live decision = calls.deciding_on(seat.share)
+  live has_paid = Server.payments.set_paid.pending.last_where(
+    call => call.args.id == id and call.args.diner_id == seat.id
+  )?.args.is_paid else seat.has_paid
 
   <label>
     <input
       type="checkbox"
-      checked={seat.has_paid}
-      on.change={await Server.payments.set_paid(id, seat.id, @decision.seen, checked)}
+      checked={@has_paid}
+      on.change={Server.payments.set_paid(id, seat.id, @decision.seen, checked)}
     />
     "{seat.name}, {dollars(seat.share)}"
   </label>
