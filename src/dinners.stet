@@ -7,6 +7,7 @@ import ./diner { Limit }
 import ./dinner { Dinner, Terms }
 import ./finalizing
 import ./menu { Contact, Dish, Ingredient }
+import ./namesakes
 import ./order { Order, portions_for }
 import ./order_view { OrderView }
 import ./search { Kind, Proposal, Step }
@@ -127,6 +128,15 @@ export query one(user: User, db: State, id: Text) -> DinnerView {
 
   claim if succeeds {
     (result.for_host is not none) == (db.saved_dinner(id)?.host_id == user.id)
+  }
+
+  // Nobody is shown under the same name as another diner, or under two names.
+  claim if succeeds {
+    namesakes.are_told_apart(result.seats.map(seat => seat.name))
+  }
+
+  claim if succeeds {
+    every at, seat in result.seats { result.order.shares.get(at)?.name == seat.name }
   }
 
   // Only the host is sent what someone else avoids, or her limit.

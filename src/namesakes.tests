@@ -3,7 +3,6 @@ import test_tabs { css }
 import server/scenarios { TestClient, wait }
 import ./account { joined_as }
 import ./choices
-import ./dinners
 import ./main { play }
 import ./party { accept }
 import ./seats
