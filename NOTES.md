@@ -34,6 +34,7 @@ Who may see and do what:
 What the page promises:
 
 20. On a control that can be set back and forth, the last press is what's saved. If it can't be saved, whoever pressed it is told.
+21. No two diners at a table are shown under the same name, and each has the same name on everyone's screen.
 
 ## Other rules
 - A diner's limit is from $1 to $100,000. She starts with none, can change or clear it while the dinner is open, and loses it with her seat.
@@ -47,6 +48,8 @@ What the page promises:
 - A dish's portions go first to whoever accepts the fewest of the offered dishes, then to the hungriest, and then to whoever sat down first. A left-out dish doesn't count. Nobody is promised more than she asked for, and the rest are shown as spare.
 - A dish's eaters pay for it by their portions, spare ones included. Tax and tip are one whole percentage of the food, rounded to the nearest cent, and follow what each person's food cost. Delivery is split evenly. Odd cents go to the shares that were rounded down the most, and then to whoever sat down first.
 - A dish that someone hasn't answered isn't served to her. Until she accepts one, the order can't be finalized, unless the host removes her. Nor can an empty table's.
+- Diners with the same name are numbered in the order that they sat down, as "Sam #1" and "sam #2", wherever the dinner names them. A number is skipped if that's another diner's real name. Case, spacing, encoding, invisible characters and a typed "(you)" don't make two names different. The numbers follow who is at the table now. A host who isn't eating has none, and nor does the host on an invitation, for someone who hasn't sat down.
+- A diner's own seat, portions and share are marked "(you)".
 - "I'm done choosing" is only a signal. The host is told who hasn't pressed it, and may finalize anyway.
 - Ingredients match by whole words, ignoring case, accents and regular plurals. "peanuts" rules out "Peanut sauce", and "milk" rules out "coconut milk", but "egg" doesn't rule out "eggplant". Anything but a letter or a digit ends a word, as in "rice•egg". A final e is ignored too, so "gelatin" rules out "gelatine". A name with no words, such as an emoji, is looked for as it was typed. In Chinese, Japanese, Thai, Lao, Khmer and Burmese, which have no spaces, a name is found inside a longer one, so 花生 rules out 花生酱.
 - An ingredient is a lookalike if it and something that she avoids are inside one another, ignoring spaces and plurals. A dish that has one is offered with a warning, and isn't ruled out. Accepting it is refused if her screen lacked any lookalike that the warning now names.

@@ -4,9 +4,11 @@ import calls
 import server/backend { User }
 import server/private_rows
 import ../share/money { Money }
+import ./account
 import ./diner { Diner, Limit }
 import ./dinner { Dinner }
 import ./menu { Dish, Ingredient, Restaurant }
+import ./namesakes
 import ./order { Order }
 import ./search { Proposal }
 import ./state { State }
@@ -100,6 +102,15 @@ pub fn may_arrange(user: User, found: Dinner) -> Bool {
   refusal(:arrange, is_host(user, found), found.is_final()) is none
 }
 
+// A number would tell someone who only has the link that the host has a namesake at the table.
+pub fn host_name(db: State, user: User, found: Dinner) -> Text {
+  if found.includes(user.id) and found.seat_of(found.host_id) is some(seat) {
+    return namesakes.names_at(db, found)[seat]
+  }
+
+  account.name_of(db, found.host_id)
+}
+
 pub fn own_seat(user: User, found: Dinner) -> Size {
   found.seat_of(user.id) else fail calls.forbidden("Take a seat at the table first.")
 }
@@ -119,7 +130,7 @@ pub fn limit_of(user: User, found: Dinner, diner: Diner) -> Limit? {
 }
 
 // A share that's over its diner's limit.
-pub data Overrun { diner_id: Text, excess: Money }
+pub data Overrun { seat: Size, diner_id: Text, excess: Money }
 
 // Gives those that the user may know of. An excess would give away the limit.
 pub fn overruns_for(user: User, found: Dinner, proposed: Order) -> List<Overrun> {
@@ -128,7 +139,9 @@ pub fn overruns_for(user: User, found: Dinner, proposed: Order) -> List<Overrun>
   var known = List<Overrun>()
   for seat, diner in found.diners {
     excess = diner.excess(proposed.shares[seat].total()) else continue
-    if may_know_needs(user, found, diner) { known.push(Overrun { diner_id: diner.id, excess }) }
+    if may_know_needs(user, found, diner) {
+      known.push(Overrun { seat, diner_id: diner.id, excess })
+    }
   }
 
   known

@@ -2,12 +2,11 @@
 import server/backend { User }
 import ../share/money { Money }
 import ./access
-import ./account
 import ./diner { Limit }
 import ./dinner { Dinner, Terms }
 import ./finalizing
 import ./menu { Contact, Dish, Ingredient }
-import ./namesakes
+import ./namesakes { names_at }
 import ./order { Order, portions_for }
 import ./order_view { OrderView }
 import ./search { Kind, Proposal, Step }
@@ -66,7 +65,7 @@ pub fn Overview.new(db: State, user: User, id: Str, dinner: Dinner) -> Overview 
     id,
     terms: dinner.terms,
     restaurant: dinner.contact,
-    host: account.name_of(db, dinner.host_id),
+    host: access.host_name(db, user, dinner),
     is_host: access.is_host(user, dinner),
     head_count: dinner.diners.size,
     is_final: dinner.is_final(),
@@ -74,12 +73,12 @@ pub fn Overview.new(db: State, user: User, id: Str, dinner: Dinner) -> Overview 
   }
 }
 
-fn Seat.new(db: State, user: User, dinner: Dinner, seat: Int, current: Order) -> Seat {
+fn Seat.new(user: User, dinner: Dinner, seat: Int, name: Str, current: Order) -> Seat {
   diner = dinner.diners[seat]
   served = portions_for(current.lines, seat)
   Seat {
     id: diner.id,
-    name: account.name_of(db, diner.id),
+    name,
     is_me: diner.id == user.id,
     appetite: diner.appetite,
     served,
@@ -166,21 +165,18 @@ fn DinnerView.new(
   current: Order,
   take origin: Origin?,
 ) -> DinnerView {
-  seats = List.filled_by(dinner.diners.size, seat => Seat(db, user, dinner, seat, current))
+  names = names_at(db, dinner)
+  seats = List.filled_by(names.size, seat => Seat(user, dinner, seat, names[seat], current))
   DinnerView {
     overview: Overview(db, user, id, dinner),
     seats,
-    order: OrderView(current, names_at(db, dinner)),
+    order: OrderView(current, names),
     origin,
     left_out: dinner.menu.filter(dish => dinner.left_out.has(dish.id)),
     obstacles: finalizing.obstacles(db, user, dinner, current),
     warnings: access.warnings_for(db, user, dinner),
     for_host: if access.is_host(user, dinner) { HostDetails(db, dinner) } else { none },
   }
-}
-
-fn names_at(db: State, dinner: Dinner) -> List<Text> {
-  dinner.diners.map(diner => account.name_of(db, diner.id))
 }
 
 pub spec fn shows(shown: DinnerView, dinner: Dinner, current: Order, db: State) -> Bool {

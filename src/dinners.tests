@@ -17,15 +17,20 @@ test "everyone sees who eats what, and what they owe" with test_tabs {
     tab.click("The order")
     expect tab.texts(css(".line h3")) == ["1 × Rice", "2 × Satay"]
     expect tab.texts(css(".cost")) == ["$11.50", "$18.00"]
-    expect tab.texts(css(".servings p"))
-      == ["ann: 2 portions", "bo: 2 portions", "bo: 1 portion", "cy: 2 portions", "1 spare"]
+    expect tab.texts(css(".servings p")) == [
+      "ann: 2 portions",
+      "bo (you): 2 portions",
+      "bo (you): 1 portion",
+      "cy: 2 portions",
+      "1 spare",
+    ]
 
-    for (label, width) in [("bo: 1 portion", 1), ("cy: 2 portions", 2), ("1 spare", 1)] {
+    for (label, width) in [("bo (you): 1 portion", 1), ("cy: 2 portions", 2), ("1 spare", 1)] {
       expect tab.attribute(css(".servings > div", showing: label), "style") is some(grows)
         and grows.contains("flex-grow: {width}")
     }
 
-    expect tab.texts(css("td b")) == ["ann", "bo", "cy"]
+    expect tab.texts(css("td b")) == ["ann", "bo (you)", "cy"]
     expect tab.texts(css("td small")) == ["Rice (2)", "Rice (2), Satay (1)", "Satay (2)"]
     expect tab.texts(css(".amount")).chunks(4).map(row => row.join(" "))
       == ["$5.75 $0.58 $1.34 $7.67", "$11.75 $1.17 $1.33 $14.25", "$12.00 $1.20 $1.33 $14.53"]

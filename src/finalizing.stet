@@ -2,9 +2,9 @@
 import calls { Seen }
 import server/backend { User }
 import ./access
-import ./account
 import ./dinner { Dinner }
 import ./dinner_rules
+import ./namesakes { names_at }
 import ./order { Order, portions_for }
 import ./promises
 import ./restaurants
@@ -79,22 +79,23 @@ pub spec fn is_ready(dinner: Dinner, proposed: Order) -> Bool {
 pub fn obstacles(db: State, user: User, dinner: Dinner, proposed: Order) -> List<Text> {
   claim result.is_empty() == is_ready(dinner, proposed)
 
+  names = names_at(db, dinner)
   var reasons = List<Text>()
   if dinner.diners.is_empty() { reasons.push("Nobody is at the table yet.") }
   for seat, diner in dinner.diners {
     if portions_for(proposed.lines, seat) < diner.appetite {
-      reasons.push("{account.name_of(db, diner.id)} still needs to accept a dish.")
+      reasons.push("{names[seat]} still needs to accept a dish.")
     }
   }
 
   excess = proposed.bill.total() - dinner.terms.budget
   if excess > 0 { reasons.push("The order is ${excess} over the budget.") }
-  reasons + limit_obstacles(db, user, dinner, proposed)
+  reasons + limit_obstacles(names, user, dinner, proposed)
 }
 
 const someone_is_over = "Someone's share is over a limit."
 
-fn limit_obstacles(db: State, user: User, dinner: Dinner, proposed: Order) -> List<Text> {
+fn limit_obstacles(names: [Text], user: User, dinner: Dinner, proposed: Order) -> List<Text> {
   claim result.is_empty() == promises.keeps_limits(proposed, dinner)
 
   // A guest who's within her own limit gets the same words, whoever is over and however many are.
@@ -113,6 +114,6 @@ fn limit_obstacles(db: State, user: User, dinner: Dinner, proposed: Order) -> Li
   known.map(overrun => if overrun.diner_id == user.id {
     "You're ${overrun.excess} over your limit. Accepting cheaper dishes may help."
   } else {
-    "{account.name_of(db, overrun.diner_id)} is ${overrun.excess} over their limit."
+    "{names[overrun.seat]} is ${overrun.excess} over their limit."
   })
 }

@@ -1,12 +1,12 @@
 // Who is at the table, and the link that brings more.
-import avatar { Avatar }
 import icons { Icon }
 import router
 import widgets/dialog
 import ../../src/dinners { DinnerView, Overview, Seat }
 import ../../src/seats
 import ./invite_link { InviteLink }
-import ./wording { dollars, portions }
+import ./layout { DinerAvatar }
+import ./wording { dollars, name_of, portions }
 
 fn has_guests(dinner: DinnerView) -> Bool { dinner.seats.any(seat => not seat.is_me) }
 
@@ -64,11 +64,9 @@ view Guest(overview: Overview, seat: Seat) {
   }
 
   <li>
-    <Avatar name={seat.name}/>
+    <DinerAvatar name={seat.name}/>
     <div class="titled">
-      <b>
-        {seat.name} if seat.is_me { " (you)" }
-      </b>
+      <b>{name_of(seat)}</b>
       <div class="fullness">
         for portion in 0..seat.appetite {
           <span class="pip" class.filled={portion < seat.served}></span>

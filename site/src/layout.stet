@@ -62,6 +62,9 @@ pub view Shell(children: view()) in Layout {
 // the div.
 pub view Field(label: Str, ...input) {<div><label>{label} <input .../></label></div>}
 
+// The initials of "Sam #2" are S2.
+pub view DinerAvatar(name: Str) { <Avatar name={name.replace(" #", " ")}/> }
+
 pub view SaveOrCancel(on.cancel) {
   <footer>
     <button class="primary">"Save"</button>

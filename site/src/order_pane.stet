@@ -1,12 +1,12 @@
 // The order: what to buy, who eats it, and what each of them owes.
-import avatar { Avatar }
 import icons { Icon }
-import ../../src/dinners { DinnerView, Origin, Overview }
+import ../../src/dinners { DinnerView, Origin, Overview, Seat }
 import ../../src/hosting
 import ../../src/order_view { OrderedDish }
 import ../../src/search { Kind }
+import ./layout { DinerAvatar }
 import ./share_table { ShareTable }
-import ./wording { dollars, portions }
+import ./wording { dollars, name_of, portions }
 
 pub view OrderPane(dinner: DinnerView) {
   if dinner.order.dishes.is_empty() {
@@ -17,7 +17,9 @@ pub view OrderPane(dinner: DinnerView) {
   } else {
     <h2>"Who eats what"</h2>
     <ul class="list">
-      for dish in dinner.order.dishes { <OrderLine overview={dinner.overview} dish={dish}/> }
+      for dish in dinner.order.dishes {
+        <OrderLine overview={dinner.overview} seats={dinner.seats} dish={dish}/>
+      }
     </ul>
     <h2>"Who owes what"</h2>
     <ShareTable dinner={dinner}/>
@@ -46,7 +48,7 @@ view LeftOut(dinner: DinnerView) {
   </ul>
 }
 
-view OrderLine(overview: Overview, dish: OrderedDish) {
+view OrderLine(overview: Overview, seats: [Seat], dish: OrderedDish) {
   <li class="line">
     <div class="row">
       <h3>"{dish.quantity} × {dish.name}"</h3>
@@ -65,8 +67,8 @@ view OrderLine(overview: Overview, dish: OrderedDish) {
     <div class="servings">
       for serving in dish.servings {
         <div style.flex-grow="{serving.portions}">
-          <Avatar name={serving.name}/>
-          <p>"{serving.name}: {portions(serving.portions)}"</p>
+          <DinerAvatar name={serving.name}/>
+          <p>"{name_of(seats[serving.seat])}: {portions(serving.portions)}"</p>
         </div>
       }
       if dish.spare > 0 {

@@ -153,13 +153,10 @@ view DishCard(id: Text, choice: Choice) {
   live decision = calls.deciding_on(@dish)
 
   // A button that awaited its save would drop presses, so this shows the last that's on its way.
-  live answer = {
-    last = Server.choices.answer.pending.last_where(call => {
-      call.args.id == id and call.args.seen.value.id == @dish.id
-    })
-
-    if last is some(call) { some(call.args.given) } else { choice.answer }
-  }
+  live answer = Server.choices.answer.pending
+      .last_where(call => call.args.id == id and call.args.seen.value.id == @dish.id)
+      .map(call => some(call.args.given))
+    else choice.answer
 
   <div class="card dish" class.accepted={@answer == :accepted} class.refused={@answer == :refused}>
     <h3>{@dish.name}</h3>

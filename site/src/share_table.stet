@@ -1,7 +1,7 @@
 // What each diner owes.
 import extra/data_table { column }
 import ../../src/dinners { DinnerView }
-import ./wording { dollars }
+import ./wording { dollars, name_of }
 
 pub view ShareTable(dinner: DinnerView) {
   live columns = [
@@ -16,7 +16,11 @@ pub view ShareTable(dinner: DinnerView) {
   <data_table.Table table={@table} label="Shares">
     view cell(share, field) {
       match field {
-        "name" => <div class="titled"><b>{share.name}</b><small>{share.eats}</small></div>
+        "name" => {
+          <div class="titled">
+            <b>{name_of(dinner.seats[share.seat])}</b><small>{share.eats}</small>
+          </div>
+        }
         "charges.food" => <span class="amount">{dollars(share.charges.food)}</span>
         "charges.tax_and_tip" => <span class="amount">{dollars(share.charges.tax_and_tip)}</span>
         "charges.delivery" => <span class="amount">{dollars(share.charges.delivery)}</span>
