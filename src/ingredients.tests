@@ -61,6 +61,12 @@ test "in a language without spaces, a name is found inside a longer one" {
   expect finds("MSG", "含MSG") and not finds("花生", "花椒")
 }
 
+test "an oyster isn't a key, however either is encoded" {
+  oyster = each<Ingredient>("カキ", "ｶｷ")
+  key = each<Ingredient>("カ\u{30ae}", "カキ\u{3099}", "ｶｷﾞ")
+  expect not finds(oyster, key) and lookalikes([key], [oyster]).is_empty()
+}
+
 test "only whole words count" {
   expect not finds("bass", "soup base") and not finds("bee", "beef") and not finds("E22", "E220")
   expect not finds("сыр", "сырой") and not finds("soy sauce", "soy and fish sauce")
