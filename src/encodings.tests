@@ -1,10 +1,15 @@
 // A name gets the same answers however its letters are encoded.
 import test_tabs { css }
+import unicode
 import server/scenarios { wait }
 import ./choices
+import ./diner { Diner }
+import ./ingredients
 import ./main { play }
-import ./menu { Ingredient }
+import ./menu { Dish, Ingredient }
+import ./order { Line }
 import ./party { accept, order_of }
+import ./warnings
 
 with scenarios
 
@@ -50,4 +55,87 @@ test "a correction in another encoding warns her and the host" with test_tabs {
       == ["You're served Rice, but you avoid its {peanuts_in_parts}."]
     expect order_of(bo, id) == "1 Rice for 8.00"
   })
+}
+
+// ## Any encoding
+
+test "every character in Unicode finds each of its other forms, and is found by it" {
+  set_time_limit(5m)
+  var missed = ""
+  for code in 0..0x30000 {
+    character = Char.of(code) else continue
+    name = Ingredient.of("{character}") else continue
+    for form in [unicode.nfd(name), unicode.nfkd(name), unicode.nfkc(name), "{name}\u{fe0f}"] {
+      other = Ingredient.of(form) else continue
+      if other == name { continue }
+      if ingredients.clashes([name], [other]).is_empty()
+          or ingredients.clashes([other], [name]).is_empty() {
+        missed.push_char(character)
+      }
+    }
+  }
+
+  expect missed == ""
+}
+
+// Each row is one name. Some rule out others, some look like others, and some only nearly do.
+const spellings: List<List<Ingredient>> = [
+  ["milk", "ｍｉｌｋ", "𝐦𝐢𝐥𝐤", "ⓜⓘⓛⓚ"],
+  ["buttermilk", "𝖻𝗎𝗍𝗍𝖾𝗋milk", "ⓑⓤⓣⓣⓔⓡⓜⓘⓛⓚ"],
+  ["fish milk", "\u{fb01}sh\u{3000}milk"],
+  ["カキ", "ｶｷ", "㋕㋖"],
+  ["カ\u{30ae}", "カキ\u{3099}", "ｶｷﾞ"],
+  ["\u{cf69}", "\u{110f}\u{1169}\u{11bc}"],
+  ["\u{cf54}", "\u{110f}\u{1169}"],
+  ["\u{b545}\u{cf69}", "\u{1104}\u{1161}\u{11bc}\u{110f}\u{1169}\u{11bc}"],
+  ["花生", "花\u{2f63}"],
+  ["花椒"],
+  ["\u{1f336}", "\u{1f336}\u{fe0f}"],
+  ["\u{1f336} oil", "\u{1f336}\u{fe0f} oil"],
+]
+
+fn pie_with(listed: Ingredient) -> Dish {
+  Dish { id: "pie", name: "Pie", price: 9, portions: 1, ingredients: [listed] }
+}
+
+// All that depends on a name. She accepted a pie with `listed` while she avoided `avoided`. Each
+// `_again` is the same name, as it's typed at another time.
+fn outcomes(
+  listed: Ingredient,
+  listed_again: Ingredient,
+  avoided: Ingredient,
+  avoided_again: Ingredient,
+) -> List<Bool> {
+  pie = pie_with(listed)
+  var bo = Diner { id: "bo", appetite: 1, avoids: [avoided] }
+  bo.answers[pie.id] = :accepted
+
+  var retyping = copy bo
+  retyping.set_avoids([avoided, avoided_again], [pie])
+  var next_week = Diner { id: "bo", appetite: 1, avoids: [avoided_again] }
+  _ = next_week.bring_over([avoided_again, avoided], [pie], bo, [pie])
+
+  contact = menu.Contact { name: "Corner", phone: "" }
+  corrected = menu.Restaurant { contact, dishes: [pie_with(listed_again)] }
+  told = warnings.for_seat(0, bo, [Line { dish: pie, quantity: 1, portions: [1] }], corrected)
+  [
+    bo.must_avoid(pie),
+    bo.lookalikes_in(pie).is_empty(),
+    diner.kept_safe([bo], [pie])[0].accepts(pie),
+    retyping.accepts(pie),
+    next_week.accepts(pie),
+    told.any(warning => not warning.avoided.is_empty()),
+    told.any(warning => not warning.lookalikes.is_empty()),
+  ]
+}
+
+test "how two names are written changes no answer about them" {
+  (dish_row, her_row) = (each(spellings), each(spellings))
+  usual = outcomes(dish_row[0], dish_row[0], her_row[0], her_row[0])
+  for listed in dish_row {
+    for avoided in her_row {
+      expect outcomes(listed, dish_row[0], avoided, her_row[0]) == usual
+      expect outcomes(dish_row[0], listed, her_row[0], avoided) == usual
+    }
+  }
 }

@@ -4,18 +4,22 @@ import text_search
 import unicode
 import ./menu { Ingredient }
 
-pub fn names(listed: Str, avoided: Str) -> Bool { has_run(words(listed), words(avoided)) }
+pub fn names(listed: Str, avoided: Str) -> Bool { is_among(readings(listed), readings(avoided)) }
 
 pub fn names_any(listed: [Ingredient], avoided: [Ingredient]) -> Bool {
   claim result == any name in listed {
     any other in avoided { names(name, other) }
   }
 
-  parts = avoided.map(other => words(other))
+  others = avoided.map(other => readings(other))
   listed.any(name => {
-    whole = words(name)
-    parts.any(part => has_run(whole, part))
+    wholes = readings(name)
+    others.any(parts => is_among(wholes, parts))
   })
+}
+
+pub fn is_among(wholes: [List<Text>], parts: [List<Text>]) -> Bool {
+  wholes.any(whole => { parts.any(part => has_run(whole, part)) })
 }
 
 // Whether all of `part` is somewhere in `whole`, word after word.
@@ -36,16 +40,35 @@ pub fn word_names(word: Str, avoided: Str) -> Bool {
 
 pub fn is_unspaced(word: Str) -> Bool {
   for character in word.chars {
-    match unicode.script(character) {
-      :han | :hiragana | :katakana | :thai | :lao | :khmer | :myanmar => return true
-      else => {}
-    }
+    if has_no_spaces(character) { return true }
   }
 
   false
 }
 
-pub fn words(name: Str) -> List<Text> { split(text_search.fold(name)) }
+fn has_no_spaces(character: Char) -> Bool {
+  match unicode.script(character) {
+    :han | :hiragana | :katakana | :thai | :lao | :khmer | :myanmar => true
+    else => false
+  }
+}
+
+// A sign such as Ⓥ or ™ counts both as the letters that it stands for, and as the end of a word.
+pub fn readings(name: Str) -> List<List<Text>> { [words(name), words(without_signs(name))] }
+
+pub fn words(name: Str) -> List<Text> {
+  split(text_search.fold(unicode.nfkc(name.replace("\u{fe0f}", ""))))
+}
+
+pub fn without_signs(name: Str) -> Text {
+  var kept = ""
+  for character in unicode.nfc(name).chars {
+    is_letter = unicode.is_word_char(character) and not unicode.is_default_ignorable(character)
+    kept.push_char(if is_letter or has_no_spaces(character) { character } else { ' ' })
+  }
+
+  kept
+}
 
 pub fn split(folded: Str) -> List<Text> {
   var found = List<Text>(), word = ""
