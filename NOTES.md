@@ -1,13 +1,13 @@
 # Notes
 
 ## Open questions
-- Should "Same as last time" bring over her acceptance of a dish whose price alone has changed? It doesn't, since a dish that has changed in any way has to be accepted again.
+- Should "peanuts" rule out "peanutsTM", which Unicode counts as the same as "peanuts™"? It only warns of it. Giving the two one answer would mean either dropping whole-word matching, or serving her "peanuts™", which rule 3 forbids.
 
 ## Rules that always hold
 A final order:
 1. It fits: it never costs more than the budget, or charges a diner more than her limit, with the dinner's tax, tip and delivery included.
 2. Everyone at the table gets as many portions as she asked for.
-3. Nobody is served a dish that she didn't accept, one that's left out, or one that lists an ingredient that she avoids.
+3. Nobody is served a dish that she didn't accept, one that's left out, or one that lists an ingredient that she avoids, however its letters are encoded.
 4. No portion is promised twice.
 5. Each share is what the billing rules below give, to the cent. The shares add up to the total, and none is negative.
 6. The host can't finalize from a screen that misses anyone's latest change. The order that becomes final is the one that they were shown.
@@ -51,18 +51,20 @@ What the page promises:
 - Diners with the same name are numbered in the order that they sat down, as "Sam #1" and "sam #2", wherever the dinner names them. A number is skipped if that's another diner's real name. Case, spacing, encoding, invisible characters and a typed "(you)" don't make two names different. The numbers follow who is at the table now. A host who isn't eating has none, and nor does the host on an invitation, for someone who hasn't sat down.
 - A diner's own seat, portions and share are marked "(you)".
 - "I'm done choosing" is only a signal. The host is told who hasn't pressed it, and may finalize anyway.
-- Ingredients match by whole words, ignoring case, accents and regular plurals. "peanuts" rules out "Peanut sauce", and "milk" rules out "coconut milk", but "egg" doesn't rule out "eggplant". Anything but a letter or a digit ends a word, as in "rice•egg". A final e is ignored too, so "gelatin" rules out "gelatine". A name with no words, such as an emoji, is looked for as it was typed. In Chinese, Japanese, Thai, Lao, Khmer and Burmese, which have no spaces, a name is found inside a longer one, so 花生 rules out 花生酱.
+- Ingredients match by whole words, ignoring case, accents and regular plurals. "peanuts" rules out "Peanut sauce", and "milk" rules out "coconut milk", but "egg" doesn't rule out "eggplant". Anything but a letter or a digit ends a word, as in "rice•egg". A final e is ignored too, so "gelatin" rules out "gelatine". A name with no words, such as an emoji, is looked for whole. In Chinese, Japanese, Thai, Lao, Khmer and Burmese, which have no spaces, a name is found inside a longer one, so 花生 rules out 花生酱.
+- Names that Unicode counts as equivalent (NFKC), such as ｴﾋﾞ and エビ, are the same name in ruling out, lookalikes and warnings. So is an emoji with or without U+FE0F. Each is saved and shown as it was typed, so her list can have both.
+- A sign that stands for letters or digits, such as ™, ¹ or Ⓥ, is read both as those and as the end of a word. So "peanuts" rules out both "ⓟⓔⓐⓝⓤⓣⓢ" and "peanuts™".
 - An ingredient is a lookalike if it and something that she avoids are inside one another, ignoring spaces and plurals. A dish that has one is offered with a warning, and isn't ruled out. Accepting it is refused if her screen lacked any lookalike that the warning now names.
 - Enter saves an ingredient as it was typed, and a suggestion has to be picked. One that's too long, or one too many, stays in its field with the reason, and a dish isn't saved until that's dealt with.
 - A half-entered new dish is kept on the host's device until it's added.
-- Avoiding an ingredient takes back her answers to the dishes that have it. It also takes back her acceptance, but not her refusal, of each other dish with a lookalike of it, even one that's left out. None of those comes back if she stops avoiding it. Typing a name that's already on her list takes back no acceptance.
+- Avoiding an ingredient takes back her answers to the dishes that have it. It also takes back her acceptance, but not her refusal, of each other dish with a lookalike of it, even one that's left out. None of those comes back if she stops avoiding it. Typing a name that's already on her list, in any case or encoding, takes back no acceptance.
 - Last time is the final dinner with the latest day, among those from the same restaurant at which she has a seat, even if that day is after this dinner's. Between two on one day, it's the one that's higher in her list of dinners. Another restaurant with the same name doesn't count. If there's one, her plate in an open dinner has "Same as last time", with its name and day.
 - One press adds what she avoided then, brings over her answers to the dishes that she hasn't answered here, and tells her how many came over. That includes a dish that's left out, then or now. It leaves her appetite, her limit and "I'm done choosing" alone. It's refused, and changes nothing, if she'd avoid more than 30 ingredients, or if last time is no longer the dinner that her screen named.
-- An old refusal comes over even if its dish has changed or is ruled out. An old acceptance doesn't if the dish has changed in any way, is now ruled out for her, or has a lookalike of a name that she didn't avoid then, apart from its case (rules 3 and 9).
+- An old refusal comes over even if its dish has changed or is ruled out. An old acceptance doesn't if the dish has changed in any way, is now ruled out for her, or has a lookalike of a name that she didn't avoid then, apart from its case or encoding (rules 3 and 9).
 - The names that a press adds take back answers just as if she'd typed them. That press leaves those dishes unanswered, and a later one treats them like any other unanswered dish.
 - A menu's changes reach its open dinners at once, and a final one when it's reopened. A dish that has changed in any way has to be accepted again.
 - A dish that's deleted and entered again is a new dish, even under the same name. It doesn't end a warning about the old one, and its ingredients don't bring one. A host has to edit a dish for its eaters to be warned.
-- A correction doesn't reopen a final dinner. If a dish that someone is served now lists something that she avoids, or a lookalike that it didn't list when she accepted it, she and the host are warned at the top of that dinner's screen. The warning has the name that the dish was ordered by. A lookalike that has only changed its case isn't new. A warning goes only when another correction ends it, or the dinner is reopened.
+- A correction doesn't reopen a final dinner. If a dish that someone is served now lists something that she avoids, or a lookalike that it didn't list when she accepted it, she and the host are warned at the top of that dinner's screen. The warning has the name that the dish was ordered by. A lookalike that has only changed its case or encoding isn't new. A warning goes only when another correction ends it, or the dinner is reopened.
 - A dish that the host leaves out isn't offered or ordered. Its answers are kept in case it's brought back.
 - A dinner can't be reopened while anyone is ticked as having paid, and only an open one can be canceled. A restaurant can't be deleted while an open dinner uses it. If it's deleted after that, a reopened dinner gets the menu as it last stood, which can't be edited.
 - Removing someone doesn't replace the link, so they can come back by it until the host does.

@@ -36,12 +36,14 @@ pub data Plate {
 export query mine(user: User, db: State, id: Text) -> Plate? {
   dinner = access.dinner(db, user, id, :see)
   me = dinner.diners[try dinner.seat_of(user.id)]
-  listed = dinner.menu.flat_map(dish => dish.ingredients)
+  listed = ingredients.phrases(dinner.menu.flat_map(dish => dish.ingredients))
   Plate {
     appetite: me.appetite,
     limit: me.limit,
     avoids: me.avoids,
-    unlisted: me.avoids.filter(name => ingredients.clashes(listed, [name]).is_empty()),
+    unlisted: me.avoids.filter(name => not ingredients.any_clash(listed, ingredients.phrases([
+      name,
+    ]))),
     choices: dinner.offered().map(dish => Choice {
       dish,
       answer: me.answers.get(dish.id),

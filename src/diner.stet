@@ -59,7 +59,7 @@ pub fn Diner.set_avoids(edit self, avoids: Ingredients, dishes: [Dish]) {
     @answers.get(id) is none or @answers.get(id) == (old @answers).get(id)
   }
 
-  added = avoids.filter(name => not @avoids.has(name))
+  added = ingredients.new_names(avoids, @avoids)
   @avoids = avoids
   for at, dish in dishes {
     invariant @accepts_no_new_lookalike(old self, dishes[..at])
@@ -73,6 +73,7 @@ pub spec fn Diner.accepts_no_new_lookalike(self, was: Diner, dishes: [Dish]) -> 
   every dish in dishes {
     not @accepts(dish) or every name in @avoids {
       was.avoids.has(name)
+        or ingredients.is_known(name, was.avoids)
         or every listed in dish.ingredients { not ingredients.looks_like(listed, name) }
     }
   }
@@ -194,8 +195,7 @@ fn Diner.still_answered(
   claim every dish in dishes { result.has(dish) == @answer_stands(dish, avoids, old_dishes) }
 
   avoided = ingredients.phrases(avoids)
-  unwarned =
-    avoids.filter(name => not @avoids.any(known => text_search.equals_no_case(known, name)))
+  unwarned = ingredients.new_names(avoids, @avoids)
   dishes.filter(dish => {
     if not @accepts(dish) { return @answers.has(dish.id) }
     old_dishes.has(dish)
@@ -214,7 +214,7 @@ spec fn Diner.answer_stands(self, dish: Dish, avoids: Ingredients, old_dishes: [
     or (old_dishes.has(dish)
       and not Diner { ..self, avoids }.must_avoid(dish)
       and every name in avoids {
-        (any known in @avoids { text_search.equals_no_case(known, name) })
+        ingredients.is_known(name, @avoids)
           or every listed in dish.ingredients { not ingredients.looks_like(listed, name) }
       })
 }

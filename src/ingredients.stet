@@ -37,8 +37,8 @@ fn Word.new(text: Str) -> Word {
 }
 
 // A name that's ready to be compared.
-pub type Phrase { pub readonly name: Ingredient, words: List<Word> }
-  claim if naming.words(@name) returns plain { are_stemmed(@words, of: plain) }
+pub type Phrase { pub readonly name: Ingredient, plain: Text, readings: List<List<Word>> }
+  claim if naming.readings(@name) returns texts { are_ready(@readings, of: texts) }
 
 pub fn phrases(names: [Ingredient]) -> List<Phrase> {
   claim are_phrases(result, of: names)
@@ -51,17 +51,25 @@ pub spec fn are_phrases(ready: [Phrase], of: [Ingredient]) -> Bool {
 }
 
 fn Phrase.new(name: Ingredient) -> Phrase {
-  Phrase { name, words: split(text_search.fold(name)).map(text => Word(text)) }
+  stemmed = readings(name).map(texts => texts.map(text => Word(text)))
+  Phrase { name, plain: plain(name).trim(), readings: stemmed }
 }
 
 pub fn Phrase.has(self, part: Phrase) -> Bool {
   claim if naming.names(@name, part.name) { result }
 
-  // A name that has no words, such as an emoji, is looked for as it was typed.
-  if part.words.is_empty() { return @name.contains(part.name.trim()) }
+  // A name that has no words, such as an emoji, is looked for whole.
+  if part.readings.is_empty() {
+    return if part.plain.is_empty() { @plain.is_empty() } else { @plain.contains(part.plain) }
+  }
 
-  proof runs_share_stemmed(naming.words(@name), naming.words(part.name), @words, part.words)
-  has_run(@words, part.words)
+  proof readings_share_runs(
+    naming.readings(@name),
+    naming.readings(part.name),
+    @readings,
+    part.readings,
+  )
+  @readings.any(whole => part.readings.any(words => has_run(whole, words)))
 }
 
 fn has_run(whole: [Word], part: [Word]) -> Bool {
@@ -81,13 +89,14 @@ fn is_unspaced(word: Str) -> Bool {
   claim same as naming.is_unspaced
 
   for character in word.chars {
-    if unicode.script(character) is :han | :hiragana | :katakana | :thai | :lao | :khmer
-        | :myanmar {
-      return true
-    }
+    if has_no_spaces(character) { return true }
   }
 
   false
+}
+
+fn has_no_spaces(character: Char) -> Bool {
+  unicode.script(character) is :han | :hiragana | :katakana | :thai | :lao | :khmer | :myanmar
 }
 
 // A stem that joined "octopus" to "octopuses" would also join "roe" to "roses".
@@ -97,13 +106,55 @@ fn are_alike(one: Word, other: Word) -> Bool {
 
 fn adds_es(single: [u8], plural: [u8]) -> Bool { plural.strip_suffix("es") == single }
 
+// Gives the same text for all the ways of encoding a name, such as half-width or decorative
+// letters.
+fn plain(name: Str) -> Text { unicode.nfkc(name.replace("\u{fe0f}", "")) }
+
+// Gives a name's words. Some signs stand for letters, and only a person can tell "ⓔⓖⓖ" from "eggⓋ"
+// or "egg™", so a name that has one is read both ways. A name that has no words has no readings.
+fn readings(name: Str) -> List<List<Text>> {
+  claim every texts in naming.readings(name) { texts.is_empty() or result.has(texts) }
+
+  (spelled, unsigned) = (words(name), without_signs(name))
+  var found = List<List<Text>>()
+  if not spelled.is_empty() { found.push(spelled) }
+  if unsigned != name {
+    apart = words(unsigned)
+    if not apart.is_empty() and apart != spelled { found.push(apart) }
+  }
+
+  found
+}
+
+fn words(name: Str) -> List<Text> { split(text_search.fold(plain(name))) }
+
+// Puts a space for each sign and the marks on it. Where no spaces are written, a sign hides no
+// name, and is often a letter that came from a PDF, so those stay.
+fn without_signs(name: Str) -> Text {
+  claim same as naming.without_signs
+
+  var kept = "", is_sign = false
+  for character in name.chars {
+    is_letter = is_in_word(character)
+    is_mark = unicode.mark_category(character) is not none
+    is_sign = (is_sign and is_mark) or not (is_letter or has_no_spaces(character))
+    kept.push_char(if is_sign { ' ' } else { character })
+  }
+
+  kept
+}
+
 // Anything but a letter, a mark or a digit ends a word, and so does what can't be seen.
+fn is_in_word(character: Char) -> Bool {
+  unicode.is_word_char(character) and not unicode.is_default_ignorable(character)
+}
+
 fn split(folded: Str) -> List<Text> {
   claim same as naming.split
 
   var found = List<Text>(), word = ""
   for character in folded.chars {
-    if unicode.is_word_char(character) and not unicode.is_default_ignorable(character) {
+    if is_in_word(character) {
       word.push_char(character)
     } else if not word.is_empty() {
       found.push(word)
@@ -151,22 +202,56 @@ pub spec fn looks_like(listed: Ingredient, avoided: Ingredient) -> Bool {
   Letters(listed).has(Letters(avoided)) or Letters(avoided).has(Letters(listed))
 }
 
-// A name's words run together, and what that may be as a singular or a plural.
-data Letters { text: Text, forms: List<Text> }
+// The words of each of a name's readings run together, and what those may be as a singular or a
+// plural.
+data Letters { texts: List<Text>, forms: List<Text> }
 
 fn Letters.new(name: Str) -> Letters {
-  text = split(text_search.fold(name)).join("")
+  texts = readings(name).map(reading => reading.join(""))
   var forms = List<Text>()
-  for (ending, other) in [("", ""), ("s", ""), ("es", ""), ("ies", "y"), ("y", "ies")] {
-    if text.strip_suffix(ending) is some(start) and not start.is_empty() {
-      forms.push("{start}{other}")
+  for text in texts {
+    for (ending, other) in [("", ""), ("s", ""), ("es", ""), ("ies", "y"), ("y", "ies")] {
+      if text.strip_suffix(ending) is some(start) and not start.is_empty() {
+        forms.push("{start}{other}")
+      }
     }
   }
 
-  Letters { text, forms }
+  Letters { texts, forms }
 }
 
-fn Letters.has(self, part: Letters) -> Bool { part.forms.any(form => @text.contains(form)) }
+fn Letters.has(self, part: Letters) -> Bool {
+  @texts.any(text => part.forms.any(form => text.contains(form)))
+}
+
+// ## New names
+
+// Returns those of `names` that aren't in `known`, even in another case or encoding.
+pub fn new_names(names: [Ingredient], known: [Ingredient]) -> List<Ingredient> {
+  claim every name in result { names.has(name) }
+  claim every name in names { result.has(name) != is_known(name, known) }
+
+  others = known.map(name => Spelling(name))
+  names.filter(name => {
+    spelling = Spelling(name)
+    not others.any(other => other.is_same(spelling))
+  })
+}
+
+pub spec fn is_known(name: Ingredient, known: [Ingredient]) -> Bool {
+  opaque
+
+  any other in known { Spelling(other).is_same(Spelling(name)) }
+}
+
+// The readings have to agree too, since "milk¹" looks like more than "milk1" does.
+data Spelling { plain: Text, readings: List<List<Text>> }
+
+fn Spelling.new(name: Str) -> Spelling { Spelling { plain: plain(name), readings: readings(name) } }
+
+fn Spelling.is_same(self, other: Spelling) -> Bool {
+  @readings == other.readings and text_search.equals_no_case(@plain, other.plain)
+}
 
 // ## Lemmas
 
@@ -193,6 +278,40 @@ proof fn runs_share_stemmed(whole: [Text], part: [Text], whole_words: [Word], pa
   } by {
     prove every at in 0..part.size { whole_words[start + at].has(part_words[at]) } by {
       same_words_are_alike(whole[start + at], part[at])
+    }
+  }
+}
+
+spec fn are_ready(ready: [List<Word>], of: [List<Text>]) -> Bool {
+  every texts in of {
+    texts.is_empty() or any stemmed in ready { are_stemmed(stemmed, of: texts) }
+  }
+}
+
+proof fn readings_share_runs(
+  wholes: [List<Text>],
+  parts: [List<Text>],
+  ready_wholes: [List<Word>],
+  ready_parts: [List<Word>],
+) {
+  require are_ready(ready_wholes, of: wholes) and are_ready(ready_parts, of: parts)
+  claim if naming.is_among(wholes, parts) {
+    ready_wholes.any(whole => ready_parts.any(part => has_run(whole, part)))
+  }
+
+  prove every whole in wholes {
+    every part in parts {
+      every whole_words in ready_wholes {
+        every part_words in ready_parts {
+          not (are_stemmed(whole_words, whole) and are_stemmed(part_words, part))
+            or not naming.has_run(whole, part)
+            or has_run(whole_words, part_words)
+        }
+      }
+    }
+  } by {
+    if are_stemmed(whole_words, whole) and are_stemmed(part_words, part) {
+      runs_share_stemmed(whole, part, whole_words, part_words)
     }
   }
 }

@@ -20,6 +20,19 @@ test "so does a bullet, an ellipsis, a trademark, an emoji or what can't be seen
   expect finds("花生", "大米、花生")
 }
 
+test "a sign that stands for letters or a number still ends a word" {
+  expect finds("tofu", "tofuⓋ") and finds("milk", "milk¹") and finds("soy sauce", "soy™ sauce")
+  expect finds("Peanut™", "peanuts")
+    and finds("ⓟⓔⓐⓝⓤⓣ", "Peanut™")
+    and finds("egg", "rice\u{fe0f}egg")
+  expect lookalikes(["buttermilk"], ["milk¹"]) == ["buttermilk"]
+  expect new_names(["milk¹", "MILK1", "ｍilk1"], ["milk1"]) == ["milk¹"]
+}
+
+test "a name that can't be seen rules out nothing else" {
+  expect not finds("\u{fe0f}", "rice") and not finds("\u{3000}\u{fe0f}", "soy sauce")
+}
+
 test "every space, punctuation mark and symbol in Unicode ends a word" {
   var missed = ""
   for group in ["Z", "P", "S"] {

@@ -61,10 +61,12 @@ pub fn words(name: Str) -> List<Text> {
 }
 
 pub fn without_signs(name: Str) -> Text {
-  var kept = ""
-  for character in unicode.nfc(name).chars {
+  var kept = "", is_sign = false
+  for character in name.chars {
     is_letter = unicode.is_word_char(character) and not unicode.is_default_ignorable(character)
-    kept.push_char(if is_letter or has_no_spaces(character) { character } else { ' ' })
+    is_mark = unicode.mark_category(character) is not none
+    is_sign = (is_sign and is_mark) or not (is_letter or has_no_spaces(character))
+    kept.push_char(if is_sign { ' ' } else { character })
   }
 
   kept
