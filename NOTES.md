@@ -18,7 +18,7 @@ A diner's choices:
 
 9. Her accepting a dish that has a warning counts only if she was shown that warning. An acceptance that an earlier release saved still stands.
 10. If the usual order fits, it's the one used. Saving money never leaves anyone hungry or changes her answers.
-11. "Same as last time" never drops something that she avoids, or swaps an answer that she gave here for an old one.
+11. One press of "Same as last time" never drops something that she avoids, or swaps an answer that she gave here for an old one. If it takes an answer back, a second press may bring the old one.
 12. It brings over only her own choices, and only when she presses it. Last time's dinner doesn't change.
 
 Who may see and do what:
@@ -60,7 +60,7 @@ What the page promises:
 - Avoiding an ingredient takes back her answers to the dishes that have it. It also takes back her acceptance, but not her refusal, of each other dish with a lookalike of it, even one that's left out. None of those comes back if she stops avoiding it. Typing a name that's already on her list, in any case or encoding, takes back no acceptance.
 - Last time is the final dinner with the latest day, among those from the same restaurant at which she has a seat, even if that day is after this dinner's. Between two on one day, it's the one that's higher in her list of dinners. Another restaurant with the same name doesn't count. If there's one, her plate in an open dinner has "Same as last time", with its name and day.
 - One press adds what she avoided then, brings over her answers to the dishes that she hasn't answered here, and tells her how many came over. That includes a dish that's left out, then or now. It leaves her appetite, her limit and "I'm done choosing" alone. It's refused, and changes nothing, if she'd avoid more than 30 ingredients, or if last time is no longer the dinner that her screen named.
-- An old refusal comes over even if its dish has changed or is ruled out. An old acceptance doesn't if the dish has changed in any way, is now ruled out for her, or has a lookalike of a name that she didn't avoid then, apart from its case or encoding (rules 3 and 9).
+- An old refusal comes over even if its dish has changed or is ruled out. An old acceptance doesn't if the dish has changed in any way, even just in price, is now ruled out for her, or has a lookalike of a name that she didn't avoid then, apart from its case or encoding (rules 3 and 9).
 - The names that a press adds take back answers just as if she'd typed them. That press leaves those dishes unanswered, and a later one treats them like any other unanswered dish.
 - A menu's changes reach its open dinners at once, and a final one when it's reopened. A dish that has changed in any way has to be accepted again.
 - A dish that's deleted and entered again is a new dish, even under the same name. It doesn't end a warning about the old one, and its ingredients don't bring one. A host has to edit a dish for its eaters to be warned.
