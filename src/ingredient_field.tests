@@ -1,5 +1,5 @@
 // The proofs start from what the server is sent. These check that it's sent what was typed.
-import test_tabs { BrowserTab }
+import test_tabs { BrowserTab, css }
 import server/scenarios { TestClient, wait }
 import ./account { joined }
 import ./choices
@@ -146,5 +146,46 @@ test "however slow the network, she avoids what she last said" (changes: Changes
     tab.set_network(:ok)
     wait(30s)
     expect saved_avoids(ann, id).join(",") == expected.join(",")
+  })
+}
+
+// ## Other keyboards' commas
+
+test "a Chinese, Japanese or Arabic comma separates names" with test_tabs {
+  play(() => {
+    (id, ann, bo) = party.for_bo()
+    corner = party.menu_of(ann).id
+    form = begin_dish(ann, corner)
+    form.type("What's in it", "花生酱、小麦")
+    form.click("Add dish")
+    expect saved_ingredients(ann, corner) == ["花生酱", "小麦"]
+
+    tab = bo.open_tab("/dinners/{id}")
+    tab.type("Ingredients you avoid", "花生，虾")
+    tab.press("enter")
+    expect saved_avoids(bo, id) == ["花生", "虾"]
+    expect tab.texts(css(".ruled-out p")) == ["Noodles has 花生酱"]
+
+    tab.paste("Ingredients you avoid", "بيض، حليب")
+    tab.press("enter")
+    expect saved_avoids(bo, id) == ["花生", "虾", "بيض", "حليب"]
+  })
+}
+
+test "a name that was saved with such a comma stays as it is" with test_tabs {
+  play(() => {
+    (id, ann, bo) = party.for_bo(in_satay: "花生，虾")
+    bo.send(Server.choices.change_avoids(id, ["花生，虾"], []))
+    tab = bo.open_tab("/dinners/{id}")
+    tab.click("花生，虾")
+    tab.press("enter")
+    tab.type("Ingredients you avoid", "egg,")
+    expect saved_avoids(bo, id) == ["花生，虾", "egg"]
+
+    form = ann.open_tab("/restaurants/{party.menu_of(ann).id}")
+    form.click("Edit Satay")
+    form.type("What's in it", "egg,")
+    form.click("Save")
+    expect party.dish_named(bo, id, "Satay").ingredients == ["花生，虾", "egg"]
   })
 }
