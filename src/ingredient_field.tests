@@ -189,3 +189,42 @@ test "a name that was saved with such a comma stays as it is" with test_tabs {
     expect party.dish_named(bo, id, "Satay").ingredients == ["花生，虾", "egg"]
   })
 }
+
+// What the field shows as it's entered, and once it's left. `comma` is written as a plain one.
+fn entered(tab: BrowserTab, label: Str, text: Str, comma: Str, is_pasted: Bool) -> List<Text> {
+  typed = text.replace(",", comma)
+  if is_pasted { tab.paste(label, typed) } else { tab.type(label, typed) }
+  var shown = tab.texts(css(".chip")) + [tab.value(label)]
+  tab.press("tab")
+  shown += tab.texts(css(".chip"))
+  while tab.count(css(".chip")) > 0 { tab.press_in(label, "backspace") }
+  shown.map(part => part.replace(comma, ","))
+}
+
+const lists = [
+  "egg,lime",
+  " egg , lime, ",
+  ",egg,,egg,",
+  "egg;lime,salt",
+  `"egg, raw",lime`,
+  `9" pie,lime`,
+  "a name that is too long to be saved at all,lime",
+  "a name that only just fits by itself,and another",
+]
+
+test "each comma does just what a plain one does, in both fields" with test_tabs {
+  set_time_limit(5m)
+  play(() => {
+    (id, ann, bo) = party.for_bo()
+    (tab, label) = each(
+      (bo.open_tab("/dinners/{id}"), "Ingredients you avoid"),
+      (begin_dish(ann, party.menu_of(ann).id), "What's in it"),
+    )
+
+    is_pasted = each(false, true)
+    for text in lists {
+      usual = entered(tab, label, text, ",", is_pasted)
+      for comma in ["，", "、", "،"] { expect entered(tab, label, text, comma, is_pasted) == usual }
+    }
+  })
+}
