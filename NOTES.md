@@ -56,6 +56,7 @@ What the page promises:
 - A sign that stands for letters or digits, such as ™, ¹ or Ⓥ, is read both as those and as the end of a word. So "peanuts" rules out both "ⓟⓔⓐⓝⓤⓣⓢ" and "peanuts™".
 - An ingredient is a lookalike if it and something that she avoids are inside one another, ignoring spaces and plurals. A dish that has one is offered with a warning, and isn't ruled out. Accepting it is refused if her screen lacked any lookalike that the warning now names.
 - Enter saves an ingredient as it was typed, and a suggestion has to be picked. One that's too long, or one too many, stays in its field with the reason, and a dish isn't saved until that's dealt with.
+- In a list of ingredients, "，", "、" and "،" end a name just as "," does, outside double quotes. A name that was saved with one stays as it is until it's edited.
 - A half-entered new dish is kept on the host's device until it's added.
 - Avoiding an ingredient takes back her answers to the dishes that have it. It also takes back her acceptance, but not her refusal, of each other dish with a lookalike of it, even one that's left out. None of those comes back if she stops avoiding it. Typing a name that's already on her list, in any case or encoding, takes back no acceptance.
 - Last time is the final dinner with the latest day, among those from the same restaurant at which she has a seat, even if that day is after this dinner's. Between two on one day, it's the one that's higher in her list of dinners. Another restaurant with the same name doesn't count. If there's one, her plate in an open dinner has "Same as last time", with its name and day.

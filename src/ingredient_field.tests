@@ -196,8 +196,12 @@ fn entered(tab: BrowserTab, label: Str, text: Str, comma: Str, is_pasted: Bool) 
   if is_pasted { tab.paste(label, typed) } else { tab.type(label, typed) }
   var shown = tab.texts(css(".chip")) + [tab.value(label)]
   tab.press("tab")
-  shown += tab.texts(css(".chip"))
-  while tab.count(css(".chip")) > 0 { tab.press_in(label, "backspace") }
+  chips = tab.texts(css(".chip"))
+  shown += chips
+  for chip in chips {
+    tab.press_in("Remove: {chip.strip_suffix(" ×") else never}", "enter")
+  }
+
   shown.map(part => part.replace(comma, ","))
 }
 

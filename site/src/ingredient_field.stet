@@ -1,6 +1,8 @@
 // A field for a list of ingredients. It suggests those that the menu already has, so that each is
 // spelled one way.
+import browser
 import text_search
+import unicode
 import widgets/combobox { MultiSelect, Option }
 import ../../src/menu { Ingredient, Ingredients }
 
@@ -10,7 +12,7 @@ pub view IngredientField(label: Str, chosen: [Text], known: [Ingredient], on.cha
   var typed = ""
   live suggested = suggestions(@typed.trim(), chosen, known)
 
-  <div class="stack tight">
+  <div class="stack tight" on.mount={element.on_input(input => swap_commas(input), capture: true)}>
     <label for="ingredients">{label}</label>
     <MultiSelect
       id="ingredients"
@@ -19,10 +21,47 @@ pub view IngredientField(label: Str, chosen: [Text], known: [Ingredient], on.cha
       chosen={chosen.map(option_for)}
       options={@suggested.map(option_for)}
       on.search={@typed = value}
-      on.change={on.change(value.map(option => option.value))}
+      on.change={on.change(separated(value.map(option => option.value), chosen))}
     />
     if problem_with(chosen) is some(problem) { <p class="alert warning" role="alert">{problem}</p> }
   </div>
+}
+
+// MultiSelect only knows the plain comma, so this puts one in place of any other before it looks.
+// That would interrupt an input method, and a paste with a plain comma doesn't come this way.
+fn swap_commas(event: Event) {
+  (some(input), some(field)) =
+    (event.as<InputEvent>(), event.target?.as<HTMLInputElement>()) else return
+  parts = between_commas(field.value)
+  if parts.size == 1 or input.is_composing { return }
+
+  // A list that's pasted is taken whole.
+  field.value = parts.join(",") + if input.input_type == "insertFromPaste" { "," } else { "" }
+}
+
+// Splits what `swap_commas` has missed. A name that was already chosen stays as it is.
+fn separated(names: [Text], chosen: [Text]) -> List<Text> {
+  parts = names.flat_map(name => if chosen.has(name) { [name] } else { names_in(name) })
+  Set.of(parts).into_list()
+}
+
+fn names_in(text: Str) -> List<Text> {
+  between_commas(text).map(part => Text(unicode.trim(part))).filter(name => name != "")
+}
+
+// These are the Chinese, Japanese and Arabic commas. Like a plain one, they don't count in quotes.
+fn between_commas(text: Str) -> List<Text> {
+  var parts = List<Text>(), part = "", is_quoted = false
+  for character in text.chars {
+    if character == '"' { is_quoted = not is_quoted }
+    if character is '，' | '、' | '،' and not is_quoted {
+      parts.push(replace(edit part, ""))
+    } else {
+      part.push_char(character)
+    }
+  }
+
+  parts + [part]
 }
 
 // Enter picks the first option, so that has to be what was typed, or else there are none. Otherwise
