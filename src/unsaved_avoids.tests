@@ -21,6 +21,10 @@ fn avoids_and_done(host: TestClient, id: Str) -> (Text, Bool) {
   (seat.avoids.join(","), seat.is_done)
 }
 
+fn is_quoted(tab: BrowserTab, name: Str) -> Bool {
+  tab.count(css("main [role=alert]"), showing: "“{name}”") > 0
+}
+
 fn spices(count: Size) -> Ingredients {
   Ingredients(List.filled_by(count, number => Ingredient("spice {number}")))
 }
@@ -100,6 +104,79 @@ test "a name that she's still typing is quoted after a reload" with test_tabs {
     tab.type(field, "chicken")
     expect tab.count(role(:alert)) == 0
     tab.reload()
-    expect tab.has_text(role(:alert), "“chicken”")
+    expect is_quoted(tab, "chicken")
+  })
+}
+
+// ## Drawn sessions
+
+table Name | text: Str {
+  egg      | "egg"
+  lime     | "lime"
+  long     | "peanuts and anything cooked in peanut oil"
+  longer   | "shrimp and anything that was fried beside it"
+}
+
+type Step =
+  | enter(Name)
+  | interrupt(Name)  // She reloads before she has ended it.
+  | correct(Name, Name)
+  | remove(Name)
+  | enter_in_outage(Name)
+  | look_at_order
+  | reload
+  | finish
+
+type Steps = List<Step> where it.size <= 8
+
+// `wanted` has each name that she has typed, and hasn't since corrected or removed.
+fn take_step(tab: BrowserTab, step: Step, edit wanted: Set<Name>) {
+  match step {
+    :enter(name) | :interrupt(name) | :enter_in_outage(name) => {
+      wanted.add(name)
+      if step is :enter_in_outage(_) { tab.set_network(:offline) }
+      tab.paste(field, name.text)
+      if step is :interrupt(_) { tab.reload() } else { tab.press("enter") }
+      if step is :enter_in_outage(_) { wait(40s) }
+      tab.set_network(:ok)
+    }
+    :correct(was, now) => if wanted.swap_remove(was) {
+      wanted.add(now)
+      tab.click(was.text)
+      tab.type(field, now.text)
+      tab.press("enter")
+    }
+    :remove(name) => if wanted.swap_remove(name) { tab.press_in("Remove: {name.text}", "enter") }
+    :look_at_order => tab.press_in("The order", "enter")
+    :reload => tab.reload()
+    :finish => tab.press_in(done, "enter")
+  }
+
+  wait(5s)
+}
+
+test "whatever she does, each name is saved or she's told of it" (steps: Steps) with test_tabs {
+  set_time_limit(10m)
+  play(() => {
+    (id, ann, bo) = party.for_bo()
+    accept(bo, id, ["Rice"])
+    bo.send(Server.choices.change_avoids(id, ["egg"], []))
+    tab = bo.open_tab("/dinners/{id}")
+    var wanted = Set.of([Name.egg])
+    for step in steps {
+      before = ann.send(Server.dinners.one(id)).seats[0]
+      take_step(tab, step, edit wanted)
+      after = ann.send(Server.dinners.one(id)).seats[0]
+      unsaved = wanted.into_list().filter(name => not after.avoids.any(it => it == name.text))
+      for name in Name.all { expect is_quoted(tab, name.text) == unsaved.has(name) }
+
+      // Only a removal, or a replacement that has been saved, ends a saved name.
+      if step is :correct(_, now) and unsaved.has(now) {
+        expect before.avoids.all(name => after.avoids.has(name))
+      }
+
+      expect after.is_done == (before.is_done or (step is :finish and unsaved.is_empty()))
+      tab.press_in("Your plate", "enter")
+    }
   })
 }
