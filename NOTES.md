@@ -2,6 +2,7 @@
 
 ## Open questions
 - Should "peanuts" rule out "peanutsTM", which Unicode counts as the same as "peanuts™"? It only warns of it. Giving the two one answer would mean either dropping whole-word matching, or serving her "peanuts™", which rule 3 forbids.
+- Should the host be told that a diner has a name to avoid that isn't saved? Only she is, so the host can finalize without it, and may still see her as done from before.
 
 ## Rules that always hold
 A final order:
@@ -34,7 +35,8 @@ Who may see and do what:
 What the page promises:
 
 20. On a control that can be set back and forth, the last press is what's saved. If it can't be saved, whoever pressed it is told.
-21. No two diners at a table are shown under the same name, and each has the same name on everyone's screen.
+21. Whatever a diner types to avoid is either saved, or she's told that it isn't. A saved name that she edits stays saved until its replacement is, or she removes it.
+22. No two diners at a table are shown under the same name, and each has the same name on everyone's screen.
 
 ## Other rules
 - A diner's limit is from $1 to $100,000. She starts with none, can change or clear it while the dinner is open, and loses it with her seat.
@@ -56,6 +58,8 @@ What the page promises:
 - A sign that stands for letters or digits, such as ™, ¹ or Ⓥ, is read both as those and as the end of a word. So "peanuts" rules out both "ⓟⓔⓐⓝⓤⓣⓢ" and "peanuts™".
 - An ingredient is a lookalike if it and something that she avoids are inside one another, ignoring spaces and plurals. A dish that has one is offered with a warning, and isn't ruled out. Accepting it is refused if her screen lacked any lookalike that the warning now names.
 - Enter saves an ingredient as it was typed, and a suggestion has to be picked. One that's too long, or one too many, stays in its field with the reason, and a dish isn't saved until that's dealt with.
+- A name to avoid that's too long, one too many, lost by the network or interrupted by a reload stays in her field. It's quoted with the reason on her plate and on the order, even a final one, until she fixes, saves or removes it. Her next change to the list also sends each such name that fits by then.
+- Meanwhile "I'm done choosing" is refused, but an earlier press of it stands. Such names are kept only in that browser, until she signs out, so the host isn't told of them and can still finalize.
 - In a list of ingredients, "，", "、" and "،" end a name just as "," does, outside double quotes. A name that was saved with one stays as it is until it's edited.
 - A half-entered new dish is kept on the host's device until it's added.
 - Avoiding an ingredient takes back her answers to the dishes that have it. It also takes back her acceptance, but not her refusal, of each other dish with a lookalike of it, even one that's left out. None of those comes back if she stops avoiding it. Typing a name that's already on her list, in any case or encoding, takes back no acceptance.

@@ -38,6 +38,8 @@ test "a name that's too long stays, and she isn't done until it's fixed" with te
     tab.type(field, too_long)
     tab.click(done)
     expect tab.is_visible(length_reason) and tab.is_visible(field)
+    expect tab.screen()
+      .contains("You aren't done until all that you avoid is saved. {length_reason}")
     expect avoids_and_done(ann, id) == ("", false)
 
     tab.click("The order")
@@ -105,6 +107,84 @@ test "a name that she's still typing is quoted after a reload" with test_tabs {
     expect tab.count(role(:alert)) == 0
     tab.reload()
     expect is_quoted(tab, "chicken")
+  })
+}
+
+test "a name that an outage stopped stays, and stops her being done until it's saved"
+    with test_tabs {
+  play(() => {
+    (id, ann, bo) = party.for_bo()
+    accept(bo, id, ["Satay", "Curry"])
+    bo.send(Server.choices.change_avoids(id, ["nuts"], []))
+    tab = bo.open_tab("/dinners/{id}")
+    tab.set_network(:offline)
+    tab.click("nuts")
+    tab.type(field, "peanuts,")
+    wait(1m)
+    tab.set_network(:ok)
+    wait(10s)
+    tab.click(done)
+    expect is_quoted(tab, "peanuts") and avoids_and_done(ann, id) == ("nuts", false)
+
+    tab.click("Save it now")
+    tab.click(done)
+    expect not is_quoted(tab, "peanuts") and avoids_and_done(ann, id) == ("peanuts", true)
+  })
+}
+
+test "on a slow network, she's done once her last name has been saved" with test_tabs {
+  play(() => {
+    (id, ann, bo) = party.for_bo()
+    accept(bo, id, ["Satay", "Curry"])
+    tab = bo.open_tab("/dinners/{id}")
+    tab.set_network(each(:late_request(1.9s), :late_reply(1.9s), :lost_reply(1), :offline))
+    tab.type(field, "peanuts,")
+    tab.click(done)
+    wait(10s)
+    tab.set_network(:ok)
+    wait(20s)
+    expect avoids_and_done(ann, id) == ("peanuts", true) and tab.count(role(:alert)) == 0
+  })
+}
+
+test "if her other device fills the list first, her name stays and she isn't done" with test_tabs {
+  play(() => {
+    (id, ann, bo) = party.for_bo()
+    accept(bo, id, ["Satay"])
+    tab = bo.open_tab("/dinners/{id}")
+    tab.set_network(:late_request(1.5s))
+    tab.type(field, "peanuts,")
+    tab.click(done)
+    bo.send(Server.choices.change_avoids(id, spices(30), []))
+    wait(10s)
+    expect tab.is_visible(count_reason) and not avoids_and_done(ann, id).1
+  })
+}
+
+test "she's told of what she was typing when the order became final" with test_tabs {
+  play(() => {
+    (id, ann, bo) = party.for_bo()
+    accept(bo, id, ["Satay"])
+    tab = bo.open_tab("/dinners/{id}")
+    tab.type(field, "peanuts")
+    party.finalize(ann, id)
+    wait(2s)
+    expect is_quoted(tab, "peanuts")
+    expect tab.is_visible("The order was made final without it, so check your food with ann.")
+    tab.click("Forget it")
+    expect not is_quoted(tab, "peanuts")
+  })
+}
+
+test "a name that can't be saved outlasts a visit to another screen" with test_tabs {
+  play(() => {
+    (id, _, bo) = party.for_bo()
+    tab = bo.open_tab("/dinners/{id}")
+    tab.type(field, "{too_long},")
+    tab.click("Restaurants")
+    tab.back()
+    expect tab.is_visible(length_reason)
+    expect bo.open_tab("/dinners/{id}?pane=order").is_visible(length_reason)
   })
 }
 

@@ -5,6 +5,7 @@ import widgets/tabs
 import ../../src/choices
 import ../../src/dinners { DinnerView }
 import ../../src/hosting
+import ./avoid_list { UnsavedAvoids, avoid_list }
 import ./bill_card { BillCard }
 import ./dinner_forms { TermsEditor }
 import ./guest_list { FirstInvitation, GuestList }
@@ -24,6 +25,8 @@ table Pane | label: Str {
 view DinnerScreen(id: Text, edit pane: Pane = :plate) at "/dinners/{id}" in Shell {
   live dinner = await Server.dinners.one(id)
   live my_plate = await Server.choices.mine(id)
+  live is_on_plate = @pane == :plate and not @dinner.overview.is_final
+  live avoids = avoid_list(id, @my_plate?.avoids else [], has_field: @is_on_plate)
 
   <title>{@dinner.overview.terms.title}</title>
   <DinnerHeader dinner={@dinner}/>
@@ -43,12 +46,20 @@ view DinnerScreen(id: Text, edit pane: Pane = :plate) at "/dinners/{id}" in Shel
         </tabs.Tabs>
         <tabs.Panel id="panes" class="stack">
           match @pane {
-            :plate => <MyPlate id={id} plate={mine} on.finish={@pane = :order}/>
-            :order => <OrderPane dinner={@dinner}/>
+            :plate => <MyPlate id={id} plate={mine} avoids={@avoids} on.finish={@pane = :order}/>
+            :order => {
+              <UnsavedAvoids list={@avoids}/>
+              <OrderPane dinner={@dinner}/>
+            }
           }
         </tabs.Panel>
       } else {
-        if @dinner.overview.is_final { <Settling dinner={@dinner}/> }
+        if @dinner.overview.is_final {
+          if @my_plate is not none {
+            <UnsavedAvoids list={@avoids} final_host={@dinner.overview.host}/>
+          }
+          <Settling dinner={@dinner}/>
+        }
         <OrderPane dinner={@dinner}/>
       }
     </div>

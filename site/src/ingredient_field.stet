@@ -6,9 +6,16 @@ import unicode
 import widgets/combobox { MultiSelect, Option }
 import ../../src/menu { Ingredient, Ingredients }
 
-// A name that can't be saved may be an allergen. So this passes it on with the rest, and says
-// what's wrong for as long as it's in `chosen`.
-pub view IngredientField(label: Str, chosen: [Text], known: [Ingredient], on.change: List<Text>) {
+// A name that can't be saved may be an allergen. So this passes it on with the rest, and `children`
+// has to say what's wrong. `on.type` is given the names that are in the field and not yet ended.
+pub view IngredientField(
+  label: Str,
+  chosen: [Text],
+  known: [Ingredient],
+  children: view(),
+  on.type: List<Text>,
+  on.change: List<Text>,
+) {
   var typed = ""
   live suggested = suggestions(@typed.trim(), chosen, known)
 
@@ -20,10 +27,13 @@ pub view IngredientField(label: Str, chosen: [Text], known: [Ingredient], on.cha
       allows_custom={true}
       chosen={chosen.map(option_for)}
       options={@suggested.map(option_for)}
-      on.search={@typed = value}
+      on.search={
+        @typed = value
+        on.type(names_in(value))
+      }
       on.change={on.change(separated(value.map(option => option.value), chosen))}
     />
-    if problem_with(chosen) is some(problem) { <p class="alert warning" role="alert">{problem}</p> }
+    children()
   </div>
 }
 
@@ -81,16 +91,18 @@ pub fn fitting(names: [Text]) -> Ingredients {
   short[..min(short.size, 30)]
 }
 
-pub fn misfits(names: [Text]) -> List<Text> {
-  saved = fitting(names)
-  names.filter(name => not saved.any(other => other == name))
-}
-
-fn problem_with(names: [Text]) -> Text? {
-  name = try misfits(names).first()
+// Says why `name` can't be saved in a list of `count` names, or gives none if it can.
+pub fn limit_broken_by(name: Str, count: Int) -> Text? {
   if Ingredient.of(name) is none {
     "“{name}” can't be saved. Keep each ingredient to 40 characters."
-  } else {
+  } else if count > 30 {
     "“{name}” can't be saved. List up to 30 ingredients."
+  } else {
+    none
   }
+}
+
+pub fn first_problem(names: [Text]) -> Text? {
+  saved = fitting(names)
+  limit_broken_by(try names.first_where(name => not saved.any(other => other == name)), names.size)
 }

@@ -5,7 +5,7 @@ import editing { Draft }
 import widgets/dialog { Dialog }
 import ../../src/menu { DishDetails }
 import ../../src/restaurants { Menu, MenuEntry }
-import ./ingredient_field { IngredientField }
+import ./ingredient_field { IngredientField, first_problem }
 import ./layout { Field, SaveOrCancel }
 
 pub view NewDishForm(restaurant: Menu) {
@@ -51,6 +51,8 @@ pub view DishEditor(restaurant: Menu, entry: MenuEntry, on.close) {
 }
 
 view DishFields(edit dish: Draft<DishDetails>, restaurant: Menu) {
+  live ingredients = @dish.ingredients.map(part => Text(part.text()))
+
   // A name that doesn't fit stays in the draft, which stops the form.
   fn set_ingredients(names: [Text]) {
     @dish.ingredients.clear()
@@ -64,10 +66,14 @@ view DishFields(edit dish: Draft<DishDetails>, restaurant: Menu) {
   </div>
   <IngredientField
     label="What's in it"
-    chosen={@dish.ingredients.map(part => Text(part.text()))}
+    chosen={@ingredients}
     known={restaurant.entries.flat_map(entry => entry.details.ingredients)}
     on.change={set_ingredients(value)}
-  />
+  >
+    if first_problem(@ingredients) is some(problem) {
+      <p class="alert warning" role="alert">{problem}</p>
+    }
+  </IngredientField>
 }
 
 pub view ContactEditor(restaurant: Menu, on.close) {

@@ -4,20 +4,20 @@ import editing { Draft }
 import icons { Icon }
 import locale
 import widgets/toasts
-import ../../share/avoids
 import ../../src/choices { Choice, LastTime, Plate }
 import ../../src/diner { Limit }
+import ./avoid_list { UnsavedAvoids, avoid_list }
 import ./dinner_forms { AppetiteOptions }
-import ./ingredient_field { IngredientField, fitting, misfits }
+import ./ingredient_field { IngredientField }
 import ./layout { Field }
 import ./wording { dollars, portions }
 
-pub view MyPlate(id: Text, plate: Plate, on.finish) {
+pub view MyPlate(id: Text, plate: Plate, avoids: avoid_list, on.finish) {
   live offered = plate.choices.filter(choice => choice.avoided.is_empty())
   live ruled_out = plate.choices.filter(choice => not choice.avoided.is_empty())
 
   if plate.last_time is some(last) { <SameAsLastTime id={id} last={last}/> }
-  <Needs id={id} plate={plate}/>
+  <Needs id={id} plate={plate} avoids={avoids}/>
   <LimitForm id={id} limit={plate.limit}/>
   <hgroup>
     <h2>"Which would you eat?"</h2>
@@ -32,6 +32,7 @@ pub view MyPlate(id: Text, plate: Plate, on.finish) {
   <div class="row">
     <button
       on.click={
+        await avoids.check_all_saved()
         await Server.choices.finish(id)
         await on.finish()
       }
@@ -70,29 +71,21 @@ view SameAsLastTime(id: Text, last: LastTime) {
   </div>
 }
 
-view Needs(id: Text, plate: Plate) {
+view Needs(id: Text, plate: Plate, avoids: avoid_list) {
   live appetite = Server.choices.set_appetite.pending_for(id)?.appetite else plate.appetite
-  var unsaved: List<Text> = []
 
-  // This has the changes that are on their way, or she couldn't take one back.
-  live avoided = {
-    var names: List<Text> = plate.avoids
-    for call in Server.choices.change_avoids.pending {
-      if call.args.id == id {
-        names = avoids.changed(names, call.args.added, call.args.removed)
-      }
-    }
-
-    names
-  }
+  // The field ignores a name that it already has, so an unsaved one's chip ends in a space.
+  // Entering it again then tries again, and isn't taken for removing the name that she was
+  // correcting.
+  live chips = avoids.avoided + avoids.unsaved.map(name => "{name} ")
 
   fn avoid(entered: [Text]) {
-    @unsaved = misfits(entered)
-    names = fitting(entered)
-    added = names.filter(name => not @avoided.has(name))
-    removed = fitting(@avoided).filter(name => not names.has(name))
-    if added.is_empty() and removed.is_empty() { return }
-    Server.choices.change_avoids(id, added, removed)
+    var gone = List<Text>()
+    for at, name in avoids.avoided + avoids.unsaved {
+      if not entered.has(@chips[at]) { gone.push(name) }
+    }
+
+    avoids.change(entered.filter(name => not @chips.has(name)), gone)
   }
 
   <div class="needs">
@@ -105,10 +98,13 @@ view Needs(id: Text, plate: Plate) {
     <div class="stack tight">
       <IngredientField
         label="Ingredients you avoid"
-        chosen={@avoided + @unsaved}
+        chosen={@chips}
         known={plate.choices.flat_map(choice => choice.dish.ingredients)}
+        on.type={avoids.set_typed(value)}
         on.change={avoid(value)}
-      />
+      >
+        <UnsavedAvoids list={avoids}/>
+      </IngredientField>
       <small class="muted">"Only you and the host can see these."</small>
     </div>
   </div>
