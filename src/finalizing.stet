@@ -83,6 +83,11 @@ pub fn obstacles(db: State, user: User, dinner: Dinner, proposed: Order) -> List
   var reasons = List<Text>()
   if dinner.diners.is_empty() { reasons.push("Nobody is at the table yet.") }
   for seat, diner in dinner.diners {
+    invariant reasons.is_empty()
+      == (not dinner.diners.is_empty() and every at in 0..seat {
+        portions_for(proposed.lines, at) >= dinner.diners[at].appetite
+      })
+
     if portions_for(proposed.lines, seat) < diner.appetite {
       reasons.push("{names[seat]} still needs to accept a dish.")
     }
