@@ -1,10 +1,13 @@
 #!/usr/bin/env node
 // Takes the largest dinner that's allowed through the built server: 30 diners who each want 10
 // portions and avoid 30 things, and 100 one-portion dishes that each list 30 long ingredients.
+// The diners all have the same long name, and what they avoid is in full-width letters.
 import assert from "node:assert/strict";
 import { printed, server, signUp, timed } from "./support/server.mjs";
 
 const ingredients = word => Array.from({ length: 30 }, (_, i) => `${word} ${i} `.padEnd(40, "ab "));
+const fullWidth = name => name.replace(/[a-z]/g, letter => String.fromCharCode(letter.charCodeAt(0) + 0xfee0));
+const guestName = "Zoë".padEnd(100, "ë");
 
 async function openDinner(host) {
   const id = await host("restaurants/add", { contact: { name: "Banquet hall", phone: "" } });
@@ -17,9 +20,9 @@ async function openDinner(host) {
 }
 
 async function seatGuest(number, id, code) {
-  const guest = await signUp(`guest${number}`);
+  const guest = await signUp(`guest${number}`, guestName);
   await guest("seats/sit_down", { code, appetite: 10 });
-  await guest("choices/change_avoids", { id, added: ingredients("avoided"), removed: [] });
+  await guest("choices/change_avoids", { id, added: ingredients("avoided").map(fullWidth), removed: [] });
   const { choices } = await guest("choices/mine", { id });
   for (const { dish } of choices.slice(number * 3, number * 3 + 13)) {
     await guest("choices/answer", { id, seen: dish, given: "accepted" });
@@ -72,6 +75,7 @@ try {
   await timed("finalize", () => host("finalizing/finalize", { id, seen: within.for_host.revision }));
   const { overview, seats, order, for_host } = await host("dinners/one", { id });
   assert.ok(overview.is_final);
+  assert.deepEqual(seats.map(seat => seat.name), guests.map((_, at) => `${guestName} #${at + 1}`));
   assert.deepEqual(seats.map(seat => seat.share), [...Array(10).fill(2033.34), ...Array(20).fill(2033.33)]);
 
   await repeatDinner(host, guests, id);

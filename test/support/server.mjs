@@ -31,9 +31,9 @@ function newClient() {
   };
 }
 
-export async function signUp(name) {
+export async function signUp(login, name = login) {
   const call = newClient();
-  const account = { name, email: `${name}@example.com`, password: randomUUID() };
+  const account = { name, email: `${login}@example.com`, password: randomUUID() };
   output = "";
   await call("account/join", { ...account, code: null });
   const [, code] = await printed(/mail: +(\w{4}-\w{4}-\w{4})/);
