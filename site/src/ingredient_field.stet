@@ -38,7 +38,7 @@ pub view IngredientField(
 }
 
 // MultiSelect only knows the plain comma, so this puts one in place of any other before it looks.
-// That would interrupt an input method, and a paste with a plain comma doesn't come this way.
+// It leaves text that an input method is still composing, which a change would interrupt.
 fn swap_commas(event: Event) {
   (some(input), some(field)) =
     (event.as<InputEvent>(), event.target?.as<HTMLInputElement>()) else return
@@ -49,7 +49,8 @@ fn swap_commas(event: Event) {
   field.value = parts.join(",") + if input.input_type == "insertFromPaste" { "," } else { "" }
 }
 
-// Splits what `swap_commas` has missed. A name that was already chosen stays as it is.
+// Splits what `swap_commas` has left, or never saw, as in a paste that also has a plain comma. A
+// name that was already chosen stays as it is.
 fn separated(names: [Text], chosen: [Text]) -> List<Text> {
   parts = names.flat_map(name => if chosen.has(name) { [name] } else { names_in(name) })
   Set.of(parts).into_list()
