@@ -7,15 +7,13 @@ import ./choices
 import ./diner { Limit }
 import ./dinner { Terms }
 import ./dinners
-import ./finalizing
 import ./hosting
 import ./main { play }
 import ./menu { Contact, DishDetails }
-import ./party { Party, invite_code, terms_with }
+import ./party { Party, avoid, invite_code, menu_of, sit_down, terms_with }
 import ./payments
 import ./people { invited }
 import ./restaurants
-import ./seats
 
 // This fails if a user can see or change what's another's, or use what's only for staff. It finds
 // each export by itself. If the app is meant to share something, list that here.
@@ -82,9 +80,9 @@ test "another diner can't tell that someone has been warned" with scenarios {
   set_time_limit(5m)
   two_worlds.run(play, worlds => {
     Party { id, ann, bo, cy } = party.of_three()
-    cy.send(Server.choices.change_avoids(id, ["pork"], []))
+    avoid(cy, id, ["pork"])
     party.finalize(ann, id)
-    lotus = ann.send(Server.restaurants.one(ann.send(Server.restaurants.list())[0].id))
+    lotus = menu_of(ann)
     (satay, was) = (lotus.entries[3].id, lotus.entries[3].details)  // Bo and Cy share it.
     _ = worlds.secretly(owner: ann, outsiders: [bo], () => {
       correction = Edit.of(was, DishDetails { ..was, ingredients: ["pork"] })
@@ -102,7 +100,7 @@ test "staff and admins can't tell what's on a menu, even from an invitation" wit
   two_worlds.run(play, worlds => {
     (ann, admin, (clerk, _)) = (joined("ann"), signed_in("admin"), invited("clerk", :staff))
     _ = host_dinner(ann, "ann")
-    grill = ann.send(Server.restaurants.list())[0].id
+    grill = menu_of(ann).id
     _ = worlds.secretly_either(
       owner: ann,
       outsiders: [admin, clerk],
@@ -149,7 +147,7 @@ fn set_up_users(name: Str) -> Customer {
     (invited("clerk-{name}", :staff), invited("left-{name}", :staff))
   id = host_dinner(user, name)
   finalize_and_reopen(user, id, "{name} pie")
-  _ = leaver.send(Server.seats.sit_down(invite_code(user, id), 2))
+  sit_down(user, id, leaver)
   Customer {
     people: [user],
     staff: [copy admin, copy clerk],  // They may see every user's data.
@@ -187,5 +185,5 @@ fn finalize_and_reopen(host: TestClient, id: Str, dish: Str) {
     host.send(Server.payments.set_paid(id, seat.id, Seen.of(seat.share), is_paid))
   }
 
-  host.send(Server.finalizing.reopen(id, party.revision(host, id)))
+  party.reopen(host, id)
 }

@@ -11,7 +11,7 @@ import ./finalizing
 import ./hosting
 import ./main { play }
 import ./menu { DishDetails, Price }
-import ./party { Party, accept, limit_of, revision, seated, set_limit }
+import ./party { Party, accept, avoid, limit_of, reopen, revision, seated, set_limit, sit_down }
 import ./seats
 
 with scenarios
@@ -185,10 +185,10 @@ test "a limit is hers alone to set, holds while the order is final, and goes wit
 
     kill()
     start([])
-    ann.send(Server.finalizing.reopen(id, revision(ann, id)))
+    reopen(ann, id)
     expect limit_of(bo, id) == 23
     bo.send(Server.seats.leave(id))
-    _ = bo.send(Server.seats.sit_down(party.invite_code(ann, id), 4))
+    sit_down(ann, id, bo, appetite: 4)
     expect limit_of(bo, id) is none
   })
 }
@@ -282,7 +282,7 @@ test "a cheaper dish that's left out or ruled out is no reason to pass one up" {
     if each(true, false) {
       ann.send(Server.hosting.set_left_out(id, party.dish_named(bo, id, "Rolls").id, true))
     } else {
-      bo.send(Server.choices.change_avoids(id, ["wheat"], []))
+      avoid(bo, id, ["wheat"])
     }
 
     expect summary(bo, id) == ["usual: 1 Snapper", "Snapper (4) $38.00"]

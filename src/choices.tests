@@ -7,7 +7,10 @@ import ./dinners
 import ./hosting
 import ./main { play }
 import ./menu { DishDetails }
-import ./party { Party, accept, dish_named, open_dinner, order_of, seated }
+import ./party {
+  Party, accept, answers_of, avoid, choice_named, dish_named, menu_of, open_dinner, order_of,
+  plate_of, refuse, seated,
+}
 import ./restaurants
 
 with scenarios
@@ -43,11 +46,11 @@ test "a diner is warned if what she avoids rules nothing out" with test_tabs {
 fn plate_with_pie(avoided: Ingredient, listed: Ingredient) -> BrowserTab {
   ann = joined("ann")
   id = open_dinner(ann)
-  lotus = ann.send(Server.restaurants.list())[0].id
+  lotus = menu_of(ann).id
   soup = DishDetails { name: "Soup", price: 5, portions: 1, ingredients: [avoided] }
   pie = DishDetails { ..soup, name: "Pie", ingredients: [listed] }
   for dish in [soup, pie] { ann.send(Server.restaurants.add_dish(lotus, dish)) }
-  ann.send(Server.choices.change_avoids(id, [avoided], []))
+  avoid(ann, id, [avoided])
   ann.open_tab("/dinners/{id}")
 }
 
@@ -109,7 +112,7 @@ test "on a slow network, what she removes and types again is still avoided" with
   play(() => {
     ann = joined("ann")
     id = open_dinner(ann)
-    ann.send(Server.choices.change_avoids(id, ["peanuts"], []))
+    avoid(ann, id, ["peanuts"])
     tab = ann.open_tab("/dinners/{id}")
     tab.set_network(:late_request(3s))
     tab.click("Remove: peanuts")
@@ -125,13 +128,13 @@ test "avoiding an ingredient takes back an acceptance, and stops a new one" {
     ann = joined("ann")
     id = open_dinner(ann)
     accept(ann, id, ["Pad thai", "Curry", "Satay"])  // The curry's eggplant is a lookalike.
-    ann.send(Server.choices.change_avoids(id, ["eggs"], []))
-    plate = ann.send(Server.choices.mine(id)) else never
+    avoid(ann, id, ["eggs"])
+    plate = plate_of(ann, id)
     expect plate.choices.map(choice => choice.answer) == [none, none, none, some(:accepted)]
     expect accept(ann, id, ["Rice"]) fails e and e.message == "Rice has egg, which you avoid."
 
     ann.send(Server.choices.change_avoids(id, [], ["eggs"]))
-    expect (ann.send(Server.choices.mine(id)) else never).choices[0].answer is none
+    expect plate_of(ann, id).choices[0].answer is none
   })
 }
 
@@ -139,9 +142,9 @@ test "two devices that each add something to avoid keep both" {
   play(() => {
     ann = joined("ann")
     id = open_dinner(ann)
-    ann.send(Server.choices.change_avoids(id, ["egg", "rice"], []))
+    avoid(ann, id, ["egg", "rice"])
     ann.send(Server.choices.change_avoids(id, ["peanuts", "Egg"], ["rice"]))
-    expect (ann.send(Server.choices.mine(id)) else never).avoids == ["egg", "peanuts"]
+    expect plate_of(ann, id).avoids == ["egg", "peanuts"]
   })
 }
 
@@ -202,10 +205,6 @@ fn table_for_one(dishes: [DishDetails]) -> (Text, TestClient, TestClient) {
   (id, ann, bo)
 }
 
-fn answers_of(eater: TestClient, id: Str) -> List<Answer?> {
-  (eater.send(Server.choices.mine(id)) else never).choices.map(choice => choice.answer)
-}
-
 test "adding milk takes back her acceptance of buttermilk, until she gives it again"
     with test_tabs {
   play(() => {
@@ -215,7 +214,8 @@ test "adding milk takes back her acceptance of buttermilk, until she gives it ag
 
     tab = bo.open_tab("/dinners/{id}")
     tab.type("Ingredients you avoid", "milk,")
-    expect answers_of(bo, id) == [none, some(:accepted)] and order_of(bo, id) == "1 Rice for 14.00"
+    expect answers_of(bo, id) == "Fried chicken unanswered, Rice accepted"
+    expect order_of(bo, id) == "1 Rice for 14.00"
     expect tab.texts(css(".dish .warning")) == ["Check buttermilk against what you avoid."]
 
     tab.click("Accept Fried chicken")
@@ -231,16 +231,16 @@ test "adding milk takes back a left-out dish too, and leaves a refusal" {
   play(() => {
     (id, ann, bo) = table_for_one([fried_chicken, rice, pancakes])
     accept(bo, id, ["Fried chicken"])
-    bo.send(Server.choices.answer(id, Seen.of(dish_named(bo, id, "Pancakes")), :refused))
+    refuse(bo, id, "Pancakes")
     chicken_id = dish_named(bo, id, "Fried chicken").id
     ann.send(Server.hosting.set_left_out(id, chicken_id, true))
-    bo.send(Server.choices.change_avoids(id, ["milk"], []))
+    avoid(bo, id, ["milk"])
     ann.send(Server.hosting.set_left_out(id, chicken_id, false))
-    expect answers_of(bo, id) == [none, none, some(:refused)]
+    expect answers_of(bo, id) == "Fried chicken unanswered, Rice unanswered, Pancakes refused"
     expect party.finalize(ann, id) fails e and e.message == "bo still needs to accept a dish."
 
     bo.send(Server.choices.change_avoids(id, [], ["milk"]))
-    expect answers_of(bo, id) == [none, none, some(:refused)]
+    expect answers_of(bo, id) == "Fried chicken unanswered, Rice unanswered, Pancakes refused"
   })
 }
 
@@ -254,8 +254,8 @@ test "a dish can't be accepted from a screen that lacks its warning" with test_t
     stale.click("Accept Fried chicken")
     stale.click("Accept Rice")
     stale.set_network(:ok)
-    expect becomes_true(20s, () => answers_of(bo, id)[1] == :accepted)
-    expect answers_of(bo, id)[0] is none
+    expect becomes_true(20s, () => choice_named(bo, id, "Rice").answer == :accepted)
+    expect choice_named(bo, id, "Fried chicken").answer is none
     expect stale.has_text(
       css("body"),
       "Fried chicken now has a warning for you. Have another look.",
@@ -263,7 +263,7 @@ test "a dish can't be accepted from a screen that lacks its warning" with test_t
 
     expect becomes_true(20s, () => stale.is_visible("Check buttermilk against what you avoid."))
     stale.click("Accept Fried chicken")
-    expect answers_of(bo, id) == [some(:accepted), some(:accepted)]
+    expect answers_of(bo, id) == "Fried chicken accepted, Rice accepted"
   })
 }
 
@@ -298,12 +298,12 @@ test "her answers are just those that she gave with today's warnings in view" (s
       ingredients: recipes[at],
     }))
 
-    var screen = bo.send(Server.choices.mine(id)) else never
+    var screen = plate_of(bo, id)
     var worries = List<Worry>(), expected = List<Answer?>.filled(4, none), rng = random.new(seed)
     for _ in 0..60 {
       (worry, at) = (Worry.all[rng.below(3)], rng.below(4))
       match rng.below(8) {
-        0 => screen = bo.send(Server.choices.mine(id)) else never
+        0 => screen = plate_of(bo, id)
         1 => {
           bo.send(Server.choices.change_avoids(id, [], [Ingredient(worry.name)]))
           worries.retain(other => other != worry)
@@ -312,7 +312,7 @@ test "her answers are just those that she gave with today's warnings in view" (s
           }
         }
         2 | 3 => {
-          bo.send(Server.choices.change_avoids(id, [Ingredient(worry.name)], []))
+          avoid(bo, id, [Ingredient(worry.name)])
           is_new = not worries.has(worry)
           if is_new { worries.push(worry) }
           for i, choice in screen.choices {
@@ -335,7 +335,7 @@ test "her answers are just those that she gave with today's warnings in view" (s
         }
       }
 
-      expect answers_of(bo, id) == expected
+      expect plate_of(bo, id).choices.map(choice => choice.answer) == expected
     }
   })
 }
@@ -353,7 +353,7 @@ test "when her acceptance races with her adding milk, it doesn't count" {
         }
       })
 
-      expect answers_of(bo, id) == [none]
+      expect answers_of(bo, id) == "Fried chicken unanswered"
     })
   })
 }

@@ -8,7 +8,7 @@ import ./finalizing
 import ./hosting
 import ./main { play }
 import ./menu { DishDetails }
-import ./party { Party, revision }
+import ./party { Party, menu_of, plate_of, revision }
 import ./restaurants
 
 type Which = Int where 0 <= it <= 3
@@ -31,7 +31,7 @@ const limits: List<Limit?> = [none, 5, 14, 20]
 // Bo does the choosing, and Ann the hosting.
 fn happen(group: Party, event: Event) -> Reply {
   Party { id, ann, bo, .. } = group
-  lotus = ann.send(Server.restaurants.one(ann.send(Server.restaurants.list())[0].id))
+  lotus = menu_of(ann)
   dishes = lotus.entries.map(entry => Dish(entry.id, entry.details))
   match event {
     :answer(at, given) => bo.post_call(Server.choices.answer(id, Seen.of(dishes[at]), given))
@@ -59,7 +59,7 @@ test "whatever happens, no order serves someone what he avoids, or is final over
     group = party.of_three()
     for event in evening {
       expect happen(group, event).status() < 500
-      plate = group.bo.send(Server.choices.mine(group.id)) else never
+      plate = plate_of(group.bo, group.id)
       shown = group.bo.send(Server.dinners.one(group.id))
       expect not (shown.overview.is_final
         and plate.limit is some(most)

@@ -6,7 +6,7 @@ import ./choices
 import ./hosting
 import ./main { play }
 import ./menu { DishDetails }
-import ./party { Party, add_lotus, open_dinner, seated, terms_with }
+import ./party { Party, add_lotus, avoid, open_dinner, seated, terms_with }
 
 with scenarios
 
@@ -90,7 +90,7 @@ test "a new dinner's order is empty, and costs nothing" with test_tabs {
 test "the host sees what someone avoids, and another diner doesn't" with test_tabs {
   play(() => {
     Party { id, ann, bo, cy } = party.of_three()
-    cy.send(Server.choices.change_avoids(id, ["egg", "pork"], []))
+    avoid(cy, id, ["egg", "pork"])
     expect ann.open_tab("/dinners/{id}").is_visible("Avoids egg, pork")
     expect not bo.open_tab("/dinners/{id}").has_text(css("body"), "pork")
   })

@@ -2,13 +2,12 @@
 import test_tabs { css }
 import unicode
 import server/scenarios { wait }
-import ./choices
 import ./diner { Diner }
 import ./ingredients
 import ./main { play }
 import ./menu { Dish, Ingredient }
 import ./order { Line }
-import ./party { accept, order_of }
+import ./party { accept, avoid, edit_dish, order_of }
 import ./warnings
 
 with scenarios
@@ -44,11 +43,11 @@ test "what she avoids rules out a dish that lists it in another encoding" with t
 test "a correction in another encoding warns her and the host" with test_tabs {
   play(() => {
     (id, ann, bo) = party.for_bo()
-    bo.send(Server.choices.change_avoids(id, [peanuts], []))
+    avoid(bo, id, [peanuts])
     accept(bo, id, ["Rice"])
     party.finalize(ann, id)
     (host, friend) = (ann.open_tab("/dinners/{id}"), bo.open_tab("/dinners/{id}"))
-    party.correct(ann, "Rice", ["rice", peanuts_in_parts])
+    edit_dish(ann, "Rice", it => { it.ingredients = ["rice", peanuts_in_parts] })
     wait(1s)
     expect host.texts(css(".unsafe b")) == ["bo is served Rice, but avoids its {peanuts_in_parts}."]
     expect friend.texts(css(".unsafe b"))

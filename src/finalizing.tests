@@ -9,7 +9,7 @@ import ./dinners
 import ./hosting
 import ./main { play }
 import ./menu { DishDetails }
-import ./party { Party, accept, invite_code, open_dinner, revision, seated, terms_with }
+import ./party { Party, accept, avoid, invite_code, open_dinner, revision, seated, terms_with }
 import ./seats
 
 with scenarios
@@ -55,7 +55,7 @@ test "any change makes the host's screen stale, even one that leaves the order a
     Party { id, ann, cy, .. } = party.of_three()
     seen = revision(ann, id)
     match each(0..6) {
-      0 => cy.send(Server.choices.change_avoids(id, ["pork"], []))
+      0 => avoid(cy, id, ["pork"])
       1 => accept(ann, id, ["Curry"])
       2 => cy.send(Server.seats.leave(id))
       3 => { _ = seated(ann, id, "di") }

@@ -7,7 +7,10 @@ import ./dinners
 import ./finalizing
 import ./main { play }
 import ./menu { Contact, DishDetails }
-import ./party { Party, accept, dish_named, open_dinner, revision, seated, terms_with }
+import ./party {
+  Party, accept, avoid, dish_named, edit_dish, menu_of, open_dinner, plate_of, refuse, reopen,
+  revision, seated, terms_with,
+}
 import ./restaurants { Menu }
 
 with scenarios
@@ -97,23 +100,11 @@ test "only the host can cancel a dinner, and then it's gone for everyone" with t
 
 // ## A menu that changes under a dinner
 
-fn menu_of(host: TestClient) -> Menu {
-  host.send(Server.restaurants.one(host.send(Server.restaurants.list())[0].id))
-}
-
-fn add_shrimp_to_rice(host: TestClient) {
-  Menu { id, entries, .. } = menu_of(host)
-  rice = entries[2]
-  correction =
-    Edit.of(rice.details, DishDetails { ..rice.details, ingredients: ["rice", "shrimp"] })
-  _ = host.send(Server.restaurants.change_dish(id, rice.id, correction))
-}
-
 test "a dish that's edited has to be accepted again, and not from an old screen" {
   play(() => {
     Party { id, ann, .. } = party.of_three()
     as_it_was = Seen.of(dish_named(ann, id, "Rice"))
-    add_shrimp_to_rice(ann)
+    edit_dish(ann, "Rice", it => { it.ingredients = ["rice", "shrimp"] })
     shown = ann.send(Server.dinners.one(id))
     expect shown.order.dishes.map(dish => dish.name) == ["Pad thai", "Satay"]
     expect shown.obstacles == ["ann still needs to accept a dish."]
@@ -129,15 +120,15 @@ test "an edit reaches each open dinner, makes its screens stale, and keeps the o
   play(() => {
     Party { id, ann, .. } = party.of_three()
     second = ann.send(Server.hosting.open(menu_of(ann).id, terms_with(60), 2))
-    ann.send(Server.choices.answer(second, Seen.of(dish_named(ann, second, "Rice")), :refused))
+    refuse(ann, second, "Rice")
     accept(ann, second, ["Curry"])
     seen = revision(ann, second)
-    add_shrimp_to_rice(ann)
+    edit_dish(ann, "Rice", it => { it.ingredients = ["rice", "shrimp"] })
     for dinner_id in [copy id, copy second] {
       expect dish_named(ann, dinner_id, "Rice").ingredients == ["rice", "shrimp"]
     }
 
-    plate = ann.send(Server.choices.mine(second)) else never
+    plate = plate_of(ann, second)
     expect plate.choices.map(choice => choice.answer)
       == [none, some(:accepted), some(:refused), none]
     expect ann.send(Server.finalizing.finalize(second, seen)) fails e
@@ -148,8 +139,7 @@ test "an edit reaches each open dinner, makes its screens stale, and keeps the o
 test "a dish that's removed leaves the order" {
   play(() => {
     Party { id, ann, .. } = party.of_three()
-    lotus = menu_of(ann)
-    ann.send(Server.restaurants.remove_dish(lotus.id, Seen.of(lotus.entries[3])))
+    party.remove_dish(ann, "Satay")
     shown = ann.send(Server.dinners.one(id))
 
     // Cy's other dish is the curry, and a second rice is the cheaper way to give Bo his third
@@ -162,9 +152,9 @@ test "a final order ignores the menu's changes until it's reopened" {
   play(() => {
     Party { id, ann, .. } = party.of_three()
     party.finalize(ann, id)
-    add_shrimp_to_rice(ann)
+    edit_dish(ann, "Rice", it => { it.ingredients = ["rice", "shrimp"] })
     expect ann.send(Server.dinners.one(id)).order.total == 36.45
-    ann.send(Server.finalizing.reopen(id, revision(ann, id)))
+    reopen(ann, id)
     expect ann.send(Server.dinners.one(id)).obstacles == ["ann still needs to accept a dish."]
   })
 }
@@ -172,9 +162,9 @@ test "a final order ignores the menu's changes until it's reopened" {
 test "the host is told if a final order's dish turns out to have shrimp" with test_tabs {
   play(() => {
     Party { id, ann, bo, .. } = party.of_three()
-    bo.send(Server.choices.change_avoids(id, ["shrimp"], []))
+    avoid(bo, id, ["shrimp"])
     party.finalize(ann, id)
-    add_shrimp_to_rice(ann)
+    edit_dish(ann, "Rice", it => { it.ingredients = ["rice", "shrimp"] })
     warning = "bo is served Rice, but avoids its shrimp."
     expect ann.open_tab("/dinners/{id}").is_visible(warning)
   })
@@ -183,12 +173,11 @@ test "the host is told if a final order's dish turns out to have shrimp" with te
 test "the host is warned just about those who are served the dish" with test_tabs {
   play(() => {
     Party { id, ann, bo, cy } = party.of_three()
-    for eater in [bo, cy] { eater.send(Server.choices.change_avoids(id, ["Prawns"], [])) }
+    for eater in [bo, cy] { avoid(eater, id, ["Prawns"]) }
     party.finalize(ann, id)
-    (lotus, at) = (menu_of(ann), each(0..4))
-    (dish_id, was) = (lotus.entries[at].id, lotus.entries[at].details)
-    correction = Edit.of(was, DishDetails { ..was, ingredients: ["prawn paste"] })
-    _ = ann.send(Server.restaurants.change_dish(lotus.id, dish_id, correction))
+    entry = menu_of(ann).entries[each(0..4)]
+    (dish_id, was) = (entry.id, entry.details)
+    edit_dish(ann, was.name, it => { it.ingredients = ["prawn paste"] })
 
     ordered = ann.send(Server.dinners.one(id)).order.dishes.filter(dish => dish.id == dish_id)
     at_risk = ordered.flat_map(dish => dish.servings).filter(serving => serving.name != "ann")
@@ -206,7 +195,7 @@ test "a restaurant can't be deleted under an open dinner, and a final one outlas
     expect ann.send(deleting) fails e and e.message.contains("An open dinner is using this menu.")
     party.finalize(ann, id)
     ann.send(deleting)
-    ann.send(Server.finalizing.reopen(id, revision(ann, id)))
+    reopen(ann, id)
     expect ann.send(Server.dinners.one(id)).order.total == 36.45
   })
 }
@@ -217,7 +206,7 @@ test "a dinner that has outlasted its restaurant doesn't offer to edit the menu"
     expect ann.open_tab("/dinners/{id}").is_visible("Edit menu")
     party.finalize(ann, id)
     ann.send(Server.restaurants.delete(Seen.of(menu_of(ann))))
-    ann.send(Server.finalizing.reopen(id, revision(ann, id)))
+    reopen(ann, id)
     tab = ann.open_tab("/dinners/{id}")
     expect tab.is_visible("Edit dinner") and not tab.is_visible("Edit menu")
   })

@@ -2,17 +2,12 @@
 import test_tabs { BrowserTab, css }
 import server/scenarios { TestClient, wait }
 import ./account { joined }
-import ./choices
 import ./main { play }
 import ./menu { Ingredients }
-import ./party { open_dinner }
+import ./party { avoid, menu_of, open_dinner, plate_of, spices }
 import ./restaurants
 
 with scenarios
-
-fn saved_avoids(eater: TestClient, id: Str) -> Ingredients {
-  eater.send(Server.choices.mine(id))?.avoids else panic("they have no seat")
-}
 
 // Fills in all of a new dish but its ingredients.
 fn begin_dish(host: TestClient, restaurant_id: Str) -> BrowserTab {
@@ -34,7 +29,7 @@ test "both fields save just what was typed, however it's ended" with test_tabs {
   play(() => {
     ann = joined("ann")
     id = open_dinner(ann)
-    lotus = ann.send(Server.restaurants.list())[0].id
+    lotus = menu_of(ann).id
     (ending, key) = each(("", "enter"), ("", "tab"), (",", "tab"), (" ", "enter"))
     (plate, form) = (ann.open_tab("/dinners/{id}"), begin_dish(ann, lotus))
     for (tab, label) in [(plate, "Ingredients you avoid"), (form, "What's in it")] {
@@ -47,8 +42,8 @@ test "both fields save just what was typed, however it's ended" with test_tabs {
       tab.press("enter")  // The field is empty, so this only sends the form.
     }
 
-    expect saved_avoids(ann, id) == ["peanut", "nut", "ice", "egg", "lime"]
-    expect saved_ingredients(ann, lotus) == saved_avoids(ann, id)
+    expect plate_of(ann, id).avoids == ["peanut", "nut", "ice", "egg", "lime"]
+    expect saved_ingredients(ann, lotus) == plate_of(ann, id).avoids
   })
 }
 
@@ -60,7 +55,7 @@ test "a suggestion can be picked with the arrows" with test_tabs {
     tab.type("Ingredients you avoid", "chi")
     tab.press("down")
     tab.press("enter")
-    expect saved_avoids(ann, id) == ["chicken"]
+    expect plate_of(ann, id).avoids == ["chicken"]
   })
 }
 
@@ -69,12 +64,12 @@ data Overlong { names: List<Text>, misfit: Text, message: Text }
 
 fn overlong_lists() -> List<Overlong> {
   (long, message) = ("x".repeat(41), "Keep each ingredient to 40 characters.")
-  many = List.filled_by(31, number => "spice {number}")
+  many = spices(30).map(name => Text(name)) + ["mace"]
   [
     Overlong { names: [long, "egg", "lime"], misfit: long, message },
     Overlong { names: ["egg", long, "lime"], misfit: long, message },
     Overlong { names: ["egg", "lime", long], misfit: long, message },
-    Overlong { names: many, misfit: "spice 30", message: "List up to 30 ingredients." },
+    Overlong { names: many, misfit: "mace", message: "List up to 30 ingredients." },
   ]
 }
 
@@ -108,7 +103,7 @@ test "all that a diner enters is saved, or stays on her screen with the reason" 
     tab = ann.open_tab("/dinners/{id}")
     Overlong { names, misfit, message } = overlong_lists()[each(0..4)]
     enter(tab, "Ingredients you avoid", names, is_pasted: each(false, true))
-    expect saved_avoids(ann, id).join(",") == names.filter(it => it != misfit).join(",")
+    expect plate_of(ann, id).avoids.join(",") == names.filter(it => it != misfit).join(",")
     expect tab.screen().contains(message)
 
     tab.click("Remove: {misfit}")
@@ -125,7 +120,7 @@ test "however slow the network, she avoids what she last said" (changes: Changes
   play(() => {
     ann = joined("ann")
     id = open_dinner(ann)
-    ann.send(Server.choices.change_avoids(id, ["egg"], []))
+    avoid(ann, id, ["egg"])
     var expected: List<Text> = ["egg"]
     tab = ann.open_tab("/dinners/{id}")
     tab.set_network(:late_request(1.5s))
@@ -145,7 +140,7 @@ test "however slow the network, she avoids what she last said" (changes: Changes
 
     tab.set_network(:ok)
     wait(30s)
-    expect saved_avoids(ann, id).join(",") == expected.join(",")
+    expect plate_of(ann, id).avoids.join(",") == expected.join(",")
   })
 }
 
@@ -154,7 +149,7 @@ test "however slow the network, she avoids what she last said" (changes: Changes
 test "a Chinese, Japanese or Arabic comma separates names" with test_tabs {
   play(() => {
     (id, ann, bo) = party.for_bo()
-    corner = party.menu_of(ann).id
+    corner = menu_of(ann).id
     form = begin_dish(ann, corner)
     form.type("What's in it", "花生酱、小麦")
     form.click("Add dish")
@@ -163,26 +158,26 @@ test "a Chinese, Japanese or Arabic comma separates names" with test_tabs {
     tab = bo.open_tab("/dinners/{id}")
     tab.type("Ingredients you avoid", "花生，虾")
     tab.press("enter")
-    expect saved_avoids(bo, id) == ["花生", "虾"]
+    expect plate_of(bo, id).avoids == ["花生", "虾"]
     expect tab.texts(css(".ruled-out p")) == ["Noodles has 花生酱"]
 
     tab.paste("Ingredients you avoid", "بيض، حليب")
     tab.press("enter")
-    expect saved_avoids(bo, id) == ["花生", "虾", "بيض", "حليب"]
+    expect plate_of(bo, id).avoids == ["花生", "虾", "بيض", "حليب"]
   })
 }
 
 test "a name that was saved with such a comma stays as it is" with test_tabs {
   play(() => {
     (id, ann, bo) = party.for_bo(in_satay: "花生，虾")
-    bo.send(Server.choices.change_avoids(id, ["花生，虾"], []))
+    avoid(bo, id, ["花生，虾"])
     tab = bo.open_tab("/dinners/{id}")
     tab.click("花生，虾")
     tab.press("enter")
     tab.type("Ingredients you avoid", "egg,")
-    expect saved_avoids(bo, id) == ["花生，虾", "egg"]
+    expect plate_of(bo, id).avoids == ["花生，虾", "egg"]
 
-    form = ann.open_tab("/restaurants/{party.menu_of(ann).id}")
+    form = ann.open_tab("/restaurants/{menu_of(ann).id}")
     form.click("Edit Satay")
     form.type("What's in it", "egg,")
     form.click("Save")
@@ -222,7 +217,7 @@ test "each comma does just what a plain one does, in both fields" with test_tabs
     (id, ann, bo) = party.for_bo()
     (tab, label) = each(
       (bo.open_tab("/dinners/{id}"), "Ingredients you avoid"),
-      (begin_dish(ann, party.menu_of(ann).id), "What's in it"),
+      (begin_dish(ann, menu_of(ann).id), "What's in it"),
     )
 
     is_pasted = each(false, true)

@@ -3,18 +3,17 @@ import test_server { NetworkMode }
 import test_tabs { BrowserTab, css, role }
 import server/scenarios { TestClient, wait }
 import ./account { signed_in }
-import ./choices
 import ./diner { Answer }
 import ./dinners
 import ./main { play }
-import ./party { accept, order_of }
+import ./party { accept, choice_named, edit_dish, order_of }
 import ./people { invited }
 import ./roles { Role }
 
 with scenarios
 
 fn answer_to_curry(eater: TestClient, id: Str) -> Answer? {
-  (eater.send(Server.choices.mine(id)) else never).choices[0].answer
+  choice_named(eater, id, "Curry").answer
 }
 
 test "her last answer is saved, on a slow network or after an outage" with test_tabs {
@@ -65,7 +64,7 @@ test "a press shows at once, and goes back with a notice if its dish has changed
   play(() => {
     (id, ann, bo) = party.for_bo()
     tab = bo.open_tab("/dinners/{id}")
-    party.correct(ann, "Curry", ["chicken", "lime"])
+    edit_dish(ann, "Curry", it => { it.ingredients = ["chicken", "lime"] })
     wait(2s)
     tab.click("Accept Curry")
     wait(2s)

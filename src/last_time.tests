@@ -10,13 +10,14 @@ import ./choices { Plate }
 import ./diner { Answer }
 import ./dinner { Terms }
 import ./dinners
-import ./finalizing
 import ./hosting
 import ./main { play }
 import ./menu { Dish, DishDetails, Ingredient, Ingredients, Name }
-import ./party { accept, dish_named, invite_code, seated }
+import ./party {
+  accept, answers_of, avoid, dish_named, edit_dish, entry_named, order_of, plate_of, refuse, reopen,
+  seated, sit_down, spices,
+}
 import ./restaurants { MenuEntry }
-import ./seats
 
 with scenarios
 
@@ -38,10 +39,6 @@ fn open_on(host: TestClient, restaurant_id: Str, title: Name, day: Int) -> Text 
   host.send(Server.hosting.open(restaurant_id, terms, none))
 }
 
-fn refuse(eater: TestClient, id: Str, name: Str) {
-  eater.send(Server.choices.answer(id, Seen.of(dish_named(eater, id, name)), :refused))
-}
-
 // Week one is final, and Bo has just sat down at Week two.
 fn two_weeks() -> Weeks {
   ann = joined("ann")
@@ -56,14 +53,14 @@ fn two_weeks() -> Weeks {
   party.finalize(ann, week_one)
 
   id = open_on(ann, restaurant_id, "Week two", 12)
-  _ = bo.send(Server.seats.sit_down(invite_code(ann, id), 2))
+  sit_down(ann, id, bo)
   Weeks { ann, bo, restaurant_id, week_one, id }
 }
 
 // Opens another dinner, at which Bo accepts only the soup.
 fn Weeks.add_dinner(self, restaurant_id: Str, title: Name, day: Int) -> Text {
   id = open_on(@ann, restaurant_id, title, day)
-  _ = @bo.send(Server.seats.sit_down(invite_code(@ann, id), 2))
+  sit_down(@ann, id, @bo)
   accept(@bo, id, ["Soup"])
   id
 }
@@ -77,49 +74,11 @@ fn Weeks.add_three_more(self) -> Text {
   lunch
 }
 
-fn reopen(host: TestClient, id: Str) {
-  host.send(Server.finalizing.reopen(id, party.revision(host, id)))
-}
-
-fn plate_of(eater: TestClient, id: Str) -> Plate {
-  eater.send(Server.choices.mine(id)) else panic("they have no seat")
-}
-
 fn named_for(eater: TestClient, id: Str) -> Text? { plate_of(eater, id).last_time?.title }
 
 fn press(eater: TestClient, id: Str) -> Int {
   last = plate_of(eater, id).last_time else panic("they have no button")
   eater.send(Server.choices.repeat_last_time(id, last.id))
-}
-
-fn avoid(eater: TestClient, id: Str, names: Ingredients) {
-  eater.send(Server.choices.change_avoids(id, names, []))
-}
-
-fn answers_of(eater: TestClient, id: Str) -> Text {
-  answered = plate_of(eater, id).choices.filter_map(choice => {
-    given = try choice.answer
-    "{choice.dish.name} {given.name}"
-  })
-
-  answered.join(", ")
-}
-
-fn order_of(eater: TestClient, id: Str) -> Text {
-  shown = eater.send(Server.dinners.one(id)).order
-  "{shown.dishes.map(dish => "{dish.quantity} {dish.name}").join(", ")} for {shown.total}"
-}
-
-fn Weeks.entry(self, name: Str) -> MenuEntry {
-  entries = @ann.send(Server.restaurants.one(@restaurant_id)).entries
-  entries.first_where(it => it.details.name == name) else panic("there's no such dish")
-}
-
-fn Weeks.change_dish(self, name: Str, change: fn(DishDetails) -> DishDetails) {
-  MenuEntry { id, details } = @entry(name)
-  _ = @ann.send(
-    Server.restaurants.change_dish(@restaurant_id, id, Edit.of(details, change(details)))
-  )
 }
 
 // ## Which dinner was last time
@@ -162,7 +121,7 @@ test "last time goes by the day, and then by her list of dinners" {
 test "there's no last time for a newcomer, for a host who didn't eat, or at a final dinner" {
   play(() => {
     Weeks { ann, bo, week_one, id, .. } = two_weeks()
-    _ = ann.send(Server.seats.sit_down(invite_code(ann, id), 1))
+    sit_down(ann, id, ann, appetite: 1)
     expect named_for(seated(ann, id, "cy"), id) is none and named_for(ann, id) is none
     expect named_for(bo, week_one) is none
   })
@@ -170,12 +129,16 @@ test "there's no last time for a newcomer, for a host who didn't eat, or at a fi
 
 // ## What a press does
 
-const week_ones_answers = "Curry accepted, Rolls accepted, Tofu refused"
+const no_answers =
+  "Curry unanswered, Rolls unanswered, Satay unanswered, Tofu unanswered, Soup unanswered"
+
+const week_ones_answers =
+  "Curry accepted, Rolls accepted, Satay unanswered, Tofu refused, Soup unanswered"
 
 test "a press brings over what she avoided and her answers, and nothing else" {
   play(() => {
     Weeks { bo, id, .. } = two_weeks()
-    expect answers_of(bo, id) == "" and plate_of(bo, id).avoids.is_empty()
+    expect answers_of(bo, id) == no_answers and plate_of(bo, id).avoids.is_empty()
     expect press(bo, id) == 3
     plate = plate_of(bo, id)
     expect plate.avoids == ["peanuts"] and plate.choices[2].avoided == ["peanuts"]
@@ -199,7 +162,8 @@ test "what she has already said here stays" {
     bo.send(Server.choices.finish(id))
     expect press(bo, id) == 1
     expect plate_of(bo, id).avoids == ["Peanuts", "olives"] and plate_of(bo, id).limit == 25
-    expect answers_of(bo, id) == "Curry accepted, Rolls refused, Tofu accepted"
+    expect answers_of(bo, id)
+      == "Curry accepted, Rolls refused, Satay unanswered, Tofu accepted, Soup unanswered"
     expect bo.send(Server.dinners.one(id)).seats[0].is_done
     expect order_of(bo, id) == "1 Tofu for 12.00"
   })
@@ -207,27 +171,27 @@ test "what she has already said here stays" {
 
 test "an answer comes over to a left-out dish, but not to a deleted or a new one" {
   play(() => {
-    weeks = two_weeks()
-    Weeks { ann, bo, restaurant_id, id, .. } = weeks
-    ann.send(Server.restaurants.remove_dish(restaurant_id, Seen.of(weeks.entry("Rolls"))))
+    Weeks { ann, bo, restaurant_id, id, .. } = two_weeks()
+    party.remove_dish(ann, "Rolls")
     noodles = DishDetails { name: "Noodles", price: 9, portions: 2, ingredients: ["wheat"] }
     ann.send(Server.restaurants.add_dish(restaurant_id, noodles))
-    ann.send(Server.hosting.set_left_out(id, weeks.entry("Curry").id, true))
+    ann.send(Server.hosting.set_left_out(id, entry_named(ann, "Curry").id, true))
     expect press(bo, id) == 2
-    expect answers_of(bo, id) == "Tofu refused" and order_of(bo, id) == " for 0.00"
+    expect answers_of(bo, id)
+      == "Satay unanswered, Tofu refused, Soup unanswered, Noodles unanswered"
+    expect order_of(bo, id) == " for 0.00"
 
-    ann.send(Server.hosting.set_left_out(id, weeks.entry("Curry").id, false))
+    ann.send(Server.hosting.set_left_out(id, entry_named(ann, "Curry").id, false))
     expect order_of(bo, id) == "1 Curry for 15.00"
   })
 }
 
 test "an answer comes over from a dish that was left out then" {
   play(() => {
-    weeks = two_weeks()
-    Weeks { ann, bo, week_one, id, .. } = weeks
+    Weeks { ann, bo, week_one, id, .. } = two_weeks()
     reopen(ann, week_one)
     for name in ["Curry", "Tofu"] {
-      ann.send(Server.hosting.set_left_out(week_one, weeks.entry(name).id, true))
+      ann.send(Server.hosting.set_left_out(week_one, entry_named(ann, name).id, true))
     }
 
     party.finalize(ann, week_one)
@@ -261,8 +225,6 @@ test "a press is refused if it names a dinner that's no longer last time" {
     expect named_for(bo, id) == "Week one"
   })
 }
-
-fn spices(count: Int) -> Ingredients { List.filled_by(count, at => Ingredient("spice {at + 1}")) }
 
 test "a press is refused if she'd avoid more than 30 ingredients" {
   play(() => {
@@ -304,7 +266,7 @@ test "a press changes only her own seat, and only while the dinner is open" {
 
 test "a dish that has changed in any way has to be accepted again, but stays refused" {
   play(() => {
-    weeks = two_weeks()
+    Weeks { ann, bo, id, .. } = two_weeks()
     changed = each(
       DishDetails { ..dishes[0], name: "Red curry" },
       DishDetails { ..dishes[0], price: 14 },
@@ -312,10 +274,11 @@ test "a dish that has changed in any way has to be accepted again, but stays ref
       DishDetails { ..dishes[0], ingredients: ["chicken", "shrimp"] },
     )
 
-    weeks.change_dish("Curry", _ => copy changed)
-    weeks.change_dish("Tofu", was => DishDetails { ..was, price: 11 })
-    expect press(weeks.bo, weeks.id) == 2
-    expect answers_of(weeks.bo, weeks.id) == "Rolls accepted, Tofu refused"
+    edit_dish(ann, "Curry", it => { it = changed })
+    edit_dish(ann, "Tofu", it => { it.price = 11 })
+    expect press(bo, id) == 2
+    expect answers_of(bo, id)
+      == "{changed.name} unanswered, Rolls accepted, Satay unanswered, Tofu refused, Soup unanswered"
   })
 }
 
@@ -325,7 +288,8 @@ test "an acceptance doesn't come over to a dish that's now ruled out, or has a n
     name: Ingredient = each("chicken", "chick")
     avoid(bo, id, [name, "tofu"])
     expect press(bo, id) == 2 and press(bo, id) == 0
-    expect answers_of(bo, id) == "Rolls accepted, Tofu refused"
+    expect answers_of(bo, id)
+      == "Curry unanswered, Rolls accepted, Satay unanswered, Tofu refused, Soup unanswered"
   })
 }
 
@@ -354,15 +318,15 @@ test "the names that come over take back acceptances, and no old answer takes th
 
     accept(bo, id, ["Curry", "Satay", "Soup"])
     expect press(bo, id) == 2
-    expect answers_of(bo, id) == "Rolls accepted, Tofu refused, Soup accepted"
+    expect answers_of(bo, id)
+      == "Curry unanswered, Rolls accepted, Satay unanswered, Tofu refused, Soup accepted"
   })
 }
 
 test "whichever way a press races, her new choices stand and no changed dish is accepted" {
   play(() => {
-    weeks = two_weeks()
-    Weeks { ann, bo, restaurant_id, week_one, id } = weeks
-    MenuEntry { id: rolls_id, details: rolls } = weeks.entry("Rolls")
+    Weeks { ann, bo, restaurant_id, week_one, id } = two_weeks()
+    MenuEntry { id: rolls_id, details: rolls } = entry_named(ann, "Rolls")
     correction = Edit.of(rolls, DishDetails { ..rolls, ingredients: ["cabbage", "shrimp"] })
     tofu = Seen.of(dish_named(bo, id, "Tofu"))
     simulate(only: [], () => {
@@ -375,7 +339,8 @@ test "whichever way a press races, her new choices stand and no changed dish is 
 
       expect replies.all(reply => reply.status() == 200)
       expect plate_of(bo, id).avoids.sorted() == ["chick", "peanuts"]
-      expect answers_of(bo, id) == "Tofu accepted"
+      expect answers_of(bo, id)
+        == "Curry unanswered, Rolls unanswered, Satay unanswered, Tofu accepted, Soup unanswered"
     })
   })
 }
@@ -434,13 +399,10 @@ test "a press agrees with a plain model, and accepts nothing that she wasn't sho
       party.finalize(ann, last_id)
       then = plate_of(bo, last_id)
       listed: Ingredient = ["chicken", "tofu", "chickpeas"][rng.below(3)]
-      weeks.change_dish(dishes[rng.below(4)].name, it => DishDetails {
-        ..it,
-        ingredients: [listed],
-      })
+      edit_dish(ann, dishes[rng.below(4)].name, it => { it.ingredients = [listed] })
 
       id = open_on(ann, restaurant_id, "Now", 31)
-      _ = bo.send(Server.seats.sit_down(invite_code(ann, id), 2))
+      sit_down(ann, id, bo)
       choose_at_random(bo, id, edit rng)
       was = plate_of(bo, id)
       count = press(bo, id)
@@ -495,7 +457,7 @@ test "a screen that still names Lunch is refused, and then names Week one" with 
     stale.click(button)
     stale.set_network(:ok)
     expect becomes_true(20s, () => stale.has_text(css("body"), "no longer counts as last time"))
-    expect answers_of(bo, id) == ""
+    expect answers_of(bo, id) == no_answers
     expect becomes_true(20s, () => stale.is_visible("Week one · Mar 5, 2027"))
 
     // A screen that has kept up needs just one press.

@@ -2,17 +2,16 @@
 import test_tabs { css }
 import server/scenarios { TestClient, wait }
 import ./account { joined, joined_as }
-import ./choices
 import ./dinners
 import ./main { play }
-import ./party { accept }
+import ./party { accept, avoid, edit_dish }
 import ./seats
 
 with scenarios
 
 fn seated_as(host: TestClient, id: Str, login: Str, name: Str) -> TestClient {
   friend = joined_as(login, name)
-  _ = friend.send(Server.seats.sit_down(party.invite_code(host, id), 2))
+  party.sit_down(host, id, friend)
   friend
 }
 
@@ -22,7 +21,7 @@ test "two Sams are numbered on every screen, until one of them goes" with test_t
     (id, ann, bo) = party.for_bo()
     accept(bo, id, ["Curry"])
     (first, second) = (seated_as(ann, id, "first", "Sam"), seated_as(ann, id, "second", "sam"))
-    first.send(Server.choices.change_avoids(id, ["peanuts"], []))
+    avoid(first, id, ["peanuts"])
     accept(first, id, ["Rice"])
     accept(second, id, ["Satay"])
     party.finalize(ann, id)
@@ -40,7 +39,7 @@ test "two Sams are numbered on every screen, until one of them goes" with test_t
 
     host = ann.open_tab("/dinners/{id}")
     expect host.is_visible("Sam #1, $8.00") and host.is_visible("sam #2, $10.00")
-    party.correct(ann, "Rice", ["rice", "peanuts"])
+    edit_dish(ann, "Rice", it => { it.ingredients = ["rice", "peanuts"] })
     wait(2s)
     expect host.texts(css(".unsafe b")) == ["Sam #1 is served Rice, but avoids its peanuts."]
 

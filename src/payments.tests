@@ -5,7 +5,7 @@ import ./choices
 import ./dinners
 import ./finalizing
 import ./main { play }
-import ./party { Party, revision }
+import ./party { Party, reopen, revision }
 
 with scenarios
 
@@ -38,10 +38,9 @@ test "only the host records a payment, of a final share, and that keeps the dinn
     expect cy.send(paying) fails e and e.kind is :forbidden
 
     ann.send(paying)
-    expect ann.send(Server.finalizing.reopen(id, revision(ann, id))) fails e
-      and e.message.contains("Someone has already paid")
+    expect reopen(ann, id) fails e and e.message.contains("Someone has already paid")
     ann.send(Server.payments.set_paid(id, cy_id, share, false))
-    ann.send(Server.finalizing.reopen(id, revision(ann, id)))
+    reopen(ann, id)
 
     cy.send(Server.choices.set_appetite(id, 4))
     party.finalize(ann, id)

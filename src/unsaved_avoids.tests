@@ -1,11 +1,9 @@
 // Whatever a diner types to avoid is saved, or she's told that it isn't.
 import test_tabs { BrowserTab, css, role }
 import server/scenarios { TestClient, wait }
-import ./choices
 import ./dinners
 import ./main { play }
-import ./menu { Ingredient, Ingredients }
-import ./party { accept, order_of }
+import ./party { accept, avoid, order_of, spices }
 
 with scenarios
 
@@ -23,10 +21,6 @@ fn avoids_and_done(host: TestClient, id: Str) -> (Text, Bool) {
 
 fn is_quoted(tab: BrowserTab, name: Str) -> Bool {
   tab.count(css("main [role=alert]"), showing: "“{name}”") > 0
-}
-
-fn spices(count: Size) -> Ingredients {
-  Ingredients(List.filled_by(count, number => Ingredient("spice {number}")))
 }
 
 test "a name that's too long stays, and she isn't done until it's fixed" with test_tabs {
@@ -59,7 +53,7 @@ test "a 31st name stays, and is saved when there's room" with test_tabs {
   set_time_limit(2m)
   play(() => {
     (id, ann, bo) = party.for_bo()
-    bo.send(Server.choices.change_avoids(id, spices(30), []))
+    avoid(bo, id, spices(30))
     accept(bo, id, ["Satay", "Curry"])
     tab = bo.open_tab("/dinners/{id}")
     tab.type(field, "peanuts")
@@ -69,7 +63,7 @@ test "a 31st name stays, and is saved when there's room" with test_tabs {
     expect tab.is_visible(count_reason)
 
     tab.click("Your plate")
-    tab.click("Remove: spice 29")
+    tab.click("Remove: spice 30")
     tab.click(done)
     expect avoids_and_done(ann, id) == ("{spices(29).join(",")},peanuts", true)
   })
@@ -79,7 +73,7 @@ test "a saved name stays saved while its replacement can't be" with test_tabs {
   set_time_limit(2m)
   play(() => {
     (id, ann, bo) = party.for_bo()
-    bo.send(Server.choices.change_avoids(id, ["peanuts"], []))
+    avoid(bo, id, ["peanuts"])
     tab = bo.open_tab("/dinners/{id}")
 
     // The second time, the same text is already waiting.
@@ -115,7 +109,7 @@ test "a name that an outage stopped stays, and stops her being done until it's s
   play(() => {
     (id, ann, bo) = party.for_bo()
     accept(bo, id, ["Satay", "Curry"])
-    bo.send(Server.choices.change_avoids(id, ["nuts"], []))
+    avoid(bo, id, ["nuts"])
     tab = bo.open_tab("/dinners/{id}")
     tab.set_network(:offline)
     tab.click("nuts")
@@ -155,7 +149,7 @@ test "if her other device fills the list first, her name stays and she isn't don
     tab.set_network(:late_request(1.5s))
     tab.type(field, "peanuts,")
     tab.click(done)
-    bo.send(Server.choices.change_avoids(id, spices(30), []))
+    avoid(bo, id, spices(30))
     wait(10s)
     expect tab.is_visible(count_reason) and not avoids_and_done(ann, id).1
   })
@@ -240,7 +234,7 @@ test "whatever she does, each name is saved or she's told of it" (steps: Steps) 
   play(() => {
     (id, ann, bo) = party.for_bo()
     accept(bo, id, ["Rice"])
-    bo.send(Server.choices.change_avoids(id, ["egg"], []))
+    avoid(bo, id, ["egg"])
     tab = bo.open_tab("/dinners/{id}")
     var wanted = Set.of([Name.egg])
     for step in steps {

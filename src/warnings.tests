@@ -5,13 +5,13 @@ import server/scenarios { TestClient, kill, start, wait }
 import ./account { joined }
 import ./choices
 import ./dinners
-import ./finalizing
 import ./main { play }
 import ./menu { DishDetails, Ingredient, Ingredients }
 import ./order_view { OrderView }
-import ./party { Party, accept, correct, menu_of, seated }
+import ./party {
+  Party, accept, avoid, edit_dish, menu_of, plate_of, remove_dish, reopen, seated, sit_down,
+}
 import ./restaurants { Menu }
-import ./seats
 
 with scenarios
 
@@ -24,24 +24,14 @@ fn curry_night() -> Party {
   ]))
 
   (bo, cy) = (seated(ann, id, "bo"), seated(ann, id, "cy"))
-  bo.send(Server.choices.change_avoids(id, ["peanuts", "milk"], []))
+  avoid(bo, id, ["peanuts", "milk"])
   for eater in [copy bo, copy cy] { accept(eater, id, ["Curry"]) }
   party.finalize(ann, id)
   Party { id, ann, bo, cy }
 }
 
-fn remove(host: TestClient, name: Str) {
-  Menu { id, entries, .. } = menu_of(host)
-  entry = entries.first_where(it => it.details.name == name) else panic("there's no such dish")
-  host.send(Server.restaurants.remove_dish(id, Seen.of(entry)))
-}
-
 fn delete_restaurant(host: TestClient) {
   host.send(Server.restaurants.delete(Seen.of(menu_of(host))))
-}
-
-fn reopen(host: TestClient, id: Str) {
-  host.send(Server.finalizing.reopen(id, party.revision(host, id)))
 }
 
 // Gives the tab a moment to catch up.
@@ -65,15 +55,15 @@ test "a diner and her host are told of peanuts, until they're taken off again" w
     (sent_to_cy, final) = (all_sent_to(cy, id), bo.send(Server.dinners.one(id)).order)
     expect final.shares.map(share => share.total) == [6.00, 6.00]
 
-    correct(ann, "Curry", ["rice", "peanuts"])
+    edit_dish(ann, "Curry", it => { it.ingredients = ["rice", "peanuts"] })
     sent_to_bo = all_sent_to(bo, id)
-    correct(ann, "Soup", ["leek", "peanuts"])
+    edit_dish(ann, "Soup", it => { it.ingredients = ["leek", "peanuts"] })
     expect warnings_in(host) == ["bo is served Curry, but avoids its peanuts."]
     expect warnings_in(friend) == ["You're served Curry, but you avoid its peanuts."]
     expect all_sent_to(bo, id) == sent_to_bo and all_sent_to(cy, id) == sent_to_cy
     expect bo.send(Server.dinners.one(id)).order == final and friend.is_visible("Final")
 
-    correct(ann, "Curry", ["rice"])
+    edit_dish(ann, "Curry", it => { it.ingredients = ["rice"] })
     expect warnings_in(host) == [] and warnings_in(friend) == []
   })
 }
@@ -81,7 +71,7 @@ test "a diner and her host are told of peanuts, until they're taken off again" w
 test "a diner and her host are told to check a lookalike that's added" with test_tabs {
   play(() => {
     Party { id, ann, bo, .. } = curry_night()
-    correct(ann, "Curry", ["rice", "buttermilk"])
+    edit_dish(ann, "Curry", it => { it.ingredients = ["rice", "buttermilk"] })
     expect warnings_in(ann.open_tab("/dinners/{id}"))
       == ["bo is served Curry. Check its buttermilk against what they avoid."]
     expect warnings_in(bo.open_tab("/dinners/{id}"))
@@ -92,11 +82,8 @@ test "a diner and her host are told to check a lookalike that's added" with test
 test "a warning has the dish's name from the order, and nothing else that's new" with test_tabs {
   play(() => {
     Party { id, ann, bo, .. } = curry_night()
-    Menu { id: corner, entries, .. } = menu_of(ann)
     korma = DishDetails { name: "Korma", price: 77, portions: 4, ingredients: ["saffron", "milk"] }
-    _ = ann.send(
-      Server.restaurants.change_dish(corner, entries[0].id, Edit.of(entries[0].details, korma))
-    )
+    edit_dish(ann, "Curry", it => { it = korma })
     expect warnings_in(bo.open_tab("/dinners/{id}"))
       == ["You're served Curry, but you avoid its milk."]
     expect not all_sent_to(bo, id)
@@ -114,8 +101,8 @@ test "a lookalike that she accepted isn't new in another case, but is in another
 test "warnings outlast their dish and a restart, until the dinner is reopened" with test_tabs {
   play(() => {
     Party { id, ann, bo, .. } = curry_night()
-    correct(ann, "Curry", ["rice", "buttermilk"])
-    remove(ann, "Curry")
+    edit_dish(ann, "Curry", it => { it.ingredients = ["rice", "buttermilk"] })
+    remove_dish(ann, "Curry")
     if each(false, true) {
       kill()
       start([])
@@ -136,7 +123,7 @@ test "warnings outlast their dish and a restart, until the dinner is reopened" w
 test "warnings outlast their restaurant, and reopening brings in its last menu" with test_tabs {
   play(() => {
     Party { id, ann, bo, cy } = curry_night()
-    correct(ann, "Curry", ["rice", "peanuts"])
+    edit_dish(ann, "Curry", it => { it.ingredients = ["rice", "peanuts"] })
     corner = menu_of(ann).id
     delete_restaurant(ann)
     expect ann.send(Server.restaurants.list()).is_empty()
@@ -148,7 +135,7 @@ test "warnings outlast their restaurant, and reopening brings in its last menu" 
     reopen(ann, id)
     expect warnings_in(host) == [] and warnings_in(friend) == []
     expect friend.texts(css(".ruled-out p")) == ["Curry has peanuts"]
-    curry = (cy.send(Server.choices.mine(id)) else never).choices[0]
+    curry = plate_of(cy, id).choices[0]
     expect curry.dish.ingredients == ["rice", "peanuts"] and curry.answer is none
     expect party.finalize(ann, id) fails e and e.message == "bo still needs to accept a dish."
   })
@@ -217,10 +204,8 @@ fn open_sitting(people: [TestClient], restaurant_id: Str, kitchen: Kitchen) -> S
   id = party.open_plain(people[0], restaurant_id)
   avoids: List<Ingredients> = [["peanuts"], ["peanuts", "milk"], ["eggs"]]
   for at, person in people {
-    _ = person.send(
-      Server.seats.sit_down(party.invite_code(people[0], id), if at == 1 { 2 } else { 1 })
-    )
-    person.send(Server.choices.change_avoids(id, avoids[at], []))
+    sit_down(people[0], id, person, appetite: if at == 1 { 2 } else { 1 })
+    avoid(person, id, avoids[at])
   }
 
   choose_and_finalize(people, id)
@@ -231,7 +216,7 @@ fn open_sitting(people: [TestClient], restaurant_id: Str, kitchen: Kitchen) -> S
 fn choose_and_finalize(people: [TestClient], id: Str) {
   likes: List<List<Text>> = [["curry", "bread"], ["curry", "pie", "bread"], ["pie", "bread"]]
   for at, person in people {
-    for choice in (person.send(Server.choices.mine(id)) else never).choices {
+    for choice in plate_of(person, id).choices {
       if likes[at].has(choice.dish.name) and choice.avoided.is_empty() {
         accept(person, id, [choice.dish.name])
       }
@@ -243,7 +228,7 @@ fn choose_and_finalize(people: [TestClient], id: Str) {
 
 fn reorder(people: [TestClient], edit sitting: Sitting, kitchen: Kitchen) {
   reopen(people[0], sitting.id)
-  offered = (people[0].send(Server.choices.mine(sitting.id)) else never).choices
+  offered = plate_of(people[0], sitting.id).choices
   expect offered.map(it => (Text(it.dish.name), it.dish.ingredients))
     == kitchen.on_menu.map(course => (Text(course.name), names_of(kitchen.listed[Int(course)])))
   choose_and_finalize(people, sitting.id)
@@ -259,7 +244,7 @@ fn change_menu(host: TestClient, edit kitchen: Kitchen, edit rng: random.Rng) {
       kitchen.is_deleted = true
     }
     1 | 2 => {
-      remove(host, course.name)
+      remove_dish(host, course.name)
       kitchen.on_menu.retain(other => other != course)
     }
     else => {
@@ -268,7 +253,7 @@ fn change_menu(host: TestClient, edit kitchen: Kitchen, edit rng: random.Rng) {
         if rng.below(3) == 0 { recipe.push(stuff) }
       }
 
-      correct(host, course.name, names_of(recipe))
+      edit_dish(host, course.name, it => { it.ingredients = names_of(recipe) })
       kitchen.listed[Int(course)] = recipe
     }
   }
