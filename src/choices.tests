@@ -247,9 +247,10 @@ test "adding milk takes back a left-out dish too, and leaves a refusal" {
 test "a dish can't be accepted from a screen that lacks its warning" with test_tabs {
   play(() => {
     (id, _, bo) = table_for_one([fried_chicken, rice])
-    (stale, other) = (bo.open_tab("/dinners/{id}"), bo.open_tab("/dinners/{id}"))
+    (stale, other) = (bo.open_tab("/dinners/{id}"), bo.open_tab("/dinners/{id}", browser: "phone"))
     stale.set_network(:offline)
     other.type("Ingredients you avoid", "milk,")
+    expect plate_of(bo, id).avoids == ["milk"]
     expect stale.count(css(".dish .warning")) == 0
     stale.click("Accept Fried chicken")
     stale.click("Accept Rice")
