@@ -22,19 +22,12 @@ const seafood: List<DishDetails> = [
   DishDetails { name: "Rolls", price: 8, portions: 2 },
 ]
 
-// There are no fees, the budget is $200, and Ann isn't eating.
-fn open_with(dishes: [DishDetails]) -> (TestClient, Text) {
-  ann = joined("ann")
-  (copy ann, party.open_plain(ann, party.add_restaurant(ann, dishes)))
-}
-
 // Bo and Cy each want 4 portions, and Bo accepts everything.
 fn seafood_party(cy_accepts: [Str] = ["Snapper", "Curry", "Rolls"]) -> Party {
-  (ann, id) = open_with(seafood)
-  (bo, cy) = (seated(ann, id, "bo", appetite: 4), seated(ann, id, "cy", appetite: 4))
-  accept(bo, id, ["Snapper", "Curry", "Rolls"])
-  accept(cy, id, cy_accepts)
-  Party { id, ann, bo, cy }
+  group = party.plain(seafood, bo_wants: 4, cy_wants: 4)
+  accept(group.bo, group.id, ["Snapper", "Curry", "Rolls"])
+  accept(group.cy, group.id, cy_accepts)
+  group
 }
 
 fn set_budget(host: TestClient, id: Str, budget: Budget) {
@@ -222,13 +215,13 @@ test "a tray that can't be trimmed gives way to the best-value order" with test_
 
 test "if nothing fits, keeping a limit counts for more than a lower total" with test_tabs {
   play(() => {
-    (ann, id) = open_with([
+    dishes = [
       DishDetails { name: "Pie", price: 12, portions: 4 },
       DishDetails { name: "Roll", price: 1, portions: 1 },
-    ])
+    ]
 
+    Party { id, ann, bo, cy } = party.plain(dishes, bo_wants: 1, cy_wants: 7)
     set_budget(ann, id, 15)
-    (bo, cy) = (seated(ann, id, "bo", appetite: 1), seated(ann, id, "cy", appetite: 7))
     accept(bo, id, ["Pie"])
     accept(cy, id, ["Pie", "Roll"])
     expect summary(ann, id) == ["trimmed: 1 Pie, 7 Roll", "Pie (1) $12.00", "Roll (7) $7.00"]
@@ -247,10 +240,8 @@ test "the tenth trimmed order can be used, and there's no eleventh" {
     dishes = List
       .filled_by(13, at => at + 1)
       .map(n => DishDetails { name: "D{n}", price: Price.units(100 * n * n), portions: n })
-    (ann, id) = open_with(dishes)
-    for name in ["bo", "cy"] {
-      accept(seated(ann, id, name, appetite: 10), id, dishes.map(dish => dish.name[..]))
-    }
+    Party { id, ann, bo, cy } = party.plain(dishes, bo_wants: 10, cy_wants: 10)
+    for eater in [bo, cy] { accept(eater, id, dishes.map(dish => dish.name[..])) }
 
     set_budget(ann, id, 58)
     expect summary(ann, id)[0] == "trimmed: 1 D2, 6 D3"
@@ -271,12 +262,12 @@ test "someone who has accepted nothing leaves the search alone, and still stops 
 
 test "a cheaper dish that's left out or ruled out is no reason to pass one up" {
   play(() => {
-    (ann, id) = open_with([
+    dishes = [
       DishDetails { name: "Snapper", price: 38, portions: 4 },
       DishDetails { name: "Rolls", price: 8, portions: 2, ingredients: ["wheat"] },
-    ])
+    ]
 
-    bo = seated(ann, id, "bo", appetite: 4)
+    Party { id, ann, bo, .. } = party.plain(dishes, bo_wants: 4)
     accept(bo, id, ["Snapper", "Rolls"])
     set_limit(bo, id, 20)
     if each(true, false) {

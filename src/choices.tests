@@ -197,18 +197,10 @@ const pancakes = DishDetails {
   ingredients: ["buttermilk"],
 }
 
-// Ann hosts, and Bo wants two portions.
-fn table_for_one(dishes: [DishDetails]) -> (Text, TestClient, TestClient) {
-  ann = joined("ann")
-  id = party.open_plain(ann, party.add_restaurant(ann, dishes))
-  bo = seated(ann, id, "bo")
-  (id, ann, bo)
-}
-
 test "adding milk takes back her acceptance of buttermilk, until she gives it again"
     with test_tabs {
   play(() => {
-    (id, ann, bo) = table_for_one([fried_chicken, rice])
+    Party { id, ann, bo, .. } = party.plain([fried_chicken, rice])
     accept(bo, id, ["Fried chicken", "Rice"])
     expect order_of(bo, id) == "1 Fried chicken for 12.00"
 
@@ -229,7 +221,7 @@ test "adding milk takes back her acceptance of buttermilk, until she gives it ag
 
 test "adding milk takes back a left-out dish too, and leaves a refusal" {
   play(() => {
-    (id, ann, bo) = table_for_one([fried_chicken, rice, pancakes])
+    Party { id, ann, bo, .. } = party.plain([fried_chicken, rice, pancakes])
     accept(bo, id, ["Fried chicken"])
     refuse(bo, id, "Pancakes")
     chicken_id = dish_named(bo, id, "Fried chicken").id
@@ -246,7 +238,7 @@ test "adding milk takes back a left-out dish too, and leaves a refusal" {
 
 test "a dish can't be accepted from a screen that lacks its warning" with test_tabs {
   play(() => {
-    (id, _, bo) = table_for_one([fried_chicken, rice])
+    Party { id, bo, .. } = party.plain([fried_chicken, rice])
     (stale, other) = (bo.open_tab("/dinners/{id}"), bo.open_tab("/dinners/{id}", browser: "phone"))
     stale.set_network(:offline)
     other.type("Ingredients you avoid", "milk,")
@@ -293,7 +285,7 @@ test "her answers are just those that she gave with today's warnings in view" (s
       ["milk", "eggplant"],
       ["rice"],
     ]
-    (id, _, bo) = table_for_one(List.filled_by(4, at => DishDetails {
+    Party { id, bo, .. } = party.plain(List.filled_by(4, at => DishDetails {
       ..rice,
       name: menu.Name("No. {at}"),
       ingredients: recipes[at],
@@ -343,7 +335,7 @@ test "her answers are just those that she gave with today's warnings in view" (s
 
 test "when her acceptance races with her adding milk, it doesn't count" {
   play(() => {
-    (id, _, bo) = table_for_one([fried_chicken])
+    Party { id, bo, .. } = party.plain([fried_chicken])
     accepting = Server.choices.answer(id, Seen.of(dish_named(bo, id, "Fried chicken")), :accepted)
     simulate(only: [], () => {
       _ = tasks.map_index(2, i => {

@@ -7,7 +7,7 @@ import ./ingredients
 import ./main { play }
 import ./menu { Dish, Ingredient }
 import ./order { Line }
-import ./party { accept, avoid, edit_dish, order_of }
+import ./party { Party, accept, avoid, edit_dish, order_of }
 import ./warnings
 
 with scenarios
@@ -29,7 +29,8 @@ test "what she avoids rules out a dish that lists it in another encoding" with t
   play(() => {
     (one, other) = each(pairs)
     (avoided, listed) = each((one, other), (other, one))
-    (id, _, bo) = party.for_bo(in_satay: listed)
+    Party { id, ann, bo, .. } = party.plain()
+    edit_dish(ann, "Satay", it => { it.ingredients = [listed] })
     accept(bo, id, ["Satay"])
     tab = bo.open_tab("/dinners/{id}")
     tab.paste("Ingredients you avoid", avoided)
@@ -42,7 +43,7 @@ test "what she avoids rules out a dish that lists it in another encoding" with t
 
 test "a correction in another encoding warns her and the host" with test_tabs {
   play(() => {
-    (id, ann, bo) = party.for_bo()
+    Party { id, ann, bo, .. } = party.plain()
     avoid(bo, id, [peanuts])
     accept(bo, id, ["Rice"])
     party.finalize(ann, id)

@@ -100,20 +100,13 @@ test "an order can use the whole budget, but not a cent more" {
   })
 }
 
-// Bo and Cy share a $20 pie, and there's nothing cheaper.
-fn sharing_a_pie() -> Party {
-  ann = joined("ann")
-  id = party.open_plain(ann, party.add_restaurant(ann, [
-    DishDetails { name: "Pie", price: 20, portions: 4 },
-  ]))
-  (bo, cy) = (seated(ann, id, "bo"), seated(ann, id, "cy"))
-  for eater in [copy bo, copy cy] { accept(eater, id, ["Pie"]) }
-  Party { id, ann, bo, cy }
-}
+// There's nothing cheaper on its menu, so those who accept it have to share it.
+const pie = DishDetails { name: "Pie", price: 20, portions: 4 }
 
 test "a share can use the whole limit, but not a cent more" {
   play(() => {
-    Party { id, ann, bo, .. } = sharing_a_pie()
+    Party { id, ann, bo, cy } = party.plain([pie], cy_wants: 2)
+    for eater in [copy bo, copy cy] { accept(eater, id, ["Pie"]) }
     party.set_limit(bo, id, 9.99)
     expect party.finalize(ann, id) fails e and e.message == "bo is $0.01 over their limit."
     party.set_limit(bo, id, 10)
@@ -123,7 +116,8 @@ test "a share can use the whole limit, but not a cent more" {
 
 test "only the host hears who else is over a limit, or how many are" {
   play(() => {
-    Party { id, ann, bo, cy } = sharing_a_pie()
+    Party { id, ann, bo, cy } = party.plain([pie], cy_wants: 2)
+    for eater in [copy bo, copy cy] { accept(eater, id, ["Pie"]) }
     di = seated(ann, id, "di", appetite: 4)
     accept(di, id, ["Pie"])
     party.set_limit(bo, id, 9)
@@ -148,7 +142,8 @@ test "only the host hears who else is over a limit, or how many are" {
 
 test "when a new limit races with the host, no final order breaks it" {
   play(() => {
-    Party { id, ann, bo, .. } = sharing_a_pie()
+    Party { id, ann, bo, cy } = party.plain([pie], cy_wants: 2)
+    for eater in [copy bo, copy cy] { accept(eater, id, ["Pie"]) }
     finalizing = Server.finalizing.finalize(id, revision(ann, id))
     limiting = Server.choices.set_limit(id, Edit<Limit?>.of(none, 9))
     simulate(only: [], () => {

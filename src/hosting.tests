@@ -248,17 +248,14 @@ test "only the host can leave a dish out" {
 test "having accepted dishes that are now left out doesn't change the order" {
   play(() => {
     ann = joined("ann")
-    bakery = ann.send(Server.restaurants.add(Contact { name: "Bakery", phone: "" }))
-    dishes = [
+    bakery = party.add_restaurant(ann, [
       DishDetails { name: "Pie", price: 20, portions: 3 },
       DishDetails { name: "Roll", price: 2, portions: 2 },
       DishDetails { name: "Bun", price: 1, portions: 1 },
       DishDetails { name: "Tart", price: 1, portions: 1 },
-    ]
-    for details in dishes { ann.send(Server.restaurants.add_dish(bakery, details)) }
+    ])
 
-    no_fees = Terms { ..terms_with(60), tax_and_tip: 0, delivery: 0 }
-    id = ann.send(Server.hosting.open(bakery, no_fees, 2))
+    id = ann.send(Server.hosting.open(bakery, party.no_fees(60), 2))
     bo = seated(ann, id, "bo", appetite: 3)
     accept(ann, id, ["Pie", "Roll"])
     accept(bo, id, ["Pie", "Bun", "Tart"])

@@ -4,7 +4,7 @@ import server/scenarios { TestClient, wait }
 import ./account { joined }
 import ./main { play }
 import ./menu { Ingredients }
-import ./party { avoid, menu_of, open_dinner, plate_of, spices }
+import ./party { Party, avoid, edit_dish, menu_of, open_dinner, plate_of, spices }
 import ./restaurants
 
 with scenarios
@@ -148,7 +148,7 @@ test "however slow the network, she avoids what she last said" (changes: Changes
 
 test "a Chinese, Japanese or Arabic comma separates names" with test_tabs {
   play(() => {
-    (id, ann, bo) = party.for_bo()
+    Party { id, ann, bo, .. } = party.plain()
     corner = menu_of(ann).id
     form = begin_dish(ann, corner)
     form.type("What's in it", "花生酱、小麦")
@@ -169,7 +169,8 @@ test "a Chinese, Japanese or Arabic comma separates names" with test_tabs {
 
 test "a name that was saved with such a comma stays as it is" with test_tabs {
   play(() => {
-    (id, ann, bo) = party.for_bo(in_satay: "花生，虾")
+    Party { id, ann, bo, .. } = party.plain()
+    edit_dish(ann, "Satay", it => { it.ingredients = ["花生，虾"] })
     avoid(bo, id, ["花生，虾"])
     tab = bo.open_tab("/dinners/{id}")
     tab.click("花生，虾")
@@ -214,7 +215,7 @@ const lists = [
 test "each comma does just what a plain one does, in both fields" with test_tabs {
   set_time_limit(5m)
   play(() => {
-    (id, ann, bo) = party.for_bo()
+    Party { id, ann, bo, .. } = party.plain()
     (tab, label) = each(
       (bo.open_tab("/dinners/{id}"), "Ingredients you avoid"),
       (begin_dish(ann, menu_of(ann).id), "What's in it"),

@@ -6,7 +6,7 @@ import ./account { signed_in }
 import ./diner { Answer }
 import ./dinners
 import ./main { play }
-import ./party { accept, choice_named, edit_dish, order_of }
+import ./party { Party, accept, choice_named, edit_dish, order_of }
 import ./people { invited }
 import ./roles { Role }
 
@@ -19,7 +19,7 @@ fn answer_to_curry(eater: TestClient, id: Str) -> Answer? {
 test "her last answer is saved, on a slow network or after an outage" with test_tabs {
   set_time_limit(5m)
   play(() => {
-    (id, _, bo) = party.for_bo()
+    Party { id, bo, .. } = party.plain()
     tab = bo.open_tab("/dinners/{id}")
     (is_offline, ends_accepted) = (each(false, true), each(false, true))
     tab.set_network(if is_offline { :offline } else { :late_reply(1.5s) })
@@ -42,7 +42,7 @@ test "her last answer is saved, on a slow network or after an outage" with test_
 
 test "someone who is ticked and unticked on a slow network hasn't paid" with test_tabs {
   play(() => {
-    (id, ann, bo) = party.for_bo()
+    Party { id, ann, bo, .. } = party.plain()
     accept(bo, id, ["Satay"])
     party.finalize(ann, id)
     tab = ann.open_tab("/dinners/{id}")
@@ -62,7 +62,7 @@ test "someone who is ticked and unticked on a slow network hasn't paid" with tes
 
 test "a press shows at once, and goes back with a notice if its dish has changed" with test_tabs {
   play(() => {
-    (id, ann, bo) = party.for_bo()
+    Party { id, ann, bo, .. } = party.plain()
     tab = bo.open_tab("/dinners/{id}")
     edit_dish(ann, "Curry", it => { it.ingredients = ["chicken", "lime"] })
     wait(2s)
@@ -101,7 +101,7 @@ fn Panel.new(control: Control) -> Panel {
     return Panel { control, user: admin, id, tab: admin.open_tab("/people") }
   }
 
-  (id, ann, bo) = party.for_bo()
+  Party { id, ann, bo, .. } = party.plain()
   accept(bo, id, ["Curry"])
   if control is :paid { party.finalize(ann, id) }
   user = if control is :left_out | :paid { ann } else { bo }

@@ -35,7 +35,7 @@ data Weeks { ann: TestClient, bo: TestClient, restaurant_id: Text, week_one: Tex
 fn march(day: Int) -> time.Date { time.Date.parse("2027-03-{day.zero_pad(2)}") else never }
 
 fn open_on(host: TestClient, restaurant_id: Str, title: Name, day: Int) -> Text {
-  terms = Terms { title, day: march(day), budget: 200, tax_and_tip: 0, delivery: 0 }
+  terms = Terms { ..party.no_fees(200), title, day: march(day) }
   host.send(Server.hosting.open(restaurant_id, terms, none))
 }
 

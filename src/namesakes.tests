@@ -4,7 +4,7 @@ import server/scenarios { TestClient, wait }
 import ./account { joined, joined_as }
 import ./dinners
 import ./main { play }
-import ./party { accept, avoid, edit_dish }
+import ./party { Party, accept, avoid, edit_dish }
 import ./seats
 
 with scenarios
@@ -18,7 +18,7 @@ fn seated_as(host: TestClient, id: Str, login: Str, name: Str) -> TestClient {
 test "two Sams are numbered on every screen, until one of them goes" with test_tabs {
   set_time_limit(2m)
   play(() => {
-    (id, ann, bo) = party.for_bo()
+    Party { id, ann, bo, .. } = party.plain()
     accept(bo, id, ["Curry"])
     (first, second) = (seated_as(ann, id, "first", "Sam"), seated_as(ann, id, "second", "sam"))
     avoid(first, id, ["peanuts"])

@@ -16,17 +16,19 @@ import ./seats
 
 // ## Dinners to start from
 
+// Ann is the host. Bo and Cy have accounts, and each dinner says who has a seat.
 pub data Party { id: Text, ann: TestClient, bo: TestClient, cy: TestClient }
 
-const dishes: List<DishDetails> = [
+const lotus_dishes: List<DishDetails> = [
   DishDetails { name: "Pad thai", price: 14, portions: 3, ingredients: ["peanuts", "egg"] },
   DishDetails { name: "Curry", price: 16, portions: 2, ingredients: ["chicken", "eggplant"] },
   DishDetails { name: "Rice", price: 11.50, portions: 4, ingredients: ["rice", "egg"] },
   DishDetails { name: "Satay", price: 9, portions: 2, ingredients: ["chicken", "Peanut sauce"] },
 ]
 
-// Ann hosts. Rice fills the most, with two portions for her and two for Bo. Two satays then feed Cy
-// and give Bo his third. That's $29.50 of food, $2.95 of tax and tip and $4 of delivery: $36.45.
+// All three have chosen, and the order is ready to finalize. Rice fills the most, with two portions
+// for Ann and two for Bo. Two satays then feed Cy and give Bo his third. That's $29.50 of food,
+// $2.95 of tax and tip and $4 of delivery: $36.45.
 pub fn of_three(budget: Budget = 60) -> Party {
   ann = joined("ann")
   id = open_dinner(ann, budget)
@@ -37,31 +39,40 @@ pub fn of_three(budget: Budget = 60) -> Party {
   Party { id, ann, bo, cy }
 }
 
-// Ann hosts, and Bo wants two portions. Satay lists `in_satay`.
-pub fn for_bo(in_satay: Ingredient = "peanuts") -> (Text, TestClient, TestClient) {
-  ann = joined("ann")
-  id = open_plain(ann, add_restaurant(ann, [
-    DishDetails { name: "Curry", price: 15, portions: 3, ingredients: ["chicken"] },
-    DishDetails { name: "Satay", price: 10, portions: 2, ingredients: [in_satay] },
-    DishDetails { name: "Rice", price: 8, portions: 2, ingredients: ["rice"] },
-  ]))
+const plain_dishes: List<DishDetails> = [
+  DishDetails { name: "Curry", price: 15, portions: 3, ingredients: ["chicken"] },
+  DishDetails { name: "Satay", price: 10, portions: 2, ingredients: ["peanuts"] },
+  DishDetails { name: "Rice", price: 8, portions: 2, ingredients: ["rice"] },
+]
 
-  bo = seated(ann, id, "bo")
-  (id, ann, bo)
+// Nobody has chosen yet, the budget is $200, and there are no fees. Ann isn't eating, and Cy only
+// sits down if she's given an appetite.
+pub fn plain(
+  menu: [DishDetails] = plain_dishes,
+  bo_wants: Appetite = 2,
+  cy_wants: Appetite? = none,
+) -> Party {
+  ann = joined("ann")
+  id = open_plain(ann, add_restaurant(ann, menu))
+  (bo, cy) = (seated(ann, id, "bo", bo_wants), joined("cy"))
+  if cy_wants is some(appetite) { sit_down(ann, id, cy, appetite) }
+  Party { id, ann, bo, cy }
 }
 
 // ## Setting one up by hand
 
-pub fn add_lotus(host: TestClient) -> Text {
-  id = host.send(Server.restaurants.add(Contact { name: "Lotus", phone: "555-0100" }))
-  for details in dishes { host.send(Server.restaurants.add_dish(id, details)) }
+pub fn add_restaurant(
+  host: TestClient,
+  menu: [DishDetails],
+  contact: Contact = Contact { name: "Corner", phone: "" },
+) -> Text {
+  id = host.send(Server.restaurants.add(contact))
+  for details in menu { host.send(Server.restaurants.add_dish(id, details)) }
   id
 }
 
-pub fn add_restaurant(host: TestClient, menu: [DishDetails]) -> Text {
-  id = host.send(Server.restaurants.add(Contact { name: "Corner", phone: "" }))
-  for details in menu { host.send(Server.restaurants.add_dish(id, details)) }
-  id
+pub fn add_lotus(host: TestClient) -> Text {
+  add_restaurant(host, lotus_dishes, Contact { name: "Lotus", phone: "555-0100" })
 }
 
 pub fn terms_with(budget: Budget) -> Terms {
@@ -69,14 +80,18 @@ pub fn terms_with(budget: Budget) -> Terms {
   Terms { title: "Movie night", day, budget, tax_and_tip: 10, delivery: 4 }
 }
 
+pub fn no_fees(budget: Budget) -> Terms {
+  Terms { ..terms_with(budget), tax_and_tip: 0, delivery: 0 }
+}
+
+// This is the dinner that `of_three` starts from.
 pub fn open_dinner(host: TestClient, budget: Budget = 60, appetite: Appetite? = 2) -> Text {
   host.send(Server.hosting.open(add_lotus(host), terms_with(budget), appetite))
 }
 
-// The host isn't eating.
+// This is the dinner that `plain` starts from.
 pub fn open_plain(host: TestClient, restaurant_id: Str) -> Text {
-  terms = Terms { ..terms_with(200), tax_and_tip: 0, delivery: 0 }
-  host.send(Server.hosting.open(restaurant_id, terms, none))
+  host.send(Server.hosting.open(restaurant_id, no_fees(200), none))
 }
 
 // ## What a host does

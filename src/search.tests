@@ -2,10 +2,8 @@ import random
 import ./diner { Limit }
 import ./dinner { Budget }
 import ./menu { Price }
-import ./party { terms_with }
+import ./party { no_fees, terms_with }
 import ./planner { dish, eater, plain_plan }
-
-fn no_fees(budget: Budget) -> Terms { Terms { ..terms_with(budget), tax_and_tip: 0, delivery: 0 } }
 
 // Dn has n portions and costs n × n dollars.
 test "ten trimmed orders are tried, and no more" {

@@ -3,7 +3,7 @@ import test_tabs { BrowserTab, css, role }
 import server/scenarios { TestClient, wait }
 import ./dinners
 import ./main { play }
-import ./party { accept, avoid, order_of, spices }
+import ./party { Party, accept, avoid, order_of, spices }
 
 with scenarios
 
@@ -26,7 +26,7 @@ fn is_quoted(tab: BrowserTab, name: Str) -> Bool {
 test "a name that's too long stays, and she isn't done until it's fixed" with test_tabs {
   set_time_limit(2m)
   play(() => {
-    (id, ann, bo) = party.for_bo()
+    Party { id, ann, bo, .. } = party.plain()
     accept(bo, id, ["Satay", "Curry"])
     tab = bo.open_tab("/dinners/{id}")
     tab.type(field, too_long)
@@ -52,7 +52,7 @@ test "a name that's too long stays, and she isn't done until it's fixed" with te
 test "a 31st name stays, and is saved when there's room" with test_tabs {
   set_time_limit(2m)
   play(() => {
-    (id, ann, bo) = party.for_bo()
+    Party { id, ann, bo, .. } = party.plain()
     avoid(bo, id, spices(30))
     accept(bo, id, ["Satay", "Curry"])
     tab = bo.open_tab("/dinners/{id}")
@@ -72,7 +72,7 @@ test "a 31st name stays, and is saved when there's room" with test_tabs {
 test "a saved name stays saved while its replacement can't be" with test_tabs {
   set_time_limit(2m)
   play(() => {
-    (id, ann, bo) = party.for_bo()
+    Party { id, ann, bo, .. } = party.plain()
     avoid(bo, id, ["peanuts"])
     tab = bo.open_tab("/dinners/{id}")
 
@@ -95,7 +95,7 @@ test "a saved name stays saved while its replacement can't be" with test_tabs {
 
 test "a name that she's still typing is quoted after a reload" with test_tabs {
   play(() => {
-    (id, _, bo) = party.for_bo()
+    Party { id, bo, .. } = party.plain()
     tab = bo.open_tab("/dinners/{id}")
     tab.type(field, "chicken")
     expect tab.count(role(:alert)) == 0
@@ -107,7 +107,7 @@ test "a name that she's still typing is quoted after a reload" with test_tabs {
 test "a name that an outage stopped stays, and stops her being done until it's saved"
     with test_tabs {
   play(() => {
-    (id, ann, bo) = party.for_bo()
+    Party { id, ann, bo, .. } = party.plain()
     accept(bo, id, ["Satay", "Curry"])
     avoid(bo, id, ["nuts"])
     tab = bo.open_tab("/dinners/{id}")
@@ -128,7 +128,7 @@ test "a name that an outage stopped stays, and stops her being done until it's s
 
 test "on a slow network, she's done once her last name has been saved" with test_tabs {
   play(() => {
-    (id, ann, bo) = party.for_bo()
+    Party { id, ann, bo, .. } = party.plain()
     accept(bo, id, ["Satay", "Curry"])
     tab = bo.open_tab("/dinners/{id}")
     tab.set_network(each(:late_request(1.9s), :late_reply(1.9s), :lost_reply(1), :offline))
@@ -143,7 +143,7 @@ test "on a slow network, she's done once her last name has been saved" with test
 
 test "if her other device fills the list first, her name stays and she isn't done" with test_tabs {
   play(() => {
-    (id, ann, bo) = party.for_bo()
+    Party { id, ann, bo, .. } = party.plain()
     accept(bo, id, ["Satay"])
     tab = bo.open_tab("/dinners/{id}")
     tab.set_network(:late_request(1.5s))
@@ -157,7 +157,7 @@ test "if her other device fills the list first, her name stays and she isn't don
 
 test "she's told of what she was typing when the order became final" with test_tabs {
   play(() => {
-    (id, ann, bo) = party.for_bo()
+    Party { id, ann, bo, .. } = party.plain()
     accept(bo, id, ["Satay"])
     tab = bo.open_tab("/dinners/{id}")
     tab.type(field, "peanuts")
@@ -172,7 +172,7 @@ test "she's told of what she was typing when the order became final" with test_t
 
 test "a name that can't be saved outlasts a visit to another screen" with test_tabs {
   play(() => {
-    (id, _, bo) = party.for_bo()
+    Party { id, bo, .. } = party.plain()
     tab = bo.open_tab("/dinners/{id}")
     tab.type(field, "{too_long},")
     tab.click("Restaurants")
@@ -232,7 +232,7 @@ fn take_step(tab: BrowserTab, step: Step, edit wanted: Set<Name>) {
 test "whatever she does, each name is saved or she's told of it" (steps: Steps) with test_tabs {
   set_time_limit(10m)
   play(() => {
-    (id, ann, bo) = party.for_bo()
+    Party { id, ann, bo, .. } = party.plain()
     accept(bo, id, ["Rice"])
     avoid(bo, id, ["egg"])
     tab = bo.open_tab("/dinners/{id}")

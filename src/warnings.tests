@@ -17,13 +17,12 @@ with scenarios
 
 // Bo avoids peanuts and milk, and Cy nothing. The final order is one curry, which they share.
 fn curry_night() -> Party {
-  ann = joined("ann")
-  id = party.open_plain(ann, party.add_restaurant(ann, [
+  dishes = [
     DishDetails { name: "Curry", price: 12, portions: 4, ingredients: ["rice"] },
     DishDetails { name: "Soup", price: 5, portions: 1, ingredients: ["leek"] },
-  ]))
+  ]
 
-  (bo, cy) = (seated(ann, id, "bo"), seated(ann, id, "cy"))
+  Party { id, ann, bo, cy } = party.plain(dishes, cy_wants: 2)
   avoid(bo, id, ["peanuts", "milk"])
   for eater in [copy bo, copy cy] { accept(eater, id, ["Curry"]) }
   party.finalize(ann, id)
