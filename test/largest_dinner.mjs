@@ -3,31 +3,16 @@
 // portions and avoid 30 things, and 100 one-portion dishes that each list 30 long ingredients.
 // The diners all have the same long name, and what they avoid is in full-width letters.
 import assert from "node:assert/strict";
-import { printed, server, signUp, timed } from "./support/server.mjs";
+import { ingredients, openBanquet, seatGuest } from "./support/banquet.mjs";
+import { printed, server, timed } from "./support/server.mjs";
 
-const ingredients = word => Array.from({ length: 30 }, (_, i) => `${word} ${i} `.padEnd(40, "ab "));
 const fullWidth = name => name.replace(/[a-z]/g, letter => String.fromCharCode(letter.charCodeAt(0) + 0xfee0));
 const guestName = "Zoë".padEnd(100, "ë");
 
-async function openDinner(host) {
-  const id = await host("restaurants/add", { contact: { name: "Banquet hall", phone: "" } });
-  for (let i = 0; i < 100; i++) {
-    const details = { name: `Dish ${i}`, price: 100, portions: 1, ingredients: ingredients(`d${i}`) };
-    await host("restaurants/add_dish", { id, details });
-  }
-  const terms = { title: "Banquet", day: "2999-01-01", budget: 1, tax_and_tip: 100, delivery: 1000 };
-  return host("hosting/open", { restaurant_id: id, terms, appetite: null });
-}
-
-async function seatGuest(number, id, code) {
-  const guest = await signUp(`guest${number}`, guestName);
-  await guest("seats/sit_down", { code, appetite: 10 });
-  await guest("choices/change_avoids", { id, added: ingredients("avoided").map(fullWidth), removed: [] });
-  const { choices } = await guest("choices/mine", { id });
-  for (const { dish } of choices.slice(number * 3, number * 3 + 13)) {
-    await guest("choices/answer", { id, seen: dish, given: "accepted" });
-  }
-  return guest;
+// She accepts 13 dishes, and shares 10 of them with the guest before her.
+function guestPlan(number) {
+  const answerAt = at => (at >= number * 3 && at < number * 3 + 13 ? "accepted" : null);
+  return { number, name: guestName, avoids: ingredients("avoided").map(fullWidth), answerAt };
 }
 
 // Everyone comes again, and one press each gives the same shares.
@@ -59,11 +44,10 @@ async function correctAndDelete(host, id) {
 
 try {
   await printed(/ready/);
-  const host = await signUp("host");
-  const id = await openDinner(host);
-  const code = (await host("dinners/one", { id })).for_host.invite_code;
+  const banquet = await openBanquet(1, () => ({ price: 100, portions: 1 }));
+  const { host, id } = banquet;
   const guests = [];
-  for (let number = 0; number < 30; number++) guests.push(await seatGuest(number, id, code));
+  for (let number = 0; number < 30; number++) guests.push(await seatGuest(banquet, guestPlan(number)));
   const guest = guests.at(-1);
 
   const over = await timed("over budget", () => host("dinners/one", { id }));
