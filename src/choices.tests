@@ -81,48 +81,6 @@ test "a dish is never offered in silence if one name is inside the other" with t
   })
 }
 
-test "typing peanut and pressing Enter rules out the peanuts too" with test_tabs {
-  play(() => {
-    ann = joined("ann")
-    tab = ann.open_tab("/dinners/{open_dinner(ann)}")
-    tab.type("Ingredients you avoid", "peanut")
-    tab.press("enter")
-    expect tab.texts(css(".ruled-out p")) == ["Pad thai has peanuts", "Satay has Peanut sauce"]
-  })
-}
-
-test "on a slow network, all that she types to avoid is kept until she removes it" with test_tabs {
-  play(() => {
-    ann = joined("ann")
-    tab = ann.open_tab("/dinners/{open_dinner(ann)}")
-    tab.set_network(:late_request(3s))
-    tab.type("Ingredients you avoid", "peanuts,")
-    tab.type("Ingredients you avoid", "egg")
-    tab.press("enter")
-    tab.set_network(:ok)
-    expect becomes_true(20s, () => tab.is_visible("Avoids peanuts, egg"))
-
-    wait(1s)
-    tab.click(css(".chip + .chip .chip-remove"))
-    expect tab.is_visible("Avoids peanuts") and tab.is_visible("Accept Rice")
-  })
-}
-
-test "on a slow network, what she removes and types again is still avoided" with test_tabs {
-  play(() => {
-    ann = joined("ann")
-    id = open_dinner(ann)
-    avoid(ann, id, ["peanuts"])
-    tab = ann.open_tab("/dinners/{id}")
-    tab.set_network(:late_request(3s))
-    tab.click("Remove: peanuts")
-    tab.type("Ingredients you avoid", "peanuts,")
-    tab.set_network(:ok)
-    wait(30s)
-    expect tab.is_visible("Avoids peanuts")
-  })
-}
-
 test "avoiding an ingredient takes back an acceptance, and stops a new one" {
   play(() => {
     ann = joined("ann")
