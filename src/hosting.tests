@@ -159,35 +159,6 @@ test "a final order ignores the menu's changes until it's reopened" {
   })
 }
 
-test "the host is told if a final order's dish turns out to have shrimp" with test_tabs {
-  play(() => {
-    Party { id, ann, bo, .. } = party.of_three()
-    avoid(bo, id, ["shrimp"])
-    party.finalize(ann, id)
-    edit_dish(ann, "Rice", it => { it.ingredients = ["rice", "shrimp"] })
-    warning = "bo is served Rice, but avoids its shrimp."
-    expect ann.open_tab("/dinners/{id}").is_visible(warning)
-  })
-}
-
-test "the host is warned just about those who are served the dish" with test_tabs {
-  play(() => {
-    Party { id, ann, bo, cy } = party.of_three()
-    for eater in [bo, cy] { avoid(eater, id, ["Prawns"]) }
-    party.finalize(ann, id)
-    entry = menu_of(ann).entries[each(0..4)]
-    (dish_id, was) = (entry.id, entry.details)
-    edit_dish(ann, was.name, it => { it.ingredients = ["prawn paste"] })
-
-    ordered = ann.send(Server.dinners.one(id)).order.dishes.filter(dish => dish.id == dish_id)
-    at_risk = ordered.flat_map(dish => dish.servings).filter(serving => serving.name != "ann")
-    expect ann.open_tab("/dinners/{id}").texts(css(".unsafe b"))
-      == at_risk.map(it => "{it.name} is served {was.name}, but avoids its prawn paste.")
-    expect cy.post_call(Server.dinners.one(id)).contains("prawn paste")
-      == at_risk.any(it => it.name == "cy")
-  })
-}
-
 test "a restaurant can't be deleted under an open dinner, and a final one outlasts it" {
   play(() => {
     Party { id, ann, .. } = party.of_three()

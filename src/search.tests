@@ -34,8 +34,7 @@ test "an empty table, or someone who accepts nothing, has the usual order" {
 }
 
 // ## A plain model
-// It follows the ticket word for word, and calls nothing in the search, the trimming or the
-// planner.
+// It follows NOTES.md word for word, and calls nothing in the search, the trimming or the planner.
 
 data Try { kind: Kind, order: Order, accepted: List<List<Text>>, over: List<Int> }
 

@@ -3,11 +3,11 @@
 // is told.
 import test_tabs { BrowserTab, css, role }
 import server/scenarios { TestClient, becomes_true, wait }
+import ./account { joined }
 import ./dinners
 import ./main { play }
-import ./party { Party, accept, avoid, edit_dish, menu_of, open_dinner, order_of, plate_of, spices }
-import ./account { joined }
 import ./menu { Ingredients }
+import ./party { Party, accept, avoid, edit_dish, menu_of, open_dinner, order_of, plate_of, spices }
 import ./restaurants
 
 with scenarios

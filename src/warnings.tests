@@ -78,6 +78,35 @@ test "a diner and her host are told to check a lookalike that's added" with test
   })
 }
 
+test "the host is told if a final order's dish turns out to have shrimp" with test_tabs {
+  play(() => {
+    Party { id, ann, bo, .. } = party.of_three()
+    avoid(bo, id, ["shrimp"])
+    party.finalize(ann, id)
+    edit_dish(ann, "Rice", it => { it.ingredients = ["rice", "shrimp"] })
+    warning = "bo is served Rice, but avoids its shrimp."
+    expect ann.open_tab("/dinners/{id}").is_visible(warning)
+  })
+}
+
+test "the host is warned just about those who are served the dish" with test_tabs {
+  play(() => {
+    Party { id, ann, bo, cy } = party.of_three()
+    for eater in [bo, cy] { avoid(eater, id, ["Prawns"]) }
+    party.finalize(ann, id)
+    entry = menu_of(ann).entries[each(0..4)]
+    (dish_id, was) = (entry.id, entry.details)
+    edit_dish(ann, was.name, it => { it.ingredients = ["prawn paste"] })
+
+    ordered = ann.send(Server.dinners.one(id)).order.dishes.filter(dish => dish.id == dish_id)
+    at_risk = ordered.flat_map(dish => dish.servings).filter(serving => serving.name != "ann")
+    expect ann.open_tab("/dinners/{id}").texts(css(".unsafe b"))
+      == at_risk.map(it => "{it.name} is served {was.name}, but avoids its prawn paste.")
+    expect cy.post_call(Server.dinners.one(id)).contains("prawn paste")
+      == at_risk.any(it => it.name == "cy")
+  })
+}
+
 test "a warning has the dish's name from the order, and nothing else that's new" with test_tabs {
   play(() => {
     Party { id, ann, bo, .. } = curry_night()

@@ -3,11 +3,12 @@
 import calls { Edit, Seen }
 import server/scenarios { Reply }
 import ./choices
+import ./diner { Answer, Limit }
 import ./dinners
 import ./finalizing
 import ./hosting
 import ./main { play }
-import ./menu { DishDetails }
+import ./menu { Dish, DishDetails, Ingredient }
 import ./party { Party, menu_of, plate_of, revision }
 import ./restaurants
 
