@@ -72,7 +72,7 @@ The proofs don't rule out a call that crashes or never ends, and they take Stet'
 - Races, lost replies and restarts. Scripts run a full table, a full menu and a full account through the built server, and check that the largest dinner's screen takes under half a second with all twelve orders tried.
 
 ## Reading the code
-In src/, start with dinner.stet, search.stet, trimming.stet, planner.stet and billing.stet. promises.stet and dinner_rules.stet have the rules that state.stet applies to every save, and access.stet says who may do what. warnings.stet finds whom a correction puts at risk, namesakes.stet numbers diners who share a name, and diner.stet ends with what "Same as last time" brings over. naming.stet, plan_spec.stet, bill_spec.stet, stated_needs.stet and shown_order.stet say what the matching, the planner, the billing, a diner's calls and finalizing have to do. The page starts in site/src/app.stet, and its avoid_list.stet keeps what she avoids until it's saved.
+In src/, start with dinner.stet, search.stet, trimming.stet, planner.stet and billing.stet. promises.stet and dinner_rules.stet have the rules that state.stet applies to every save, and access.stet says who may do what. warnings.stet finds whom a correction puts at risk, namesakes.stet numbers diners who share a name, and diner.stet ends with what "Same as last time" brings over. match_spec.stet, plan_spec.stet, bill_spec.stet, stated_needs.stet and shown_order.stet say what the matching, the planner, the billing, a diner's calls and finalizing have to do. The page starts in site/src/app.stet, and its avoid_list.stet keeps what she avoids until it's saved.
 
 The page uses Stet's look, data_table, dialog, tabs, toasts, MultiSelect, avatars and icons. It leaves out menus, since no screen's header has more than three actions, and those fit on a phone.
 

@@ -2,8 +2,8 @@
 import text_search
 import ../share/money { Money }
 import ./ingredients { Phrase }
+import ./match_spec
 import ./menu { Dish, Ingredient, Ingredients }
-import ./naming
 
 pub type Appetite = Int where 1 <= it <= 10, "Choose from 1 to 10 portions."
 pub type Answer = accepted | refused
@@ -41,7 +41,7 @@ pub fn Diner.avoided_in(self, dish: Dish) -> List<Ingredient> {
 }
 
 pub fn Diner.must_avoid(self, dish: Dish) -> Bool {
-  claim if naming.names_any(dish.ingredients, @avoids) { result }
+  claim if match_spec.names_any(dish.ingredients, @avoids) { result }
 
   ingredients.any_clash(ingredients.phrases(dish.ingredients), ingredients.phrases(@avoids))
 }
@@ -86,7 +86,7 @@ pub fn kept_safe(diners: [Diner], dishes: [Dish]) -> List<Diner> {
   claim every seat, diner in diners { is_kept_safe(result[seat], diner, dishes) }
   claim every seat, diner in diners {
     every dish in dishes {
-      if naming.names_any(dish.ingredients, diner.avoids) returns true {
+      if match_spec.names_any(dish.ingredients, diner.avoids) returns true {
         not result[seat].accepts(dish)
       }
     }
@@ -116,7 +116,9 @@ fn without_clashes(diner: Diner, dishes: [Dish], labels: [List<Phrase>]) -> Dine
 
   claim is_kept_safe(result, diner, dishes)
   claim every dish in dishes {
-    if naming.names_any(dish.ingredients, diner.avoids) returns true { not result.accepts(dish) }
+    if match_spec.names_any(dish.ingredients, diner.avoids) returns true {
+      not result.accepts(dish)
+    }
   }
 
   avoided = ingredients.phrases(diner.avoids)
@@ -131,7 +133,7 @@ fn without_clashes(diner: Diner, dishes: [Dish], labels: [List<Phrase>]) -> Dine
     }
 
     invariant every i in 0..at {
-      if naming.names_any(dishes[i].ingredients, diner.avoids) returns true {
+      if match_spec.names_any(dishes[i].ingredients, diner.avoids) returns true {
         not safe.accepts(dishes[i])
       }
     }

@@ -4,8 +4,8 @@ import ../share/money { Money }
 import ./bill_spec
 import ./diner { Diner, can_eat, kept_safe }
 import ./dinner_rules
+import ./match_spec
 import ./menu { Contact, Dish, Name, Restaurant }
-import ./naming
 import ./order { Order }
 import ./planner
 import ./promises
@@ -45,7 +45,7 @@ pub fn Dinner.proposal(self) -> Proposal {
 
   claim every seat, diner in @diners {
     every line in result.order.lines {
-      if naming.names_any(line.dish.ingredients, diner.avoids) returns true {
+      if match_spec.names_any(line.dish.ingredients, diner.avoids) returns true {
         line.portions_for(seat) == 0
       }
     }

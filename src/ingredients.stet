@@ -2,14 +2,14 @@
 // has to find "Peanut sauce", though "egg" mustn't find "eggplant".
 import text_search
 import unicode
+import ./match_spec
 import ./menu { Ingredient }
-import ./naming
 
 // Returns those of `listed` that have something from `avoided` in their names.
 pub fn clashes(listed: [Ingredient], avoided: [Ingredient]) -> List<Ingredient> {
   claim every name in listed {
     every other in avoided {
-      if naming.names(name, other) { result.has(name) }
+      if match_spec.names(name, other) { result.has(name) }
     }
   }
 
@@ -23,7 +23,7 @@ pub fn clashes(listed: [Ingredient], avoided: [Ingredient]) -> List<Ingredient> 
 pub fn any_clash(listed: [Phrase], avoided: [Phrase]) -> Bool {
   claim every whole in listed {
     every part in avoided {
-      if naming.names(whole.name, part.name) { result }
+      if match_spec.names(whole.name, part.name) { result }
     }
   }
 
@@ -38,7 +38,7 @@ fn Word.new(text: Str) -> Word {
 
 // A name that's ready to be compared.
 pub type Phrase { pub readonly name: Ingredient, plain: Text, readings: List<List<Word>> }
-  claim if naming.readings(@name) returns texts { are_ready(@readings, of: texts) }
+  claim if match_spec.readings(@name) returns texts { are_ready(@readings, of: texts) }
 
 pub fn phrases(names: [Ingredient]) -> List<Phrase> {
   claim are_phrases(result, of: names)
@@ -56,7 +56,7 @@ fn Phrase.new(name: Ingredient) -> Phrase {
 }
 
 pub fn Phrase.has(self, part: Phrase) -> Bool {
-  claim if naming.names(@name, part.name) { result }
+  claim if match_spec.names(@name, part.name) { result }
 
   // A name that has no words, such as an emoji, is looked for whole.
   if part.readings.is_empty() {
@@ -64,8 +64,8 @@ pub fn Phrase.has(self, part: Phrase) -> Bool {
   }
 
   proof readings_share_runs(
-    naming.readings(@name),
-    naming.readings(part.name),
+    match_spec.readings(@name),
+    match_spec.readings(part.name),
     @readings,
     part.readings,
   )
@@ -86,7 +86,7 @@ fn Word.has(self, part: Word) -> Bool {
 
 // These scripts have no spaces, so what looks like one word may be several, as 花生酱 is.
 fn is_unspaced(word: Str) -> Bool {
-  claim same as naming.is_unspaced
+  claim same as match_spec.is_unspaced
 
   for character in word.chars {
     if has_no_spaces(character) { return true }
@@ -113,7 +113,7 @@ fn plain(name: Str) -> Text { unicode.nfkc(name.replace("\u{fe0f}", "")) }
 // Gives a name's words. Some signs stand for letters, and only a person can tell "ⓔⓖⓖ" from "eggⓋ"
 // or "egg™", so a name that has one is read both ways. A name that has no words has no readings.
 fn readings(name: Str) -> List<List<Text>> {
-  claim every texts in naming.readings(name) { texts.is_empty() or result.has(texts) }
+  claim every texts in match_spec.readings(name) { texts.is_empty() or result.has(texts) }
 
   (spelled, unsigned) = (words(name), without_signs(name))
   var found = List<List<Text>>()
@@ -131,7 +131,7 @@ fn words(name: Str) -> List<Text> { split(text_search.fold(plain(name))) }
 // Puts a space for each sign and the marks on it. Where no spaces are written, a sign hides no
 // name, and is often a letter that came from a PDF, so those stay.
 fn without_signs(name: Str) -> Text {
-  claim same as naming.without_signs
+  claim same as match_spec.without_signs
 
   var kept = "", is_sign = false
   for character in name.chars {
@@ -150,7 +150,7 @@ fn is_in_word(character: Char) -> Bool {
 }
 
 fn split(folded: Str) -> List<Text> {
-  claim same as naming.split
+  claim same as match_spec.split
 
   var found = List<Text>(), word = ""
   for character in folded.chars {
@@ -256,7 +256,7 @@ fn Spelling.is_same(self, other: Spelling) -> Bool {
 // ## Lemmas
 
 proof fn same_words_are_alike(one: [u8], other: [u8]) {
-  claim if naming.is_same_word(one, other) {
+  claim if match_spec.is_same_word(one, other) {
     stem(one) == stem(other) or adds_es(one, other) or adds_es(other, one)
   }
 }
@@ -265,16 +265,16 @@ spec fn are_stemmed(words: [Word], of: [Text]) -> Bool {
   words.size == of.size and every at, text in of {
     words[at].text == text
       and words[at].stem == stem(text)
-      and words[at].is_unspaced == naming.is_unspaced(text)
+      and words[at].is_unspaced == match_spec.is_unspaced(text)
   }
 }
 
 proof fn runs_share_stemmed(whole: [Text], part: [Text], whole_words: [Word], part_words: [Word]) {
   require are_stemmed(whole_words, whole) and are_stemmed(part_words, part)
-  claim if naming.has_run(whole, part) { has_run(whole_words, part_words) }
+  claim if match_spec.has_run(whole, part) { has_run(whole_words, part_words) }
 
   prove every start in 0..whole.size - part.size + 1 {
-    if naming.is_at(whole, start, part) { is_at(whole_words, start, part_words) }
+    if match_spec.is_at(whole, start, part) { is_at(whole_words, start, part_words) }
   } by {
     prove every at in 0..part.size { whole_words[start + at].has(part_words[at]) } by {
       same_words_are_alike(whole[start + at], part[at])
@@ -295,7 +295,7 @@ proof fn readings_share_runs(
   ready_parts: [List<Word>],
 ) {
   require are_ready(ready_wholes, of: wholes) and are_ready(ready_parts, of: parts)
-  claim if naming.is_among(wholes, parts) {
+  claim if match_spec.is_among(wholes, parts) {
     ready_wholes.any(whole => ready_parts.any(part => has_run(whole, part)))
   }
 
@@ -304,7 +304,7 @@ proof fn readings_share_runs(
       every whole_words in ready_wholes {
         every part_words in ready_parts {
           not (are_stemmed(whole_words, whole) and are_stemmed(part_words, part))
-            or not naming.has_run(whole, part)
+            or not match_spec.has_run(whole, part)
             or has_run(whole_words, part_words)
         }
       }
@@ -323,5 +323,5 @@ pub proof fn finds_what_is_named(
   parts: [Phrase],
 ) {
   require are_phrases(wholes, of: listed) and are_phrases(parts, of: avoided)
-  claim if naming.names_any(listed, avoided) returns true { any_clash(wholes, parts) }
+  claim if match_spec.names_any(listed, avoided) returns true { any_clash(wholes, parts) }
 }

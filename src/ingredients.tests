@@ -62,7 +62,7 @@ test "a plural and its singular find each other" {
   )
 
   expect finds(one, many) and finds(many, one)
-  expect naming.names(one, many) and naming.names(many, one)
+  expect match_spec.names(one, many) and match_spec.names(many, one)
 }
 
 test "a final e makes no difference, and an emoji finds itself among words" {
@@ -93,7 +93,7 @@ test "among words that look alike, just a singular and its plural match" {
     beef beet beets cheese cheeses chess ice ices rice mouse mousse mousses oat oats goat leaf leaves
     """
   for one in unicode.words(alike) {
-    for other in unicode.words(alike) { expect finds(one, other) == naming.names(other, one) }
+    for other in unicode.words(alike) { expect finds(one, other) == match_spec.names(other, one) }
   }
 
   expect not finds("roe", "rose water")

@@ -1,7 +1,7 @@
 // What a final order promises. `State.rules` refuses to save one that breaks any of these. They
 // don't use the search, the planner or the billing, so a mistake there can't excuse itself.
 import ./dinner { Dinner, Terms }
-import ./naming
+import ./match_spec
 import ./order { Charges, Order }
 
 pub fn fits_budget(final: Order, dinner: Dinner) -> Bool {
@@ -53,7 +53,7 @@ pub fn serves_nothing_avoided(final: Order, dinner: Dinner) -> Bool {
 pub fn serves_nothing_named(final: Order, dinner: Dinner) -> Bool {
   every seat, diner in dinner.diners {
     final.lines.all(line => {
-      line.portions_for(seat) == 0 or not naming.names_any(line.dish.ingredients, diner.avoids)
+      line.portions_for(seat) == 0 or not match_spec.names_any(line.dish.ingredients, diner.avoids)
     })
   }
 }

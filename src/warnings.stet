@@ -1,8 +1,8 @@
 // A final order doesn't follow its menu, so this finds whom a correction has put at risk.
 import ./diner { Diner }
 import ./ingredients
+import ./match_spec
 import ./menu { Dish, Ingredient, Restaurant }
-import ./naming
 import ./order { Line }
 
 // This is all that a diner is told of the later menu, so `dish` is the name that the order has.
@@ -15,7 +15,8 @@ pub fn for_seat(seat: Size, diner: Diner, lines: [Line], latest: Restaurant?) ->
   // Whatever she avoids in a dish that she's served is in a warning about that dish.
   claim every line in lines {
     every name in latest?.ingredients_of(line.dish.id) else line.dish.ingredients {
-      if line.portions_for(seat) > 0 and any other in diner.avoids { naming.names(name, other) } {
+      if line.portions_for(seat) > 0
+          and any other in diner.avoids { match_spec.names(name, other) } {
         any warning in result { warning.dish == line.dish.name and warning.avoided.has(name) }
       }
     }
