@@ -5,13 +5,14 @@ import server/scenarios { TestClient, kill, start, wait }
 import ./account { joined }
 import ./choices
 import ./diner { Limit }
-import ./dinner { Budget, Terms }
 import ./dinners
 import ./finalizing
 import ./hosting
 import ./main { play }
 import ./menu { DishDetails, Price }
-import ./party { Party, accept, avoid, limit_of, reopen, revision, seated, set_limit, sit_down }
+import ./party {
+  Party, accept, avoid, limit_of, reopen, revision, seated, set_budget, set_limit, sit_down,
+}
 import ./seats
 
 with scenarios
@@ -28,11 +29,6 @@ fn seafood_party(cy_accepts: [Str] = ["Snapper", "Curry", "Rolls"]) -> Party {
   accept(group.bo, group.id, ["Snapper", "Curry", "Rolls"])
   accept(group.cy, group.id, cy_accepts)
   group
-}
-
-fn set_budget(host: TestClient, id: Str, budget: Budget) {
-  was = host.send(Server.dinners.one(id)).overview.terms
-  _ = host.send(Server.hosting.change_terms(id, Edit.of(was, Terms { ..was, budget })))
 }
 
 // The order's kind and its dishes, and then what each diner eats and owes.

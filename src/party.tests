@@ -100,6 +100,11 @@ pub fn invite_code(host: TestClient, id: Str) -> Text {
   host.send(Server.dinners.one(id)).for_host?.invite_code else panic("they aren't the host")
 }
 
+pub fn set_budget(host: TestClient, id: Str, budget: Budget) {
+  was = host.send(Server.dinners.one(id)).overview.terms
+  _ = host.send(Server.hosting.change_terms(id, Edit.of(was, Terms { ..was, budget })))
+}
+
 // What the host's screen would send if it were up to date.
 pub fn revision(host: TestClient, id: Str) -> Seen<Int> {
   Seen.of(host.send(Server.dinners.one(id)).for_host?.revision else panic("they aren't the host"))

@@ -87,6 +87,13 @@ test "an account that's full can't grow in any way, but can do all else" {
 
   expect not allows(full, "ann", db => db.save_dinner("small", Dinner { ..small, menu: [pie] }))
 
+  // That even stops her adding an allergen to a dish.
+  var with_plain_pie = copy full
+  put_restaurant(edit with_plain_pie, "ann", "small", [Dish { ..pie, ingredients: [] }])
+  expect not allows(with_plain_pie, "ann", db => {
+    put_restaurant(edit db, "ann", "small", [Dish { ..pie, ingredients: ["peanuts"] }])
+  })
+
   expect not allows(full, "ann", db => db.deleted_restaurants.put("new", restaurant_of("ann")))
   lotus = Restaurant { contact: small.contact, removed: [pie] }
   expect not allows(full, "ann", db => db.restaurants.put("small", Private("ann", lotus)))
