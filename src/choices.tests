@@ -61,6 +61,28 @@ test "a diner who avoids milk is warned about buttermilk" with test_tabs {
   })
 }
 
+test "a dish is ruled out, offered with a warning or offered with none" {
+  play(() => {
+    (avoided, listed, due) = each<(Ingredients, Ingredient, Str)>(
+      (["loaves", "berries"], "rye loaf", "ruled out"),
+      (["loaves", "berries"], "meatloaf", "offered"),
+      (["loaves", "berries"], "strawberry", "warned of"),
+      (["peanuts", "gluten"], "peanuts™", "ruled out"),
+      (["peanuts", "gluten"], "gluten-free pasta", "ruled out"),
+      (["peanuts", "gluten"], "peanutsTM", "warned of"),
+    )
+
+    Party { id, bo, .. } = party.plain([DishDetails { ..rice, ingredients: [listed] }])
+    avoid(bo, id, avoided)
+    choice = choice_named(bo, id, "Rice")
+    expect due == match (choice.avoided, choice.lookalikes) {
+      ([], []) => "offered"
+      ([], _) => "warned of"
+      else => "ruled out"
+    }
+  })
+}
+
 test "a dish is never offered in silence if one name is inside the other" with test_tabs {
   set_time_limit(5m)
   play(() => {
@@ -191,6 +213,21 @@ test "adding milk takes back a left-out dish too, and leaves a refusal" {
 
     bo.send(Server.choices.change_avoids(id, [], ["milk"]))
     expect answers_of(bo, id) == "Fried chicken unanswered, Rice unanswered, Pancakes refused"
+  })
+}
+
+test "milk in another case or encoding takes nothing back, but butter does" {
+  play(() => {
+    Party { id, bo, .. } = party.plain([pancakes])
+    avoid(bo, id, ["milk"])
+    accept(bo, id, ["Pancakes"])
+    avoid(bo, id, ["MILK"])
+    expect plate_of(bo, id).avoids == ["milk"] and answers_of(bo, id) == "Pancakes accepted"
+    avoid(bo, id, ["ｍｉｌｋ"])
+    expect plate_of(bo, id).avoids == ["milk", "ｍｉｌｋ"]
+    expect answers_of(bo, id) == "Pancakes accepted"
+    avoid(bo, id, ["butter"])
+    expect answers_of(bo, id) == "Pancakes unanswered" and order_of(bo, id) == " for 0.00"
   })
 }
 

@@ -14,8 +14,8 @@ import ./hosting
 import ./main { play }
 import ./menu { Dish, DishDetails, Ingredient, Ingredients, Name }
 import ./party {
-  accept, answers_of, avoid, dish_named, edit_dish, entry_named, order_of, plate_of, refuse, reopen,
-  seated, sit_down, spices,
+  Party, accept, answers_of, avoid, dish_named, edit_dish, entry_named, order_of, plate_of, refuse,
+  reopen, seated, sit_down, spices,
 }
 import ./restaurants { MenuEntry }
 
@@ -320,6 +320,28 @@ test "the names that come over take back acceptances, and no old answer takes th
     expect press(bo, id) == 2
     expect answers_of(bo, id)
       == "Curry unanswered, Rolls accepted, Satay unanswered, Tofu refused, Soup accepted"
+  })
+}
+
+test "a second press brings her old answer to a dish that the first took back" {
+  play(() => {
+    Party { id: last_id, ann, bo, .. } = party.plain([
+      DishDetails { name: "Moussaka", price: 12, portions: 2, ingredients: ["eggplant"] },
+      DishDetails { name: "Rice", price: 8, portions: 2, ingredients: ["rice"] },
+    ])
+
+    avoid(bo, last_id, ["egg"])
+    refuse(bo, last_id, "Moussaka")
+    accept(bo, last_id, ["Rice"])
+    party.finalize(ann, last_id)
+
+    id = party.open_plain(ann, party.menu_of(ann).id)
+    sit_down(ann, id, bo)
+    accept(bo, id, ["Moussaka"])
+    expect press(bo, id) == 1 and plate_of(bo, id).avoids == ["egg"]
+    expect answers_of(bo, id) == "Moussaka unanswered, Rice accepted"
+    expect press(bo, id) == 1 and answers_of(bo, id) == "Moussaka refused, Rice accepted"
+    expect press(bo, id) == 0
   })
 }
 
