@@ -8,7 +8,7 @@ import ./access
 import ./diner { Answer, Appetite, Diner, Limit }
 import ./dinner { Dinner }
 import ./dinner_rules
-import ./ingredients
+import ./ingredients { phrases }
 import ./menu { Dish, Ingredient, Ingredients }
 import ./state { State }
 
@@ -36,20 +36,26 @@ pub data Plate {
 export query mine(user: User, db: State, id: Text) -> Plate? {
   dinner = access.dinner(db, user, id, :see)
   me = dinner.diners[try dinner.seat_of(user.id)]
-  listed = ingredients.phrases(dinner.menu.flat_map(dish => dish.ingredients))
+  avoided = phrases(me.avoids)
+  labels = dinner.menu.map(dish => phrases(dish.ingredients))
+  var choices = List<Choice>()
+  for at, dish in dinner.menu {
+    if dinner.left_out.has(dish.id) { continue }
+    choices.push(Choice {
+      dish,
+      answer: me.answers.get(dish.id),
+      avoided: ingredients.clashes(labels[at], avoided),
+      lookalikes: ingredients.lookalikes(labels[at], avoided),
+    })
+  }
+
+  unlisted = avoided.filter(part => not labels.any(label => label.any(whole => whole.has(part))))
   Plate {
     appetite: me.appetite,
     limit: me.limit,
     avoids: me.avoids,
-    unlisted: me.avoids.filter(name => not ingredients.any_clash(listed, ingredients.phrases([
-      name,
-    ]))),
-    choices: dinner.offered().map(dish => Choice {
-      dish,
-      answer: me.answers.get(dish.id),
-      avoided: me.avoided_in(dish),
-      lookalikes: me.lookalikes_in(dish),
-    }),
+    unlisted: unlisted.map(phrase => phrase.name),
+    choices,
     last_time: access.last_time_id(db, user, dinner).map(last_id => {
       terms = access.dinner(db, user, last_id, :see).terms
       LastTime { id: last_id, title: terms.title, day: terms.day }
@@ -132,17 +138,21 @@ export mutation answer(
     else fail calls.not_found(menu.no_such_dish)
   seen.check_unchanged(dish, message: "The host has just changed that dish. Have another look.")
   var me = dinner.diners[seat]
-  if given is :accepted and me.avoided_in(dish).first() is some(name) {
-    fail calls.invalid("{dish.name} has {name}, which you avoid.")
-  }
-
-  if given is :accepted and not me.lookalikes_in(dish).all(name => warned_of.has(name)) {
-    fail calls.invalid("{dish.name} now has a warning for you. Have another look.")
-  }
-
+  if given is :accepted { check_may_accept(me, dish, warned_of) }
   me.answers[dish.id] = given
   dinner.change_seat(seat, me)
   db.save_dinner(id, dinner)
+}
+
+fn check_may_accept(me: Diner, dish: Dish, warned_of: [Ingredient]) {
+  (listed, avoided) = (phrases(dish.ingredients), phrases(me.avoids))
+  if ingredients.clashes(listed, avoided).first() is some(name) {
+    fail calls.invalid("{dish.name} has {name}, which you avoid.")
+  }
+
+  if not ingredients.lookalikes(listed, avoided).all(name => warned_of.has(name)) {
+    fail calls.invalid("{dish.name} now has a warning for you. Have another look.")
+  }
 }
 
 const last_time_changed = "That dinner no longer counts as last time. Have another look."

@@ -1,7 +1,7 @@
 // One person at a dinner's table, and what she has said that she'll eat.
 import text_search
 import ../share/money { Money }
-import ./ingredients { Phrase }
+import ./ingredients { Phrase, phrases }
 import ./match_spec
 import ./menu { Dish, Ingredient, Ingredients }
 
@@ -36,18 +36,10 @@ pub fn Diner.accepts(self, dish: Dish) -> Bool {
   @answers.get(dish.id) == :accepted
 }
 
-pub fn Diner.avoided_in(self, dish: Dish) -> List<Ingredient> {
-  ingredients.clashes(dish.ingredients, @avoids)
-}
-
 pub fn Diner.must_avoid(self, dish: Dish) -> Bool {
   claim if match_spec.names_any(dish.ingredients, @avoids) { result }
 
-  ingredients.any_clash(ingredients.phrases(dish.ingredients), ingredients.phrases(@avoids))
-}
-
-pub fn Diner.lookalikes_in(self, dish: Dish) -> List<Ingredient> {
-  ingredients.lookalikes(dish.ingredients, @avoids)
+  ingredients.any_clash(phrases(dish.ingredients), phrases(@avoids))
 }
 
 // Takes back her answer to each dish that's now ruled out, and her acceptance of each that has a
@@ -59,13 +51,15 @@ pub fn Diner.set_avoids(edit self, avoids: Ingredients, dishes: [Dish]) {
     @answers.get(id) is none or @answers.get(id) == (old @answers).get(id)
   }
 
-  added = ingredients.new_names(avoids, @avoids)
+  avoided = phrases(avoids)
+  added = ingredients.new_names(avoided, phrases(@avoids))
   @avoids = avoids
   for at, dish in dishes {
     invariant @accepts_no_new_lookalike(old self, dishes[..at])
 
-    is_in_doubt = @accepts(dish) and not ingredients.lookalikes(dish.ingredients, added).is_empty()
-    if is_in_doubt or @must_avoid(dish) { _ = @answers.swap_remove(dish.id) }
+    listed = phrases(dish.ingredients)
+    is_in_doubt = @accepts(dish) and not ingredients.lookalikes(listed, added).is_empty()
+    if is_in_doubt or ingredients.any_clash(listed, avoided) { _ = @answers.swap_remove(dish.id) }
   }
 }
 
@@ -92,7 +86,7 @@ pub fn kept_safe(diners: [Diner], dishes: [Dish]) -> List<Diner> {
     }
   }
 
-  labels = dishes.map(dish => ingredients.phrases(dish.ingredients))
+  labels = dishes.map(dish => phrases(dish.ingredients))
   diners.map(diner => without_clashes(diner, dishes, labels))
 }
 
@@ -110,7 +104,7 @@ pub spec fn can_eat(diner: Diner, dish: Dish, dishes: [Dish]) -> Bool {
 
 fn without_clashes(diner: Diner, dishes: [Dish], labels: [List<Phrase>]) -> Diner {
   proved require labels.size == dishes.size and every at, dish in dishes {
-    identical(labels[at], ingredients.phrases(dish.ingredients))
+    identical(labels[at], phrases(dish.ingredients))
       and ingredients.are_phrases(labels[at], of: dish.ingredients)
   }
 
@@ -121,7 +115,7 @@ fn without_clashes(diner: Diner, dishes: [Dish], labels: [List<Phrase>]) -> Dine
     }
   }
 
-  avoided = ingredients.phrases(diner.avoids)
+  avoided = phrases(diner.avoids)
   var safe = copy diner
   for at, dish in dishes {
     invariant safe.appetite == diner.appetite and safe.limit == diner.limit
@@ -196,13 +190,14 @@ fn Diner.still_answered(
   claim every dish in result { dishes.has(dish) and @answers.has(dish.id) }
   claim every dish in dishes { result.has(dish) == @answer_stands(dish, avoids, old_dishes) }
 
-  avoided = ingredients.phrases(avoids)
-  unwarned = ingredients.new_names(avoids, @avoids)
+  avoided = phrases(avoids)
+  unwarned = ingredients.new_names(avoided, phrases(@avoids))
   dishes.filter(dish => {
     if not @accepts(dish) { return @answers.has(dish.id) }
-    old_dishes.has(dish)
-      and not ingredients.any_clash(ingredients.phrases(dish.ingredients), avoided)
-      and ingredients.lookalikes(dish.ingredients, unwarned).is_empty()
+    if not old_dishes.has(dish) { return false }
+    listed = phrases(dish.ingredients)
+    not ingredients.any_clash(listed, avoided)
+      and ingredients.lookalikes(listed, unwarned).is_empty()
   })
 }
 

@@ -3,7 +3,7 @@ import test_tabs { css }
 import unicode
 import server/scenarios { wait }
 import ./diner { Diner }
-import ./ingredients
+import ./ingredients { phrases }
 import ./main { play }
 import ./menu { Dish, Ingredient }
 import ./order { Line }
@@ -68,8 +68,9 @@ test "every character in Unicode finds each of its other forms, and is found by 
     for form in [unicode.nfd(name), unicode.nfkd(name), unicode.nfkc(name), "{name}\u{fe0f}"] {
       other = Ingredient.of(form) else continue
       if other == name { continue }
-      if ingredients.clashes([name], [other]).is_empty()
-          or ingredients.clashes([other], [name]).is_empty() {
+      (these, those) = (phrases([name]), phrases([other]))
+      if ingredients.clashes(these, those).is_empty()
+          or ingredients.clashes(those, these).is_empty() {
         missed.push_char(character)
       }
     }
@@ -120,7 +121,7 @@ fn outcomes(
   told = warnings.for_seat(0, bo, [Line { dish: pie, quantity: 1, portions: [1] }], corrected)
   [
     bo.must_avoid(pie),
-    bo.lookalikes_in(pie).is_empty(),
+    ingredients.lookalikes(phrases([listed]), phrases([avoided])).is_empty(),
     diner.kept_safe([bo], [pie])[0].accepts(pie),
     retyping.accepts(pie),
     next_week.accepts(pie),

@@ -1,44 +1,28 @@
 // Compares what a diner avoids with what a dish lists. Different people type the two, so "peanuts"
 // has to find "Peanut sauce", though "egg" mustn't find "eggplant".
+//
+// Each name is prepared once, as a Phrase. Three questions are then asked of those:
+// - `clashes`: does an ingredient have an avoided name in whole words? That rules its dish out.
+// - `lookalikes`: is either anywhere in the other's letters? That only brings a warning.
+// - `new_names`: is a name more than a known one in another case or encoding?
 import text_search
 import unicode
 import ./match_spec
 import ./menu { Ingredient }
 
-// Returns those of `listed` that have something from `avoided` in their names.
-pub fn clashes(listed: [Ingredient], avoided: [Ingredient]) -> List<Ingredient> {
-  claim every name in listed {
-    every other in avoided {
-      if match_spec.names(name, other) { result.has(name) }
-    }
-  }
-
-  // So a diner is shown a dish as ruled out just when an order would keep it from her.
-  claim result.is_empty() != any_clash(phrases(listed), phrases(avoided))
-
-  parts = phrases(avoided)
-  phrases(listed).filter(whole => parts.any(part => whole.has(part))).map(whole => whole.name)
-}
-
-pub fn any_clash(listed: [Phrase], avoided: [Phrase]) -> Bool {
-  claim every whole in listed {
-    every part in avoided {
-      if match_spec.names(whole.name, part.name) { result }
-    }
-  }
-
-  listed.any(whole => avoided.any(part => whole.has(part)))
-}
-
-data Word { text: Text, stem: List<u8>, is_unspaced: Bool }
-
-fn Word.new(text: Str) -> Word {
-  Word { text, stem: stem(text), is_unspaced: is_unspaced(text) }
-}
+// ## Preparing a name
 
 // A name that's ready to be compared.
-pub type Phrase { pub readonly name: Ingredient, plain: Text, readings: List<List<Word>> }
+pub type Phrase { pub readonly name: Ingredient, plain: Text, readings: List<Reading> }
+  claim @plain == plain(@name)
+  claim identical(@readings, readings(@name, @plain).map(texts => Reading(texts)))
   claim if match_spec.readings(@name) returns texts { are_ready(@readings, of: texts) }
+
+// One way to read a name. Ruling out goes by its `words`. Lookalikes go by its `letters`, which are
+// those words run together, and by the `forms` that those may have as a singular or a plural.
+data Reading { words: List<Word>, letters: Text, forms: List<Text> }
+
+data Word { text: Text, stem: List<u8>, is_unspaced: Bool }
 
 pub fn phrases(names: [Ingredient]) -> List<Phrase> {
   claim are_phrases(result, of: names)
@@ -51,60 +35,22 @@ pub spec fn are_phrases(ready: [Phrase], of: [Ingredient]) -> Bool {
 }
 
 fn Phrase.new(name: Ingredient) -> Phrase {
-  stemmed = readings(name).map(texts => texts.map(text => Word(text)))
-  Phrase { name, plain: plain(name).trim(), readings: stemmed }
+  plain_name = plain(name)
+  var ready = List<Reading>()
+  for texts in take readings(name, plain_name) { ready.push(Reading(texts)) }
+  Phrase { name, plain: plain_name, readings: ready }
 }
 
-pub fn Phrase.has(self, part: Phrase) -> Bool {
-  claim if match_spec.names(@name, part.name) { result }
-
-  // A name that has no words, such as an emoji, is looked for whole.
-  if part.readings.is_empty() {
-    return if part.plain.is_empty() { @plain.is_empty() } else { @plain.contains(part.plain) }
-  }
-
-  proof readings_share_runs(
-    match_spec.readings(@name),
-    match_spec.readings(part.name),
-    @readings,
-    part.readings,
-  )
-  @readings.any(whole => part.readings.any(words => has_run(whole, words)))
+fn Reading.new(take texts: List<Text>) -> Reading {
+  letters = texts.join("")
+  var stemmed = List<Word>()
+  for text in take texts { stemmed.push(Word(text)) }
+  Reading { words: stemmed, forms: forms_of(letters), letters }
 }
 
-fn has_run(whole: [Word], part: [Word]) -> Bool {
-  any start in 0..whole.size - part.size + 1 { is_at(whole, start, part) }
+fn Word.new(take text: Text) -> Word {
+  Word { stem: stem(text), is_unspaced: is_unspaced(text), text }
 }
-
-fn is_at(whole: [Word], start: Int, part: [Word]) -> Bool {
-  every at in 0..part.size { whole.get(start + at) is some(word) and word.has(part[at]) }
-}
-
-fn Word.has(self, part: Word) -> Bool {
-  are_alike(self, part) or (@is_unspaced and @text.contains(part.text))
-}
-
-// These scripts have no spaces, so what looks like one word may be several, as 花生酱 is.
-fn is_unspaced(word: Str) -> Bool {
-  claim same as match_spec.is_unspaced
-
-  for character in word.chars {
-    if has_no_spaces(character) { return true }
-  }
-
-  false
-}
-
-fn has_no_spaces(character: Char) -> Bool {
-  unicode.script(character) is :han | :hiragana | :katakana | :thai | :lao | :khmer | :myanmar
-}
-
-// A stem that joined "octopus" to "octopuses" would also join "roe" to "roses".
-fn are_alike(one: Word, other: Word) -> Bool {
-  one.stem == other.stem or adds_es(one.text, other.text) or adds_es(other.text, one.text)
-}
-
-fn adds_es(single: [u8], plural: [u8]) -> Bool { plural.strip_suffix("es") == single }
 
 // Gives the same text for all the ways of encoding a name, such as half-width or decorative
 // letters.
@@ -112,21 +58,22 @@ fn plain(name: Str) -> Text { unicode.nfkc(name.replace("\u{fe0f}", "")) }
 
 // Gives a name's words. Some signs stand for letters, and only a person can tell "ⓔⓖⓖ" from "eggⓋ"
 // or "egg™", so a name that has one is read both ways. A name that has no words has no readings.
-fn readings(name: Str) -> List<List<Text>> {
+fn readings(name: Str, plain_name: Str) -> List<List<Text>> {
+  proved require plain_name == plain(name)
   claim every texts in match_spec.readings(name) { texts.is_empty() or result.has(texts) }
 
-  (spelled, unsigned) = (words(name), without_signs(name))
+  (spelled, unsigned) = (words(plain_name), without_signs(name))
   var found = List<List<Text>>()
   if not spelled.is_empty() { found.push(spelled) }
   if unsigned != name {
-    apart = words(unsigned)
+    apart = words(plain(unsigned))
     if not apart.is_empty() and apart != spelled { found.push(apart) }
   }
 
   found
 }
 
-fn words(name: Str) -> List<Text> { split(text_search.fold(plain(name))) }
+fn words(plain_name: Str) -> List<Text> { split(text_search.fold(plain_name)) }
 
 // Puts a space for each sign and the marks on it. Where no spaces are written, a sign hides no
 // name, and is often a letter that came from a PDF, so those stay.
@@ -166,7 +113,28 @@ fn split(folded: Str) -> List<Text> {
   found
 }
 
-// Makes a regular English plural the same as its singular, as with tomatoes, anchovies and leaves.
+// These scripts have no spaces, so what looks like one word may be several, as 花生酱 is.
+fn is_unspaced(word: Str) -> Bool {
+  claim same as match_spec.is_unspaced
+
+  for character in word.chars {
+    if has_no_spaces(character) { return true }
+  }
+
+  false
+}
+
+fn has_no_spaces(character: Char) -> Bool {
+  unicode.script(character) is :han | :hiragana | :katakana | :thai | :lao | :khmer | :myanmar
+}
+
+// ## Plurals
+// Ruling out and lookalikes each have their own endings, and they differ. `stem` knows -ves and
+// drops a final e, and `forms_of` does neither. So "loaves" rules out "rye loaf", but doesn't warn
+// of "meatloaf".
+
+// For ruling out. This makes a regular English plural the same as its singular, as with tomatoes,
+// anchovies and leaves.
 fn stem(word: [u8]) -> List<u8> {
   single = without_s(word)
   bare = single.strip_suffix("e") else single
@@ -180,76 +148,135 @@ fn without_s(word: [u8]) -> [u8] {
   if word.ends_with("ss") { word } else { word.strip_suffix("s") else word }
 }
 
-// ## Near misses
+// A stem that joined "octopus" to "octopuses" would also join "roe" to "roses".
+fn are_alike(one: Word, other: Word) -> Bool {
+  one.stem == other.stem or adds_es(one.text, other.text) or adds_es(other.text, one.text)
+}
+
+fn adds_es(single: [u8], plural: [u8]) -> Bool { plural.strip_suffix("es") == single }
+
+// For lookalikes. These are looked for inside other names, so they're spelled out, and not stems.
+fn forms_of(letters: Str) -> List<Text> {
+  var forms = List<Text>()
+  for (ending, other) in [("", ""), ("s", ""), ("es", ""), ("ies", "y"), ("y", "ies")] {
+    if letters.strip_suffix(ending) is some(start) and not start.is_empty() {
+      forms.push("{start}{other}")
+    }
+  }
+
+  forms
+}
+
+// ## Ruling out
+
+// Returns those of `listed` that have something from `avoided` in their names.
+pub fn clashes(listed: [Phrase], avoided: [Phrase]) -> List<Ingredient> {
+  claim every whole in listed {
+    every part in avoided {
+      if match_spec.names(whole.name, part.name) { result.has(whole.name) }
+    }
+  }
+
+  // So a diner is shown a dish as ruled out just when an order would keep it from her.
+  claim result.is_empty() != any_clash(listed, avoided)
+
+  listed.filter_map(whole => if avoided.any(part => whole.has(part)) { whole.name } else { none })
+}
+
+pub fn any_clash(listed: [Phrase], avoided: [Phrase]) -> Bool {
+  claim every whole in listed {
+    every part in avoided {
+      if match_spec.names(whole.name, part.name) { result }
+    }
+  }
+
+  listed.any(whole => avoided.any(part => whole.has(part)))
+}
+
+pub fn Phrase.has(self, part: Phrase) -> Bool {
+  claim if match_spec.names(@name, part.name) { result }
+
+  // A name that has no words, such as an emoji, is looked for whole.
+  if part.readings.is_empty() {
+    sought = part.plain.trim()
+    return if sought.is_empty() { @plain.trim().is_empty() } else { @plain.contains(sought) }
+  }
+
+  proof readings_share_runs(
+    match_spec.readings(@name),
+    match_spec.readings(part.name),
+    @readings,
+    part.readings,
+  )
+  @readings.any(whole => part.readings.any(reading => has_run(whole.words, reading.words)))
+}
+
+fn has_run(whole: [Word], part: [Word]) -> Bool {
+  any start in 0..whole.size - part.size + 1 { is_at(whole, start, part) }
+}
+
+fn is_at(whole: [Word], start: Int, part: [Word]) -> Bool {
+  every at in 0..part.size { whole.get(start + at) is some(word) and word.has(part[at]) }
+}
+
+fn Word.has(self, part: Word) -> Bool {
+  are_alike(self, part) or (@is_unspaced and @text.contains(part.text))
+}
+
+// ## Lookalikes
 
 // Returns those of `listed` that have an avoided name anywhere in their letters, or are anywhere in
 // one's. Only she can tell "buttermilk" for "milk" from "eggplant" for "egg", so she's warned.
-pub fn lookalikes(listed: [Ingredient], avoided: [Ingredient]) -> List<Ingredient> {
-  claim every name in listed {
-    result.has(name) == any other in avoided { looks_like(name, other) }
+pub fn lookalikes(listed: [Phrase], avoided: [Phrase]) -> List<Ingredient> {
+  claim every phrase in listed {
+    result.has(phrase.name) == any other in avoided { looks_like(phrase.name, other.name) }
   }
 
-  others = avoided.map(name => Letters(name))
-  listed.filter(name => {
-    letters = Letters(name)
-    others.any(other => letters.has(other) or other.has(letters))
+  listed.filter_map(phrase => {
+    is_alike = avoided.any(other => phrase.has_letters_of(other) or other.has_letters_of(phrase))
+    if is_alike { phrase.name } else { none }
   })
 }
 
 pub spec fn looks_like(listed: Ingredient, avoided: Ingredient) -> Bool {
   opaque
 
-  Letters(listed).has(Letters(avoided)) or Letters(avoided).has(Letters(listed))
+  Phrase(listed).has_letters_of(Phrase(avoided)) or Phrase(avoided).has_letters_of(Phrase(listed))
 }
 
-// The words of each of a name's readings run together, and what those may be as a singular or a
-// plural.
-data Letters { texts: List<Text>, forms: List<Text> }
-
-fn Letters.new(name: Str) -> Letters {
-  texts = readings(name).map(reading => reading.join(""))
-  var forms = List<Text>()
-  for text in texts {
-    for (ending, other) in [("", ""), ("s", ""), ("es", ""), ("ies", "y"), ("y", "ies")] {
-      if text.strip_suffix(ending) is some(start) and not start.is_empty() {
-        forms.push("{start}{other}")
-      }
-    }
-  }
-
-  Letters { texts, forms }
-}
-
-fn Letters.has(self, part: Letters) -> Bool {
-  @texts.any(text => part.forms.any(form => text.contains(form)))
-}
-
-// ## New names
-
-// Returns those of `names` that aren't in `known`, even in another case or encoding.
-pub fn new_names(names: [Ingredient], known: [Ingredient]) -> List<Ingredient> {
-  claim every name in result { names.has(name) }
-  claim every name in names { result.has(name) != is_known(name, known) }
-
-  others = known.map(name => Spelling(name))
-  names.filter(name => {
-    spelling = Spelling(name)
-    not others.any(other => other.is_same(spelling))
+fn Phrase.has_letters_of(self, part: Phrase) -> Bool {
+  @readings.any(whole => {
+    part.readings.any(reading => reading.forms.any(form => whole.letters.contains(form)))
   })
 }
 
+// ## New names
+// Only a new name can bring a new warning, so this ignores both case and encoding. Her list, in
+// share/avoids.stet, ignores only case. So "ｍｉｌｋ" is added beside "milk" there, but isn't new
+// here.
+
+// Returns those of `names` that aren't in `known`, even in another case or encoding.
+pub fn new_names(names: [Phrase], known: [Phrase]) -> List<Phrase> {
+  claim every phrase in result { names.has(phrase) }
+  claim every phrase in names {
+    result.has(phrase) != any other in known { is_same_name(other.name, phrase.name) }
+  }
+
+  names.filter(phrase => not known.any(other => other.is_same(phrase)))
+}
+
 pub spec fn is_known(name: Ingredient, known: [Ingredient]) -> Bool {
+  any other in known { is_same_name(other, name) }
+}
+
+pub spec fn is_same_name(one: Ingredient, other: Ingredient) -> Bool {
   opaque
 
-  any other in known { Spelling(other).is_same(Spelling(name)) }
+  Phrase(one).is_same(Phrase(other))
 }
 
 // The readings have to agree too, since "milk¹" looks like more than "milk1" does.
-data Spelling { plain: Text, readings: List<List<Text>> }
-
-fn Spelling.new(name: Str) -> Spelling { Spelling { plain: plain(name), readings: readings(name) } }
-
-fn Spelling.is_same(self, other: Spelling) -> Bool {
+fn Phrase.is_same(self, other: Phrase) -> Bool {
   @readings == other.readings and text_search.equals_no_case(@plain, other.plain)
 }
 
@@ -282,36 +309,36 @@ proof fn runs_share_stemmed(whole: [Text], part: [Text], whole_words: [Word], pa
   }
 }
 
-spec fn are_ready(ready: [List<Word>], of: [List<Text>]) -> Bool {
+spec fn are_ready(ready: [Reading], of: [List<Text>]) -> Bool {
   every texts in of {
-    texts.is_empty() or any stemmed in ready { are_stemmed(stemmed, of: texts) }
+    texts.is_empty() or any reading in ready { are_stemmed(reading.words, of: texts) }
   }
 }
 
 proof fn readings_share_runs(
   wholes: [List<Text>],
   parts: [List<Text>],
-  ready_wholes: [List<Word>],
-  ready_parts: [List<Word>],
+  ready_wholes: [Reading],
+  ready_parts: [Reading],
 ) {
   require are_ready(ready_wholes, of: wholes) and are_ready(ready_parts, of: parts)
   claim if match_spec.is_among(wholes, parts) {
-    ready_wholes.any(whole => ready_parts.any(part => has_run(whole, part)))
+    ready_wholes.any(whole => ready_parts.any(part => has_run(whole.words, part.words)))
   }
 
   prove every whole in wholes {
     every part in parts {
-      every whole_words in ready_wholes {
-        every part_words in ready_parts {
-          not (are_stemmed(whole_words, whole) and are_stemmed(part_words, part))
+      every ready_whole in ready_wholes {
+        every ready_part in ready_parts {
+          not (are_stemmed(ready_whole.words, whole) and are_stemmed(ready_part.words, part))
             or not match_spec.has_run(whole, part)
-            or has_run(whole_words, part_words)
+            or has_run(ready_whole.words, ready_part.words)
         }
       }
     }
   } by {
-    if are_stemmed(whole_words, whole) and are_stemmed(part_words, part) {
-      runs_share_stemmed(whole, part, whole_words, part_words)
+    if are_stemmed(ready_whole.words, whole) and are_stemmed(ready_part.words, part) {
+      runs_share_stemmed(whole, part, ready_whole.words, ready_part.words)
     }
   }
 }

@@ -1,5 +1,5 @@
 fn finds(avoided: Ingredient, listed: Ingredient) -> Bool {
-  clashes([listed], [avoided]) == [listed]
+  clashes(phrases([listed]), phrases([avoided])) == [listed]
 }
 
 test "case, accents, punctuation and plurals make no difference" {
@@ -25,8 +25,9 @@ test "a sign that stands for letters or a number still ends a word" {
   expect finds("Peanut™", "peanuts")
     and finds("ⓟⓔⓐⓝⓤⓣ", "Peanut™")
     and finds("egg", "rice\u{fe0f}egg")
-  expect lookalikes(["buttermilk"], ["milk¹"]) == ["buttermilk"]
-  expect new_names(["milk¹", "MILK1", "ｍilk1"], ["milk1"]) == ["milk¹"]
+  expect lookalikes(phrases(["buttermilk"]), phrases(["milk¹"])) == ["buttermilk"]
+  added = new_names(phrases(["milk¹", "MILK1", "ｍilk1"]), phrases(["milk1"]))
+  expect added.map(phrase => phrase.name) == ["milk¹"]
 }
 
 test "a name that can't be seen rules out nothing else" {
@@ -65,6 +66,12 @@ test "a plural and its singular find each other" {
   expect match_spec.names(one, many) and match_spec.names(many, one)
 }
 
+test "ruling out knows a plural in -ves, and a lookalike doesn't" {
+  expect finds("loaves", "rye loaf") and finds("loaf", "rye loaves")
+  listed = phrases(["meatloaf", "strawberry"])
+  expect lookalikes(listed, phrases(["loaves", "berries"])) == ["strawberry"]
+}
+
 test "a final e makes no difference, and an emoji finds itself among words" {
   expect finds("gelatin", "gelatine") and finds("🥜", "🥜 sauce") and not finds("🥜", "🥚")
 }
@@ -77,7 +84,7 @@ test "in a language without spaces, a name is found inside a longer one" {
 test "an oyster isn't a key, however either is encoded" {
   oyster = each<Ingredient>("カキ", "ｶｷ")
   key = each<Ingredient>("カ\u{30ae}", "カキ\u{3099}", "ｶｷﾞ")
-  expect not finds(oyster, key) and lookalikes([key], [oyster]).is_empty()
+  expect not finds(oyster, key) and lookalikes(phrases([key]), phrases([oyster])).is_empty()
 }
 
 test "only whole words count" {
@@ -101,6 +108,8 @@ test "among words that look alike, just a singular and its plural match" {
 
 test "an ingredient always finds itself" (name: Ingredient) { expect finds(name, name) }
 
-expect clashes(["rice", "egg", "shrimp"], ["shrimp", "eggs"]) == ["egg", "shrimp"]
-expect clashes(["rice"], []).is_empty()
-expect lookalikes(["rice", "eggplant", "🥜", "shrimp"], ["eggs", "rye", "?"]) == ["eggplant"]
+expect clashes(phrases(["rice", "egg", "shrimp"]), phrases(["shrimp", "eggs"])) == ["egg", "shrimp"]
+expect clashes(phrases(["rice"]), phrases([])).is_empty()
+
+expect lookalikes(phrases(["rice", "eggplant", "🥜", "shrimp"]), phrases(["eggs", "rye", "?"]))
+  == ["eggplant"]

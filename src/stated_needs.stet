@@ -5,6 +5,7 @@ import text_search
 import server/backend { User }
 import ./choices
 import ./diner { Answer, Appetite, Diner, Limit }
+import ./ingredients { lookalikes, phrases }
 import ./menu { Dish, Ingredient, Ingredients }
 import ./state { State }
 
@@ -72,7 +73,9 @@ pub fn answer(
   // She only accepts a dish if her screen showed each lookalike that it now has.
   claim if succeeds and given is :accepted {
     her_seat(old db, db, id, user) is some((was, _))
-      and every name in was.lookalikes_in(seen.value) { warned_of.has(name) }
+      and every name in lookalikes(phrases(seen.value.ingredients), phrases(was.avoids)) {
+        warned_of.has(name)
+      }
   }
 
   choices.answer(user, edit db, id, seen, given, warned_of)

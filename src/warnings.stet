@@ -1,6 +1,6 @@
 // A final order doesn't follow its menu, so this finds whom a correction has put at risk.
 import ./diner { Diner }
-import ./ingredients
+import ./ingredients { phrases }
 import ./match_spec
 import ./menu { Dish, Ingredient, Restaurant }
 import ./order { Line }
@@ -31,9 +31,10 @@ pub fn for_seat(seat: Size, diner: Diner, lines: [Line], latest: Restaurant?) ->
 
 // `ordered` is a dish that she's served, as she accepted it, and `listed` is what it lists now.
 fn for_serving(seat: Size, diner: Diner, ordered: Dish, listed: [Ingredient]) -> Warning? {
-  avoided = ingredients.clashes(listed, diner.avoids)
-  added = ingredients.new_names(listed, ordered.ingredients).filter(name => not avoided.has(name))
-  lookalikes = ingredients.lookalikes(added, diner.avoids)
+  (now, hers) = (phrases(listed), phrases(diner.avoids))
+  avoided = ingredients.clashes(now, hers)
+  added = ingredients.new_names(now, phrases(ordered.ingredients))
+  lookalikes = ingredients.lookalikes(added, hers).filter(name => not avoided.has(name))
   if avoided.is_empty() and lookalikes.is_empty() { return none }
   Warning { seat, dish: ordered.name, avoided, lookalikes }
 }
