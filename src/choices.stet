@@ -1,4 +1,5 @@
-// A diner's own appetite and limit, what she avoids, and her answer to each dish.
+// A diner's own appetite and limit, what she avoids, and her answer to each dish. "Same as last
+// time" is in last_time.stet.
 import calls { Edit, Seen }
 import text_search
 import time
@@ -12,6 +13,8 @@ import ./ingredients { phrases }
 import ./menu { Dish, Ingredient, Ingredients }
 import ./state { State }
 
+part last_time
+
 // A dish is ruled out if `avoided` has any of its ingredients. She's only warned of `lookalikes`.
 pub data Choice {
   dish: Dish,
@@ -19,9 +22,6 @@ pub data Choice {
   avoided: List<Ingredient>,
   lookalikes: List<Ingredient>,
 }
-
-// The dinner that "Same as last time" would bring her choices from.
-pub data LastTime { id: Text, title: Text, day: time.Date }
 
 pub data Plate {
   appetite: Appetite,
@@ -56,10 +56,7 @@ export query mine(user: User, db: State, id: Text) -> Plate? {
     avoids: me.avoids,
     unlisted: unlisted.map(phrase => phrase.name),
     choices,
-    last_time: access.last_time_id(db, user, dinner).map(last_id => {
-      terms = access.dinner(db, user, last_id, :see).terms
-      LastTime { id: last_id, title: terms.title, day: terms.day }
-    }),
+    last_time: find_last_time(db, user, dinner),
   }
 }
 
@@ -153,77 +150,6 @@ fn check_may_accept(me: Diner, dish: Dish, warned_of: [Ingredient]) {
   if not ingredients.lookalikes(listed, avoided).all(name => warned_of.has(name)) {
     fail calls.invalid("{dish.name} now has a warning for you. Have another look.")
   }
-}
-
-const last_time_changed = "That dinner no longer counts as last time. Have another look."
-
-const too_many_to_avoid =
-  "With last time's, you'd avoid more than 30 ingredients. Remove some, and try again."
-
-// `last_id` is the dinner that her screen named. Returns how many answers came over.
-export mutation repeat_last_time(user: User, edit db: State, id: Text, last_id: Text) -> Int {
-  claim db.differs_only_in_dinner(old db, id)
-  claim if succeeds {
-    changes_only_own_seat((old db).saved_dinner(id), db.saved_dinner(id), user)
-  }
-
-  // Her seat is made from her own at the two dinners.
-  claim if succeeds {
-    (old db).saved_dinner(id) is some(before)
-      and db.saved_dinner(id) is some(after)
-      and (old db).saved_dinner(last_id) is some(last)
-      and before.seat_of(user.id) is some(at)
-      and last.seat_of(user.id) is some(last_at)
-      and after.diners.get(at) is some(now)
-      and now.repeats(before.diners[at], before.menu, last.diners[last_at], last.menu)
-  }
-
-  var dinner = access.dinner(db, user, id, :choose)
-  seat = access.own_seat(user, dinner)
-  (then, old_menu) = seat_last_time(db, user, dinner, last_id)
-  (me, count) = repeated(dinner.diners[seat], dinner.menu, then, old_menu)
-  prove db.saved_dinner(id) is some(saved) and identical(saved, dinner) and not saved.is_final()
-  dinner.change_seat(seat, me)
-  db.save_dinner(id, dinner)
-  count
-}
-
-// This is all that the proofs of `State.rules` need to know about a press.
-spec fn changes_only_own_seat(was: Dinner?, now: Dinner?, user: User) -> Bool {
-  (some(before), some(after)) = (was, now) else return false
-  not before.is_final()
-    and identical(after, Dinner { ..before, diners: after.diners, revision: after.revision })
-    and after.revision > before.revision
-    and identical(
-      dinner_rules.all_but(after.diners, user.id),
-      dinner_rules.all_but(before.diners, user.id),
-    )
-    and dinner_rules.have_one_seat_each(after.diners)
-      == dinner_rules.have_one_seat_each(before.diners)
-}
-
-// Gives her seat after the press, and how many answers came over.
-fn repeated(was: Diner, dishes: [Dish], then: Diner, old_dishes: [Dish]) -> (Diner, Size) {
-  claim fails or (result.0.id == was.id and result.0.repeats(was, dishes, then, old_dishes))
-
-  names = changed_avoids(was.avoids, then.avoids, []) else fail calls.invalid(too_many_to_avoid)
-  var me = copy was
-  count = me.bring_over(names, dishes, then, old_dishes)
-  (me, count)
-}
-
-// Gives her own seat last time, and the menu as it then was.
-fn seat_last_time(db: State, user: User, dinner: Dinner, last_id: Str) -> (Diner, List<Dish>) {
-  claim if succeeds {
-    db.saved_dinner(last_id) is some(last)
-      and last.seat_of(user.id) is some(seat)
-      and identical(result, (last.diners[seat], last.menu))
-  }
-
-  if access.last_time_id(db, user, dinner) != last_id { fail calls.invalid(last_time_changed) }
-
-  last = access.dinner(db, user, last_id, :see)
-  (last.diners[access.own_seat(user, last)], last.menu)
 }
 
 export mutation finish(user: User, edit db: State, id: Text) {

@@ -1,5 +1,4 @@
 // One person at a dinner's table, and what she has said that she'll eat.
-import text_search
 import ../share/money { Money }
 import ./ingredients { Phrase, phrases }
 import ./match_spec
@@ -139,148 +138,4 @@ fn without_clashes(diner: Diner, dishes: [Dish], labels: [List<Phrase>]) -> Dine
   }
 
   safe
-}
-
-// ## Same as last time
-
-// Brings over her answers from another dinner, where she was `then` and the menu was `old_dishes`,
-// and returns how many came. `avoids` is her list with that dinner's added.
-pub fn Diner.bring_over(
-  edit self,
-  avoids: Ingredients,
-  dishes: [Dish],
-  then: Diner,
-  old_dishes: [Dish],
-) -> Size {
-  claim identical(self, Diner { ..old self, avoids, answers: @answers })
-  claim @swaps_no_answer(old self, then)
-  claim @has_old_answers(old self, dishes, then, old_dishes)
-  claim @accepts_nothing_unseen(old self, dishes, then, old_dishes)
-
-  // This comes first, so that an answer that a new name takes back isn't swapped for an old one.
-  coming = then.still_answered(dishes, avoids, old_dishes).filter(dish => not @answers.has(dish.id))
-  if avoids != @avoids { @set_avoids(avoids, dishes) }
-
-  spec kept = @answers
-  for at, dish in coming {
-    invariant identical(self, Diner { ..old self, avoids, answers: @answers })
-    invariant every id: Text {
-      @answers.get(id)
-        == if any done in coming[..at] { done.id == id } {
-          then.answers.get(id)
-        } else {
-          kept.get(id)
-        }
-    }
-
-    @answers[dish.id] = then.answers.get(dish.id) else never
-  }
-
-  coming.size
-}
-
-// Gives those of today's `dishes` for which her answer still stands, now that she avoids `avoids`.
-// She accepted a dish as it was in `old_dishes`, and was only warned about what she then avoided.
-fn Diner.still_answered(
-  self,
-  dishes: [Dish],
-  avoids: Ingredients,
-  old_dishes: [Dish],
-) -> List<Dish> {
-  claim every dish in result { dishes.has(dish) and @answers.has(dish.id) }
-  claim every dish in dishes { result.has(dish) == @answer_stands(dish, avoids, old_dishes) }
-
-  avoided = phrases(avoids)
-  unwarned = ingredients.new_names(avoided, phrases(@avoids))
-  dishes.filter(dish => {
-    if not @accepts(dish) { return @answers.has(dish.id) }
-    if not old_dishes.has(dish) { return false }
-    listed = phrases(dish.ingredients)
-    not ingredients.any_clash(listed, avoided)
-      and ingredients.lookalikes(listed, unwarned).is_empty()
-  })
-}
-
-// A refusal always stands. An acceptance does if the dish hasn't changed, isn't ruled out, and has
-// no lookalike of a name that's new since then.
-spec fn Diner.answer_stands(self, dish: Dish, avoids: Ingredients, old_dishes: [Dish]) -> Bool {
-  opaque
-
-  given = @answers.get(dish.id) else return false
-  given is :refused
-    or (old_dishes.has(dish)
-      and not Diner { ..self, avoids }.must_avoid(dish)
-      and every name in avoids {
-        ingredients.is_known(name, @avoids)
-          or every listed in dish.ingredients { not ingredients.looks_like(listed, name) }
-      })
-}
-
-// What "Same as last time" has to make of her seat, which was `was`.
-pub spec fn Diner.repeats(
-  self,
-  was: Diner,
-  dishes: [Dish],
-  then: Diner,
-  old_dishes: [Dish],
-) -> Bool {
-  opaque
-
-  identical(self, Diner { ..was, avoids: @avoids, answers: @answers })
-    and (every name in was.avoids { @avoids.has(name) })
-    and (every name in @avoids { was.avoids.has(name) or then.avoids.has(name) })
-    and (every name in then.avoids {
-      any saved in @avoids { saved == name or text_search.equals_no_case(saved, name) }
-    })
-    and @swaps_no_answer(was, then)
-    and @has_old_answers(was, dishes, then, old_dishes)
-    and @accepts_nothing_unseen(was, dishes, then, old_dishes)
-}
-
-// Each answer is the one that she had here or, only if she had none, the one that she gave then.
-spec fn Diner.swaps_no_answer(self, was: Diner, then: Diner) -> Bool {
-  opaque
-
-  every id: Text {
-    if @answers.get(id) is some(given) { given == (was.answers.get(id) else then.answers.get(id)) }
-  }
-}
-
-// Each dish that she hadn't answered has her old answer, if that still stands.
-spec fn Diner.has_old_answers(
-  self,
-  was: Diner,
-  dishes: [Dish],
-  then: Diner,
-  old_dishes: [Dish],
-) -> Bool {
-  opaque
-
-  every dish in dishes {
-    if not was.answers.has(dish.id) and then.answer_stands(dish, @avoids, old_dishes) {
-      @answers.get(dish.id) == then.answers.get(dish.id)
-    }
-  }
-}
-
-// An acceptance from here has no new warning, and one from then still stands.
-spec fn Diner.accepts_nothing_unseen(
-  self,
-  was: Diner,
-  dishes: [Dish],
-  then: Diner,
-  old_dishes: [Dish],
-) -> Bool {
-  opaque
-
-  every dish in dishes {
-    if @accepts(dish) and was.accepts(dish) {
-      @accepts_no_new_lookalike(was, [dish])
-    } else if @accepts(dish) {
-      // Answers go by id, and a proof doesn't know that each dish has its own.
-      any same in dishes {
-        same.id == dish.id and then.answer_stands(same, @avoids, old_dishes)
-      }
-    }
-  }
 }

@@ -2,6 +2,7 @@
 import test_tabs { css }
 import unicode
 import server/scenarios { wait }
+import ./choices
 import ./diner { Diner }
 import ./ingredients { phrases }
 import ./main { play }
@@ -113,8 +114,8 @@ fn outcomes(
 
   var retyping = copy bo
   retyping.set_avoids([avoided, avoided_again], [pie])
-  var next_week = Diner { id: "bo", appetite: 1, avoids: [avoided_again] }
-  _ = next_week.bring_over([avoided_again, avoided], [pie], bo, [pie])
+  returning = Diner { id: "bo", appetite: 1, avoids: [avoided_again] }
+  (next_week, _) = choices.bring_over(choices.OldSeat { diner: bo, menu: [pie] }, returning, [pie])
 
   contact = menu.Contact { name: "Corner", phone: "" }
   corrected = menu.Restaurant { contact, dishes: [pie_with(listed_again)] }
