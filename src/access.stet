@@ -3,11 +3,12 @@
 import calls
 import server/backend { User }
 import server/private_rows
+import ../share/ingredient_limits { Ingredient }
 import ../share/money { Money }
 import ./account
 import ./diner { Diner, Limit }
 import ./dinner { Dinner }
-import ./menu { Dish, Ingredient, Restaurant }
+import ./menu { Dish, Restaurant }
 import ./namesakes
 import ./order { Order }
 import ./search { Proposal }

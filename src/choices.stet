@@ -5,12 +5,13 @@ import text_search
 import time
 import server/backend { User }
 import ../share/avoids
+import ../share/ingredient_limits { Ingredient, Ingredients, max_ingredients, too_many }
 import ./access
 import ./diner { Answer, Appetite, Diner, Limit }
 import ./dinner { Dinner }
 import ./dinner_rules
 import ./ingredients { phrases }
-import ./menu { Dish, Ingredient, Ingredients }
+import ./menu { Dish }
 import ./state { State }
 
 part last_time
@@ -88,8 +89,7 @@ export mutation change_avoids(
   var dinner = access.dinner(db, user, id, :choose)
   seat = access.own_seat(user, dinner)
   var me = dinner.diners[seat]
-  names =
-    changed_avoids(me.avoids, added, removed) else fail calls.invalid("List up to 30 ingredients.")
+  names = changed_avoids(me.avoids, added, removed) else fail calls.invalid(too_many)
   me.set_avoids(names, dinner.menu)
   dinner.change_seat(seat, me)
   db.save_dinner(id, dinner)

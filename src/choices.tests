@@ -2,6 +2,7 @@ import random
 import tasks
 import test_tabs { BrowserTab, css }
 import server/scenarios { TestClient, becomes_true, wait }
+import ../share/ingredient_limits { Ingredient, Ingredients }
 import ./account { joined }
 import ./dinners
 import ./hosting

@@ -1,8 +1,9 @@
 // One person at a dinner's table, and what she has said that she'll eat.
+import ../share/ingredient_limits { Ingredients }
 import ../share/money { Money }
 import ./ingredients { Phrase, phrases }
 import ./match_spec
-import ./menu { Dish, Ingredient, Ingredients }
+import ./menu { Dish }
 
 pub type Appetite = Int where 1 <= it <= 10, "Choose from 1 to 10 portions."
 pub type Answer = accepted | refused

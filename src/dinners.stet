@@ -1,11 +1,12 @@
 // What people see of the dinners that they're part of.
 import server/backend { User }
+import ../share/ingredient_limits { Ingredient }
 import ../share/money { Money }
 import ./access
 import ./diner { Limit }
 import ./dinner { Dinner, Terms }
 import ./finalizing
-import ./menu { Contact, Dish, Ingredient }
+import ./menu { Contact, Dish }
 import ./namesakes { names_at }
 import ./order { Order, portions_for }
 import ./order_view { OrderView }

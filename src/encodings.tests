@@ -2,11 +2,12 @@
 import test_tabs { css }
 import unicode
 import server/scenarios { wait }
+import ../share/ingredient_limits { Ingredient }
 import ./choices
 import ./diner { Diner }
 import ./ingredients { phrases }
 import ./main { play }
-import ./menu { Dish, Ingredient }
+import ./menu { Dish }
 import ./order { Line }
 import ./party { Party, accept, avoid, edit_dish, order_of }
 import ./warnings

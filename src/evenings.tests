@@ -2,13 +2,14 @@
 // The ingredients are single words, which the test can compare for itself.
 import calls { Edit, Seen }
 import server/scenarios { Reply }
+import ../share/ingredient_limits { Ingredient }
 import ./choices
 import ./diner { Answer, Limit }
 import ./dinners
 import ./finalizing
 import ./hosting
 import ./main { play }
-import ./menu { Dish, DishDetails, Ingredient }
+import ./menu { Dish, DishDetails }
 import ./party { Party, menu_of, plate_of, revision }
 import ./restaurants
 

@@ -7,8 +7,9 @@
 // - `new_names`: is a name more than a known one in another case or encoding?
 import text_search
 import unicode
+import ../share/ingredient_limits { Ingredient }
 import ./match_spec
-import ./menu { Ingredient }
+import ./menu
 
 // ## Preparing a name
 

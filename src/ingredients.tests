@@ -1,3 +1,5 @@
+import ../share/ingredient_limits { Ingredient }
+
 fn finds(avoided: Ingredient, listed: Ingredient) -> Bool {
   clashes(phrases([listed]), phrases([avoided])) == [listed]
 }

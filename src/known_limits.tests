@@ -3,11 +3,12 @@
 import test_tabs { css }
 import time
 import server/scenarios { wait }
+import ../share/ingredient_limits { Ingredient }
 import ./dinner { Terms }
 import ./dinners
 import ./hosting
 import ./main { play }
-import ./menu { DishDetails, Ingredient }
+import ./menu { DishDetails }
 import ./party {
   Party, accept, avoid, choice_named, edit_dish, menu_of, order_of, plate_of, sit_down,
 }

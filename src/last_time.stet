@@ -14,8 +14,8 @@ pub data OldSeat { diner: Diner, menu: List<Dish> }
 
 const last_time_changed = "That dinner no longer counts as last time. Have another look."
 
-const too_many_to_avoid =
-  "With last time's, you'd avoid more than 30 ingredients. Remove some, and try again."
+const too_many_to_avoid = "With last time's, you'd avoid more than {max_ingredients} ingredients. "
+  + "Remove some, and try again."
 
 fn find_last_time(db: State, user: User, dinner: Dinner) -> LastTime? {
   id = try access.last_time_id(db, user, dinner)

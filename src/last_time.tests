@@ -5,6 +5,7 @@ import tasks
 import test_tabs { css }
 import time
 import server/scenarios { TestClient, becomes_true, kill, start }
+import ../share/ingredient_limits { Ingredient, Ingredients }
 import ./account { joined }
 import ./choices { Plate }
 import ./diner { Answer }
@@ -12,7 +13,7 @@ import ./dinner { Terms }
 import ./dinners
 import ./hosting
 import ./main { play }
-import ./menu { Dish, DishDetails, Ingredient, Ingredients, Name }
+import ./menu { Dish, DishDetails, Name }
 import ./party {
   Party, accept, answers_of, avoid, dish_named, edit_dish, entry_named, order_of, plate_of, refuse,
   reopen, seated, sit_down, spices,

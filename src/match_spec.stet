@@ -2,7 +2,8 @@
 // ingredients.stet, so neither may use the other's code, however alike they look.
 import text_search
 import unicode
-import ./menu { Ingredient }
+import ../share/ingredient_limits { Ingredient }
+import ./menu
 
 pub fn names(listed: Str, avoided: Str) -> Bool { is_among(readings(listed), readings(avoided)) }
 

@@ -1,5 +1,6 @@
 // A restaurant and its dishes, as a host enters them. A form shows the message that follows each
 // `where`.
+import ../share/ingredient_limits { Ingredients }
 import ../share/money { Money }
 
 pub const max_dishes = 100
@@ -11,11 +12,6 @@ pub type Name = Text
 pub type Phone = Text where it.char_count() <= 30, "Enter a number of up to 30 characters."
 pub type Price = Money where 0.01 <= it <= 1000, "Enter a price from $0.01 to $1,000."
 pub type Portions = Int where 1 <= it <= 50, "Enter from 1 to 50 portions."
-
-pub type Ingredient = Text
-  where not it.is_blank() and it.char_count() <= 40, "Keep each ingredient to 40 characters."
-
-pub type Ingredients = List<Ingredient> where it.size <= 30, "List up to 30 ingredients."
 
 // The part of a dish that its form edits.
 pub data DishDetails { name: Name, price: Price, portions: Portions, ingredients: Ingredients = [] }

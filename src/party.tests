@@ -3,6 +3,7 @@
 import calls { Edit, Seen }
 import time
 import server/scenarios { TestClient }
+import ../share/ingredient_limits { Ingredient, Ingredients }
 import ./account { joined }
 import ./choices { Choice, Plate }
 import ./diner { Appetite, Limit }
@@ -10,7 +11,7 @@ import ./dinner { Budget, Terms }
 import ./dinners
 import ./finalizing
 import ./hosting
-import ./menu { Contact, Dish, DishDetails, Ingredient, Ingredients }
+import ./menu { Contact, Dish, DishDetails }
 import ./restaurants { Menu, MenuEntry }
 import ./seats
 

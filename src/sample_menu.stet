@@ -1,5 +1,6 @@
 // A made-up restaurant, for trying the app before typing in a real menu.
-import ./menu { Contact, DishDetails, Ingredients, Name, Portions, Price }
+import ../share/ingredient_limits { Ingredients }
+import ./menu { Contact, DishDetails, Name, Portions, Price }
 
 pub const contact: Contact = Contact { name: "Golden Lotus (sample)", phone: "555-0142" }
 

@@ -1,5 +1,6 @@
 // These tests break each rule in `State.rules` on purpose. The mutations never do, so nothing else
 // would notice if a rule were weakened or removed. The same works for a rule that you add.
+import ../share/ingredient_limits { Ingredient }
 import ./diner { Diner }
 import ./menu { Contact, Dish }
 import ./party { terms_with }
@@ -42,7 +43,7 @@ test "only its owner changes a restaurant" {
 // ## How much one account may store
 
 fn largest_dish(id: Str) -> Dish {
-  ingredient = menu.Ingredient("🥜".repeat(40))
+  ingredient = Ingredient("🥜".repeat(40))
   Dish { id, name: "Pie", price: 1, portions: 1, ingredients: List.filled(30, ingredient) }
 }
 

@@ -3,10 +3,11 @@
 import calls { Edit, Seen }
 import text_search
 import server/backend { User }
+import ../share/ingredient_limits { Ingredient, Ingredients }
 import ./choices
 import ./diner { Answer, Appetite, Diner, Limit }
 import ./ingredients { lookalikes, phrases }
-import ./menu { Dish, Ingredient, Ingredients }
+import ./menu { Dish }
 import ./state { State }
 
 pub fn set_appetite(user: User, edit db: State, id: Text, appetite: Appetite) {

@@ -3,10 +3,10 @@
 // is told.
 import test_tabs { BrowserTab, css, role }
 import server/scenarios { TestClient, becomes_true, wait }
+import ../share/ingredient_limits { Ingredients }
 import ./account { joined }
 import ./dinners
 import ./main { play }
-import ./menu { Ingredients }
 import ./party { Party, accept, avoid, edit_dish, menu_of, open_dinner, order_of, plate_of, spices }
 import ./restaurants
 

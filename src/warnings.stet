@@ -1,8 +1,9 @@
 // A final order doesn't follow its menu, so this finds whom a correction has put at risk.
+import ../share/ingredient_limits { Ingredient }
 import ./diner { Diner }
 import ./ingredients { phrases }
 import ./match_spec
-import ./menu { Dish, Ingredient, Restaurant }
+import ./menu { Dish, Restaurant }
 import ./order { Line }
 
 // This is all that a diner is told of the later menu, so `dish` is the name that the order has.

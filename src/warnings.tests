@@ -2,11 +2,12 @@ import calls { Edit, Seen }
 import random
 import test_tabs { BrowserTab, css }
 import server/scenarios { TestClient, kill, start, wait }
+import ../share/ingredient_limits { Ingredient, Ingredients }
 import ./account { joined }
 import ./choices
 import ./dinners
 import ./main { play }
-import ./menu { DishDetails, Ingredient, Ingredients }
+import ./menu { DishDetails }
 import ./order_view { OrderView }
 import ./party {
   Party, accept, avoid, edit_dish, menu_of, plate_of, remove_dish, reopen, seated, sit_down,

@@ -5,8 +5,8 @@ import json { Json }
 import page
 import storage
 import ../../share/avoids
+import ../../share/ingredient_limits { fitting, limit_broken_by }
 import ../../src/choices
-import ./ingredient_field { fitting, limit_broken_by }
 
 data Entry {
   name: Text,

@@ -4,7 +4,7 @@ import browser
 import text_search
 import unicode
 import widgets/combobox { MultiSelect, Option }
-import ../../src/menu { Ingredient, Ingredients }
+import ../../share/ingredient_limits { Ingredient }
 
 // A name that can't be saved may be an allergen. So this passes it on with the rest, and `children`
 // has to say what's wrong. `on.type` is given the names that are in the field and not yet ended.
@@ -85,25 +85,3 @@ fn suggestions(typed: Text, chosen: [Text], known: [Ingredient]) -> List<Text> {
 }
 
 fn option_for(name: Text) -> Option { Option { value: name, label: name } }
-
-// Returns those of the names that can be saved.
-pub fn fitting(names: [Text]) -> Ingredients {
-  short = names.filter_map(name => Ingredient.of(name))
-  short[..min(short.size, 30)]
-}
-
-// Says why `name` can't be saved in a list of `count` names, or gives none if it can.
-pub fn limit_broken_by(name: Str, count: Int) -> Text? {
-  if Ingredient.of(name) is none {
-    "“{name}” can't be saved. Keep each ingredient to 40 characters."
-  } else if count > 30 {
-    "“{name}” can't be saved. List up to 30 ingredients."
-  } else {
-    none
-  }
-}
-
-pub fn first_problem(names: [Text]) -> Text? {
-  saved = fitting(names)
-  limit_broken_by(try names.first_where(name => not saved.any(other => other == name)), names.size)
-}

@@ -3,9 +3,10 @@ import calls
 import drafts
 import editing { Draft }
 import widgets/dialog { Dialog }
+import ../../share/ingredient_limits { first_problem }
 import ../../src/menu { DishDetails }
 import ../../src/restaurants { Menu, MenuEntry }
-import ./ingredient_field { IngredientField, first_problem }
+import ./ingredient_field { IngredientField }
 import ./layout { Field, SaveOrCancel }
 
 pub view NewDishForm(restaurant: Menu) {
