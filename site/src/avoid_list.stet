@@ -5,8 +5,9 @@ import json { Json }
 import page
 import storage
 import ../../share/avoids
-import ../../share/ingredient_limits { fitting, limit_broken_by }
+import ../../share/ingredient_limits { Ingredient, fitting, limit_broken_by }
 import ../../src/choices
+import ./ingredient_field { IngredientField }
 
 data Entry {
   name: Text,
@@ -21,13 +22,22 @@ fn Entry.is_in(self, names: [Text]) -> Bool {
   names.has(@name) or avoids.changed(names, [@name], @replaces) == names
 }
 
+// A name in her field. One that has been sent is saved, or on its way.
+data Chip { name: Text, is_sent: Bool }
+
+// The field ignores a name that it already has, so an unsaved one's label ends in a space. Entering
+// it again then tries again, and isn't taken for removing the name that she was correcting.
+fn Chip.label(self) -> Text {
+  if @is_sent { @name } else { "{@name} " }
+}
+
 pub helper avoid_list(id: Text, saved: List<Text>, has_field: Bool) {
   live entries = storage.slot("avoids {id}", List<Entry>())
   var field_id = page.uuid()
   live sending = Server.choices.change_avoids.pending.filter(call => call.args.id == id)
 
   // This has the changes that are on their way, or she couldn't take one back.
-  pub live avoided = {
+  live avoided = {
     var names = copy saved
     for call in @sending {
       names = avoids.changed(names, call.args.added, call.args.removed)
@@ -39,6 +49,11 @@ pub helper avoid_list(id: Text, saved: List<Text>, has_field: Bool) {
   // These have left the field, and aren't on their way. One comes back here if its call fails.
   live waiting = @entries.value.filter(it => it.typed_in != @field_id and not it.is_in(@avoided))
   pub live unsaved = Set.of(@waiting.map(entry => entry.name)).into_list()
+
+  live chips = @avoided.map(name => Chip { name, is_sent: true })
+    + @unsaved.map(name => Chip { name, is_sent: false })
+
+  pub live labels = @chips.map(chip => chip.label())
 
   // When the field goes, whatever was in it is waiting.
   task renew_field {
@@ -67,8 +82,14 @@ pub helper avoid_list(id: Text, saved: List<Text>, has_field: Bool) {
     @entries.set(kept + names.map(name => Entry { name, typed_in: @field_id }))
   }
 
+  // The field now has `entered` in place of `labels`.
+  pub fn set_labels(entered: [Text]) {
+    gone = @chips.filter(chip => not entered.has(chip.label())).map(chip => chip.name)
+    change(entered.filter(name => not @labels.has(name)), gone)
+  }
+
   // She has entered `added` in place of `gone`. Either may be empty.
-  pub fn change(added: [Text], gone: [Text]) {
+  fn change(added: [Text], gone: [Text]) {
     saved_gone = gone.filter(name => @avoided.has(name))
     ended = @waiting.filter(entry => gone.has(entry.name) or added.has(entry.name))
     replaces = saved_gone + ended.flat_map(entry => entry.replaces)
@@ -104,6 +125,19 @@ pub helper avoid_list(id: Text, saved: List<Text>, has_field: Bool) {
   }
 
   pub fn forget_unsaved() { @entries.set([]) }
+}
+
+// `known` has the menu's ingredients, to suggest.
+pub view AvoidField(list: avoid_list, known: [Ingredient]) {
+  <IngredientField
+    label="Ingredients you avoid"
+    chosen={list.labels}
+    known={known}
+    on.type={list.set_typed(value)}
+    on.change={list.set_labels(value)}
+  >
+    <UnsavedAvoids list={list}/>
+  </IngredientField>
 }
 
 // `final_host` is the host's name if the order is final, when it's too late to save anything.

@@ -6,9 +6,8 @@ import locale
 import widgets/toasts
 import ../../src/choices { Choice, LastTime, Plate }
 import ../../src/diner { Limit }
-import ./avoid_list { UnsavedAvoids, avoid_list }
+import ./avoid_list { AvoidField, avoid_list }
 import ./dinner_forms { AppetiteOptions }
-import ./ingredient_field { IngredientField }
 import ./layout { Field }
 import ./wording { dollars, portions }
 
@@ -74,20 +73,6 @@ view SameAsLastTime(id: Text, last: LastTime) {
 view Needs(id: Text, plate: Plate, avoids: avoid_list) {
   live appetite = Server.choices.set_appetite.pending_for(id)?.appetite else plate.appetite
 
-  // The field ignores a name that it already has, so an unsaved one's chip ends in a space.
-  // Entering it again then tries again, and isn't taken for removing the name that she was
-  // correcting.
-  live chips = avoids.avoided + avoids.unsaved.map(name => "{name} ")
-
-  fn avoid(entered: [Text]) {
-    var gone = List<Text>()
-    for at, name in avoids.avoided + avoids.unsaved {
-      if not entered.has(@chips[at]) { gone.push(name) }
-    }
-
-    avoids.change(entered.filter(name => not @chips.has(name)), gone)
-  }
-
   <div class="needs">
     <label>
       "Your appetite"
@@ -96,15 +81,7 @@ view Needs(id: Text, plate: Plate, avoids: avoid_list) {
       </select>
     </label>
     <div class="stack tight">
-      <IngredientField
-        label="Ingredients you avoid"
-        chosen={@chips}
-        known={plate.choices.flat_map(choice => choice.dish.ingredients)}
-        on.type={avoids.set_typed(value)}
-        on.change={avoid(value)}
-      >
-        <UnsavedAvoids list={avoids}/>
-      </IngredientField>
+      <AvoidField list={avoids} known={plate.choices.flat_map(choice => choice.dish.ingredients)}/>
       <small class="muted">"Only you and the host can see these."</small>
     </div>
   </div>
