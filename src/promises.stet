@@ -1,4 +1,4 @@
-// What a final order promises. `State.rules` refuses to save one that breaks any of these. They
+// What a final order promises. order_rules.stet refuses to save one that breaks any of these. They
 // don't use the search, the planner or the billing, so a mistake there can't excuse itself.
 import ./dinner { Dinner, Terms }
 import ./match_spec
