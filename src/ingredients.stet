@@ -15,8 +15,7 @@ import ./menu
 
 // A name that's ready to be compared.
 pub type Phrase { pub readonly name: Ingredient, plain: Text, readings: List<Reading> }
-  claim @plain == plain(@name)
-  claim identical(@readings, readings(@name, @plain).map(texts => Reading(texts)))
+  claim @plain == plain(@name) and identical(@readings, readings_for(@name))
   claim if match_spec.readings(@name) returns texts { are_ready(@readings, of: texts) }
 
 // One way to read a name. Ruling out goes by its `words`. Lookalikes go by its `letters`, which are
@@ -35,6 +34,11 @@ pub spec fn are_phrases(ready: [Phrase], of: [Ingredient]) -> Bool {
   ready.size == of.size and every at, name in of { ready[at].name == name }
 }
 
+// A phrase depends on nothing but its name, so a claim can go by that.
+spec fn readings_for(name: Ingredient) -> List<Reading> {
+  readings(name, plain(name)).map(texts => Reading(texts))
+}
+
 fn Phrase.new(name: Ingredient) -> Phrase {
   plain_name = plain(name)
   var ready = List<Reading>()
@@ -43,6 +47,8 @@ fn Phrase.new(name: Ingredient) -> Phrase {
 }
 
 fn Reading.new(take texts: List<Text>) -> Reading {
+  claim are_stemmed(result.words, of: texts)
+
   letters = texts.join("")
   var stemmed = List<Word>()
   for text in take texts { stemmed.push(Word(text)) }
@@ -234,7 +240,10 @@ pub fn lookalikes(listed: [Phrase], avoided: [Phrase]) -> List<Ingredient> {
   }
 
   listed.filter_map(phrase => {
-    is_alike = avoided.any(other => phrase.has_letters_of(other) or other.has_letters_of(phrase))
+    is_alike = avoided.any(other => {
+      are_inside(phrase.readings, other.readings) or are_inside(other.readings, phrase.readings)
+    })
+
     if is_alike { phrase.name } else { none }
   })
 }
@@ -242,13 +251,12 @@ pub fn lookalikes(listed: [Phrase], avoided: [Phrase]) -> List<Ingredient> {
 pub spec fn looks_like(listed: Ingredient, avoided: Ingredient) -> Bool {
   opaque
 
-  Phrase(listed).has_letters_of(Phrase(avoided)) or Phrase(avoided).has_letters_of(Phrase(listed))
+  are_inside(readings_for(listed), readings_for(avoided))
+    or are_inside(readings_for(avoided), readings_for(listed))
 }
 
-fn Phrase.has_letters_of(self, part: Phrase) -> Bool {
-  @readings.any(whole => {
-    part.readings.any(reading => reading.forms.any(form => whole.letters.contains(form)))
-  })
+fn are_inside(parts: [Reading], wholes: [Reading]) -> Bool {
+  wholes.any(whole => parts.any(part => part.forms.any(form => whole.letters.contains(form))))
 }
 
 // ## New names
@@ -273,7 +281,7 @@ pub spec fn is_known(name: Ingredient, known: [Ingredient]) -> Bool {
 pub spec fn is_same_name(one: Ingredient, other: Ingredient) -> Bool {
   opaque
 
-  Phrase(one).is_same(Phrase(other))
+  readings_for(one) == readings_for(other) and text_search.equals_no_case(plain(one), plain(other))
 }
 
 // The readings have to agree too, since "milk¹" looks like more than "milk1" does.

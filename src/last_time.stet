@@ -47,6 +47,8 @@ export mutation repeat_last_time(user: User, edit db: State, id: Text, last_id: 
   last = find_old_seat(db, user, dinner, last_id)
   (after, count) = bring_over(last, dinner.diners[seat], dinner.menu)
   prove db.saved_dinner(id) is some(saved) and identical(saved, dinner) and not saved.is_final()
+  prove saved_seat(db, user, last_id) is some(found)
+    and follows_the_rules(found, dinner.diners[seat], after, dinner.menu)
   dinner.change_seat(seat, after)
   db.save_dinner(id, dinner)
   count
@@ -89,6 +91,9 @@ pub fn bring_over(last: OldSeat, before: Diner, dishes: [Dish]) -> (Diner, Size)
     after.answers[dish.id] = last.diner.answers.get(dish.id) else never
   }
 
+  prove swaps_no_answer(last, before, after)
+  prove has_old_answers(last, before, after, dishes)
+  prove accepts_nothing_unseen(last, before, after, dishes)
   (after, coming.size)
 }
 
