@@ -13,9 +13,10 @@ import ./menu
 
 // ## Preparing a name
 
-// A name that's ready to be compared.
+// A name that's ready to be compared. It depends on nothing but that name.
 pub type Phrase { pub readonly name: Ingredient, plain: Text, readings: List<Reading> }
-  claim @plain == plain(@name) and identical(@readings, readings_for(@name))
+  claim plain(@name) returns _ and @plain == plain(@name)
+  claim prepared(@name, @plain) returns _ and identical(@readings, prepared(@name, @plain))
   claim if match_spec.readings(@name) returns texts { are_ready(@readings, of: texts) }
 
 // One way to read a name. Ruling out goes by its `words`. Lookalikes go by its `letters`, which are
@@ -34,17 +35,23 @@ pub spec fn are_phrases(ready: [Phrase], of: [Ingredient]) -> Bool {
   ready.size == of.size and every at, name in of { ready[at].name == name }
 }
 
-// A phrase depends on nothing but its name, so a claim can go by that.
-spec fn readings_for(name: Ingredient) -> List<Reading> {
-  readings(name, plain(name)).map(texts => Reading(texts))
-}
-
 fn Phrase.new(name: Ingredient) -> Phrase {
   plain_name = plain(name)
+  Phrase { name, readings: prepared(name, plain_name), plain: plain_name }
+}
+
+// This takes `plain_name` so that it's only worked out once.
+fn prepared(name: Str, plain_name: Str) -> List<Reading> {
+  claim if plain(name) returns _ and plain_name == plain(name) {
+    if match_spec.readings(name) returns texts { are_ready(result, of: texts) }
+  }
+
   var ready = List<Reading>()
   for texts in take readings(name, plain_name) { ready.push(Reading(texts)) }
-  Phrase { name, plain: plain_name, readings: ready }
+  ready
 }
+
+spec fn readings_for(name: Ingredient) -> List<Reading> { prepared(name, plain(name)) }
 
 fn Reading.new(take texts: List<Text>) -> Reading {
   claim are_stemmed(result.words, of: texts)
@@ -66,8 +73,9 @@ fn plain(name: Str) -> Text { unicode.nfkc(name.replace("\u{fe0f}", "")) }
 // Gives a name's words. Some signs stand for letters, and only a person can tell "ⓔⓖⓖ" from "eggⓋ"
 // or "egg™", so a name that has one is read both ways. A name that has no words has no readings.
 fn readings(name: Str, plain_name: Str) -> List<List<Text>> {
-  proved require plain_name == plain(name)
-  claim every texts in match_spec.readings(name) { texts.is_empty() or result.has(texts) }
+  claim if plain_name == plain(name) {
+    every texts in match_spec.readings(name) { texts.is_empty() or result.has(texts) }
+  }
 
   (spelled, unsigned) = (words(plain_name), without_signs(name))
   var found = List<List<Text>>()

@@ -112,6 +112,10 @@ fn dishes_to_answer(
 
   avoided = phrases(names)
   unwarned = ingredients.new_names(avoided, phrases(last.diner.avoids))
+  prove every phrase in unwarned {
+    names.has(phrase.name) and not ingredients.is_known(phrase.name, last.diner.avoids)
+  }
+
   dishes.filter(dish => {
     if before.answers.has(dish.id) { return false }
     if not last.diner.accepts(dish) { return last.diner.answers.has(dish.id) }
