@@ -1,5 +1,7 @@
 # Notes
 
+README.md has the limits that could hurt a diner, which aren't repeated here.
+
 ## Rules that always hold
 A final order:
 1. It never costs more than the budget, or charges a diner more than her limit, with the dinner's tax, tip and delivery included.
@@ -59,19 +61,19 @@ What the page promises:
 - Enter saves what was typed, and a suggestion has to be picked. "，", "、" and "،" end a name just as "," does, outside double quotes.
 - A name that's too long, or one too many, stays in its field with the reason, and a dish isn't saved until that's dealt with.
   - A name to avoid also stays if the network loses it or a reload interrupts it. It's quoted with the reason on her plate and on the order, even a final one, until she fixes, saves or removes it. Her next change to the list also sends each such name that fits by then.
-  - Meanwhile she can't press "I'm done choosing". The name is kept only in that browser, until she signs out, so the host isn't told of it.
+  - Meanwhile she can't press "I'm done choosing". The name is kept only in that browser, until she signs out.
 
 ### "Same as last time"
 - One press adds what she avoided last time, brings over her answers to the dishes that she hasn't answered here, and tells her how many came over. It changes nothing else about her seat.
   - Last time is the final dinner with the latest day, among those from the same restaurant at which she has a seat, even if that day is after this dinner's. Between two on one day, it's the one that's higher in her list of dinners. Another restaurant with the same name doesn't count. If there's one, her plate in an open dinner has the button, with its name and day.
   - An old refusal always comes over. An old acceptance doesn't if the dish has changed in any way, even just in price, is now ruled out for her, or has a lookalike of a name that she didn't avoid then, apart from its case or encoding. It doesn't matter whether a dish is left out, then or now.
-  - The names that a press adds take back answers just as if she'd typed them. That press leaves those dishes unanswered, and a second one may bring her old answers to them.
+  - The names that a press adds take back answers just as if she'd typed them. That press leaves those dishes unanswered, and a later one treats them like any other.
   - It's refused, and changes nothing, if she'd avoid more than 30 ingredients, or if last time is no longer the dinner that her screen named.
 
 ### Menus
 - A menu's changes reach its open dinners at once, and a final one when it's reopened. A dish that has changed in any way has to be accepted again.
 - If a dish in a final order now lists something that its eater avoids, or a lookalike that it didn't list when she accepted it, she and the host are warned at the top of that dinner's screen. The warning has the name that the dish was ordered by. A lookalike that has only changed its case or encoding isn't new. A warning goes only when another correction ends it, or the dinner is reopened.
-- A dish that's deleted and entered again is a new dish, even under the same name. It doesn't end a warning about the old one, and its ingredients don't bring one.
+- A dish that's deleted and entered again is a new dish, even under the same name. It doesn't end a warning about the old one.
 - A dish that the host leaves out isn't offered or ordered. Its answers are kept in case it's brought back.
 - A half-entered new dish is kept on the host's device until it's added.
 
@@ -79,7 +81,6 @@ What the page promises:
 - Diners with the same name are numbered in the order that they sat down, as "Sam #1" and "sam #2", wherever the dinner names them, and a diner's own seat, portions and share are marked "(you)". A number is skipped if that's another diner's real name. Case, spacing, encoding, invisible characters and a typed "(you)" don't make two names different. The numbers follow who is at the table now. A host who isn't eating has none, and nor does the host on an invitation, for someone who hasn't sat down.
 - "I'm done choosing" is only a signal. The host is told who hasn't pressed it, and may finalize anyway.
 - A dinner can't be reopened while anyone is ticked as having paid, and only an open one can be canceled. A restaurant can't be deleted while an open dinner uses it. If it's deleted after that, a reopened dinner gets the menu as it last stood, which can't be edited.
-- Removing someone doesn't replace the link, so they can come back by it until the host does.
 - A dinner can't be set for a day that's over in every time zone. Nothing happens when its day passes.
 
 ### Sizes
