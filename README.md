@@ -129,20 +129,20 @@ These are only tested:
 
 ### Menus, storage and the page
 Nothing here is proved. These three rules are tested, and also checked as each change is saved:
-- A change to a restaurant reaches its open dinners, and it isn't deleted under one.
+- A change to a menu reaches its open dinners, and a restaurant isn't deleted while one uses it.
 - Deleting a dish or a restaurant loses no correction to a final order.
 - An account stays within its quota.
 
 These are only tested:
 - Reopening a dinner brings in the latest menu, even a deleted restaurant's.
-- Valid calls are accepted. That's proved only of finalizing.
+- Valid calls other than finalizing are accepted.
 - The page shows what it's sent. It sends what was typed, split at any of the four commas, along with the revision and the lookalikes that it showed.
 - A name to avoid is either saved or quoted to her, through reloads and outages. Each control's last press is saved, or said to be lost, on five kinds of network.
 - Races, lost replies and restarts do no harm.
 - The built server copes with a full table, a full menu and a full account. The largest dinner's screen takes under half a second, with all twelve orders tried.
 
 ## Reading the code
-The server is in src/, the page is in site/, and what they both use is in share/.
+The server is in src/, the page is in site/, and what they both use is in share/. A file below is in src/ unless it says otherwise.
 
 | For | Read |
 |-|-|
@@ -152,7 +152,7 @@ The server is in src/, the page is in site/, and what they both use is in share/
 | Who may do what | access.stet |
 | What's saved | state.stet, which has every change pass dinner_rules.stet, menu_rules.stet, quota.stet and order_rules.stet |
 | What the proofs hold the code to | promises.stet, match_spec.stet, plan_spec.stet, bill_spec.stet, stated_needs.stet and shown_order.stet |
-| The page | site/src/app.stet, and avoid_list.stet for what she avoids until it's saved |
+| The page | site/src/app.stet, and site/src/avoid_list.stet for what she avoids until it's saved |
 | The tests | party.tests, which has the helpers. first_dinner.tests follows the example above, and known_limits.tests checks most of the limits. |
 
 The page uses Stet's look, data_table, dialog, tabs, toasts, MultiSelect, avatars and icons. It leaves out menus, since no screen's header has more than three actions, and those fit on a phone.
