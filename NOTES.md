@@ -61,12 +61,12 @@ What the page promises:
 - Enter saves what was typed, and a suggestion has to be picked. "，", "、" and "،" end a name just as "," does, outside double quotes.
 - A name that's too long, or one too many, stays in its field with the reason, and a dish isn't saved until that's dealt with.
   - A name to avoid also stays if the network loses it or a reload interrupts it. It's quoted with the reason on her plate and on the order, even a final one, until she fixes, saves or removes it. Her next change to the list also sends each such name that fits by then.
-  - Meanwhile she can't press "I'm done choosing". The name is kept only in that browser, until she signs out.
+  - Meanwhile "I'm done choosing" is refused. The name is kept only in that browser, until she signs out.
 
 ### "Same as last time"
-- One press adds what she avoided last time, brings over her answers to the dishes that she hasn't answered here, and tells her how many came over. It changes nothing else about her seat.
+- One press adds what she avoided last time, brings over her answers to the dishes that she hasn't answered here, and tells her how many came over.
   - Last time is the final dinner with the latest day, among those from the same restaurant at which she has a seat, even if that day is after this dinner's. Between two on one day, it's the one that's higher in her list of dinners. Another restaurant with the same name doesn't count. If there's one, her plate in an open dinner has the button, with its name and day.
-  - An old refusal always comes over. An old acceptance doesn't if the dish has changed in any way, even just in price, is now ruled out for her, or has a lookalike of a name that she didn't avoid then, apart from its case or encoding. It doesn't matter whether a dish is left out, then or now.
+  - An old refusal comes over even if its dish has changed or is ruled out. An old acceptance doesn't if the dish has changed in any way, even just in price, is now ruled out for her, or has a lookalike of a name that she didn't avoid then, apart from its case or encoding. It doesn't matter whether a dish is left out, then or now.
   - The names that a press adds take back answers just as if she'd typed them. That press leaves those dishes unanswered, and a later one treats them like any other.
   - It's refused, and changes nothing, if she'd avoid more than 30 ingredients, or if last time is no longer the dinner that her screen named.
 
